@@ -1,0 +1,57 @@
+fn spells(notation: Str, period: Period? = none) -> Text { expand(notation, period).spelled_out() }
+
+test "each class of light is expanded" {
+  expect spells("F") == "always lit"
+  expect spells("Q") == "0.3 + (0.7)"
+  expect spells("VQ") == "0.2 + (0.3)"
+  expect spells("Fl", 50) == "0.5 + (4.5)"
+  expect spells("LFl", 100) == "2 + (8)"
+  expect spells("Iso", 25) == "1.25 + (1.25)"
+  expect spells("Fl(3)", 100) == "0.5 + (1) + 0.5 + (1) + 0.5 + (6.5)"
+  expect spells("Fl(2+1)", 100) == "0.5 + (1) + 0.5 + (2.5) + 0.5 + (5)"
+  expect spells("Oc", 40) == "3 + (1)"
+  expect spells("Oc(2+1)", 150) == "7 + (1) + 1.5 + (1) + 3.5 + (1)"
+  expect spells("VQ(3)", 50) == "0.2 + (0.3) + 0.2 + (0.3) + 0.2 + (3.8)"
+  expect spells("Q(6)+LFl", 150) == "0.3 + (0.7) + ".repeat(6) + "2 + (7)"
+  expect spells("Mo(A)", 80) == "0.5 + (0.5) + 1.5 + (5.5)"
+  expect spells("Mo(EZ)", 150)
+    == "0.5 + (1.5) + 1.5 + (0.5) + 1.5 + (0.5) + 0.5 + (0.5) + 0.5 + (7.5)"
+}
+
+test "a short period quickens the flashes, until the groups would run together" {
+  expect spells("Fl(2+1)", 60) == "0.3 + (0.7) + 0.3 + (1.7) + 0.3 + (2.7)"
+  expect expand("Fl(2+1)", 50) fails :period_too_short
+  expect expand("Q(3)", 30) fails :period_too_short
+  expect expand("LFl", 40) fails :period_too_short
+}
+
+test "a period is given just where a chart gives one" {
+  expect expand(each("Fl", "Iso", "Q(3)", "Mo(U)"), none) fails :needs_period
+  expect expand(each("F", "Q", "VQ"), 50) fails :takes_no_period
+}
+
+test "other notations are refused" {
+  for notation in [
+    "", "fl", "Al", "Fl(", "Fl()", "Fl(0)", "Fl(-1)", "Fl(2+)", "Fl(99999999999)", "Iso(2)", "Mo",
+    "Mo()", "Mo(a)", "Oc+LFl",
+  ] {
+    expect expand(notation, 100) fails :unknown
+  }
+}
+
+test "a label has the period only if a chart would" {
+  expect expand("Fl(3)", 75).label("G") == "Fl(3) G 7.5s"
+  expect expand("Q", none).label("W") == "Q W"
+}
+
+test "a flashing light is mostly dark, and an occulting one mostly lit" (period: Period) {
+  count = each(1..7)
+  class = each("Fl", "LFl", "Q", "VQ", "Oc")
+  rhythm = expand("{class}({count})", period) catch :period_too_short {
+    expect period <= count * 50
+    return
+  }
+
+  expect rhythm.beats.size == count
+  expect (rhythm.beats.sum(beat => beat.lit - beat.dark) > 0) == (class == "Oc")
+}
