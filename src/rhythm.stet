@@ -168,3 +168,31 @@ pub fn Rhythm.spelled_out(self) -> Text {
     .map(beat => "{ticks.ms_as_seconds(beat.lit)} + ({ticks.ms_as_seconds(beat.dark)})")
     .join(" + ")
 }
+
+// Whether a student with no stopwatch could take one rhythm for the other. It goes by what's seen
+// and not by the notation, so Mo(S) resembles Fl(3), and it doesn't matter where a period starts.
+pub fn Rhythm.resembles(self, other: Rhythm) -> Bool {
+  // The times from one flash to the next, on average, are within a quarter of each other.
+  pace = @period * other.beats.size
+  other_pace = other.period * @beats.size
+  if 4 * max(pace, other_pace) > 5 * min(pace, other_pace) { return false }
+
+  for shift in 0..other.beats.size {
+    if keep_step(@beats, other.beats, shift) { return true }
+  }
+
+  false
+}
+
+// Plays both lists round and round, with the second `shift` beats ahead, until they repeat.
+fn keep_step(first: [Beat], second: [Beat], shift: Int) -> Bool {
+  for at in 0..first.size * second.size {
+    a = first[at % first.size]
+    b = second[(at + shift) % second.size]
+    if not (feel_alike(a.lit, b.lit) and feel_alike(a.dark, b.dark)) { return false }
+  }
+
+  true
+}
+
+fn feel_alike(spell: Int, other: Int) -> Bool { max(spell, other) <= 2 * min(spell, other) }

@@ -55,3 +55,31 @@ test "a flashing light is mostly dark, and an occulting one mostly lit" (period:
   expect rhythm.beats.size == count
   expect (rhythm.beats.sum(beat => beat.lit - beat.dark) > 0) == (class == "Oc")
 }
+
+test "rhythms resemble each other by what's seen" {
+  expect expand("Fl(3)", 100).resembles(expand("Mo(S)", 100))
+  expect expand("Fl(3)", 100).resembles(expand("Q(3)", 100))
+  expect expand("Q", none).resembles(expand("Fl", 10))
+  expect expand("Fl", 40).resembles(expand("Fl", 50))
+  expect expand("Fl(2)", 50).resembles(expand("Fl(2+2)", 110))
+}
+
+test "a different count, pace or shape tells rhythms apart" {
+  expect not expand("Fl(3)", 100).resembles(expand(each("Fl(2)", "Fl(4)", "Fl(2+1)", "Oc(3)"), 100))
+  expect not expand("Fl", 40).resembles(expand("Fl", 51))
+  expect not expand("Fl", 100).resembles(expand("LFl", 100))
+  expect not expand("Q", none).resembles(expand(each("VQ", "F"), none))
+  expect not expand("Mo(A)", 100).resembles(expand("Mo(N)", 100))
+}
+
+test "every rhythm resembles itself, and resemblance goes both ways" {
+  var rhythms = List<Rhythm>()
+  for notation in ["Fl", "Fl(2)", "Fl(1+1)", "Fl(2+1)", "Fl(1+2)", "Oc", "Iso", "Q(3)", "Mo(U)"] {
+    for period in 70..=200 by 10 { rhythms.push(expand(notation, period)) }
+  }
+
+  for a in rhythms {
+    expect a.resembles(a)
+    for b in rhythms { expect a.resembles(b) == b.resembles(a) }
+  }
+}
