@@ -3,6 +3,8 @@
 pub const per_second = 10
 pub const ms_each = 100
 
+pub type Tick = Int where 0 <= it <= 144_000  // A passage lasts up to one watch of four hours.
+
 // Writes milliseconds as seconds, such as 2.5 or 10.
 pub fn ms_as_seconds(ms: Int) -> Text {
   "{ms / 1000}.{(ms % 1000).zero_pad(3)}".without_trailing_zeros()
@@ -13,3 +15,13 @@ pub fn as_seconds(ticks: Int) -> Text { ms_as_seconds(ticks * ms_each) }
 expect ms_as_seconds(1250) == "1.25"
 expect as_seconds(100) == "10"
 expect as_seconds(0) == "0"
+
+// Writes a time as a stopwatch does, such as 1:05 or 1:05.3.
+pub fn as_clock(tick: Int) -> Text {
+  seconds = tick / per_second
+  whole = "{seconds / 60}:{(seconds % 60).zero_pad(2)}"
+  if tick % per_second == 0 { whole } else { "{whole}.{tick % per_second}" }
+}
+
+expect as_clock(650) == "1:05"
+expect as_clock(7) == "0:00.7"
