@@ -7,6 +7,8 @@ pub type Miles = Hundredths where 0.01 <= it <= 100  // Nautical miles.
 // Reads a distance as a chart writes it, such as 5M or 0.25M.
 pub fn read_miles(word: Str) -> Miles? { Miles.of(try Hundredths.read(try word.strip_suffix("M"))) }
 
+pub fn as_miles(miles: Miles) -> Text { "{miles.text().without_trailing_zeros()}M" }
+
 // Fog is measured by how far one could see by day.
 pub data Fog { visibility: Miles }
 
@@ -19,7 +21,7 @@ pub table Weather | visibility: Miles {
 }
 
 pub Fog is Shown {
-  fn text(self) -> Text { "{@visibility.text().without_trailing_zeros()}M" }
+  fn text(self) -> Text { as_miles(@visibility) }
 }
 
 pub Fog is FromText {
