@@ -12,7 +12,7 @@ pub type Waypoints = List<Waypoint>
 // The heading is in degrees. It goes on past 360 or below 0, so that it never jumps.
 pub data Pose { place: Point, heading: F64 }
 
-pub type Course { pub readonly waypoints: Waypoints, poses: List<Pose> }
+pub type Course { pub readonly waypoints: Waypoints, pub readonly poses: List<Pose> }
 
 // The bow swings for this many ticks on each side of a waypoint.
 const swing = 80

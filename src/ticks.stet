@@ -5,6 +5,9 @@ pub const ms_each = 100
 
 pub type Tick = Int where 0 <= it <= 144_000  // A passage lasts up to one watch of four hours.
 
+// The ticks from `start` up to, but not including, `end`.
+pub data Span { start: Int, end: Int }
+
 // Writes milliseconds as seconds, such as 2.5 or 10.
 pub fn ms_as_seconds(ms: Int) -> Text {
   "{ms / 1000}.{(ms % 1000).zero_pad(3)}".without_trailing_zeros()

@@ -1,0 +1,164 @@
+// Works out what can be seen from the deck. The pictures and the quiz all go by its answers.
+import ./geometry { Fan, Height, Point, Segment, Weights }
+import ./harbor { Bearing, Color, Harbor, Land, Light, full_circle }
+import ./ticks { Span }
+
+// The picture spans this many degrees on each side of the bow.
+pub const half_view = 60
+
+// A light is sighted in a tick only if it can be seen throughout it, whether or not it's flashing.
+// `off_bow` is in tenths of a degree, to starboard.
+pub data Sighting { color: Color, off_bow: i16 }
+
+// Leaves a margin, so that a ring around the light is in the picture too.
+pub fn Sighting.is_in_picture(self) -> Bool { Int(@off_bow).abs() <= (half_view - 3) * 10 }
+
+// A light, and how it's seen in each tick of the passage.
+pub data Trace { light: Light, sightings: List<Sighting?> }
+
+pub fn trace_all(scene: Harbor) -> List<Trace> { scene.lights.map(light => follow(scene, light)) }
+
+fn follow(scene: Harbor, light: Light) -> Trace {
+  // In no weather is a light sighted beyond its charted range, or behind land.
+  claim every tick, sighting in result.sightings {
+    if sighting is not none { may_show(scene, light, tick) }
+  }
+
+  reach = scene.fog.reach(light.range)
+  tops = scene.lands.map(land => screen_height(land, light))
+  var sightings = List<Sighting?>()
+  for tick in 0..scene.course.duration() {
+    invariant sightings.size == tick
+    invariant every past, sighting in sightings {
+      if sighting is not none { may_show(scene, light, past) }
+    }
+
+    stretch = scene.course.stretch(tick)
+    fan = Fan { lamp: light.place, height: light.height, stretch }
+
+    // A stretch is farthest from the light at one of its ends.
+    if is_near(light, stretch.from, reach)
+        and is_near(light, stretch.to, reach)
+        and is_open(fan, scene.lands, tops) {
+      prove may_show(scene, light, tick)
+      sightings.push(sight(light, stretch, scene.course.pose(tick).heading))
+    } else {
+      sightings.push(none)
+    }
+  }
+
+  Trace { light, sightings }
+}
+
+spec fn may_show(scene: Harbor, light: Light, tick: Int) -> Bool {
+  from = scene.course.poses.get(tick)?.place else return false
+  to = scene.course.poses.get(tick + 1)?.place else return false
+  fan = Fan { lamp: light.place, height: light.height, stretch: Segment { from, to } }
+  is_in_charted_range(light, from)
+    and is_in_charted_range(light, to)
+    and every land in scene.lands {
+      misses(fan, land.shore, if land.holds(light.place) { land.height } else { light.height })
+    }
+}
+
+spec fn is_in_charted_range(light: Light, boat: Point) -> Bool {
+  east = light.place.x - boat.x
+  north = light.place.y - boat.y
+  range = light.range.units * 1852
+  east * east + north * north <= range * range
+}
+
+spec fn misses(fan: Fan, shore: [Segment], top: Int) -> Bool {
+  every edge in shore {
+    every at: Weights { not geometry.strikes(fan, edge, top, at) }
+  }
+}
+
+// Land hides a light however tall the light is, unless the light stands on it.
+fn screen_height(land: Land, light: Light) -> Height {
+  if land.holds(light.place) { land.height } else { light.height }
+}
+
+fn is_open(fan: Fan, lands: [Land], tops: [Height]) -> Bool {
+  require tops.size == lands.size
+  claim if result {
+    every at, land in lands { misses(fan, land.shore, tops[at]) }
+  }
+
+  for at, land in lands {
+    invariant every past in 0..at { misses(fan, lands[past].shore, tops[past]) }
+
+    if not clears_shore(fan, land.shore, tops[at]) { return false }
+  }
+
+  true
+}
+
+fn clears_shore(fan: Fan, shore: [Segment], top: Height) -> Bool {
+  claim if result { misses(fan, shore, top) }
+
+  for index, edge in shore {
+    invariant misses(fan, shore[..index], top)
+
+    if not fan.clears(edge, top) { return false }
+    prove every at: Weights { not geometry.strikes(fan, edge, top, at) } by {
+      geometry.no_beam_strikes_a_cleared_wall(fan, edge, top, at)
+    }
+  }
+
+  true
+}
+
+fn is_near(light: Light, boat: Point, reach: Int) -> Bool {
+  claim if result and 0 <= reach <= light.range.units * 1852 { is_in_charted_range(light, boat) }
+
+  east = light.place.x - boat.x
+  north = light.place.y - boat.y
+  east * east + north * north <= reach * reach
+}
+
+// The color is that of the sector where the stretch starts. It's none if any of it is unlit.
+fn sight(light: Light, stretch: Segment, heading: F64) -> Sighting? {
+  first = stretch.from.bearing_to(light.place)
+  last = first + geometry.turn(first, stretch.to.bearing_to(light.place))
+  for passed in in_tenths(min(first, last))..=in_tenths(max(first, last)) {
+    _ = try light.color_on(as_bearing(passed))
+  }
+
+  color = try light.color_on(as_bearing(in_tenths(first)))
+  Sighting { color, off_bow: i16(in_tenths(geometry.turn(heading, first))) }
+}
+
+fn in_tenths(degrees: F64) -> Int {
+  (degrees * 10.0).floor().to_int() else panic("an angle is finite")
+}
+
+fn as_bearing(tenths: Int) -> Bearing { tenths.floor_mod(full_circle) }
+
+// A time for which a light is seen without a break, in one color.
+pub data Appearance { color: Color, span: Span }
+
+pub fn Trace.appearances(self) -> List<Appearance> {
+  claim every shown in result {
+    0 <= shown.span.start < shown.span.end <= @sightings.size
+      and every tick in shown.span.start..shown.span.end { @sightings[tick]?.color == shown.color }
+  }
+
+  var found = List<Appearance>(), start = 0
+  for tick, sighting in @sightings {
+    invariant 0 <= start <= tick
+    invariant if tick < @sightings.size {
+      every past in start..tick { @sightings[past]?.color == @sightings[tick]?.color }
+    }
+
+    end = tick + 1
+    if end < @sightings.size and @sightings[end]?.color == sighting?.color { continue }
+    if sighting is some(seen) {
+      found.push(Appearance { color: seen.color, span: Span { start, end } })
+    }
+
+    start = end
+  }
+
+  found
+}

@@ -1,0 +1,64 @@
+import ./harbor_file
+
+// The boat goes east at 1 m a tick, so a tick's number is where it starts.
+const eastward = "course: 0:00 0,0  1:40 1000,0\n"
+
+fn seen(entries: Str) -> Text {
+  trace = trace_all(harbor_file.parse(eastward + entries))[0]
+  trace.appearances()
+    .map(shown => "{shown.color.letter} {shown.span.start}-{shown.span.end}")
+    .join(", ")
+}
+
+test "an island hides a light, however tall, in every tick that touches its shadow" {
+  expect seen("beacon A: 500,1000 Q 900m 9M\nland: 1m 450,500 550,500 500,600")
+    == "W 0-399, W 601-1000"
+}
+
+test "a shadow that falls between two ticks still hides the light" {
+  expect seen("buoy A: 500.5,1000 Q 9M\nland: 1m 500.4,10 500.6,10 500.5,11")
+    == "W 0-500, W 501-1000"
+}
+
+test "land beyond a light doesn't hide it" {
+  expect seen("buoy A: 500,400 Q 9M\nland: 90m 0,500 1000,500 500,600") == "W 0-1000"
+}
+
+test "a beacon shines over its own shore, but not from the far side of its headland" {
+  headland = "\nland: 20m -900,500 1900,500 1900,1010 -900,1010"
+  expect seen("beacon A: 500,{each(500, 520)} Q 30m 9M" + headland) == "W 0-1000"
+  expect seen("beacon A: 500,1000 Q 30m 9M" + headland) == ""
+}
+
+test "a light is lost at its range, and sooner in fog" {
+  expect seen("buoy A: 0,0 Q 0.5M") == "W 0-926"
+  expect seen("buoy A: 0,0 Q 0.5M\nfog: thick") == "W 0-199"
+}
+
+test "sectors go by the bearing from the boat to the light" {
+  expect seen("beacon A: 500.5,100 Q 9M G 000-045 R 315-360") == "G 401-501, R 501-600"
+}
+
+test "a light is placed by its angle off the bow" {
+  trace = trace_all(harbor_file.parse(eastward + "buoy A: 500,-100 Q 9M"))[0]
+  expect [0, 500, 999].map(tick => trace.sightings[tick]?.off_bow else -1) == [113, 900, 1686]
+}
+
+type Spot = Int where 1 <= it <= 10
+
+// The model follows each line of sight to the shore's latitude, and sees whether it's on the spit.
+test "a spit's shadow matches similar triangles" (
+  lamp: (Spot, Spot),
+  spit: (Spot, Spot),
+  length: Spot,
+) {
+  (x, y) = (lamp.0 * 100, lamp.1 * 100 + 7)
+  (west, north) = (spit.0 * 90, spit.1 * 60)
+  east = west + length * 20
+  text = "buoy A: {x},{y} Q 9M\nland: 5m {west},{north} {east},{north} {east},{north}"
+  for tick, sighting in trace_all(harbor_file.parse(eastward + text))[0].sightings {
+    first = tick * y + (x - tick) * north
+    last = first + y - north
+    expect (sighting is none) == (north < y and first <= east * y and last >= west * y)
+  }
+}
