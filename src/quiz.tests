@@ -1,0 +1,48 @@
+import ./harbor_file
+
+const anchored = "course: 0:00 0,0  2:00 0,0\n"
+const ahead = "buoy A: 0,900 Fl(3) 10s 5M\n"
+
+fn asked(text: Str) -> Text {
+  traces = lookout.trace_all(harbor_file.parse(text))
+  plan(traces)
+    .map(question => {
+      "{traces[question.light].light.name} {question.color.letter} {question.span.start}"
+    })
+    .join(", ")
+}
+
+test "a light is asked about once, as soon as two whole periods have been seen" {
+  expect asked(anchored + ahead) == "A W 200"
+
+  // It comes into range in tick 250, so the first whole period starts at 300.
+  expect asked("course: 0:00 0,0  1:40 0,1000\nbuoy A: 0,1176 Fl 10s 0.5M") == "A W 500"
+}
+
+test "a question needs time for its answer" {
+  expect asked("course: 0:00 0,0  0:44 0,0\n" + ahead) == "A W 200"
+  expect asked("course: 0:00 0,0  0:43 0,0\n" + ahead) == ""
+}
+
+test "a visible look-alike rules a question out, even from astern" {
+  expect asked(anchored + ahead + "buoy B: 400,{each(900, -900)} Mo(S) 11s 5M") == ""
+}
+
+test "a twin that's hidden, out of range or of another color doesn't" {
+  expect asked(anchored + ahead + "buoy B: 400,900 Fl(3) 10s 0.1M") == "A W 200"
+  expect asked(anchored + ahead + "buoy B: 400,900 Fl(3) 10s 5M\nland: 5m 9,90 90,90 90,99")
+    == "A W 200"
+  expect asked(anchored + ahead + "buoy B: 400,900 Fl(3) R 10s 5M") == "B R 263, A W 600"
+}
+
+test "there's no question on a light that's fixed, out of the picture or crowded" {
+  expect asked(anchored + "buoy A: 0,900 F 5M") == ""
+  expect asked(anchored + "buoy A: 900,0 Q 5M") == ""
+  expect asked(anchored + ahead + "buoy B: 10,900 Q 5M") == ""
+  expect asked(anchored) == ""
+}
+
+test "the watch starts again when a light changes color" {
+  text = "course: 0:00 -100,0  2:00 100,600\nbeacon A: 0,3000 Fl 5s 9M G 0-90 R 270-360"
+  expect asked(text) == "A G 100, A R 750"
+}
