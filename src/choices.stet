@@ -1,0 +1,47 @@
+// Picks the rhythms that a question offers.
+import random
+import ./rhythm { Period, Rhythm }
+
+pub const letters: List<Text> = ["A", "B", "C", "D"]
+
+pub type Choices { pub readonly rhythms: List<Rhythm>, pub readonly right: Size }
+
+// These make up the number in a harbor with few lights.
+const spares: List<Rhythm> = [
+  spare("Fl(2)", 60),
+  spare("Iso", 40),
+  spare("Fl(4)", 120),
+  spare("Oc(2)", 100),
+  spare("Fl", 30),
+  spare("VQ(9)", 100),
+  spare("LFl", 100),
+]
+
+fn spare(notation: Str, period: Period) -> Rhythm {
+  rhythm.expand(notation, period) catch _ { panic("a spare rhythm fits its period") }
+}
+
+// Takes the wrong choices from the harbor's other lights where it can.
+pub fn offer(answer: Rhythm, charted: [Rhythm], edit rng: random.Rng) -> Choices {
+  // The choice that's marked right is the light's rhythm, and no other could be taken for it.
+  claim result.right < result.rhythms.size and result.rhythms[result.right] == answer
+  claim every at, offered in result.rhythms { at == result.right or not answer.resembles(offered) }
+
+  var pool = copy charted
+  rng.shuffle(edit pool)
+  pool.extend(spares)
+
+  var rhythms = List<Rhythm>()
+  for other in pool {
+    invariant every wrong in rhythms { not answer.resembles(wrong) }
+
+    if rhythms.size == letters.size - 1 { break }
+    if not answer.resembles(other) and not rhythms.any(wrong => wrong.resembles(other)) {
+      rhythms.push(other)
+    }
+  }
+
+  right = rng.below(rhythms.size + 1)
+  rhythms.insert(right, answer)
+  Choices { rhythms, right }
+}
