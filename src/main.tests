@@ -1,0 +1,65 @@
+import server/scenarios { CommandResult, read_file, run_command, write_file }
+
+const cove = """
+  harbor: Cove
+  course: 0:00 0,0  1:00 0,100
+  beacon Rock: -300,900 Fl(3) 10s 5M G 300-350 R 350-010
+  """
+
+fn with_tool(scene: fn()) {
+  scenarios.run(main, autostart: false, files: [("cove", cove)], scene)
+}
+
+fn saved(name: Str) -> Text { read_file("out/{name}") else panic("it was saved") }
+
+test "the questions and their key are saved" with scenarios {
+  with_tool(() => {
+    expect run_command("cove out")
+      == CommandResult { stdout: "Cove: 1 of 1 light seen, 1 question\n" }
+    expect saved("questions.txt") == """
+      Cove, visibility 10M: questions
+
+      1. 0:20 to 0:40, 19° to port
+         What is the rhythm of the ringed green light? Find it on the chart.
+         A. Fl(2) G 6s    B. Fl(3) G 10s    C. Iso G 4s    D. Fl(4) G 12s
+
+      """
+    expect saved("answers.txt") == """
+      Cove, visibility 10M: answers
+
+      1. 0:20 to 0:40: B. Fl(3) G 10s is the Rock beacon, in its green sector.
+
+      The lights, in seconds of light and (darkness)
+
+      Rock: Fl(3) RG 10s 10m 5M
+         0.5 + (1) + 0.5 + (1) + 0.5 + (6.5)
+         green sector 300.0° to 350.0°
+         red sector 350.0° to 010.0°
+         shows green from 0:00 to 1:00
+
+      """
+  })
+}
+
+test "--fog replaces the harbor's own weather" with scenarios {
+  with_tool(() => {
+    expect run_command("cove out --fog thick").stdout == "Cove: 0 of 1 light seen, 0 questions\n"
+    expect saved("questions.txt").contains("There are no questions")
+    expect saved("answers.txt").contains("never visible")
+    expect run_command("cove out --fog soup").exit_code == 2
+  })
+}
+
+test "a run that's refused saves nothing" with scenarios {
+  with_tool(() => {
+    write_file("bad", "\nbuoy")
+    expect run_command("bad out")
+      == CommandResult { exit_code: 1, stderr: "harbor-lights: line 2: expected a colon\n" }
+    expect run_command("gone out")
+      == CommandResult { exit_code: 2, stderr: "harbor-lights: \"gone\": no such file or folder\n" }
+    write_file("out/answers.txt", cove)
+    expect run_command("out/answers.txt out").exit_code == 1
+    expect saved("answers.txt") == cove
+    expect read_file("out/questions.txt") is none
+  })
+}

@@ -1,0 +1,70 @@
+// The students' question sheet, and the instructor's key.
+import ./harbor { Sector }
+import ./lesson { Card, Lesson }
+import ./lookout { Sighting, Trace }
+import ./ticks
+
+pub fn questions(plan: Lesson) -> Text {
+  var sheet = heading(plan, "questions")
+  for card in plan.cards {
+    seen = plan.traces[card.question.light].sightings[card.question.span.start]
+      else panic("a light is visible when it's asked about")
+    sheet.add("\n{card.number}. {time_allowed(card)}, {direction(seen)}\n   {card.prompt()}\n")
+    sheet.add("   {card.options().join("    ")}\n")
+  }
+
+  sheet
+}
+
+pub fn answers(plan: Lesson) -> Text {
+  var sheet = heading(plan, "answers") + "\n"
+  for card in plan.cards {
+    sheet.add("{card.number}. {time_allowed(card)}: {card.answer()}\n")
+  }
+
+  sheet.add("\nThe lights, in seconds of light and (darkness)\n")
+  for trace in plan.traces { sheet.add(describe(trace)) }
+  sheet
+}
+
+fn heading(plan: Lesson, subject: Str) -> Text {
+  title = "{plan.harbor.name}, visibility {plan.harbor.fog}: {subject}\n"
+  if not plan.cards.is_empty() { return title }
+  title + "\nThere are no questions, since no light can be told apart for long enough.\n"
+}
+
+fn time_allowed(card: Card) -> Text {
+  "{ticks.as_clock(card.question.span.start)} to {ticks.as_clock(card.question.answered_at())}"
+}
+
+fn direction(seen: Sighting) -> Text {
+  degrees = (Int(seen.off_bow).abs() + 5) / 10
+  if degrees == 0 { return "dead ahead" }
+  "{degrees}° to {if seen.off_bow < 0 { "port" } else { "starboard" }}"
+}
+
+fn describe(trace: Trace) -> Text {
+  light = trace.light
+  var entry = "\n{light.name}: {light.label()}\n   {light.rhythm.spelled_out()}\n"
+  for sector in light.sectors {
+    if not sector.is_all_round() {
+      entry.add("   {sector.color.name} sector {limits(sector)}\n")
+    }
+  }
+
+  appearances = trace.appearances()
+  if appearances.is_empty() { entry.add("   never visible\n") }
+  for shown in appearances {
+    entry.add(
+      "   shows {shown.color.name} from {ticks.as_clock(shown.span.start)} to {ticks.as_clock(shown.span.end)}\n"
+    )
+  }
+
+  entry
+}
+
+fn limits(sector: Sector) -> Text {
+  "{as_degrees(sector.start)} to {as_degrees((sector.start + sector.width) % harbor.full_circle)}"
+}
+
+fn as_degrees(tenths: Int) -> Text { "{(tenths / 10).zero_pad(3)}.{tenths % 10}°" }
