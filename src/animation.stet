@@ -1,0 +1,119 @@
+// SVG animation that the view and the chart share. Both play the passage once, in real time, and
+// then hold its last moment with the lights still flashing.
+//
+// Html's templates accept no data in an animation's attributes, so this module uses `any_html`. It
+// must only ever put numbers and literals there, and never text from a harbor file.
+import markup
+import ./harbor { Light }
+import ./ticks { Span }
+
+// Small numbers, such as scales and opacities, get an extra place.
+pub fn number(value: F64) -> Text {
+  value.to_fixed(if value.abs() < 3.0 { 2 } else { 1 }).without_trailing_zeros()
+}
+
+fn key_time(elapsed: Int, whole: Int) -> Text {
+  (F64(elapsed) / F64(whole)).to_fixed(8).without_trailing_zeros()
+}
+
+// Writes numbers as a path or a transform lists them.
+pub fn numbers(values: [F64]) -> Text { values.map(value => number(value)).join(" ") }
+
+// Displays the content only in the span. If that lasts to the passage's end, the content stays.
+pub fn during(span: Span, passage_end: Int, content: Html) -> Html {
+  var switches = set_display("inline", span.start)
+  if span.end < passage_end { switches.add(set_display("none", span.end)) }
+  at_first: Literal = if span.start == 0 { "inline" } else { "none" }
+  "\n<g display='{at_first}'>{switches}{content}</g>"
+}
+
+fn set_display(value: Literal, tick: Int) -> Html {
+  markup.any_html("<set attributeName='display' to='{value}' begin='{ticks.as_seconds(tick)}s'/>")
+}
+
+// Switches its parent on and off in the light's rhythm.
+pub fn flashing(light: Light) -> Html {
+  if light.rhythm.is_fixed() { return "" }
+  period = light.rhythm.period * ticks.ms_each
+  var switches = List<Text>(), elapsed = 0
+  for beat in light.rhythm.beats {
+    for spell in [beat.lit, beat.dark] {
+      switches.push(key_time(elapsed, period))
+      elapsed += spell
+    }
+  }
+
+  values = light.rhythm.beats.map(_ => "1;0").join(";")
+  markup.any_html("""
+    <animate attributeName='opacity' calcMode='discrete' values='{values}'
+     keyTimes='{switches.join(";")}' dur='{ticks.as_seconds(light.rhythm.period)}s'
+     begin='-{ticks.as_seconds(light.phase)}s' repeatCount='indefinite'/>
+    """)
+}
+
+// Some numbers that change with time, as keyframes that a browser joins with straight lines.
+pub type Motion { frames: List<Frame> }
+data Frame { tick: Int, values: List<F64> }
+
+const widest_gap = 100  // Ticks between keyframes.
+const tolerance = 0.4   // In the values' own unit, which is usually a pixel.
+
+// Puts keyframes close together only where the values bend, but stops halving at `finest` ticks.
+pub fn Motion.new(span: Span, finest: Int, values_at: fn(Int) -> List<F64>) -> Motion {
+  require span.start < span.end and finest >= 1
+
+  var frames: List<Frame> = [Frame { tick: span.start, values: values_at(span.start) }]
+  while frames[frames.size - 1].tick < span.end {
+    from = frames[frames.size - 1]
+    farthest = min(from.tick + widest_gap, span.end)
+    var to = Frame { tick: farthest, values: values_at(farthest) }
+    while to.tick - from.tick > finest {
+      tick = (from.tick + to.tick) / 2
+      middle = Frame { tick, values: values_at(tick) }
+      if is_in_line(from, middle, to) { break }
+      to = middle
+    }
+
+    frames.push(to)
+  }
+
+  Motion { frames }
+}
+
+fn is_in_line(from: Frame, middle: Frame, to: Frame) -> Bool {
+  share = F64(middle.tick - from.tick) / F64(to.tick - from.tick)
+  every at, value in middle.values {
+    (from.values[at] + share * (to.values[at] - from.values[at]) - value).abs() <= tolerance
+  }
+}
+
+// The values at the start, for a viewer that doesn't animate.
+fn Motion.first(self) -> Text { numbers(@frames[0].values) }
+
+fn Motion.attributes(self) -> Text {
+  start = @frames[0].tick
+  length = @frames[@frames.size - 1].tick - start
+  values = @frames.map(frame => numbers(frame.values)).join(";")
+  times = @frames.map(frame => key_time(frame.tick - start, length)).join(";")
+  timing = "begin='{ticks.as_seconds(start)}s' dur='{ticks.as_seconds(length)}s' fill='freeze'"
+  "values='{values}' keyTimes='{times}' {timing}"
+}
+
+// Transforms the content by the values, where `kind` is translate, rotate or scale.
+pub fn Motion.transform(self, kind: Literal, content: Html) -> Html {
+  change =
+    markup.any_html("<animateTransform attributeName='transform' type='{kind}' {@attributes()}/>")
+  "\n<g transform='{kind}({@first()})'>{change}{content}</g>"
+}
+
+// The one value is the content's opacity.
+pub fn Motion.fade(self, content: Html) -> Html {
+  change = markup.any_html("<animate attributeName='opacity' {@attributes()}/>")
+  "\n<g opacity='{@first()}'>{change}{content}</g>"
+}
+
+// The values are x and y for each corner.
+pub fn Motion.polygon(self) -> Html {
+  change = markup.any_html("<animate attributeName='points' {@attributes()}/>")
+  "\n<polygon points='{@first()}'>{change}</polygon>"
+}

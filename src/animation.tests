@@ -1,0 +1,32 @@
+import ./harbor_file
+
+test "a light's keyframes are its rhythm" {
+  scene = harbor_file.parse("course: 0:00 0,0 0:01 0,0\nbuoy A: 0,9 F 1M\nbuoy B: 0,9 Fl(3) 10s 1M")
+  expect flashing(scene.lights[0]).text() == ""
+  switches = flashing(scene.lights[1]).into_text()
+  expect switches.contains("values='1;0;1;0;1;0'")
+  expect switches.contains("keyTimes='0;0.05;0.15;0.2;0.3;0.35' dur='10s'")
+  expect switches.contains("begin='-3.7s'")
+}
+
+test "content is hidden outside its span, but stays after the passage" {
+  middle = during(Span { start: 15, end: 40 }, 90, "").into_text()
+  expect middle.contains("<g display='none'>")
+  expect middle.contains("to='inline' begin='1.5s'") and middle.contains("to='none' begin='4s'")
+  expect not during(Span { start: 0, end: 90 }, 90, "").text().contains("none")
+}
+
+test "keyframes are sparse on a straight line, and follow a curve closely" {
+  span = Span { start: 10, end: 260 }
+  expect Motion(span, 1, tick => [F64(tick)]).attributes()
+    == "values='10;110;210;260' keyTimes='0;0.4;0.8;1' begin='1s' dur='25s' fill='freeze'"
+
+  frames = Motion(span, 1, tick => [9000.0 / F64(tick)]).frames
+  for at in 1..frames.size {
+    (from, to) = (frames[at - 1], frames[at])
+    for tick in from.tick..to.tick {
+      slope = (to.values[0] - from.values[0]) / F64(to.tick - from.tick)
+      expect (from.values[0] + slope * F64(tick - from.tick) - 9000.0 / F64(tick)).abs() < 1.0
+    }
+  }
+}
