@@ -1,6 +1,6 @@
 // Where the boat is, and which way it points, at each tick.
 import ./geometry { Point, Segment }
-import ./ticks { Tick }
+import ./ticks { Span, Tick }
 
 pub data Waypoint { time: Tick, place: Point }
 
@@ -63,6 +63,7 @@ fn eased_heading(poses: [Pose], tick: Int) -> F64 {
 }
 
 pub fn Course.duration(self) -> Int { @poses.size - 1 }
+pub fn Course.span(self) -> Span { Span { start: 0, end: @duration() } }
 
 // There's a pose for the start of each tick, and one for the end of the passage.
 pub fn Course.pose(self, tick: Int) -> Pose { @poses[tick] }

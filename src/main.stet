@@ -7,6 +7,7 @@ import ./fog { Fog }
 import ./harbor_file
 import ./lesson { Lesson }
 import ./sheets
+import ./view
 
 // Reads the description in HARBOR, and saves a lesson on its lights in FOLDER.
 data Options {
@@ -18,12 +19,14 @@ data Options {
 Options is cli.Cli { harbor as "HARBOR", folder as "FOLDER", fog as "--fog FOG" }
 
 table Output | file_name: Str {
+  view       | "view.svg"
   questions  | "questions.txt"
   answers    | "answers.txt"
 }
 
 fn Output.contents(self, plan: Lesson) -> Text {
   match self {
+    :view => view.draw(plan)
     :questions => sheets.questions(plan)
     :answers => sheets.answers(plan)
   }

@@ -1,0 +1,120 @@
+// Draws the view from the deck as an animated SVG.
+import markup
+import ./animation { Motion, number }
+import ./camera
+import ./geometry
+import ./harbor { Color, Harbor, Light }
+import ./lesson { Lesson }
+import ./lookout { Appearance, Trace }
+import ./scenery
+import ./ticks { Span }
+
+pub fn draw(plan: Lesson) -> Text {
+  scene = plan.harbor
+  var lights = List<Html>()
+  for trace in plan.traces {
+    for shown in forward_of_beam(trace).appearances() {
+      lights.push(draw_light(scene, trace.light, shown))
+    }
+  }
+
+  picture: Html = """
+    <svg xmlns='http://www.w3.org/2000/svg' viewBox='0 0 1200 720' font-family='sans-serif'>
+    <title>{scene.name} from the deck</title>
+    <defs>{scenery.paints}{Color.all.map(color => glow(color))}</defs>
+    <svg width='1200' height='720'>
+    {scenery.sky_and_sea(scene.course, scene.fog)}
+    {scenery.fog_banks(scene.fog)}
+    {lights}
+    {scenery.bow}
+    {scenery.compass(scene.course)}
+    <rect width='1200' height='44' fill='#060a14'/>
+    <text x='24' y='29' font-size='19' fill='#dfe7f5'>{scene.name}</text>
+    <text x='1176' y='28' font-size='14' fill='#8293b2' text-anchor='end'>Visibility {scene.fog.text()}</text>
+    </svg>
+    </svg>
+
+    """
+  picture.xml()
+}
+
+fn glow(color: Color) -> Html {
+  """
+    <radialGradient id='{color.name}'>
+      <stop stop-color='{color.paint}' stop-opacity='0.85'/>
+      <stop offset='0.25' stop-color='{color.paint}' stop-opacity='0.3'/>
+      <stop offset='1' stop-color='{color.paint}' stop-opacity='0'/>
+    </radialGradient>
+    """
+}
+
+// A light that crossed astern would go from one end of the panorama to the other, by way of the
+// bow.
+fn forward_of_beam(trace: Trace) -> Trace {
+  var ahead = trace
+  for edit sighting in ahead.sightings {
+    if sighting is some(seen) and Int(seen.off_bow).abs() > 900 { sighting = none }
+  }
+
+  ahead
+}
+
+fn draw_light(scene: Harbor, light: Light, shown: Appearance) -> Html {
+  color = shown.color
+  halo = number(16.0 + 18.0 * (1.0 - scene.fog.transmission(600.0)))
+  lamp: Html = """
+    <g class='lamp'>{animation.flashing(light)}
+    <circle r='{halo}' fill='url(#{color.name})'/><circle r='2.4' fill='{color.paint}'/></g>
+    """
+  reflection: Html = """
+    <g>{animation.flashing(light)}
+    <ellipse cy='17' rx='5' ry='26' fill='url(#{color.name})' opacity='0.45'/></g>
+    """
+  size = Motion(shown.span, 5, tick => [apparent_size(scene, light, tick)])
+  parts = [
+    structure(scene, light, shown.span),
+    follow(scene, light, 0.0, shown.span)
+      .transform("translate", size.transform("scale", reflection)),
+    follow(scene, light, F64(light.height), shown.span)
+      .transform("translate", size.transform("scale", lamp)),
+  ]
+  animation.during(shown.span, scene.course.duration(), Html.join(parts))
+}
+
+// The buoy's body or the beacon's tower, which can be made out only from nearby.
+fn structure(scene: Harbor, light: Light, span: Span) -> Html {
+  outline = Motion(span, 1, tick => {
+    x = x_of(scene, light, tick)
+    top = camera.level(F64(light.height), meters_away(scene, light, tick))
+    foot = camera.level(0.0, meters_away(scene, light, tick))
+    base = (foot - top) * 1.2 / (F64(light.height) + 1.0) + 1.0
+    [x - base, foot, x - base * 0.3, top, x + base * 0.3, top, x + base, foot]
+  })
+
+  clarity = Motion(span, 1, tick => [scene.fog.transmission(meters_away(scene, light, tick))])
+  clarity.fade("<g fill='#02040a'>{outline.polygon()}</g>")
+}
+
+// A light swells as it comes in from the limit of its reach, and again when it's close aboard.
+fn apparent_size(scene: Harbor, light: Light, tick: Int) -> F64 {
+  meters = meters_away(scene, light, tick)
+  reach = F64(scene.fog.reach(light.range)) / F64(geometry.cm_per_meter)
+  0.6 + 0.6 * (1.0 - meters / reach) + 150.0 / (meters + 100.0)
+}
+
+// Tracks the point that's `height` meters above the sea at a light.
+fn follow(scene: Harbor, light: Light, height: F64, span: Span) -> Motion {
+  Motion(span, 1, tick => [
+    x_of(scene, light, tick),
+    camera.level(height, meters_away(scene, light, tick)),
+  ])
+}
+
+fn x_of(scene: Harbor, light: Light, tick: Int) -> F64 {
+  pose = scene.course.pose(tick)
+  camera.x(geometry.turn(pose.heading, pose.place.bearing_to(light.place)))
+}
+
+fn meters_away(scene: Harbor, light: Light, tick: Int) -> F64 {
+  scene.course.pose(tick).place.meters_to(light.place)
+}

@@ -1,0 +1,20 @@
+import ./harbor_file
+
+const northward = "course: 0:00 0,0  1:40 0,1000\n"
+
+fn drawn(entries: Str) -> Text { draw(lesson.prepare(harbor_file.parse(northward + entries))) }
+
+test "a light is drawn on its bearing, until it's abeam" {
+  picture = drawn("buoy A: 500,500 Q 5M")
+  expect picture.contains("translate(1050 340)")
+  expect picture.contains("to='none' begin='50.1s'")
+}
+
+test "a light is drawn from when it comes into range, and not at all if it never does" {
+  expect drawn("buoy A: 0,1176 Q 0.5M").contains("to='inline' begin='25s'")
+  expect not drawn("buoy A: 0,2000 Q 0.5M").contains("lamp")
+}
+
+test "a harbor's name can't add markup" {
+  expect drawn("harbor: <b> & Co").contains("&lt;b&gt; &amp; Co")
+}
