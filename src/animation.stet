@@ -19,6 +19,15 @@ fn key_time(elapsed: Int, whole: Int) -> Text {
 // Writes numbers as a path or a transform lists them.
 pub fn numbers(values: [F64]) -> Text { values.map(value => number(value)).join(" ") }
 
+pub fn shifted(x: F64, content: Html) -> Html {
+  "<g transform='translate({number(x)})'>{content}</g>"
+}
+
+// Draws an element again, with its animation. Its id is such as land-3.
+pub fn copy_of(kind: Literal, index: Int) -> Html {
+  markup.any_html("<use href='#{kind}-{index}'/>")
+}
+
 // Displays the content only in the span. If that lasts to the passage's end, the content stays.
 pub fn during(span: Span, passage_end: Int, content: Html) -> Html {
   var switches = set_display("inline", span.start)

@@ -1,4 +1,6 @@
 // Where things fall in the view. It's a panorama, so every degree of bearing is equally wide.
+import ./animation { Motion }
+import ./course { Course }
 import ./lookout
 
 pub const pixels_per_degree = 10.0
@@ -21,6 +23,11 @@ pub fn level(height: F64, meters_away: F64) -> F64 {
 }
 
 pub fn x(degrees_off_bow: F64) -> F64 { center + degrees_off_bow * pixels_per_degree }
+
+// Slides what's drawn by its true bearing, so that the boat's heading is in the center.
+pub fn turning(route: Course) -> Motion {
+  Motion(route.span(), 1, tick => [x(-route.pose(tick).heading), 0.0])
+}
 
 // Angles off the bow go on past a full circle, so a shape may come into the picture some whole
 // circles from where it's drawn. Given its left and right ends over time, lists those x offsets.

@@ -1,7 +1,7 @@
 // The parts of the view that only set the scene: the sky, the sea, the fog and the bow.
 import markup
 import random
-import ./animation { Motion, number }
+import ./animation { number }
 import ./camera
 import ./course { Course }
 import ./fog { Fog }
@@ -80,13 +80,9 @@ pub fn compass(route: Course) -> Html {
 
 // Slides a strip that goes from north to north past the bow, repeated as often as the boat turns.
 fn all_round(route: Course, strip: Html) -> Html {
-  var copies = List<Html>()
-  for offset in camera.laps(route.poses.map(pose => (-pose.heading, 360.0 - pose.heading))) {
-    copies.push("<g transform='translate({number(offset)})'>{strip}</g>")
-  }
-
-  turning = Motion(route.span(), 1, tick => [camera.x(-route.pose(tick).heading), 0.0])
-  turning.transform("translate", Html.join(copies))
+  offsets = camera.laps(route.poses.map(pose => (-pose.heading, 360.0 - pose.heading)))
+  copies = offsets.map(offset => animation.shifted(offset, strip))
+  camera.turning(route).transform("translate", Html.join(copies))
 }
 
 // They're faint, steady and high, so that nobody takes one for a light.

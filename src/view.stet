@@ -7,6 +7,7 @@ import ./harbor { Color, Harbor, Light }
 import ./lesson { Lesson }
 import ./lookout { Appearance, Trace }
 import ./scenery
+import ./skyline
 import ./ticks { Span }
 
 pub fn draw(plan: Lesson) -> Text {
@@ -22,8 +23,10 @@ pub fn draw(plan: Lesson) -> Text {
     <svg xmlns='http://www.w3.org/2000/svg' viewBox='0 0 1200 720' font-family='sans-serif'>
     <title>{scene.name} from the deck</title>
     <defs>{scenery.paints}{Color.all.map(color => glow(color))}</defs>
-    <svg width='1200' height='720'>
+    <clipPath id='frame'><rect width='1200' height='720'/></clipPath>
+    <g clip-path='url(#frame)'>
     {scenery.sky_and_sea(scene.course, scene.fog)}
+    {skyline.draw(scene)}
     {scenery.fog_banks(scene.fog)}
     {lights}
     {scenery.bow}
@@ -31,7 +34,7 @@ pub fn draw(plan: Lesson) -> Text {
     <rect width='1200' height='44' fill='#060a14'/>
     <text x='24' y='29' font-size='19' fill='#dfe7f5'>{scene.name}</text>
     <text x='1176' y='28' font-size='14' fill='#8293b2' text-anchor='end'>Visibility {scene.fog.text()}</text>
-    </svg>
+    </g>
     </svg>
 
     """

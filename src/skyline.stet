@@ -1,0 +1,143 @@
+// Draws land as a silhouette. It spans just the bearings that its shore does, so a light goes out
+// as the land reaches it. Its hills are invented, and never rise above its charted height.
+import markup
+import math { pi }
+import ./animation { Motion }
+import ./camera
+import ./course { Course }
+import ./geometry { Point, Segment }
+import ./harbor { Harbor, Land }
+
+const degrees_per_column = 2.0
+
+// One headland sliding past another makes a column jump, which no number of keyframes would smooth.
+const finest_step = 20
+
+pub fn draw(scene: Harbor) -> Html {
+  route = scene.course
+  var layers = List<Html>()
+  for index, land in scene.lands {
+    clarity = Motion(route.span(), 1, tick => [
+      scene.fog.transmission(nearest(land, route.pose(tick).place)),
+    ])
+
+    // Land is painted in the fog's color, and darkened by how clearly it's seen. Where two lands
+    // overlap, the darker is the nearer, so they never need sorting.
+    shade = clarity.fade(animation.copy_of("land", index))
+    layers.push("""
+      <g style='mix-blend-mode:darken' fill='#2b3950'>
+      <g id='land-{index}'>{silhouette(route, land)}</g><g fill='#01030a'>{shade}</g></g>
+      """)
+  }
+
+  camera.turning(route).transform("translate", "<g style='isolation:isolate'>{layers}</g>")
+}
+
+fn silhouette(route: Course, land: Land) -> Html {
+  spreads = bearings_spanned(route, land)
+  widest = spreads.map(spread => spread.right - spread.left).max() else panic("a course has poses")
+  columns = 16 + ((widest / degrees_per_column).ceil().to_int() else panic("an angle is finite"))
+  shape = Motion(
+    route.span(),
+    finest_step,
+    tick => corners(land, route.pose(tick).place, spreads[tick], columns),
+  )
+  off_bow = List.filled_by(spreads.size, tick => {
+    heading = route.pose(tick).heading
+    (spreads[tick].left - heading, spreads[tick].right - heading)
+  })
+
+  Html.join(camera.laps(off_bow).map(offset => animation.shifted(offset, shape.polygon())))
+}
+
+// Like a heading, these bearings go on past north and never jump.
+data Spread { left: F64, right: F64 }
+
+fn bearings_spanned(route: Course, land: Land) -> List<Spread> {
+  var spreads = List<Spread>(), first_corner = 0.0
+  for pose in route.poses {
+    first_corner += geometry.turn(first_corner, pose.place.bearing_to(land.shore[0].from))
+    var bearing = first_corner, left = first_corner, right = first_corner
+    for edge in land.shore {
+      bearing += geometry.turn(bearing, pose.place.bearing_to(edge.to))
+      left = min(left, bearing)
+      right = max(right, bearing)
+    }
+
+    spreads.push(Spread { left, right })
+  }
+
+  spreads
+}
+
+// Goes along the skyline from left to right, and back along the waterline.
+fn corners(land: Land, boat: Point, spread: Spread, columns: Int) -> List<F64> {
+  var skyline = List<F64>(), waterline = List<F64>()
+  for column in 0..=columns {
+    // Columns crowd toward each end to round it off, and stop a hair short of only grazing it.
+    across = 0.5 - 0.49999 * (pi * F64(column) / F64(columns)).cos()
+    bearing = spread.left + (spread.right - spread.left) * across
+    (top, foot) = profile(land, boat, bearing)
+    skyline.extend([bearing * camera.pixels_per_degree, top])
+    waterline.extend([foot, bearing * camera.pixels_per_degree])
+  }
+
+  skyline + waterline.reversed()
+}
+
+// The y of the land's top and of its foot on one bearing. Land is higher where it's deeper.
+fn profile(land: Land, boat: Point, bearing: F64) -> (F64, F64) {
+  ahead = Meters { east: bearing.to_radians().sin(), north: bearing.to_radians().cos() }
+  crossings = land.shore.filter_map(edge => crossing(edge, boat, ahead)).sorted_by(meters => meters)
+  foot = camera.level(0.0, crossings.first() else F64.infinity())
+  origin = offset(Point { x: 0, y: 0 }, boat)
+  slope_length = 4.0 * F64(land.height)
+  var top = foot
+  for at in 1..crossings.size by 2 {
+    depth = crossings[at] - crossings[at - 1]
+    crest = crossings[at - 1] + min(depth / 2.0, slope_length)
+    share = (1.0 - (-depth / slope_length).exp()).sqrt()
+      * hilliness(origin.east + crest * ahead.east, origin.north + crest * ahead.north)
+    top = min(top, camera.level(F64(land.height) * share, crest))
+  }
+
+  (top, foot)
+}
+
+fn hilliness(east: F64, north: F64) -> F64 {
+  0.84 + 0.1 * (east / 110.0 + north / 170.0).sin() + 0.06 * (east / 47.0 - north / 61.0).sin()
+}
+
+data Meters { east: F64, north: F64 }
+
+fn offset(from: Point, to: Point) -> Meters {
+  scale = F64(geometry.cm_per_meter)
+  Meters { east: F64(to.x - from.x) / scale, north: F64(to.y - from.y) / scale }
+}
+
+fn Meters.dot(self, other: Meters) -> F64 { @east * other.east + @north * other.north }
+fn Meters.cross(self, other: Meters) -> F64 { @east * other.north - @north * other.east }
+
+// How far off a line of sight crosses an edge, if it does.
+fn crossing(edge: Segment, boat: Point, ahead: Meters) -> F64? {
+  (from, to) = (offset(boat, edge.from), offset(boat, edge.to))
+  if (ahead.cross(from) > 0.0) == (ahead.cross(to) > 0.0) { return none }
+  meters = from.cross(to) / (ahead.cross(to) - ahead.cross(from))
+  if meters > 0.0 { meters } else { none }
+}
+
+fn nearest(land: Land, boat: Point) -> F64 {
+  var least = F64.infinity()
+  for edge in land.shore {
+    (start, along) = (offset(boat, edge.from), offset(edge.from, edge.to))
+    share = if edge.from == edge.to {
+      0.0
+    } else {
+      (-start.dot(along) / along.dot(along)).clamp(0.0, 1.0)
+    }
+
+    least = min(least, (start.east + share * along.east).hypot(start.north + share * along.north))
+  }
+
+  least
+}
