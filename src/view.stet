@@ -4,8 +4,9 @@ import ./animation { Motion, number }
 import ./camera
 import ./geometry
 import ./harbor { Color, Harbor, Light }
-import ./lesson { Lesson }
+import ./lesson { Card, Lesson }
 import ./lookout { Appearance, Trace }
+import ./panel
 import ./scenery
 import ./skyline
 import ./ticks { Span }
@@ -30,6 +31,8 @@ pub fn draw(plan: Lesson) -> Text {
     {scenery.fog_banks(scene.fog)}
     {lights}
     {scenery.bow}
+    {plan.cards.map(card => ring(scene, card))}
+    {panel.draw(plan)}
     {scenery.compass(scene.course)}
     <rect width='1200' height='44' fill='#060a14'/>
     <text x='24' y='29' font-size='19' fill='#dfe7f5'>{scene.name}</text>
@@ -82,6 +85,15 @@ fn draw_light(scene: Harbor, light: Light, shown: Appearance) -> Html {
       .transform("translate", size.transform("scale", lamp)),
   ]
   animation.during(shown.span, scene.course.duration(), Html.join(parts))
+}
+
+fn ring(scene: Harbor, card: Card) -> Html {
+  span = card.question.span
+  circle: Html = """
+    <circle class='ring' r='17' fill='none' stroke='#8fd0ff' stroke-width='1.6' stroke-dasharray='7 3.7'/>
+    """
+  around_lamp = follow(scene, card.light, F64(card.light.height), span)
+  animation.during(span, scene.course.duration(), around_lamp.transform("translate", circle))
 }
 
 // The buoy's body or the beacon's tower, which can be made out only from nearby.

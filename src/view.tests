@@ -18,3 +18,12 @@ test "a light is drawn from when it comes into range, and not at all if it never
 test "a harbor's name can't add markup" {
   expect drawn("harbor: <b> & Co").contains("&lt;b&gt; &amp; Co")
 }
+
+test "a question's ring and card come and go together, and its answer comes last" {
+  picture = drawn("buoy A: 0,2000 Fl(3) 10s 5M")
+  expect picture.count(
+    "to='inline' begin='20s'/><set attributeName='display' to='none' begin='44s'"
+  ) == 2
+  (before_answer, _) = picture.cut_text("to='inline' begin='40s'")
+  expect picture.contains("is the A buoy") and not before_answer.contains("is the A buoy")
+}
