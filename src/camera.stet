@@ -1,10 +1,11 @@
 // Where things fall in the view. It's a panorama, so every degree of bearing is equally wide.
 import ./animation { Motion }
 import ./course { Course }
-import ./lookout
 
+// The picture spans this many degrees on each side of the bow.
+pub const half_view = 60
 pub const pixels_per_degree = 10.0
-const center = F64(lookout.half_view) * pixels_per_degree
+const center = F64(half_view) * pixels_per_degree
 
 const horizon = 340.0
 const sky_room = 240.0
@@ -32,7 +33,7 @@ pub fn turning(route: Course) -> Motion {
 // Angles off the bow go on past a full circle, so a shape may come into the picture some whole
 // circles from where it's drawn. Given its left and right ends over time, lists those x offsets.
 pub fn laps(extents: [(F64, F64)]) -> List<F64> {
-  edge = F64(lookout.half_view) + 5.0  // Labels overhang a little.
+  edge = F64(half_view) + 5.0  // Labels overhang a little.
   var needed = Set<Int>()
   for (left, right) in extents {
     for lap in -whole_circles(edge + right)..=whole_circles(edge - left) { needed.add(lap) }

@@ -1,17 +1,15 @@
 // Works out what can be seen from the deck. The pictures and the quiz all go by its answers.
+import ./camera
 import ./geometry { Fan, Height, Point, Segment, Weights }
 import ./harbor { Bearing, Color, Harbor, Land, Light, full_circle }
 import ./ticks { Span }
 
-// The picture spans this many degrees on each side of the bow.
-pub const half_view = 60
-
 // A light is sighted in a tick only if it can be seen throughout it, whether or not it's flashing.
-// `off_bow` is in tenths of a degree, to starboard.
-pub data Sighting { color: Color, off_bow: i16 }
+// `off_bow` is in tenths of a degree, to starboard, and each is a pixel. `level` is its y.
+pub data Sighting { color: Color, off_bow: i16, level: i16 }
 
 // Leaves a margin, so that a ring around the light is in the picture too.
-pub fn Sighting.is_in_picture(self) -> Bool { Int(@off_bow).abs() <= (half_view - 3) * 10 }
+pub fn Sighting.is_in_picture(self) -> Bool { Int(@off_bow).abs() <= (camera.half_view - 3) * 10 }
 
 // A light, and how it's seen in each tick of the passage.
 pub data Trace { light: Light, sightings: List<Sighting?> }
@@ -126,7 +124,9 @@ fn sight(light: Light, stretch: Segment, heading: F64) -> Sighting? {
   }
 
   color = try light.color_on(as_bearing(in_tenths(first)))
-  Sighting { color, off_bow: i16(in_tenths(geometry.turn(heading, first))) }
+  level = camera.level(F64(light.height), stretch.from.meters_to(light.place)).round().to_int()
+    else panic("a level is in the picture")
+  Sighting { color, off_bow: i16(in_tenths(geometry.turn(heading, first))), level: i16(level) }
 }
 
 fn in_tenths(degrees: F64) -> Int {

@@ -1,15 +1,12 @@
 // Decides which light to ask about, and when.
 import ./harbor { Color }
-import ./lookout { Trace }
+import ./lookout { Sighting, Trace }
 import ./ticks { Span }
 
 // These are in ticks.
 const shortest_question = 80
 const answer_time = 40
 const longest_wait = 100  // For a light that's about to be lost, when another could be asked now.
-
-// Another light this close would be in the ring too. It's in tenths of a degree.
-const elbow_room = 20
 
 // The light is ringed throughout the span, which ends with the answer. `light` indexes the traces.
 pub data Question { light: Size, color: Color, span: Span }
@@ -124,10 +121,17 @@ fn stands_out(traces: [Trace], alike: [Bool], light: Size, color: Color, tick: S
   seen = traces[light].sightings[tick] else return false
   if seen.color != color or not seen.is_in_picture() { return false }
   for index, other in traces {
-    if index != light and other.sightings[tick] is some(rival) and rival.color == color {
-      if alike[index] or (Int(rival.off_bow) - seen.off_bow).abs() < elbow_room { return false }
+    if index != light and other.sightings[tick] is some(rival) {
+      if (alike[index] and rival.color == color) or crowds(rival, seen) { return false }
     }
   }
 
   true
+}
+
+// A light of the same color mustn't share the ring, and one of any color mustn't cover the lamp.
+fn crowds(rival: Sighting, seen: Sighting) -> Bool {
+  pixels_apart =
+    max((Int(rival.off_bow) - seen.off_bow).abs(), (Int(rival.level) - seen.level).abs())
+  pixels_apart < if rival.color == seen.color { 20 } else { 8 }
 }

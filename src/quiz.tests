@@ -46,3 +46,8 @@ test "the watch starts again when a light changes color" {
   text = "course: 0:00 -100,0  2:00 100,600\nbeacon A: 0,3000 Fl 5s 9M G 0-90 R 270-360"
   expect asked(text) == "A G 100, A R 750"
 }
+
+test "lights in line get questions only if one is well above the other" {
+  expect asked(anchored + ahead + "buoy B: 0,500 F R 5M") == ""
+  expect asked(anchored + ahead + "beacon B: 0,1200 F 30m 5M") == "A W 200"
+}

@@ -13,9 +13,10 @@ import ./ticks { Span }
 
 pub fn draw(plan: Lesson) -> Text {
   scene = plan.harbor
-  var lights = List<Html>()
+  var structures = List<Html>(), lights = List<Html>()
   for trace in plan.traces {
     for shown in forward_of_beam(trace).appearances() {
+      structures.push(structure(scene, trace.light, shown.span))
       lights.push(draw_light(scene, trace.light, shown))
     }
   }
@@ -29,6 +30,7 @@ pub fn draw(plan: Lesson) -> Text {
     {scenery.sky_and_sea(scene.course, scene.fog)}
     {skyline.draw(scene)}
     {scenery.fog_banks(scene.fog)}
+    {structures}
     {lights}
     {scenery.bow}
     {plan.cards.map(card => ring(scene, card))}
@@ -78,7 +80,6 @@ fn draw_light(scene: Harbor, light: Light, shown: Appearance) -> Html {
     """
   size = Motion(shown.span, 5, tick => [apparent_size(scene, light, tick)])
   parts = [
-    structure(scene, light, shown.span),
     follow(scene, light, 0.0, shown.span)
       .transform("translate", size.transform("scale", reflection)),
     follow(scene, light, F64(light.height), shown.span)
@@ -107,7 +108,8 @@ fn structure(scene: Harbor, light: Light, span: Span) -> Html {
   })
 
   clarity = Motion(span, 1, tick => [scene.fog.transmission(meters_away(scene, light, tick))])
-  clarity.fade("<g fill='#02040a'>{outline.polygon()}</g>")
+  body = clarity.fade("<g fill='#02040a'>{outline.polygon()}</g>")
+  animation.during(span, scene.course.duration(), body)
 }
 
 // A light swells as it comes in from the limit of its reach, and again when it's close aboard.
