@@ -14,23 +14,26 @@ const degrees_per_column = 2.0
 const finest_step = 20
 
 pub fn draw(scene: Harbor) -> Html {
-  route = scene.course
-  var layers = List<Html>()
-  for index, land in scene.lands {
-    clarity = Motion(route.span(), 1, tick => [
-      scene.fog.transmission(nearest(land, route.pose(tick).place)),
-    ])
+  layers = List.filled_by(scene.lands.size, index => layer(scene, index))
+  camera.turning(scene.course).transform("translate", "<g style='isolation:isolate'>{layers}</g>")
+}
 
-    // Land is painted in the fog's color, and darkened by how clearly it's seen. Where two lands
-    // overlap, the darker is the nearer, so they never need sorting.
-    shade = clarity.fade(animation.copy_of("land", index))
-    layers.push("""
-      <g style='mix-blend-mode:darken' fill='#2b3950'>
-      <g id='land-{index}'>{silhouette(route, land)}</g><g fill='#01030a'>{shade}</g></g>
-      """)
-  }
+// Land looms up in the fog's color, and then darkens as it's seen more clearly. Where two lands
+// overlap, the darker is the nearer, so they never need sorting.
+fn layer(scene: Harbor, index: Int) -> Html {
+  land = scene.lands[index]
+  looming = Motion(scene.course.span(), 1, tick => [min(6.0 * clarity(scene, land, tick), 1.0)])
+  darkening = Motion(scene.course.span(), 1, tick => [clarity(scene, land, tick)])
+  shade = darkening.fade(animation.copy_of("land", index))
+  painted: Html = """
+    <g fill='#2b3950'><g id='land-{index}'>{silhouette(scene.course, land)}</g></g>
+    <g fill='#01030a'>{shade}</g>
+    """
+  "<g style='mix-blend-mode:darken'>{looming.fade(painted)}</g>"
+}
 
-  camera.turning(route).transform("translate", "<g style='isolation:isolate'>{layers}</g>")
+fn clarity(scene: Harbor, land: Land, tick: Int) -> F64 {
+  scene.fog.transmission(nearest(land, scene.course.pose(tick).place))
 }
 
 fn silhouette(route: Course, land: Land) -> Html {
