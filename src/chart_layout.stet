@@ -1,6 +1,6 @@
 // Fits a harbor into the chart's square, and finds room for its labels.
-import ./geometry { Point }
-import ./harbor { Harbor }
+import ./geometry { Coordinate, Point }
+import ./harbor { Harbor, Land }
 
 pub const side = 840.0  // In pixels, as is all that's on paper.
 const margin = 50.0
@@ -8,10 +8,11 @@ const margin = 50.0
 pub data Spot { x: F64, y: F64 }
 pub type Projection { center: Point, pub readonly pixels_per_meter: F64 }
 
+// Frames the course and the lights, and so all that can come between them. Land may run off the
+// edge.
 pub fn Projection.new(scene: Harbor) -> Projection {
   var points = scene.course.waypoints.map(waypoint => waypoint.place)
   for light in scene.lights { points.push(light.place) }
-  for land in scene.lands { points.append(land.shore.map(edge => edge.from)) }
 
   var low = points[0], high = points[0]
   for point in points {
@@ -33,6 +34,28 @@ pub fn Projection.spot(self, point: Point) -> Spot {
     x: side / 2.0 + scale * F64(point.x - @center.x),
     y: side / 2.0 - scale * F64(point.y - @center.y),
   }
+}
+
+fn Projection.point(self, spot: Spot) -> Point? {
+  scale = F64(geometry.cm_per_meter) / @pixels_per_meter
+  east = try ((spot.x - side / 2.0) * scale).round().to_int()
+  north = try ((side / 2.0 - spot.y) * scale).round().to_int()
+  Point { x: try Coordinate.of(@center.x + east), y: try Coordinate.of(@center.y + north) }
+}
+
+// A spot ashore, near the middle of the part of the land that's on the chart.
+pub fn Projection.inland(self, land: Land) -> Spot? {
+  var ashore = List<Spot>()
+  for row in 2..=58 {
+    for column in 4..=56 {
+      spot = Spot { x: side * F64(column) / 60.0, y: side * F64(row) / 60.0 }
+      if @point(spot) is some(point) and land.holds(point) { ashore.push(spot) }
+    }
+  }
+
+  x = ashore.sum(spot => spot.x) / F64(ashore.size)
+  y = ashore.sum(spot => spot.y) / F64(ashore.size)
+  ashore.min_by(spot => (spot.x - x).hypot(spot.y - y))
 }
 
 // A round number of meters, for the grid and the scale bar.

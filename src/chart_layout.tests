@@ -14,3 +14,14 @@ test "labels keep off each other, and stay on the paper" {
   expect place_label(edit taken, anchor, 80.0, 30.0).x < 360.0
   expect place_label(edit taken, Spot { x: 790.0, y: 90.0 }, 80.0, 30.0).x < 790.0
 }
+
+test "land is named only where it's on the chart" {
+  scene = harbor_file.parse("""
+    course: 0:00 0,0  1:00 0,740
+    land Near: 5m 200,0 9000,0 9000,700 200,700
+    land Far: 5m 0,5000 100,5000 0,5100
+    """)
+  paper = Projection(scene)
+  expect paper.inland(scene.lands[0]) is some(spot) and 620.0 < spot.x < side
+  expect paper.inland(scene.lands[1]) is none
+}

@@ -2,6 +2,7 @@
 import cli
 import io
 import system
+import ./chart
 import ./entries { Mistake }
 import ./fog { Fog }
 import ./harbor_file
@@ -20,6 +21,7 @@ Options is cli.Cli { harbor as "HARBOR", folder as "FOLDER", fog as "--fog FOG" 
 
 table Output | file_name: Str {
   view       | "view.svg"
+  chart      | "chart.svg"
   questions  | "questions.txt"
   answers    | "answers.txt"
 }
@@ -27,6 +29,7 @@ table Output | file_name: Str {
 fn Output.contents(self, plan: Lesson) -> Text {
   match self {
     :view => view.draw(plan)
+    :chart => chart.draw(plan)
     :questions => sheets.questions(plan)
     :answers => sheets.answers(plan)
   }

@@ -1,0 +1,16 @@
+import ./harbor_file
+
+const cove = "course: 0:00 0,0  1:40 0,500\nbeacon Rock & Roll: 0,740 Iso 4s 5M G 000-090"
+
+test "the chart has each light, its rhythm and where it's asked about" {
+  picture = draw(lesson.prepare(harbor_file.parse(cove)))
+  expect picture.count(">Rock &amp; Roll<") == 2
+  expect picture.count(">Iso G 4s 10m 5M<") == 2
+  expect picture.contains("M2 31h133m133 0")
+  expect picture.contains("translate(420 750)'><circle r='8'")
+}
+
+test "a sector that's seen when looking north to east lies south to west of its light" {
+  drawn = sectors(Spot { x: 200.0, y: 200.0 }, harbor_file.parse(cove).lights[0])
+  expect drawn.text().contains("M200 295A95 95 0 0 1 105 200")
+}
