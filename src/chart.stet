@@ -92,7 +92,7 @@ fn sectors(lamp: Spot, light: Light) -> Html {
     drawn.push("""
       <path d='M{pair(lamp)}L{arc}z' fill='{ink(sector.color)}' opacity='0.16'/>
       <path d='M{arc}' fill='none' stroke='{ink(sector.color)}' stroke-width='6'/>
-      <path d='M{pair(lamp.toward(first, 600.0))}L{pair(lamp)}L{pair(lamp.toward(last, 600.0))}'
+      <path d='M{pair(lamp.toward(first, side))}L{pair(lamp)}L{pair(lamp.toward(last, side))}'
        fill='none' stroke='#6b7480' stroke-width='0.6' stroke-dasharray='3 3'/>
       """)
   }
@@ -134,6 +134,11 @@ fn labels(paper: Projection, plan: Lesson) -> Html {
   var taken =
     scene.lights.map(light => Patch { center: paper.spot(light.place), width: 26.0, height: 26.0 })
   for light in scene.lights { taken.append(arc_patches(paper.spot(light.place), light)) }
+  for step in 0..=100 {
+    on_course = scene.course.pose(scene.course.duration() * step / 100).place
+    taken.push(Patch { center: paper.spot(on_course), width: 5.0, height: 5.0 })
+  }
+
   for card in plan.cards {
     spot = paper.spot(scene.course.pose(card.question.span.start).place)
     taken.push(Patch { center: spot, width: 18.0, height: 18.0 })
@@ -164,7 +169,7 @@ fn labels(paper: Projection, plan: Lesson) -> Html {
   }
 
   for land in scene.lands {
-    middle = paper.inland(land) else continue
+    middle = paper.inland(land, text_width(land.name), taken) else continue
     drawn.push(placed(middle, "<text y='4' font-style='italic' fill='#6d5f38'>{land.name}</text>"))
   }
 

@@ -43,8 +43,8 @@ fn Projection.point(self, spot: Spot) -> Point? {
   Point { x: try Coordinate.of(@center.x + east), y: try Coordinate.of(@center.y + north) }
 }
 
-// A spot ashore, near the middle of the part of the land that's on the chart.
-pub fn Projection.inland(self, land: Land) -> Spot? {
+// A free spot for a name, near the middle of the part of the land that's on the chart.
+pub fn Projection.inland(self, land: Land, width: F64, taken: [Patch]) -> Spot? {
   var ashore = List<Spot>()
   for row in 2..=58 {
     for column in 4..=56 {
@@ -55,7 +55,10 @@ pub fn Projection.inland(self, land: Land) -> Spot? {
 
   x = ashore.sum(spot => spot.x) / F64(ashore.size)
   y = ashore.sum(spot => spot.y) / F64(ashore.size)
-  ashore.min_by(spot => (spot.x - x).hypot(spot.y - y))
+  ashore.min_by(spot => {
+    name = Patch { center: spot, width, height: 16.0 }
+    (taken.any(other => name.overlap(other) > 0.0), (spot.x - x).hypot(spot.y - y))
+  })
 }
 
 // A round number of meters, for the grid and the scale bar.

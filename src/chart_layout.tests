@@ -22,6 +22,6 @@ test "land is named only where it's on the chart" {
     land Far: 5m 0,5000 100,5000 0,5100
     """)
   paper = Projection(scene)
-  expect paper.inland(scene.lands[0]) is some(spot) and 620.0 < spot.x < side
-  expect paper.inland(scene.lands[1]) is none
+  expect paper.inland(scene.lands[0], 30.0, []) is some(spot) and 620.0 < spot.x < side
+  expect paper.inland(scene.lands[1], 30.0, []) is none
 }

@@ -22,7 +22,8 @@ pub fn draw(plan: Lesson) -> Text {
   }
 
   picture: Html = """
-    <svg xmlns='http://www.w3.org/2000/svg' viewBox='0 0 1200 720' font-family='sans-serif'>
+    <svg xmlns='http://www.w3.org/2000/svg' viewBox='0 0 1200 720' font-family='sans-serif'
+     style='background:#060a14'>
     <title>{scene.name} from the deck</title>
     <defs>{scenery.paints}{Color.all.map(color => glow(color))}</defs>
     <clipPath id='frame'><rect width='1200' height='720'/></clipPath>
