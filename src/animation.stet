@@ -77,10 +77,14 @@ pub fn Motion.new(span: Span, finest: Int, values_at: fn(Int) -> List<F64>) -> M
     farthest = min(from.tick + widest_gap, span.end)
     var to = Frame { tick: farthest, values: values_at(farthest) }
     while to.tick - from.tick > finest {
-      tick = (from.tick + to.tick) / 2
-      middle = Frame { tick, values: values_at(tick) }
-      if is_in_line(from, middle, to) { break }
-      to = middle
+      // The middle alone would miss an S-bend, such as the bow makes in a turn.
+      probes = [1, 2, 3].map(quarters => {
+        tick = from.tick + (to.tick - from.tick) * quarters / 4
+        Frame { tick, values: values_at(tick) }
+      })
+
+      if probes.all(probe => is_in_line(from, probe, to)) { break }
+      to = probes[1]
     }
 
     frames.push(to)

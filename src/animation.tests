@@ -30,3 +30,7 @@ test "keyframes are sparse on a straight line, and follow a curve closely" {
     }
   }
 }
+
+test "an S-bend isn't taken for a straight line" {
+  expect Motion(Span { start: 0, end: 100 }, 1, tick => [F64(tick - 50).powi(3)]).frames.size > 2
+}
