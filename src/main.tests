@@ -63,3 +63,34 @@ test "a run that's refused saves nothing" with scenarios {
     expect read_file("out/questions.txt") is none
   })
 }
+
+// Any harbor is either refused, or drawn with finite numbers.
+fn check_drawable(text: Str) {
+  plan = lesson.prepare(harbor_file.parse(text) catch Mistake(_) { return })
+  for output in Output.all {
+    contents = output.contents(plan).lower_ascii()
+    expect not contents.contains("nan") and not contents.contains("inf")
+  }
+}
+
+type Meter = Int where 0 <= it <= 4
+
+// On so small a grid, the boat runs over lights and land has no area.
+test "a degenerate harbor doesn't crash the program" (places: [(Meter, Meter); 6]) {
+  set_time_limit(120s)
+  at = places.map(((x, y)) => "{x},{y}")
+  check_drawable("""
+    fog: 0.01M
+    course: 0:00 {at[0]}  0:02 {at[1]}
+    beacon A: {at[2]} VQ 0.01M
+    land: 1m {at[3]} {at[4]} {at[5]}
+    """)
+}
+
+test "nor does a damaged file" (position: u16, new_byte: u8?) {
+  set_time_limit(120s)
+  var input = copy "{cove}\nland: 5m 50,0 90,0 90,40\nfog: 2M".bytes
+  index = Int(position) % input.size
+  if new_byte is some(byte) { input[index] = byte } else { input.truncate(index) }
+  check_drawable(input.utf8_lossy())
+}
