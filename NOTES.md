@@ -17,3 +17,22 @@
 5. No look-alike is visible in all that time.
 6. Exactly one of a question's choices fits the light.
 7. The view, the chart and the question sheets tell the same story.
+
+## Other rules
+- A charted range is for a visibility of 10M. Fog shortens it by Allard's law, so a strong light is
+  seen beyond the visibility. Clearer air doesn't lengthen it, and the earth's curve is ignored.
+- A light that's hidden for any part of a tenth of a second is hidden for all of it.
+- A flash lasts 0.5 s and an eclipse 1 s, or 0.3 s and 0.5 s if the period is tight. A period is
+  refused if it leaves no clear pause after the last group. Alternating lights are refused.
+- Lights start at different points of their periods, by their order in the file. The same harbor and
+  fog always give the same files.
+- The view spans 60° on each side of the bow, and draws heights three times too large. It plays
+  once, and then holds its last moment with the lights still flashing.
+- The chart frames the course and the lights, so land may run off its edge.
+- Each color of a light gets at most one question, and a fixed light gets none. Nor does a light
+  while another would cover it, or one of its color would share its ring.
+- A question starts as its light's period does. It's open for two more periods, or 8 s if that's
+  longer, and then its answer shows for 4 s.
+- A harbor is refused if the boat runs aground, a buoy is on land, two sectors of a light overlap or
+  two lights have the same name.
+- A run replaces the four files in its folder, unless one of them is the harbor's own file.
