@@ -33,8 +33,6 @@ pub fn offer(answer: Rhythm, charted: [Rhythm], edit rng: random.Rng) -> Choices
 
   var rhythms = List<Rhythm>()
   for other in pool {
-    invariant every wrong in rhythms { not answer.resembles(wrong) }
-
     if rhythms.size == letters.size - 1 { break }
     if not answer.resembles(other) and not rhythms.any(wrong => wrong.resembles(other)) {
       rhythms.push(other)

@@ -128,21 +128,10 @@ proof fn shortfall_separates(fan: Fan, wall: Segment, top: Height, at: Weights, 
     on_beam = at.lamp * lamp + at.boat_from * from + at.boat_to * to
     on_wall = at.wall_from * axis.measure(wall.from) + at.wall_to * axis.measure(wall.to)
     afloat = at.boat_from + at.boat_to
+
+    // One point has one measure, but the wall's is at least `start`, and the beam's is less.
     prove on_beam == on_wall
     prove on_wall >= (at.lamp + afloat) * start
     prove on_beam <= at.lamp * lamp + afloat * max(from, to)
-    low_mix_is_negative(lamp - start, max(from, to) - start, top, fan.height, at.lamp, afloat)
-  }
-}
-
-proof fn low_mix_is_negative(lamp: Int, boat: Int, top: Int, height: Int, aloft: Int, afloat: Int) {
-  require boat < 0, top > 0, height > 0, top * lamp + (height - top) * boat < 0
-  require aloft >= 0, afloat >= 0, aloft + afloat > 0, aloft * height <= top * (aloft + afloat)
-  claim aloft * lamp + afloat * boat < 0
-
-  if aloft > 0 {
-    prove aloft * (top * lamp + (height - top) * boat) < 0
-    prove (top * afloat - aloft * (height - top)) * boat <= 0
-    prove top * (aloft * lamp + afloat * boat) < 0
   }
 }

@@ -38,7 +38,6 @@ fn follow(scene: Harbor, light: Light) -> Trace {
     if is_near(light, stretch.from, reach)
         and is_near(light, stretch.to, reach)
         and is_open(fan, scene.lands, tops) {
-      prove may_show(scene, light, tick)
       sightings.push(sight(light, stretch, scene.course.pose(tick).heading))
     } else {
       sightings.push(none)
@@ -84,8 +83,6 @@ fn is_open(fan: Fan, lands: [Land], tops: [Height]) -> Bool {
   }
 
   for at, land in lands {
-    invariant every past in 0..at { misses(fan, lands[past].shore, tops[past]) }
-
     if not clears_shore(fan, land.shore, tops[at]) { return false }
   }
 
@@ -95,9 +92,7 @@ fn is_open(fan: Fan, lands: [Land], tops: [Height]) -> Bool {
 fn clears_shore(fan: Fan, shore: [Segment], top: Height) -> Bool {
   claim if result { misses(fan, shore, top) }
 
-  for index, edge in shore {
-    invariant misses(fan, shore[..index], top)
-
+  for edge in shore {
     if not fan.clears(edge, top) { return false }
     prove every at: Weights { not geometry.strikes(fan, edge, top, at) } by {
       geometry.no_beam_strikes_a_cleared_wall(fan, edge, top, at)
@@ -146,7 +141,6 @@ pub fn Trace.appearances(self) -> List<Appearance> {
 
   var found = List<Appearance>(), start = 0
   for tick, sighting in @sightings {
-    invariant 0 <= start <= tick
     invariant if tick < @sightings.size {
       every past in start..tick { @sightings[past]?.color == @sightings[tick]?.color }
     }

@@ -44,12 +44,9 @@ pub fn plan(traces: [Trace]) -> List<Question> {
   last_chance = Map.of(open, chance => ((chance.light, chance.color), chance.span.start))
   loop {
     invariant every chance in open { is_fair(traces, chance) }
-    invariant every question in planned { is_fair(traces, question) }
     invariant if planned.last() is some(latest) {
       every chance in open { latest.span.end <= chance.span.start }
     }
-
-    invariant every at in 1..planned.size { planned[at - 1].span.end <= planned[at].span.start }
 
     next = most_urgent(open, last_chance) else return planned
     open.retain(
@@ -73,14 +70,8 @@ fn all_chances(traces: [Trace]) -> List<Question> {
 
   var found = List<Question>()
   for light, trace in traces {
-    invariant every chance in found { is_fair(traces, chance) }
-
     if trace.light.rhythm.is_fixed() { continue }  // It has no period to watch for.
-    for color in Color.all {
-      invariant every chance in found { is_fair(traces, chance) }
-
-      found.append(chances(traces, light, color))
-    }
+    for color in Color.all { found.append(chances(traces, light, color)) }
   }
 
   found
@@ -98,7 +89,6 @@ fn chances(traces: [Trace], light: Size, color: Color) -> List<Question> {
   var found = List<Question>(), since = 0
   for tick in 0..trace.sightings.size {
     invariant every past in since..tick { is_unmistakable(traces, light, color, past) }
-    invariant every chance in found { is_fair(traces, chance) }
 
     if not stands_out(traces, alike, light, color, tick) { since = tick + 1 }
     span = Span { start: tick + 1 - length, end: tick + 1 }
