@@ -14,3 +14,11 @@ test "a sector that's seen when looking north to east lies south to west of its 
   drawn = sectors(Spot { x: 200.0, y: 200.0 }, harbor_file.parse(cove).lights[0])
   expect drawn.text().contains("M200 295A95 95 0 0 1 105 200")
 }
+
+test "the boat sails along the charted course, and points along it" {
+  scene = harbor_file.parse("course: 0:00 0,0  0:10 -740,0")
+  expect draw(lesson.prepare(scene)).contains("<polyline points='790 420 50 420'")
+  sailing = boat(Projection(scene), scene.course).into_text()
+  expect sailing.contains("type='translate' values='790 420;50 420'")
+  expect sailing.contains("type='rotate' values='270;270'")
+}

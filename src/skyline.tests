@@ -22,3 +22,10 @@ test "land doesn't jump as the boat goes right round it" {
 
   expect (spreads[2400].left - spreads[0].left).round() == -360.0
 }
+
+test "land that's dead ahead is drawn in the middle of the picture" {
+  scene = harbor_file.parse(island + "course: 0:00 0,0  0:01 0,0")
+  drawn = draw(scene).into_text()
+  expect drawn.contains("<g transform='translate(600 0)'>")
+  expect drawn.contains("<g transform='translate(0)'>\n<polygon points='-450 ")
+}

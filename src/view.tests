@@ -27,3 +27,24 @@ test "a question's ring and card come and go together, and its answer comes last
   (before_answer, _) = picture.cut_text("to='inline' begin='40s'")
   expect picture.contains("is the A buoy") and not before_answer.contains("is the A buoy")
 }
+
+// A color's letter for each glow of it.
+fn glows(picture: Str) -> Text {
+  Color.all.map(color => color.letter.repeat(picture.count("url(#{color.name})"))).join("")
+}
+
+test "a lamp and its reflection have the color of the sector that the boat is in" {
+  picture = drawn("beacon A: 300,2000 Iso 4s 5M G 000-010 R 010-020 Y 020-030")
+
+  // The bearing reaches 010 at 29.9 s. The tower is drawn again then, and so is the light.
+  expect picture.split_text("to='inline' begin='29.9s'").map(part => glows(part))
+    == ["", "GG", "RR"]
+}
+
+test "a reflection flashes with its lamp" {
+  scene = harbor_file.parse(northward + "buoy A: 0,2000 Fl(3) 10s 5M")
+  shown = Appearance { color: :white, span: scene.course.span() }
+  switch = animation.flashing(scene.lights[0]).into_text()
+  light = draw_light(scene, scene.lights[0], shown).into_text()
+  expect light.contains("{switch}\n<ellipse") and light.contains("{switch}\n<circle")
+}
