@@ -9,7 +9,8 @@ import os
 import random
 import re
 import subprocess
-import xml.etree.ElementTree as xml
+
+import svg
 
 RHYTHMS = {4: "Fl", 4.1: "Fl", 10: "Fl(3)", 2: "Iso", 6: "Oc", 15: "Q(9)"}
 TWINS = {4: 4.1, 4.1: 4}
@@ -59,35 +60,23 @@ class Harbor:
         )
 
 
-def seconds(element, name):
-    return float(element.get(name).rstrip("s"))
-
-
 def displayed(view, kind):
-    """Yields the ticks in which each lamp or ring is displayed, and the group that moves it."""
-    for group in view.findall(".//{*}g[@display]"):
-        for mover in group.findall("{*}g"):
-            if mover.find(f".//*[@class='{kind}']") is not None:
-                times = [seconds(switch, "begin") for switch in group.findall("{*}set")] + [PASSAGE]
-                yield range(round(times[0] * 10), round(times[1] * 10)), mover
+    """Yields each lamp or ring, with the ticks in which it's displayed."""
+    for node in view.below():
+        if node.get("class") == kind:
+            yield [tick for tick in range(PASSAGE * 10) if node.is_displayed(tick / 10)], node
 
 
-def x_at(mover, time):
-    motion = mover.find("{*}animateTransform")
-    share = (time - seconds(motion, "begin")) / seconds(motion, "dur")
-    keys = [float(key) for key in motion.get("keyTimes").split(";")]
-    xs = [float(value.split()[0]) for value in motion.get("values").split(";")]
-    at = max(index for index, key in enumerate(keys) if key <= share)
-    return xs[at] + (xs[at + 1] - xs[at]) * (share - keys[at]) / (keys[at + 1] - keys[at])
+def x_at(node, time):
+    return node.place(time)[0]
 
 
 def check_lamps(harbor, view):
-    """Returns the group that moves each lamp, by its period and tick."""
-    compass = view.find(".//{*}g[@text-anchor='middle']/{*}g")
+    """Returns each lamp that's displayed, by its period and tick."""
+    compass = next(text for text in view.below("text") if text.text == "000")
     lamps = {}
-    for ticks, mover in displayed(view, "lamp"):
-        period = seconds(mover.find(".//*[@class='lamp']/{*}animate"), "dur")
-        lamps.update({(period, tick): mover for tick in ticks})
+    for ticks, lamp in displayed(view, "lamp"):
+        lamps.update({(lamp.animations["opacity"].length, tick): lamp for tick in ticks})
 
     for tick in range(1, PASSAGE * 10 - 1):
         time = tick / 10
@@ -111,8 +100,8 @@ def check_questions(view, lamps, key):
     assert len(rings) == len(answers)
     for (ticks, ring), (minute, second, name) in zip(rings, answers):
         period = float(name)
-        assert ticks.start == int(minute) * 600 + round(float(second) * 10)
-        for tick in range(ticks.start - round(20 * period), ticks.stop):
+        assert ticks[0] == int(minute) * 600 + round(float(second) * 10)
+        for tick in range(ticks[0] - round(20 * period), ticks[-1] + 1):
             x = x_at(lamps[period, tick], tick / 10)
             assert 0 < x < 1200 and (TWINS.get(period), tick) not in lamps, (period, tick)
             assert tick not in ticks or abs(x_at(ring, tick / 10) - x) < 1.5, (period, tick)
@@ -126,8 +115,8 @@ for seed in range(20):
     with open("harbor", "w") as file:
         file.write(harbor.text())
     subprocess.run([os.environ["PROGRAM"], "harbor", "out"], check=True)
-    xml.parse("out/chart.svg")
-    view = xml.parse("out/view.svg")
+    svg.load("out/chart.svg")
+    view = svg.load("out/view.svg")
     with open("out/answers.txt", encoding="utf-8") as file:
         questions += check_questions(view, check_lamps(harbor, view), file.read())
 assert questions >= 20, questions
