@@ -76,21 +76,30 @@ pub fn Motion.new(span: Span, finest: Int, values_at: fn(Int) -> List<F64>) -> M
     from = frames[frames.size - 1]
     farthest = min(from.tick + widest_gap, span.end)
     var to = Frame { tick: farthest, values: values_at(farthest) }
-    while to.tick - from.tick > finest {
-      // The middle alone would miss an S-bend, such as the bow makes in a turn.
-      probes = [1, 2, 3].map(quarters => {
-        tick = from.tick + (to.tick - from.tick) * quarters / 4
-        Frame { tick, values: values_at(tick) }
-      })
-
-      if probes.all(probe => is_in_line(from, probe, to)) { break }
-      to = probes[1]
+    while to.tick - from.tick > finest and not is_straight(from, to, values_at) {
+      middle = (from.tick + to.tick) / 2
+      to = Frame { tick: middle, values: values_at(middle) }
     }
 
     frames.push(to)
   }
 
   Motion { frames }
+}
+
+// The middle alone would miss an S-bend, such as the bow makes in a turn. And a waypoint can put a
+// kink at any whole second.
+fn is_straight(from: Frame, to: Frame, values_at: fn(Int) -> List<F64>) -> Bool {
+  for quarters in 1..=3 {
+    tick = from.tick + (to.tick - from.tick) * quarters / 4
+    if not is_in_line(from, Frame { tick, values: values_at(tick) }, to) { return false }
+  }
+
+  for tick in (from.tick + 1).round_up(ticks.per_second)..to.tick by ticks.per_second {
+    if not is_in_line(from, Frame { tick, values: values_at(tick) }, to) { return false }
+  }
+
+  true
 }
 
 fn is_in_line(from: Frame, middle: Frame, to: Frame) -> Bool {

@@ -34,3 +34,9 @@ test "keyframes are sparse on a straight line, and follow a curve closely" {
 test "an S-bend isn't taken for a straight line" {
   expect Motion(Span { start: 0, end: 100 }, 1, tick => [F64(tick - 50).powi(3)]).frames.size > 2
 }
+
+test "nor is a dart out and back that takes two seconds" {
+  peak = 10 * each(1..10)
+  dart = Motion(Span { start: 0, end: 100 }, 1, tick => [F64(max(10 - (tick - peak).abs(), 0))])
+  expect dart.frames.any(frame => frame.values[0] > 9.5)
+}

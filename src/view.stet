@@ -79,7 +79,8 @@ fn draw_light(scene: Harbor, light: Light, shown: Appearance) -> Html {
     <g>{animation.flashing(light)}
     <ellipse cy='17' rx='5' ry='26' fill='url(#{color.name})' opacity='0.45'/></g>
     """
-  size = Motion(shown.span, 5, tick => [apparent_size(scene, light, tick)])
+  reach = F64(scene.fog.reach(light.range)) / F64(geometry.cm_per_meter)
+  size = Motion(shown.span, 5, tick => [apparent_size(meters_away(scene, light, tick), reach)])
   parts = [
     follow(scene, light, 0.0, shown.span)
       .transform("translate", size.transform("scale", reflection)),
@@ -114,9 +115,7 @@ fn structure(scene: Harbor, light: Light, span: Span) -> Html {
 }
 
 // A light swells as it comes in from the limit of its reach, and again when it's close aboard.
-fn apparent_size(scene: Harbor, light: Light, tick: Int) -> F64 {
-  meters = meters_away(scene, light, tick)
-  reach = F64(scene.fog.reach(light.range)) / F64(geometry.cm_per_meter)
+fn apparent_size(meters: F64, reach: F64) -> F64 {
   0.6 + 0.6 * (1.0 - meters / reach) + 150.0 / (meters + 100.0)
 }
 
