@@ -1,0 +1,117 @@
+"""Makes up harbors, and writes them as an instructor would.
+
+Each light of a harbor has a rhythm of its own, whose period identifies it in the picture.
+"""
+import itertools
+import math
+
+from model import COLORS, Harbor, Land, Light, bearing
+
+ALL_ROUND_WHITE = [("W", 0, 360)]
+USUAL_HEIGHTS = {"buoy": 3, "beacon": 10}
+RHYTHMS = ["F", "Q", "VQ", "Iso 2s", "Fl 4s", "Fl 4.1s", "Q(2) 5s", "Fl(2) 5.5s", "Oc 6s",
+           "Mo(A) 7s", "Fl(3) 10s"]
+
+
+def meters(east, north):
+    return 100 * east, 100 * north
+
+
+def in_lanes(rng):
+    """White beacons, two of them look-alikes, which islands hide in turn from a northbound boat."""
+    visibility = rng.choice([10, 3, 0.8])
+    stops = [(2 * y, meters(rng.randint(-150, 150), y)) for y in (0, 500, 1000)]
+    lights = []
+    for rhythm in ["Fl 4s", "Fl 4.1s", "Fl(3) 10s", "Iso 2s", "Oc 6s", "Q(9) 15s"]:
+        place = meters(rng.choice([-1, 1]) * rng.randint(500, 700), rng.randint(400, 2000))
+        miles = rng.choice([0.6, 1, 4])
+        lights.append(Light(f"No. {len(lights)}", "beacon", place, rhythm, 10, miles, ALL_ROUND_WHITE))
+    islands = [
+        Land(9, [meters(sign * rng.randint(200, 450), y + rng.randint(0, 250)) for _ in range(3)])
+        for sign in (-1, 1) for y in (400, 1100)
+    ]
+    return Harbor(visibility, stops, islands, lights)
+
+
+def winding(rng):
+    """A boat that goes any way, waits and turns sharply, among lights of every kind."""
+    harbor = Harbor(rng.choice([10, 20, 3, 1, 0.4]), winding_course(rng), [], [])
+    while len(harbor.lands) < 3:
+        land = island(rng, ahead(rng, harbor))
+        legs = itertools.pairwise(place for _, place in harbor.stops)
+        if not land.holds(harbor.boat(0)) and not any(any(land.crossings(*leg)) for leg in legs):
+            harbor.lands.append(land)
+    for rhythm in rng.sample(RHYTHMS, 7):
+        harbor.lights.append(any_light(rng, harbor, rhythm))
+    return harbor
+
+
+def toward(origin, degrees, distance):
+    east, north = math.sin(math.radians(degrees)), math.cos(math.radians(degrees))
+    return meters(round(origin[0] / 100 + distance * east), round(origin[1] / 100 + distance * north))
+
+
+def winding_course(rng):
+    tick, place = 0, meters(rng.randint(-5000, 5000), rng.randint(-5000, 5000))
+    stops, heading = [(tick, place)], rng.uniform(0, 360)
+    while tick < 1500 or place == stops[0][1]:
+        seconds = rng.choice([1, 2, 5, 25, 35, 50])
+        heading += rng.choice([-170, -90, -30, -5, 5, 30, 90, 180])
+        tick, place = tick + 10 * seconds, toward(place, heading, seconds * rng.choice([0, 2, 5, 10]))
+        stops.append((tick, place))
+    return stops
+
+
+def ahead(rng, harbor):
+    """A place that's in the picture at some time, and may be close aboard later."""
+    while True:
+        tick = rng.randrange(harbor.end)
+        if (heading := harbor.steady_heading(tick)) is not None:
+            return toward(harbor.boat(tick), heading + rng.gauss(0, 25), rng.uniform(30, 800))
+
+
+def island(rng, center):
+    """Its corners are at uneven distances, so it has bays and spits."""
+    size, first = rng.choice([30, 100, 300]), rng.uniform(0, 360)
+    steps = rng.choice([range(0, 360, 120), range(0, 360, 45), range(360, 0, -60)])
+    corners = [toward(center, first + step, size * rng.uniform(0.2, 1)) for step in steps]
+    return Land(rng.choice([2, 10, 30]), corners)
+
+
+def any_light(rng, harbor, rhythm):
+    place = ahead(rng, harbor)
+    if rng.random() < 0.4:
+        place = toward(rng.choice(rng.choice(harbor.lands).corners), rng.uniform(0, 360), 12)
+    ground = max([0] + [land.height for land in harbor.lands if land.holds(place)])
+    kind = "beacon" if ground or rng.random() < 0.5 else "buoy"
+    height = ground + rng.choice([1, 5, 30]) if kind == "beacon" else 3
+
+    sectors = [(rng.choice("WWRGY"), 0, 360)]
+    if rng.random() < 0.5:
+        # The boat crosses some of their edges, and one gap between them is dark.
+        crossed = round(bearing(harbor.boat(rng.randrange(harbor.end)), place))
+        edges = [crossed + step / 2 for step in sorted(rng.sample(range(-60, 60), 4))]
+        edges = [edges[0] - rng.choice([20, 200])] + edges + [edges[-1] + 50]
+        sectors = [(rng.choice(list(COLORS)), first % 360, last - first)
+                   for first, last in itertools.pairwise(edges)]
+        del sectors[rng.randrange(len(sectors))]
+    name = f"Mark {len(harbor.lights)} & <Co>"
+    return Light(name, kind, place, rhythm, height, rng.choice([0.2, 0.4, 2, 9]), sectors)
+
+
+def describe(harbor):
+    def position(place):
+        return f"{place[0] // 100},{place[1] // 100}"
+
+    lines = [f"fog: {harbor.visibility}M", "course:"]
+    lines += [f" {tick // 600}:{tick % 600 // 10:02} {position(at)}" for tick, at in harbor.stops]
+    lines += [f"land: {land.height}m " + " ".join(map(position, land.corners)) for land in harbor.lands]
+    for light in harbor.lights:
+        notation, *period = light.rhythm.split()
+        letter, _, width = light.sectors[0]
+        words = [position(light.place), notation] + [letter] * (width == 360) + period
+        words += [f"{light.height}m"] * (light.height != USUAL_HEIGHTS[light.kind]) + [f"{light.miles}M"]
+        words += [f"{letter} {first:g}-{(first + width) % 360:g}"
+                  for letter, first, width in light.sectors if width < 360]
+        lines.append(f"{light.kind} {light.name}: " + " ".join(words))
+    return "\n".join(lines)

@@ -1,0 +1,150 @@
+"""A plain model of SPEC.md and NOTES.md. Places are in whole centimeters, and times in ticks."""
+import functools
+import itertools
+import math
+from dataclasses import dataclass
+
+COLORS = {"W": "white", "R": "red", "G": "green", "Y": "yellow"}
+
+# Each flash and dark spell in seconds, worked out by hand.
+SPELLS = {
+    "F": [1, 0],
+    "Q": [0.3, 0.7],
+    "VQ": [0.2, 0.3],
+    "Iso 2s": [1, 1],
+    "Fl 4s": [0.5, 3.5],
+    "Fl 4.1s": [0.5, 3.6],
+    "Q(2) 5s": [0.3, 0.7, 0.3, 3.7],
+    "Fl(2) 5.5s": [0.5, 1, 0.5, 3.5],
+    "Oc 6s": [5, 1],
+    "Mo(A) 7s": [0.5, 0.5, 1.5, 4.5],
+    "Fl(3) 10s": [0.5, 1, 0.5, 1, 0.5, 6.5],
+    "Q(9) 15s": [0.3, 0.7] * 8 + [0.3, 6.7],
+}
+
+
+def period(rhythm):
+    return round(10 * sum(SPELLS[rhythm]))
+
+
+def look_alike(rhythm, other):
+    ours, theirs = SPELLS[rhythm], SPELLS[other]
+    paces = [period(rhythm) * len(theirs), period(other) * len(ours)]
+    ours, theirs = ours * len(theirs), theirs * len(ours)
+    return max(paces) <= 1.25 * min(paces) and any(
+        all(max(pair) <= 2 * min(pair) for pair in zip(ours, theirs[shift:] + theirs[:shift]))
+        for shift in range(0, len(theirs), 2)
+    )
+
+
+def bearing(origin, target):
+    return math.degrees(math.atan2(target[0] - origin[0], target[1] - origin[1])) % 360
+
+
+def turn(start, end):
+    return (end - start + 180) % 360 - 180
+
+
+@dataclass(eq=False)
+class Land:
+    height: int
+    corners: list
+
+    def edges(self):
+        return zip(self.corners, self.corners[1:] + self.corners[:1])
+
+    def crossings(self, start, end):
+        """Yields how far along the line each shore is, as a part and a whole."""
+        x, y = start
+        east, north = end[0] - x, end[1] - y
+        for (ax, ay), (bx, by) in self.edges():
+            whole = east * (by - ay) - north * (bx - ax)
+            part = (ax - x) * (by - ay) - (ay - y) * (bx - ax)
+            along_shore = (ax - x) * north - (ay - y) * east
+            if whole and 0 <= part / whole <= 1 and 0 <= along_shore / whole <= 1:
+                yield abs(part), abs(whole)
+
+    @functools.cache
+    def holds(self, place):
+        crossings = list(self.crossings(place, (place[0] + 1, 10**8)))
+        return len(crossings) % 2 == 1 or any(part == 0 for part, _ in crossings)
+
+
+@dataclass(eq=False)
+class Light:
+    name: str
+    kind: str
+    place: tuple
+    rhythm: str
+    height: int
+    miles: float
+    sectors: list  # Each is a color's letter, a first bearing and a width in degrees.
+
+    def color_toward(self, boat):
+        seen_on = bearing(boat, self.place)
+        for letter, first, width in self.sectors:
+            if (seen_on - first) % 360 < width:
+                return COLORS[letter]
+        return None
+
+
+@dataclass(eq=False)
+class Harbor:
+    visibility: float
+    stops: list  # Each is a tick and a place.
+    lands: list
+    lights: list
+
+    @property
+    def end(self):
+        return self.stops[-1][0]
+
+    @functools.cache
+    def boat(self, tick):
+        for (start, here), (end, there) in itertools.pairwise(self.stops):
+            if tick <= end:
+                return tuple(a + int((b - a) * (tick - start) / (end - start))
+                             for a, b in zip(here, there))
+
+    def steady_heading(self, tick):
+        """The way that the boat last went. It's None while the bow swings at a waypoint."""
+        if any(abs(tick - at) < 80 for at, _ in self.stops[1:-1]):
+            return None
+        legs = [(start, bearing(here, there))
+                for (start, here), (_, there) in itertools.pairwise(self.stops) if here != there]
+        return ([legs[0][1]] + [heading for start, heading in legs if start <= tick])[-1]
+
+    def phase(self, light):
+        return 37 * self.lights.index(light)
+
+    def is_lit(self, light, time):
+        into_period = (time + self.phase(light) / 10) % (period(light.rhythm) / 10)
+        return sum(end <= into_period for end in itertools.accumulate(SPELLS[light.rhythm])) % 2 == 0
+
+    def obstacle(self, light, boat, spare_cm=0):
+        """Why the light can't be seen from there, if it can't."""
+        miles = max(math.dist(light.place, boat) + spare_cm, 1) / 185_200
+        faintest = 0.05 ** (light.miles / 10) / light.miles**2
+        if miles > light.miles or 0.05 ** (miles / self.visibility) / miles**2 < faintest:
+            return "range"
+        for land in self.lands:
+            for part, whole in land.crossings(boat, light.place):
+                if not land.holds(light.place):
+                    return "land"
+                if light.height * part <= land.height * whole:
+                    return "its own land"
+        return None if light.color_toward(boat) else "a dark sector"
+
+    @functools.cache
+    def obstacle_at(self, light, tick):
+        return self.obstacle(light, self.boat(tick))
+
+    def is_surely_visible(self, light, tick):
+        """All through the tick, and not by its last centimeter of range."""
+        if self.obstacle_at(light, tick) or self.obstacle_at(light, tick + 1):
+            return False
+        return not any(self.obstacle(light, place, 1) for place in self.stretch(tick, 16))
+
+    def stretch(self, tick, steps):
+        ends = list(zip(self.boat(tick), self.boat(tick + 1)))
+        return [tuple(a + (b - a) * step / steps for a, b in ends) for step in range(steps + 1)]
