@@ -87,6 +87,19 @@ pub fn Motion.new(span: Span, finest: Int, values_at: fn(Int) -> List<F64>) -> M
   Motion { frames }
 }
 
+// A motion of other values, with a keyframe wherever this one has, and more where those values
+// bend.
+pub fn Motion.detailed(self, finest: Int, values_at: fn(Int) -> List<F64>) -> Motion {
+  var frames = List<Frame>()
+  for at in 1..@frames.size {
+    _ = frames.pop()  // Each part starts where the one before it ends.
+    part = Span { start: @frames[at - 1].tick, end: @frames[at].tick }
+    frames.append(Motion(part, finest, values_at).frames)
+  }
+
+  Motion { frames }
+}
+
 // The middle alone would miss an S-bend, such as the bow makes in a turn. And a waypoint can put a
 // kink at any whole second.
 fn is_straight(from: Frame, to: Frame, values_at: fn(Int) -> List<F64>) -> Bool {

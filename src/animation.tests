@@ -40,3 +40,11 @@ test "nor is a dart out and back that takes two seconds" {
   dart = Motion(Span { start: 0, end: 100 }, 1, tick => [F64(max(10 - (tick - peak).abs(), 0))])
   expect dart.frames.any(frame => frame.values[0] > 9.5)
 }
+
+test "a detailed motion keeps its outline's keyframes, even those closer than its own may be" {
+  outline = Motion(Span { start: 0, end: 250 }, 1, tick => [9000.0 / F64(tick + 1)])
+  detail = outline.detailed(20, tick => [F64(tick % 50), F64(tick)])
+  expect outline.frames.all(frame => detail.frames.count(kept => kept.tick == frame.tick) == 1)
+  expect detail.frames.size > outline.frames.size
+  expect detail.frames.all(frame => frame.values == [F64(frame.tick % 50), F64(frame.tick)])
+}

@@ -40,8 +40,13 @@ fn silhouette(route: Course, land: Land) -> Html {
   spreads = bearings_spanned(route, land)
   widest = spreads.map(spread => spread.right - spread.left).max() else panic("a course has poses")
   columns = 16 + ((widest / degrees_per_column).ceil().to_int() else panic("an angle is finite"))
-  shape = Motion(
-    route.span(),
+
+  // The ends are followed to the tick, since they're where lights go out.
+  ends = Motion(route.span(), 1, tick => [
+    spreads[tick].left * camera.pixels_per_degree,
+    spreads[tick].right * camera.pixels_per_degree,
+  ])
+  shape = ends.detailed(
     finest_step,
     tick => corners(land, route.pose(tick).place, spreads[tick], columns),
   )

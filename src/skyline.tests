@@ -29,3 +29,23 @@ test "land that's dead ahead is drawn in the middle of the picture" {
   expect drawn.contains("<g transform='translate(600 0)'>")
   expect drawn.contains("<g transform='translate(0)'>\n<polygon points='-450 ")
 }
+
+// The numbers of each keyframe, in the first attribute of that name.
+fn keyframes(drawn: Str, name: Str) -> List<List<F64>> {
+  (_, some(rest)) = drawn.cut_text("{name}='") else panic("it's animated")
+  rest.cut('\'').0.split(';').map(frame => frame.words().filter_map(word => word.to_float()))
+}
+
+test "a headland's edge keeps up as the boat passes close by it" {
+  scene = harbor_file.parse(island + "course: 0:00 103,200  0:10 103,300")
+  drawn = silhouette(scene.course, scene.lands[0]).into_text()
+  times = keyframes(drawn, "keyTimes").map(share => (100.0 * share[0]).round())
+  edges = keyframes(drawn, "values").map(points => points[points.size / 2])
+  for tick in 0..100 {
+    at = times.find_last_where(time => time <= F64(tick)) else panic("the first is 0")
+    share = (F64(tick) - times[at]) / (times[at + 1] - times[at])
+    edge = edges[at] + share * (edges[at + 1] - edges[at])
+    corner = -10.0 * F64(3.0).atan2(F64(100 - tick)).to_degrees()
+    expect (edge - corner).abs() < 1.0
+  }
+}

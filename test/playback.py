@@ -43,6 +43,7 @@ def check_harbor(make, seed):
         view = view_checks.View(f"{folder}/view.svg", harbor)
         view_checks.check_compass(view)
         view_checks.check_lamps(view)
+        view_checks.check_land(view)
         met = view_checks.check_what_shows(view)
         with open(f"{folder}/answers.txt", encoding="utf-8") as file:
             met[f"questions {make.__name__}"] = check_questions(view, file.read())

@@ -93,3 +93,40 @@ def check_lamps(view):
         later = harbor.end / 10 + 60
         assert lamp.is_displayed(later) == (ticks[-1] == harbor.end - 1)
         assert math.dist(lamp.place(later), lamp.place((ticks[-1] + 1) / 10)) < 0.1
+
+
+def check_land(view):
+    """Each land covers just the bearings that its shore does, so that lights go out at its edge."""
+    harbor = view.harbor
+    for index, land in enumerate(harbor.lands):
+        shapes = [shape for group in view.root.below("g") if group.get("id") == f"land-{index}"
+                  for shape in group.below("polygon")]
+        for tick in range(0, harbor.end + 1, 3):
+            drawn = []
+            for shape in shapes:
+                xs = shape.value("points", tick / 10)[::2]
+                drawn.append([shape.place(tick / 10, (x, 0))[0] for x in (min(xs), max(xs))])
+
+            shore = []
+            for corners in land.edges():
+                first, last = (view.off_bow(corner, tick) for corner in corners)
+                shore.append(sorted([600 + 10 * first, 600 + 10 * (first + model.turn(first, last))]))
+            shore += [[left + lap, right + lap] for left, right in shore for lap in (-3600, 3600)]
+            assert is_within(drawn, shore) and is_within(shore, drawn), (land, tick)
+
+            # Only thick fog swallows it.
+            miles = min(math.dist(harbor.boat(tick), corner) for corner in land.corners) / 185_200
+            if shapes and miles < harbor.visibility / 4:
+                assert max(shape.opacity(tick / 10) for shape in shapes) > 0.9, (land, tick)
+
+
+def is_within(spans, others):
+    """Whether the others cover as much of the spans as is in the picture."""
+    for left, right in spans:
+        covered_to = max(left, 0)
+        for start, end in sorted(others):
+            if start - TOLERANCE <= covered_to:
+                covered_to = max(covered_to, end)
+        if covered_to + TOLERANCE < min(right, 1200):
+            return False
+    return True
