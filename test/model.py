@@ -20,6 +20,14 @@ SPELLS = {
     "Mo(A) 7s": [0.5, 0.5, 1.5, 4.5],
     "Fl(3) 10s": [0.5, 1, 0.5, 1, 0.5, 6.5],
     "Q(9) 15s": [0.3, 0.7] * 8 + [0.3, 6.7],
+    # The program may offer these as wrong choices.
+    "Fl 3s": [0.5, 2.5],
+    "Iso 4s": [2, 2],
+    "Fl(2) 6s": [0.5, 1, 0.5, 4],
+    "LFl 10s": [2, 8],
+    "Oc(2) 10s": [6.5, 1, 1.5, 1],
+    "VQ(9) 10s": [0.2, 0.3] * 8 + [0.2, 5.8],
+    "Fl(4) 12s": [0.5, 1] * 3 + [0.5, 7],
 }
 
 
@@ -79,6 +87,12 @@ class Light:
     height: int
     miles: float
     sectors: list  # Each is a color's letter, a first bearing and a width in degrees.
+
+    def label(self):
+        notation, *period = self.rhythm.split()
+        letters = "".join(each for each in COLORS if any(sector[0] == each for sector in self.sectors))
+        extras = [f"{self.height}m", f"{self.miles}M"] if self.kind == "beacon" else []
+        return " ".join([notation, letters] + period + extras)
 
     def color_toward(self, boat):
         seen_on = bearing(boat, self.place)
