@@ -7,15 +7,14 @@ import pathlib
 import random
 import subprocess
 
+import chart_checks
 import harbors
 import quiz_checks
-import svg
 import view_checks
 
 
 def check_lesson(harbor, folder):
     """Returns a count of the cases that it met."""
-    svg.load(folder / "chart.svg")
     view = view_checks.View(folder / "view.svg", harbor)
     view_checks.check_compass(view)
     view_checks.check_lamps(view)
@@ -33,6 +32,12 @@ def check_lesson(harbor, folder):
         met[f"asked {folder.parent}"] += 1
         met[f"asked to {'port' if question.degrees < 0 else 'starboard'}"] += 1
         met["asked in a sector"] += len(question.light.sectors) > 1
+
+    chart = chart_checks.Chart(folder / "chart.svg", harbor)
+    chart_checks.check_places(chart, questions)
+    chart_checks.check_boat(chart, view)
+    chart_checks.check_lights(chart)
+    chart_checks.check_sectors(chart)
     return met
 
 

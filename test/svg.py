@@ -59,7 +59,7 @@ class Node:
     """An element in its place in the picture. `line` leads from it up to the root."""
 
     def __init__(self, element, parent, by_id):
-        self.element, self.get, self.text = element, element.get, element.text
+        self.get, self.text = element.get, element.text or ""
         self.tag = element.tag.split("}")[1]
         self.line = [self] + (parent.line if parent else [])
         self.by_id, self.animations, self.switches, self.children = by_id, {}, [], []
