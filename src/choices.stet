@@ -21,11 +21,16 @@ fn spare(notation: Str, period: Period) -> Rhythm {
   rhythm.expand(notation, period) catch _ { panic("a spare rhythm fits its period") }
 }
 
+// The choice that's marked right is the light's rhythm, and no other could be taken for it.
+pub spec fn has_one_answer(offered: Choices, answer: Rhythm) -> Bool {
+  offered.right < offered.rhythms.size
+    and offered.rhythms[offered.right] == answer
+    and every at, choice in offered.rhythms { at == offered.right or not answer.resembles(choice) }
+}
+
 // Takes the wrong choices from the harbor's other lights where it can.
 pub fn offer(answer: Rhythm, charted: [Rhythm], edit rng: random.Rng) -> Choices {
-  // The choice that's marked right is the light's rhythm, and no other could be taken for it.
-  claim result.right < result.rhythms.size and result.rhythms[result.right] == answer
-  claim every at, offered in result.rhythms { at == result.right or not answer.resembles(offered) }
+  claim has_one_answer(result, answer)
 
   var pool = copy charted
   rng.shuffle(edit pool)

@@ -13,6 +13,7 @@ pub type Waypoints = List<Waypoint>
 pub data Pose { place: Point, heading: F64 }
 
 pub type Course { pub readonly waypoints: Waypoints, pub readonly poses: List<Pose> }
+  claim @poses.size >= 1
 
 // The bow swings for this many ticks on each side of a waypoint.
 const swing = 80

@@ -5,12 +5,33 @@ import ./harbor { Harbor, Light }
 import ./lookout { Trace }
 import ./quiz { Question }
 
-pub data Lesson { harbor: Harbor, traces: List<Trace>, cards: List<Card> }
+pub type Lesson {
+  pub readonly harbor: Harbor,
+  pub readonly traces: List<Trace>,
+  pub readonly cards: List<Card>,
+}
+  // Each light has its own trace, which never has it seen behind land or out of range.
+  claim @traces.size == @harbor.lights.size
+    and every at, trace in @traces { lookout.is_trace_of(@harbor, @harbor.lights[at], trace) }
+  // Each card asks a fair question about its own light, and offers the choices for that light.
+  claim every card in @cards {
+    quiz.is_fair(@traces, card.question)
+      and @harbor.lights.get(card.question.light) == card.light
+      and choices.has_one_answer(card.choices, card.light.rhythm)
+  }
+  // The cards are numbered in order, and one is over before the next begins.
+  claim every at, card in @cards { card.number == at + 1 }
+  claim every at in 1..@cards.size {
+    @cards[at - 1].question.span.end <= @cards[at].question.span.start
+  }
 
 // A question as it's put to the student.
 pub data Card { number: Int, question: Question, light: Light, choices: Choices }
 
 pub fn prepare(scene: Harbor) -> Lesson {
+  claim identical(result.harbor, scene)
+  claim result.cards.map(card => card.question) == quiz.plan(result.traces)
+
   traces = lookout.trace_all(scene)
   charted = scene.lights.map(light => light.rhythm)
   var cards = List<Card>()

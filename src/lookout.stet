@@ -14,13 +14,25 @@ pub fn Sighting.is_in_picture(self) -> Bool { Int(@off_bow).abs() <= (camera.hal
 // A light, and how it's seen in each tick of the passage.
 pub data Trace { light: Light, sightings: List<Sighting?> }
 
-pub fn trace_all(scene: Harbor) -> List<Trace> { scene.lights.map(light => follow(scene, light)) }
+// It covers the whole passage, and in no weather has the light sighted beyond its charted range,
+// or behind land.
+pub spec fn is_trace_of(scene: Harbor, light: Light, trace: Trace) -> Bool {
+  trace.light == light
+    and trace.sightings.size == scene.course.poses.size - 1
+    and every tick, sighting in trace.sightings {
+      if sighting is not none { may_show(scene, light, tick) }
+    }
+}
+
+pub fn trace_all(scene: Harbor) -> List<Trace> {
+  claim result.size == scene.lights.size
+  claim every at, trace in result { is_trace_of(scene, scene.lights[at], trace) }
+
+  scene.lights.map(light => follow(scene, light))
+}
 
 fn follow(scene: Harbor, light: Light) -> Trace {
-  // In no weather is a light sighted beyond its charted range, or behind land.
-  claim every tick, sighting in result.sightings {
-    if sighting is not none { may_show(scene, light, tick) }
-  }
+  claim is_trace_of(scene, light, result)
 
   reach = scene.fog.reach(light.range)
   tops = scene.lands.map(land => screen_height(land, light))

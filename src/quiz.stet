@@ -15,7 +15,7 @@ pub fn Question.answered_at(self) -> Int { @span.end - answer_time }
 
 // The spec's rule. From two whole periods before a question until its end, its light is in the
 // picture in the color that's asked about, and no look-alike is visible in any direction.
-spec fn is_fair(traces: [Trace], question: Question) -> Bool {
+pub spec fn is_fair(traces: [Trace], question: Question) -> Bool {
   trace = traces.get(question.light) else return false
   question.span.start < question.span.end
     and every tick in question.span.start - 2 * trace.light.rhythm.period..question.span.end {
