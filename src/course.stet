@@ -13,7 +13,22 @@ pub type Waypoints = List<Waypoint>
 pub data Pose { place: Point, heading: F64 }
 
 pub type Course { pub readonly waypoints: Waypoints, pub readonly poses: List<Pose> }
-  claim @poses.size >= 1
+  // The passage ends at the last waypoint, and the boat sails each leg straight and on time.
+  claim @poses.size == @waypoints[@waypoints.size - 1].time + 1
+  claim @poses[@poses.size - 1].place == @waypoints[@waypoints.size - 1].place
+  claim every at in 1..@waypoints.size { sails_leg(@poses, @waypoints[at - 1], @waypoints[at]) }
+
+spec fn sails_leg(poses: [Pose], from: Waypoint, to: Waypoint) -> Bool {
+  to.time <= poses.size
+    and every tick in from.time..to.time { is_on_time(poses[tick].place, from, to, tick) }
+}
+
+// Whether the place is within a centimeter, east and north, of where a steady speed would put it.
+spec fn is_on_time(place: Point, from: Waypoint, to: Waypoint, tick: Int) -> Bool {
+  (gone, left) = (tick - from.time, to.time - tick)
+  (place.x * (gone + left) - from.place.x * left - to.place.x * gone).abs() < gone + left
+    and (place.y * (gone + left) - from.place.y * left - to.place.y * gone).abs() < gone + left
+}
 
 // The bow swings for this many ticks on each side of a waypoint.
 const swing = 80
@@ -21,6 +36,9 @@ const swing = 80
 pub fn Course.new(waypoints: Waypoints) -> Course {
   var poses = List<Pose>(), heading = first_heading(waypoints)
   for at in 1..waypoints.size {
+    invariant poses.size == waypoints[at - 1].time
+    invariant every past in 1..at { sails_leg(poses, waypoints[past - 1], waypoints[past]) }
+
     from = waypoints[at - 1]
     to = waypoints[at]
     if from.place != to.place {
@@ -44,6 +62,8 @@ fn first_heading(waypoints: Waypoints) -> F64 {
 }
 
 fn between(from: Waypoint, to: Waypoint, tick: Int) -> Point {
+  claim if from.time <= tick < to.time { is_on_time(result, from, to, tick) }
+
   gone = tick - from.time
   whole = to.time - from.time
   Point {

@@ -14,8 +14,8 @@ pub fn Sighting.is_in_picture(self) -> Bool { Int(@off_bow).abs() <= (camera.hal
 // A light, and how it's seen in each tick of the passage.
 pub data Trace { light: Light, sightings: List<Sighting?> }
 
-// It covers the whole passage, and in no weather has the light sighted beyond its charted range,
-// or behind land.
+// It covers the whole passage, and never has the light sighted beyond its charted range, beyond its
+// reach in the harbor's fog, or behind land.
 pub spec fn is_trace_of(scene: Harbor, light: Light, trace: Trace) -> Bool {
   trace.light == light
     and trace.sightings.size == scene.course.poses.size - 1
@@ -63,17 +63,15 @@ spec fn may_show(scene: Harbor, light: Light, tick: Int) -> Bool {
   from = scene.course.poses.get(tick)?.place else return false
   to = scene.course.poses.get(tick + 1)?.place else return false
   fan = Fan { lamp: light.place, height: light.height, stretch: Segment { from, to } }
-  is_in_charted_range(light, from)
-    and is_in_charted_range(light, to)
-    and every land in scene.lands {
-      misses(fan, land.shore, if land.holds(light.place) { land.height } else { light.height })
-    }
+  range = min(light.range.units * 1852, scene.fog.reach(light.range))
+  is_within(range, light, from) and is_within(range, light, to) and every land in scene.lands {
+    misses(fan, land.shore, if land.holds(light.place) { land.height } else { light.height })
+  }
 }
 
-spec fn is_in_charted_range(light: Light, boat: Point) -> Bool {
+spec fn is_within(range: Int, light: Light, boat: Point) -> Bool {
   east = light.place.x - boat.x
   north = light.place.y - boat.y
-  range = light.range.units * 1852
   east * east + north * north <= range * range
 }
 
@@ -115,7 +113,7 @@ fn clears_shore(fan: Fan, shore: [Segment], top: Height) -> Bool {
 }
 
 fn is_near(light: Light, boat: Point, reach: Int) -> Bool {
-  claim if result and 0 <= reach <= light.range.units * 1852 { is_in_charted_range(light, boat) }
+  claim result == is_within(reach, light, boat)
 
   east = light.place.x - boat.x
   north = light.place.y - boat.y
