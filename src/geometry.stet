@@ -43,7 +43,25 @@ fn Segment.passes_east_of(self, point: Point) -> Bool {
 }
 
 pub fn Segment.touches(self, other: Segment) -> Bool {
+  claim result or are_apart(self, other)
+
+  spec fan = Fan { lamp: @from, height: 1, stretch: self }
+  prove if fan.clears(other, 1) {
+    every at: Weights { not strikes(fan, other, 1, at) }
+  } by {
+    prove every at: Weights { not strikes(fan, other, 1, at) } by {
+      no_beam_strikes_a_cleared_wall(fan, other, 1, at)
+    }
+  }
+
   not Fan { lamp: @from, height: 1, stretch: self }.clears(other, 1)
+}
+
+// Whether they have no point in common. A fan from a segment's own end is just that segment.
+pub spec fn are_apart(one: Segment, other: Segment) -> Bool {
+  every at: Weights {
+    not strikes(Fan { lamp: one.from, height: 1, stretch: one }, other, 1, at)
+  }
 }
 
 // All the beams from a lamp to a stretch of the boat's track. Each slopes down from the lamp's

@@ -2,7 +2,7 @@
 import ./course { Course, Waypoint, Waypoints }
 import ./entries { Entry, Mistake }
 import ./fog { Fog, Weather }
-import ./geometry { Point }
+import ./geometry { Point, Segment }
 import ./harbor { Bearing, Color, Harbor, Kind, Land, Light, Sector, full_circle }
 import ./rhythm
 import ./ticks
@@ -10,6 +10,10 @@ import ./ticks
 const a_position = "a position such as -250,1200, within 100000 meters of 0,0"
 
 pub fn parse(text: Str) -> Harbor {
+  claim if succeeds {
+    every land in result.lands { stays_off(result.course, land) }
+  }
+
   var name: Text? = none, weather: Fog? = none, route: Course? = none
   var lands = List<Land>(), lights = List<Light>(), keywords = Set<Text>()
   var all_entries = entries.split(text)
@@ -137,7 +141,20 @@ fn bearings(word: Str) -> (Bearing, Bearing)? {
 }
 
 // What's visible is worked out by the shores that a beam crosses, so the boat has to stay at sea.
+spec fn stays_off(route: Course, land: Land) -> Bool {
+  not land.holds(route.poses[0].place) and every tick in 1..route.poses.size {
+    every edge in land.shore {
+      geometry.are_apart(edge, Segment {
+        from: route.poses[tick - 1].place,
+        to: route.poses[tick].place,
+      })
+    }
+  }
+}
+
 fn check_afloat(route: Course, land: Land) {
+  claim if succeeds { stays_off(route, land) }
+
   for tick in 0..route.duration() {
     stretch = route.stretch(tick)
     if (tick == 0 and land.holds(stretch.from)) or land.shore.any(edge => edge.touches(stretch)) {
