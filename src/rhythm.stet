@@ -169,9 +169,30 @@ pub fn Rhythm.spelled_out(self) -> Text {
     .join(" + ")
 }
 
+// The rule in NOTES.md: the pace is within a quarter, and from some start, each flash and dark
+// spell is within a factor of two.
+spec fn is_look_alike(one: Rhythm, other: Rhythm) -> Bool {
+  4 * one.period * other.beats.size <= 5 * other.period * one.beats.size
+    and 4 * other.period * one.beats.size <= 5 * one.period * other.beats.size
+    and any shift in 0..other.beats.size { stay_within_double(one.beats, other.beats, shift) }
+}
+
+spec fn stay_within_double(first: [Beat], second: [Beat], shift: Int) -> Bool {
+  every at in 0..first.size * second.size {
+    a = first[at.floor_mod(first.size)]
+    b = second[(at + shift).floor_mod(second.size)]
+    a.lit <= 2 * b.lit and b.lit <= 2 * a.lit and a.dark <= 2 * b.dark and b.dark <= 2 * a.dark
+  }
+}
+
 // Whether a student with no stopwatch could take one rhythm for the other. It goes by what's seen
 // and not by the notation, so Mo(S) resembles Fl(3), and it doesn't matter where a period starts.
 pub fn Rhythm.resembles(self, other: Rhythm) -> Bool {
+  claim result == is_look_alike(self, other)
+
+  // Two lights with the same flashes and dark spells are never taken to differ.
+  claim if @beats == other.beats { result }
+
   // The times from one flash to the next, on average, are within a quarter of each other.
   pace = @period * other.beats.size
   other_pace = other.period * @beats.size
@@ -186,6 +207,11 @@ pub fn Rhythm.resembles(self, other: Rhythm) -> Bool {
 
 // Plays both lists round and round, with the second `shift` beats ahead, until they repeat.
 fn keep_step(first: [Beat], second: [Beat], shift: Int) -> Bool {
+  claim if shift >= 0 { result == stay_within_double(first, second, shift) }
+  claim if first == second and shift == 0 and first.all(beat => beat.lit >= 0 and beat.dark >= 0) {
+    result
+  }
+
   for at in 0..first.size * second.size {
     a = first[at % first.size]
     b = second[(at + shift) % second.size]
