@@ -33,9 +33,46 @@ spec fn is_unmistakable(traces: [Trace], light: Int, color: Color, tick: Int) ->
   }
 }
 
-// Asks about each color of each light at most once. Lights that will soon be lost go first.
+// All that NOTES.md asks of a question. It's fair, its light isn't fixed or crowded, and it starts
+// as a period does. It's open for two periods or 8 s, and then its answer shows for 4 s.
+pub spec fn may_ask(traces: [Trace], question: Question) -> Bool {
+  trace = traces.get(question.light) else return false
+  (period, span) = (trace.light.rhythm.period, question.span)
+  is_fair(traces, question)
+    and not trace.light.rhythm.is_fixed()
+    and (span.start + trace.light.phase) % period == 0
+    and span.end - span.start == max(2 * period, 80) + 40
+    and every tick in span.start - 2 * period..span.end { has_room(traces, question.light, tick) }
+}
+
+spec fn has_room(traces: [Trace], light: Int, tick: Int) -> Bool {
+  trace = traces.get(light) else return false
+  some(some(seen)) = trace.sightings.get(tick) else return false
+  every index, other in traces {
+    if index != light and other.sightings.get(tick) is some(some(rival)) { not crowds(rival, seen) }
+  }
+}
+
+// Whether asking the first question is a reason not to ask the second.
+pub spec fn rules_out(asked: Question, other: Question) -> Bool {
+  (asked.light == other.light and asked.color == other.color)
+    or (asked.span.start < other.span.end and other.span.start < asked.span.end)
+}
+
+// Lights that will soon be lost go first.
 pub fn plan(traces: [Trace]) -> List<Question> {
-  claim every question in result { is_fair(traces, question) }
+  claim every question in result { is_fair(traces, question) and may_ask(traces, question) }
+
+  // Each color of each light is asked about at most once, but no question could be added.
+  claim every later in 0..result.size {
+    every at in 0..later { not rules_out(result[at], result[later]) }
+  }
+
+  claim every other: Question {
+    if may_ask(traces, other) {
+      any asked in result { rules_out(asked, other) }
+    }
+  }
 
   // One question is over before the next begins.
   claim every at in 1..result.size { result[at - 1].span.end <= result[at].span.start }
@@ -43,7 +80,17 @@ pub fn plan(traces: [Trace]) -> List<Question> {
   var open = all_chances(traces), planned = List<Question>()
   last_chance = Map.of(open, chance => ((chance.light, chance.color), chance.span.start))
   loop {
-    invariant every chance in open { is_fair(traces, chance) }
+    invariant every chance in open { may_ask(traces, chance) }
+    invariant every asked in planned {
+      every chance in open { not rules_out(asked, chance) }
+    }
+
+    invariant every other: Question {
+      if may_ask(traces, other) {
+        open.has(other) or any asked in planned { rules_out(asked, other) }
+      }
+    }
+
     invariant if planned.last() is some(latest) {
       every chance in open { latest.span.end <= chance.span.start }
     }
@@ -58,7 +105,11 @@ pub fn plan(traces: [Trace]) -> List<Question> {
 }
 
 fn most_urgent(open: [Question], last_chance: Map<(Size, Color), Int>) -> Question? {
-  claim if result is some(chosen) { open.has(chosen) }
+  claim (result is none) == open.is_empty()
+  claim if result is some(chosen) {
+    open.has(chosen)
+      and every chance in open { chosen.span.start <= chance.span.start + longest_wait }
+  }
 
   soonest = try open.min_by(chance => chance.span.start)
   soon = open.filter(chance => chance.span.start <= soonest.span.start + longest_wait)
@@ -66,10 +117,17 @@ fn most_urgent(open: [Question], last_chance: Map<(Size, Color), Int>) -> Questi
 }
 
 fn all_chances(traces: [Trace]) -> List<Question> {
-  claim every chance in result { is_fair(traces, chance) }
+  claim every chance in result { may_ask(traces, chance) }
+  claim every other: Question {
+    if may_ask(traces, other) { result.has(other) }
+  }
 
   var found = List<Question>()
   for light, trace in traces {
+    invariant every other: Question {
+      if may_ask(traces, other) and other.light < light { found.has(other) }
+    }
+
     if trace.light.rhythm.is_fixed() { continue }  // It has no period to watch for.
     for color in Color.all { found.append(chances(traces, light, color)) }
   }
@@ -80,7 +138,13 @@ fn all_chances(traces: [Trace]) -> List<Question> {
 // Lists the fair questions about one color of a light, in order. Each starts as a period does.
 fn chances(traces: [Trace], light: Size, color: Color) -> List<Question> {
   require light < traces.size
-  claim every chance in result { is_fair(traces, chance) }
+  proved require not traces[light].light.rhythm.is_fixed()
+  claim every chance in result { may_ask(traces, chance) }
+  claim every other: Question {
+    if may_ask(traces, other) and other.light == light and other.color == color {
+      result.has(other)
+    }
+  }
 
   trace = traces[light]
   period = trace.light.rhythm.period
@@ -88,7 +152,21 @@ fn chances(traces: [Trace], light: Size, color: Color) -> List<Question> {
   alike = traces.map(other => trace.light.rhythm.resembles(other.light.rhythm))
   var found = List<Question>(), since = 0
   for tick in 0..trace.sightings.size {
-    invariant every past in since..tick { is_unmistakable(traces, light, color, past) }
+    invariant every past in since..tick {
+      is_unmistakable(traces, light, color, past) and has_room(traces, light, past)
+    }
+
+    invariant 0 <= since <= tick
+    invariant not (is_unmistakable(traces, light, color, since - 1)
+      and has_room(traces, light, since - 1))
+    invariant every other: Question {
+      if may_ask(traces, other)
+          and other.light == light
+          and other.color == color
+          and other.span.end <= tick {
+        found.has(other)
+      }
+    }
 
     if not stands_out(traces, alike, light, color, tick) { since = tick + 1 }
     span = Span { start: tick + 1 - length, end: tick + 1 }
@@ -106,7 +184,7 @@ fn stands_out(traces: [Trace], alike: [Bool], light: Size, color: Color, tick: S
     alike[index] == traces[light].light.rhythm.resembles(other.light.rhythm)
   }
 
-  claim if result { is_unmistakable(traces, light, color, tick) }
+  claim result == (is_unmistakable(traces, light, color, tick) and has_room(traces, light, tick))
 
   seen = traces[light].sightings[tick] else return false
   if seen.color != color or not seen.is_in_picture() { return false }
