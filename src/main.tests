@@ -64,6 +64,19 @@ test "a run that's refused saves nothing" with scenarios {
   })
 }
 
+test "none of the four files may replace the harbor's own" with scenarios {
+  name = each("view.svg", "chart.svg", "questions.txt", "answers.txt")
+  with_tool(() => {
+    write_file("out/{name}", cove)
+    expect run_command("out/{name} out") == CommandResult {
+      exit_code: 1,
+      stderr: "harbor-lights: saving {name} would replace the harbor's file\n",
+    }
+
+    expect saved(name) == cove
+  })
+}
+
 // Any harbor is either refused, or drawn with finite numbers.
 fn check_drawable(text: Str) {
   plan = lesson.prepare(harbor_file.parse(text) catch Mistake(_) { return })

@@ -18,7 +18,8 @@ class Chart:
         shores = list(self.root.below("polygon"))  # Each is painted three times.
         for land, shore in zip(harbor.lands * 3, shores, strict=True):
             self.matches += zip(land.corners, shore.corners(), strict=True)
-        first, far = self.matches[0], max(self.matches, key=lambda each: math.dist(each[0], harbor.boat(0)))
+        first = self.matches[0]
+        far = max(self.matches, key=lambda each: math.dist(each[0], harbor.boat(0)))
         self.scale = math.dist(first[1], far[1]) / math.dist(first[0], far[0])
 
     def spot(self, place):
@@ -70,6 +71,7 @@ def check_lights(chart):
         assert chart.is_at((x, y), light.place) and 30 < x < 870 and 60 < y < 900, light
         letters = list({letter for letter, _, _ in light.sectors})
         assert svg.hue(flare.paint("fill")) == (INKS[letters[0]] if len(letters) == 1 else "purple")
+        assert svg.hue(strip.paint("stroke")) == model.COLORS[letters[0] if len(letters) == 1 else "W"]
 
         # Its name and label are beside its symbol, and again above its strip of flashes.
         beside, listed = chart.texts(light.name)
@@ -87,10 +89,12 @@ def check_lights(chart):
 def check_sectors(chart):
     """A boat that's under an arc sees the arc's color."""
     arcs = [path for path in chart.paths("M") if "A" in path.get("d") and path.paint("fill") == "none"]
-    sectors = [(light, *sector) for light in chart.harbor.lights for sector in light.sectors if sector[2] < 360]
+    sectors = [(light, *sector) for light in chart.harbor.lights
+               for sector in light.sectors if sector[2] < 360]
     for (light, letter, first, width), arc in zip(sectors, arcs, strict=True):
         x, y, radius, _, _, is_large, is_clockwise, *end = svg.numbers(arc.get("d"))
-        assert svg.hue(arc.paint("stroke")) == INKS[letter] and is_clockwise and is_large == (width > 180)
+        assert svg.hue(arc.paint("stroke")) == INKS[letter]
+        assert is_clockwise and is_large == (width > 180)
         for spot, edge in [((x, y), first), (end, first + width)]:
             spot, lamp = arc.place(0, spot), chart.spot(light.place)
             assert abs(math.dist(spot, lamp) - radius) < TOLERANCE

@@ -18,6 +18,8 @@ def check_lesson(harbor, folder):
     view = view_checks.View(folder / "view.svg", harbor)
     view_checks.check_compass(view)
     view_checks.check_lamps(view)
+    view_checks.check_towers(view)
+    view_checks.check_layers(view)
     view_checks.check_land(view)
     met = view_checks.check_what_shows(view)
 
@@ -27,6 +29,7 @@ def check_lesson(harbor, folder):
     quiz_checks.check_timing(view, questions, shown)
     quiz_checks.check_nothing_is_skipped(view, questions, shown)
     quiz_checks.check_panel(view, questions)
+    quiz_checks.check_timeline(view, questions)
     for question in questions:
         quiz_checks.check_choices(question)
         met[f"asked {folder.parent}"] += 1

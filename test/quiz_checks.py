@@ -4,6 +4,7 @@ import re
 from dataclasses import dataclass
 
 import model
+import svg
 from view_checks import TOLERANCE
 
 ANSWER_TIME = 40
@@ -50,6 +51,8 @@ def read_questions(harbor, sheet, key):
 def check_key(view, key):
     """Returns the color that the key says each light shows, by light and tick. That's astern too."""
     harbor, shown = view.harbor, {}
+    assert f"visibility {harbor.visibility}M:" in key
+    assert f"Visibility {harbor.visibility}M" in [text.text for text in view.texts]
     entries = key.split("(darkness)\n")[1].strip().split("\n\n")
     for light, entry in zip(harbor.lights, entries, strict=True):
         spells = model.SPELLS[light.rhythm]
@@ -111,7 +114,8 @@ def check_nothing_is_skipped(view, questions, shown):
             color, x = shown.get((light, tick)), view.x_of(light.place, tick)
             is_plain = color and light.rhythm != "F" and (light, color) not in asked and 40 < x < 1160
             is_plain = is_plain and not any(
-                shown[other, tick] == color and other in twins or abs(view.x_of(other.place, tick) - x) < 25
+                (shown[other, tick] == color and other in twins)
+                or abs(view.x_of(other.place, tick) - x) < 25
                 for other in harbor.lights if other != light and (other, tick) in shown
             )
             if not is_plain or color != shown.get((light, tick - 1)):
@@ -163,3 +167,13 @@ def check_panel(view, questions):
 def is_inside(text, box):
     (x, y), (left, top) = text.anchor(), box.anchor()
     return 0 < x - left < box.number("width") and 0 < y - top < box.number("height")
+
+
+def check_timeline(view, questions):
+    """Its marker crosses each question's mark while that question is up."""
+    [marker] = [dot for dot in view.root.below("circle") if dot.place()[1] == 699]
+    _, *marks = [path for path in view.root.below("path") if path.place()[1] == 699]
+    for question, mark in zip(questions, marks, strict=True):
+        left, _, right = svg.numbers(mark.get("d"))
+        for x, tick in [(left, question.start), (right, question.ticks.stop)]:
+            assert math.dist(mark.place(0, (x, 0)), marker.place(tick / 10)) < TOLERANCE, question

@@ -47,7 +47,8 @@ def check_compass(view):
         assert steady is None or 10 * abs(model.turn(steady, heading)) < TOLERANCE, tick
         if tick % 50 == 0:
             placed = [(mark.anchor(tick / 10)[0], int(mark.text)) for mark in marks]
-            errors = [x - 600 - 10 * model.turn(heading, degrees) for x, degrees in placed if -5 < x < 1205]
+            errors = [x - 600 - 10 * model.turn(heading, degrees)
+                      for x, degrees in placed if -5 < x < 1205]
             assert len(errors) in (12, 13) and max(map(abs, errors)) < TOLERANCE, tick
 
 
@@ -80,6 +81,8 @@ def check_lamps(view):
             for drawn_x in (x, glows[0].place(tick / 10)[0]):
                 assert abs(drawn_x - view.x_of(light.place, tick)) < TOLERANCE, (light, tick)
 
+            assert glows[2].place(tick / 10, (glows[2].number("r"), 0))[0] - x > 1, (light, tick)
+
             # Heights are three times too large, and only those near the horizon aren't squeezed.
             rise = 30 * math.degrees(math.atan2(100 * (light.height - 3), math.dist(boat, light.place)))
             assert abs(340 - y - rise) < TOLERANCE if abs(rise) < 25 else 100 <= y <= 470, (light, tick)
@@ -93,6 +96,25 @@ def check_lamps(view):
         later = harbor.end / 10 + 60
         assert lamp.is_displayed(later) == (ticks[-1] == harbor.end - 1)
         assert math.dist(lamp.place(later), lamp.place((ticks[-1] + 1) / 10)) < 0.1
+
+
+def check_towers(view):
+    """A light's tower or buoy is there just when its lamp is, and right under it."""
+    towers = [shape for shape in view.root.below("polygon") if shape.switched]
+    for (light, ticks, lamp), tower in zip(view.appearances, towers, strict=True):
+        assert tower.switched[0].switches == lamp.switched[0].switches
+        for tick in ticks[::5]:
+            _, left, right, _ = tower.corners(tick / 10)
+            top = [(a + b) / 2 for a, b in zip(left, right)]
+            assert math.dist(top, lamp.place(tick / 10)) < TOLERANCE, (light, tick)
+
+
+def check_layers(view):
+    """The sky, the sea, the land and the towers are all painted before any light or ring."""
+    nodes = list(view.root.below())
+    backdrop = [at for at, node in enumerate(nodes)
+                if node.tag == "polygon" or node.tag == "rect" and node.get("fill", "").startswith("url")]
+    assert not any(node.get("class") in ("lamp", "ring") for node in nodes[:backdrop[-1]])
 
 
 def check_land(view):
@@ -110,7 +132,8 @@ def check_land(view):
             shore = []
             for corners in land.edges():
                 first, last = (view.off_bow(corner, tick) for corner in corners)
-                shore.append(sorted([600 + 10 * first, 600 + 10 * (first + model.turn(first, last))]))
+                last = first + model.turn(first, last)
+                shore.append(sorted([600 + 10 * first, 600 + 10 * last]))
             shore += [[left + lap, right + lap] for left, right in shore for lap in (-3600, 3600)]
             assert is_within(drawn, shore) and is_within(shore, drawn), (land, tick)
 
