@@ -45,16 +45,13 @@ fn Segment.passes_east_of(self, point: Point) -> Bool {
 pub fn Segment.touches(self, other: Segment) -> Bool {
   claim result or are_apart(self, other)
 
-  spec fan = Fan { lamp: @from, height: 1, stretch: self }
-  prove if fan.clears(other, 1) {
-    every at: Weights { not strikes(fan, other, 1, at) }
-  } by {
-    prove every at: Weights { not strikes(fan, other, 1, at) } by {
-      no_beam_strikes_a_cleared_wall(fan, other, 1, at)
-    }
+  fan = Fan { lamp: @from, height: 1, stretch: self }
+  if not fan.clears(other, 1) { return true }
+  prove every at: Weights { not strikes(fan, other, 1, at) } by {
+    no_beam_strikes_a_cleared_wall(fan, other, 1, at)
   }
 
-  not Fan { lamp: @from, height: 1, stretch: self }.clears(other, 1)
+  false
 }
 
 // Whether they have no point in common. A fan from a segment's own end is just that segment.
