@@ -46,21 +46,46 @@ way. Only the course is required.
 
 ## What's proved
 
+All four files are drawn from one lesson, which is worked out from the harbor. The proofs are about
+that lesson, and stop there: drawing and writing it are only tested.
+
 - A rhythm's flashes and dark spells add up exactly to the period that was written.
-- A light counts as visible in a tenth of a second only if the boat is within its charted range at
+- In each tenth of a second, the boat is within a centimeter, east and north, of where a steady speed
+  along its leg would put it. In a harbor that's accepted, that track never touches a shore.
+- Each light has its own record of when it's visible, for the whole passage. It counts as visible in
+  a tenth of a second only if the boat is within its charted range, and its range in the fog, at
   both ends of it, and no line of sight in all that time meets a shore. A beacon's beam may pass
   above the shore of the land that it stands on.
+- Two rhythms count as look-alikes just when NOTES.md says that they do, and so always if they have
+  the same flashes and dark spells.
 - A question's light counts as visible, in the picture and in one color, from two whole periods
   before it's asked until its answer is over. No look-alike counts as visible in that time.
-  Questions don't overlap.
-- The choice that's marked right is the rhythm that the choices were made for, and no other choice
-  looks like it.
+- A question starts as its light's period does, and lasts as long as NOTES.md says. Questions are
+  numbered in order and don't overlap, and none repeats a light in the same color.
+- No question is left out without cause. Any other that the rules allow, going by what counts as
+  visible, would overlap one that's asked or repeat its light and color.
+- On each question, the choice that's marked right is the rhythm of that question's light, and no
+  other choice looks like it.
 
 ## What's only tested
 
-- Reading a harbor, and refusing a course that runs aground.
-- Where the boat is, which land a beacon stands on, how much fog shortens a range, and the sectors.
-- Which rhythms look alike.
-- That a light which could be seen is shown, and that questions do get asked.
-- That the pictures and sheets show what was worked out. test/playback.py plays back the views of
-  random harbors against a separate model. They've been looked at only in Chromium.
+- Reading a harbor and `--fog`, and the refusals, including that of a boat which starts on land.
+- How long each flash and dark spell of a notation is, and which lights count as fixed.
+- The boat's heading, which land a beacon stands on, how much fog shortens a range, and the sectors.
+- What counts as in the picture, and when one lamp crowds another out of a question.
+- That a light which could be seen counts as visible, and that a question has four choices.
+- That the pictures and sheets show what was worked out.
+
+test/playback.py runs the program on 60 random harbors, with sectors, colors, beacons on land, waits
+and sharp turns. It plays both pictures, reads both sheets, and compares them with each other and
+with a separate model, test/model.py. Lamps, rings, the edges of land and the chart's boat have to
+be within 1.5 pixels. `HARBORS=500` in its environment makes it try more.
+
+It uses a small SVG player of its own, and looks at what moves at most ten times a second. The
+pictures have been looked at only in Chromium, and nothing checks that their labels are legible.
+
+## What's checked as it runs
+
+Indexes and arithmetic that the compiler couldn't prove safe are checked, and a failure stops the
+program. It isn't proved that this never happens. Damaged, degenerate and very large harbors are
+tested for it.
