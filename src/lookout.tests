@@ -30,6 +30,12 @@ test "a beacon shines over its own shore, but not from the far side of its headl
   expect seen("beacon A: 500,1000 Q 30m 9M" + headland) == ""
 }
 
+// The coast runs west from the beacon, round a bay, and back out as far as 500,500.
+test "nor over another headland of the coast that it stands on" {
+  coast = "land: 1m 900,990 900,1100 -900,1100 -900,500 500,500 -800,600 -800,990"
+  expect seen("beacon A: 500,{each(990, 1000)} Q 900m 9M\n" + coast) == "W 501-1000"
+}
+
 test "a light is lost at its range, and sooner in fog" {
   expect seen("buoy A: 0,0 Q 0.5M") == "W 0-926"
   expect seen("buoy A: 0,0 Q 0.5M\nfog: thick") == "W 0-199"
