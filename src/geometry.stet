@@ -42,6 +42,15 @@ fn Segment.passes_east_of(self, point: Point) -> Bool {
   (left.measure(point) > left.measure(@from)) == (@to.y > @from.y)
 }
 
+// It's 1 for a point to the left of the segment's line, -1 to its right, and 0 on it.
+pub fn Segment.side_of(self, point: Point) -> Int {
+  claim result
+    == ((@to.x - @from.x) * (point.y - @from.y) - (@to.y - @from.y) * (point.x - @from.x)).sign()
+
+  left = across(@from, @to)
+  (left.measure(point) - left.measure(@from)).sign()
+}
+
 pub fn Segment.touches(self, other: Segment) -> Bool {
   claim result or are_apart(self, other)
 

@@ -66,6 +66,21 @@ spec fn may_show(scene: Harbor, light: Light, tick: Int) -> Bool {
   range = min(light.range.units * 1852, scene.fog.reach(light.range))
   is_within(range, light, from) and is_within(range, light, to) and every land in scene.lands {
     misses(fan, land.shore, if land.holds(light.place) { land.height } else { light.height })
+      and never_comes_ashore(fan, land.shore)
+  }
+}
+
+// A beam that came over land from the sea would have to leave it again to reach the boat, and so
+// would cross the shore once from its left and once from its right.
+spec fn never_comes_ashore(fan: Fan, shore: [Segment]) -> Bool {
+  never_crosses_from(1, fan, shore) or never_crosses_from(-1, fan, shore)
+}
+
+spec fn never_crosses_from(side: Int, fan: Fan, shore: [Segment]) -> Bool {
+  every edge in shore {
+    if edge.side_of(fan.lamp) == side {
+      every at: Weights { not geometry.strikes(fan, edge, fan.height, at) }
+    }
   }
 }
 

@@ -33,6 +33,19 @@ def in_lanes(rng):
     return Harbor(visibility, stops, islands, lights)
 
 
+def in_a_bay(rng):
+    """One coast, whose two headlands hide the beacons behind them until the boat comes between."""
+    stops = [(0, meters(rng.randint(-300, 300), -600)), (600, meters(0, -100)), (1000, meters(0, 300))]
+    east = [(500, 900), (500, 100), (rng.randint(30, 200), 0), (700, -50), (700, 1100)]
+    west = [(-700, 1100), (-700, -50), (-rng.randint(30, 200), 0), (-500, 100), (-500, 900)]
+    lights = []
+    for rhythm in rng.sample(RHYTHMS, 4):
+        place = meters(rng.randint(-450, 450), rng.choice([900, 910, 1000]))
+        lights.append(Light(f"No. {len(lights)}", "beacon", place, rhythm, 60, 9, ALL_ROUND_WHITE))
+    coast = Land(rng.choice([2, 10]), [meters(*corner) for corner in east + west])
+    return Harbor(rng.choice([10, 0.4, 0.2]), stops, [coast], lights)
+
+
 def winding(rng):
     """A boat that goes any way, waits and turns sharply, among lights of every kind."""
     harbor = Harbor(rng.choice([10, 20, 3, 1, 0.4]), winding_course(rng), [], [])

@@ -142,11 +142,14 @@ class Harbor:
         if miles > light.miles or 0.05 ** (miles / self.visibility) / miles**2 < faintest:
             return "range"
         for land in self.lands:
-            for part, whole in land.crossings(boat, light.place):
+            crossings = list(land.crossings(boat, light.place))
+            for part, whole in crossings:
                 if not land.holds(light.place):
                     return "land"
                 if light.height * part <= land.height * whole:
                     return "its own land"
+            if len({part / whole for part, whole in crossings if part < whole}) > 1:
+                return "another part of its coast"
         return None if light.color_toward(boat) else "a dark sector"
 
     @functools.cache

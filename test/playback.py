@@ -59,11 +59,12 @@ def run(make, seed):
 CASES = [
     "asked in_lanes", "asked winding", "asked to port", "asked to starboard", "asked in a sector",
     "shown from land", "hidden by range", "hidden by land", "hidden by its own land",
-    "hidden by a dark sector",
+    "hidden by another part of its coast", "hidden by a dark sector",
 ]
 
 if __name__ == "__main__":
     jobs = [(harbors.in_lanes, seed) for seed in range(20)]
+    jobs += [(harbors.in_a_bay, seed) for seed in range(10)]
     jobs += [(harbors.winding, seed) for seed in range(int(os.environ.get("HARBORS", 40)))]
     with multiprocessing.Pool(4) as pool:
         met = sum(pool.starmap(run, jobs, 1), collections.Counter())
