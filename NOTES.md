@@ -3,7 +3,8 @@
 ## Open questions
 - **Can a tall light be seen over low land?** The spec says that lights behind land never show, so
   here land hides a light whatever their heights. A beacon isn't behind the ground that it stands
-  on, though. That land hides it only where the beam has come down to the land's height.
+  on, though. As far as the first shore, that land hides it only where the beam has come down to the
+  land's height. Beyond the water, a headland of the same coast hides it like any other land.
 - **What is a look-alike?** Here it's a light of the same color whose rhythm a student with no
   stopwatch could take for the other, however the two are written: its pace is within a quarter, and
   each flash and dark spell is within a factor of two. It counts even when it's astern.

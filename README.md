@@ -55,7 +55,7 @@ that lesson, and stop there: drawing and writing it are only tested.
 - Each light has its own record of when it's visible, for the whole passage. It counts as visible in
   a tenth of a second only if the boat is within its charted range, and its range in the fog, at
   both ends of it, and no line of sight in all that time meets a shore. A beacon's beam may pass
-  above the shore of the land that it stands on.
+  above the shore of the land that it stands on, but never comes back over that land from the sea.
 - Two rhythms count as look-alikes just when NOTES.md says that they do, and so always if they have
   the same flashes and dark spells.
 - A question's light counts as visible, in the picture and in one color, from two whole periods

@@ -104,11 +104,14 @@ fn screen_height(land: Land, light: Light) -> Height {
 fn is_open(fan: Fan, lands: [Land], tops: [Height]) -> Bool {
   require tops.size == lands.size
   claim if result {
-    every at, land in lands { misses(fan, land.shore, tops[at]) }
+    every at, land in lands {
+      misses(fan, land.shore, tops[at]) and never_comes_ashore(fan, land.shore)
+    }
   }
 
   for at, land in lands {
     if not clears_shore(fan, land.shore, tops[at]) { return false }
+    if tops[at] != fan.height and not only_leaves(fan, land.shore) { return false }
   }
 
   true
@@ -125,6 +128,19 @@ fn clears_shore(fan: Fan, shore: [Segment], top: Height) -> Bool {
   }
 
   true
+}
+
+// A beacon shines out over its own shore, but a headland of the same coast hides it like any other.
+fn only_leaves(fan: Fan, shore: [Segment]) -> Bool {
+  claim if result { never_comes_ashore(fan, shore) }
+
+  clears_from(1, fan, shore) or clears_from(-1, fan, shore)
+}
+
+fn clears_from(side: Int, fan: Fan, shore: [Segment]) -> Bool {
+  claim if result { never_crosses_from(side, fan, shore) }
+
+  clears_shore(fan, shore.filter(edge => edge.side_of(fan.lamp) == side), fan.height)
 }
 
 fn is_near(light: Light, boat: Point, reach: Int) -> Bool {
