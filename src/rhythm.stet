@@ -193,6 +193,13 @@ pub fn Rhythm.resembles(self, other: Rhythm) -> Bool {
   // Two lights with the same flashes and dark spells are never taken to differ.
   claim if @beats == other.beats { result }
 
+  // Nor are two that a chart writes alike, if it would take a stopwatch to tell their periods
+  // apart.
+  claim if @notation == other.notation
+      and 4 * (@period - other.period).abs() <= min(@period, other.period) {
+    result
+  }
+
   // The times from one flash to the next, on average, are within a quarter of each other.
   pace = @period * other.beats.size
   other_pace = other.period * @beats.size
