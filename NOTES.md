@@ -6,8 +6,8 @@
   on, though. As far as the first shore, that land hides it only where the beam has come down to the
   land's height. Beyond the water, a headland of the same coast hides it like any other land.
 - **What is a look-alike?** Here it's a light of the same color whose rhythm a student with no
-  stopwatch could take for the other, however the two are written: its pace is within a quarter, and
-  each flash and dark spell is within a factor of two. It counts even when it's astern.
+  stopwatch could take for the other. Its pace is within a quarter, and either it has the same
+  notation, or each flash and dark spell is within a factor of two. It counts even when it's astern.
 
 ## Rules that must always hold
 1. A light's flashes and dark spells add up exactly to its period.

@@ -169,9 +169,15 @@ pub fn Rhythm.spelled_out(self) -> Text {
     .join(" + ")
 }
 
-// The rule in NOTES.md: the pace is within a quarter, and from some start, each flash and dark
-// spell is within a factor of two.
-spec fn is_look_alike(one: Rhythm, other: Rhythm) -> Bool {
+// A chart gives both the same flashes, and it would take a stopwatch to tell their periods apart.
+spec fn are_charted_alike(one: Rhythm, other: Rhythm) -> Bool {
+  one.notation == other.notation
+    and 4 * (one.period - other.period).abs() <= min(one.period, other.period)
+}
+
+// The pace is within a quarter, and from some start, each flash and dark spell is within a factor
+// of two.
+spec fn flash_alike(one: Rhythm, other: Rhythm) -> Bool {
   4 * one.period * other.beats.size <= 5 * other.period * one.beats.size
     and 4 * other.period * one.beats.size <= 5 * one.period * other.beats.size
     and any shift in 0..other.beats.size { stay_within_double(one.beats, other.beats, shift) }
@@ -186,18 +192,17 @@ spec fn stay_within_double(first: [Beat], second: [Beat], shift: Int) -> Bool {
 }
 
 // Whether a student with no stopwatch could take one rhythm for the other. It goes by what's seen
-// and not by the notation, so Mo(S) resembles Fl(3), and it doesn't matter where a period starts.
+// as well as the notation, so Mo(S) resembles Fl(3), and it doesn't matter where a period starts.
 pub fn Rhythm.resembles(self, other: Rhythm) -> Bool {
-  claim result == is_look_alike(self, other)
+  claim result == (are_charted_alike(self, other) or flash_alike(self, other))
 
   // Two lights with the same flashes and dark spells are never taken to differ.
   claim if @beats == other.beats { result }
 
-  // Nor are two that a chart writes alike, if it would take a stopwatch to tell their periods
-  // apart.
-  claim if @notation == other.notation
-      and 4 * (@period - other.period).abs() <= min(@period, other.period) {
-    result
+  // A small change of period can double the closing pause, or change the tempo.
+  if @notation == other.notation
+      and 4 * max(@period, other.period) <= 5 * min(@period, other.period) {
+    return true
   }
 
   // The times from one flash to the next, on average, are within a quarter of each other.

@@ -39,10 +39,11 @@ def look_alike(rhythm, other):
     ours, theirs = SPELLS[rhythm], SPELLS[other]
     paces = [period(rhythm) * len(theirs), period(other) * len(ours)]
     ours, theirs = ours * len(theirs), theirs * len(ours)
-    return max(paces) <= 1.25 * min(paces) and any(
+    flash_alike = any(
         all(max(pair) <= 2 * min(pair) for pair in zip(ours, theirs[shift:] + theirs[:shift]))
         for shift in range(0, len(theirs), 2)
     )
+    return max(paces) <= 1.25 * min(paces) and (flash_alike or rhythm.split()[0] == other.split()[0])
 
 
 def bearing(origin, target):
