@@ -77,6 +77,16 @@ test "none of the four files may replace the harbor's own" with scenarios {
   })
 }
 
+test "a lesson that can't all be saved leaves the old one as it was" with scenarios {
+  with_tool(() => {
+    write_file("out/view.svg", "old view")
+    write_file("out/questions.txt/a folder is in the way", "")
+    write_file("out/answers.txt", "old key")
+    expect run_command("cove out").exit_code == 2
+    expect (saved("view.svg"), saved("answers.txt")) == ("old view", "old key")
+  })
+}
+
 // Any harbor is either refused, or drawn with finite numbers.
 fn check_drawable(text: Str) {
   plan = lesson.prepare(harbor_file.parse(text) catch Mistake(_) { return })
