@@ -87,6 +87,37 @@ test "a lesson that can't all be saved leaves the old one as it was" with scenar
   })
 }
 
+const sound = "harbor: Sound\ncourse: 0:00 0,0  0:01 0,1"
+
+// How many of the four files are there, and are that harbor's.
+fn files_of(name: Str) -> Int {
+  Output.all.count(
+    output => read_file("out/{output.file_name}") is some(text) and text.contains(name)
+  )
+}
+
+test "whatever fails, the folder never has files of two lessons" with scenarios {
+  set_time_limit(120s)
+  with_tool(() => {
+    write_file("sound", sound)
+    expect run_command("cove out").exit_code == 0
+    simulate(() => {
+      if run_command("sound out").exit_code == 0 { expect files_of("Sound") == 4 }
+    })
+
+    expect files_of("Cove") == 0 or files_of("Sound") == 0
+    expect run_command("sound out").exit_code == 0 and files_of("Sound") == 4
+  })
+}
+
+test "nor does it after two runs at once" with scenarios {
+  set_time_limit(120s)
+  with_tool(() => {
+    write_file("sound", sound)
+    scenarios.check_concurrent("sound out", "sound out --fog mist")
+  })
+}
+
 // Any harbor is either refused, or drawn with finite numbers.
 fn check_drawable(text: Str) {
   plan = lesson.prepare(harbor_file.parse(text) catch Mistake(_) { return })
