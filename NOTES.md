@@ -37,4 +37,6 @@
   longer, and then its answer shows for 4 s.
 - A harbor is refused if the boat runs aground, a buoy is on land, two sectors of a light overlap or
   two lights have the same name.
-- A run replaces the four files in its folder, unless one of them is the harbor's own file.
+- A run replaces the four files in its folder, unless one of them is the harbor's own file. One
+  that fails or is killed may leave some of them missing, but never mixes two lessons. Two runs on
+  one folder take turns.

@@ -1,5 +1,6 @@
 // harbor-lights HARBOR FOLDER [--fog FOG]
 import cli
+import file_changes { SaveOptions }
 import io
 import system
 import ./chart
@@ -35,6 +36,25 @@ fn Output.contents(self, plan: Lesson) -> Text {
   }
 }
 
+// The old files go once all the new ones are written, and before any is put in place. So however
+// this ends, the folder never has files of two lessons.
+fn save(plan: Lesson, folder: io.Folder) {
+  _lock = folder.lock()
+  file_changes.save_many((edit batch) => {
+    // The view is last because it's the largest, and a batch that's over 64 MiB waits no longer.
+    for output in reverse Output.all {
+      batch.stage(
+        folder,
+        output.file_name,
+        SaveOptions { mode: 0o666 },
+        add => add(output.contents(plan)),
+      )
+    }
+
+    for output in Output.all { folder.remove(output.file_name) }
+  })
+}
+
 fn run(options: Options) {
   source = options.harbor.path()
   folder = options.folder.path()
@@ -52,10 +72,7 @@ fn run(options: Options) {
   }
 
   plan = lesson.prepare(scene)
-
-  // All are made before any is saved, so that stopping a long run doesn't mix two lessons.
-  files = Output.all.map(output => (output, output.contents(plan)))
-  for (output, contents) in files { io.save("{folder}/{output.file_name}", contents) }
+  save(plan, io.Folder.open_to_edit(folder))
 
   seen = plan.traces.count(trace => not trace.appearances().is_empty())
   lights = plan.traces.size.with_noun("light", "lights")
