@@ -40,6 +40,11 @@ test "a mistake in an entry is reported with its line" {
   expect complaint(islet + entry).starts_with("3: {message}")
 }
 
+test "a harbor's name isn't lost before the colon, and doesn't swallow an indented entry" {
+  expect complaint(islet + "harbor Port Ann:") == "3: expected a colon right after 'harbor'"
+  expect complaint("harbor: Port Ann\n " + islet) == "2: an entry can't be indented"
+}
+
 test "a harbor that can't exist is refused" {
   expect complaint("") == "0: there's no course"
   expect complaint("course: " + each("", "0:00 0,0", "0:01 0,0 0:02 1,1", "0:00 0,0 0:00 1,1"))
