@@ -57,3 +57,31 @@ test "a harbor that can't exist is refused" {
     == "0: the boat runs aground on Bar at 0:10"
   expect complaint(islet + "land: 1m -900,-9 900,-9 0,900") == "0: the boat runs aground at 0:00"
 }
+
+const one_of_each: List<Text> = [
+  "harbor : Port Ann",
+  "fog : mist",
+  "course : 0:00 0,0 0:01 0,3",
+  "land Islet : 20m 100,0 200,0 200,100",
+  "buoy A : 5,5 Q G 2M",
+  "beacon B : 50,50 Fl(2) WG 6s 25m 8M G 350-000 W 000-010",
+]
+
+test "a stray word anywhere is refused, or else shows in a name" {
+  var lines = copy one_of_each
+  edit line = lines[each(0..one_of_each.size)]
+  var words = line.words().map(word => "{word}")
+  words.insert(each(0..=words.size), "stray")
+  line = words.join(" ")
+  read = parse(lines.join("\n")) catch Mistake(_) { return }
+  names = [read.name] + read.lands.map(land => land.name) + read.lights.map(light => light.name)
+  expect names.any(name => name.contains("stray"))
+}
+
+test "no entry is taken for the end of another" {
+  var lines = copy one_of_each
+  lines.swap(0, each(0..lines.size))
+  lines.swap(1, each(1..lines.size))
+  lines[1] = " " + lines[1]
+  expect parse(lines.join("\n")) fails Mistake { .. }
+}
