@@ -29,8 +29,8 @@ read or save.
     beacon Pier: 0,500 Iso WRG 4s 12m 6M
       G 330-357  W 357-003  R 003-030
 
-An indented line continues the one above. A position is meters east and north, up to 100 km each
-way. Only the course is required.
+An indented line continues the one above, so an entry can't be indented. A position is meters east
+and north, up to 100 km each way. Only the course is required.
 
 - **fog** is `clear` (10M, the default), `haze` (3M), `mist` (1M), `fog` (0.4M), `thick` (0.1M), or
   any visibility from 0.01M to 100M, in nautical miles. `--fog` overrides it.

@@ -26,6 +26,8 @@ pub fn split(text: Str) -> List<Entry> {
     }
 
     if content[0].is_space() and not entries.is_empty() {
+      if starts_an_entry(content) { fail Mistake { line, message: "an entry can't be indented" } }
+
       entries[entries.size - 1].add_words(content)
       continue
     }
@@ -39,6 +41,12 @@ pub fn split(text: Str) -> List<Entry> {
   }
 
   entries
+}
+
+fn starts_an_entry(line: Str) -> Bool {
+  (head, some(_)) = line.cut(':') else return false
+  keyword = head.words().first() else return false
+  keyword is "harbor" | "fog" | "course" | "land" | "buoy" | "beacon"
 }
 
 // XML can't hold the last two, even when they're escaped.

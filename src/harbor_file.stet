@@ -20,6 +20,10 @@ pub fn parse(text: Str) -> Harbor {
   for edit entry in all_entries {
     if entry.keyword is "harbor" | "fog" | "course" {
       if keywords.has(entry.keyword) { fail entry.mistake("there's already a {entry.keyword}") }
+      if not entry.name.is_empty() {
+        fail entry.mistake("expected a colon right after '{entry.keyword}'")
+      }
+
       keywords.add(entry.keyword)
     }
 
