@@ -22,3 +22,12 @@ test "the boat sails along the charted course, and points along it" {
   expect sailing.contains("type='translate' values='790 420;50 420'")
   expect sailing.contains("type='rotate' values='270;270'")
 }
+
+// One shore goes round the outside, in by a cut, and round the lagoon the same way.
+test "water that a shore goes round twice isn't painted as land" {
+  scene = harbor_file.parse("""
+    course: 0:00 0,0  0:01 0,5
+    land Atoll: 2m  -90,-90 90,-90 90,90 -90,90 -90,-90  -50,-50 50,-50 50,50 -50,50 -50,-50
+    """)
+  expect shore(Projection(scene), scene.lands[0]).text().contains("fill-rule='evenodd'")
+}
