@@ -61,7 +61,7 @@ fn placed(spot: Spot, content: Html) -> Html {
 
 fn shore(paper: Projection, land: Land) -> Html {
   corners = land.shore.map(edge => pair(paper.spot(edge.from))).join(" ")
-  "<polygon points='{corners}'/>"
+  "<polygon points='{corners}' fill-rule='evenodd'/>"  // It's the rule of Land.holds.
 }
 
 fn grid(paper: Projection) -> Html {
