@@ -31,3 +31,10 @@ test "water that a shore goes round twice isn't painted as land" {
     """)
   expect shore(Projection(scene), scene.lands[0]).text().contains("fill-rule='evenodd'")
 }
+
+test "two questions that are asked at one place both show their numbers" {
+  scene = harbor_file.parse("course: 0:00 0,0  1:00 0,0\nbuoy A: 0,740 Q 5M\nbuoy B: 200,700 VQ 5M")
+  parts = draw(lesson.prepare(scene)).split_text(")'><circle r='8'").map(part => "{part}")
+  places = parts[..parts.size - 1].map(before => "{before.cut_last('(').1 else ""}")
+  expect places.size == 2 and places[0] != places[1]
+}
