@@ -40,11 +40,23 @@ def bearing_on_paper(origin, target):
     return model.bearing((origin[0], -origin[1]), (target[0], -target[1]))
 
 
-def check_places(chart, questions):
-    assert all(chart.is_at(spot, place) for place, spot in chart.matches)
+def check_numbers(chart, questions):
+    """Each is where its question is asked, or has a line from there. None hides another, or a light."""
+    covered = [chart.spot(light.place) for light in chart.harbor.lights]
+    lines = [[line.place(0, (line.number(f"x{end}"), line.number(f"y{end}"))) for end in "12"]
+             for line in chart.root.below("line")]
     for question in questions:
         [number] = chart.texts(str(question.number))
-        assert chart.is_at(number.place(), chart.harbor.boat(question.start)), question
+        spot = number.place()
+        [origin] = [start for start, end in lines if end == spot] or [spot]
+        assert chart.is_at(origin, chart.harbor.boat(question.start)), question
+        assert 38 < spot[0] < 862 and 68 < spot[1] < 892, question
+        assert all(math.dist(spot, other) > 16 for other in covered), question
+        covered.append(spot)
+
+
+def check_places(chart):
+    assert all(chart.is_at(spot, place) for place, spot in chart.matches)
     for tick, place in chart.harbor.stops:
         [time] = chart.texts(f"{tick // 600}:{tick % 600 // 10:02}")
         assert math.dist(time.place(), chart.spot(place)) < 40, tick

@@ -37,7 +37,8 @@ def check_lesson(harbor, folder):
         met["asked in a sector"] += len(question.light.sectors) > 1
 
     chart = chart_checks.Chart(folder / "chart.svg", harbor)
-    chart_checks.check_places(chart, questions)
+    chart_checks.check_places(chart)
+    chart_checks.check_numbers(chart, questions)
     chart_checks.check_boat(chart, view)
     chart_checks.check_lights(chart)
     chart_checks.check_sectors(chart)
