@@ -29,8 +29,8 @@
   fog always give the same files.
 - The view spans 60° on each side of the bow, and draws heights three times too large. It plays
   once, and then holds its last moment with the lights still flashing.
-- The chart frames the course and the lights, so land may run off its edge. Where two questions are
-  asked at one place, the earlier one's number covers the later one's.
+- The chart frames the course and the lights, so land may run off its edge. A question's number
+  that would hide a light or another number moves aside, with a line to its place on the course.
 - Each color of a light gets at most one question, and a fixed light gets none. Nor does a light
   while another would cover it, or one of its color would share its ring.
 - A question starts as its light's period does. It's open for two more periods, or 8 s if that's

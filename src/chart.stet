@@ -2,10 +2,10 @@
 import markup
 import ./animation { Motion, number, numbers }
 import ./camera
-import ./chart_layout { Patch, Projection, Spot, place_label, side }
+import ./chart_layout { Patch, Projection, Spot, place_label, place_number, side }
 import ./course { Course }
 import ./harbor { Color, Land, Light }
-import ./lesson { Lesson }
+import ./lesson { Card, Lesson }
 import ./ticks
 
 // A white light is drawn in yellow, as on a real chart.
@@ -131,24 +131,16 @@ fn symbol(spot: Spot, light: Light) -> Html {
 fn labels(paper: Projection, plan: Lesson) -> Html {
   scene = plan.harbor
   var drawn = List<Html>()
-  var taken =
+  symbols =
     scene.lights.map(light => Patch { center: paper.spot(light.place), width: 26.0, height: 26.0 })
+  var taken = copy symbols
   for light in scene.lights { taken.append(arc_patches(paper.spot(light.place), light)) }
   for step in 0..=100 {
     on_course = scene.course.pose(scene.course.duration() * step / 100).place
     taken.push(Patch { center: paper.spot(on_course), width: 5.0, height: 5.0 })
   }
 
-  for card in plan.cards {
-    spot = paper.spot(scene.course.pose(card.question.span.start).place)
-    taken.push(Patch { center: spot, width: 18.0, height: 18.0 })
-    drawn.push(
-      placed(
-        spot,
-        "<circle r='8' fill='#a02c8c'/><text y='4' font-size='11' fill='white'>{card.number}</text>",
-      )
-    )
-  }
+  for card in plan.cards { taken.push(number_patch(paper, scene.course, card)) }
 
   for light in scene.lights {
     width = max(text_width(light.name), text_width(light.label()))
@@ -168,12 +160,49 @@ fn labels(paper: Projection, plan: Lesson) -> Html {
     drawn.push(placed(spot, "<text y='4' font-size='11' fill='#a02c8c'>{time}</text>"))
   }
 
+  drawn.insert(0, question_numbers(paper, plan, symbols, edit taken))
   for land in scene.lands {
     middle = paper.inland(land, text_width(land.name), taken) else continue
     drawn.push(placed(middle, "<text y='4' font-style='italic' fill='#6d5f38'>{land.name}</text>"))
   }
 
   Html.join(drawn.reversed())
+}
+
+fn number_patch(paper: Projection, route: Course, card: Card) -> Patch {
+  Patch {
+    center: paper.spot(route.pose(card.question.span.start).place),
+    width: 18.0,
+    height: 18.0,
+  }
+}
+
+// A number that has no room on the course gets a line from there.
+fn question_numbers(
+  paper: Projection,
+  plan: Lesson,
+  symbols: [Patch],
+  edit taken: List<Patch>,
+) -> Html {
+  var marks = copy symbols, lines = List<Html>(), discs = List<Html>()
+  for card in plan.cards {
+    on_course = number_patch(paper, plan.harbor.course, card)
+    (asked_at, spot) = (on_course.center, place_number(edit marks, edit taken, on_course))
+    if spot != asked_at {
+      lines.push(
+        "<line x1='{number(asked_at.x)}' y1='{number(asked_at.y)}' x2='{number(spot.x)}' y2='{number(spot.y)}' stroke='#a02c8c'/>"
+      )
+    }
+
+    discs.push(
+      placed(
+        spot,
+        "<circle r='8' fill='#a02c8c'/><text y='4' font-size='11' fill='white'>{card.number}</text>",
+      )
+    )
+  }
+
+  "{lines}{discs}"
 }
 
 fn text_width(text: Str) -> F64 { 7.4 * F64(text.char_count()) }

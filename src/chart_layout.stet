@@ -57,7 +57,7 @@ pub fn Projection.inland(self, land: Land, width: F64, taken: [Patch]) -> Spot? 
   y = ashore.sum(spot => spot.y) / F64(ashore.size)
   ashore.min_by(spot => {
     name = Patch { center: spot, width, height: 16.0 }
-    (taken.any(other => name.overlap(other) > 0.0), (spot.x - x).hypot(spot.y - y))
+    (name.covers_any(taken), (spot.x - x).hypot(spot.y - y))
   })
 }
 
@@ -83,6 +83,8 @@ fn Patch.overlap(self, other: Patch) -> F64 {
   shared_length(@center.x, @width, other.center.x, other.width)
     * shared_length(@center.y, @height, other.center.y, other.height)
 }
+
+fn Patch.covers_any(self, others: [Patch]) -> Bool { others.any(other => @overlap(other) > 0.0) }
 
 fn shared_length(middle: F64, length: F64, other_middle: F64, other_length: F64) -> F64 {
   ((length + other_length) / 2.0 - (middle - other_middle).abs()).clamp(
@@ -116,6 +118,32 @@ pub fn place_label(edit taken: List<Patch>, anchor: Spot, width: F64, height: F6
   best = places.min_by(
     place => (taken.sum(other => place.overlap(other)) - 9.0 * place.overlap(paper)).round()
   ) else panic("there are eight places")
+  taken.push(best)
+  best.center
+}
+
+// Takes the wanted place for a question's number, unless that would hide one of the marks, which
+// are the lights and the other numbers. Then it takes the nearest free one.
+pub fn place_number(edit marks: List<Patch>, edit taken: List<Patch>, wanted: Patch) -> Spot {
+  var best = wanted
+  if wanted.covers_any(marks) {
+    var places = List<Patch>()
+    for row in 1..35 {
+      for column in 1..35 {
+        places.push(Patch {
+          ..wanted,
+          center: Spot { x: side * F64(column) / 35.0, y: side * F64(row) / 35.0 },
+        })
+      }
+    }
+
+    best = places.min_by(place => {
+      distance = (place.center.x - wanted.center.x).hypot(place.center.y - wanted.center.y)
+      (place.covers_any(marks), place.covers_any(taken), distance)
+    }) else panic("there are places")
+  }
+
+  marks.push(best)
   taken.push(best)
   best.center
 }
