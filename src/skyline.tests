@@ -49,3 +49,11 @@ test "a headland's edge keeps up as the boat passes close by it" {
     expect (edge - corner).abs() < 1.0
   }
 }
+
+test "its keyframes are written once, however often the boat turns right round" {
+  scene = harbor_file.parse(
+    island
+      + "course: 0:00 0,0  0:20 0,50  0:40 50,0  1:00 0,0  1:20 0,50  1:40 50,0  2:00 0,0  2:20 0,50"
+  )
+  expect draw(scene).text().count("attributeName='points'") == 1
+}
