@@ -1,4 +1,5 @@
 import server/scenarios { CommandResult, read_file, run_command, write_file }
+import ./ticks
 
 const cove = """
   harbor: Cove
@@ -147,4 +148,24 @@ test "nor does a damaged file" (position: u16, new_byte: u8?) {
   index = Int(position) % input.size
   if new_byte is some(byte) { input[index] = byte } else { input.truncate(index) }
   check_drawable(input.utf8_lossy())
+}
+
+// Each leg takes ten seconds.
+fn round_and_round(circuit: Str, legs: Int) -> Lesson {
+  places = circuit.words().list()
+  stops = List.filled_by(legs + 1, leg => "{ticks.as_clock(100 * leg)} {places[leg % places.size]}")
+  lesson.prepare(harbor_file.parse("""
+    course: {stops.join(" ")}
+    land: 30m -90,300 90,300 0,400
+    beacon A: 0,200 Q 2M G 000-090 R 270-360
+    """))
+}
+
+test "a passage that's twice as long makes no file more than twice as large" {
+  set_time_limit(120s)
+  circuit = each("0,0 0,50 50,0", "0,0 50,0 0,50", "0,0 30,50", "0,0 50,50 50,0 0,50")
+  (short, long) = (round_and_round(circuit, 12), round_and_round(circuit, 24))
+  for output in Output.all {
+    expect output.contents(long).size <= 2 * output.contents(short).size
+  }
 }
