@@ -19,9 +19,14 @@ fn key_time(elapsed: Int, whole: Int) -> Text {
 // Writes numbers as a path or a transform lists them.
 pub fn numbers(values: [F64]) -> Text { values.map(value => number(value)).join(" ") }
 
-pub fn shifted(x: F64, content: Html) -> Html {
-  "<g transform='translate({number(x)})'>{content}</g>"
+// Draws the content at each x offset, but writes it only once, under an id as for `copy_of`.
+pub fn repeated(kind: Literal, index: Int, offsets: [F64], content: Html) -> Html {
+  first = offsets.first() else return ""
+  copies = offsets[1..].map(x => shifted(x - first, copy_of(kind, index)))
+  "<g id='{kind}-{index}'>{shifted(first, content)}</g>{copies}"
 }
+
+fn shifted(x: F64, content: Html) -> Html { "<g transform='translate({number(x)})'>{content}</g>" }
 
 // Draws an element again, with its animation. Its id is such as land-3.
 pub fn copy_of(kind: Literal, index: Int) -> Html {

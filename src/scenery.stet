@@ -40,9 +40,10 @@ pub const bow: Html = """
 fn thickness(weather: Fog) -> F64 { 1.0 - weather.transmission(800.0) }
 
 pub fn sky_and_sea(route: Course, weather: Fog) -> Html {
+  sky = all_round(route, "stars", stars())
   """
     <rect width='1200' height='340' fill='url(#sky)'/>
-    <g fill='#b8c6e6' opacity='{number(weather.transmission(700.0))}'>{all_round(route, stars())}</g>
+    <g fill='#b8c6e6' opacity='{number(weather.transmission(700.0))}'>{sky}</g>
     <rect y='340' width='1200' height='250' fill='url(#sea)'/>
     <rect width='1200' height='590' fill='url(#fog)' opacity='{number(thickness(weather))}'/>
     <g transform='translate(600 340)' stroke='#6484b4' fill='none'>{ripples()}</g>
@@ -72,17 +73,17 @@ pub fn compass(route: Course) -> Html {
     )
   }
 
+  tape = all_round(route, "compass", Html.join(marks))
   """
-    <g fill='#8293b2' font-size='12' text-anchor='middle'>{all_round(route, Html.join(marks))}</g>
+    <g fill='#8293b2' font-size='12' text-anchor='middle'>{tape}</g>
     <path d='M594 44h12l-6 10z' fill='#dfe7f5'/>
     """
 }
 
 // Slides a strip that goes from north to north past the bow, repeated as often as the boat turns.
-fn all_round(route: Course, strip: Html) -> Html {
+fn all_round(route: Course, name: Literal, strip: Html) -> Html {
   offsets = camera.laps(route.poses.map(pose => (-pose.heading, 360.0 - pose.heading)))
-  copies = offsets.map(offset => animation.shifted(offset, strip))
-  camera.turning(route).transform("translate", Html.join(copies))
+  camera.turning(route).transform("translate", animation.repeated(name, 0, offsets, strip))
 }
 
 // They're faint, steady and high, so that nobody takes one for a light.

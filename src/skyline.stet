@@ -26,7 +26,7 @@ fn layer(scene: Harbor, index: Int) -> Html {
   darkening = Motion(scene.course.span(), 1, tick => [clarity(scene, land, tick)])
   shade = darkening.fade(animation.copy_of("land", index))
   painted: Html = """
-    <g fill='#2b3950'><g id='land-{index}'>{silhouette(scene.course, land)}</g></g>
+    <g fill='#2b3950'><g id='land-{index}'>{silhouette(scene.course, land, index)}</g></g>
     <g fill='#01030a'>{shade}</g>
     """
   "<g style='mix-blend-mode:darken'>{looming.fade(painted)}</g>"
@@ -36,7 +36,7 @@ fn clarity(scene: Harbor, land: Land, tick: Int) -> F64 {
   scene.fog.transmission(nearest(land, scene.course.pose(tick).place))
 }
 
-fn silhouette(route: Course, land: Land) -> Html {
+fn silhouette(route: Course, land: Land, index: Int) -> Html {
   spreads = bearings_spanned(route, land)
   widest = spreads.map(spread => spread.right - spread.left).max() else panic("a course has poses")
   columns = 16 + ((widest / degrees_per_column).ceil().to_int() else panic("an angle is finite"))
@@ -55,7 +55,7 @@ fn silhouette(route: Course, land: Land) -> Html {
     (spreads[tick].left - heading, spreads[tick].right - heading)
   })
 
-  Html.join(camera.laps(off_bow).map(offset => animation.shifted(offset, shape.polygon())))
+  animation.repeated("silhouette", index, camera.laps(off_bow), shape.polygon())
 }
 
 // Like a heading, these bearings go on past north and never jump.

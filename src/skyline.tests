@@ -38,7 +38,7 @@ fn keyframes(drawn: Str, name: Str) -> List<List<F64>> {
 
 test "a headland's edge keeps up as the boat passes close by it" {
   scene = harbor_file.parse(island + "course: 0:00 103,200  0:10 103,300")
-  drawn = silhouette(scene.course, scene.lands[0]).into_text()
+  drawn = silhouette(scene.course, scene.lands[0], 0).into_text()
   times = keyframes(drawn, "keyTimes").map(share => (100.0 * share[0]).round())
   edges = keyframes(drawn, "values").map(points => points[points.size / 2])
   for tick in 0..100 {
