@@ -57,3 +57,19 @@ test "its keyframes are written once, however often the boat turns right round" 
   )
   expect draw(scene).text().count("attributeName='points'") == 1
 }
+
+// The coast is close astern, and curves round to end 3 km ahead.
+fn height_of_far_end(weather: Str) -> F64 {
+  scene = harbor_file.parse("""
+    fog: {weather}
+    course: 0:00 0,0  0:01 0,0
+    land: 200m -100,-30 -100,-300 3300,-300 3300,3300 -500,3300 -500,3000 3000,3000 3000,-30
+    """)
+  outline = keyframes(draw(scene).into_text(), "points")[0]
+  outline[outline.size - 21] - outline[21]  // The foot and the top, ten columns in.
+}
+
+test "fog hides the far end of a coast, even while another part of it is near" {
+  expect height_of_far_end("clear") > 30.0
+  expect height_of_far_end(each("mist", "thick")) == 0.0
+}
