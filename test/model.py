@@ -129,6 +129,10 @@ class Harbor:
                 for (start, here), (_, there) in itertools.pairwise(self.stops) if here != there]
         return ([legs[0][1]] + [heading for start, heading in legs if start <= tick])[-1]
 
+    def limit_of_sight(self, boat, degrees):
+        cm, angle = 185_200 * self.visibility, math.radians(degrees)
+        return boat[0] + cm * math.sin(angle), boat[1] + cm * math.cos(angle)
+
     def phase(self, light):
         return 37 * self.lights.index(light)
 

@@ -21,6 +21,7 @@ def check_lesson(harbor, folder):
     view_checks.check_towers(view)
     view_checks.check_layers(view)
     view_checks.check_land(view)
+    view_checks.check_fog_hides_land(view)
     met = view_checks.check_what_shows(view)
 
     sheet, key = ((folder / name).read_text("utf-8") for name in ("questions.txt", "answers.txt"))

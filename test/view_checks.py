@@ -33,6 +33,11 @@ class View:
             if node.get("class") == kind:
                 yield [tick for tick in range(self.harbor.end) if node.is_displayed(tick / 10)], node
 
+    def silhouettes(self, index):
+        """A land's shape, once for each circle that the boat turns."""
+        return [shape for group in self.root.below("g") if group.get("id") == f"land-{index}"
+                for shape in group.below("polygon")]
+
     def off_bow(self, place, tick):
         return model.turn(self.headings[tick], model.bearing(self.harbor.boat(tick), place))
 
@@ -121,8 +126,7 @@ def check_land(view):
     """Each land covers just the bearings that its shore does, so that lights go out at its edge."""
     harbor = view.harbor
     for index, land in enumerate(harbor.lands):
-        shapes = [shape for group in view.root.below("g") if group.get("id") == f"land-{index}"
-                  for shape in group.below("polygon")]
+        shapes = view.silhouettes(index)
         for tick in range(0, harbor.end + 1, 3):
             drawn = []
             for shape in shapes:
@@ -141,6 +145,20 @@ def check_land(view):
             miles = min(math.dist(harbor.boat(tick), corner) for corner in land.corners) / 185_200
             if shapes and miles < harbor.visibility / 4:
                 assert max(shape.opacity(tick / 10) for shape in shapes) > 0.9, (land, tick)
+
+
+def check_fog_hides_land(view):
+    """At each keyframe, land is drawn only on bearings where its shore is within the visibility."""
+    harbor = view.harbor
+    for index, land in enumerate(harbor.lands):
+        for shape in view.silhouettes(index)[:1]:
+            motion = shape.animations["points"]
+            for key, values in zip(motion.keys, motion.values):
+                boat, corners = harbor.boat(round(key * harbor.end)), svg.pairs(values)
+                for (x, top), (_, foot) in zip(corners, reversed(corners)):
+                    # The bearing was rounded to a hundredth of a degree.
+                    limits = (harbor.limit_of_sight(boat, x / 10 + error) for error in (0, -0.01, 0.01))
+                    assert top >= foot or any(any(land.crossings(boat, end)) for end in limits), (land, key)
 
 
 def is_within(spans, others):
