@@ -22,6 +22,7 @@
 ## Other rules
 - A charted range is for a visibility of 10M. Fog shortens it by Allard's law, so a strong light is
   seen beyond the visibility. Clearer air doesn't lengthen it, and the earth's curve is ignored.
+- Land fades and tapers into the fog, and isn't drawn beyond the visibility. It still hides lights.
 - A light that's hidden for any part of a tenth of a second is hidden for all of it.
 - A flash lasts 0.5 s and an eclipse 1 s, or 0.3 s and 0.5 s if the period is tight. A period is
   refused if it leaves no clear pause after the last group. Alternating lights are refused.

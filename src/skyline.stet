@@ -5,6 +5,7 @@ import math { pi }
 import ./animation { Motion }
 import ./camera
 import ./course { Course }
+import ./fog { Fog }
 import ./geometry { Point, Segment }
 import ./harbor { Harbor, Land }
 
@@ -26,7 +27,7 @@ fn layer(scene: Harbor, index: Int) -> Html {
   darkening = Motion(scene.course.span(), 1, tick => [clarity(scene, land, tick)])
   shade = darkening.fade(animation.copy_of("land", index))
   painted: Html = """
-    <g fill='#2b3950'><g id='land-{index}'>{silhouette(scene.course, land, index)}</g></g>
+    <g fill='#2b3950'><g id='land-{index}'>{silhouette(scene, index)}</g></g>
     <g fill='#01030a'>{shade}</g>
     """
   "<g style='mix-blend-mode:darken'>{looming.fade(painted)}</g>"
@@ -36,7 +37,9 @@ fn clarity(scene: Harbor, land: Land, tick: Int) -> F64 {
   scene.fog.transmission(nearest(land, scene.course.pose(tick).place))
 }
 
-fn silhouette(route: Course, land: Land, index: Int) -> Html {
+fn silhouette(scene: Harbor, index: Int) -> Html {
+  route = scene.course
+  land = scene.lands[index]
   spreads = bearings_spanned(route, land)
   widest = spreads.map(spread => spread.right - spread.left).max() else panic("a course has poses")
   columns = 16 + ((widest / degrees_per_column).ceil().to_int() else panic("an angle is finite"))
@@ -48,7 +51,7 @@ fn silhouette(route: Course, land: Land, index: Int) -> Html {
   ])
   shape = ends.detailed(
     finest_step,
-    tick => corners(land, route.pose(tick).place, spreads[tick], columns),
+    tick => corners(land, scene.fog, route.pose(tick).place, spreads[tick], columns),
   )
   off_bow = List.filled_by(spreads.size, tick => {
     heading = route.pose(tick).heading
@@ -79,13 +82,13 @@ fn bearings_spanned(route: Course, land: Land) -> List<Spread> {
 }
 
 // Goes along the skyline from left to right, and back along the waterline.
-fn corners(land: Land, boat: Point, spread: Spread, columns: Int) -> List<F64> {
+fn corners(land: Land, weather: Fog, boat: Point, spread: Spread, columns: Int) -> List<F64> {
   var skyline = List<F64>(), waterline = List<F64>()
   for column in 0..=columns {
     // Columns crowd toward each end to round it off, and stop a hair short of only grazing it.
     across = 0.5 - 0.49999 * (pi * F64(column) / F64(columns)).cos()
     bearing = spread.left + (spread.right - spread.left) * across
-    (top, foot) = profile(land, boat, bearing)
+    (top, foot) = profile(land, weather, boat, bearing)
     skyline.extend([bearing * camera.pixels_per_degree, top])
     waterline.extend([foot, bearing * camera.pixels_per_degree])
   }
@@ -94,7 +97,7 @@ fn corners(land: Land, boat: Point, spread: Spread, columns: Int) -> List<F64> {
 }
 
 // The y of the land's top and of its foot on one bearing. Land is higher where it's deeper.
-fn profile(land: Land, boat: Point, bearing: F64) -> (F64, F64) {
+fn profile(land: Land, weather: Fog, boat: Point, bearing: F64) -> (F64, F64) {
   ahead = Meters { east: bearing.to_radians().sin(), north: bearing.to_radians().cos() }
   crossings = land.shore.filter_map(edge => crossing(edge, boat, ahead)).sorted_by(meters => meters)
   foot = camera.level(0.0, crossings.first() else F64.infinity())
@@ -106,10 +109,18 @@ fn profile(land: Land, boat: Point, bearing: F64) -> (F64, F64) {
     crest = crossings[at - 1] + min(depth / 2.0, slope_length)
     share = (1.0 - (-depth / slope_length).exp()).sqrt()
       * hilliness(origin.east + crest * ahead.east, origin.north + crest * ahead.north)
-    top = min(top, camera.level(F64(land.height) * share, crest))
+    rise = foot - camera.level(F64(land.height) * share, crest)
+    top = min(top, foot - rise * share_out_of_fog(weather, crossings[at - 1]))
   }
 
   (top, foot)
+}
+
+// A land has one shade, which is that of its nearest point, so its far parts taper into the fog.
+// They start to at 60% of the visibility, as `looming` starts to fade, and are gone at its limit.
+fn share_out_of_fog(weather: Fog, meters: F64) -> F64 {
+  visibility = F64(fog.in_cm(weather.visibility)) / F64(geometry.cm_per_meter)
+  ((1.0 - meters / visibility) / 0.4).clamp(0.0, 1.0)
 }
 
 fn hilliness(east: F64, north: F64) -> F64 {

@@ -5,7 +5,7 @@ const island = "land: 30m -100,100 100,100 100,300 -100,300\n"
 test "a silhouette ends where the land's shadow does, and is no higher than the land" {
   scene = harbor_file.parse(island + "course: 0:00 0,0  0:01 0,0")
   (land, boat) = (scene.lands[0], scene.course.pose(0).place)
-  outline = corners(land, boat, bearings_spanned(scene.course, land)[0], 2)
+  outline = corners(land, scene.fog, boat, bearings_spanned(scene.course, land)[0], 2)
   expect [outline[0].round(), outline[4].round()] == [-450.0, 450.0]
   expect camera.level(30.0, 100.0) < outline[3] < camera.level(5.0, 100.0)
   expect nearest(land, boat) == 100.0
@@ -38,7 +38,7 @@ fn keyframes(drawn: Str, name: Str) -> List<List<F64>> {
 
 test "a headland's edge keeps up as the boat passes close by it" {
   scene = harbor_file.parse(island + "course: 0:00 103,200  0:10 103,300")
-  drawn = silhouette(scene.course, scene.lands[0], 0).into_text()
+  drawn = silhouette(scene, 0).into_text()
   times = keyframes(drawn, "keyTimes").map(share => (100.0 * share[0]).round())
   edges = keyframes(drawn, "values").map(points => points[points.size / 2])
   for tick in 0..100 {
