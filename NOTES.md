@@ -8,6 +8,15 @@
 - **What is a look-alike?** Here it's a light of the same color whose rhythm a student with no
   stopwatch could take for the other. Its pace is within a quarter, and either it has the same
   notation, or each flash and dark spell is within a factor of two. It counts even when it's astern.
+- **How long should the pause after a group be?** Here it's at least one and a half times the gaps
+  between the flashes, so Fl(3) 5s has gaps of 1 s and a pause of 1.5 s, which is hard to count.
+  Asking for three times would quicken such a light's flashes, and refuse more periods.
+- **May a light of another color share a question's ring?** Here it may, from 0.8° away, though a
+  near one's glow then tints the ringed lamp. Keeping the ring clear would cost some questions.
+- **What if the course goes exactly through a light?** Here that's allowed. While the boat is on it,
+  the light is taken to be due north, and may get a question. The harbor could be refused instead.
+- **Should a far light shrink the chart?** Here every light is on it, so one that's miles off crowds
+  the others until their labels overlap. It could be marked at the chart's edge instead.
 
 ## Rules that must always hold
 1. A light's flashes and dark spells add up exactly to its period.

@@ -55,7 +55,8 @@ that lesson, and stop there: drawing and writing it are only tested.
 - Each light has its own record of when it's visible, for the whole passage. It counts as visible in
   a tenth of a second only if the boat is within its charted range, and its range in the fog, at
   both ends of it, and no line of sight in all that time meets a shore. A beacon's beam may pass
-  above the shore of the land that it stands on, but never comes back over that land from the sea.
+  above the shore of the land that it stands on, but crosses it in one direction only. So unless that
+  shore crosses itself, the beam never comes back over the land from the sea.
 - Two rhythms count as look-alikes just when NOTES.md says that they do, and so always if they have
   the same flashes and dark spells.
 - A question's light counts as visible, in the picture and in one color, from two whole periods
@@ -74,12 +75,13 @@ that lesson, and stop there: drawing and writing it are only tested.
 - The boat's heading, which land a beacon stands on, how much fog shortens a range, and the sectors.
 - What counts as in the picture, and when one lamp crowds another out of a question.
 - That a light which could be seen counts as visible, and that a question has four choices.
-- That the pictures and sheets show what was worked out.
+- That the pictures and sheets show what was worked out, and that fog hides land.
+- That a failed save, a kill or a second run never mixes two lessons in one folder.
 
-test/playback.py runs the program on 60 random harbors, with sectors, colors, beacons on land, waits
-and sharp turns. It plays both pictures, reads both sheets, and compares them with each other and
-with a separate model, test/model.py. Lamps, rings, the edges of land and the chart's boat have to
-be within 1.5 pixels. `HARBORS=500` in its environment makes it try more.
+test/playback.py runs the program on 70 random harbors, with sectors, colors, beacons on land, bays,
+waits and sharp turns. It plays both pictures, reads both sheets, and compares them with each other
+and with a separate model, test/model.py. Lamps, rings, the edges of land and the chart's boat have
+to be within 1.5 pixels. `HARBORS=500` in its environment makes it try more.
 
 It uses a small SVG player of its own, and looks at what moves at most ten times a second. The
 pictures have been looked at only in Chromium, and nothing checks that their labels are legible.

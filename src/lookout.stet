@@ -111,6 +111,8 @@ fn is_open(fan: Fan, lands: [Land], tops: [Height]) -> Bool {
 
   for at, land in lands {
     if not clears_shore(fan, land.shore, tops[at]) { return false }
+
+    // Only a beam that may pass above this shore can have crossed it.
     if tops[at] != fan.height and not only_leaves(fan, land.shore) { return false }
   }
 
