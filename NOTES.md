@@ -1,13 +1,6 @@
 # Notes
 
 ## Open questions
-- **Can a tall light be seen over low land?** The spec says that lights behind land never show, so
-  here land hides a light whatever their heights. A beacon isn't behind the ground that it stands
-  on, though. As far as the first shore, that land hides it only where the beam has come down to the
-  land's height. Beyond the water, a headland of the same coast hides it like any other land.
-- **What is a look-alike?** Here it's a light of the same color whose rhythm a student with no
-  stopwatch could take for the other. Its pace is within a quarter, and either it has the same
-  notation, or each flash and dark spell is within a factor of two. It counts even when it's astern.
 - **How long should the pause after a group be?** Here it's at least one and a half times the gaps
   between the flashes, so Fl(3) 5s has gaps of 1 s and a pause of 1.5 s, which is hard to count.
   Asking for three times would quicken such a light's flashes, and refuse more periods.
@@ -29,6 +22,12 @@
 7. The view, the chart and the question sheets tell the same story.
 
 ## Other rules
+- Land hides a light whatever their heights. A beacon isn't behind the ground that it stands on,
+  though. As far as the first shore, that land hides it only where the beam has come down to the
+  land's height. Beyond the water, a headland of the same coast hides it like any other land.
+- A look-alike is a light of the same color whose rhythm a student with no stopwatch could take for
+  the other. Its pace is within a quarter, and either it has the same notation, or each flash and
+  dark spell is within a factor of two. It counts even when it's astern.
 - A charted range is for a visibility of 10M. Fog shortens it by Allard's law, so a strong light is
   seen beyond the visibility. Clearer air doesn't lengthen it, and the earth's curve is ignored.
 - Land fades and tapers into the fog, and isn't drawn beyond the visibility. It still hides lights.
