@@ -51,6 +51,25 @@ test "--fog replaces the harbor's own weather" with scenarios {
   })
 }
 
+// Runs the tool on a harbor that's given by its lines.
+fn run_on(lines: [Str]) -> CommandResult {
+  write_file("h.harbor", lines.join("\n"))
+  run_command("h.harbor out")
+}
+
+test "groups with short periods are asked about" with scenarios {
+  with_tool(() => {
+    expect run_on([
+      "harbor: Pause",
+      "course: 0:00 0,0 1:00 0,20",
+      "buoy Three: -200,800 Fl(3) W 5s 3M",
+      "buoy One: 200,800 Fl W 2s 3M",
+    ]) == CommandResult { stdout: "Pause: 2 of 2 lights seen, 2 questions\n" }
+    expect run_on(["harbor: Tight", "course: 0:00 0,0 1:00 0,20", "buoy Four: 0,800 Fl(4) Y 5s 3M"])
+      == CommandResult { stdout: "Tight: 1 of 1 light seen, 1 question\n" }
+  })
+}
+
 test "a run that's refused saves nothing" with scenarios {
   with_tool(() => {
     write_file("bad", "\nbuoy")

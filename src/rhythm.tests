@@ -25,6 +25,13 @@ test "a short period quickens the flashes, until the groups would run together" 
   expect expand("LFl", 40) fails :period_too_short
 }
 
+test "a group is quickened where its pause would be too short to count by" {
+  expect spells("Fl(3)", 50) == "0.3 + (0.7) + 0.3 + (0.7) + 0.3 + (2.7)"
+  expect spells("Oc(2)", 60) == "4 + (0.5) + 1 + (0.5)"
+  expect spells("Fl(2)", 50) == "0.5 + (1) + 0.5 + (3)"
+  expect spells("Fl(4)", 50) == "0.3 + (0.7) + ".repeat(3) + "0.3 + (1.7)"
+}
+
 test "a period is given just where a chart gives one" {
   expect expand(each("Fl", "Iso", "Q(3)", "Mo(U)"), none) fails :needs_period
   expect expand(each("F", "Q", "VQ"), 50) fails :takes_no_period
