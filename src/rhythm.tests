@@ -32,6 +32,37 @@ test "a group is quickened where its pause would be too short to count by" {
   expect spells("Fl(4)", 50) == "0.3 + (0.7) + ".repeat(3) + "0.3 + (1.7)"
 }
 
+// What's left of a period after one group, given the length of each mark and of each gap.
+fn pause_after(count: Int, timing: (Int, Int), period: Period) -> Int {
+  100 * period - count * timing.0 - (count - 1) * timing.1
+}
+
+test "a group's pause is three times its gaps wherever it can be, and no haste is needless" {
+  (class, usual, quicker) = each(("Fl", (500, 1000), (300, 700)), ("Oc", (1000, 1500), (500, 1000)))
+  for count in 2..=12 {
+    for period in 1..=400 {
+      rhythm = expand("{class}({count})", period) catch :period_too_short {
+        expect 2 * pause_after(count, quicker, period) < 3 * quicker.1
+        continue
+      }
+
+      timing = if pause_after(count, usual, period) >= 3 * usual.1 { usual } else { quicker }
+      rests = rhythm.beats.map(beat => if class == "Oc" { beat.lit } else { beat.dark })
+      expect rests.sorted()
+        == List.filled(count - 1, timing.1) + [pause_after(count, timing, period)]
+    }
+  }
+}
+
+test "a light with no gaps to count across isn't hurried, and nor is another class" {
+  expect spells("Fl", 11) == "0.5 + (0.6)"
+  expect spells(each("Oc", "Oc(1)"), 21) == "1.1 + (1)"
+  expect spells("Fl(1+1)", 73) == "0.5 + (2.5) + 0.5 + (3.8)"
+  expect spells("LFl(2)", 90) == "2 + (2) + 2 + (3)"
+  expect spells("Q(2)", 24) == "0.3 + (0.7) + 0.3 + (1.1)"
+  expect spells("Mo(I)", 23) == "0.5 + (0.5) + 0.5 + (0.8)"
+}
+
 test "a period is given just where a chart gives one" {
   expect expand(each("Fl", "Iso", "Q(3)", "Mo(U)"), none) fails :needs_period
   expect expand(each("F", "Q", "VQ"), 50) fails :takes_no_period
