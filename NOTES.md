@@ -1,9 +1,6 @@
 # Notes
 
 ## Open questions
-- **How long should the pause after a group be?** Here it's at least one and a half times the gaps
-  between the flashes, so Fl(3) 5s has gaps of 1 s and a pause of 1.5 s, which is hard to count.
-  Asking for three times would quicken such a light's flashes, and refuse more periods.
 - **May a light of another color share a question's ring?** Here it may, from 0.8° away, though a
   near one's glow then tints the ringed lamp. Keeping the ring clear would cost some questions.
 - **What if the course goes exactly through a light?** Here that's allowed. While the boat is on it,
@@ -32,8 +29,10 @@
   seen beyond the visibility. Clearer air doesn't lengthen it, and the earth's curve is ignored.
 - Land fades and tapers into the fog, and isn't drawn beyond the visibility. It still hides lights.
 - A light that's hidden for any part of a tenth of a second is hidden for all of it.
-- A flash lasts 0.5 s and an eclipse 1 s, or 0.3 s and 0.5 s if the period is tight. A period is
-  refused if it leaves no clear pause after the last group. Alternating lights are refused.
+- A flash lasts 0.5 s and an eclipse 1 s, with gaps of 1 s and 1.5 s in a group. They quicken to
+  0.3 s and 0.5 s, with gaps of 0.7 s and 1 s, if the period is tight or the closing pause of an Fl
+  or Oc group would be under three gaps. A period is refused only if even that leaves no clear
+  pause, so Fl(4) 5s is accepted. Alternating lights are refused.
 - Lights start at different points of their periods, by their order in the file. The same harbor and
   fog always give the same files.
 - The view spans 60° on each side of the bow, and draws heights three times too large. It plays

@@ -28,10 +28,12 @@ test "a visible look-alike rules a question out, even from astern" {
   expect asked(anchored + ahead + "buoy B: 400,{each(900, -900)} Mo(S) 11s 5M") == ""
 }
 
-// In each pair, one light's closing pause is more than twice as long as the other's.
+// In the last two pairs, one light's closing pause is more than twice as long as the other's.
 test "so does a light with the same flashes on the chart, and nearly the same period" {
   expect asked(anchored + "buoy A: 0,900 Fl(4) 6.4s 5M\nbuoy B: 400,900 Fl(4) 6.5s 5M") == ""
   expect asked(anchored + "buoy A: 0,900 Fl(5) 8s 5M\nbuoy B: 400,900 Fl(5) 10s 5M") == ""
+  expect asked(anchored + "buoy A: 0,900 Fl(5) 5.4s 5M\nbuoy B: 400,900 Fl(5) 6.7s 5M") == ""
+  expect asked(anchored + "buoy A: 0,900 Fl(9) 15.4s 5M\nbuoy B: 400,900 Fl(9) 15.5s 5M") == ""
 }
 
 test "a twin that's hidden, out of range or of another color doesn't" {

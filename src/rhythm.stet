@@ -36,7 +36,7 @@ table Tempo  | mark: Spell | gap: Spell | pause: Spell {
   long       | 2000        | 2000       | 5000
 }
 
-// A class of light uses the first of its tempos that fits in the period.
+// A class of light uses the first of its tempos that leaves a clear pause, or else the last.
 table tempos(class: Str) -> List<Tempo> {
   "Fl"  => [:steady, :quick]
   "LFl" => [:long]
@@ -64,8 +64,8 @@ pub fn expand(notation: Str, period: Period?) -> Rhythm {
   }
 
   ways = ways_to_signal(notation) else fail Problem.unknown
-  for marks in ways {
-    if fit(notation, marks, period else fail Problem.needs_period) is some(rhythm) { return rhythm }
+  for way in ways {
+    if fit(notation, way, period else fail Problem.needs_period) is some(rhythm) { return rhythm }
   }
 
   fail Problem.period_too_short
@@ -81,16 +81,19 @@ fn continuous(notation: Str) -> Rhythm? {
   }
 }
 
+// A notation's marks at one tempo. A closing pause below `least_pause` calls for a quicker one.
+data Way { marks: List<Mark>, least_pause: Int = 0 }
+
 // Lists the notation's marks at each tempo that it may use.
-fn ways_to_signal(notation: Str) -> List<List<Mark>>? {
+fn ways_to_signal(notation: Str) -> List<Way>? {
   body = notation.trim_suffix("+LFl")
   (class, bracketed) = body.cut('(')
   inside = if bracketed is some(rest) { try rest.strip_suffix(")") } else { "1" }
   ends_long = body != notation
   if ends_long and class != "Q" and class != "VQ" { return none }
 
-  var ways = List<List<Mark>>()
-  if class == "Mo" { ways.push(try morse_marks(inside)) }
+  var ways = List<Way>()
+  if class == "Mo" { ways.push(Way { marks: try morse_marks(inside) }) }
   for tempo in tempos(class) {
     var marks = try group_marks(inside, tempo)
     if ends_long {
@@ -99,7 +102,9 @@ fn ways_to_signal(notation: Str) -> List<List<Mark>>? {
       marks.push(Mark { length: Tempo.long.mark, rest: Tempo.long.gap })
     }
 
-    ways.push(marks)
+    // A group is hard to count unless its pause is three times its gaps.
+    may_quicken = tempos(class).last() != tempo and marks.any(mark => mark.rest == tempo.gap)
+    ways.push(Way { marks, least_pause: if may_quicken { 3 * tempo.gap } else { 0 } })
   }
 
   if ways.is_empty() { none } else { ways }
@@ -133,13 +138,13 @@ fn morse_marks(letters: Str) -> List<Mark>? {
 
 // Stretches the last mark's rest to fill the period. Returns none unless that rest then stands out
 // as the longest spell, since it's how a sailor knows where to start counting.
-fn fit(notation: Str, marks: [Mark], period: Period) -> Rhythm? {
+fn fit(notation: Str, way: Way, period: Period) -> Rhythm? {
   claim if result is some(rhythm) { rhythm.period == period }
 
-  last = try marks.last()
-  earlier = marks[..marks.size - 1]
+  last = try way.marks.last()
+  earlier = way.marks[..way.marks.size - 1]
   closing = period * ticks.ms_each - earlier.sum(mark => mark.length + mark.rest) - last.length
-  if closing <= last.length { return none }
+  if closing <= last.length or closing < way.least_pause { return none }
   if earlier.any(mark => closing <= mark.length or 2 * closing < 3 * mark.rest) { return none }
 
   if notation.starts_with("Oc") {

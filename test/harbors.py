@@ -10,7 +10,7 @@ from model import COLORS, Harbor, Land, Light, bearing
 ALL_ROUND_WHITE = [("W", 0, 360)]
 USUAL_HEIGHTS = {"buoy": 3, "beacon": 10}
 RHYTHMS = ["F", "Q", "VQ", "Iso 2s", "Fl 4s", "Fl 4.1s", "Q(2) 5s", "Fl(2) 5.5s", "Oc 6s",
-           "Mo(A) 7s", "Fl(3) 10s"]
+           "Mo(A) 7s", "Fl(3) 10s", "Fl(3) 5.2s", "Oc(2) 6.5s"]
 
 
 def meters(east, north):

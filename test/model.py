@@ -14,9 +14,11 @@ SPELLS = {
     "Iso 2s": [1, 1],
     "Fl 4s": [0.5, 3.5],
     "Fl 4.1s": [0.5, 3.6],
+    "Fl(3) 5.2s": [0.3, 0.7, 0.3, 0.7, 0.3, 2.9],
     "Q(2) 5s": [0.3, 0.7, 0.3, 3.7],
     "Fl(2) 5.5s": [0.5, 1, 0.5, 3.5],
     "Oc 6s": [5, 1],
+    "Oc(2) 6.5s": [4.5, 0.5, 1, 0.5],
     "Mo(A) 7s": [0.5, 0.5, 1.5, 4.5],
     "Fl(3) 10s": [0.5, 1, 0.5, 1, 0.5, 6.5],
     "Q(9) 15s": [0.3, 0.7] * 8 + [0.3, 6.7],
