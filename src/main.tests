@@ -52,7 +52,7 @@ test "--fog replaces the harbor's own weather" with scenarios {
 }
 
 // Runs the tool on a harbor that's given by its lines.
-fn run_on(lines: [Str]) -> CommandResult {
+fn run_on(lines: [Text]) -> CommandResult {
   write_file("h.harbor", lines.join("\n"))
   run_command("h.harbor out")
 }
@@ -81,6 +81,35 @@ test "a run that's refused saves nothing" with scenarios {
     expect run_command("out/answers.txt out").exit_code == 1
     expect saved("answers.txt") == cove
     expect read_file("out/questions.txt") is none
+  })
+}
+
+const collision: List<Text> = [
+  "course: 0:00 0,-300 1:40 0,0 3:00 0,0",
+  "buoy Fairway: 0,0 Iso W 4s 0.01M",
+]
+
+test "a course that comes less than 2 m from a light is refused" with scenarios {
+  with_tool(() => {
+    expect run_on(collision)
+      == CommandResult { exit_code: 1, stderr: "harbor-lights: the boat hits Fairway at 1:39.3\n" }
+
+    northward = "course: 0:00 0,-300 3:20 0,300"
+    expect run_on(["harbor: Too Close", northward, "beacon Perch: 1.5,0 Fl R 4s 3M"])
+      == CommandResult { exit_code: 1, stderr: "harbor-lights: the boat hits Perch at 1:39.5\n" }
+    expect Output.all.all(output => read_file("out/{output.file_name}") is none)
+    expect run_on(["harbor: Close Shave", northward, "buoy Fairway: 2,0 Iso W 4s 3M"])
+      == CommandResult { stdout: "Close Shave: 1 of 1 light seen, 1 question\n" }
+  })
+}
+
+test "any other refusal comes before that one" with scenarios {
+  with_tool(() => {
+    expect run_on(collision + ["land: 1m -9,-1 9,-1 0,-0.5"]).stderr.contains("aground at 1:39.6")
+    expect run_on(collision + ["land: 1m 9,9 9,20 20,9", "buoy B: 11,11 Q 1M"]).stderr
+      .contains("B is on land")
+    write_file("out/view.svg", collision.join("\n"))
+    expect run_command("out/view.svg out").stderr.contains("would replace the harbor's file")
   })
 }
 
