@@ -4,6 +4,7 @@ import file_changes { SaveOptions }
 import io
 import system
 import ./chart
+import ./collision
 import ./entries { Mistake }
 import ./fog { Fog }
 import ./harbor_file
@@ -39,6 +40,8 @@ fn Output.contents(self, plan: Lesson) -> Text {
 // The old files go once all the new ones are written, and before any is put in place. So however
 // this ends, the folder never has files of two lessons.
 fn save(plan: Lesson, folder: io.Folder) {
+  proved require collision.misses_lights(plan.harbor)
+
   _lock = folder.lock()
   file_changes.save_many((edit batch) => {
     // The view is last because it's the largest, and a batch that's over 64 MiB waits no longer.

@@ -84,14 +84,14 @@ test "a run that's refused saves nothing" with scenarios {
   })
 }
 
-const collision: List<Text> = [
+const onto_fairway: List<Text> = [
   "course: 0:00 0,-300 1:40 0,0 3:00 0,0",
   "buoy Fairway: 0,0 Iso W 4s 0.01M",
 ]
 
 test "a course that comes less than 2 m from a light is refused" with scenarios {
   with_tool(() => {
-    expect run_on(collision)
+    expect run_on(onto_fairway)
       == CommandResult { exit_code: 1, stderr: "harbor-lights: the boat hits Fairway at 1:39.3\n" }
 
     northward = "course: 0:00 0,-300 3:20 0,300"
@@ -105,10 +105,11 @@ test "a course that comes less than 2 m from a light is refused" with scenarios 
 
 test "any other refusal comes before that one" with scenarios {
   with_tool(() => {
-    expect run_on(collision + ["land: 1m -9,-1 9,-1 0,-0.5"]).stderr.contains("aground at 1:39.6")
-    expect run_on(collision + ["land: 1m 9,9 9,20 20,9", "buoy B: 11,11 Q 1M"]).stderr
+    expect run_on(onto_fairway + ["land: 1m -9,-1 9,-1 0,-0.5"]).stderr
+      .contains("aground at 1:39.6")
+    expect run_on(onto_fairway + ["land: 1m 9,9 9,20 20,9", "buoy B: 11,11 Q 1M"]).stderr
       .contains("B is on land")
-    write_file("out/view.svg", collision.join("\n"))
+    write_file("out/view.svg", onto_fairway.join("\n"))
     expect run_command("out/view.svg out").stderr.contains("would replace the harbor's file")
   })
 }

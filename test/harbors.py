@@ -59,6 +59,17 @@ def winding(rng):
     return harbor
 
 
+def close_shaves(rng):
+    """A boat that hits some buoys and just misses others, with low lights beyond them."""
+    harbor = Harbor(10, winding_course(rng), [], [])
+    for rhythm in rng.sample(RHYTHMS, 11):
+        place = toward(harbor.boat(rng.randrange(harbor.end)), rng.uniform(0, 360), rng.uniform(0, 7))
+        place = ahead(rng, harbor) if len(harbor.lights) < 4 else place
+        sectors = [(rng.choice("WRGY"), 0, 360)]
+        harbor.lights.append(Light(f"No. {len(harbor.lights)}", "buoy", place, rhythm, 3, 2, sectors))
+    return harbor
+
+
 def toward(origin, degrees, distance):
     east, north = math.sin(math.radians(degrees)), math.cos(math.radians(degrees))
     return meters(round(origin[0] / 100 + distance * east), round(origin[1] / 100 + distance * north))

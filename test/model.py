@@ -3,6 +3,7 @@ import functools
 import itertools
 import math
 from dataclasses import dataclass
+from fractions import Fraction
 
 COLORS = {"W": "white", "R": "red", "G": "green", "Y": "yellow"}
 
@@ -54,6 +55,13 @@ def bearing(origin, target):
 
 def turn(start, end):
     return (end - start + 180) % 360 - 180
+
+
+def squared_distance(place, start, end):
+    """From a place to the nearest point between two others, exactly."""
+    (x, y), (east, north) = ([a - b for a, b in zip(each, start)] for each in (place, end))
+    share = min(max(Fraction(x * east + y * north) / (east**2 + north**2 or 1), 0), 1)
+    return (x - share * east) ** 2 + (y - share * north) ** 2
 
 
 @dataclass(eq=False)
@@ -122,6 +130,16 @@ class Harbor:
             if tick <= end:
                 return tuple(a + int((b - a) * (tick - start) / (end - start))
                              for a, b in zip(here, there))
+
+    def first_hit(self):
+        """The tick in which the boat first comes less than 2 m from a light, and that light."""
+        for (start, here), (end, there) in itertools.pairwise(self.stops):
+            near = [light for light in self.lights if squared_distance(light.place, here, there) < 200**2]
+            for tick, light in itertools.product(range(start, end), near):
+                reached = [a + (b - a) * Fraction(tick + 1 - start, end - start) for a, b in zip(here, there)]
+                if squared_distance(light.place, here, reached) < 200**2:
+                    return tick, light
+        return None
 
     def steady_heading(self, tick):
         """The way that the boat last went. It's None while the bow swings at a waypoint."""

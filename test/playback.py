@@ -46,13 +46,32 @@ def check_lesson(harbor, folder):
     return met
 
 
+def run_program(harbor, folder):
+    (folder / "harbor").write_text(harbors.describe(harbor))
+    ended = subprocess.run([os.environ["PROGRAM"], folder / "harbor", folder], stderr=subprocess.PIPE, text=True)
+    return ended.returncode, ended.stderr
+
+
+def check_hits(harbor, folder):
+    """Takes away each light that the boat hits, once the program has refused it. Counts them."""
+    met = collections.Counter()
+    while hit := harbor.first_hit():
+        tick, light = hit
+        time = f"{tick // 600}:{tick % 600 / 10:04.1f}".removesuffix(".0")
+        assert run_program(harbor, folder) == (1, f"harbor-lights: the boat hits {light.name} at {time}\n")
+        assert os.listdir(folder) == ["harbor"]
+        harbor.lights.remove(light)
+        met["refused for a hit"] += 1
+    return met
+
+
 def run(make, seed):
     harbor, folder = make(random.Random(seed)), pathlib.Path(make.__name__, str(seed))
     folder.mkdir(parents=True, exist_ok=True)
-    (folder / "harbor").write_text(harbors.describe(harbor))
     try:
-        subprocess.run([os.environ["PROGRAM"], folder / "harbor", folder], check=True)
-        return check_lesson(harbor, folder)
+        met = check_hits(harbor, folder)
+        assert run_program(harbor, folder) == (0, "")
+        return met + check_lesson(harbor, folder)
     except Exception as error:
         raise AssertionError(f"in {folder}:\n{harbors.describe(harbor)}") from error
 
@@ -61,12 +80,13 @@ def run(make, seed):
 CASES = [
     "asked in_lanes", "asked winding", "asked to port", "asked to starboard", "asked in a sector",
     "shown from land", "hidden by range", "hidden by land", "hidden by its own land",
-    "hidden by another part of its coast", "hidden by a dark sector",
+    "hidden by another part of its coast", "hidden by a dark sector", "refused for a hit",
 ]
 
 if __name__ == "__main__":
     jobs = [(harbors.in_lanes, seed) for seed in range(20)]
     jobs += [(harbors.in_a_bay, seed) for seed in range(10)]
+    jobs += [(harbors.close_shaves, seed) for seed in range(20)]
     jobs += [(harbors.winding, seed) for seed in range(int(os.environ.get("HARBORS", 40)))]
     with multiprocessing.Pool(4) as pool:
         met = sum(pool.starmap(run, jobs, 1), collections.Counter())
