@@ -3,8 +3,8 @@
 ## Open questions
 - **May a light of another color share a question's ring?** Here it may, from 0.8° away, though a
   near one's glow then tints the ringed lamp. Keeping the ring clear would cost some questions.
-- **What if the course goes exactly through a light?** Here that's allowed. While the boat is on it,
-  the light is taken to be due north, and may get a question. The harbor could be refused instead.
+- **When do two hits tie?** Here it's when they're in the same tenth of a second, which is the time
+  that's reported. The earlier in the file is then named, even if the other was hit a moment sooner.
 - **Should a far light shrink the chart?** Here every light is on it, so one that's miles off crowds
   the others until their labels overlap. It could be marked at the chart's edge instead.
 
@@ -45,6 +45,8 @@
   longer, and then its answer shows for 4 s.
 - A harbor is refused if the boat runs aground, a buoy is on land, two sectors of a light overlap or
   two lights have the same name.
+- If nothing else is refused, a course that comes less than 2 m from a light is, and no folder is
+  made. The message names the first light hit, and the start of that tenth of a second.
 - A run replaces the four files in its folder, unless one of them is the harbor's own file. One
   that fails or is killed may leave some of them missing, but never mixes two lessons. Two runs on
   one folder take turns.

@@ -1,7 +1,12 @@
 // Keeps the boat from hitting a light.
 import ./clearance { Offset, Pass }
 import ./course { Waypoint }
+import ./entries { Mistake }
+import ./geometry
 import ./harbor { Harbor, Light }
+import ./ticks
+
+const least_distance = 2 * geometry.cm_per_meter
 
 // No leg of the course comes less than 2 m from any light.
 pub spec fn misses_lights(scene: Harbor) -> Bool {
@@ -11,6 +16,25 @@ pub spec fn misses_lights(scene: Harbor) -> Bool {
       clearance.keeps_off(passing(light, waypoints[at - 1], waypoints[at]), 200)
     }
   }
+}
+
+// It goes by the legs and not the poses, whose rounding could refuse a pass of exactly 2 m.
+pub fn check(scene: Harbor) {
+  claim succeeds == misses_lights(scene)
+
+  waypoints = scene.course.waypoints
+  for at in 1..waypoints.size {
+    (from, to) = (waypoints[at - 1], waypoints[at])
+    hit = scene.lights.filter(light => passing(light, from, to).comes_within(least_distance))
+    if hit.min_by(light => tick_of_hit(light, from, to)) is some(first) {
+      time = ticks.as_clock(tick_of_hit(first, from, to))
+      fail Mistake { line: none, message: "the boat hits {first.name} at {time}" }
+    }
+  }
+}
+
+fn tick_of_hit(light: Light, from: Waypoint, to: Waypoint) -> Int {
+  from.time + passing(light, from, to).steps_before(least_distance, to.time - from.time)
 }
 
 fn passing(light: Light, from: Waypoint, to: Waypoint) -> Pass {

@@ -64,7 +64,6 @@ fn run(options: Options) {
   var scene = harbor_file.parse(io.read_text(source))
   if options.fog is some(chosen) { scene.fog = chosen }
 
-  io.make_folders(folder)
   for output in Output.all {
     if io.is_same_file(source, "{folder}/{output.file_name}") {
       fail Mistake {
@@ -74,6 +73,8 @@ fn run(options: Options) {
     }
   }
 
+  collision.check(scene)  // Every other refusal comes first.
+  io.make_folders(folder)
   plan = lesson.prepare(scene)
   save(plan, io.Folder.open_to_edit(folder))
 

@@ -1,0 +1,39 @@
+import ./harbor_file
+
+// Each buoy is named for its place.
+fn outcome(stops: Str, buoys: Str) -> Text {
+  lines = buoys.words().map(place => "buoy {place}: {place} Q 1M")
+  check(harbor_file.parse("course: {stops}\n{lines.join("\n")}")) catch mistake {
+    return mistake.message.trim_prefix("the boat hits ")
+  }
+
+  "clear"
+}
+
+const northward = "0:00 0,0  0:10 0,100"
+
+test "exactly 2 m is clear, abeam, ahead, at anchor or on a slant" {
+  expect outcome(northward, "2,50 -2,50 0,102 0,-2") == "clear"
+  expect outcome("0:00 0,0  0:10 0,0", "1.2,1.6") == "clear"
+  expect outcome("0:00 0,0  1:47 30,40", "16.6,18.8 13.4,21.2") == "clear"
+}
+
+test "the time is that of the tick in which the boat gets nearer than that" {
+  expect outcome(northward, "0,52") == "0,52 at 0:05"
+  expect outcome(northward, "0,51.99") == "0,51.99 at 0:04.9"
+  expect outcome(northward, "0,101.99") == "0,101.99 at 0:09.9"
+  expect outcome(each(northward, "0:00 0,0  0:10 0,0"), "0,-1.99") == "0,-1.99 at 0:00"
+}
+
+test "a light can be hit between two ticks, at any speed" {
+  expect outcome(northward, "1.99,50.5") == "1.99,50.5 at 0:05"
+  expect outcome("0:00 -100000,-100000  0:01 100000,100000", "900,902") == "900,902 at 0:00.5"
+  expect outcome("0:00 -100000,-100000  240:00 100000,100000", "100000,100000")
+    == "100000,100000 at 239:59.8"
+}
+
+test "the first light hit is named, or in one tick the earlier in the file" {
+  expect outcome(northward, "0,80 0,30") == "0,30 at 0:02.8"
+  expect outcome(northward, "1,30 -1,30") == "1,30 at 0:02.8"
+  expect outcome(northward, "0,30.6 0,30.2") == "0,30.6 at 0:02.8"
+}
