@@ -70,6 +70,16 @@ test "groups with short periods are asked about" with scenarios {
   })
 }
 
+test "a light isn't asked about while one of another color is in its ring" with scenarios {
+  far: List<Text> = ["course: 0:00 0,0 1:00 0,20", "buoy Far: 0,1500 Fl(3) W 10s 3M"]
+  with_tool(() => {
+    expect run_on(far + ["beacon Near: 4,250 F R 3m 5M", "harbor: Shared Ring"])
+      == CommandResult { stdout: "Shared Ring: 2 of 2 lights seen, 0 questions\n" }
+    expect run_on(far + ["beacon Near: 10,250 F R 3m 5M", "harbor: Clear Ring"])
+      == CommandResult { stdout: "Clear Ring: 2 of 2 lights seen, 1 question\n" }
+  })
+}
+
 test "a run that's refused saves nothing" with scenarios {
   with_tool(() => {
     write_file("bad", "\nbuoy")

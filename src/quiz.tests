@@ -59,3 +59,12 @@ test "lights in line get questions only if one is well above the other" {
   expect asked(anchored + ahead + "buoy B: 0,500 F R 5M") == ""
   expect asked(anchored + ahead + "beacon B: 0,1200 F 30m 5M") == "A W 200"
 }
+
+// A stays at 45°. In tick 47, B goes from 41° to 50°.
+test "a buoy that's close aboard doesn't sweep through the ring between two ticks" {
+  passage = "course: 0:00 0,0  0:30 0,300\nbuoy A: 3000,3050 Q 5M\n"
+  expect asked(passage + "buoy B: 3,50.5 F {each("W", "R")} 5M") == "A W 50"
+
+  // In tick 7 there's no ring yet.
+  expect asked(passage + "buoy B: 3,10.5 F 5M") == "A W 20"
+}
