@@ -19,6 +19,8 @@ pub type Lesson {
       and @harbor.lights.get(card.question.light) == card.light
       and choices.has_one_answer(card.choices, card.light.rhythm)
   }
+  // A card's ring never holds a second lamp.
+  claim every card in @cards { quiz.rings_one_lamp(@traces, card.question) }
   // The cards are numbered in order, and one is over before the next begins.
   claim every at, card in @cards { card.number == at + 1 }
   claim every at in 1..@cards.size {

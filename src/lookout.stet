@@ -1,12 +1,17 @@
 // Works out what can be seen from the deck. The pictures and the quiz all go by its answers.
 import ./camera
+import ./course { Pose }
 import ./geometry { Fan, Height, Point, Segment, Weights }
 import ./harbor { Bearing, Color, Harbor, Land, Light, full_circle }
 import ./ticks { Span }
 
 // A light is sighted in a tick only if it can be seen throughout it, whether or not it's flashing.
 // `off_bow` is in tenths of a degree, to starboard, and each is a pixel. `level` is its y.
-pub data Sighting { color: Color, off_bow: i16, level: i16 }
+// Those are for the start of the tick, and the other two for its end.
+pub data Sighting { color: Color, off_bow: i16, level: i16, last_off_bow: i16, last_level: i16 }
+
+// The view draws no others.
+pub fn Sighting.is_forward_of_beam(self) -> Bool { Int(@off_bow).abs() <= 900 }
 
 // Leaves a margin, so that a ring around the light is in the picture too.
 pub fn Sighting.is_in_picture(self) -> Bool { Int(@off_bow).abs() <= (camera.half_view - 3) * 10 }
@@ -50,7 +55,7 @@ fn follow(scene: Harbor, light: Light) -> Trace {
     if is_near(light, stretch.from, reach)
         and is_near(light, stretch.to, reach)
         and is_open(fan, scene.lands, tops) {
-      sightings.push(sight(light, stretch, scene.course.pose(tick).heading))
+      sightings.push(sight(light, scene.course.pose(tick), scene.course.pose(tick + 1)))
     } else {
       sightings.push(none)
     }
@@ -154,17 +159,26 @@ fn is_near(light: Light, boat: Point, reach: Int) -> Bool {
 }
 
 // The color is that of the sector where the stretch starts. It's none if any of it is unlit.
-fn sight(light: Light, stretch: Segment, heading: F64) -> Sighting? {
-  first = stretch.from.bearing_to(light.place)
-  last = first + geometry.turn(first, stretch.to.bearing_to(light.place))
+fn sight(light: Light, from: Pose, to: Pose) -> Sighting? {
+  first = from.place.bearing_to(light.place)
+  last = first + geometry.turn(first, to.place.bearing_to(light.place))
   for passed in in_tenths(min(first, last))..=in_tenths(max(first, last)) {
     _ = try light.color_on(as_bearing(passed))
   }
 
   color = try light.color_on(as_bearing(in_tenths(first)))
-  level = camera.level(F64(light.height), stretch.from.meters_to(light.place)).round().to_int()
-    else panic("a level is in the picture")
-  Sighting { color, off_bow: i16(in_tenths(geometry.turn(heading, first))), level: i16(level) }
+  Sighting {
+    color,
+    off_bow: i16(in_tenths(geometry.turn(from.heading, first))),
+    level: level_from(from.place, light),
+    last_off_bow: i16(in_tenths(geometry.turn(to.heading, last))),
+    last_level: level_from(to.place, light),
+  }
+}
+
+fn level_from(boat: Point, light: Light) -> i16 {
+  level = camera.level(F64(light.height), boat.meters_to(light.place))
+  i16(level.round().to_int() else panic("a level is in the picture"))
 }
 
 fn in_tenths(degrees: F64) -> Int {

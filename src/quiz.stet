@@ -1,4 +1,5 @@
 // Decides which light to ask about, and when.
+import ./clearance { Offset, Pass }
 import ./harbor { Color }
 import ./lookout { Sighting, Trace }
 import ./ticks { Span }
@@ -7,6 +8,10 @@ import ./ticks { Span }
 const shortest_question = 80
 const answer_time = 40
 const longest_wait = 100  // For a light that's about to be lost, when another could be asked now.
+
+// These are in pixels.
+pub const ring_radius = 17
+const ring_clearance = ring_radius + 2  // Sightings and keyframes are rounded.
 
 // The light is ringed throughout the span, which ends with the answer. `light` indexes the traces.
 pub data Question { light: Size, color: Color, span: Span }
@@ -33,6 +38,23 @@ spec fn is_unmistakable(traces: [Trace], light: Int, color: Color, tick: Int) ->
   }
 }
 
+// No other lamp is inside the ring at any moment, even as it moves from one tick to the next.
+pub spec fn rings_one_lamp(traces: [Trace], question: Question) -> Bool {
+  every tick in question.span.start..question.span.end { is_alone(traces, question.light, tick) }
+}
+
+spec fn is_alone(traces: [Trace], light: Int, tick: Int) -> Bool {
+  trace = traces.get(light) else return false
+  some(some(seen)) = trace.sightings.get(tick) else return false
+  every index, other in traces {
+    if index != light
+        and other.sightings.get(tick) is some(some(rival))
+        and rival.is_forward_of_beam() {
+      clearance.keeps_off(passing(rival, seen), ring_clearance)
+    }
+  }
+}
+
 // All that NOTES.md asks of a question. It's fair, its light isn't fixed or crowded, and it starts
 // as a period does. It's open for two periods or 8 s, and then its answer shows for 4 s.
 pub spec fn may_ask(traces: [Trace], question: Question) -> Bool {
@@ -49,7 +71,9 @@ spec fn has_room(traces: [Trace], light: Int, tick: Int) -> Bool {
   trace = traces.get(light) else return false
   some(some(seen)) = trace.sightings.get(tick) else return false
   every index, other in traces {
-    if index != light and other.sightings.get(tick) is some(some(rival)) { not crowds(rival, seen) }
+    if index != light and other.sightings.get(tick) is some(some(rival)) {
+      (Int(rival.off_bow) - seen.off_bow).abs() >= 20 or (Int(rival.level) - seen.level).abs() >= 20
+    }
   }
 }
 
@@ -202,4 +226,15 @@ fn crowds(rival: Sighting, seen: Sighting) -> Bool {
   pixels_apart =
     max((Int(rival.off_bow) - seen.off_bow).abs(), (Int(rival.level) - seen.level).abs())
   pixels_apart < if rival.color == seen.color { 20 } else { 8 }
+}
+
+// How one lamp moves past another in the picture, during a tick.
+fn passing(rival: Sighting, seen: Sighting) -> Pass {
+  Pass {
+    from: Offset { x: Int(rival.off_bow) - seen.off_bow, y: Int(rival.level) - seen.level },
+    to: Offset {
+      x: Int(rival.last_off_bow) - seen.last_off_bow,
+      y: Int(rival.last_level) - seen.last_level,
+    },
+  }
 }

@@ -7,6 +7,7 @@ import ./harbor { Color, Harbor, Light }
 import ./lesson { Card, Lesson }
 import ./lookout { Appearance, Trace }
 import ./panel
+import ./quiz
 import ./scenery
 import ./skyline
 import ./ticks { Span }
@@ -62,7 +63,7 @@ fn glow(color: Color) -> Html {
 fn forward_of_beam(trace: Trace) -> Trace {
   var ahead = trace
   for edit sighting in ahead.sightings {
-    if sighting is some(seen) and Int(seen.off_bow).abs() > 900 { sighting = none }
+    if sighting is some(seen) and not seen.is_forward_of_beam() { sighting = none }
   }
 
   ahead
@@ -93,7 +94,7 @@ fn draw_light(scene: Harbor, light: Light, shown: Appearance) -> Html {
 fn ring(scene: Harbor, card: Card) -> Html {
   span = card.question.span
   circle: Html = """
-    <circle class='ring' r='17' fill='none' stroke='#8fd0ff' stroke-width='1.6' stroke-dasharray='7 3.7'/>
+    <circle class='ring' r='{quiz.ring_radius}' fill='none' stroke='#8fd0ff' stroke-width='1.6' stroke-dasharray='7 3.7'/>
     """
   around_lamp = follow(scene, card.light, F64(card.light.height), span)
   animation.during(span, scene.course.duration(), around_lamp.transform("translate", circle))

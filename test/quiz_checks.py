@@ -99,8 +99,15 @@ def check_timing(view, questions, shown):
             assert tick < start or math.dist(ring.place(tick / 10), spot) < TOLERANCE, (light, tick)
             for other in harbor.lights:
                 if other != light and (other, tick) in view.lamps:
-                    room = ring.number("r") if shown[other, tick] == question.color else 5
-                    assert math.dist(view.lamps[other, tick].place(tick / 10), spot) > room
+                    lamp = view.lamps[other, tick]
+                    assert math.dist(lamp.place(tick / 10), spot) > ring.number("r"), (other, tick)
+                    assert tick < start or stays_outside(ring, lamp, tick), (other, tick)
+
+
+def stays_outside(ring, lamp, tick):
+    """Both move in a straight line from one tick to the next."""
+    ends = [[a - b for a, b in zip(lamp.place(time), ring.place(time))] for time in (tick / 10, (tick + 1) / 10)]
+    return model.squared_distance((0, 0), *ends) > ring.number("r") ** 2
 
 
 def check_nothing_is_skipped(view, questions, shown):
