@@ -1,8 +1,9 @@
 # Notes
 
 ## Open questions
-- **May a light of another color share a question's ring?** Here it may, from 0.8° away, though a
-  near one's glow then tints the ringed lamp. Keeping the ring clear would cost some questions.
+- **Is a lamp inside a ring if only its rim is?** Here a lamp is where its center is. That keeps 20
+  pixels from the ringed one, as a light of the same color always had to, and the ring's radius is
+  17. So the rim of a large, near lamp can still cross the ring's line, as its glow does.
 - **When do two hits tie?** Here it's when they're in the same tenth of a second, which is the time
   that's reported. The earlier in the file is then named, even if the other was hit a moment sooner.
 - **Should a far light shrink the chart?** Here every light is on it, so one that's miles off crowds
@@ -17,6 +18,7 @@
 5. No look-alike is visible in all that time.
 6. Exactly one of a question's choices fits the light.
 7. The view, the chart and the question sheets tell the same story.
+8. No other light's lamp is ever inside a question's ring.
 
 ## Other rules
 - Land hides a light whatever their heights. A beacon isn't behind the ground that it stands on,
@@ -40,7 +42,9 @@
 - The chart frames the course and the lights, so land may run off its edge. A question's number
   that would hide a light or another number moves aside, with a line to its place on the course.
 - Each color of a light gets at most one question, and a fixed light gets none. Nor does a light
-  while another would cover it, or one of its color would share its ring.
+  that has another, of any color, less than 20 pixels (2°) from it both across and up, from two
+  periods before the question to the end of its answer. Nor does one whose ring another lamp would
+  sweep through within a tenth of a second.
 - A question starts as its light's period does. It's open for two more periods, or 8 s if that's
   longer, and then its answer shows for 4 s.
 - A harbor is refused if the boat runs aground, a buoy is on land, two sectors of a light overlap or

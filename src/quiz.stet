@@ -61,6 +61,7 @@ pub spec fn may_ask(traces: [Trace], question: Question) -> Bool {
   trace = traces.get(question.light) else return false
   (period, span) = (trace.light.rhythm.period, question.span)
   is_fair(traces, question)
+    and rings_one_lamp(traces, question)
     and not trace.light.rhythm.is_fixed()
     and (span.start + trace.light.phase) % period == 0
     and span.end - span.start == max(2 * period, 80) + 40
@@ -174,12 +175,14 @@ fn chances(traces: [Trace], light: Size, color: Color) -> List<Question> {
   period = trace.light.rhythm.period
   length = max(2 * period, shortest_question) + answer_time
   alike = traces.map(other => trace.light.rhythm.resembles(other.light.rhythm))
-  var found = List<Question>(), since = 0
+  var found = List<Question>(), since = 0, clear_since = 0
   for tick in 0..trace.sightings.size {
     invariant every past in since..tick {
       is_unmistakable(traces, light, color, past) and has_room(traces, light, past)
     }
 
+    invariant every past in max(since, clear_since)..tick { is_alone(traces, light, past) }
+    invariant 0 <= clear_since <= tick and not is_alone(traces, light, clear_since - 1)
     invariant 0 <= since <= tick
     invariant not (is_unmistakable(traces, light, color, since - 1)
       and has_room(traces, light, since - 1))
@@ -192,9 +195,15 @@ fn chances(traces: [Trace], light: Size, color: Color) -> List<Question> {
       }
     }
 
-    if not stands_out(traces, alike, light, color, tick) { since = tick + 1 }
+    if not stands_out(traces, alike, light, color, tick) {
+      since = tick + 1
+    } else if not is_ring_clear(traces, light, tick) {
+      clear_since = tick + 1
+    }
+
     span = Span { start: tick + 1 - length, end: tick + 1 }
-    if span.start - 2 * period >= since and (span.start + trace.light.phase) % period == 0 {
+    if span.start >= max(since + 2 * period, clear_since)
+        and (span.start + trace.light.phase) % period == 0 {
       found.push(Question { light, color, span })
     }
   }
@@ -221,11 +230,24 @@ fn stands_out(traces: [Trace], alike: [Bool], light: Size, color: Color, tick: S
   true
 }
 
-// A light of the same color mustn't share the ring, and one of any color mustn't cover the lamp.
+// Whatever its color, a light that's this close would share the ring.
 fn crowds(rival: Sighting, seen: Sighting) -> Bool {
-  pixels_apart =
-    max((Int(rival.off_bow) - seen.off_bow).abs(), (Int(rival.level) - seen.level).abs())
-  pixels_apart < if rival.color == seen.color { 20 } else { 8 }
+  max((Int(rival.off_bow) - seen.off_bow).abs(), (Int(rival.level) - seen.level).abs()) < 20
+}
+
+// A light that's close aboard can cross the whole ring within a tick, and never be seen to crowd
+// it.
+fn is_ring_clear(traces: [Trace], light: Size, tick: Size) -> Bool {
+  claim result == is_alone(traces, light, tick)
+
+  seen = traces[light].sightings[tick] else return false
+  for index, other in traces {
+    if index != light and other.sightings[tick] is some(rival) and rival.is_forward_of_beam() {
+      if passing(rival, seen).comes_within(ring_clearance) { return false }
+    }
+  }
+
+  true
 }
 
 // How one lamp moves past another in the picture, during a tick.

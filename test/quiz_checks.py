@@ -101,13 +101,13 @@ def check_timing(view, questions, shown):
                 if other != light and (other, tick) in view.lamps:
                     lamp = view.lamps[other, tick]
                     assert math.dist(lamp.place(tick / 10), spot) > ring.number("r"), (other, tick)
-                    assert tick < start or stays_outside(ring, lamp, tick), (other, tick)
+                    assert tick < start or least_gap(ring, lamp, tick) > ring.number("r"), (other, tick)
 
 
-def stays_outside(ring, lamp, tick):
+def least_gap(one, other, tick):
     """Both move in a straight line from one tick to the next."""
-    ends = [[a - b for a, b in zip(lamp.place(time), ring.place(time))] for time in (tick / 10, (tick + 1) / 10)]
-    return model.squared_distance((0, 0), *ends) > ring.number("r") ** 2
+    ends = [[a - b for a, b in zip(one.place(time), other.place(time))] for time in (tick / 10, (tick + 1) / 10)]
+    return math.sqrt(model.squared_distance((0, 0), *ends))
 
 
 def check_nothing_is_skipped(view, questions, shown):
@@ -129,7 +129,14 @@ def check_nothing_is_skipped(view, questions, shown):
                 since = tick + 1
             start = tick + 1 - max(2 * period, 80) - ANSWER_TIME
             if start - 2 * period >= since and (start + harbor.phase(light)) % period == 0:
-                assert not busy.isdisjoint(range(start, tick + 1)), (light, start)
+                span = range(start, tick + 1)
+                assert not busy.isdisjoint(span) or is_swept_past(view, light, span), (light, start)
+
+
+def is_swept_past(view, light, span):
+    return any(least_gap(view.lamps[light, tick], view.lamps[other, tick], tick) < 21
+               for tick in span for other in view.harbor.lights
+               if other != light and (other, tick) in view.lamps)
 
 
 def check_choices(question):
