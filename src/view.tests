@@ -48,3 +48,19 @@ test "a reflection flashes with its lamp" {
   light = draw_light(scene, scene.lights[0], shown).into_text()
   expect light.contains("{switch}\n<ellipse") and light.contains("{switch}\n<circle")
 }
+
+// The y of each corner at the start, for each land and then each tower.
+fn levels(entries: Str) -> List<List<F64>> {
+  drawn(entries).split_text("<polygon points='").list()[1..].map(shape => {
+    numbers = shape.cut('\'').0.words().filter_map(word => word.to_float())
+    List.filled_by(numbers.size / 2, at => numbers[2 * at + 1])
+  })
+}
+
+test "a tower on a headland starts at its top, and one in front of it at the waterline" {
+  headland = "land: 45m -300,1100 300,1100 300,1900 -300,1900\n"
+  on_land = levels(headland + "beacon A: 0,1130 Q 58m 9M")[1]
+  expect camera.level(45.0, 1100.0) < on_land[each(0, 3)] < camera.level(25.0, 1300.0)
+  in_front = levels(headland + "beacon A: 0,1090 Q 58m 9M")[1]
+  expect (in_front[each(0, 3)] - camera.level(0.0, 1090.0)).abs() < 0.1
+}
