@@ -1,5 +1,6 @@
 """Checks what's in the view, tick by tick, against the model."""
 import collections
+import itertools
 import math
 
 import model
@@ -104,14 +105,37 @@ def check_lamps(view):
 
 
 def check_towers(view):
-    """A light's tower or buoy is there just when its lamp is, and right under it."""
+    """A light's tower or buoy is there just when its lamp is, right under it, and on its footing."""
     towers = [shape for shape in view.root.below("polygon") if shape.switched]
     for (light, ticks, lamp), tower in zip(view.appearances, towers, strict=True):
         assert tower.switched[0].switches == lamp.switched[0].switches
         for tick in ticks[::5]:
-            _, left, right, _ = tower.corners(tick / 10)
+            left_foot, left, right, right_foot = tower.corners(tick / 10)
             top = [(a + b) / 2 for a, b in zip(left, right)]
             assert math.dist(top, lamp.place(tick / 10)) < TOLERANCE, (light, tick)
+            for foot in (left_foot, right_foot):
+                assert foot[1] >= top[1], (light, tick)
+                assert not 0 <= top[0] <= 1200 or is_on_footing(view, light, tick, foot, top), (light, tick)
+
+
+def is_on_footing(view, light, tick, foot, top):
+    """That's the skyline of the land that holds it, as it's drawn just then, or else the water."""
+    harbor = view.harbor
+    outlines = [shape.corners(tick / 10) for index, land in enumerate(harbor.lands)
+                if land.holds(light.place) for shape in view.silhouettes(index)]
+    if not outlines:
+        dip = 30 * math.degrees(math.atan2(300, math.dist(harbor.boat(tick), light.place)))
+        return abs(foot[1] - 340 - dip) < TOLERANCE if dip < 25 else 360 < foot[1] <= 470
+
+    for corners in outlines:
+        # A tower at the very end of its land may overhang the water. A lamp that's below the skyline has none.
+        skyline = [(x, max(y, top[1])) for x, y in corners[:len(corners) // 2]]
+        overhang = abs(foot[0] - top[0])
+        skyline = [(skyline[0][0] - overhang, skyline[0][1]), *skyline, (skyline[-1][0] + overhang, skyline[-1][1])]
+        if any(model.squared_distance(foot, start, end) < TOLERANCE**2 for start, end in itertools.pairwise(skyline)
+               if start[0] - TOLERANCE < foot[0] < end[0] + TOLERANCE):
+            return True
+    return False
 
 
 def check_layers(view):
