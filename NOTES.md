@@ -30,6 +30,8 @@
 - A charted range is for a visibility of 10M. Fog shortens it by Allard's law, so a strong light is
   seen beyond the visibility. Clearer air doesn't lengthen it, and the earth's curve is ignored.
 - Land fades and tapers into the fog, and isn't drawn beyond the visibility. It still hides lights.
+- A beacon on land stands on that land's skyline as it's drawn, even as it tapers into the fog. Its
+  lamp stays at the charted height.
 - A light that's hidden for any part of a tenth of a second is hidden for all of it.
 - A flash lasts 0.5 s and an eclipse 1 s, with gaps of 1 s and 1.5 s in a group. They quicken to
   0.3 s and 0.5 s, with gaps of 0.7 s and 1 s, if the period is tight or the closing pause of an Fl

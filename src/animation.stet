@@ -127,6 +127,18 @@ fn is_in_line(from: Frame, middle: Frame, to: Frame) -> Bool {
   }
 }
 
+// The values that a browser shows at a tick of the motion's span.
+pub fn Motion.at(self, tick: Int) -> List<F64> {
+  next = 1 + @frames[1..].partition_point(frame => frame.tick < tick)
+  from = @frames[next - 1]
+  to = @frames[next]
+  share = F64(tick - from.tick) / F64(to.tick - from.tick)
+  List.filled_by(
+    from.values.size,
+    at => from.values[at] + share * (to.values[at] - from.values[at]),
+  )
+}
+
 // The values at the start, for a viewer that doesn't animate.
 fn Motion.first(self) -> Text { numbers(@frames[0].values) }
 

@@ -14,20 +14,46 @@ const degrees_per_column = 2.0
 // One headland sliding past another makes a column jump, which no number of keyframes would smooth.
 const finest_step = 20
 
-pub fn draw(scene: Harbor) -> Html {
-  layers = List.filled_by(scene.lands.size, index => layer(scene, index))
+// The shape has a land's corners over the passage, and is drawn again at each of the laps.
+pub type Silhouette { pub readonly land: Land, shape: Motion, laps: List<F64> }
+
+pub fn silhouettes(scene: Harbor) -> List<Silhouette> {
+  scene.lands.map(land => silhouette(scene, land))
+}
+
+// The y of the skyline as it's drawn, which is straight between columns and between keyframes.
+// Beyond the land's end, it's the y of that end.
+pub fn Silhouette.top(self, tick: Int, bearing: F64) -> F64 {
+  values = @shape.at(tick)
+  last = values.size / 2 - 2
+  middle = (values[0] + values[last]) / 2.0 / camera.pixels_per_degree
+  x = (middle + geometry.turn(middle, bearing)) * camera.pixels_per_degree
+  if x <= values[0] { return values[1] }
+  for at in 2..=last by 2 {
+    if x <= values[at] {
+      share = (x - values[at - 2]) / (values[at] - values[at - 2])
+      return values[at - 1] + share * (values[at + 1] - values[at - 1])
+    }
+  }
+
+  values[last + 1]
+}
+
+pub fn draw(scene: Harbor, lands: [Silhouette]) -> Html {
+  layers = List.filled_by(lands.size, index => layer(scene, lands[index], index))
   camera.turning(scene.course).transform("translate", "<g style='isolation:isolate'>{layers}</g>")
 }
 
 // Land looms up in the fog's color, and then darkens as it's seen more clearly. Where two lands
 // overlap, the darker is the nearer, so they never need sorting.
-fn layer(scene: Harbor, index: Int) -> Html {
-  land = scene.lands[index]
+fn layer(scene: Harbor, outline: Silhouette, index: Int) -> Html {
+  land = outline.land
+  shapes = animation.repeated("silhouette", index, outline.laps, outline.shape.polygon())
   looming = Motion(scene.course.span(), 1, tick => [min(6.0 * clarity(scene, land, tick), 1.0)])
   darkening = Motion(scene.course.span(), 1, tick => [clarity(scene, land, tick)])
   shade = darkening.fade(animation.copy_of("land", index))
   painted: Html = """
-    <g fill='#2b3950'><g id='land-{index}'>{silhouette(scene, index)}</g></g>
+    <g fill='#2b3950'><g id='land-{index}'>{shapes}</g></g>
     <g fill='#01030a'>{shade}</g>
     """
   "<g style='mix-blend-mode:darken'>{looming.fade(painted)}</g>"
@@ -37,9 +63,8 @@ fn clarity(scene: Harbor, land: Land, tick: Int) -> F64 {
   scene.fog.transmission(nearest(land, scene.course.pose(tick).place))
 }
 
-fn silhouette(scene: Harbor, index: Int) -> Html {
+fn silhouette(scene: Harbor, land: Land) -> Silhouette {
   route = scene.course
-  land = scene.lands[index]
   spreads = bearings_spanned(route, land)
   widest = spreads.map(spread => spread.right - spread.left).max() else panic("a course has poses")
   columns = 16 + ((widest / degrees_per_column).ceil().to_int() else panic("an angle is finite"))
@@ -58,7 +83,7 @@ fn silhouette(scene: Harbor, index: Int) -> Html {
     (spreads[tick].left - heading, spreads[tick].right - heading)
   })
 
-  animation.repeated("silhouette", index, camera.laps(off_bow), shape.polygon())
+  Silhouette { land, shape, laps: camera.laps(off_bow) }
 }
 
 // Like a heading, these bearings go on past north and never jump.

@@ -9,15 +9,16 @@ import ./lookout { Appearance, Trace }
 import ./panel
 import ./quiz
 import ./scenery
-import ./skyline
+import ./skyline { Silhouette }
 import ./ticks { Span }
 
 pub fn draw(plan: Lesson) -> Text {
   scene = plan.harbor
+  lands = skyline.silhouettes(scene)
   var structures = List<Html>(), lights = List<Html>()
   for trace in plan.traces {
     for shown in forward_of_beam(trace).appearances() {
-      structures.push(structure(scene, trace.light, shown.span))
+      structures.push(structure(scene, lands, trace.light, shown.span))
       lights.push(draw_light(scene, trace.light, shown))
     }
   }
@@ -30,7 +31,7 @@ pub fn draw(plan: Lesson) -> Text {
     <clipPath id='frame'><rect width='1200' height='720'/></clipPath>
     <g clip-path='url(#frame)'>
     {scenery.sky_and_sea(scene.course, scene.fog)}
-    {skyline.draw(scene)}
+    {skyline.draw(scene, lands)}
     {scenery.fog_banks(scene.fog)}
     {structures}
     {lights}
@@ -101,18 +102,35 @@ fn ring(scene: Harbor, card: Card) -> Html {
 }
 
 // The buoy's body or the beacon's tower, which can be made out only from nearby.
-fn structure(scene: Harbor, light: Light, span: Span) -> Html {
+fn structure(scene: Harbor, lands: [Silhouette], light: Light, span: Span) -> Html {
+  var under = List<read Silhouette>()
+  for shape in lands {
+    if shape.land.holds(light.place) { under.push(shape) }
+  }
+
   outline = Motion(span, 1, tick => {
     x = x_of(scene, light, tick)
     top = camera.level(F64(light.height), meters_away(scene, light, tick))
-    foot = camera.level(0.0, meters_away(scene, light, tick))
-    base = (foot - top) * 1.2 / (F64(light.height) + 1.0) + 1.0
-    [x - base, foot, x - base * 0.3, top, x + base * 0.3, top, x + base, foot]
+    waterline = camera.level(0.0, meters_away(scene, light, tick))
+    base = (waterline - top) * 1.2 / (F64(light.height) + 1.0) + 1.0
+
+    // Each side comes down to the ground, which may slope. Land that's below the eye can rise
+    // behind a low lamp, and then leaves no tower to see.
+    bearing = scene.course.pose(tick).place.bearing_to(light.place)
+    spread = base / camera.pixels_per_degree
+    left = max(ground(under, tick, bearing - spread) else waterline, top)
+    right = max(ground(under, tick, bearing + spread) else waterline, top)
+    [x - base, left, x - base * 0.3, top, x + base * 0.3, top, x + base, right]
   })
 
   clarity = Motion(span, 1, tick => [scene.fog.transmission(meters_away(scene, light, tick))])
   body = clarity.fade("<g fill='#02040a'>{outline.polygon()}</g>")
   animation.during(span, scene.course.duration(), body)
+}
+
+// Where lands overlap, it's the top of the highest.
+fn ground(lands: [read Silhouette], tick: Int, bearing: F64) -> F64? {
+  lands.map(land => land.top(tick, bearing)).min()
 }
 
 // A light swells as it comes in from the limit of its reach, and again when it's close aboard.

@@ -64,3 +64,11 @@ test "a tower on a headland starts at its top, and one in front of it at the wat
   in_front = levels(headland + "beacon A: 0,1090 Q 58m 9M")[1]
   expect (in_front[each(0, 3)] - camera.level(0.0, 1090.0)).abs() < 0.1
 }
+
+test "a tower stands on the higher of two lands, and never hangs from one" {
+  (shelf, hill) = ("land: 1m -900,1100 900,1100 0,9000\n", "land: 45m -300,1200 300,1200 0,1900\n")
+  tower = "beacon A: 0,1230 Q 58m 9M"
+  expect levels(each(shelf + hill, hill + shelf) + tower)[2] == levels(hill + tower)[1]
+  low = levels(shelf + "beacon A: 0,1100 Q 2m 9M")[1]
+  expect low[0] >= low[1]
+}
