@@ -57,6 +57,18 @@ fn run_on(lines: [Text]) -> CommandResult {
   run_command("h.harbor out")
 }
 
+test "a light that's too far off for the chart's frame is still asked about" with scenarios {
+  with_tool(() => {
+    expect run_on([
+      "harbor: Landfall",
+      "course: 0:00 0,0 4:00 0,400",
+      "buoy No. 1: 200,900 Fl G 3s 2M",
+      "buoy No. 2: -200,900 Q R 2M",
+      "beacon Outer Rock: 12000,12000 Fl(2) W 15s 40m 20M",
+    ]) == CommandResult { stdout: "Landfall: 3 of 3 lights seen, 3 questions\n" }
+  })
+}
+
 test "groups with short periods are asked about" with scenarios {
   with_tool(() => {
     expect run_on([
