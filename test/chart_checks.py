@@ -1,4 +1,6 @@
 """Checks the chart against the model, the view's compass and the question sheet."""
+import collections
+import itertools
 import math
 
 import model
@@ -6,10 +8,12 @@ import svg
 from view_checks import TOLERANCE
 
 INKS = {"W": "yellow", "R": "red", "G": "green", "Y": "orange"}
+CENTER, HALF_SIDE = (450, 480), 420
+FLARE, ARROW = "M2 2L", "M0 -9L"
 
 
 class Chart:
-    """Takes its scale from the course and the shores as they're drawn, with north up."""
+    """It should frame the course and the lights that aren't far, with north up."""
 
     def __init__(self, path, harbor):
         self.harbor, self.root = harbor, svg.load(path)
@@ -18,19 +22,27 @@ class Chart:
         shores = list(self.root.below("polygon"))  # Each is painted three times.
         for land, shore in zip(harbor.lands * 3, shores, strict=True):
             self.matches += zip(land.corners, shore.corners(), strict=True)
-        first = self.matches[0]
-        far = max(self.matches, key=lambda each: math.dist(each[0], harbor.boat(0)))
-        self.scale = math.dist(first[1], far[1]) / math.dist(first[0], far[0])
+
+        self.far = harbor.far_lights()
+        framed = [place for _, place in harbor.stops]
+        framed += [light.place for light in harbor.lights if light not in self.far]
+        self.center = [(min(axis) + max(axis)) / 2 for axis in zip(*framed)]
+        self.scale = 740 / max(10_000, *(max(axis) - min(axis) for axis in zip(*framed)))
+        self.marks = dict(zip(harbor.lights, self.paths((FLARE, ARROW)), strict=True))
 
     def spot(self, place):
-        (east, north), (x, y) = self.matches[0]
-        return x + self.scale * (place[0] - east), y - self.scale * (place[1] - north)
+        east, north = (self.scale * (a - b) for a, b in zip(place, self.center))
+        return CENTER[0] + east, CENTER[1] - north
 
     def is_at(self, spot, place):
         return math.dist(spot, self.spot(place)) < TOLERANCE
 
     def paths(self, start):
         return [path for path in self.root.below("path") if path.get("d").startswith(start)]
+
+    def lines(self):
+        return [[line.place(0, (line.number(f"x{end}"), line.number(f"y{end}"))) for end in "12"]
+                for line in self.root.below("line")]
 
     def texts(self, words):
         return [text for text in self.root.below("text") if text.text == words]
@@ -40,15 +52,18 @@ def bearing_on_paper(origin, target):
     return model.bearing((origin[0], -origin[1]), (target[0], -target[1]))
 
 
+def inset(spot):
+    """How far inside the chart's edge it is."""
+    return HALF_SIDE - max(abs(a - b) for a, b in zip(spot, CENTER))
+
+
 def check_numbers(chart, questions):
     """Each is where its question is asked, or has a line from there. None hides another, or a light."""
-    covered = [chart.spot(light.place) for light in chart.harbor.lights]
-    lines = [[line.place(0, (line.number(f"x{end}"), line.number(f"y{end}"))) for end in "12"]
-             for line in chart.root.below("line")]
+    covered = [mark.place() for mark in chart.marks.values()]
     for question in questions:
         [number] = chart.texts(str(question.number))
         spot = number.place()
-        [origin] = [start for start, end in lines if end == spot] or [spot]
+        [origin] = [start for start, end in chart.lines() if end == spot] or [spot]
         assert chart.is_at(origin, chart.harbor.boat(question.start)), question
         assert 38 < spot[0] < 862 and 68 < spot[1] < 892, question
         assert all(math.dist(spot, other) > 16 for other in covered), question
@@ -76,26 +91,95 @@ def check_boat(chart, view):
         assert abs(model.turn(heading, view.headings[held])) < 1, tick
 
 
+def words_with(name):
+    return [text.text for text in name.line[1].below("text")]
+
+
 def check_lights(chart):
-    flares, strips = chart.paths("M2 2L"), chart.paths("M2 31h")
-    for light, flare, strip in zip(chart.harbor.lights, flares, strips, strict=True):
-        x, y = flare.place()
-        assert chart.is_at((x, y), light.place) and 30 < x < 870 and 60 < y < 900, light
+    for (light, mark), strip in zip(chart.marks.items(), chart.paths("M2 31h"), strict=True):
         letters = list({letter for letter, _, _ in light.sectors})
-        assert svg.hue(flare.paint("fill")) == (INKS[letters[0]] if len(letters) == 1 else "purple")
+        assert svg.hue(mark.paint("fill")) == (INKS[letters[0]] if len(letters) == 1 else "purple")
         assert svg.hue(strip.paint("stroke")) == model.COLORS[letters[0] if len(letters) == 1 else "W"]
 
         # Its name and label are beside its symbol, and again above its strip of flashes.
         beside, listed = chart.texts(light.name)
-        for name in (beside, listed):
-            assert [text.text for text in name.line[1].below("text")] == [light.name, light.label()]
-        assert abs(beside.place()[0] - x) < 4 * len(max(light.name, light.label(), key=len)) + 16
-        assert abs(beside.place()[1] - y) < 31 and listed.place() == strip.place()
+        assert words_with(listed) == [light.name, light.label()] and listed.place() == strip.place()
+        if inset(chart.spot(light.place)) >= 0:
+            x, y = mark.place()
+            assert mark.get("d").startswith(FLARE) and chart.is_at((x, y), light.place), light
+            assert words_with(beside) == [light.name, light.label()]
+            assert abs(beside.place()[0] - x) < 4 * len(max(light.name, light.label(), key=len)) + 16
+            assert abs(beside.place()[1] - y) < 31
 
         widths, spells = svg.numbers(strip.get("d"))[2:], model.SPELLS[light.rhythm]
         del widths[2::3]
         for width, spell in zip(widths, spells, strict=True):
             assert abs(width - 266 * spell / sum(spells)) < 0.1, light
+
+
+def check_arrows(chart):
+    """Each light that's off the chart has one, which points to it. Counts the cases that it met."""
+    met, boxes = collections.Counter(), []
+    for light, arrow in chart.marks.items():
+        if inset(chart.spot(light.place)) >= 0:
+            met["far, in place"] += light in chart.far
+            continue
+
+        spot, direction = arrow.place(), model.bearing(chart.center, light.place)
+        assert arrow.get("d").startswith(ARROW), light
+        for start, end in [(CENTER, spot), (spot, arrow.place(0, (0, -9)))]:
+            assert abs(model.turn(bearing_on_paper(start, end), direction)) < 0.1, light
+
+        # It's as far out as the other marks let it be. The scale bar and the north arrow are in two corners.
+        others = [mark.place() for mark in chart.marks.values() if mark is not arrow]
+        assert inset(spot) > 9 and all(math.dist(spot, other) > 17 for other in others), light
+        assert inset(spot) < 12 or spot[1] > 800 or any(math.dist(spot, other) < 35 for other in others), light
+        met["far, at the edge" if inset(spot) < 12 else "far, behind another mark"] += 1
+
+        name, _ = chart.texts(light.name)
+        miles = math.dist(chart.center, light.place) / 185_200
+        assert words_with(name) == [light.name, light.label(), f"{miles:.1f}M off"]
+        [box] = name.line[1].below("rect")
+        [end] = [end for start, end in chart.lines() if start == spot]
+        size = box.number("width"), box.number("height")
+        assert overlap((name.place(), size), (end, (1, 1))), light
+        assert min(inset(box.anchor()), inset([a + b for a, b in zip(box.anchor(), size)])) > 0, light
+        boxes.append((name.place(), size))
+
+    # No label of theirs covers another, or any light, or any other words.
+    shown = [(mark.place(), (18, 18)) for mark in chart.marks.values()]
+    shown += [(text.anchor(), (6 * len(text.text), 8)) for text in chart.root.below("text")
+              if inset(text.anchor()) > 0 and text.place() not in dict(boxes)]
+    pairs = [*itertools.combinations(boxes, 2), *itertools.product(boxes, shown)]
+    assert not [pair for pair in pairs if overlap(*pair)]
+    return met
+
+
+def overlap(one, other):
+    """Each is a center and a size."""
+    return all(2 * abs(a - b) < length + other_length for a, length, b, other_length in zip(*one, *other))
+
+
+def check_sector_limits(chart):
+    """Each lies on its true line, and a far light's is drawn wherever that's on the chart."""
+    paths = [path for path in chart.paths("M") if path.get("stroke-dasharray") == "3 3"]
+    sectors = [(light, *sector) for light in chart.harbor.lights for sector in light.sectors if sector[2] < 360]
+    met = collections.Counter()
+    for (light, _, first, width), path in zip(sectors, paths, strict=True):
+        lamp = chart.spot(light.place)
+        strokes = [[path.place(0, point) for point in svg.pairs(svg.numbers(stroke))]
+                   for stroke in path.get("d").split("M")]
+        limits = [limit for stroke in strokes for limit in itertools.pairwise(stroke)]
+        for degrees, limit in zip((first, first + width), limits, strict=True):
+            def on_line(pixels, angle=math.radians(degrees)):
+                return lamp[0] - pixels * math.sin(angle), lamp[1] + pixels * math.cos(angle)
+
+            assert all(math.dist(end, on_line(math.dist(lamp, end))) < TOLERANCE for end in limit), light
+            spots = [on_line(max(math.dist(lamp, CENTER) + step, 0)) for step in range(-600, 600, 10)]
+            if light in chart.far and (crossing := [spot for spot in spots if inset(spot) > 0]):
+                assert all(model.squared_distance(spot, *limit) < TOLERANCE**2 for spot in crossing), light
+                met["far, with a limit on the chart"] += 1
+    return met
 
 
 def check_sectors(chart):

@@ -70,6 +70,25 @@ def close_shaves(rng):
     return harbor
 
 
+def far_flung(rng):
+    """Up to half of its lights are miles off, often in one direction. Some fall inside the frame."""
+    harbor = Harbor(10, winding_course(rng), [], [])
+    middle, size = harbor.boat(harbor.end // 2), rng.choice([300, 900, 2500])
+    direction = rng.choice([rng.uniform(0, 360), 45 * rng.randrange(8)])
+    if rng.random() < 0.3:  # A long last leg leaves the frame room on each side.
+        harbor.stops.append((harbor.end + 3000, toward(harbor.stops[-1][1], 90 * rng.randrange(4), 6000)))
+    for rhythm in rng.sample(RHYTHMS, rng.randint(7, 12)):
+        place = toward(middle, rng.uniform(0, 360), size * rng.random())
+        if len(harbor.lights) >= 6:
+            degrees = direction + rng.choice([0, 0, rng.uniform(-3, 3), rng.uniform(0, 360)])
+            place = toward(middle, degrees, rng.choice([2000, 3000, 9000, 60000]) * rng.uniform(1, 1.4))
+        first = round(bearing(middle, place))
+        sectors = rng.choice([[(rng.choice("WRGY"), 0, 360)], [("R", first % 360, 1), ("G", (first + 1) % 360, 200)]])
+        harbor.lights.append(Light(f"Rock {len(harbor.lights)}", "beacon", place, rhythm, 40, 20, sectors))
+    rng.shuffle(harbor.lights)
+    return harbor
+
+
 def toward(origin, degrees, distance):
     east, north = math.sin(math.radians(degrees)), math.cos(math.radians(degrees))
     return meters(round(origin[0] / 100 + distance * east), round(origin[1] / 100 + distance * north))

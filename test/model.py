@@ -2,6 +2,7 @@
 import functools
 import itertools
 import math
+import statistics
 from dataclasses import dataclass
 from fractions import Fraction
 
@@ -140,6 +141,12 @@ class Harbor:
                 if squared_distance(light.place, here, reached) < 200**2:
                     return tick, light
         return None
+
+    def far_lights(self):
+        legs = list(itertools.pairwise(place for _, place in self.stops))
+        squares = {light: min(squared_distance(light.place, *leg) for leg in legs) for light in self.lights}
+        median = statistics.median_low(squares.values())
+        return [light for light, square in squares.items() if square > 185_200**2 and square > 9 * median]
 
     def steady_heading(self, tick):
         """The way that the boat last went. It's None while the bow swings at a waypoint."""

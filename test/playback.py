@@ -43,7 +43,7 @@ def check_lesson(harbor, folder):
     chart_checks.check_boat(chart, view)
     chart_checks.check_lights(chart)
     chart_checks.check_sectors(chart)
-    return met
+    return met + chart_checks.check_arrows(chart) + chart_checks.check_sector_limits(chart)
 
 
 def run_program(harbor, folder):
@@ -81,12 +81,14 @@ CASES = [
     "asked in_lanes", "asked winding", "asked to port", "asked to starboard", "asked in a sector",
     "shown from land", "hidden by range", "hidden by land", "hidden by its own land",
     "hidden by another part of its coast", "hidden by a dark sector", "refused for a hit",
+    "far, in place", "far, at the edge", "far, behind another mark", "far, with a limit on the chart",
 ]
 
 if __name__ == "__main__":
     jobs = [(harbors.in_lanes, seed) for seed in range(20)]
     jobs += [(harbors.in_a_bay, seed) for seed in range(10)]
     jobs += [(harbors.close_shaves, seed) for seed in range(20)]
+    jobs += [(harbors.far_flung, seed) for seed in range(40)]
     jobs += [(harbors.winding, seed) for seed in range(int(os.environ.get("HARBORS", 40)))]
     with multiprocessing.Pool(4) as pool:
         met = sum(pool.starmap(run, jobs, 1), collections.Counter())
