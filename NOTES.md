@@ -6,8 +6,8 @@
   17. So the rim of a large, near lamp can still cross the ring's line, as its glow does.
 - **When do two hits tie?** Here it's when they're in the same tenth of a second, which is the time
   that's reported. The earlier in the file is then named, even if the other was hit a moment sooner.
-- **Should a far light shrink the chart?** Here every light is on it, so one that's miles off crowds
-  the others until their labels overlap. It could be marked at the chart's edge instead.
+- **What if very many far lights lie in one direction?** Here their arrows line up inward from the
+  edge, where about twenty fit. Any more share the place at the edge, each with its own label.
 
 ## Rules that must always hold
 1. A light's flashes and dark spells add up exactly to its period.
@@ -19,6 +19,7 @@
 6. Exactly one of a question's choices fits the light.
 7. The view, the chart and the question sheets tell the same story.
 8. No other light's lamp is ever inside a question's ring.
+9. Every light is on the chart once, in its true place or at the edge in its true direction.
 
 ## Other rules
 - Land hides a light whatever their heights. A beacon isn't behind the ground that it stands on,
@@ -41,8 +42,15 @@
   fog always give the same files.
 - The view spans 60° on each side of the bow, and draws heights three times too large. It plays
   once, and then holds its last moment with the lights still flashing.
-- The chart frames the course and the lights, so land may run off its edge. A question's number
-  that would hide a light or another number moves aside, with a line to its place on the course.
+- The chart frames the course and the lights that aren't far, so land may run off its edge. A light
+  is far if its least distance from the course is over 1852 m, and over three times the median
+  light's, which for an even count is the nearer middle one.
+- A far light that's inside the chart's square is drawn in place. Any other gets an arrow on the
+  line to it from the center, labeled with its distance from there. The arrow is as near the edge as
+  it can be without hiding another mark, and the farthest light's is outermost. A far light's sector
+  limits cross the chart where they truly lie, but its colored arcs stay with it, off the chart.
+- A question's number that would hide a light or another number moves aside, with a line to its
+  place on the course.
 - Each color of a light gets at most one question, and a fixed light gets none. Nor does a light
   that has another, of any color, less than 20 pixels (2°) from it both across and up, from two
   periods before the question to the end of its answer. Nor does one whose ring another lamp would

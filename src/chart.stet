@@ -2,9 +2,13 @@
 import markup
 import ./animation { Motion, number, numbers }
 import ./camera
-import ./chart_layout { Patch, Projection, Spot, place_label, place_number, side }
+import ./chart_layout {
+  Patch, Projection, Spot, place_arrow_label, place_label, place_number, side,
+}
+import ./chart_marks { Mark }
 import ./course { Course }
-import ./harbor { Color, Land, Light }
+import ./geometry
+import ./harbor { Color, Kind, Land, Light }
 import ./lesson { Card, Lesson }
 import ./ticks
 
@@ -21,6 +25,7 @@ const row_height = 62
 pub fn draw(plan: Lesson) -> Text {
   scene = plan.harbor
   paper = Projection(scene)
+  marks = chart_marks.place_all(paper, scene, fittings(paper))
   height = max(930, 120 + row_height * scene.lights.size)
   shores = scene.lands.map(land => shore(paper, land))
   track = scene.course.waypoints.map(waypoint => pair(paper.spot(waypoint.place))).join(" ")
@@ -32,18 +37,20 @@ pub fn draw(plan: Lesson) -> Text {
     <text x='30' y='42' font-size='26'>{scene.name}</text>
     <text x='30' y='920'>Numbers on the course show where each question is asked.</text>
     <clipPath id='square'><rect width='840' height='840'/></clipPath>
-    <g transform='translate(30 60)' clip-path='url(#square)'>
+    <g transform='translate(30 60)'>
+    <g clip-path='url(#square)'>
     <rect width='840' height='840' fill='#fbfeff'/>
     <g stroke='#d3eaf5' stroke-width='22'>{shores}</g>
     <g stroke='#5c5134' stroke-width='3'>{shores}</g>
     <g fill='#efdda6' stroke='#efdda6'>{shores}</g>
     {grid(paper)}
-    {scene.lights.map(light => sectors(paper.spot(light.place), light))}
+    {marks.map(mark => sectors(mark))}
     <polyline points='{track}' fill='none' stroke='#a02c8c' stroke-width='1.6' stroke-dasharray='8 4'/>
     {boat(paper, scene.course)}
-    {scene.lights.map(light => symbol(paper.spot(light.place), light))}
-    <g text-anchor='middle'>{labels(paper, plan)}</g>
     <rect width='840' height='840' fill='none' stroke='#20262e' stroke-width='4'/>
+    </g>
+    {marks.map(mark => draw_mark(mark))}
+    <g text-anchor='middle' clip-path='url(#square)'>{labels(paper, plan, marks)}</g>
     </g>
     <text x='900' y='76' font-size='18'>One period of each light</text>
     {List.filled_by(scene.lights.size, row => list_entry(scene.lights[row], row))}
@@ -80,10 +87,20 @@ fn grid(paper: Projection) -> Html {
     """
 }
 
+// What the scale bar and the north arrow cover.
+fn fittings(paper: Projection) -> List<Patch> {
+  step = F64(paper.grid_step()) * paper.pixels_per_meter
+  [
+    Patch { center: Spot { x: 24.0 + step / 2.0, y: 809.0 }, width: step, height: 20.0 },
+    Patch { center: Spot { x: 812.0, y: 791.0 }, width: 15.0, height: 54.0 },
+  ]
+}
+
 // A sector's bearings are toward the light, so it's drawn on the opposite side.
-fn sectors(lamp: Spot, light: Light) -> Html {
+fn sectors(mark: Mark) -> Html {
+  lamp = mark.lamp
   var drawn = List<Html>()
-  for sector in light.sectors {
+  for sector in mark.light.sectors {
     if sector.is_all_round() { continue }
     first = F64(sector.start) / 10.0 + 180.0
     last = first + F64(sector.width) / 10.0
@@ -92,7 +109,7 @@ fn sectors(lamp: Spot, light: Light) -> Html {
     drawn.push("""
       <path d='M{pair(lamp)}L{arc}z' fill='{ink(sector.color)}' opacity='0.16'/>
       <path d='M{arc}' fill='none' stroke='{ink(sector.color)}' stroke-width='6'/>
-      <path d='M{pair(lamp.toward(first, side))}L{pair(lamp)}L{pair(lamp.toward(last, side))}'
+      <path d='{limit(mark, first)}{limit(mark, last)}'
        fill='none' stroke='#6b7480' stroke-width='0.6' stroke-dasharray='3 3'/>
       """)
   }
@@ -100,13 +117,18 @@ fn sectors(lamp: Spot, light: Light) -> Html {
   Html.join(drawn)
 }
 
-// What a light's colored arcs cover, for labels to keep off.
-fn arc_patches(lamp: Spot, light: Light) -> List<Patch> {
+fn limit(mark: Mark, bearing: F64) -> Text {
+  (near, far) = mark.limit(bearing)
+  "M{pair(near)}L{pair(far)}"
+}
+
+// What a light's sectors cover at that radius, for labels to keep off.
+fn arc_patches(mark: Mark, radius: F64) -> List<Patch> {
   var patches = List<Patch>()
-  for sector in light.sectors {
+  for sector in mark.light.sectors {
     if sector.is_all_round() { continue }
     for tenths in sector.start..=sector.start + sector.width by 50 {
-      center = lamp.toward(F64(tenths) / 10.0 + 180.0, 95.0)
+      center = mark.lamp.toward(F64(tenths) / 10.0 + 180.0, radius)
       patches.push(Patch { center, width: 9.0, height: 9.0 })
     }
   }
@@ -118,23 +140,33 @@ fn light_ink(light: Light) -> Str {
   if light.color_letters().size == 1 { ink(light.sectors[0].color) } else { "#c04aac" }
 }
 
-fn symbol(spot: Spot, light: Light) -> Html {
-  body: Html = match light.kind {
+fn draw_mark(mark: Mark) -> Html {
+  color = light_ink(mark.light)
+  placed(mark.patch.center, match mark.placing {
+    :framed | :far_in_place => "{flare(color)}{symbol(mark.light.kind)}"
+    :at_edge => arrow(color, chart_layout.middle.bearing_to(mark.lamp))
+  })
+}
+
+fn flare(color: Str) -> Html { "<path d='M2 2L17 10A5 5 0 1 1 10 17z' fill='{color}'/>" }
+
+fn arrow(color: Str, bearing: F64) -> Html {
+  "<path d='M0 -9L7 2H2.5V8H-2.5V2H-7z' transform='rotate({number(bearing)})' fill='{color}' stroke='#20262e'/>"
+}
+
+fn symbol(kind: Kind) -> Html {
+  match kind {
     :buoy => "<path d='M-7 0H7L4 -3L3 -12L-4 -3z'/><circle r='2' fill='white' stroke='#20262e'/>"
     :beacon => "<path d='M0 -8L4.7 6.5L-7.6 -2.5H7.6L-4.7 6.5z'/><circle r='1.6' fill='white'/>"
   }
-
-  placed(spot, "<path d='M2 2L17 10A5 5 0 1 1 10 17z' fill='{light_ink(light)}'/>{body}")
 }
 
 // The lights are labeled first, since they matter most.
-fn labels(paper: Projection, plan: Lesson) -> Html {
+fn labels(paper: Projection, plan: Lesson, marks: [Mark]) -> Html {
   scene = plan.harbor
   var drawn = List<Html>()
-  symbols =
-    scene.lights.map(light => Patch { center: paper.spot(light.place), width: 26.0, height: 26.0 })
-  var taken = copy symbols
-  for light in scene.lights { taken.append(arc_patches(paper.spot(light.place), light)) }
+  var never_hidden = marks.map(mark => mark.patch), taken = copy never_hidden
+  for mark in marks { taken.append(arc_patches(mark, 95.0)) }
   for step in 0..=100 {
     on_course = scene.course.pose(scene.course.duration() * step / 100).place
     taken.push(Patch { center: paper.spot(on_course), width: 5.0, height: 5.0 })
@@ -142,15 +174,10 @@ fn labels(paper: Projection, plan: Lesson) -> Html {
 
   for card in plan.cards { taken.push(number_patch(paper, scene.course, card)) }
 
-  for light in scene.lights {
-    width = max(text_width(light.name), text_width(light.label()))
-    spot = place_label(edit taken, paper.spot(light.place), width, 30.0)
-    drawn.push(
-      placed(
-        spot,
-        "<text y='-3' font-weight='bold'>{light.name}</text><text y='11' font-size='12'>{light.label()}</text>",
-      )
-    )
+  for mark in marks {
+    if mark.placing == :at_edge { continue }
+    spot = place_label(edit taken, mark.lamp, label_width(mark.light), 30.0)
+    drawn.push(placed(spot, light_label(mark.light, -3)))
   }
 
   for waypoint in scene.course.waypoints {
@@ -160,13 +187,58 @@ fn labels(paper: Projection, plan: Lesson) -> Html {
     drawn.push(placed(spot, "<text y='4' font-size='11' fill='#a02c8c'>{time}</text>"))
   }
 
-  drawn.insert(0, question_numbers(paper, plan, symbols, edit taken))
+  drawn.push(arrow_labels(paper, marks, edit never_hidden, edit taken))
+  drawn.insert(0, question_numbers(paper, plan, never_hidden, edit taken))
   for land in scene.lands {
     middle = paper.inland(land, text_width(land.name), taken) else continue
     drawn.push(placed(middle, "<text y='4' font-style='italic' fill='#6d5f38'>{land.name}</text>"))
   }
 
   Html.join(drawn.reversed())
+}
+
+fn label_width(light: Light) -> F64 { max(text_width(light.name), text_width(light.label())) }
+
+fn light_label(light: Light, y: Int) -> Html {
+  "<text y='{y}' font-weight='bold'>{light.name}</text><text y='{y + 14}' font-size='12'>{light.label()}</text>"
+}
+
+// Arrows may be close together, so each label is boxed, and has a line to its own.
+fn arrow_labels(
+  paper: Projection,
+  marks: [Mark],
+  edit never_hidden: List<Patch>,
+  edit taken: List<Patch>,
+) -> Html {
+  arrows = marks.filter(mark => mark.placing == :at_edge)
+  if arrows.is_empty() { return "" }
+  taken.append(fittings(paper))
+  for mark in marks { taken.append(arc_patches(mark, 50.0)) }  // A box would fit inside an arc.
+
+  var lines = List<Html>(), boxes = List<Html>()
+  for mark in arrows.sorted_by(mark => -paper.center.meters_to(mark.light.place)) {
+    miles = paper.center.meters_to(mark.light.place) / F64(geometry.meters_per_mile)
+    distance = "{miles.to_fixed(1)}M off"
+    width = max(label_width(mark.light), text_width(distance)) + 8.0
+    box = place_arrow_label(edit never_hidden, edit taken, Patch {
+      ..mark.patch,
+      width,
+      height: 48.0,
+    })
+
+    lines.push(leader(mark.patch.center, box.nearest_to(mark.patch.center), "#6b7480"))
+    boxes.push(placed(box.center, """
+      <rect x='{number(-width / 2.0)}' y='-24' width='{number(width)}' height='48' fill='#fbfeff'
+       fill-opacity='0.7' stroke='#6b7480'/>
+      {light_label(mark.light, -9)}<text y='19' font-size='12' font-style='italic'>{distance}</text>
+      """))
+  }
+
+  "{lines}{boxes}"
+}
+
+fn leader(from: Spot, to: Spot, color: Str) -> Html {
+  "<line x1='{number(from.x)}' y1='{number(from.y)}' x2='{number(to.x)}' y2='{number(to.y)}' stroke='{color}'/>"
 }
 
 fn number_patch(paper: Projection, route: Course, card: Card) -> Patch {
@@ -188,12 +260,7 @@ fn question_numbers(
   for card in plan.cards {
     on_course = number_patch(paper, plan.harbor.course, card)
     (asked_at, spot) = (on_course.center, place_number(edit marks, edit taken, on_course))
-    if spot != asked_at {
-      lines.push(
-        "<line x1='{number(asked_at.x)}' y1='{number(asked_at.y)}' x2='{number(spot.x)}' y2='{number(spot.y)}' stroke='#a02c8c'/>"
-      )
-    }
-
+    if spot != asked_at { lines.push(leader(asked_at, spot, "#a02c8c")) }
     discs.push(
       placed(
         spot,

@@ -11,8 +11,9 @@ test "the chart has each light, its rhythm and where it's asked about" {
 }
 
 test "a sector that's seen when looking north to east lies south to west of its light" {
-  drawn = sectors(Spot { x: 200.0, y: 200.0 }, harbor_file.parse(cove).lights[0])
-  expect drawn.text().contains("M200 295A95 95 0 0 1 105 200")
+  scene = harbor_file.parse(cove)
+  drawn = sectors(chart_marks.place_all(Projection(scene), scene, [])[0])
+  expect drawn.text().contains("M420 145A95 95 0 0 1 325 50")
 }
 
 test "the boat sails along the charted course, and points along it" {

@@ -1,18 +1,43 @@
 // Fits a harbor into the chart's square, and finds room for its labels.
-import ./geometry { Coordinate, Point }
+import ./course { Waypoint }
+import ./geometry { Coordinate, Point, Segment }
 import ./harbor { Harbor, Land }
 
 pub const side = 840.0  // In pixels, as is all that's on paper.
 const margin = 50.0
 
 pub data Spot { x: F64, y: F64 }
-pub type Projection { center: Point, pub readonly pixels_per_meter: F64 }
+pub const middle = Spot { x: side / 2.0, y: side / 2.0 }
 
-// Frames the course and the lights, and so all that can come between them. Land may run off the
-// edge.
+// For each light, whether it's over a mile from the course, and over three times as far as the
+// median light.
+pub fn far_lights(scene: Harbor) -> List<Bool> {
+  distances = scene.lights.map(light => meters_off_course(scene.course.waypoints, light.place))
+  if distances.is_empty() { return [] }
+  median = distances.sorted_by(meters => meters)[(distances.size - 1) / 2]
+  limit = max(F64(geometry.meters_per_mile), 3.0 * median)
+  distances.map(meters => meters > limit + 1e-9)  // Rounding mustn't put a tie over the limit.
+}
+
+fn meters_off_course(waypoints: [Waypoint], place: Point) -> F64 {
+  var least = F64.infinity()
+  for at in 1..waypoints.size {
+    leg = Segment { from: waypoints[at - 1].place, to: waypoints[at].place }
+    least = min(least, leg.meters_to(place))
+  }
+
+  least
+}
+
+pub type Projection { pub readonly center: Point, pub readonly pixels_per_meter: F64 }
+
+// Frames the course and the lights that aren't far, and so all that can come between them. Land may
+// run off the edge.
 pub fn Projection.new(scene: Harbor) -> Projection {
   var points = scene.course.waypoints.map(waypoint => waypoint.place)
-  for light in scene.lights { points.push(light.place) }
+  for at, is_far in far_lights(scene) {
+    if not is_far { points.push(scene.lights[at].place) }
+  }
 
   var low = points[0], high = points[0]
   for point in points {
@@ -77,6 +102,9 @@ pub fn Spot.toward(self, bearing: F64, pixels: F64) -> Spot {
   Spot { x: @x + pixels * bearing.to_radians().sin(), y: @y - pixels * bearing.to_radians().cos() }
 }
 
+pub fn Spot.pixels_to(self, other: Spot) -> F64 { (other.x - @x).hypot(other.y - @y) }
+pub fn Spot.bearing_to(self, other: Spot) -> F64 { (other.x - @x).atan2(@y - other.y).to_degrees() }
+
 pub data Patch { center: Spot, width: F64, height: F64 }
 
 fn Patch.overlap(self, other: Patch) -> F64 {
@@ -84,10 +112,29 @@ fn Patch.overlap(self, other: Patch) -> F64 {
     * shared_length(@center.y, @height, other.center.y, other.height)
 }
 
-fn Patch.covers_any(self, others: [Patch]) -> Bool { others.any(other => @overlap(other) > 0.0) }
+pub fn Patch.covers_any(self, others: [Patch]) -> Bool {
+  others.any(other => @overlap(other) > 0.0)
+}
 
-fn shared_length(middle: F64, length: F64, other_middle: F64, other_length: F64) -> F64 {
-  ((length + other_length) / 2.0 - (middle - other_middle).abs()).clamp(
+pub fn Patch.nearest_to(self, spot: Spot) -> Spot {
+  Spot {
+    x: spot.x.clamp(@center.x - @width / 2.0, @center.x + @width / 2.0),
+    y: spot.y.clamp(@center.y - @height / 2.0, @center.y + @height / 2.0),
+  }
+}
+
+fn Patch.is_crossed(self, from: Spot, to: Spot) -> Bool {
+  (across, down) = (to.x - from.x, to.y - from.y)
+  (x, y) = (2.0 * @center.x - from.x - to.x, 2.0 * @center.y - from.y - to.y)
+
+  // There's no gap between them across the paper, down it, or at right angles to the line.
+  x.abs() < @width + across.abs()
+    and y.abs() < @height + down.abs()
+    and (across * y - down * x).abs() < across.abs() * @height + down.abs() * @width
+}
+
+fn shared_length(center: F64, length: F64, other_center: F64, other_length: F64) -> F64 {
+  ((length + other_length) / 2.0 - (center - other_center).abs()).clamp(
     0.0,
     min(length, other_length),
   )
@@ -95,7 +142,7 @@ fn shared_length(middle: F64, length: F64, other_middle: F64, other_length: F64)
 
 // Takes the place beside the anchor that covers least of what's taken, and returns its center.
 pub fn place_label(edit taken: List<Patch>, anchor: Spot, width: F64, height: F64) -> Spot {
-  paper = Patch { center: Spot { x: side / 2.0, y: side / 2.0 }, width: side, height: side }
+  paper = Patch { center: middle, width: side, height: side }
   sides = [
     (1.0, 0.0),
     (-1.0, 0.0),
@@ -127,23 +174,44 @@ pub fn place_label(edit taken: List<Patch>, anchor: Spot, width: F64, height: F6
 pub fn place_number(edit marks: List<Patch>, edit taken: List<Patch>, wanted: Patch) -> Spot {
   var best = wanted
   if wanted.covers_any(marks) {
-    var places = List<Patch>()
-    for row in 1..35 {
-      for column in 1..35 {
-        places.push(Patch {
-          ..wanted,
-          center: Spot { x: side * F64(column) / 35.0, y: side * F64(row) / 35.0 },
-        })
-      }
-    }
-
-    best = places.min_by(place => {
-      distance = (place.center.x - wanted.center.x).hypot(place.center.y - wanted.center.y)
-      (place.covers_any(marks), place.covers_any(taken), distance)
+    best = all_places(wanted, 24.0, 24.0).min_by(place => {
+      (place.covers_any(marks), place.covers_any(taken), wanted.center.pixels_to(place.center))
     }) else panic("there are places")
   }
 
   marks.push(best)
   taken.push(best)
   best.center
+}
+
+// Takes the nearest free place for an arrow's label, if it can one whose line to the arrow crosses
+// no other mark.
+pub fn place_arrow_label(edit marks: List<Patch>, edit taken: List<Patch>, wanted: Patch) -> Patch {
+  arrow = wanted.center
+  others = marks.filter(mark => mark.center != arrow)
+  spaced = Patch { ..wanted, width: wanted.width + 8.0, height: wanted.height + 8.0 }
+  best = all_places(spaced, spaced.width / 2.0, spaced.height / 2.0).min_by(place => {
+    end = Patch { ..wanted, center: place.center }.nearest_to(arrow)
+    crossings = others.count(other => other.is_crossed(arrow, end))
+    covered = taken.sum(other => place.overlap(other))
+    (place.covers_any(marks), covered, crossings, arrow.pixels_to(place.center))
+  }) else panic("there are places")
+
+  marks.push(best)
+  taken.push(best)
+  Patch { ..wanted, center: best.center }
+}
+
+// The patch at each point of a grid, which keeps so far from the paper's sides and from its ends.
+fn all_places(patch: Patch, left: F64, top: F64) -> List<Patch> {
+  var places = List<Patch>()
+  for row in 0..=33 {
+    for column in 0..=33 {
+      x = left + (side - 2.0 * left) * F64(column) / 33.0
+      y = top + (side - 2.0 * top) * F64(row) / 33.0
+      places.push(Patch { ..patch, center: Spot { x, y } })
+    }
+  }
+
+  places
 }

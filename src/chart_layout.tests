@@ -7,6 +7,31 @@ test "the harbor fills the chart, with north up and one scale both ways" {
   expect paper.grid_step() == 200
 }
 
+// Which of the lights at those places are far.
+fn far_among(stops: Str, places: Str) -> Text {
+  lines = places.words().map(place => "buoy {place}: {place} Q 1M")
+  are_far = far_lights(harbor_file.parse("course: {stops}\n{lines.join("\n")}"))
+  are_far.map(is_far => if is_far { "F" } else { "-" }).join("")
+}
+
+test "a far light is over a mile from the course, and over three times the median" {
+  northward = "0:00 0,0  0:01 0,9000"
+  expect far_among(northward, "") == ""
+  expect far_among(northward, "50000,0") == "-"
+  expect far_among(northward, "9,0 1852,4000") == "--"
+  expect far_among(northward, "9,0 {each("1852.01,4000", "1852,-0.01")}") == "-F"
+  expect far_among(northward, "3000.01,1 1000,2 9,3 3000,4") == "F---"
+  expect far_among(northward, "9000,1 9,2 3000,3") == "---"
+}
+
+test "exactly three times isn't over it, on any slant" {
+  for east in 1000..1100 {
+    places = "{east},-1000 {3 * east},-3000"
+    expect far_among("0:00 0,0  0:01 0,0", places) == "--"
+    expect far_among("0:00 -7000,-9000  0:01 7000,9000", places) == "--"
+  }
+}
+
 test "labels keep off each other, and stay on the paper" {
   var taken = List<Patch>()
   anchor = Spot { x: 400.0, y: 400.0 }

@@ -14,6 +14,16 @@ pub fn Point.meters_to(self, other: Point) -> F64 {
   F64(other.x - @x).hypot(F64(other.y - @y)) / F64(cm_per_meter)
 }
 
+// From its nearest point.
+pub fn Segment.meters_to(self, point: Point) -> F64 {
+  along = Axis { x: @to.x - @from.x, y: @to.y - @from.y }
+  if along.measure(point) <= along.measure(@from) { return @from.meters_to(point) }
+  if along.measure(point) >= along.measure(@to) { return @to.meters_to(point) }
+  left = across(@from, @to)
+  area = F64((left.measure(point) - left.measure(@from)).abs()) / F64(cm_per_meter * cm_per_meter)
+  area / @from.meters_to(@to)
+}
+
 // In degrees clockwise from north.
 pub fn Point.bearing_to(self, other: Point) -> F64 {
   F64(other.x - @x).atan2(F64(other.y - @y)).to_degrees().floor_mod(360.0)

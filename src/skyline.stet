@@ -159,7 +159,6 @@ fn offset(from: Point, to: Point) -> Meters {
   Meters { east: F64(to.x - from.x) / scale, north: F64(to.y - from.y) / scale }
 }
 
-fn Meters.dot(self, other: Meters) -> F64 { @east * other.east + @north * other.north }
 fn Meters.cross(self, other: Meters) -> F64 { @east * other.north - @north * other.east }
 
 // How far off a line of sight crosses an edge, if it does.
@@ -172,16 +171,6 @@ fn crossing(edge: Segment, boat: Point, ahead: Meters) -> F64? {
 
 fn nearest(land: Land, boat: Point) -> F64 {
   var least = F64.infinity()
-  for edge in land.shore {
-    (start, along) = (offset(boat, edge.from), offset(edge.from, edge.to))
-    share = if edge.from == edge.to {
-      0.0
-    } else {
-      (-start.dot(along) / along.dot(along)).clamp(0.0, 1.0)
-    }
-
-    least = min(least, (start.east + share * along.east).hypot(start.north + share * along.north))
-  }
-
+  for edge in land.shore { least = min(least, edge.meters_to(boat)) }
   least
 }

@@ -73,10 +73,11 @@ def close_shaves(rng):
 def far_flung(rng):
     """Up to half of its lights are miles off, often in one direction. Some fall inside the frame."""
     harbor = Harbor(10, winding_course(rng), [], [])
-    middle, size = harbor.boat(harbor.end // 2), rng.choice([300, 900, 2500])
     direction = rng.choice([rng.uniform(0, 360), 45 * rng.randrange(8)])
-    if rng.random() < 0.3:  # A long last leg leaves the frame room on each side.
-        harbor.stops.append((harbor.end + 3000, toward(harbor.stops[-1][1], 90 * rng.randrange(4), 6000)))
+    size = rng.choice([300, 900, 2500])
+    if size == 300:  # A long last leg leaves the frame room on each side.
+        harbor.stops.append((harbor.end + 3000, toward(harbor.stops[-1][1], direction + 90, 8000)))
+    middle = harbor.boat(harbor.end * 2 // 3)
     for rhythm in rng.sample(RHYTHMS, rng.randint(7, 12)):
         place = toward(middle, rng.uniform(0, 360), size * rng.random())
         if len(harbor.lights) >= 6:
