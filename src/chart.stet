@@ -20,13 +20,14 @@ table ink(color: Color) -> Str {
   :yellow => "#f08c00"
 }
 
+const sectored_ink = "#c04aac"  // For a light of several colors.
 const row_height = 62
 
 pub fn draw(plan: Lesson) -> Text {
   scene = plan.harbor
   paper = Projection(scene)
   marks = chart_marks.place_all(paper, scene, fittings(paper))
-  height = max(930, 120 + row_height * scene.lights.size)
+  height = max(1000, 120 + row_height * scene.lights.size)
   shores = scene.lands.map(land => shore(paper, land))
   track = scene.course.waypoints.map(waypoint => pair(paper.spot(waypoint.place))).join(" ")
   picture: Html = """
@@ -35,7 +36,8 @@ pub fn draw(plan: Lesson) -> Text {
     <title>Chart of {scene.name}</title>
     <rect width='1200' height='{height}' fill='#f7f3e8'/>
     <text x='30' y='42' font-size='26'>{scene.name}</text>
-    <text x='30' y='920'>Numbers on the course show where each question is asked.</text>
+    <g class='key'>{key()}</g>
+    <text x='30' y='986'>Numbers on the course show where each question is asked.</text>
     <clipPath id='square'><rect width='840' height='840'/></clipPath>
     <g transform='translate(30 60)'>
     <g clip-path='url(#square)'>
@@ -137,7 +139,7 @@ fn arc_patches(mark: Mark, radius: F64) -> List<Patch> {
 }
 
 fn light_ink(light: Light) -> Str {
-  if light.color_letters().size == 1 { ink(light.sectors[0].color) } else { "#c04aac" }
+  if light.color_letters().size == 1 { ink(light.sectors[0].color) } else { sectored_ink }
 }
 
 fn draw_mark(mark: Mark) -> Html {
@@ -275,21 +277,49 @@ fn question_numbers(
 fn text_width(text: Str) -> F64 { 7.4 * F64(text.char_count()) }
 
 // The wedge is what the view takes in.
-fn boat(paper: Projection, route: Course) -> Html {
+fn hull(reach: Int) -> Html {
   origin = Spot { x: 0.0, y: 0.0 }
   edge = F64(camera.half_view)
-  hull: Html = """
-    <path d='M0 0L{pair(origin.toward(-edge, 70.0))}A70 70 0 0 1 {pair(origin.toward(edge, 70.0))}z'
-     fill='#2b6cb0' opacity='0.13'/>
+  (left, right) = (origin.toward(-edge, F64(reach)), origin.toward(edge, F64(reach)))
+  """
+    <path d='M0 0L{pair(left)}A{reach} {reach} 0 0 1 {pair(right)}z' fill='#2b6cb0' opacity='0.13'/>
     <path d='M0 -13Q8 -2 5 10H-5Q-8 -2 0 -13z' fill='#2b6cb0'/>
     """
+}
+
+fn boat(paper: Projection, route: Course) -> Html {
   turning = Motion(route.span(), 1, tick => [route.pose(tick).heading])
   sailing = Motion(route.span(), 1, tick => {
     spot = paper.spot(route.pose(tick).place)
     [spot.x, spot.y]
   })
 
-  sailing.transform("translate", turning.transform("rotate", hull))
+  sailing.transform("translate", turning.transform("rotate", hull(70)))
+}
+
+fn key() -> Html {
+  var colors = Color.all.map(color => key_color(ink(color), "{color.name} light ({color.letter})"))
+  colors.push(key_color(sectored_ink, "light of several colors"))
+  symbols: List<Html> = [
+    key_entry("<g transform='translate(0 5)'>{symbol(:buoy)}</g>", "buoy"),
+    key_entry(symbol(:beacon), "beacon"),
+    key_entry(arrow("#fbfeff", 90.0), "light beyond the edge"),
+    key_entry(
+      "<g transform='translate(0 7)'><g transform='scale(0.6)'>{hull(30)}</g></g>",
+      "the boat, with a wedge for what the view takes in",
+    ),
+  ]
+  "{key_row(colors, 928.0)}{key_row(symbols, 956.0)}"
+}
+
+fn key_color(color: Str, meaning: Str) -> Html {
+  key_entry("<g transform='translate(-11 -11)'>{flare(color)}</g>", meaning)
+}
+
+fn key_entry(sample: Html, meaning: Str) -> Html { "{sample}<text x='20' y='4'>{meaning}</text>" }
+
+fn key_row(entries: [Html], y: F64) -> List<Html> {
+  List.filled_by(entries.size, at => placed(Spot { x: F64(40 + 170 * at), y }, entries[at]))
 }
 
 fn list_entry(light: Light, row: Int) -> Html {

@@ -17,6 +17,7 @@ class Chart:
 
     def __init__(self, path, harbor):
         self.harbor, self.root = harbor, svg.load(path)
+        [self.key] = [group for group in self.root.below("g") if group.get("class") == "key"]
         [track] = self.root.below("polyline")
         self.matches = list(zip([place for _, place in harbor.stops], track.corners(), strict=True))
         shores = list(self.root.below("polygon"))  # Each is painted three times.
@@ -38,7 +39,8 @@ class Chart:
         return math.dist(spot, self.spot(place)) < TOLERANCE
 
     def paths(self, start):
-        return [path for path in self.root.below("path") if path.get("d").startswith(start)]
+        return [path for path in self.root.below("path")
+                if path.get("d").startswith(start) and self.key not in path.line]
 
     def lines(self):
         return [[line.place(0, (line.number(f"x{end}"), line.number(f"y{end}"))) for end in "12"]
@@ -115,6 +117,28 @@ def check_lights(chart):
         del widths[2::3]
         for width, spell in zip(widths, spells, strict=True):
             assert abs(width - 266 * spell / sum(spells)) < 0.1, light
+
+
+def check_key(chart):
+    """It's below the chart, and shows each thing as the chart draws it."""
+    def shapes(node):
+        return [path.get("d") for path in node.line[1].below("path")]
+
+    entries = {text.text: text for text in chart.key.below("text")}
+    assert all(910 < text.anchor()[1] < svg.numbers(chart.root.get("viewBox"))[3] for text in entries.values())
+    for light, mark in chart.marks.items():
+        letter, *others = {letter for letter, _, _ in light.sectors}
+        meaning = "light of several colors" if others else f"{model.COLORS[letter]} light ({letter})"
+        [sample] = entries[meaning].line[1].below("path")
+        assert sample.paint("fill") == mark.paint("fill"), light
+        if mark.get("d").startswith(FLARE):
+            assert shapes(entries[light.kind]) == shapes(mark)[1:], light
+        else:
+            assert shapes(entries["light beyond the edge"]) == shapes(mark), light
+
+    [hull] = chart.paths("M0 -13")
+    wedge, sample = shapes(entries["the boat, with a wedge for what the view takes in"])
+    assert sample == hull.get("d") and round(bearing_on_paper((0, 0), svg.numbers(wedge)[-2:])) == 60
 
 
 def check_arrows(chart):

@@ -43,6 +43,7 @@ def check_lesson(harbor, folder):
     chart_checks.check_boat(chart, view)
     chart_checks.check_lights(chart)
     chart_checks.check_sectors(chart)
+    chart_checks.check_key(chart)
     return met + chart_checks.check_arrows(chart) + chart_checks.check_sector_limits(chart)
 
 
