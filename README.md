@@ -52,6 +52,8 @@ that lesson, and stop there: drawing and writing it are only tested.
 - A rhythm's flashes and dark spells add up exactly to the period that was written.
 - In each tenth of a second, the boat is within a centimeter, east and north, of where a steady speed
   along its leg would put it. In a harbor that's accepted, that track never touches a shore.
+- No lesson is saved if a leg of its course comes less than 2 m from a light, and no other course is
+  refused for hitting one.
 - Each light has its own record of when it's visible, for the whole passage. It counts as visible in
   a tenth of a second only if the boat is within its charted range, and its range in the fog, at
   both ends of it, and no line of sight in all that time meets a shore. A beacon's beam may pass
@@ -61,6 +63,9 @@ that lesson, and stop there: drawing and writing it are only tested.
   the same flashes and dark spells.
 - A question's light counts as visible, in the picture and in one color, from two whole periods
   before it's asked until its answer is over. No look-alike counts as visible in that time.
+- At the start of each tenth of a second in that time, every other visible light, of any color, is
+  placed at least 20 pixels from it, across or up. While the ring shows, no other lamp's center is
+  inside it, even on the straight line from one tenth's place to the next.
 - A question starts as its light's period does, and lasts as long as NOTES.md says. Questions are
   numbered in order and don't overlap, and none repeats a light in the same color.
 - No question is left out without cause. Any other that the rules allow, going by what counts as
@@ -71,17 +76,21 @@ that lesson, and stop there: drawing and writing it are only tested.
 ## What's only tested
 
 - Reading a harbor and `--fog`, and the refusals, including that of a boat which starts on land.
+- Which light a boat hits first, and when.
 - How long each flash and dark spell of a notation is, and which lights count as fixed.
 - The boat's heading, which land a beacon stands on, how much fog shortens a range, and the sectors.
-- What counts as in the picture, and when one lamp crowds another out of a question.
+- What counts as in the picture, and where a lamp is placed in it.
+- Which lights are far, and that each light is on the chart once, in its place or its direction.
 - That a light which could be seen counts as visible, and that a question has four choices.
-- That the pictures and sheets show what was worked out, and that fog hides land.
+- That the pictures and sheets show what was worked out, that fog hides land, and that a beacon
+  stands on its land.
 - That a failed save, a kill or a second run never mixes two lessons in one folder.
 
-test/playback.py runs the program on 70 random harbors, with sectors, colors, beacons on land, bays,
-waits and sharp turns. It plays both pictures, reads both sheets, and compares them with each other
-and with a separate model, test/model.py. Lamps, rings, the edges of land and the chart's boat have
-to be within 1.5 pixels. `HARBORS=500` in its environment makes it try more.
+test/playback.py runs the program on 150 random harbors, with sectors, colors, beacons on land, bays,
+far lights, close shaves, waits and sharp turns. It plays both pictures, reads both sheets, and
+compares them with each other and with a separate model, test/model.py. Lamps, rings, towers, the
+edges of land and the chart's boat have to be within 1.5 pixels. `HARBORS=500` in its environment
+makes it try more.
 
 It uses a small SVG player of its own, and looks at what moves at most ten times a second. The
 pictures have been looked at only in Chromium, and nothing checks that their labels are legible.
