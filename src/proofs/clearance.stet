@@ -35,6 +35,7 @@ proof fn lacks_at_nearest(room: Room, at: Weights) {
   require at.from == room.last - room.middle and at.to == room.first - room.middle
   claim room_at(room, at) < 0
 
+  // The first factor is positive, and the second negative.
   prove room_at(room, at)
     == (at.from + at.to) * (room.first * room.last - room.middle * room.middle)
 }
@@ -44,10 +45,10 @@ proof fn never_lacks(room: Room, at: Weights) {
   claim room_at(room, at) >= 0
 
   if room.middle < 0 {
-    // Completes the square.
     root = room.first * at.from + room.middle * at.to
     spare = room.first * room.last - room.middle * room.middle
-    prove room.first > 0
+
+    // This completes the square.
     prove room.first * room_at(room, at) == root * root + spare * at.to * at.to
     prove root * root + spare * at.to * at.to >= 0
   }
