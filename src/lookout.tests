@@ -45,6 +45,13 @@ test "sectors go by the bearing from the boat to the light" {
   expect seen("beacon A: 500.5,100 Q 9M G 000-045 R 315-360") == "G 401-501, R 501-600"
 }
 
+test "a light isn't lost as the boat arrives exactly on its sector's first limit" {
+  for west in 1..100 {
+    text = "course: 0:00 -{west},0  0:01 0,0\nbeacon A: 0,2000 Q 9M R 000-090"
+    expect trace_all(harbor_file.parse(text))[0].sightings.all(sighting => sighting is not none)
+  }
+}
+
 test "a light is placed by its angle off the bow" {
   trace = trace_all(harbor_file.parse(eastward + "buoy A: 500,-100 Q 9M"))[0]
   expect [0, 500, 999].map(tick => trace.sightings[tick]?.off_bow else -1) == [113, 900, 1686]
