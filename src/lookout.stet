@@ -161,8 +161,9 @@ fn is_near(light: Light, boat: Point, reach: Int) -> Bool {
 // The color is that of the sector where the stretch starts. It's none if any of it is unlit.
 fn sight(light: Light, from: Pose, to: Pose) -> Sighting? {
   first = from.place.bearing_to(light.place)
-  last = first + geometry.turn(first, to.place.bearing_to(light.place))
-  for passed in in_tenths(min(first, last))..=in_tenths(max(first, last)) {
+  last = to.place.bearing_to(light.place)
+  unwrapped = last + 360.0 * ((first - last) / 360.0).round()
+  for passed in in_tenths(min(first, unwrapped))..=in_tenths(max(first, unwrapped)) {
     _ = try light.color_on(as_bearing(passed))
   }
 
