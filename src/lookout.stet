@@ -55,7 +55,8 @@ fn follow(scene: Harbor, light: Light) -> Trace {
     if is_near(light, stretch.from, reach)
         and is_near(light, stretch.to, reach)
         and is_open(fan, scene.lands, tops) {
-      sightings.push(sight(light, scene.course.pose(tick), scene.course.pose(tick + 1)))
+      earlier = if tick > 0 { sightings[tick - 1] } else { none }
+      sightings.push(sight(light, scene.course.pose(tick), scene.course.pose(tick + 1), earlier))
     } else {
       sightings.push(none)
     }
@@ -158,8 +159,9 @@ fn is_near(light: Light, boat: Point, reach: Int) -> Bool {
   east * east + north * north <= reach * reach
 }
 
-// The color is that of the sector where the stretch starts. It's none if any of it is unlit.
-fn sight(light: Light, from: Pose, to: Pose) -> Sighting? {
+// The color is that of the sector where the stretch starts. It's none if any of it is unlit. It
+// starts where the sighting of the tick before ended, which saves working that out again.
+fn sight(light: Light, from: Pose, to: Pose, earlier: Sighting?) -> Sighting? {
   first = from.place.bearing_to(light.place)
   last = to.place.bearing_to(light.place)
   unwrapped = last + 360.0 * ((first - last) / 360.0).round()
@@ -170,8 +172,8 @@ fn sight(light: Light, from: Pose, to: Pose) -> Sighting? {
   color = try light.color_on(as_bearing(in_tenths(first)))
   Sighting {
     color,
-    off_bow: i16(in_tenths(geometry.turn(from.heading, first))),
-    level: level_from(from.place, light),
+    off_bow: earlier?.last_off_bow else i16(in_tenths(geometry.turn(from.heading, first))),
+    level: earlier?.last_level else level_from(from.place, light),
     last_off_bow: i16(in_tenths(geometry.turn(to.heading, last))),
     last_level: level_from(to.place, light),
   }
