@@ -41,6 +41,12 @@ test "nor is a dart out and back that takes two seconds" {
   expect dart.frames.any(frame => frame.values[0] > 9.5)
 }
 
+test "nor, in a short span, is a bend that's over within a second" {
+  peak = each(1..25)
+  bend = Motion(Span { start: 0, end: 25 }, 1, tick => [if tick == peak { 2.0 } else { 0.0 }])
+  expect bend.at(peak) == [2.0]
+}
+
 test "a detailed motion keeps its outline's keyframes, even those closer than its own may be" {
   outline = Motion(Span { start: 0, end: 250 }, 1, tick => [9000.0 / F64(tick + 1)])
   detail = outline.detailed(20, tick => [F64(tick % 50), F64(tick)])
