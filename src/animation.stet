@@ -81,7 +81,7 @@ pub fn Motion.new(span: Span, finest: Int, values_at: fn(Int) -> List<F64>) -> M
     from = frames[frames.size - 1]
     farthest = min(from.tick + widest_gap, span.end)
     var to = Frame { tick: farthest, values: values_at(farthest) }
-    while to.tick - from.tick > finest and not is_straight(from, to, values_at) {
+    while to.tick - from.tick > finest and not is_straight(from, to, finest, values_at) {
       middle = (from.tick + to.tick) / 2
       to = Frame { tick: middle, values: values_at(middle) }
     }
@@ -106,14 +106,17 @@ pub fn Motion.detailed(self, finest: Int, values_at: fn(Int) -> List<F64>) -> Mo
 }
 
 // The middle alone would miss an S-bend, such as the bow makes in a turn. And a waypoint can put a
-// kink at any whole second.
-fn is_straight(from: Frame, to: Frame, values_at: fn(Int) -> List<F64>) -> Bool {
+// kink at any whole second. Where keyframes are close, the values bend fast enough to stray between
+// those too.
+fn is_straight(from: Frame, to: Frame, finest: Int, values_at: fn(Int) -> List<F64>) -> Bool {
   for quarters in 1..=3 {
     tick = from.tick + (to.tick - from.tick) * quarters / 4
     if not is_in_line(from, Frame { tick, values: values_at(tick) }, to) { return false }
   }
 
-  for tick in (from.tick + 1).round_up(ticks.per_second)..to.tick by ticks.per_second {
+  are_close = to.tick - from.tick <= widest_gap / 4
+  step = if are_close { min(finest, ticks.per_second) } else { ticks.per_second }
+  for tick in (from.tick + 1).round_up(step)..to.tick by step {
     if not is_in_line(from, Frame { tick, values: values_at(tick) }, to) { return false }
   }
 
