@@ -79,7 +79,7 @@ that lesson, and stop there: drawing and writing it are only tested.
 - Which light a boat hits first, and when.
 - How long each flash and dark spell of a notation is, and which lights count as fixed.
 - The boat's heading, which land a beacon stands on, how much fog shortens a range, and the sectors.
-- What counts as in the picture, and where a lamp is placed in it.
+- What counts as in the picture, which lamps are too far astern to draw, and where each is placed.
 - Which lights are far, and that each light is on the chart once, in its place or its direction.
 - That a light which could be seen counts as visible, and that a question has four choices.
 - That the pictures and sheets show what was worked out, that fog hides land, and that a beacon
