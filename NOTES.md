@@ -1,13 +1,12 @@
 # Notes
 
 ## Open questions
-- **Is a lamp inside a ring if only its rim is?** Here a lamp is where its center is. That keeps 20
-  pixels from the ringed one, as a light of the same color always had to, and the ring's radius is
-  17. So the rim of a large, near lamp can still cross the ring's line, as its glow does.
-- **When do two hits tie?** Here it's when they're in the same tenth of a second, which is the time
-  that's reported. The earlier in the file is then named, even if the other was hit a moment sooner.
-- **What if very many far lights lie in one direction?** Here their arrows line up inward from the
-  edge, where about twenty fit. Any more share the place at the edge, each with its own label.
+- **Is a light named for crowding a chance that a look-alike spoils anyway?** Here it isn't. The
+  key's fifth reason names only the lights that crowd one of the remaining chances.
+- **Does a buoy's body count as a tower?** Here it does, so it too stays when its light is out of
+  sector or range.
+- **Should a shortened lesson say that it's over?** Here it holds its last moment, as a whole one
+  does. That's always the end of an answer, so the answer and its ring stay up.
 
 ## Rules that must always hold
 1. A light's flashes and dark spells add up exactly to its period.
@@ -20,6 +19,10 @@
 7. The view, the chart and the question sheets tell the same story.
 8. No other light's lamp is ever inside a question's ring.
 9. Every light is on the chart once, in its true place or at the edge in its true direction.
+10. A lesson never plays longer than `--within` allows, and no question is dropped that would still
+    fit.
+11. No cut falls between two whole periods before a question and the end of its answer.
+12. Every reason that the key gives for a light having no question is true.
 
 ## Other rules
 - Land hides a light whatever their heights. A beacon isn't behind the ground that it stands on,
@@ -33,6 +36,8 @@
 - Land fades and tapers into the fog, and isn't drawn beyond the visibility. It still hides lights.
 - A beacon on land stands on that land's skyline as it's drawn, even as it tapers into the fog. Its
   lamp stays at the charted height.
+- Only land and fog hide a tower or a buoy's body. Land hides it just when it would hide its lamp,
+  and fog fades it, to nothing at twice the visibility.
 - A light that's hidden for any part of a tenth of a second is hidden for all of it.
 - A flash lasts 0.5 s and an eclipse 1 s, with gaps of 1 s and 1.5 s in a group. They quicken to
   0.3 s and 0.5 s, with gaps of 0.7 s and 1 s, if the period is tight or the closing pause of an Fl
@@ -47,20 +52,40 @@
   light's, which for an even count is the nearer middle one.
 - A far light that's inside the chart's square is drawn in place. Any other gets an arrow on the
   line to it from the center, labeled with its distance from there. The arrow is as near the edge as
-  it can be without hiding another mark, and the farthest light's is outermost. A far light's sector
-  limits cross the chart where they truly lie, but its colored arcs stay with it, off the chart.
+  it can be without hiding another mark, and the farthest light's is outermost. About twenty fit in one
+  direction. Any more share the place at the edge, each with its own label.
+- A far light's sector limits cross the chart where they truly lie. Each has a band of color along
+  each lit side, and a label that names the light and says what shows on both sides.
 - A question's number that would hide a light or another number moves aside, with a line to its
   place on the course.
 - Each color of a light gets at most one question, and a fixed light gets none. Nor does a light
   that has another, of any color, less than 20 pixels (2°) from it both across and up, from two
   periods before the question to the end of its answer. Nor does one whose ring another lamp would
   sweep through within a tenth of a second.
+- A lamp is inside a ring only if its center is. So the rim of a large, near lamp can still cross
+  the ring's line, as its glow does.
 - A question starts as its light's period does. It's open for two more periods, or 8 s if that's
   longer, and then its answer shows for 4 s.
+- The key gives a light with no question the first of these that's true of the whole passage: it's
+  never visible, it's fixed, it has no chance, look-alikes spoil every chance, other lights crowd or
+  sweep through its ring at all the rest, other questions take its time, or it was left out to fit.
+  A chance is a question's time, starting as the light's period does, with the light in the picture
+  in one color from two periods before it to the end of its answer.
+- A passage that fits `--within` gives the same files as without it, even if it has no questions.
+- Otherwise a question's scene runs from two periods and 3 s before it to the end of its answer.
+  Scenes at most 5 s apart play as one, and one that starts by 0:05 starts at 0:00. Any other comes
+  after a 2 s card, which covers the picture and counts toward the time.
+- Questions are kept in order while they fit: first each whose notation isn't kept yet, whatever its
+  color or period, and then the rest. They keep their moments and choices, and are renumbered.
+- In a shortened lesson's key, a light shows only in the scenes, by playing time. The chart's boat
+  waits during a card, and jumps as the next scene starts.
 - A harbor is refused if the boat runs aground, a buoy is on land, two sectors of a light overlap or
   two lights have the same name.
 - If nothing else is refused, a course that comes less than 2 m from a light is, and no folder is
-  made. The message names the first light hit, and the start of that tenth of a second.
+  made. The message names the first light hit, and the start of that tenth of a second. Of two that
+  are hit in the same tenth, it names the earlier in the file.
+- After even that, a lesson that has to be shortened is refused if no question fits, and no folder
+  is made.
 - A run replaces the four files in its folder, unless one of them is the harbor's own file. One
   that fails or is killed may leave some of them missing, but never mixes two lessons. Two runs on
   one folder take turns.
