@@ -1,6 +1,7 @@
 // Works out what can be seen from the deck. The pictures and the quiz all go by its answers.
 import ./camera
 import ./course { Pose }
+import ./fog
 import ./geometry { Fan, Height, Point, Segment, Weights }
 import ./harbor { Bearing, Color, Harbor, Land, Light, full_circle }
 import ./ticks { Span }
@@ -11,7 +12,8 @@ import ./ticks { Span }
 pub data Sighting { color: Color, off_bow: i16, level: i16, last_off_bow: i16, last_level: i16 }
 
 // The view draws no others.
-pub fn Sighting.is_forward_of_beam(self) -> Bool { Int(@off_bow).abs() <= 900 }
+pub fn Sighting.is_forward_of_beam(self) -> Bool { is_forward(@off_bow) }
+fn is_forward(off_bow: Int) -> Bool { off_bow.abs() <= 900 }
 
 // Leaves a margin, so that a ring around the light is in the picture too.
 pub fn Sighting.is_in_picture(self) -> Bool { Int(@off_bow).abs() <= (camera.half_view - 3) * 10 }
@@ -215,4 +217,33 @@ pub fn Trace.appearances(self) -> List<Appearance> {
   }
 
   found
+}
+
+// When a light's tower or buoy is forward of the beam, and neither land nor fog hides it. The
+// light's sectors and range have no say.
+pub fn structure_spans(scene: Harbor, trace: Trace) -> List<Span> {
+  light = trace.light
+  faded_out = 2 * fog.in_cm(scene.fog.visibility)  // By there, its opacity rounds to 0.
+  tops = scene.lands.map(land => screen_height(land, light))
+  var spans = List<Span>()
+  for tick, sighting in trace.sightings {
+    pose = scene.course.pose(tick)
+    fan = Fan { lamp: light.place, height: light.height, stretch: scene.course.stretch(tick) }
+    shows = if sighting is some(seen) {
+      seen.is_forward_of_beam()
+    } else {
+      is_near(light, pose.place, faded_out)
+        and is_forward(in_tenths(geometry.turn(pose.heading, pose.place.bearing_to(light.place))))
+        and is_open(fan, scene.lands, tops)
+    }
+
+    if not shows { continue }
+    if spans.last()?.end == tick {
+      spans[spans.size - 1].end = tick + 1
+    } else {
+      spans.push(Span { start: tick, end: tick + 1 })
+    }
+  }
+
+  spans
 }

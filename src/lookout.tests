@@ -57,6 +57,22 @@ test "a light is placed by its angle off the bow" {
   expect [0, 500, 999].map(tick => trace.sightings[tick]?.off_bow else -1) == [113, 900, 1686]
 }
 
+fn tower(entries: Str) -> Text {
+  scene = harbor_file.parse(eastward + entries)
+  structure_spans(scene, trace_all(scene)[0]).map(span => "{span.start}-{span.end}").join(", ")
+}
+
+test "land hides a tower, which otherwise shows until it's abeam, lit or not" {
+  beacon = "beacon A: 500,1000 Q {each("9M", "0.01M", "0.57M", "9M G 010-020")}"
+  expect tower(beacon) == "0-501"
+  expect tower(beacon + "\nland: 1m 350,500 450,500 410,510") == "0-199, 401-501"
+}
+
+// Twice the visibility is 370.4 m.
+test "so does fog" {
+  expect tower("beacon A: 900,5 Q 0.01M\nfog: thick") == "530-901"
+}
+
 type Spot = Int where 1 <= it <= 10
 
 // The model follows each line of sight to the shore's latitude, and sees whether it's on the spit.

@@ -17,8 +17,10 @@ pub fn draw(plan: Lesson) -> Text {
   lands = skyline.silhouettes(scene)
   var structures = List<Html>(), lights = List<Html>()
   for trace in plan.traces {
+    spans = lookout.structure_spans(scene, trace)
+    bodies = spans.map(span => structure(scene, lands, trace.light, span))
+    structures.push("<g class='structure'>{bodies}</g>")
     for shown in forward_of_beam(trace).appearances() {
-      structures.push(structure(scene, lands, trace.light, shown.span))
       lights.push(draw_light(scene, trace.light, shown))
     }
   }

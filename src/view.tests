@@ -36,9 +36,8 @@ fn glows(picture: Str) -> Text {
 test "a lamp and its reflection have the color of the sector that the boat is in" {
   picture = drawn("beacon A: 300,2000 Iso 4s 5M G 000-010 R 010-020 Y 020-030")
 
-  // The bearing reaches 010 at 29.9 s. The tower is drawn again then, and so is the light.
-  expect picture.split_text("to='inline' begin='29.9s'").map(part => glows(part))
-    == ["", "GG", "RR"]
+  // The bearing reaches 010 at 29.9 s. The light is drawn again then, but its tower just stays.
+  expect picture.split_text("to='inline' begin='29.9s'").map(part => glows(part)) == ["GG", "RR"]
 }
 
 test "a reflection flashes with its lamp" {
@@ -71,4 +70,10 @@ test "a tower stands on the higher of two lands, and never hangs from one" {
   expect levels(each(shelf + hill, hill + shelf) + tower)[2] == levels(hill + tower)[1]
   low = levels(shelf + "beacon A: 0,1100 Q 2m 9M")[1]
   expect low[0] >= low[1]
+}
+
+test "a tower is drawn the same when its light is out of sector or range" {
+  unlit = each("beacon A: 50,1500 Q 9M R 180-190", "beacon A: 50,1500 Q 0.1M")
+  expect not drawn(unlit).contains("lamp")
+  expect levels(unlit) == levels("beacon A: 50,1500 Q 9M")
 }

@@ -173,6 +173,9 @@ class Harbor:
         faintest = 0.05 ** (light.miles / 10) / light.miles**2
         if miles > light.miles or 0.05 ** (miles / self.visibility) / miles**2 < faintest:
             return "range"
+        return self.land_before(light, boat) or (None if light.color_toward(boat) else "a dark sector")
+
+    def land_before(self, light, boat):
         for land in self.lands:
             crossings = list(land.crossings(boat, light.place))
             for part, whole in crossings:
@@ -182,7 +185,7 @@ class Harbor:
                     return "its own land"
             if len({part / whole for part, whole in crossings if part < whole}) > 1:
                 return "another part of its coast"
-        return None if light.color_toward(boat) else "a dark sector"
+        return None
 
     @functools.cache
     def obstacle_at(self, light, tick):

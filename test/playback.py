@@ -18,11 +18,10 @@ def check_lesson(harbor, folder):
     view = view_checks.View(folder / "view.svg", harbor)
     view_checks.check_compass(view)
     view_checks.check_lamps(view)
-    view_checks.check_towers(view)
     view_checks.check_layers(view)
     view_checks.check_land(view)
     view_checks.check_fog_hides_land(view)
-    met = view_checks.check_what_shows(view)
+    met = view_checks.check_what_shows(view) + view_checks.check_towers(view)
 
     sheet, key = ((folder / name).read_text("utf-8") for name in ("questions.txt", "answers.txt"))
     questions = quiz_checks.read_questions(harbor, sheet, key)
@@ -83,6 +82,7 @@ CASES = [
     "shown from land", "hidden by range", "hidden by land", "hidden by its own land",
     "hidden by another part of its coast", "hidden by a dark sector", "refused for a hit",
     "far, in place", "far, at the edge", "far, behind another mark", "far, with a limit on the chart",
+    "tower, with its light hidden by range", "tower, with its light hidden by a dark sector",
 ]
 
 if __name__ == "__main__":

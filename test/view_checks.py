@@ -34,6 +34,11 @@ class View:
             if node.get("class") == kind:
                 yield [tick for tick in range(self.harbor.end) if node.is_displayed(tick / 10)], node
 
+    def towers(self):
+        """Each light's tower or buoy, once for each time that it comes into sight."""
+        groups = [group for group in self.root.below("g") if group.get("class") == "structure"]
+        return {light: list(group.below("polygon")) for light, group in zip(self.harbor.lights, groups, strict=True)}
+
     def silhouettes(self, index):
         """A land's shape, once for each circle that the boat turns."""
         return [shape for group in self.root.below("g") if group.get("id") == f"land-{index}"
@@ -105,17 +110,36 @@ def check_lamps(view):
 
 
 def check_towers(view):
-    """A light's tower or buoy is there just when its lamp is, right under it, and on its footing."""
-    towers = [shape for shape in view.root.below("polygon") if shape.switched]
-    for (light, ticks, lamp), tower in zip(view.appearances, towers, strict=True):
-        assert tower.switched[0].switches == lamp.switched[0].switches
-        for tick in ticks[::5]:
-            left_foot, left, right, right_foot = tower.corners(tick / 10)
-            top = [(a + b) / 2 for a, b in zip(left, right)]
-            assert math.dist(top, lamp.place(tick / 10)) < TOLERANCE, (light, tick)
-            for foot in (left_foot, right_foot):
-                assert foot[1] >= top[1], (light, tick)
-                assert not 0 <= top[0] <= 1200 or is_on_footing(view, light, tick, foot, top), (light, tick)
+    """A tower or buoy is there unless land or fog hides it, lit or not. Counts why those aren't lit."""
+    harbor, met = view.harbor, collections.Counter()
+    for light, shapes in view.towers().items():
+        for tick in range(harbor.end):
+            shown = [shape for shape in shapes if shape.is_displayed(tick / 10)]
+            clarity = 0.05 ** (math.dist(harbor.boat(tick), light.place) / 185_200 / harbor.visibility)
+            if shown:
+                [tower] = shown
+                assert not any(harbor.land_before(light, harbor.boat(at)) for at in (tick, tick + 1)), (light, tick)
+                if tick % 5 == 0 or not tower.is_displayed((tick - 1) / 10):
+                    check_tower(view, light, tower, tick)
+                    assert abs(tower.opacity(tick / 10) - clarity) < 0.15, (light, tick)
+                    met[f"tower, with its light hidden by {harbor.obstacle_at(light, tick)}"] += 1
+            else:
+                assert (light, tick) not in view.lamps, (light, tick)
+                if clarity > 0.005 and 0 <= view.x_of(light.place, tick) <= 1200:
+                    assert any(harbor.land_before(light, boat) for boat in harbor.stretch(tick, 16)), (light, tick)
+    return met
+
+
+def check_tower(view, light, tower, tick):
+    """It's on its bearing, right under its lamp, and on its footing."""
+    left_foot, left, right, right_foot = tower.corners(tick / 10)
+    top = [(a + b) / 2 for a, b in zip(left, right)]
+    assert abs(top[0] - view.x_of(light.place, tick)) < TOLERANCE, (light, tick)
+    if lamp := view.lamps.get((light, tick)):
+        assert math.dist(top, lamp.place(tick / 10)) < TOLERANCE, (light, tick)
+    for foot in (left_foot, right_foot):
+        assert foot[1] >= top[1], (light, tick)
+        assert not 0 <= top[0] <= 1200 or is_on_footing(view, light, tick, foot, top), (light, tick)
 
 
 def is_on_footing(view, light, tick, foot, top):
