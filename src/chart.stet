@@ -3,8 +3,9 @@ import markup
 import ./animation { Motion, number, numbers }
 import ./camera
 import ./chart_layout {
-  Patch, Projection, Spot, place_arrow_label, place_label, place_number, side,
+  Patch, Projection, Spot, clearest, place_box, place_label, place_number, side,
 }
+import ./chart_limits { Limit }
 import ./chart_marks { Mark }
 import ./course { Course }
 import ./geometry
@@ -27,6 +28,7 @@ pub fn draw(plan: Lesson) -> Text {
   scene = plan.harbor
   paper = Projection(scene)
   marks = chart_marks.place_all(paper, scene, fittings(paper))
+  limits = marks.flat_map(mark => chart_limits.crossing(mark))
   height = max(1000, 120 + row_height * scene.lights.size)
   shores = scene.lands.map(land => shore(paper, land))
   track = scene.course.waypoints.map(waypoint => pair(paper.spot(waypoint.place))).join(" ")
@@ -46,13 +48,13 @@ pub fn draw(plan: Lesson) -> Text {
     <g stroke='#5c5134' stroke-width='3'>{shores}</g>
     <g fill='#efdda6' stroke='#efdda6'>{shores}</g>
     {grid(paper)}
-    {marks.map(mark => sectors(mark))}
+    {limits.map(crossing => bands(crossing))}{marks.map(mark => sectors(mark))}
     <polyline points='{track}' fill='none' stroke='#a02c8c' stroke-width='1.6' stroke-dasharray='8 4'/>
     {boat(paper, scene.course)}
     <rect width='840' height='840' fill='none' stroke='#20262e' stroke-width='4'/>
     </g>
     {marks.map(mark => draw_mark(mark))}
-    <g text-anchor='middle' clip-path='url(#square)'>{labels(paper, plan, marks)}</g>
+    <g text-anchor='middle' clip-path='url(#square)'>{labels(paper, plan, marks, limits)}</g>
     </g>
     <text x='900' y='76' font-size='18'>One period of each light</text>
     {List.filled_by(scene.lights.size, row => list_entry(scene.lights[row], row))}
@@ -124,6 +126,15 @@ fn limit(mark: Mark, bearing: F64) -> Text {
   "M{pair(near)}L{pair(far)}"
 }
 
+fn bands(crossing: Limit) -> Html {
+  painted = crossing.bands().map<Html>(band => {
+    outline = band.corners.map(corner => pair(corner)).join("L")
+    "<path d='M{outline}z' fill='{ink(band.color)}'/>"
+  })
+
+  "<g class='bands' opacity='0.55'>{painted}</g>"
+}
+
 // What a light's sectors cover at that radius, for labels to keep off.
 fn arc_patches(mark: Mark, radius: F64) -> List<Patch> {
   var patches = List<Patch>()
@@ -164,7 +175,7 @@ fn symbol(kind: Kind) -> Html {
 }
 
 // The lights are labeled first, since they matter most.
-fn labels(paper: Projection, plan: Lesson, marks: [Mark]) -> Html {
+fn labels(paper: Projection, plan: Lesson, marks: [Mark], limits: [Limit]) -> Html {
   scene = plan.harbor
   var drawn = List<Html>()
   var never_hidden = marks.map(mark => mark.patch), taken = copy never_hidden
@@ -190,7 +201,8 @@ fn labels(paper: Projection, plan: Lesson, marks: [Mark]) -> Html {
   }
 
   drawn.push(arrow_labels(paper, marks, edit never_hidden, edit taken))
-  drawn.insert(0, question_numbers(paper, plan, never_hidden, edit taken))
+  drawn.insert(0, question_numbers(paper, plan, edit never_hidden, edit taken))
+  drawn.push(limit_labels(paper, limits, edit never_hidden, edit taken))
   for land in scene.lands {
     middle = paper.inland(land, text_width(land.name), taken) else continue
     drawn.push(placed(middle, "<text y='4' font-style='italic' fill='#6d5f38'>{land.name}</text>"))
@@ -222,21 +234,53 @@ fn arrow_labels(
     miles = paper.center.meters_to(mark.light.place) / F64(geometry.meters_per_mile)
     distance = "{miles.to_fixed(1)}M off"
     width = max(label_width(mark.light), text_width(distance)) + 8.0
-    box = place_arrow_label(edit never_hidden, edit taken, Patch {
-      ..mark.patch,
-      width,
-      height: 48.0,
-    })
+    box = place_box(edit never_hidden, edit taken, Patch { ..mark.patch, width, height: 48.0 })
 
     lines.push(leader(mark.patch.center, box.nearest_to(mark.patch.center), "#6b7480"))
-    boxes.push(placed(box.center, """
-      <rect x='{number(-width / 2.0)}' y='-24' width='{number(width)}' height='48' fill='#fbfeff'
-       fill-opacity='0.7' stroke='#6b7480'/>
+    boxes.push(boxed(box, """
       {light_label(mark.light, -9)}<text y='19' font-size='12' font-style='italic'>{distance}</text>
       """))
   }
 
   "{lines}{boxes}"
+}
+
+// Limits may be close together too, so their labels are boxed in the same way.
+fn limit_labels(
+  paper: Projection,
+  limits: [Limit],
+  edit never_hidden: List<Patch>,
+  edit taken: List<Patch>,
+) -> Html {
+  if limits.is_empty() { return "" }
+  taken.append(fittings(paper))
+  anchors = limits.map(crossing => clearest(crossing.spots(), taken))
+  for crossing in limits {
+    taken.append(crossing.spots().map(center => Patch { center, width: 12.0, height: 12.0 }))
+  }
+
+  var drawn = List<Html>()
+  for at, crossing in limits {
+    (owner, sides) = ("limit of {crossing.light.name}", crossing.describe_sides())
+    width = max(text_width(owner), text_width(sides))
+    wanted = Patch { center: anchors[at], width, height: 34.0 }
+    box = place_box(edit never_hidden, edit taken, wanted)
+    line = leader(wanted.center, box.nearest_to(wanted.center), "#6b7480")
+    dot = placed(wanted.center, "<circle r='2'/>")
+    words: Html = "<text y='-3' font-style='italic'>{owner}</text><text y='11'>{sides}</text>"
+    drawn.push("<g class='limit' font-size='12'>{line}{dot}{boxed(box, words)}</g>")
+  }
+
+  Html.join(drawn)
+}
+
+fn boxed(box: Patch, words: Html) -> Html {
+  (x, y) = (number(-box.width / 2.0), number(-box.height / 2.0))
+  placed(box.center, """
+    <rect x='{x}' y='{y}' width='{number(box.width)}' height='{number(box.height)}' fill='#fbfeff'
+     fill-opacity='0.7' stroke='#6b7480'/>
+    {words}
+    """)
 }
 
 fn leader(from: Spot, to: Spot, color: Str) -> Html {
@@ -255,13 +299,13 @@ fn number_patch(paper: Projection, route: Course, card: Card) -> Patch {
 fn question_numbers(
   paper: Projection,
   plan: Lesson,
-  symbols: [Patch],
+  edit never_hidden: List<Patch>,
   edit taken: List<Patch>,
 ) -> Html {
-  var marks = copy symbols, lines = List<Html>(), discs = List<Html>()
+  var lines = List<Html>(), discs = List<Html>()
   for card in plan.cards {
     on_course = number_patch(paper, plan.harbor.course, card)
-    (asked_at, spot) = (on_course.center, place_number(edit marks, edit taken, on_course))
+    (asked_at, spot) = (on_course.center, place_number(edit never_hidden, edit taken, on_course))
     if spot != asked_at { lines.push(leader(asked_at, spot, "#a02c8c")) }
     discs.push(
       placed(

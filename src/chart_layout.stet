@@ -184,17 +184,26 @@ pub fn place_number(edit marks: List<Patch>, edit taken: List<Patch>, wanted: Pa
   best.center
 }
 
-// Takes the nearest free place for an arrow's label, if it can one whose line to the arrow crosses
-// no other mark.
-pub fn place_arrow_label(edit marks: List<Patch>, edit taken: List<Patch>, wanted: Patch) -> Patch {
-  arrow = wanted.center
-  others = marks.filter(mark => mark.center != arrow)
+// The spot that's farthest from all that's taken, and from the paper's edge.
+pub fn clearest(spots: [Spot], taken: [Patch]) -> Spot {
+  spots.max_by(spot => {
+    var room = min(min(spot.x, side - spot.x), min(spot.y, side - spot.y))
+    for patch in taken { room = min(room, spot.pixels_to(patch.nearest_to(spot))) }
+    room
+  }) else panic("there's a spot")
+}
+
+// Takes the nearest free place for the label of an arrow or a sector's limit, if it can one whose
+// line from there crosses no other mark.
+pub fn place_box(edit marks: List<Patch>, edit taken: List<Patch>, wanted: Patch) -> Patch {
+  anchor = wanted.center
+  others = marks.filter(mark => mark.center != anchor)
   spaced = Patch { ..wanted, width: wanted.width + 8.0, height: wanted.height + 8.0 }
   best = all_places(spaced, spaced.width / 2.0, spaced.height / 2.0).min_by(place => {
-    end = Patch { ..wanted, center: place.center }.nearest_to(arrow)
-    crossings = others.count(other => other.is_crossed(arrow, end))
+    end = Patch { ..wanted, center: place.center }.nearest_to(anchor)
+    crossings = others.count(other => other.is_crossed(anchor, end))
     covered = taken.sum(other => place.overlap(other))
-    (place.covers_any(marks), covered, crossings, arrow.pixels_to(place.center))
+    (place.covers_any(marks), covered, crossings, anchor.pixels_to(place.center))
   }) else panic("there are places")
 
   marks.push(best)

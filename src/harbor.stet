@@ -47,9 +47,11 @@ pub data Light {
   sectors: List<Sector>,  // They don't overlap, and the light is dark outside them.
 }
 
-pub fn Light.color_on(self, bearing: Bearing) -> Color? {
-  @sectors.first_where(sector => sector.covers(bearing))?.color
+pub fn Light.sector_on(self, bearing: Bearing) -> Sector? {
+  @sectors.first_where(sector => sector.covers(bearing))
 }
+
+pub fn Light.color_on(self, bearing: Bearing) -> Color? { @sector_on(bearing)?.color }
 
 // In a chart's order, such as WRG.
 pub fn Light.color_letters(self) -> Text {

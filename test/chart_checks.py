@@ -206,6 +206,57 @@ def check_sector_limits(chart):
     return met
 
 
+def check_far_colors(chart):
+    """A far light's limit has a band of the true color on each lit side, and a label that says so."""
+    bands, labels = ([group for group in chart.root.below("g") if group.get("class") == kind]
+                     for kind in ("bands", "limit"))
+    labeled, met = [], collections.Counter()
+    for painted, label in zip(bands, labels, strict=True):
+        (owner, sides), [line], [dot], [box] = (label.below(tag) for tag in ("text", "line", "circle", "rect"))
+        [light] = [light for light in chart.far if owner.text == f"limit of {light.name}"]
+        lamp, spot = chart.spot(light.place), dot.place()
+        edge = min(edges_of(light), key=lambda edge: abs(model.turn(edge, bearing_on_paper(spot, lamp))))
+        on_limit = along(lamp, edge + 180, math.dist(lamp, spot))
+        assert inset(spot) >= 0 and math.dist(spot, on_limit) < TOLERANCE, light
+        labeled.append((light, edge))
+
+        def seen_from(spot):
+            return light.color_toward([light.place[0] + spot[0] - lamp[0], light.place[1] - spot[1] + lamp[1]])
+
+        words = [side.split(" to ") for side in sides.text.split(", ")]
+        ways = [45 * "N NE E SE S SW W NW".split().index(point) for _, point in words]
+        assert abs(ways[0] - ways[1]) == 180 and 67 < abs(model.turn(edge, ways[0])) < 113, light
+        assert [color for color, _ in words] == [seen_from(along(on_limit, way, 0.001)) or "dark" for way in ways]
+        for color, band in zip([color for color, _ in words if color != "dark"], painted.children, strict=True):
+            start, end, *outer = [band.place(0, corner) for corner in svg.pairs(svg.numbers(band.get("d")))]
+            assert svg.hue(band.paint("fill")) == INKS[color[0].upper()] and seen_from(outer[0]) == color, light
+            assert model.squared_distance(spot, start, end) < TOLERANCE**2, light
+            assert inset(end) < 0 and (inset(start) < 0 or math.dist(start, lamp) < TOLERANCE), light
+            met["far, with a band of color"] += 1
+
+        start, end = (line.place(0, (line.number(f"x{end}"), line.number(f"y{end}"))) for end in "12")
+        covered = owner.place(), (box.number("width"), box.number("height"))
+        assert start == spot and overlap(covered, (end, (1, 1))), light
+        assert not any(overlap(covered, (mark.place(), (18, 18))) for mark in chart.marks.values()), light
+        assert not any(overlap(covered, (text.anchor(), (6 * len(text.text), 8))) for text in chart.root.below("text")
+                       if inset(text.anchor()) > 0 and label not in text.line), light
+
+    for light in chart.far:
+        lamp = chart.spot(light.place)
+        for edge in edges_of(light):
+            spots = [along(lamp, edge + 180, max(math.dist(lamp, CENTER) + step, 0)) for step in range(-600, 600, 10)]
+            assert labeled.count((light, edge)) == 1 or not any(inset(spot) > 0 for spot in spots), light
+    return met
+
+
+def edges_of(light):
+    return {edge % 360 for _, first, width in light.sectors if width < 360 for edge in (first, first + width)}
+
+
+def along(spot, degrees, pixels):
+    return spot[0] + pixels * math.sin(math.radians(degrees)), spot[1] - pixels * math.cos(math.radians(degrees))
+
+
 def check_sectors(chart):
     """A boat that's under an arc sees the arc's color."""
     arcs = [path for path in chart.paths("M") if "A" in path.get("d") and path.paint("fill") == "none"]

@@ -43,6 +43,7 @@ def check_lesson(harbor, folder):
     chart_checks.check_lights(chart)
     chart_checks.check_sectors(chart)
     chart_checks.check_key(chart)
+    met += chart_checks.check_far_colors(chart)
     return met + chart_checks.check_arrows(chart) + chart_checks.check_sector_limits(chart)
 
 
@@ -83,6 +84,7 @@ CASES = [
     "hidden by another part of its coast", "hidden by a dark sector", "refused for a hit",
     "far, in place", "far, at the edge", "far, behind another mark", "far, with a limit on the chart",
     "tower, with its light hidden by range", "tower, with its light hidden by a dark sector",
+    "far, with a band of color",
 ]
 
 if __name__ == "__main__":
