@@ -3,12 +3,13 @@ import random
 import ./choices { Choices }
 import ./harbor { Harbor, Light }
 import ./lookout { Trace }
-import ./quiz { Question }
+import ./quiz { Question, Reason }
 
 pub type Lesson {
   pub readonly harbor: Harbor,
   pub readonly traces: List<Trace>,
   pub readonly cards: List<Card>,
+  pub readonly reasons: List<Reason?>,  // For each light that has no card, why not.
 }
   // Each light has its own trace, which never has it seen behind land or out of range.
   claim @traces.size == @harbor.lights.size
@@ -26,6 +27,9 @@ pub type Lesson {
   claim every at in 1..@cards.size {
     @cards[at - 1].question.span.end <= @cards[at].question.span.start
   }
+  // Each light has either a card or a reason.
+  claim @reasons.size == @traces.size
+    and every light, reason in @reasons { (reason is none) == asks_about(@cards, light) }
 
 // A question as it's put to the student.
 pub data Card { number: Int, question: Question, light: Light, choices: Choices }
@@ -33,6 +37,9 @@ pub data Card { number: Int, question: Question, light: Light, choices: Choices 
 pub fn prepare(scene: Harbor) -> Lesson {
   claim identical(result.harbor, scene)
   claim result.cards.map(card => card.question) == quiz.plan(result.traces)
+  claim every light, reason in result.reasons {
+    if reason is some(given) { quiz.is_first_reason(result.traces, light, given) }
+  }
 
   traces = lookout.trace_all(scene)
   charted = scene.lights.map(light => light.rhythm)
@@ -50,8 +57,15 @@ pub fn prepare(scene: Harbor) -> Lesson {
     })
   }
 
-  Lesson { harbor: scene, traces, cards }
+  var reasons = List<Reason?>()
+  for light in 0..traces.size {
+    reasons.push(if asks_about(cards, light) { none } else { quiz.why_unasked(traces, light) })
+  }
+
+  Lesson { harbor: scene, traces, cards, reasons }
 }
+
+fn asks_about(cards: [Card], light: Int) -> Bool { cards.any(card => card.question.light == light) }
 
 pub fn Card.prompt(self) -> Text {
   "What is the rhythm of the ringed {@question.color.name} light? Find it on the chart."

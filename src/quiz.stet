@@ -4,6 +4,8 @@ import ./harbor { Color }
 import ./lookout { Sighting, Trace }
 import ./ticks { Span }
 
+part reasons
+
 // These are in ticks.
 const shortest_question = 80
 const answer_time = 40
@@ -173,7 +175,7 @@ fn chances(traces: [Trace], light: Size, color: Color) -> List<Question> {
 
   trace = traces[light]
   period = trace.light.rhythm.period
-  length = max(2 * period, shortest_question) + answer_time
+  length = question_length(period)
   alike = traces.map(other => trace.light.rhythm.resembles(other.light.rhythm))
   var found = List<Question>(), since = 0, clear_since = 0
   for tick in 0..trace.sightings.size {
@@ -211,6 +213,8 @@ fn chances(traces: [Trace], light: Size, color: Color) -> List<Question> {
   found
 }
 
+fn question_length(period: Int) -> Int { max(2 * period, shortest_question) + answer_time }
+
 fn stands_out(traces: [Trace], alike: [Bool], light: Size, color: Color, tick: Size) -> Bool {
   proved require light < traces.size and alike.size == traces.size
   proved require every index, other in traces {
@@ -242,12 +246,16 @@ fn is_ring_clear(traces: [Trace], light: Size, tick: Size) -> Bool {
 
   seen = traces[light].sightings[tick] else return false
   for index, other in traces {
-    if index != light and other.sightings[tick] is some(rival) and rival.is_forward_of_beam() {
-      if passing(rival, seen).comes_within(ring_clearance) { return false }
+    if index != light and other.sightings[tick] is some(rival) {
+      if sweeps_ring(rival, seen) { return false }
     }
   }
 
   true
+}
+
+fn sweeps_ring(rival: Sighting, seen: Sighting) -> Bool {
+  rival.is_forward_of_beam() and passing(rival, seen).comes_within(ring_clearance)
 }
 
 // How one lamp moves past another in the picture, during a tick.

@@ -68,3 +68,48 @@ test "a buoy that's close aboard doesn't sweep through the ring between two tick
   // In tick 7 there's no ring yet.
   expect asked(passage + "buoy B: 3,10.5 F 5M") == "A W 20"
 }
+
+fn why(text: Str) -> Reason { why_unasked(lookout.trace_all(harbor_file.parse(text)), 0) }
+
+test "a light with no question gets the first reason that's true" {
+  expect why(anchored + "buoy A: 0,900 F 0.1M") == :never_visible
+  expect why(anchored + "buoy A: 0,-900 F 5M") == :fixed
+  expect why(anchored + "buoy A: 0,-900 Q 5M\nbuoy B: 0,900 Q 5M") == :no_chance
+  expect why("course: 0:00 0,0  0:43 0,0\n" + ahead) == :no_chance
+  expect why(anchored + ahead + "buoy B: 10,900 Fl(3) 10s 5M") == :look_alikes([1])
+  expect why(anchored + ahead + "buoy B: 10,900 Fl(3) R 10s 5M") == :crowded([1])
+}
+
+// It shows for 45 s, but its first whole period starts 5 s into them.
+test "a chance starts as the light's period does" {
+  expect why("course: 0:00 0,0  1:10 0,700\nbuoy A: 0,1176 Fl 10s 0.5M") == :no_chance
+}
+
+// The only chance is over at 0:44. C comes into range at 0:43.9, and D at 0:44.
+test "each look-alike that spoils a chance is named, and no other" {
+  twins = ["B: 400,-900 Mo(S) 10s 5M", "C: 0,1365 Fl(3) 10s 0.5M", "D: 0,1366 Fl(3) 10s 0.5M"]
+  text = "course: 0:00 0,0  0:50 0,500\n{ahead}buoy {twins.join("\nbuoy ")}"
+  expect why(text) == :look_alikes([1, 2])
+}
+
+// B and C are lost together, as the boat drops back.
+test "a light that only crowds chances which a look-alike spoils isn't named" {
+  expect why("""
+    course: 0:00 0,0  1:00 0,1  1:01 0,-100  3:00 0,-99
+    buoy A: 0,900 Q 5M
+    buoy B: 400,800 Q 0.5M
+    buoy C: 10,900 F 0.5M
+    buoy D: -10,900 F 5M
+    """)
+    == :crowded([3])
+}
+
+test "a lamp that sweeps through the ring crowds it" {
+  text = "course: 0:00 0,0  0:16 0,160\nbuoy A: 3000,3050 Q 5M\nbuoy B: 3,50.5 F 5M"
+  expect why(text) == :crowded([1])
+}
+
+test "a light may lose its only chance to another's question" {
+  text = "course: 0:00 0,0  0:44 0,0\n" + ahead + "buoy B: 400,900 Iso 4s 5M"
+  expect asked(text) == "B W 83" and why(text) == :time_taken
+}

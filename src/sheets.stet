@@ -2,6 +2,7 @@
 import ./harbor { Sector }
 import ./lesson { Card, Lesson }
 import ./lookout { Sighting, Trace }
+import ./quiz { Reason }
 import ./ticks
 
 pub fn questions(plan: Lesson) -> Text {
@@ -23,7 +24,13 @@ pub fn answers(plan: Lesson) -> Text {
   }
 
   sheet.add("\nThe lights, in seconds of light and (darkness)\n")
-  for trace in plan.traces { sheet.add(describe(trace)) }
+  for light, trace in plan.traces {
+    sheet.add(describe(trace))
+    if plan.reasons[light] is some(reason) {
+      sheet.add("   no question: {explain(plan, reason)}\n")
+    }
+  }
+
   sheet
 }
 
@@ -52,15 +59,29 @@ fn describe(trace: Trace) -> Text {
     }
   }
 
-  appearances = trace.appearances()
-  if appearances.is_empty() { entry.add("   never visible\n") }
-  for shown in appearances {
+  for shown in trace.appearances() {
     entry.add(
       "   shows {shown.color.name} from {ticks.as_clock(shown.span.start)} to {ticks.as_clock(shown.span.end)}\n"
     )
   }
 
   entry
+}
+
+fn explain(plan: Lesson, reason: Reason) -> Text {
+  match reason {
+    :never_visible => "never visible"
+    :fixed => "fixed"
+    :no_chance => "never in the picture in one color for long enough"
+    :look_alikes(rivals) => "a look-alike spoils every such chance ({names(plan, rivals)})"
+    :crowded(rivals) =>
+      "another light crowds its ring at every remaining chance ({names(plan, rivals)})"
+    :time_taken => "other questions take its time"
+  }
+}
+
+fn names(plan: Lesson, lights: [Int]) -> Text {
+  lights.map(light => plan.harbor.lights[light].name).join(", ")
 }
 
 fn limits(sector: Sector) -> Text {

@@ -10,6 +10,7 @@ import subprocess
 import chart_checks
 import harbors
 import quiz_checks
+import reason_checks
 import view_checks
 
 
@@ -28,6 +29,7 @@ def check_lesson(harbor, folder):
     shown = quiz_checks.check_key(view, key)
     quiz_checks.check_timing(view, questions, shown)
     quiz_checks.check_nothing_is_skipped(view, questions, shown)
+    met += reason_checks.check_reasons(view, questions, shown, key)
     quiz_checks.check_panel(view, questions)
     quiz_checks.check_timeline(view, questions)
     for question in questions:
@@ -84,7 +86,9 @@ CASES = [
     "hidden by another part of its coast", "hidden by a dark sector", "refused for a hit",
     "far, in place", "far, at the edge", "far, behind another mark", "far, with a limit on the chart",
     "tower, with its light hidden by range", "tower, with its light hidden by a dark sector",
-    "far, with a band of color",
+    "far, with a band of color", "never visible", "fixed", "never in the picture in one color for long enough",
+    "a look-alike spoils every such chance", "another light crowds its ring at every remaining chance",
+    "other questions take its time",
 ]
 
 if __name__ == "__main__":

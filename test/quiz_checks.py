@@ -48,23 +48,25 @@ def read_questions(harbor, sheet, key):
     return questions
 
 
+def entries_of(harbor, key):
+    return zip(harbor.lights, key.split("(darkness)\n")[1].strip().split("\n\n"), strict=True)
+
+
 def check_key(view, key):
     """Returns the color that the key says each light shows, by light and tick. That's astern too."""
     harbor, shown = view.harbor, {}
     assert f"visibility {harbor.visibility}M:" in key
     assert f"Visibility {harbor.visibility}M" in [text.text for text in view.texts]
-    entries = key.split("(darkness)\n")[1].strip().split("\n\n")
-    for light, entry in zip(harbor.lights, entries, strict=True):
+    for light, entry in entries_of(harbor, key):
         spells = model.SPELLS[light.rhythm]
         beats = " + ".join(f"{lit:g} + ({dark:g})" for lit, dark in zip(spells[::2], spells[1::2]))
         described = [f"{light.name}: {light.label()}", "always lit" if light.rhythm == "F" else beats]
         described += [f"{model.COLORS[letter]} sector {first:05.1f}° to {(first + width) % 360:05.1f}°"
                       for letter, first, width in light.sectors if width < 360]
-        lines = entry.split("\n   ")
+        lines = entry.split("\n   no question: ")[0].split("\n   ")
         assert lines[:len(described)] == described
-        if lines[len(described):] != ["never visible"]:
-            for _, color, _, start, _, end in map(str.split, lines[len(described):]):
-                shown.update({(light, tick): color for tick in range(as_tick(start), as_tick(end))})
+        for _, color, _, start, _, end in map(str.split, lines[len(described):]):
+            shown.update({(light, tick): color for tick in range(as_tick(start), as_tick(end))})
 
         for tick in range(harbor.end):
             if (light, tick) in shown:
