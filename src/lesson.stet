@@ -1,15 +1,20 @@
 // Everything that's worked out from a harbor. Each output is drawn from this, so they agree.
 import random
 import ./choices { Choices }
+import ./entries { Mistake }
 import ./harbor { Harbor, Light }
-import ./lookout { Trace }
+import ./lookout { Appearance, Trace }
 import ./quiz { Question, Reason }
+import ./reel { Reel }
+import ./shortlist { Candidate }
+import ./ticks { Span }
 
 pub type Lesson {
   pub readonly harbor: Harbor,
   pub readonly traces: List<Trace>,
   pub readonly cards: List<Card>,
   pub readonly reasons: List<Reason?>,  // For each light that has no card, why not.
+  pub readonly reel: Reel,
 }
   // Each light has its own trace, which never has it seen behind land or out of range.
   claim @traces.size == @harbor.lights.size
@@ -62,7 +67,60 @@ pub fn prepare(scene: Harbor) -> Lesson {
     reasons.push(if asks_about(cards, light) { none } else { quiz.why_unasked(traces, light) })
   }
 
-  Lesson { harbor: scene, traces, cards, reasons }
+  Lesson { harbor: scene, traces, cards, reasons, reel: Reel([scene.course.span()]) }
+}
+
+// Skips the waiting, and the questions that don't fit. The limit is in ticks.
+pub fn shorten(take whole: Lesson, limit: Int) -> Lesson {
+  if whole.reel.length() <= limit { return whole }
+
+  candidates = whole.cards.map(card => card.candidate())
+  kept = shortlist.choose(candidates, limit)
+  if kept.is_empty() { fail nothing_fits(candidates, limit) }
+
+  var cards = List<Card>()
+  for at, card in whole.cards {
+    if kept.has(at) { cards.push(Card { ..card, number: cards.size + 1 }) }
+  }
+
+  var reasons = List<Reason?>()
+  for light, reason in whole.reasons {
+    reasons.push(if asks_about(cards, light) { none } else { reason else :left_out(limit) })
+  }
+
+  Lesson { ..whole, cards, reasons, reel: shortlist.reel_for(candidates, kept) }
+}
+
+const lead_in = 30  // Ticks for finding a light, before its two periods.
+
+fn Card.candidate(self) -> Candidate {
+  start = max(@question.span.start - 2 * @light.rhythm.period - lead_in, 0)
+  Candidate { need: Span { start, end: @question.span.end }, notation: @light.rhythm.notation }
+}
+
+fn nothing_fits(candidates: [Candidate], limit: Int) -> Mistake {
+  var message = "no question fits in {ticks.as_clock(limit)}"
+  lengths = List.filled_by(candidates.size, at => shortlist.reel_for(candidates, [at]).length())
+  if lengths.min() is some(shortest) {
+    message.add("; the shortest needs {ticks.as_clock(shortest)}")
+  }
+
+  Mistake { line: none, message }
+}
+
+pub fn Lesson.is_shortened(self) -> Bool { @reel.length() < @harbor.course.duration() }
+
+// The card's question, in playing time.
+pub fn Lesson.as_played(self, card: Card) -> Question {
+  [clip] = @reel.clips_of(card.question.span) else panic("no cut falls in a question")
+  Question { ..card.question, span: clip.playing() }
+}
+
+// When a light is visible in what's played, in playing time.
+pub fn Lesson.appearances(self, trace: Trace) -> List<Appearance> {
+  trace.appearances().flat_map(shown => {
+    @reel.clips_of(shown.span).map(clip => Appearance { ..shown, span: clip.playing() })
+  })
 }
 
 fn asks_about(cards: [Card], light: Int) -> Bool { cards.any(card => card.question.light == light) }

@@ -1,7 +1,7 @@
 // Works out why a light has no question.
 part of quiz
 
-// The lists index the traces.
+// The lists index the traces. `left_out` has the time that the lesson had to fit.
 pub type Reason =
   | never_visible
   | fixed
@@ -9,6 +9,7 @@ pub type Reason =
   | look_alikes(List<Int>)
   | crowded(List<Int>)
   | time_taken
+  | left_out(Int)
 
 type Spoiling = look_alike | crowding
 

@@ -1,16 +1,18 @@
-// The students' question sheet, and the instructor's key.
+// The students' question sheet, and the instructor's key. Both go by playing time.
 import ./harbor { Sector }
 import ./lesson { Card, Lesson }
 import ./lookout { Sighting, Trace }
 import ./quiz { Reason }
-import ./ticks
+import ./ticks { Span }
 
 pub fn questions(plan: Lesson) -> Text {
   var sheet = heading(plan, "questions")
   for card in plan.cards {
     seen = plan.traces[card.question.light].sightings[card.question.span.start]
       else panic("a light is visible when it's asked about")
-    sheet.add("\n{card.number}. {time_allowed(card)}, {direction(seen)}\n   {card.prompt()}\n")
+    sheet.add(
+      "\n{card.number}. {time_allowed(plan, card)}, {direction(seen)}\n   {card.prompt()}\n"
+    )
     sheet.add("   {card.options().join("    ")}\n")
   }
 
@@ -20,12 +22,20 @@ pub fn questions(plan: Lesson) -> Text {
 pub fn answers(plan: Lesson) -> Text {
   var sheet = heading(plan, "answers") + "\n"
   for card in plan.cards {
-    sheet.add("{card.number}. {time_allowed(card)}: {card.answer()}\n")
+    sheet.add("{card.number}. {time_allowed(plan, card)}: {card.answer()}\n")
+  }
+
+  if plan.is_shortened() {
+    sheet.add("\nThe scenes. All other times on this sheet are playing times.\n\n")
+    for at, clip in plan.reel.clips {
+      (playing, passage) = (as_times(clip.playing()), as_times(clip.passage))
+      sheet.add("Scene {at + 1} plays from {playing}, and is {passage} of the passage\n")
+    }
   }
 
   sheet.add("\nThe lights, in seconds of light and (darkness)\n")
   for light, trace in plan.traces {
-    sheet.add(describe(trace))
+    sheet.add(describe(plan, trace))
     if plan.reasons[light] is some(reason) {
       sheet.add("   no question: {explain(plan, reason)}\n")
     }
@@ -40,9 +50,12 @@ fn heading(plan: Lesson, subject: Str) -> Text {
   title + "\nThere are no questions, since no light can be told apart for long enough.\n"
 }
 
-fn time_allowed(card: Card) -> Text {
-  "{ticks.as_clock(card.question.span.start)} to {ticks.as_clock(card.question.answered_at())}"
+fn time_allowed(plan: Lesson, card: Card) -> Text {
+  asked = plan.as_played(card)
+  as_times(Span { start: asked.span.start, end: asked.answered_at() })
 }
+
+fn as_times(span: Span) -> Text { "{ticks.as_clock(span.start)} to {ticks.as_clock(span.end)}" }
 
 fn direction(seen: Sighting) -> Text {
   degrees = (Int(seen.off_bow).abs() + 5) / 10
@@ -50,7 +63,7 @@ fn direction(seen: Sighting) -> Text {
   "{degrees}° to {if seen.off_bow < 0 { "port" } else { "starboard" }}"
 }
 
-fn describe(trace: Trace) -> Text {
+fn describe(plan: Lesson, trace: Trace) -> Text {
   light = trace.light
   var entry = "\n{light.name}: {light.label()}\n   {light.rhythm.spelled_out()}\n"
   for sector in light.sectors {
@@ -59,10 +72,12 @@ fn describe(trace: Trace) -> Text {
     }
   }
 
-  for shown in trace.appearances() {
-    entry.add(
-      "   shows {shown.color.name} from {ticks.as_clock(shown.span.start)} to {ticks.as_clock(shown.span.end)}\n"
-    )
+  for shown in plan.appearances(trace) {
+    entry.add("   shows {shown.color.name} from {as_times(shown.span)}\n")
+  }
+
+  if plan.appearances(trace).is_empty() and not trace.appearances().is_empty() {
+    entry.add("   shows only in parts that aren't played\n")
   }
 
   entry
@@ -77,6 +92,7 @@ fn explain(plan: Lesson, reason: Reason) -> Text {
     :crowded(rivals) =>
       "another light crowds its ring at every remaining chance ({names(plan, rivals)})"
     :time_taken => "other questions take its time"
+    :left_out(limit) => "left out to fit {ticks.as_clock(limit)}"
   }
 }
 

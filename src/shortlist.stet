@@ -10,14 +10,16 @@ pub fn choose(candidates: [Candidate], limit: Int) -> List<Int> {
   var kept = List<Int>(), notations = Set<Text>()
   for at, candidate in candidates {
     if not notations.has(candidate.notation)
-        and reel_for(candidates, kept + [at]).length() <= limit {
+        and reel_for(candidates, copy kept + [at]).length() <= limit {
       kept.push(at)
       notations.add(candidate.notation)
     }
   }
 
   for at in 0..candidates.size {
-    if not kept.has(at) and reel_for(candidates, kept + [at]).length() <= limit { kept.push(at) }
+    if not kept.has(at) and reel_for(candidates, copy kept + [at]).length() <= limit {
+      kept.push(at)
+    }
   }
 
   kept
