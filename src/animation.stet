@@ -1,10 +1,11 @@
-// SVG animation that the view and the chart share. Both play the passage once, in real time, and
-// then hold its last moment with the lights still flashing.
+// SVG animation that the view and the chart share. Both play the lesson's reel once, in real time,
+// and then hold its last moment with the lights still flashing.
 //
 // Html's templates accept no data in an animation's attributes, so this module uses `any_html`. It
 // must only ever put numbers and literals there, and never text from a harbor file.
 import markup
 import ./harbor { Light }
+import ./reel { Clip, Reel }
 import ./ticks { Span }
 
 // Small numbers, such as scales and opacities, get an extra place.
@@ -33,20 +34,25 @@ pub fn copy_of(kind: Literal, index: Int) -> Html {
   markup.any_html("<use href='#{kind}-{index}'/>")
 }
 
-// Displays the content only in the span. If that lasts to the passage's end, the content stays.
-pub fn during(span: Span, passage_end: Int, content: Html) -> Html {
+// Displays the content only in a span of playing time. If that lasts to the end, the content stays.
+pub fn during(span: Span, lesson_end: Int, content: Html) -> Html {
   var switches = set_display("inline", span.start)
-  if span.end < passage_end { switches.add(set_display("none", span.end)) }
+  if span.end < lesson_end { switches.add(set_display("none", span.end)) }
   at_first: Literal = if span.start == 0 { "inline" } else { "none" }
   "\n<g display='{at_first}'>{switches}{content}</g>"
+}
+
+// Displays what's drawn for each part of a span of the passage that's played.
+pub fn while_played(film: Reel, span: Span, draw: fn(Clip) -> Html) -> Html {
+  Html.join(film.clips_of(span).map(clip => during(clip.playing(), film.length(), draw(clip))))
 }
 
 fn set_display(value: Literal, tick: Int) -> Html {
   markup.any_html("<set attributeName='display' to='{value}' begin='{ticks.as_seconds(tick)}s'/>")
 }
 
-// Switches its parent on and off in the light's rhythm.
-pub fn flashing(light: Light) -> Html {
+// Switches its parent on and off in the light's rhythm, with the passage so many ticks ahead.
+pub fn flashing(light: Light, skipped: Int = 0) -> Html {
   if light.rhythm.is_fixed() { return "" }
   period = light.rhythm.period * ticks.ms_each
   var switches = List<Text>(), elapsed = 0
@@ -61,8 +67,19 @@ pub fn flashing(light: Light) -> Html {
   markup.any_html("""
     <animate attributeName='opacity' calcMode='discrete' values='{values}'
      keyTimes='{switches.join(";")}' dur='{ticks.as_seconds(light.rhythm.period)}s'
-     begin='-{ticks.as_seconds(light.phase)}s' repeatCount='indefinite'/>
+     begin='-{ticks.as_seconds((light.phase + skipped) % light.rhythm.period)}s' repeatCount='indefinite'/>
     """)
+}
+
+// Repeats an animation, given by its tag and attributes, in step with the passage. There's a copy
+// for each clip, and a browser plays the one that began last of those that haven't ended.
+pub fn looping(film: Reel, element: Literal) -> Html {
+  Html.join(film.clips.map(clip => {
+    var timing = "begin='-{ticks.as_seconds(clip.skipped)}s'"
+    end = clip.playing().end
+    if end < film.length() { timing.add(" end='{ticks.as_seconds(end)}s'") }
+    markup.any_html("<{element} {timing} repeatCount='indefinite'/>")
+  }))
 }
 
 // Some numbers that change with time, as keyframes that a browser joins with straight lines.
@@ -140,6 +157,34 @@ pub fn Motion.at(self, tick: Int) -> List<F64> {
     from.values.size,
     at => from.values[at] + share * (to.values[at] - from.values[at]),
   )
+}
+
+// Cuts a motion of the passage down to the clips, which lie in its span, and puts it in playing
+// time. Its keyframes are kept, so that a clip shows just what the whole passage does.
+pub fn Motion.played(self, clips: [Clip]) -> Motion {
+  require not clips.is_empty()
+
+  var frames = List<Frame>()
+  for clip in clips {
+    (passage, playing) = (clip.passage, clip.playing())
+
+    // It jumps a tick early, so that no rounding of the key times can put the jump in the clip.
+    if frames.last() is some(held) {
+      frames.push(Frame { tick: playing.start - 1, values: held.values })
+      frames.push(Frame { tick: playing.start - 1, values: @at(passage.start) })
+    }
+
+    frames.push(Frame { tick: playing.start, values: @at(passage.start) })
+    for frame in @frames {
+      if passage.start < frame.tick < passage.end {
+        frames.push(Frame { ..frame, tick: frame.tick - clip.skipped })
+      }
+    }
+
+    frames.push(Frame { tick: playing.end, values: @at(passage.end) })
+  }
+
+  Motion { frames }
 }
 
 // The values at the start, for a viewer that doesn't animate.

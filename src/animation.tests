@@ -54,3 +54,16 @@ test "a detailed motion keeps its outline's keyframes, even those closer than it
   expect detail.frames.size > outline.frames.size
   expect detail.frames.all(frame => frame.values == [F64(frame.tick % 50), F64(frame.tick)])
 }
+
+const two_clips = Reel([Span { start: 0, end: 30 }, Span { start: 180, end: 230 }])
+
+test "a motion that's cut waits through a title, and then jumps" {
+  whole = Motion(Span { start: 0, end: 300 }, 1, tick => [F64(tick)])
+  expect whole.played(two_clips.clips).attributes()
+    == "values='0;30;30;180;180;200;230' keyTimes='0;0.3;0.49;0.49;0.5;0.7;1' begin='0s' dur='10s' fill='freeze'"
+}
+
+test "a loop skips what the reel does, and goes on after it" {
+  expect looping(two_clips, "animate").text()
+    == "<animate begin='-0s' end='3s' repeatCount='indefinite'/><animate begin='-13s' repeatCount='indefinite'/>"
+}

@@ -1,6 +1,7 @@
 // Where things fall in the view. It's a panorama, so every degree of bearing is equally wide.
 import ./animation { Motion }
 import ./course { Course }
+import ./reel { Reel }
 
 // The picture spans this many degrees on each side of the bow.
 pub const half_view = 60
@@ -26,8 +27,8 @@ pub fn level(height: F64, meters_away: F64) -> F64 {
 pub fn x(degrees_off_bow: F64) -> F64 { center + degrees_off_bow * pixels_per_degree }
 
 // Slides what's drawn by its true bearing, so that the boat's heading is in the center.
-pub fn turning(route: Course) -> Motion {
-  Motion(route.span(), 1, tick => [x(-route.pose(tick).heading), 0.0])
+pub fn turning(route: Course, film: Reel) -> Motion {
+  Motion(route.span(), 1, tick => [x(-route.pose(tick).heading), 0.0]).played(film.clips)
 }
 
 // Angles off the bow go on past a full circle, so a shape may come into the picture some whole

@@ -2,19 +2,21 @@
 import markup
 import ./animation { Motion, number }
 import ./lesson { Card, Lesson }
+import ./quiz { Question }
 import ./ticks { Span }
 
 pub fn draw(plan: Lesson) -> Html {
-  end = plan.harbor.course.duration()
+  end = plan.reel.length()
   var slides = List<Html>(), free_from = 0
   for card in plan.cards {
-    asked = card.question.span
+    question = plan.as_played(card)
+    asked = question.span
     if free_from < asked.start {
       waiting = notice("Keep a lookout. Question {card.number} of {plan.cards.size} is coming.")
       slides.push(animation.during(Span { start: free_from, end: asked.start }, end, waiting))
     }
 
-    slides.push(animation.during(asked, end, draw_card(card, end)))
+    slides.push(animation.during(asked, end, draw_card(card, question, end)))
     free_from = asked.end
   }
 
@@ -35,7 +37,7 @@ fn notice(text: Str) -> Html {
   "<text x='600' y='636' font-size='18' fill='#8293b2' text-anchor='middle'>{text}</text>"
 }
 
-fn draw_card(card: Card, passage_end: Int) -> Html {
+fn draw_card(card: Card, as_played: Question, lesson_end: Int) -> Html {
   var options = List<Html>()
   for at, option in card.options() {
     options.push("""
@@ -49,31 +51,31 @@ fn draw_card(card: Card, passage_end: Int) -> Html {
      stroke='#8fd0ff' stroke-width='2.5'/>
     <text x='24' y='671' font-size='16' fill='#8fd0ff'>{card.answer()}</text>
     """
-  answered = Span { start: card.question.answered_at(), end: card.question.span.end }
+  answered = Span { start: as_played.answered_at(), end: as_played.span.end }
   """
     <g font-size='18' fill='#dfe7f5'><text x='24' y='598'>{card.number}. {card.prompt()}</text>
-    {options}{animation.during(answered, passage_end, answer)}</g>
+    {options}{animation.during(answered, lesson_end, answer)}</g>
     """
 }
 
 fn option_x(at: Int) -> Int { 24 + 292 * at }
 
-// Shows how much of the passage has gone, and where the questions come.
+// Shows how much of the lesson has gone, and where the questions come.
 fn timeline(plan: Lesson) -> Html {
-  passage = plan.harbor.course.span()
-  scale = 1060.0 / F64(passage.end)
+  playing = Span { start: 0, end: plan.reel.length() }
+  scale = 1060.0 / F64(playing.end)
   var marks = List<Html>()
   for card in plan.cards {
-    span = card.question.span
+    span = plan.as_played(card).span
     marks.push("<path d='M{number(scale * F64(span.start))} 0H{number(scale * F64(span.end))}'/>")
   }
 
-  progress = Motion(passage, 1, tick => [scale * F64(tick), 0.0])
+  progress = Motion(playing, 1, tick => [scale * F64(tick), 0.0])
   marker: Html = "<circle r='5' fill='#dfe7f5'/>"
   """
     <g transform='translate(64 699)' font-size='12' fill='#8293b2' stroke-width='4'>
     <text x='-40' y='4'>0:00</text>
-    <text x='1112' y='4' text-anchor='end'>{ticks.as_clock(passage.end)}</text>
+    <text x='1112' y='4' text-anchor='end'>{ticks.as_clock(playing.end)}</text>
     <path d='M0 0H1060' stroke='#152038'/><g stroke='#3f6c9c'>{marks}</g>
     {progress.transform("translate", marker)}</g>
     """

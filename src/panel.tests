@@ -14,7 +14,7 @@ test "the answer's highlight is on the light's own rhythm" {
   for card in cards {
     at = card.options().find_where(option => option.ends_with(card.light.label()))
       else panic("its rhythm is offered")
-    slide = draw_card(card, 1800).into_text()
+    slide = draw_card(card, card.question, 1800).into_text()
     x = [24, 316, 608, 900][at]
     expect slide.contains("<text x='{x + 14}' y='635'>{card.options()[at]}<")
     expect slide.contains("<rect x='{x}' y='611' width='276' height='36' rx='6' fill='none'")

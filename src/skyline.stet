@@ -8,6 +8,7 @@ import ./course { Course }
 import ./fog { Fog }
 import ./geometry { Point, Segment }
 import ./harbor { Harbor, Land }
+import ./reel { Reel }
 
 const degrees_per_column = 2.0
 
@@ -39,24 +40,30 @@ pub fn Silhouette.top(self, tick: Int, bearing: F64) -> F64 {
   values[last + 1]
 }
 
-pub fn draw(scene: Harbor, lands: [Silhouette]) -> Html {
-  layers = List.filled_by(lands.size, index => layer(scene, lands[index], index))
-  camera.turning(scene.course).transform("translate", "<g style='isolation:isolate'>{layers}</g>")
+pub fn draw(scene: Harbor, film: Reel, lands: [Silhouette]) -> Html {
+  layers = List.filled_by(lands.size, index => layer(scene, film, lands[index], index))
+  camera.turning(scene.course, film)
+    .transform("translate", "<g style='isolation:isolate'>{layers}</g>")
 }
 
 // Land looms up in the fog's color, and then darkens as it's seen more clearly. Where two lands
 // overlap, the darker is the nearer, so they never need sorting.
-fn layer(scene: Harbor, outline: Silhouette, index: Int) -> Html {
+fn layer(scene: Harbor, film: Reel, outline: Silhouette, index: Int) -> Html {
   land = outline.land
-  shapes = animation.repeated("silhouette", index, outline.laps, outline.shape.polygon())
+  shapes = animation.repeated(
+    "silhouette",
+    index,
+    outline.laps,
+    outline.shape.played(film.clips).polygon(),
+  )
   looming = Motion(scene.course.span(), 1, tick => [min(6.0 * clarity(scene, land, tick), 1.0)])
   darkening = Motion(scene.course.span(), 1, tick => [clarity(scene, land, tick)])
-  shade = darkening.fade(animation.copy_of("land", index))
+  shade = darkening.played(film.clips).fade(animation.copy_of("land", index))
   painted: Html = """
     <g fill='#2b3950'><g id='land-{index}'>{shapes}</g></g>
     <g fill='#01030a'>{shade}</g>
     """
-  "<g style='mix-blend-mode:darken'>{looming.fade(painted)}</g>"
+  "<g style='mix-blend-mode:darken'>{looming.played(film.clips).fade(painted)}</g>"
 }
 
 fn clarity(scene: Harbor, land: Land, tick: Int) -> F64 {

@@ -25,7 +25,7 @@ test "land doesn't jump as the boat goes right round it" {
 
 test "land that's dead ahead is drawn in the middle of the picture" {
   scene = harbor_file.parse(island + "course: 0:00 0,0  0:01 0,0")
-  drawn = draw(scene, silhouettes(scene)).into_text()
+  drawn = draw(scene, Reel([scene.course.span()]), silhouettes(scene)).into_text()
   expect drawn.contains("<g transform='translate(600 0)'>")
   expect drawn.contains("<g transform='translate(0)'>\n<polygon points='-450 ")
 }
@@ -55,7 +55,10 @@ test "its keyframes are written once, however often the boat turns right round" 
     island
       + "course: 0:00 0,0  0:20 0,50  0:40 50,0  1:00 0,0  1:20 0,50  1:40 50,0  2:00 0,0  2:20 0,50"
   )
-  expect draw(scene, silhouettes(scene)).text().count("attributeName='points'") == 1
+  expect draw(scene, Reel([scene.course.span()]), silhouettes(scene))
+      .text()
+      .count("attributeName='points'")
+    == 1
 }
 
 // The coast is close astern, and curves round to end 3 km ahead.
@@ -65,7 +68,8 @@ fn height_of_far_end(weather: Str) -> F64 {
     course: 0:00 0,0  0:01 0,0
     land: 200m -100,-30 -100,-300 3300,-300 3300,3300 -500,3300 -500,3000 3000,3000 3000,-30
     """)
-  outline = keyframes(draw(scene, silhouettes(scene)).into_text(), "points")[0]
+  outline =
+    keyframes(draw(scene, Reel([scene.course.span()]), silhouettes(scene)).into_text(), "points")[0]
   outline[outline.size - 21] - outline[21]  // The foot and the top, ten columns in.
 }
 

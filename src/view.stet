@@ -8,20 +8,22 @@ import ./lesson { Card, Lesson }
 import ./lookout { Appearance, Trace }
 import ./panel
 import ./quiz
+import ./reel { Reel }
 import ./scenery
 import ./skyline { Silhouette }
 import ./ticks { Span }
 
 pub fn draw(plan: Lesson) -> Text {
   scene = plan.harbor
+  film = plan.reel
   lands = skyline.silhouettes(scene)
   var structures = List<Html>(), lights = List<Html>()
   for trace in plan.traces {
     spans = lookout.structure_spans(scene, trace)
-    bodies = spans.map(span => structure(scene, lands, trace.light, span))
+    bodies = spans.map(span => structure(scene, film, lands, trace.light, span))
     structures.push("<g class='structure'>{bodies}</g>")
     for shown in forward_of_beam(trace).appearances() {
-      lights.push(draw_light(scene, trace.light, shown))
+      lights.push(draw_light(scene, film, trace.light, shown))
     }
   }
 
@@ -32,15 +34,16 @@ pub fn draw(plan: Lesson) -> Text {
     <defs>{scenery.paints}{Color.all.map(color => glow(color))}</defs>
     <clipPath id='frame'><rect width='1200' height='720'/></clipPath>
     <g clip-path='url(#frame)'>
-    {scenery.sky_and_sea(scene.course, scene.fog)}
-    {skyline.draw(scene, lands)}
-    {scenery.fog_banks(scene.fog)}
+    {scenery.sky_and_sea(scene.course, film, scene.fog)}
+    {skyline.draw(scene, film, lands)}
+    {scenery.fog_banks(film, scene.fog)}
     {structures}
     {lights}
-    {scenery.bow}
-    {plan.cards.map(card => ring(scene, card))}
+    {scenery.bow(film)}
+    {plan.cards.map(card => ring(scene, film, card))}
     {panel.draw(plan)}
-    {scenery.compass(scene.course)}
+    {scenery.compass(scene.course, film)}
+    {titles(film)}
     <rect width='1200' height='44' fill='#060a14'/>
     <text x='24' y='29' font-size='19' fill='#dfe7f5'>{scene.name}</text>
     <text x='1176' y='28' font-size='14' fill='#8293b2' text-anchor='end'>Visibility {scene.fog.text()}</text>
@@ -49,6 +52,15 @@ pub fn draw(plan: Lesson) -> Text {
 
     """
   picture.xml()
+}
+
+// Each covers the picture while the boat skips ahead.
+fn titles(film: Reel) -> List<Html> {
+  film.clips.filter_map(clip => animation.during(try clip.title(), film.length(), """
+    <rect width='1200' height='570' fill='#0b1428'/>
+    <text x='600' y='318' font-size='34' fill='#dfe7f5'
+     text-anchor='middle'>Sailing on to {ticks.as_clock(clip.passage.start)}</text>
+    """))
 }
 
 fn glow(color: Color) -> Html {
@@ -72,39 +84,46 @@ fn forward_of_beam(trace: Trace) -> Trace {
   ahead
 }
 
-fn draw_light(scene: Harbor, light: Light, shown: Appearance) -> Html {
+fn draw_light(scene: Harbor, film: Reel, light: Light, shown: Appearance) -> Html {
   color = shown.color
   halo = number(16.0 + 18.0 * (1.0 - scene.fog.transmission(600.0)))
-  lamp: Html = """
-    <g class='lamp'>{animation.flashing(light)}
-    <circle r='{halo}' fill='url(#{color.name})'/><circle r='2.4' fill='{color.paint}'/></g>
-    """
-  reflection: Html = """
-    <g>{animation.flashing(light)}
-    <ellipse cy='17' rx='5' ry='26' fill='url(#{color.name})' opacity='0.45'/></g>
-    """
   reach = F64(scene.fog.reach(light.range)) / F64(geometry.cm_per_meter)
   size = Motion(shown.span, 5, tick => [apparent_size(meters_away(scene, light, tick), reach)])
-  parts = [
-    follow(scene, light, 0.0, shown.span)
-      .transform("translate", size.transform("scale", reflection)),
-    follow(scene, light, F64(light.height), shown.span)
-      .transform("translate", size.transform("scale", lamp)),
-  ]
-  animation.during(shown.span, scene.course.duration(), Html.join(parts))
+  waterline = follow(scene, light, 0.0, shown.span)
+  top = follow(scene, light, F64(light.height), shown.span)
+  animation.while_played(film, shown.span, clip => {
+    flashing = animation.flashing(light, clip.skipped)
+    lamp: Html = """
+      <g class='lamp'>{flashing}
+      <circle r='{halo}' fill='url(#{color.name})'/><circle r='2.4' fill='{color.paint}'/></g>
+      """
+    reflection: Html = """
+      <g>{flashing}
+      <ellipse cy='17' rx='5' ry='26' fill='url(#{color.name})' opacity='0.45'/></g>
+      """
+    swelling = size.played([clip])
+    Html.join([
+      waterline.played([clip]).transform("translate", swelling.transform("scale", reflection)),
+      top.played([clip]).transform("translate", swelling.transform("scale", lamp)),
+    ])
+  })
 }
 
-fn ring(scene: Harbor, card: Card) -> Html {
+fn ring(scene: Harbor, film: Reel, card: Card) -> Html {
   span = card.question.span
   circle: Html = """
     <circle class='ring' r='{quiz.ring_radius}' fill='none' stroke='#8fd0ff' stroke-width='1.6' stroke-dasharray='7 3.7'/>
     """
   around_lamp = follow(scene, card.light, F64(card.light.height), span)
-  animation.during(span, scene.course.duration(), around_lamp.transform("translate", circle))
+  animation.while_played(
+    film,
+    span,
+    clip => around_lamp.played([clip]).transform("translate", circle),
+  )
 }
 
 // The buoy's body or the beacon's tower, which can be made out only from nearby.
-fn structure(scene: Harbor, lands: [Silhouette], light: Light, span: Span) -> Html {
+fn structure(scene: Harbor, film: Reel, lands: [Silhouette], light: Light, span: Span) -> Html {
   var under = List<read Silhouette>()
   for shape in lands {
     if shape.land.holds(light.place) { under.push(shape) }
@@ -126,8 +145,9 @@ fn structure(scene: Harbor, lands: [Silhouette], light: Light, span: Span) -> Ht
   })
 
   clarity = Motion(span, 1, tick => [scene.fog.transmission(meters_away(scene, light, tick))])
-  body = clarity.fade("<g fill='#02040a'>{outline.polygon()}</g>")
-  animation.during(span, scene.course.duration(), body)
+  animation.while_played(film, span, clip => {
+    clarity.played([clip]).fade("<g fill='#02040a'>{outline.played([clip]).polygon()}</g>")
+  })
 }
 
 // Where lands overlap, it's the top of the highest.

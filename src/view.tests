@@ -1,4 +1,5 @@
 import ./harbor_file
+import ./samples { slow_passage }
 
 const northward = "course: 0:00 0,0  1:40 0,1000\n"
 
@@ -44,7 +45,7 @@ test "a reflection flashes with its lamp" {
   scene = harbor_file.parse(northward + "buoy A: 0,2000 Fl(3) 10s 5M")
   shown = Appearance { color: :white, span: scene.course.span() }
   switch = animation.flashing(scene.lights[0]).into_text()
-  light = draw_light(scene, scene.lights[0], shown).into_text()
+  light = draw_light(scene, Reel([shown.span]), scene.lights[0], shown).into_text()
   expect light.contains("{switch}\n<ellipse") and light.contains("{switch}\n<circle")
 }
 
@@ -76,4 +77,15 @@ test "a tower is drawn the same when its light is out of sector or range" {
   unlit = each("beacon A: 50,1500 Q 9M R 180-190", "beacon A: 50,1500 Q 0.1M")
   expect not drawn(unlit).contains("lamp")
   expect levels(unlit) == levels("beacon A: 50,1500 Q 9M")
+}
+
+test "a shortened view has a card before each scene, and keeps each light's place in its period" {
+  picture = draw(lesson.shorten(lesson.prepare(harbor_file.parse(slow_passage)), 480))
+  expect picture.contains(">Sailing on to 1:33<") and picture.contains(">Sailing on to 13:33.9<")
+  expect picture.contains("begin='23s'/><set attributeName='display' to='none' begin='25s'/><rect")
+  expect picture.count("class='lamp'") == 2 and picture.count("class='ring'") == 2
+
+  // A period starts 3 s into the scene, at 0:28, and so at 0:00 too.
+  expect picture.contains("dur='4s'\n begin='-0s'")
+  expect picture.contains("Question 2 of 2") and picture.contains(">0:48<")
 }
