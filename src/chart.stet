@@ -11,7 +11,8 @@ import ./course { Course }
 import ./geometry
 import ./harbor { Color, Kind, Land, Light }
 import ./lesson { Card, Lesson }
-import ./ticks
+import ./reel { Reel }
+import ./ticks { Span }
 
 // A white light is drawn in yellow, as on a real chart.
 table ink(color: Color) -> Str {
@@ -32,6 +33,12 @@ pub fn draw(plan: Lesson) -> Text {
   height = max(1000, 120 + row_height * scene.lights.size)
   shores = scene.lands.map(land => shore(paper, land))
   track = scene.course.waypoints.map(waypoint => pair(paper.spot(waypoint.place))).join(" ")
+  cut_note: Text = if plan.is_shortened() {
+    " Only its shaded stretches are played. Its times are the whole passage's."
+  } else {
+    ""
+  }
+
   picture: Html = """
     <svg xmlns='http://www.w3.org/2000/svg' viewBox='0 0 1200 {height}' font-family='Georgia, serif'
      font-size='13' fill='#20262e' stroke-linejoin='round'>
@@ -39,7 +46,7 @@ pub fn draw(plan: Lesson) -> Text {
     <rect width='1200' height='{height}' fill='#f7f3e8'/>
     <text x='30' y='42' font-size='26'>{scene.name}</text>
     <g class='key'>{key()}</g>
-    <text x='30' y='986'>Numbers on the course show where each question is asked.</text>
+    <text x='30' y='986'>Numbers on the course show where each question is asked.{cut_note}</text>
     <clipPath id='square'><rect width='840' height='840'/></clipPath>
     <g transform='translate(30 60)'>
     <g clip-path='url(#square)'>
@@ -49,8 +56,9 @@ pub fn draw(plan: Lesson) -> Text {
     <g fill='#efdda6' stroke='#efdda6'>{shores}</g>
     {grid(paper)}
     {limits.map(crossing => bands(crossing))}{marks.map(mark => sectors(mark))}
+    {played_stretches(paper, plan)}
     <polyline points='{track}' fill='none' stroke='#a02c8c' stroke-width='1.6' stroke-dasharray='8 4'/>
-    {boat(paper, scene.course)}
+    {boat(paper, scene.course, plan.reel)}
     <rect width='840' height='840' fill='none' stroke='#20262e' stroke-width='4'/>
     </g>
     {marks.map(mark => draw_mark(mark))}
@@ -331,14 +339,40 @@ fn hull(reach: Int) -> Html {
     """
 }
 
-fn boat(paper: Projection, route: Course) -> Html {
+fn played_stretches(paper: Projection, plan: Lesson) -> List<Html> {
+  if not plan.is_shortened() { return [] }
+  plan.reel.clips.map(clip => played_stretch(paper, plan.harbor.course, clip.passage))
+}
+
+// It's wider than a question's number, and the bars at its ends show even where the boat waits.
+fn played_stretch(paper: Projection, route: Course, passage: Span) -> Html {
+  var times: List<Int> = [passage.start]
+  for waypoint in route.waypoints {
+    if passage.start < waypoint.time < passage.end { times.push(waypoint.time) }
+  }
+
+  times.push(passage.end)
+  track = times.map(tick => pair(paper.spot(route.pose(tick).place))).join("L")
+  bars = [route.pose(passage.start), route.pose(passage.end)].map(pose => {
+    spot = paper.spot(pose.place)
+    "M{pair(spot.toward(pose.heading - 90.0, 15.0))}L{pair(spot.toward(pose.heading + 90.0, 15.0))}"
+  })
+
+  """
+    <g class='played' fill='none' stroke='#a02c8c'>
+    <path d='M{track}' stroke-width='30' opacity='0.25'/><path d='{bars.join("")}'/></g>
+    """
+}
+
+fn boat(paper: Projection, route: Course, film: Reel) -> Html {
   turning = Motion(route.span(), 1, tick => [route.pose(tick).heading])
   sailing = Motion(route.span(), 1, tick => {
     spot = paper.spot(route.pose(tick).place)
     [spot.x, spot.y]
   })
 
-  sailing.transform("translate", turning.transform("rotate", hull(70)))
+  pointed = turning.played(film.clips).transform("rotate", hull(70))
+  sailing.played(film.clips).transform("translate", pointed)
 }
 
 fn key() -> Html {

@@ -19,7 +19,7 @@ test "a sector that's seen when looking north to east lies south to west of its 
 test "the boat sails along the charted course, and points along it" {
   scene = harbor_file.parse("course: 0:00 0,0  0:10 -740,0")
   expect draw(lesson.prepare(scene)).contains("<polyline points='790 420 50 420'")
-  sailing = boat(Projection(scene), scene.course).into_text()
+  sailing = boat(Projection(scene), scene.course, Reel([scene.course.span()])).into_text()
   expect sailing.contains("type='translate' values='790 420;50 420'")
   expect sailing.contains("type='rotate' values='270;270'")
 }
@@ -53,4 +53,15 @@ test "a far light doesn't shrink the chart, and is labeled with its distance" {
   expect picture.contains("<polyline points='420 790 420 461.1'")
   expect picture.count(">Outer Rock<") == 2 and picture.count(">Fl(2) W 15s 40m 20M<") == 2
   expect picture.contains(">9.0M off<")
+}
+
+// The boat makes a pixel a tick, and turns at 0:10. The one scene is from 0:00 to 0:14.
+test "a shortened lesson's chart has the whole course, and marks the stretch that's played" {
+  text = "course: 0:00 0,0  0:10 60,80  1:16 60,740\nbuoy A: 30,700 Q 5M"
+  whole = lesson.prepare(harbor_file.parse(text))
+  expect not draw(whole).contains("played")
+  picture = draw(lesson.shorten(whole, 200))
+  expect picture.contains("<polyline points='390 790 450 710 450 50'")
+    and picture.contains(">1:16<")
+  expect picture.contains("<path d='M390 790L450 710L450 670' stroke-width='30'")
 }
