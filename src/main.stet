@@ -1,4 +1,4 @@
-// harbor-lights HARBOR FOLDER [--fog FOG]
+// harbor-lights HARBOR FOLDER [--fog FOG] [--within TIME]
 import cli
 import file_changes { SaveOptions }
 import io
@@ -10,16 +10,35 @@ import ./fog { Fog }
 import ./harbor_file
 import ./lesson { Lesson }
 import ./sheets
+import ./ticks { Tick }
 import ./view
 
 // Reads the description in HARBOR, and saves a lesson on its lights in FOLDER.
 data Options {
   harbor: cli.File,
   folder: cli.File,
-  fog: Fog?,  // clear, haze, mist, fog, thick, or a visibility such as 0.5M
+  fog: Fog?,          // clear, haze, mist, fog, thick, or a visibility such as 0.5M
+  limit: TimeLimit?,  // skip the waiting, to fit the lesson into a time such as 5:00
 }
 
-Options is cli.Cli { harbor as "HARBOR", folder as "FOLDER", fog as "--fog FOG" }
+Options is cli.Cli {
+  harbor as "HARBOR", folder as "FOLDER", fog as "--fog FOG", limit as "--within TIME"
+}
+
+data TimeLimit { ticks: Tick }
+
+TimeLimit is Shown {
+  fn text(self) -> Text { ticks.as_clock(@ticks) }
+}
+
+TimeLimit is FromText {
+  misfit = "must be a time from 0:01 to 240:00"
+
+  fn read(text: Str) -> TimeLimit? {
+    time = try entries.clock_time(text)
+    if time == 0 { none } else { TimeLimit { ticks: time } }
+  }
+}
 
 table Output | file_name: Str {
   view       | "view.svg"
@@ -73,16 +92,20 @@ fn run(options: Options) {
     }
   }
 
-  collision.check(scene)  // Every other refusal comes first.
+  collision.check(scene)  // Every other refusal of the harbor comes first.
+  var plan = lesson.prepare(scene)
+  var questions = plan.cards.size.with_noun("question", "questions")
+  if options.limit is some(limit) {
+    plan = lesson.shorten(plan, limit.ticks)
+    questions = "{plan.cards.size} of {questions} in {ticks.as_clock(plan.reel.length())}"
+  }
+
   io.make_folders(folder)
-  plan = lesson.prepare(scene)
   save(plan, io.Folder.open_to_edit(folder))
 
-  seen = plan.traces.count(trace => not trace.appearances().is_empty())
+  seen = plan.traces.count(trace => not plan.appearances(trace).is_empty())
   lights = plan.traces.size.with_noun("light", "lights")
-  Console.print(
-    "{plan.harbor.name}: {seen} of {lights} seen, {plan.cards.size.with_noun("question", "questions")}"
-  )
+  Console.print("{plan.harbor.name}: {seen} of {lights} seen, {questions}")
 }
 
 fn main() -> u8 {

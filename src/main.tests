@@ -1,5 +1,5 @@
 import server/scenarios { CommandResult, read_file, run_command, write_file }
-import ./ticks
+import ./samples { slow_passage }
 
 const cove = """
   harbor: Cove
@@ -89,6 +89,92 @@ test "a light isn't asked about while one of another color is in its ring" with 
       == CommandResult { stdout: "Shared Ring: 2 of 2 lights seen, 0 questions\n" }
     expect run_on(far + ["beacon Near: 10,250 F R 3m 5M", "harbor: Clear Ring"])
       == CommandResult { stdout: "Clear Ring: 2 of 2 lights seen, 1 question\n" }
+  })
+}
+
+fn run_within(harbor: Str, time: Str) -> CommandResult {
+  write_file("h.harbor", harbor)
+  run_command("h.harbor out --within {time}")
+}
+
+test "--within keeps the questions that fit, and counts the lights in what's played"
+    with scenarios {
+  set_time_limit(120s)
+  (time, summary) = each(
+    ("5:00", "3 of 4 lights seen, 3 of 3 questions in 1:11"),
+    ("0:48", "2 of 4 lights seen, 2 of 3 questions in 0:48"),
+    ("0:47", "2 of 4 lights seen, 2 of 3 questions in 0:46"),
+    ("0:23", "1 of 4 lights seen, 1 of 3 questions in 0:23"),
+    ("20:00", "4 of 4 lights seen, 3 of 3 questions in 20:00"),
+  )
+  with_tool(() => {
+    expect run_within(slow_passage, time) == CommandResult { stdout: "Slow Passage: {summary}\n" }
+  })
+}
+
+test "questions that follow each other closely play as one scene, in any fog" with scenarios {
+  landfall = """
+    harbor: Landfall
+    course: 0:00 0,0 4:00 0,400
+    buoy No. 1: 200,900 Fl G 3s 2M
+    buoy No. 2: -200,900 Q R 2M
+    beacon Outer Rock: 12000,12000 Fl(2) W 15s 40m 20M
+    """
+  with_tool(() => {
+    expect run_within(landfall, "2:00")
+      == CommandResult { stdout: "Landfall: 3 of 3 lights seen, 3 of 3 questions in 1:11.6\n" }
+    expect run_command("h.harbor out --fog mist --within 2:00")
+      == CommandResult { stdout: "Landfall: 2 of 3 lights seen, 2 of 2 questions in 0:27\n" }
+  })
+}
+
+test "a passage that fits gives the same files, even with no questions" with scenarios {
+  (weather, summary) = each(
+    ("clear", "1 of 1 light seen, 1 of 1 question"),
+    ("thick", "0 of 1 light seen, 0 of 0 questions"),
+  )
+  with_tool(() => {
+    expect run_command("cove whole --fog {weather}").exit_code == 0
+    expect run_command("cove out --fog {weather} --within {each("1:00", "240:00")}")
+      == CommandResult { stdout: "Cove: {summary} in 1:00\n" }
+    for output in Output.all {
+      expect read_file("whole/{output.file_name}") == saved(output.file_name)
+    }
+  })
+}
+
+test "a lesson with no question that fits is refused, and gets no folder" with scenarios {
+  with_tool(() => {
+    expect run_within(slow_passage, "0:22") == CommandResult {
+      exit_code: 1,
+      stderr: "harbor-lights: no question fits in 0:22; the shortest needs 0:23\n",
+    }
+
+    expect run_command("cove out --fog thick --within 0:59")
+      == CommandResult { exit_code: 1, stderr: "harbor-lights: no question fits in 0:59\n" }
+    expect run_within(onto_fairway.join("\n"), "0:01").stderr.contains("hits Fairway at 1:39.3")
+    expect run_command("out other").stderr.contains("\"out\": no such file or folder")
+  })
+}
+
+test "--within takes only a course's time from 0:01 to 240:00" with scenarios {
+  time = each(
+    "0:00",
+    "240:01",
+    "5",
+    "5m",
+    "0:60",
+    "1:5",
+    "0:48.5",
+    "-1:00",
+    "+1:00",
+    ":30",
+    "1:00:00",
+    "",
+  )
+  with_tool(() => {
+    ended = run_within(slow_passage, time)
+    expect ended.exit_code == 2 and ended.stdout == "" and ended.stderr.contains("within")
   })
 }
 
