@@ -83,14 +83,30 @@ def check_places(chart):
     assert abs(svg.numbers(bar.get("d"))[3] - 100 * meters * chart.scale) < TOLERANCE
 
 
-def check_boat(chart, view):
-    """It's on the course, on time, and points where the view looks."""
+def check_boat(chart, view, screen):
+    """It's on the course, on time, and points where the view looks, for each tick of the passage that's played."""
     [hull] = chart.paths("M0 -13")
-    for tick in range(chart.harbor.end + 100):
-        held, spot = min(tick, chart.harbor.end), hull.place(tick / 10)
+    for tick, held in enumerate([*screen] + [screen[-1] + 1] * 100):
+        spot = hull.place(tick / 10)
+        if held is None:  # During a card, it's at the end of one scene or the start of the next.
+            ends = [at + 1 for at in screen[:tick] if at is not None][-1:] + [at for at in screen[tick:] if at is not None][:1]
+            assert any(chart.is_at(spot, chart.harbor.boat(at)) for at in ends), tick
+            continue
         assert chart.is_at(spot, chart.harbor.boat(held)), tick
         heading = bearing_on_paper(spot, hull.place(tick / 10, (0, -13)))
         assert abs(model.turn(heading, view.headings[held])) < 1, tick
+
+
+def check_stretches(chart, scenes):
+    """Each scene's mark follows the course from its start to its end."""
+    marks = [group.children[0] for group in chart.root.below("g") if group.get("class") == "played"]
+    for ticks, mark in zip(scenes, marks, strict=True):
+        corners = [mark.place(0, corner) for corner in svg.pairs(svg.numbers(mark.get("d")))]
+        assert chart.is_at(corners[0], chart.harbor.boat(ticks[0]))
+        assert chart.is_at(corners[-1], chart.harbor.boat(ticks[-1] + 1))
+        for tick in ticks[::10]:
+            spot = chart.spot(chart.harbor.boat(tick))
+            assert any(model.squared_distance(spot, *leg) < TOLERANCE**2 for leg in itertools.pairwise(corners)), tick
 
 
 def words_with(name):

@@ -39,6 +39,10 @@ def period(rhythm):
     return round(10 * sum(SPELLS[rhythm]))
 
 
+def as_clock(tick):
+    return f"{tick // 600}:{tick % 600 / 10:04.1f}".removesuffix(".0")
+
+
 def look_alike(rhythm, other):
     ours, theirs = SPELLS[rhythm], SPELLS[other]
     paces = [period(rhythm) * len(theirs), period(other) * len(ours)]

@@ -9,12 +9,14 @@ import subprocess
 
 import chart_checks
 import harbors
+import model
 import quiz_checks
 import reason_checks
 import view_checks
+import within_checks
 
 
-def check_lesson(harbor, folder):
+def check_lesson(harbor, folder, rng):
     """Returns a count of the cases that it met."""
     view = view_checks.View(folder / "view.svg", harbor)
     view_checks.check_compass(view)
@@ -41,18 +43,34 @@ def check_lesson(harbor, folder):
     chart = chart_checks.Chart(folder / "chart.svg", harbor)
     chart_checks.check_places(chart)
     chart_checks.check_numbers(chart, questions)
-    chart_checks.check_boat(chart, view)
+    chart_checks.check_boat(chart, view, range(harbor.end))
+    chart_checks.check_stretches(chart, [])
     chart_checks.check_lights(chart)
     chart_checks.check_sectors(chart)
     chart_checks.check_key(chart)
     met += chart_checks.check_far_colors(chart)
-    return met + chart_checks.check_arrows(chart) + chart_checks.check_sector_limits(chart)
+    met += chart_checks.check_arrows(chart) + chart_checks.check_sector_limits(chart)
+
+    # The limit is within a second of what some of the questions need.
+    some = [question for question in questions if rng.random() < 0.7]
+    seconds = len(within_checks.screen_for(some)) // 10 + rng.choice([0, 1])
+    limit = min(10 * max(seconds, 1), harbor.end - 10)
+    return met + check_within(within_checks.Cut(view, questions, shown, key, limit), folder)
 
 
-def run_program(harbor, folder):
+def check_within(cut, folder):
+    short = folder / "short"
+    assert run_program(cut.harbor, folder, short, "--within", model.as_clock(cut.limit)) == cut.outcome()
+    if cut.kept:
+        return within_checks.check_files(cut, short)
+    assert not short.exists()
+    return collections.Counter(["no question fits"])
+
+
+def run_program(harbor, folder, *arguments):
     (folder / "harbor").write_text(harbors.describe(harbor))
-    ended = subprocess.run([os.environ["PROGRAM"], folder / "harbor", folder], stderr=subprocess.PIPE, text=True)
-    return ended.returncode, ended.stderr
+    ended = subprocess.run([os.environ["PROGRAM"], folder / "harbor", *arguments], capture_output=True, text=True)
+    return ended.returncode, ended.stdout, ended.stderr
 
 
 def check_hits(harbor, folder):
@@ -60,8 +78,8 @@ def check_hits(harbor, folder):
     met = collections.Counter()
     while hit := harbor.first_hit():
         tick, light = hit
-        time = f"{tick // 600}:{tick % 600 / 10:04.1f}".removesuffix(".0")
-        assert run_program(harbor, folder) == (1, f"harbor-lights: the boat hits {light.name} at {time}\n")
+        refusal = f"harbor-lights: the boat hits {light.name} at {model.as_clock(tick)}\n"
+        assert run_program(harbor, folder, folder) == (1, "", refusal)
         assert os.listdir(folder) == ["harbor"]
         harbor.lights.remove(light)
         met["refused for a hit"] += 1
@@ -73,8 +91,8 @@ def run(make, seed):
     folder.mkdir(parents=True, exist_ok=True)
     try:
         met = check_hits(harbor, folder)
-        assert run_program(harbor, folder) == (0, "")
-        return met + check_lesson(harbor, folder)
+        assert run_program(harbor, folder, folder)[::2] == (0, "")
+        return met + check_lesson(harbor, folder, random.Random(seed))
     except Exception as error:
         raise AssertionError(f"in {folder}:\n{harbors.describe(harbor)}") from error
 
@@ -88,7 +106,7 @@ CASES = [
     "tower, with its light hidden by range", "tower, with its light hidden by a dark sector",
     "far, with a band of color", "never visible", "fixed", "never in the picture in one color for long enough",
     "a look-alike spoils every such chance", "another light crowds its ring at every remaining chance",
-    "other questions take its time",
+    "other questions take its time", "cut between scenes", "cut at the start", "question dropped", "no question fits",
 ]
 
 if __name__ == "__main__":

@@ -161,8 +161,8 @@ def check_panel(view, questions):
     texts = [text for text in view.texts if 570 < text.anchor()[1] < 690]
     frames = [box for box in view.root.below("rect") if box.paint("stroke") != "none"]
     changes = [0] + [tick for each in questions for tick in (each.start, each.answered, each.ticks.stop)]
-    for tick in {tick for change in changes + [view.harbor.end] for tick in (change - 1, change)}:
-        if not 0 <= tick < view.harbor.end:
+    for tick in {tick for change in changes + [view.end] for tick in (change - 1, change)}:
+        if not 0 <= tick < view.end:
             continue
         words = [text for text in texts if text.is_displayed(tick / 10)]
         framed = [text.text for box in frames if box.is_displayed(tick / 10)

@@ -24,7 +24,8 @@ def hue(paint):
 
 
 class Animation:
-    def __init__(self, element):
+    def __init__(self, element, beneath):
+        """Of two on one attribute, the one that began later shows until it ends."""
         self.kind = element.get("type")
         self.values = [numbers(value) for value in element.get("values").split(";")]
         even = [at / (len(self.values) - 1) for at in range(len(self.values))]
@@ -33,6 +34,8 @@ class Animation:
         self.steps = element.get("calcMode") == "discrete"
         self.repeats = element.get("repeatCount") == "indefinite"
         self.holds = element.get("fill") == "freeze"
+        self.end, self.beneath = min(numbers(element.get("end", "")), default=math.inf), beneath
+        assert not beneath or beneath.begin < self.begin
 
         # A browser ignores an animation that breaks one of these rules.
         assert len(self.keys) == len(self.values) and self.keys == sorted(self.keys)
@@ -41,6 +44,8 @@ class Animation:
 
     def at(self, time):
         """Returns None while the animation has no effect."""
+        if time >= self.end:
+            return self.beneath.at(time)
         share = (time - self.begin) / self.length
         if share < 0:
             return None
@@ -67,10 +72,12 @@ class Node:
             if child.tag.endswith("}set"):
                 assert child.get("attributeName") == "display"
                 self.switches.append((numbers(child.get("begin"))[0], child.get("to")))
-            elif "}animate" in child.tag:
-                self.animations[child.get("attributeName")] = Animation(child)
-            else:
+            elif "}animate" not in child.tag:
                 self.children.append(Node(child, self, by_id))
+        for child in reversed(element):
+            if "}animate" in child.tag:
+                name = child.get("attributeName")
+                self.animations[name] = Animation(child, self.animations.get(name))
         self.switches.sort(key=lambda switch: switch[0])
         self.written = {
             name: numbers(self.get(name, "")) for name in ("transform", "opacity", "points")

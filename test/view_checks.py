@@ -13,7 +13,7 @@ class View:
     """A saved view, with the heading that its compass gives and the lamps that it displays."""
 
     def __init__(self, path, harbor):
-        self.harbor, self.root = harbor, svg.load(path)
+        self.harbor, self.root, self.end = harbor, svg.load(path), harbor.end
         self.texts = list(self.root.below("text"))
         north = next(text for text in self.texts if text.text == "000")
         self.headings = [(600 - north.anchor(tick / 10)[0]) / 10 for tick in range(harbor.end + 1)]
