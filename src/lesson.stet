@@ -32,6 +32,13 @@ pub type Lesson {
   claim every at in 1..@cards.size {
     @cards[at - 1].question.span.end <= @cards[at].question.span.start
   }
+  // No cut falls between two whole periods before a question and the end of its answer.
+  claim every card in @cards {
+    @reel.plays_through(
+      card.question.span.start - 2 * card.light.rhythm.period,
+      card.question.span.end,
+    )
+  }
   // Each light has either a card or a reason.
   claim @reasons.size == @traces.size
     and every light, reason in @reasons { (reason is none) == asks_about(@cards, light) }
@@ -40,7 +47,7 @@ pub type Lesson {
 pub data Card { number: Int, question: Question, light: Light, choices: Choices }
 
 pub fn prepare(scene: Harbor) -> Lesson {
-  claim identical(result.harbor, scene)
+  claim identical(result.harbor, scene) and result.reel.length() == scene.course.duration()
   claim result.cards.map(card => card.question) == quiz.plan(result.traces)
   claim every light, reason in result.reasons {
     if reason is some(given) { quiz.is_first_reason(result.traces, light, given) }
@@ -72,6 +79,30 @@ pub fn prepare(scene: Harbor) -> Lesson {
 
 // Skips the waiting, and the questions that don't fit. The limit is in ticks.
 pub fn shorten(take whole: Lesson, limit: Int) -> Lesson {
+  claim if succeeds {
+    result.reel.length() <= limit and identical(result.harbor, whole.harbor)
+  }
+
+  claim if whole.reel.length() <= limit { succeeds and identical(result, whole) }
+  claim if whole.reel.length() > limit {
+    offered = whole.cards.map(card => card.candidate())
+    chosen = shortlist.choose(offered, limit)
+    if chosen.is_empty() {
+      fails
+    } else {
+      succeeds
+        and result.reel.length() == shortlist.time_for(offered, chosen)
+        and has_just(result.cards, whole.cards, chosen)
+    }
+  }
+
+  // A light is left out to fit only if the whole passage has no reason, and so asks about it.
+  claim if succeeds {
+    every light, reason in result.reasons {
+      reason is none or reason == (whole.reasons[light] else :left_out(limit))
+    }
+  }
+
   if whole.reel.length() <= limit { return whole }
 
   candidates = whole.cards.map(card => card.candidate())
@@ -80,6 +111,8 @@ pub fn shorten(take whole: Lesson, limit: Int) -> Lesson {
 
   var cards = List<Card>()
   for at, card in whole.cards {
+    invariant has_just(cards, whole.cards[..at], kept)
+
     if kept.has(at) { cards.push(Card { ..card, number: cards.size + 1 }) }
   }
 
@@ -91,6 +124,19 @@ pub fn shorten(take whole: Lesson, limit: Int) -> Lesson {
   Lesson { ..whole, cards, reasons, reel: shortlist.reel_for(candidates, kept) }
 }
 
+// The cards are those at the kept positions, with nothing changed but their numbers.
+spec fn has_just(cards: [Card], whole: [Card], kept: [Int]) -> Bool {
+  none_lost = every at, original in whole {
+    not kept.has(at) or any card in cards { card == Card { ..original, number: card.number } }
+  }
+
+  none_lost and every card in cards {
+    any at, original in whole {
+      kept.has(at) and card == Card { ..original, number: card.number }
+    }
+  }
+}
+
 const lead_in = 30  // Ticks for finding a light, before its two periods.
 
 fn Card.candidate(self) -> Candidate {
@@ -99,6 +145,8 @@ fn Card.candidate(self) -> Candidate {
 }
 
 fn nothing_fits(candidates: [Candidate], limit: Int) -> Mistake {
+  proved require shortlist.are_in_order(candidates)
+
   var message = "no question fits in {ticks.as_clock(limit)}"
   lengths = List.filled_by(candidates.size, at => shortlist.reel_for(candidates, [at]).length())
   if lengths.min() is some(shortest) {
