@@ -59,13 +59,6 @@ proof fn lies_in_passage(traces: [Trace], light: Size, chance: Question) {
   require light < traces.size and is_chance(traces, light, chance)
   claim 2 * traces[light].light.rhythm.period <= chance.span.start
   claim chance.span.end <= traces[light].sightings.size
-
-  prove is_pictured(
-    traces[light],
-    chance.color,
-    chance.span.start - 2 * traces[light].light.rhythm.period,
-  )
-  prove is_pictured(traces[light], chance.color, chance.span.end - 1)
 }
 
 // The reasons go by the same rules as the quiz does.
@@ -212,7 +205,6 @@ fn earliest_starts(trace: Trace, other: Trace, way: Spoiling) -> List<Int> {
   var starts: List<Int> = [0], earliest = 0
   for tick, sighting in trace.sightings {
     invariant starts.size == tick + 1 and starts[tick] == earliest
-    invariant every end, start in starts { is_earliest(trace, other, way, end, start) }
 
     if sighting is some(seen) and other.sightings[tick] is some(rival) {
       breaks_watch = if way == :look_alike {

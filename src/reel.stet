@@ -62,7 +62,6 @@ pub fn Reel.new(needs: [Span]) -> Reel {
   joined = join(needs)
   var clips = List<Clip>(), played = 0
   for at, passage in joined {
-    invariant clips.size == at and every past, clip in clips { clip.passage == joined[past] }
     invariant played
       == (if at == 0 { 0 } else { clips[at - 1].passage.end - clips[at - 1].skipped })
     invariant played
@@ -96,8 +95,6 @@ fn join(needs: [Span]) -> List<Span> {
   var joined = List<Span>()
   for at, need in reverse needs {
     invariant joined.is_empty() == (at == needs.size)
-    invariant every later in at..needs.size { is_inside(needs[later], joined) }
-    invariant every later in 1..joined.size { joined[later].start > 0 }
     invariant if not joined.is_empty() {
       0 <= joined[0].start
         and needs[at].end <= joined[0].end

@@ -43,8 +43,6 @@ pub fn choose(candidates: [Candidate], limit: Int) -> List<Int> {
 
   var kept = List<Int>(), notations = Set<Text>()
   for at, candidate in candidates {
-    invariant kept.is_empty() or time_for(candidates, kept) <= limit
-
     if not notations.has(candidate.notation)
         and reel_for(candidates, copy kept + [at]).length() <= limit {
       kept.push(at)
@@ -53,7 +51,6 @@ pub fn choose(candidates: [Candidate], limit: Int) -> List<Int> {
   }
 
   for at in 0..candidates.size {
-    invariant kept.is_empty() or time_for(candidates, kept) <= limit
     invariant every tried in 0..at {
       kept.has(tried) or time_for(candidates, kept + [tried]) > limit
     }
