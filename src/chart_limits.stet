@@ -43,9 +43,9 @@ fn between_edges(start: F64, step: F64) -> (F64, F64) {
   (min(first, second), max(first, second))
 }
 
-// Evenly spaced spots along it, at most ten pixels apart.
+// Evenly spaced spots along it, too close together for a label to fit between.
 pub fn Limit.spots(self) -> List<Spot> {
-  count = ((@far - @near) / 10.0).ceil().to_int() else panic("the paper is finite")
+  count = ((@far - @near) / 35.0).ceil().to_int() else panic("the paper is finite")
   step = (@far - @near) / F64(count)
   List.filled_by(count, at => @lamp.toward(@bearing, @near + step * (F64(at) + 0.5)))
 }
