@@ -20,3 +20,7 @@ grep -q 'is the Busy beacon' out/answers.txt
 for picture in out/view.svg out/chart.svg; do
   [ "$(tail -n 1 "$picture")" = '</svg>' ]
 done
+
+"$PROGRAM" harbor short --within 239:59 > summary
+grep -q '18 of 18 questions in' summary
+grep -q 'Sailing on to' short/view.svg
