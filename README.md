@@ -6,6 +6,7 @@ a quiz on identifying them.
     stet build
     tmp/main examples/merrow.harbor tmp/merrow
     tmp/main examples/merrow.harbor tmp/foggy --fog 0.2M
+    tmp/main examples/merrow.harbor tmp/short --within 3:00
 
 Each run saves four files in the folder that it's given:
 
@@ -14,10 +15,19 @@ Each run saves four files in the folder that it's given:
 | view.svg | The view from the deck, in real time, with each question and then its answer. Open it in a browser, and reload it to start again. |
 | chart.svg | The chart, with a key, each light's rhythm, and a boat that sails the same course from when it's opened. |
 | questions.txt | The timed questions, to hand out. |
-| answers.txt | The key, with each light's flashes and dark spells, and when it's visible. |
+| answers.txt | The key, with each light's flashes and dark spells, when it's visible, and the reason if it has no question. |
 
-It exits with 1 for a mistake in the harbor, and with 2 for a wrong option or a file that it can't
-read or save.
+It exits with 1 for a mistake in the harbor or if no question fits the time, and with 2 for a wrong
+option or a file that it can't read or save.
+
+## Fitting a lesson into a time
+
+`--within` takes a time from 0:01 to 240:00. A passage that's longer is cut down to scenes around its
+questions, with a 2 s card at each cut, and nothing is sped up. If they don't all fit, it keeps one
+question on each notation first, and then each other that still fits. NOTES.md has the exact rules.
+
+Both sheets and the view's timeline then go by playing time, and the key lists the scenes. The chart
+keeps the whole course with its passage times, and shades the stretches that are played.
 
 ## Describing a harbor
 
@@ -68,29 +78,40 @@ that lesson, and stop there: drawing and writing it are only tested.
   inside it, even on the straight line from one tenth's place to the next.
 - A question starts as its light's period does, and lasts as long as NOTES.md says. Questions are
   numbered in order and don't overlap, and none repeats a light in the same color.
-- No question is left out without cause. Any other that the rules allow, going by what counts as
-  visible, would overlap one that's asked or repeat its light and color.
+- The whole passage leaves no question out without cause. Any other that the rules allow, going by
+  what counts as visible, would overlap one that's asked or repeat its light and color.
 - On each question, the choice that's marked right is the rhythm of that question's light, and no
   other choice looks like it.
+- A lesson never plays longer than `--within` allows, cards included, and one that fits is unchanged.
+  Any other is refused just when no question fits, and drops none whose scene would still fit. Those
+  that it keeps change only their numbers.
+- No cut falls between two whole periods before a question and the end of its answer.
+- Each light has a question or else a reason. That's the first that's true of the whole passage,
+  going by what counts as visible, and it names just the lights that spoil a chance in that way. A
+  light is left out to fit only if the whole passage asks about it.
 
 ## What's only tested
 
-- Reading a harbor and `--fog`, and the refusals, including that of a boat which starts on land.
+- Reading a harbor and the options, and the refusals, including that of a boat which starts on land.
+- That new notations are kept first, the 3 s that open a scene, and how long the shortest one needs.
 - Which light a boat hits first, and when.
 - How long each flash and dark spell of a notation is, and which lights count as fixed.
 - The boat's heading, which land a beacon stands on, how much fog shortens a range, and the sectors.
 - What counts as in the picture, which lamps are too far astern to draw, and where each is placed.
 - Which lights are far, and that each light is on the chart once, in its place or its direction.
+- The colors and labels on a far light's sector limits.
 - That a light which could be seen counts as visible, and that a question has four choices.
-- That the pictures and sheets show what was worked out, that fog hides land, and that a beacon
-  stands on its land.
+- That the pictures and sheets show what was worked out, that fog hides land, that a beacon
+  stands on its land, and that only land and fog hide a tower.
+- That each scene shows what the whole view does then.
 - That a failed save, a kill or a second run never mixes two lessons in one folder.
 
 test/playback.py runs the program on 150 random harbors, with sectors, colors, beacons on land, bays,
 far lights, close shaves, waits and sharp turns. It plays both pictures, reads both sheets, and
 compares them with each other and with a separate model, test/model.py. Lamps, rings, towers, the
 edges of land and the chart's boat have to be within 1.5 pixels. `HARBORS=500` in its environment
-makes it try more.
+makes it try more. It also shortens each lesson, and compares every tenth of a second of that with
+the whole one.
 
 It uses a small SVG player of its own, and looks at what moves at most ten times a second. The
 pictures have been looked at only in Chromium, and nothing checks that their labels are legible.
