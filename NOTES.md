@@ -1,12 +1,11 @@
 # Notes
 
 ## Open questions
-- **Is a light named for crowding a chance that a look-alike spoils anyway?** Here it isn't. The
-  key's fifth reason names only the lights that crowd one of the remaining chances.
-- **Does a buoy's body count as a tower?** Here it does, so it too stays when its light is out of
-  sector or range.
-- **Should a shortened lesson say that it's over?** Here it holds its last moment, as a whole one
-  does. That's always the end of an answer, so the answer and its ring stay up.
+- **May a written choice be a look-alike of its own light,** as Fl(3) 12s is of Fl(3) 10s? Here it's
+  a mistake in the harbor, since offering it would break rule 6, and dropping it rule 13.
+- **When are two written choices the same rhythm?** Here it's when they have just the same flashes
+  and dark spells, as Fl 4s and Fl(1) 4s do, or Fl(3) 5s and Q(3) 5s. Two that only look alike, such
+  as Fl(2) 10s and Fl(2) 12s, are both offered.
 
 ## Rules that must always hold
 1. A light's flashes and dark spells add up exactly to its period.
@@ -23,6 +22,8 @@
     fit.
 11. No cut falls between two whole periods before a question and the end of its answer.
 12. Every reason that the key gives for a light having no question is true.
+13. Every question has four different choices, and none that I wrote for its light is dropped.
+14. A `choices` entry changes only its own light's wrong choices.
 
 ## Other rules
 - Land hides a light whatever their heights. A beacon isn't behind the ground that it stands on,
@@ -37,7 +38,8 @@
 - A beacon on land stands on that land's skyline as it's drawn, even as it tapers into the fog. Its
   lamp stays at the charted height.
 - Only land and fog hide a tower or a buoy's body. Land hides it just when it would hide its lamp,
-  and fog fades it, to nothing at twice the visibility.
+  and fog fades it, to nothing at twice the visibility. So both stay when their light is out of
+  sector or range.
 - A light that's hidden for any part of a tenth of a second is hidden for all of it.
 - A flash lasts 0.5 s and an eclipse 1 s, with gaps of 1 s and 1.5 s in a group. They quicken to
   0.3 s and 0.5 s, with gaps of 0.7 s and 1 s, if the period is tight or the closing pause of an Fl
@@ -66,17 +68,27 @@
   the ring's line, as its glow does.
 - A question starts as its light's period does. It's open for two more periods, or 8 s if that's
   longer, and then its answer shows for 4 s.
+- A light's written choices take the letters that the right answer leaves, in the order written. Any
+  more come from the chart's rhythms and then from some spares, skipping each that looks like the
+  answer or a choice that's already offered, written or not.
+- A `choices` entry is refused, with its line, if it names no light, is the second for its light, or
+  has no rhythms or over three, a color, a rhythm twice, one that no light could have, or its light's
+  own or a look-alike of that. This holds even if the light gets no question. These entries are
+  checked in order, once all the others are read.
 - The key gives a light with no question the first of these that's true of the whole passage: it's
   never visible, it's fixed, it has no chance, look-alikes spoil every chance, other lights crowd or
   sweep through its ring at all the rest, other questions take its time, or it was left out to fit.
   A chance is a question's time, starting as the light's period does, with the light in the picture
-  in one color from two periods before it to the end of its answer.
+  in one color from two periods before it to the end of its answer. A light is named for crowding
+  only if it crowds a chance that no look-alike spoils.
 - A passage that fits `--within` gives the same files as without it, even if it has no questions.
 - Otherwise a question's scene runs from two periods and 3 s before it to the end of its answer.
   Scenes at most 5 s apart play as one, and one that starts by 0:05 starts at 0:00. Any other comes
   after a 2 s card, which covers the picture and counts toward the time.
 - Questions are kept in order while they fit: first each whose notation isn't kept yet, whatever its
   color or period, and then the rest. They keep their moments and choices, and are renumbered.
+- A shortened lesson holds its last moment, as a whole one does, and doesn't say that it's over. So
+  its last answer and that ring stay up.
 - In a shortened lesson's key, a light shows only in the scenes, by playing time. The chart's boat
   waits during a card, and jumps as the next scene starts.
 - A harbor is refused if the boat runs aground, a buoy is on land, two sectors of a light overlap or
