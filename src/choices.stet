@@ -6,7 +6,8 @@ pub const letters: List<Text> = ["A", "B", "C", "D"]
 
 pub type Choices { pub readonly rhythms: List<Rhythm>, pub readonly right: Size }
 
-// These make up the number in a harbor with few lights.
+// These make up the number in a harbor with few lights. Four of them are so far apart in pace that
+// no rhythm looks like two, so any three choices leave a fourth.
 const spares: List<Rhythm> = [
   spare("Fl(2)", 60),
   spare("Iso", 40),
@@ -28,15 +29,21 @@ pub spec fn has_one_answer(offered: Choices, answer: Rhythm) -> Bool {
     and every at, choice in offered.rhythms { at == offered.right or not answer.resembles(choice) }
 }
 
-// Takes the wrong choices from the harbor's other lights where it can.
-pub fn offer(answer: Rhythm, charted: [Rhythm], edit rng: random.Rng) -> Choices {
+// The written choices come first. It takes the rest from the harbor's other lights where it can.
+pub fn offer(
+  answer: Rhythm,
+  written: [Rhythm],
+  charted: [Rhythm],
+  edit rng: random.Rng,
+) -> Choices {
   claim has_one_answer(result, answer)
 
+  // The pool is shuffled even if it isn't needed, so that the answer draws the same letter.
   var pool = copy charted
   rng.shuffle(edit pool)
   pool.extend(spares)
 
-  var rhythms = List<Rhythm>()
+  var rhythms = copy written
   for other in pool {
     if rhythms.size == letters.size - 1 { break }
     if not answer.resembles(other) and not rhythms.any(wrong => wrong.resembles(other)) {
@@ -44,7 +51,9 @@ pub fn offer(answer: Rhythm, charted: [Rhythm], edit rng: random.Rng) -> Choices
     }
   }
 
-  right = rng.below(rhythms.size + 1)
+  if rhythms.size < letters.size - 1 { panic("the spares make up the number") }
+
+  right = rng.below(letters.size)
   rhythms.insert(right, answer)
   Choices { rhythms, right }
 }

@@ -43,8 +43,9 @@ pub data Light {
   height: Height,
   range: Miles,
   rhythm: Rhythm,
-  phase: Size,            // How many ticks of a period have gone by when the passage starts.
+  phase: Size,  // How many ticks of a period have gone by when the passage starts.
   sectors: List<Sector>,  // They don't overlap, and the light is dark outside them.
+  wrong_choices: List<Rhythm> = [],  // Those that the instructor wrote for its questions.
 }
 
 pub fn Light.sector_on(self, bearing: Bearing) -> Sector? {

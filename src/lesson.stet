@@ -65,7 +65,7 @@ pub fn prepare(scene: Harbor) -> Lesson {
       number: index + 1,
       question,
       light,
-      choices: choices.offer(light.rhythm, charted, edit rng),
+      choices: choices.offer(light.rhythm, light.wrong_choices, charted, edit rng),
     })
   }
 
