@@ -29,6 +29,32 @@ pub spec fn has_one_answer(offered: Choices, answer: Rhythm) -> Bool {
     and every at, choice in offered.rhythms { at == offered.right or not answer.resembles(choice) }
 }
 
+// Says why a question couldn't offer all the wrong choices that the instructor wrote for it.
+pub fn objection(answer: Rhythm, written: [Rhythm]) -> Text? {
+  if not (1 <= written.size < letters.size) {
+    return "expected one to three rhythms, but found {written.size}"
+  }
+
+  for at, choice in written {
+    if answer.resembles(choice) {
+      return "'{choice.name()}' could be taken for the right answer, {answer.name()}"
+    }
+
+    // One rhythm can have two notations, such as Fl and Fl(1).
+    if written[..at].first_where(earlier => earlier.beats == choice.beats) is some(same) {
+      alias: Text = if same == choice {
+        ""
+      } else {
+        ", since '{choice.name()}' flashes just the same"
+      }
+
+      return "'{same.name()}' is given twice{alias}"
+    }
+  }
+
+  none
+}
+
 // The written choices come first. It takes the rest from the harbor's other lights where it can.
 pub fn offer(
   answer: Rhythm,

@@ -46,7 +46,7 @@ pub fn split(text: Str) -> List<Entry> {
 fn starts_an_entry(line: Str) -> Bool {
   (head, some(_)) = line.cut(':') else return false
   keyword = head.words().first() else return false
-  keyword is "harbor" | "fog" | "course" | "land" | "buoy" | "beacon"
+  keyword is "harbor" | "fog" | "course" | "land" | "buoy" | "beacon" | "choices"
 }
 
 // XML can't hold the last two, even when they're escaped.

@@ -1,10 +1,11 @@
 // Reads an instructor's description of a harbor. README.md gives the format.
+import ./choices
 import ./course { Course, Waypoint, Waypoints }
 import ./entries { Entry, Mistake }
 import ./fog { Fog, Weather }
 import ./geometry { Point, Segment }
 import ./harbor { Bearing, Color, Harbor, Kind, Land, Light, Sector, full_circle }
-import ./rhythm
+import ./rhythm { Rhythm }
 import ./ticks
 
 const a_position = "a position such as -250,1200, within 100000 meters of 0,0"
@@ -34,9 +35,15 @@ pub fn parse(text: Str) -> Harbor {
       "land" => lands.push(read_land(edit entry))
       "buoy" => lights.push(read_light(edit entry, :buoy, lights))
       "beacon" => lights.push(read_light(edit entry, :beacon, lights))
-      else =>
-        fail entry.mistake("'{entry.keyword}' isn't harbor, fog, land, buoy, beacon or course")
+      "choices" => {}  // Its light may come later.
+      else => fail entry.mistake(
+        "'{entry.keyword}' isn't harbor, fog, land, buoy, beacon, choices or course"
+      )
     }
+  }
+
+  for edit entry in all_entries {
+    if entry.keyword == "choices" { read_choices(edit entry, edit lights) }
   }
 
   described = Harbor {
@@ -127,6 +134,42 @@ fn read_sectors(edit entry: Entry, colors: Set<Color>?) -> List<Sector> {
   }
 
   sectors
+}
+
+fn read_choices(edit entry: Entry, edit lights: [Light]) {
+  if entry.name.is_empty() {
+    fail entry.mistake("expected a light's name after 'choices'")
+  }
+
+  edit light = lights.first_where(other => other.name == entry.name)
+    else fail entry.mistake("there's no light named {entry.name}")
+  if not light.wrong_choices.is_empty() {
+    fail entry.mistake("there are already choices for {light.name}")
+  }
+
+  var written = List<Rhythm>()
+  while not entry.is_finished() { written.push(read_choice(edit entry)) }
+  if choices.objection(light.rhythm, written) is some(message) { fail entry.mistake(message) }
+  light.wrong_choices = written
+}
+
+fn read_choice(edit entry: Entry) -> Rhythm {
+  notation = entry.required<Text>("a rhythm", word => word)
+  period = entry.optional(entries.period)
+  if entry.optional(color_letters) is not none {
+    fail entry.mistake("a choice takes no color, since it's offered in the question's")
+  }
+
+  rhythm.expand(notation, period) catch problem {
+    // A period that's out of range is left unread, so it counts as missing.
+    message = if problem is :needs_period {
+      "needs a period up to 300s, such as 10s or 2.5s"
+    } else {
+      problem.message
+    }
+
+    fail entry.mistake("'{notation}' {message}")
+  }
 }
 
 fn color_letter(word: Str) -> Color? { Color.all.first_where(color => color.letter == word) }

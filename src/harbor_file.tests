@@ -58,6 +58,53 @@ test "a harbor that can't exist is refused" {
   expect complaint(islet + "land: 1m -900,-9 900,-9 0,900") == "0: the boat runs aground at 0:00"
 }
 
+test "a light's choices may come before or after it, and are no other light's" {
+  (lights, entry) =
+    ("buoy No. 1: 5,5 Iso 4s 2M\nbuoy No. 2: 9,9 Oc 4s 2M\n", "choices No.  2: VQ Fl\n  2.50s F\n")
+  read = parse(islet + each(lights + entry, entry + lights))
+  expect read.lights[0].wrong_choices.is_empty()
+  expect read.lights[1].wrong_choices.map(choice => choice.name()) == ["VQ", "Fl 2.5s", "F"]
+}
+
+const counted = "buoy A: 5,5 Fl(3) G 10s 2M\n"
+
+test "choices that can't be used are reported with their line" {
+  (entry, message) = each(
+    ("choices: Q", "expected a light's name after 'choices'"),
+    ("choices Islet: Q", "there's no light named Islet"),
+    ("choices A:", "expected one to three rhythms, but found 0"),
+    ("choices A: F Q\n  VQ Iso 4s", "expected one to three rhythms, but found 4"),
+    ("choices A: Q F Q", "'Q' is given twice"),
+    ("choices A: Fl 4s Fl(1) 4s", "'Fl 4s' is given twice, since 'Fl(1) 4s' flashes just the same"),
+    ("choices A: Fl G 4s", "a choice takes no color"),
+    ("choices A: Fl 4s G", "a choice takes no color"),
+    ("choices A: Q WR", "a choice takes no color"),
+    ("choices A: Al 4s", "'Al' isn't a rhythm"),
+    ("choices A: Fl 4s 2M", "'2M' isn't a rhythm"),
+    ("choices A: Fl Q", "'Fl' needs a period"),
+    ("choices A: Fl 301s", "'Fl' needs a period up to 300s"),
+    ("choices A: Q 1s", "'Q' never pauses"),
+    ("choices A: Fl(4) 2s", "'Fl(4)' doesn't fit"),
+    (" choices A: Q", "an entry can't be indented"),
+  )
+  expect complaint(islet + counted + entry).starts_with("4: {message}")
+}
+
+test "a second entry for a light is refused, even if it says the same" {
+  expect complaint(islet + "choices A: Q\n" + counted + "choices A: {each("Q", "F")}")
+    == "5: there are already choices for A"
+}
+
+test "a wrong choice can't be the light's own rhythm, or look like it" {
+  choice = each("Fl(3) 10s", "Fl(3) 8s", "Fl(3) 12.5s", "Mo(S) 10s", "Q(3) 10s")
+  expect complaint(islet + counted + "choices A: Q {choice}")
+    == "4: '{choice}' could be taken for the right answer, Fl(3) 10s"
+}
+
+test "but it may be just beyond that, or look like another wrong choice" {
+  expect complaint(islet + counted + "choices A: Fl(3) 7.9s Fl(3) 12.6s Fl(3) 12.7s") == "none"
+}
+
 const one_of_each: List<Text> = [
   "harbor : Port Ann",
   "fog : mist",
@@ -65,6 +112,7 @@ const one_of_each: List<Text> = [
   "land Islet : 20m 100,0 200,0 200,100",
   "buoy A : 5,5 Q G 2M",
   "beacon B : 50,50 Fl(2) WG 6s 25m 8M G 350-000 W 000-010",
+  "choices A : Fl 4s VQ",
 ]
 
 test "a stray word anywhere is refused, or else shows in a name" {

@@ -192,6 +192,83 @@ test "a run that's refused saves nothing" with scenarios {
   })
 }
 
+const counting_cove: List<Text> = [
+  "harbor: Counting Cove",
+  "course: 0:00 0,0 3:00 0,300",
+  "buoy No. 1: 200,900 Fl(3) G 10s 2M",
+  "buoy No. 2: -200,900 Iso R 4s 2M",
+]
+
+const two_colors: List<Text> = [
+  "harbor: Two Colors",
+  "course: 0:00 -100,0 4:00 100,400",
+  "beacon Pier: 0,1000 Oc WR 6s 12m 6M W 330-000 R 000-030",
+  "beacon Perch: 400,900 F G 2M",
+]
+
+// Each question's line of choices on the sheet.
+fn saved_choices() -> List<Text> {
+  saved("questions.txt")
+    .lines()
+    .filter(line => line.starts_with("   A. "))
+    .map(line => "{line.trim()}")
+}
+
+test "a question offers the choices that were written for its light" with scenarios {
+  with_tool(() => {
+    expect run_on(counting_cove + ["choices No. 1: Fl(2) 10s  Fl(4) 10s  Oc(3) 10s"])
+      == CommandResult { stdout: "Counting Cove: 2 of 2 lights seen, 2 questions\n" }
+    expect saved_choices()[1]
+      == "A. Fl(3) G 10s    B. Fl(2) G 10s    C. Fl(4) G 10s    D. Oc(3) G 10s"
+  })
+}
+
+test "they're offered in each color that's asked about" with scenarios {
+  with_tool(() => {
+    written: List<Text> = ["choices Pier: Iso 6s", "choices Perch: Q"]
+    expect run_on(two_colors[..2] + written + two_colors[2..])
+      == CommandResult { stdout: "Two Colors: 2 of 2 lights seen, 2 questions\n" }
+    expect saved_choices()[0].contains("A. Iso R 6s") and saved_choices()[1].contains("B. Iso W 6s")
+  })
+}
+
+test "they're offered in a shortened lesson too" with scenarios {
+  lines = counting_cove + ["choices No. 2: Fl 4s Q", "  Iso 8s", "choices No. 1: LFl 10s"]
+  with_tool(() => {
+    expect run_within(lines.join("\n"), "0:30")
+      == CommandResult { stdout: "Counting Cove: 2 of 2 lights seen, 1 of 2 questions in 0:20.3\n" }
+    expect saved_choices() == ["A. Fl R 4s    B. Q R    C. Iso R 4s    D. Iso R 8s"]
+  })
+}
+
+test "choices that can't be used get no folder, even if their light has no question"
+    with scenarios {
+  (lines, message) = each(
+    (counting_cove + ["choices No. 3: Fl(2) 10s"], "5: there's no light named No. 3"),
+    (
+      counting_cove + ["choices No. 1: Fl(2) 10s", "choices No. 1: Fl(4) 10s"],
+      "6: there are already choices for No. 1",
+    ),
+    (
+      counting_cove + ["choices No. 2: Q", "choices No. 1: Fl(2) 10s Fl(4) 10s Oc(3) 10s Q"],
+      "6: expected one to three rhythms, but found 4",
+    ),
+    (
+      counting_cove + ["choices No. 2: Q", "choices No. 1: Fl(2) 10s Fl(2) 10.0s"],
+      "6: 'Fl(2) 10s' is given twice",
+    ),
+    (
+      two_colors + ["choices Pier: Iso 6s", "choices Perch: Fl(4) 2s"],
+      "6: 'Fl(4)' doesn't fit in so short a period",
+    ),
+  )
+  with_tool(() => {
+    expect run_on(lines)
+      == CommandResult { exit_code: 1, stderr: "harbor-lights: line {message}\n" }
+    expect run_command("out other").stderr.contains("\"out\": no such file or folder")
+  })
+}
+
 const onto_fairway: List<Text> = [
   "course: 0:00 0,-300 1:40 0,0 3:00 0,0",
   "buoy Fairway: 0,0 Iso W 4s 0.01M",
@@ -301,7 +378,7 @@ test "a degenerate harbor doesn't crash the program" (places: [(Meter, Meter); 6
 
 test "nor does a damaged file" (position: u16, new_byte: u8?) {
   set_time_limit(120s)
-  var input = copy "{cove}\nland: 5m 50,0 90,0 90,40\nfog: 2M".bytes
+  var input = copy "{cove}\nland: 5m 50,0 90,0 90,40\nfog: 2M\nchoices Rock: Oc(2) 8s Q".bytes
   index = Int(position) % input.size
   if new_byte is some(byte) { input[index] = byte } else { input.truncate(index) }
   check_drawable(input.utf8_lossy())

@@ -166,6 +166,12 @@ pub fn Rhythm.label(self, colors: Str) -> Text {
   "{@notation} {colors} {ticks.as_seconds(@period)}s"
 }
 
+// Writes the rhythm with no color: Fl(3) 10s.
+pub fn Rhythm.name(self) -> Text {
+  if continuous(@notation) is not none { return @notation }
+  "{@notation} {ticks.as_seconds(@period)}s"
+}
+
 // Writes the spells in seconds, with the dark ones in brackets, as a list of lights does.
 pub fn Rhythm.spelled_out(self) -> Text {
   if @is_fixed() { return "always lit" }
