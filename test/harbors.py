@@ -5,7 +5,7 @@ Each light of a harbor has a rhythm of its own, whose period identifies it in th
 import itertools
 import math
 
-from model import COLORS, Harbor, Land, Light, bearing
+from model import COLORS, SPELLS, Harbor, Land, Light, bearing, look_alike
 
 ALL_ROUND_WHITE = [("W", 0, 360)]
 USUAL_HEIGHTS = {"buoy": 3, "beacon": 10}
@@ -143,6 +143,13 @@ def any_light(rng, harbor, rhythm):
     return Light(name, kind, place, rhythm, height, rng.choice([0.2, 0.4, 2, 9]), sectors)
 
 
+def write_choices(rng, harbor):
+    """Gives most lights some wrong choices, which may be charted or spares, or look like each other."""
+    for light in harbor.lights:
+        wrong = [rhythm for rhythm in SPELLS if not look_alike(light.rhythm, rhythm)]
+        light.choices = tuple(rng.sample(wrong, rng.randint(0, 3)))
+
+
 def describe(harbor):
     def position(place):
         return f"{place[0] // 100},{place[1] // 100}"
@@ -150,7 +157,7 @@ def describe(harbor):
     lines = [f"fog: {harbor.visibility}M", "course:"]
     lines += [f" {tick // 600}:{tick % 600 // 10:02} {position(at)}" for tick, at in harbor.stops]
     lines += [f"land: {land.height}m " + " ".join(map(position, land.corners)) for land in harbor.lands]
-    for light in harbor.lights:
+    for index, light in enumerate(harbor.lights):
         notation, *period = light.rhythm.split()
         letter, _, width = light.sectors[0]
         words = [position(light.place), notation] + [letter] * (width == 360) + period
@@ -158,4 +165,6 @@ def describe(harbor):
         words += [f"{letter} {first:g}-{(first + width) % 360:g}"
                   for letter, first, width in light.sectors if width < 360]
         lines.append(f"{light.kind} {light.name}: " + " ".join(words))
+        if light.choices:  # Every other light's come before it.
+            lines.insert(index % 2 * len(lines), f"choices {light.name}: " + " ".join(light.choices))
     return "\n".join(lines)

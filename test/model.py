@@ -103,6 +103,7 @@ class Light:
     height: int
     miles: float
     sectors: list  # Each is a color's letter, a first bearing and a width in degrees.
+    choices: tuple = ()  # The wrong ones that the instructor wrote.
 
     def label(self):
         notation, *period = self.rhythm.split()

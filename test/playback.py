@@ -8,6 +8,7 @@ import random
 import subprocess
 
 import chart_checks
+import choice_checks
 import harbors
 import model
 import quiz_checks
@@ -34,6 +35,7 @@ def check_lesson(harbor, folder, rng):
     met += reason_checks.check_reasons(view, questions, shown, key)
     quiz_checks.check_panel(view, questions)
     quiz_checks.check_timeline(view, questions)
+    met += choice_checks.check_written(harbor, questions, folder, folder / "plain")
     for question in questions:
         quiz_checks.check_choices(question)
         met[f"asked {folder.parent}"] += 1
@@ -91,6 +93,8 @@ def run(make, seed):
     folder.mkdir(parents=True, exist_ok=True)
     try:
         met = check_hits(harbor, folder)
+        assert run_program(harbor, folder, folder / "plain")[::2] == (0, "")
+        harbors.write_choices(random.Random(seed), harbor)
         assert run_program(harbor, folder, folder)[::2] == (0, "")
         return met + check_lesson(harbor, folder, random.Random(seed))
     except Exception as error:
@@ -107,6 +111,7 @@ CASES = [
     "far, with a band of color", "never visible", "fixed", "never in the picture in one color for long enough",
     "a look-alike spoils every such chance", "another light crowds its ring at every remaining chance",
     "other questions take its time", "cut between scenes", "cut at the start", "question dropped", "no question fits",
+    "0 written", "1 written", "2 written", "3 written",
 ]
 
 if __name__ == "__main__":
