@@ -29,8 +29,43 @@ pub spec fn has_one_answer(offered: Choices, answer: Rhythm) -> Bool {
     and every at, choice in offered.rhythms { at == offered.right or not answer.resembles(choice) }
 }
 
+// No two even have the same flashes and dark spells.
+pub spec fn has_four_different(offered: Choices) -> Bool {
+  offered.rhythms.size == 4 and are_different(offered.rhythms)
+}
+
+spec fn are_different(rhythms: [Rhythm]) -> Bool {
+  every later in 0..rhythms.size {
+    every at in 0..later { rhythms[at].beats != rhythms[later].beats }
+  }
+}
+
+// The written choices take the first letters that the answer leaves, in order.
+pub spec fn has_all_written(offered: Choices, written: [Rhythm]) -> Bool {
+  every at, choice in written {
+    offered.rhythms.get(if at < offered.right { at } else { at + 1 }) == choice
+  }
+}
+
+// The answer's letter doesn't depend on what was written.
+spec fn letter_drawn(charted: List<Rhythm>, rng: random.Rng) -> Int {
+  var own = rng, pool = charted
+  own.shuffle(edit pool)
+  letter = own.below(4)
+  letter
+}
+
+// There's a letter for each, none is repeated, and none is the answer or could be taken for it.
+pub spec fn can_offer(answer: Rhythm, written: [Rhythm]) -> Bool {
+  written.size <= 3 and are_different(written) and every choice in written {
+    choice.beats != answer.beats and not answer.resembles(choice)
+  }
+}
+
 // Says why a question couldn't offer all the wrong choices that the instructor wrote for it.
 pub fn objection(answer: Rhythm, written: [Rhythm]) -> Text? {
+  claim (result is none) == (written.size > 0 and can_offer(answer, written))
+
   if not (1 <= written.size < letters.size) {
     return "expected one to three rhythms, but found {written.size}"
   }
@@ -62,7 +97,10 @@ pub fn offer(
   charted: [Rhythm],
   edit rng: random.Rng,
 ) -> Choices {
+  proved require can_offer(answer, written)
   claim has_one_answer(result, answer)
+  claim has_four_different(result) and has_all_written(result, written)
+  claim result.right == letter_drawn(charted, old rng)
 
   // The pool is shuffled even if it isn't needed, so that the answer draws the same letter.
   var pool = copy charted
@@ -71,6 +109,8 @@ pub fn offer(
 
   var rhythms = copy written
   for other in pool {
+    invariant can_offer(answer, rhythms)
+
     if rhythms.size == letters.size - 1 { break }
     if not answer.resembles(other) and not rhythms.any(wrong => wrong.resembles(other)) {
       rhythms.push(other)

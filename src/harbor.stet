@@ -1,4 +1,5 @@
 // What an instructor describes: lights, land, the weather and the boat's course.
+import ./choices
 import ./course { Course }
 import ./fog { Fog, Miles }
 import ./geometry { Height, Point, Segment }
@@ -46,6 +47,10 @@ pub data Light {
   phase: Size,  // How many ticks of a period have gone by when the passage starts.
   sectors: List<Sector>,  // They don't overlap, and the light is dark outside them.
   wrong_choices: List<Rhythm> = [],  // Those that the instructor wrote for its questions.
+}
+
+pub spec fn have_usable_choices(lights: [Light]) -> Bool {
+  every light in lights { choices.can_offer(light.rhythm, light.wrong_choices) }
 }
 
 pub fn Light.sector_on(self, bearing: Bearing) -> Sector? {

@@ -15,6 +15,8 @@ pub fn parse(text: Str) -> Harbor {
     every land in result.lands { stays_off(result.course, land) }
   }
 
+  claim if succeeds { harbor.have_usable_choices(result.lights) }
+
   var name: Text? = none, weather: Fog? = none, route: Course? = none
   var lands = List<Land>(), lights = List<Light>(), keywords = Set<Text>()
   var all_entries = entries.split(text)

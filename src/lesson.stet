@@ -25,6 +25,11 @@ pub type Lesson {
       and @harbor.lights.get(card.question.light) == card.light
       and choices.has_one_answer(card.choices, card.light.rhythm)
   }
+  // Its four choices are different, and include all those that were written for its light.
+  claim every card in @cards {
+    choices.has_four_different(card.choices)
+      and choices.has_all_written(card.choices, card.light.wrong_choices)
+  }
   // A card's ring never holds a second lamp.
   claim every card in @cards { quiz.rings_one_lamp(@traces, card.question) }
   // The cards are numbered in order, and one is over before the next begins.
@@ -47,6 +52,7 @@ pub type Lesson {
 pub data Card { number: Int, question: Question, light: Light, choices: Choices }
 
 pub fn prepare(scene: Harbor) -> Lesson {
+  proved require harbor.have_usable_choices(scene.lights)
   claim identical(result.harbor, scene) and result.reel.length() == scene.course.duration()
   claim result.cards.map(card => card.question) == quiz.plan(result.traces)
   claim every light, reason in result.reasons {
