@@ -38,6 +38,7 @@ keeps the whole course with its passage times, and shades the stretches that are
     buoy No. 1: 90,-300 Fl(3) G 10s 2M  // A comment.
     beacon Pier: 0,500 Iso WRG 4s 12m 6M
       G 330-357  W 357-003  R 003-030
+    choices No. 1: Fl(2) 10s  Fl(4) 10s  Oc(3) 10s
 
 An indented line continues the one above, so an entry can't be indented. A position is meters east
 and north, up to 100 km each way. Only the course is required.
@@ -53,6 +54,12 @@ and north, up to 100 km each way. Only the course is required.
   as `Fl(3)`, `Oc(2+1)`, `Q(9)` and `VQ(6)+LFl`, and Morse letters such as `Mo(A)`.
 - **Sectors** come last. Each runs clockwise between two true bearings from the boat to the light,
   as in a list of lights. A light with sectors is dark outside them.
+- **choices** names a light, which may come before or after it, and lists one to three wrong choices
+  for its questions. Each is a rhythm and its period, with no color, and needn't be on the chart.
+  They're offered in the color that's asked about. The right answer keeps its letter, yours take the
+  others in the order written, and any left over are filled from the chart and some spares. A light
+  can have one such entry, which can't give a rhythm twice. Since just one choice may fit, it also
+  can't give the light's own rhythm or a look-alike, such as Fl(3) 12s or Mo(S) 10s for Fl(3) 10s.
 
 ## What's proved
 
@@ -82,6 +89,9 @@ that lesson, and stop there: drawing and writing it are only tested.
   what counts as visible, would overlap one that's asked or repeat its light and color.
 - On each question, the choice that's marked right is the rhythm of that question's light, and no
   other choice looks like it.
+- A question offers every wrong choice that was read for its light, in order, at the first letters
+  that the answer leaves. They play no part in drawing the answer's letter. No two of a question's
+  choices have the same flashes and dark spells.
 - A lesson never plays longer than `--within` allows, cards included, and one that fits is unchanged.
   Any other is refused just when no question fits, and drops none whose scene would still fit. Those
   that it keeps change only their numbers.
@@ -100,7 +110,9 @@ that lesson, and stop there: drawing and writing it are only tested.
 - What counts as in the picture, which lamps are too far astern to draw, and where each is placed.
 - Which lights are far, and that each light is on the chart once, in its place or its direction.
 - The colors and labels on a far light's sector limits.
-- That a light which could be seen counts as visible, and that a question has four choices.
+- That a light which could be seen counts as visible.
+- Which rhythms fill the choices that weren't written, and that a `choices` entry changes nothing in
+  the four files but its own light's wrong choices.
 - That the pictures and sheets show what was worked out, that fog hides land, that a beacon
   stands on its land, and that only land and fog hide a tower.
 - That each scene shows what the whole view does then.
@@ -111,7 +123,7 @@ far lights, close shaves, waits and sharp turns. It plays both pictures, reads b
 compares them with each other and with a separate model, test/model.py. Lamps, rings, towers, the
 edges of land and the chart's boat have to be within 1.5 pixels. `HARBORS=500` in its environment
 makes it try more. It also shortens each lesson, and compares every tenth of a second of that with
-the whole one.
+the whole one. Most lights get written choices, and each lesson is compared with the one without them.
 
 It uses a small SVG player of its own, and looks at what moves at most ten times a second. The
 pictures have been looked at only in Chromium, and nothing checks that their labels are legible.
@@ -121,3 +133,6 @@ pictures have been looked at only in Chromium, and nothing checks that their lab
 Indexes and arithmetic that the compiler couldn't prove safe are checked, and a failure stops the
 program. It isn't proved that this never happens. Damaged, degenerate and very large harbors are
 tested for it.
+
+That there are enough rhythms to make four choices is checked on every question. A test shows that the
+spares are far enough apart for that.
