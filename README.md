@@ -63,54 +63,65 @@ and north, up to 100 km each way. Only the course is required.
 
 ## What's proved
 
-All four files are drawn from one lesson, which is worked out from the harbor. The proofs are about
-that lesson, and stop there: drawing and writing it are only tested.
+The program reads the harbor, works out one lesson from it, and draws all four files from that
+lesson. The proofs cover only the middle step. Reading, drawing and writing are only tested.
 
-- A rhythm's flashes and dark spells add up exactly to the period that was written.
-- In each tenth of a second, the boat is within a centimeter, east and north, of where a steady speed
-  along its leg would put it. In a harbor that's accepted, that track never touches a shore.
-- No lesson is saved if a leg of its course comes less than 2 m from a light, and no other course is
-  refused for hitting one.
-- Each light has its own record of when it's visible, for the whole passage. It counts as visible in
-  a tenth of a second only if the boat is within its charted range, and its range in the fog, at
-  both ends of it, and no line of sight in all that time meets a shore. A beacon's beam may pass
-  above the shore of the land that it stands on, but crosses it in one direction only. So unless that
-  shore crosses itself, the beam never comes back over the land from the sea.
-- Two rhythms count as look-alikes just when NOTES.md says that they do, and so always if they have
-  the same flashes and dark spells.
-- A question's light counts as visible, in the picture and in one color, from two whole periods
-  before it's asked until its answer is over. No look-alike counts as visible in that time.
-- At the start of each tenth of a second in that time, every other visible light, of any color, is
-  placed at least 20 pixels from it, across or up. While the ring shows, no other lamp's center is
-  inside it, even on the straight line from one tenth's place to the next.
+The lesson records when each light is visible, a tenth of a second at a time, and "visible" below
+means what that record says. It goes by the boat's track rounded to centimeters. It isn't proved that
+a light which could be seen is recorded as visible, or that it shows steadily: one at the very edge
+of a headland or a sector can flicker (see REVIEWS.md).
+
+**The boat**
+- At each tenth of a second, it's within a centimeter, east and north, of where a steady speed along
+  its leg would put it. In a harbor that's accepted, that track never touches a shore.
+- A course is refused for hitting a light if it comes less than 2 m from one, and only then.
+
+**The lights**
+- A rhythm's flashes and dark spells add up exactly to its period.
+- A light is never visible beyond its charted range, or its range in the fog.
+- A light is never visible across land, except the land that a beacon stands on. Its beam has to pass
+  above that shore, and can't come back over that land from the sea, unless the shore crosses itself.
+- Two rhythms are look-alikes just when NOTES.md says so. That includes any two with the same flashes
+  and dark spells.
+
+**The questions**
+- A question's light is visible, in the picture and in one color, from two whole periods before it's
+  asked until its answer is over. No light of that color whose charted rhythm is a look-alike is
+  visible in that time.
+- At each tenth of a second in that time, every other visible light is at least 20 pixels from it,
+  across or up. While the ring shows, no other lamp's center is inside it, even between two tenths.
 - A question starts as its light's period does, and lasts as long as NOTES.md says. Questions are
   numbered in order and don't overlap, and none repeats a light in the same color.
-- The whole passage leaves no question out without cause. Any other that the rules allow, going by
-  what counts as visible, would overlap one that's asked or repeat its light and color.
-- On each question, the choice that's marked right is the rhythm of that question's light, and no
-  other choice looks like it.
-- A question offers every wrong choice that was read for its light, in order, at the first letters
-  that the answer leaves. They play no part in drawing the answer's letter. No two of a question's
-  choices have the same flashes and dark spells.
-- A lesson never plays longer than `--within` allows, cards included, and one that fits is unchanged.
-  Any other is refused just when no question fits, and drops none whose scene would still fit. Those
-  that it keeps change only their numbers.
+- Without `--within`, no question could be added. Any other that the rules allow would overlap one
+  that's asked, or repeat its light and color.
+- A light with no question has a reason, which is the first in NOTES.md's list that's true of the
+  whole passage. A reason that blames other lights names just the ones at fault. A light is "left out
+  to fit" only if it would have a question without `--within`.
+
+**The choices**
+- The choice that's marked right is the light's rhythm, and no other choice looks like it.
+- No two of a question's choices have the same flashes and dark spells.
+- A question offers all the wrong choices that you gave its light, in order, at the first letters
+  that the answer leaves. That the answer keeps its letter is only tested.
+
+**With `--within`**
+- A lesson never plays longer than the limit, counting the 2 s card at each cut. One that already
+  fits is unchanged, and a longer one is refused just when no question fits.
+- No question is dropped whose scene would still fit. Those that are kept change only their numbers.
 - No cut falls between two whole periods before a question and the end of its answer.
-- Each light has a question or else a reason. That's the first that's true of the whole passage,
-  going by what counts as visible, and it names just the lights that spoil a chance in that way. A
-  light is left out to fit only if the whole passage asks about it.
 
 ## What's only tested
 
 - Reading a harbor and the options, and the refusals, including that of a boat which starts on land.
-- That new notations are kept first, the 3 s that open a scene, and how long the shortest one needs.
+- That new notations are kept first, that a scene adds just 3 s to what its question needs, and how
+  long the shortest one is.
 - Which light a boat hits first, and when.
 - How long each flash and dark spell of a notation is, and which lights count as fixed.
 - The boat's heading, which land a beacon stands on, how much fog shortens a range, and the sectors.
 - What counts as in the picture, which lamps are too far astern to draw, and where each is placed.
 - Which lights are far, and that each light is on the chart once, in its place or its direction.
 - The colors and labels on a far light's sector limits.
-- That a light which could be seen counts as visible.
+- That a light which could be seen is recorded as visible.
 - Which rhythms fill the choices that weren't written, and that a `choices` entry changes nothing in
   the four files but its own light's wrong choices.
 - That the pictures and sheets show what was worked out, that fog hides land, that a beacon
