@@ -1,4 +1,5 @@
 import ./harbor_file
+import ./samples { paired_buoys }
 
 const cove = "course: 0:00 0,0  1:40 0,500\nbeacon Rock & Roll: 0,740 Iso 4s 5M G 000-090"
 
@@ -64,4 +65,23 @@ test "a shortened lesson's chart has the whole course, and marks the stretch tha
   expect picture.contains("<polyline points='390 790 450 710 450 50'")
     and picture.contains(">1:16<")
   expect picture.contains("<path d='M390 790L450 710L450 670' stroke-width='30'")
+}
+
+// Where the label with that name is centered.
+fn label_of(picture: Str, name: Str) -> Spot {
+  (before, _) = picture.cut_text("font-weight='bold'>{name}<")
+  groups = before.split_text("translate(").list()
+  place = groups[groups.size - 1].cut(')').0.words().filter_map(word => word.to_float())
+  Spot { x: place[0], y: place[1] }
+}
+
+test "in a channel of paired buoys, each label is nearest its own buoy or has a line to it" {
+  scene = harbor_file.parse(paired_buoys)
+  picture = draw(lesson.prepare(scene))
+  lamps = scene.lights.map(light => Projection(scene).spot(light.place))
+  for at, light in scene.lights {
+    label = label_of(picture, light.name)
+    expect lamps.find_min_by(lamp => lamp.pixels_to(label)) == at
+      or picture.contains("<line x1='{number(lamps[at].x)}' y1='{number(lamps[at].y)}'")
+  }
 }
