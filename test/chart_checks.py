@@ -76,7 +76,8 @@ def check_places(chart):
     assert all(chart.is_at(spot, place) for place, spot in chart.matches)
     for tick, place in chart.harbor.stops:
         [time] = chart.texts(f"{tick // 600}:{tick % 600 // 10:02}")
-        assert math.dist(time.place(), chart.spot(place)) < 40, tick
+        has_line = any(chart.is_at(start, place) and distance_to(end, extent(time)) < 10 for start, end in chart.lines())
+        assert has_line or math.dist(time.place(), chart.spot(place)) < 40, tick
 
     [bar] = chart.paths("M24 812v6h")
     [meters] = [int(text.text[:-2]) for text in chart.root.below("text") if text.text.endswith(" m")]
@@ -123,16 +124,57 @@ def check_lights(chart):
         beside, listed = chart.texts(light.name)
         assert words_with(listed) == [light.name, light.label()] and listed.place() == strip.place()
         if inset(chart.spot(light.place)) >= 0:
-            x, y = mark.place()
-            assert mark.get("d").startswith(FLARE) and chart.is_at((x, y), light.place), light
+            assert mark.get("d").startswith(FLARE) and chart.is_at(mark.place(), light.place), light
             assert words_with(beside) == [light.name, light.label()]
-            assert abs(beside.place()[0] - x) < 4 * len(max(light.name, light.label(), key=len)) + 16
-            assert abs(beside.place()[1] - y) < 31
 
         widths, spells = svg.numbers(strip.get("d"))[2:], model.SPELLS[light.rhythm]
         del widths[2::3]
         for width, spell in zip(widths, spells, strict=True):
             assert abs(width - 266 * spell / sum(spells)) < 0.1, light
+
+
+def extent(text):
+    """The center and the size of a line of print."""
+    size = float(text.paint("font-size")) * (1.1 if text.get("font-weight") else 1)
+    width = size * sum(0.9 if each in "MWmw" else 0.7 if each.isupper() else 0.3 if each in " .()il" else 0.5
+                       for each in text.text)
+    x, y = text.anchor()
+    return (x + width / 2 * (text.paint("text-anchor") != "middle"), y - 0.3 * size), (width, size)
+
+
+def distance_to(spot, area):
+    return math.hypot(*(max(abs(a - b) - length / 2, 0) for a, b, length in zip(spot, *area)))
+
+
+def check_labels(chart):
+    """It's plain whose each light's label is, and it covers no light or other words. Counts those with lines."""
+    met, lines = collections.Counter(), chart.lines()
+    words = {text: extent(text) for text in chart.root.below("text") if inset(text.anchor()) > 0}
+    for light, mark in chart.marks.items():
+        name, _ = chart.texts(light.name)
+        own, label = mark.place(), {text: extent(text) for text in name.line[1].below("text")}
+        others = [other.place() for other in chart.marks.values() if other is not mark]
+
+        def gap(spot):
+            return min(distance_to(spot, area) for area in label.values())
+
+        boxes = [(name.place(), (box.number("width"), box.number("height"))) for box in name.line[1].below("rect")]
+        if any(start == own and distance_to(end, box) < 1 for start, end in lines for box in boxes):
+            met["label with a line"] += 1
+        else:
+            assert abs(name.place()[0] - own[0]) < max(width for _, (width, _) in label.values()) * 0.75 + 16, light
+            assert abs(name.place()[1] - own[1]) < 31, light
+            for other in others:
+                assert gap(other) > 1.4 * gap(own), light
+                assert math.dist(other, name.place()) > 1.4 * math.dist(own, name.place()), light
+            met["label beside its light"] += 1
+
+        covered = [(spot, (18, 18)) for spot in [own] + others] + [((x + 12, y + 12), (12, 12)) for x, y in others]
+        covered += [area for text, area in words.items() if text not in label]
+        for (x, y), (width, height) in label.values():
+            assert inset((x - width / 2, y - height / 2)) > 0 and inset((x + width / 2, y + height / 2)) > 0, light
+        assert not any(overlap(*pair) for pair in itertools.product(label.values(), covered)), light
+    return met
 
 
 def check_key(chart):

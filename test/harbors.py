@@ -1,6 +1,7 @@
 """Makes up harbors, and writes them as an instructor would.
 
-Each light of a harbor has a rhythm of its own, whose period identifies it in the picture.
+Each light of a harbor has a rhythm of its own, whose period identifies it in the picture. Only those
+that are made for the chart alone have more lights than that allows.
 """
 import itertools
 import math
@@ -90,6 +91,30 @@ def far_flung(rng):
     return harbor
 
 
+def crowded(rng):
+    """For the chart alone: a channel of up to 40 buoys in pairs, among islets with beacons and names."""
+    heading, length = rng.choice([0, 90, rng.uniform(0, 360)]), rng.choice([2000, 7200])
+    legs, pairs = rng.choice([1, 4, 20]), rng.randint(3, 20)
+    harbor = Harbor(10, [(1200 * leg // legs, toward((0, 0), heading, length * leg / legs))
+                         for leg in range(legs + 1)], [], [])
+
+    def add(kind, place):
+        name = rng.choice(["No.", "Inner Middle Ground", "NORTH MOLE"]) + f" {len(harbor.lights)}"
+        sectors = rng.choice([[(rng.choice("WRGY"), 0, 360)]] * 9 + [[("R", rng.randrange(360), 40)]])
+        harbor.lights.append(Light(name, kind, place, rng.choice(RHYTHMS), USUAL_HEIGHTS[kind], 2, sectors))
+
+    spacing, width = rng.uniform(0.3, 1) * length / pairs, rng.choice([20, 60, 150])
+    for pair, side in itertools.product(range(pairs), (-90, 90)):
+        add("buoy", toward(toward((0, 0), heading, length - spacing * pair), heading + side, width))
+    for islet in range(rng.randint(0, 3)):
+        center = toward(harbor.boat(rng.randrange(harbor.end)), heading + rng.choice([-90, 90]), rng.uniform(300, 700))
+        harbor.lands.append(Land(5, [toward(center, degrees, 100) for degrees in (0, 120, 240)], f"Islet {islet}"))
+        add("beacon", center)
+    for _ in range(rng.randint(0, 2)):
+        add("beacon", toward((0, 0), rng.uniform(0, 360), 30_000))
+    return harbor
+
+
 def toward(origin, degrees, distance):
     east, north = math.sin(math.radians(degrees)), math.cos(math.radians(degrees))
     return meters(round(origin[0] / 100 + distance * east), round(origin[1] / 100 + distance * north))
@@ -156,7 +181,7 @@ def describe(harbor):
 
     lines = [f"fog: {harbor.visibility}M", "course:"]
     lines += [f" {tick // 600}:{tick % 600 // 10:02} {position(at)}" for tick, at in harbor.stops]
-    lines += [f"land: {land.height}m " + " ".join(map(position, land.corners)) for land in harbor.lands]
+    lines += [f"land {land.name}: {land.height}m " + " ".join(map(position, land.corners)) for land in harbor.lands]
     for index, light in enumerate(harbor.lights):
         notation, *period = light.rhythm.split()
         letter, _, width = light.sectors[0]

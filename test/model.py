@@ -73,6 +73,7 @@ def squared_distance(place, start, end):
 class Land:
     height: int
     corners: list
+    name: str = ""
 
     def edges(self):
         return zip(self.corners, self.corners[1:] + self.corners[:1])

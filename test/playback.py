@@ -50,7 +50,7 @@ def check_lesson(harbor, folder, rng):
     chart_checks.check_lights(chart)
     chart_checks.check_sectors(chart)
     chart_checks.check_key(chart)
-    met += chart_checks.check_far_colors(chart)
+    met += chart_checks.check_labels(chart) + chart_checks.check_far_colors(chart)
     met += chart_checks.check_arrows(chart) + chart_checks.check_sector_limits(chart)
 
     # The limit is within a second of what some of the questions need.
@@ -58,6 +58,14 @@ def check_lesson(harbor, folder, rng):
     seconds = len(within_checks.screen_for(some)) // 10 + rng.choice([0, 1])
     limit = min(10 * max(seconds, 1), harbor.end - 10)
     return met + check_within(within_checks.Cut(view, questions, shown, key, limit), folder)
+
+
+def check_chart_alone(harbor, folder):
+    assert run_program(harbor, folder, folder)[::2] == (0, "")
+    chart = chart_checks.Chart(folder / "chart.svg", harbor)
+    chart_checks.check_places(chart)
+    chart_checks.check_lights(chart)
+    return chart_checks.check_labels(chart) + chart_checks.check_sector_limits(chart)
 
 
 def check_within(cut, folder):
@@ -93,6 +101,8 @@ def run(make, seed):
     folder.mkdir(parents=True, exist_ok=True)
     try:
         met = check_hits(harbor, folder)
+        if make is harbors.crowded:
+            return met + check_chart_alone(harbor, folder)
         assert run_program(harbor, folder, folder / "plain")[::2] == (0, "")
         harbors.write_choices(random.Random(seed), harbor)
         assert run_program(harbor, folder, folder)[::2] == (0, "")
@@ -111,7 +121,7 @@ CASES = [
     "far, with a band of color", "never visible", "fixed", "never in the picture in one color for long enough",
     "a look-alike spoils every such chance", "another light crowds its ring at every remaining chance",
     "other questions take its time", "cut between scenes", "cut at the start", "question dropped", "no question fits",
-    "0 written", "1 written", "2 written", "3 written",
+    "0 written", "1 written", "2 written", "3 written", "label beside its light", "label with a line",
 ]
 
 if __name__ == "__main__":
@@ -119,6 +129,7 @@ if __name__ == "__main__":
     jobs += [(harbors.in_a_bay, seed) for seed in range(10)]
     jobs += [(harbors.close_shaves, seed) for seed in range(20)]
     jobs += [(harbors.far_flung, seed) for seed in range(60)]
+    jobs += [(harbors.crowded, seed) for seed in range(60)]
     jobs += [(harbors.winding, seed) for seed in range(int(os.environ.get("HARBORS", 40)))]
     with multiprocessing.Pool(4) as pool:
         met = sum(pool.starmap(run, jobs, 1), collections.Counter())

@@ -76,6 +76,7 @@ def check_files(cut, folder):
     chart = chart_checks.Chart(folder / "chart.svg", cut.harbor)
     chart_checks.check_places(chart)
     chart_checks.check_lights(chart)
+    chart_checks.check_labels(chart)
     chart_checks.check_numbers(chart, renumbered)
     chart_checks.check_boat(chart, cut.view, cut.screen)
     chart_checks.check_stretches(chart, cut.scenes)
