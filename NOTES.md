@@ -24,6 +24,8 @@
 12. Every reason that the key gives for a light having no question is true.
 13. Every question has four different choices, and none that I wrote for its light is dropped.
 14. A `choices` entry changes only its own light's wrong choices.
+15. I can tell whose each light's label is. It's plainly nearer its own light than any other, or is
+    joined to it by a line. While the paper has room, it covers no other label or light.
 
 ## Other rules
 - Land hides a light whatever their heights. A beacon isn't behind the ground that it stands on,
@@ -58,8 +60,10 @@
   direction. Any more share the place at the edge, each with its own label.
 - A far light's sector limits cross the chart where they truly lie. Each has a band of color along
   each lit side, and a label that names the light and says what shows on both sides.
-- A question's number that would hide a light or another number moves aside, with a line to its
-  place on the course.
+- A label is plainly nearer its own light if every other is at least three times as far from its
+  edge, and one and a half times as far from its middle.
+- A question's number, a waypoint's time or a land's name that would hide a light, its label or a
+  number moves aside, with a line to its place.
 - Each color of a light gets at most one question, and a fixed light gets none. Nor does a light
   that has another, of any color, less than 20 pixels (2°) from it both across and up, from two
   periods before the question to the end of its answer. Nor does one whose ring another lamp would

@@ -20,6 +20,15 @@ Each run saves four files in the folder that it's given:
 It exits with 1 for a mistake in the harbor or if no question fits the time, and with 2 for a wrong
 option or a file that it can't read or save.
 
+## Labels on the chart
+
+A light's label goes beside it if it's plain there whose it is. Any other is boxed, with a line to its
+light. The lines keep off other lights, labels and lines where they can, but may cross on a crowded chart.
+
+The paper has room for about a hundred lights with short names. When no gap is left that would hold a
+label, it still gets its box and its line, and goes where it hides least, overlapping other boxes before
+it hides a light. The list beside the chart always has every light's name and rhythm in full.
+
 ## Fitting a lesson into a time
 
 `--within` takes a time from 0:01 to 240:00. A passage that's longer is cut down to scenes around its
@@ -120,6 +129,7 @@ of a headland or a sector can flicker (see REVIEWS.md).
 - The boat's heading, which land a beacon stands on, how much fog shortens a range, and the sectors.
 - What counts as in the picture, which lamps are too far astern to draw, and where each is placed.
 - Which lights are far, and that each light is on the chart once, in its place or its direction.
+- That it's plain whose each label is, and that it covers no other label or light.
 - The colors and labels on a far light's sector limits.
 - That a light which could be seen is recorded as visible.
 - Which rhythms fill the choices that weren't written, and that a `choices` entry changes nothing in
@@ -135,9 +145,10 @@ compares them with each other and with a separate model, test/model.py. Lamps, r
 edges of land and the chart's boat have to be within 1.5 pixels. `HARBORS=500` in its environment
 makes it try more. It also shortens each lesson, and compares every tenth of a second of that with
 the whole one. Most lights get written choices, and each lesson is compared with the one without them.
+It checks just the charts of 60 more harbors, which are crowded with up to 45 lights.
 
 It uses a small SVG player of its own, and looks at what moves at most ten times a second. The
-pictures have been looked at only in Chromium, and nothing checks that their labels are legible.
+pictures have been looked at only in Chromium, and the width of their words is only estimated.
 
 ## What's checked as it runs
 

@@ -3,7 +3,8 @@ import markup
 import ./animation { Motion, number, numbers }
 import ./camera
 import ./chart_layout {
-  Patch, Projection, Spot, clearest, place_box, place_label, place_number, side,
+  Callout, Patch, Projection, Spot, clearest, place_aside, place_beside, place_boxes, place_number,
+  side,
 }
 import ./chart_limits { Limit }
 import ./chart_marks { Mark }
@@ -182,7 +183,7 @@ fn symbol(kind: Kind) -> Html {
   }
 }
 
-// The lights are labeled first, since they matter most.
+// The lights are labeled first, since they matter most. All else keeps off what's never hidden.
 fn labels(paper: Projection, plan: Lesson, marks: [Mark], limits: [Limit]) -> Html {
   scene = plan.harbor
   var drawn = List<Html>()
@@ -195,31 +196,104 @@ fn labels(paper: Projection, plan: Lesson, marks: [Mark], limits: [Limit]) -> Ht
 
   for card in plan.cards { taken.push(number_patch(paper, scene.course, card)) }
 
-  for mark in marks {
-    if mark.placing == :at_edge { continue }
-    spot = place_label(edit taken, mark.lamp, label_width(mark.light), 30.0)
-    drawn.push(placed(spot, light_label(mark.light, -3)))
-  }
-
+  of_lights = light_labels(paper, marks, edit never_hidden, edit taken)
+  of_arrows = arrow_labels(paper, marks, edit never_hidden, edit taken)
   for waypoint in scene.course.waypoints {
-    time = ticks.as_clock(waypoint.time)
-    spot = place_label(edit taken, paper.spot(waypoint.place), text_width(time), 12.0)
-    drawn.push(placed(paper.spot(waypoint.place), "<circle r='2.5' fill='#a02c8c'/>"))
-    drawn.push(placed(spot, "<text y='4' font-size='11' fill='#a02c8c'>{time}</text>"))
+    (time, spot) = (ticks.as_clock(waypoint.time), paper.spot(waypoint.place))
+    words: Html = "<text y='4' font-size='11' fill='#a02c8c'>{time}</text>"
+    wanted = Patch { center: spot, width: text_width(time), height: 12.0 }
+    beside = place_beside(
+      edit taken,
+      spot,
+      wanted.width,
+      wanted.height,
+      place => not place.covers_any(never_hidden),
+    )
+    drawn.push(placed(spot, "<circle r='2.5' fill='#a02c8c'/>"))
+    drawn.push(
+      if beside is some(place) {
+        placed(place.center, words)
+      } else {
+        led_from(spot, place_aside(never_hidden, edit taken, wanted), "#a02c8c", words)
+      }
+    )
   }
 
-  drawn.push(arrow_labels(paper, marks, edit never_hidden, edit taken))
   drawn.insert(0, question_numbers(paper, plan, edit never_hidden, edit taken))
   drawn.push(limit_labels(paper, limits, edit never_hidden, edit taken))
   for land in scene.lands {
-    middle = paper.inland(land, text_width(land.name), taken) else continue
-    drawn.push(placed(middle, "<text y='4' font-style='italic' fill='#6d5f38'>{land.name}</text>"))
+    if land.name.is_empty() { continue }
+    width = name_width(land.name)
+    middle = paper.inland(land, width, taken) else continue
+    place = place_aside(never_hidden, edit taken, Patch { center: middle, width, height: 16.0 })
+    words: Html = "<text y='4' font-style='italic' fill='#6d5f38'>{land.name}</text>"
+    drawn.push(led_from(middle, place, "#6d5f38", words))
   }
 
-  Html.join(drawn.reversed())
+  "{drawn.reversed()}{of_arrows}{of_lights}"
 }
 
-fn label_width(light: Light) -> F64 { max(text_width(light.name), text_width(light.label())) }
+// Words that had to move from their spot get a line from there.
+fn led_from(spot: Spot, place: Patch, color: Str, words: Html) -> Html {
+  line: Html = if place.center == spot { "" } else { leader(spot, place.nearest_to(spot), color) }
+  "{line}{placed(place.center, words)}"
+}
+
+// A label goes beside its light if it's plain there whose it is. Any other is boxed, and has a line
+// to its own.
+fn light_labels(
+  paper: Projection,
+  marks: [Mark],
+  edit never_hidden: List<Patch>,
+  edit taken: List<Patch>,
+) -> Html {
+  var drawn = List<Html>(), crowded = List<Mark>(), printed = fittings(paper)
+  for at, mark in marks {
+    if mark.placing == :at_edge { continue }
+    var others = marks.map(other => other.patch.center)
+    _ = others.remove(at)
+    beside = place_beside(edit taken, mark.lamp, label_width(mark.light), 30.0, place => {
+      not place.covers_any(printed)
+        and others.all(other => place.is_plainly_nearer(mark.lamp, other))
+    })
+
+    if beside is some(place) {
+      printed.push(place)
+      drawn.push(placed(place.center, light_label(mark.light, -3)))
+    } else {
+      crowded.push(mark)
+    }
+  }
+
+  never_hidden.append(printed)
+  if crowded.is_empty() { return Html.join(drawn) }
+  for mark in marks {
+    if mark.placing == :at_edge { continue }
+    flare_tip = Spot { x: mark.lamp.x + 13.0, y: mark.lamp.y + 13.0 }
+    never_hidden.push(Patch { center: flare_tip, width: 14.0, height: 14.0 })
+  }
+
+  // The most hemmed in have the fewest ways out, so they go first.
+  crowded.sort_by(
+    mark => -marks.sum(other => 1.0 / (mark.lamp.pixels_to(other.patch.center) + 10.0))
+  )
+  wanted = crowded.map(mark => Patch {
+    center: mark.lamp,
+    width: label_width(mark.light) + 8.0,
+    height: 34.0,
+  })
+
+  words = crowded.map(mark => light_label(mark.light, -3))
+  "{drawn}{callouts(place_boxes(edit never_hidden, edit taken, wanted), words, "#20262e")}"
+}
+
+// The lines go under all the boxes.
+fn callouts(places: [Callout], words: [Html], color: Str) -> Html {
+  lines = places.map(place => leader(place.anchor, place.end, color))
+  "{lines}{List.filled_by(places.size, at => boxed(places[at].box, words[at]))}"
+}
+
+fn label_width(light: Light) -> F64 { max(name_width(light.name), text_width(light.label())) }
 
 fn light_label(light: Light, y: Int) -> Html {
   "<text y='{y}' font-weight='bold'>{light.name}</text><text y='{y + 14}' font-size='12'>{light.label()}</text>"
@@ -237,20 +311,18 @@ fn arrow_labels(
   taken.append(fittings(paper))
   for mark in marks { taken.append(arc_patches(mark, 50.0)) }  // A box would fit inside an arc.
 
-  var lines = List<Html>(), boxes = List<Html>()
+  var wanted = List<Patch>(), words = List<Html>()
   for mark in arrows.sorted_by(mark => -paper.center.meters_to(mark.light.place)) {
     miles = paper.center.meters_to(mark.light.place) / F64(geometry.meters_per_mile)
     distance = "{miles.to_fixed(1)}M off"
     width = max(label_width(mark.light), text_width(distance)) + 8.0
-    box = place_box(edit never_hidden, edit taken, Patch { ..mark.patch, width, height: 48.0 })
-
-    lines.push(leader(mark.patch.center, box.nearest_to(mark.patch.center), "#6b7480"))
-    boxes.push(boxed(box, """
+    wanted.push(Patch { ..mark.patch, width, height: 48.0 })
+    words.push("""
       {light_label(mark.light, -9)}<text y='19' font-size='12' font-style='italic'>{distance}</text>
-      """))
+      """)
   }
 
-  "{lines}{boxes}"
+  callouts(place_boxes(edit never_hidden, edit taken, wanted), words, "#6b7480")
 }
 
 // Limits may be close together too, so their labels are boxed in the same way.
@@ -267,16 +339,19 @@ fn limit_labels(
     taken.append(crossing.spots().map(center => Patch { center, width: 12.0, height: 12.0 }))
   }
 
-  var drawn = List<Html>()
+  var wanted = List<Patch>(), words = List<Html>()
   for at, crossing in limits {
     (owner, sides) = ("limit of {crossing.light.name}", crossing.describe_sides())
     width = max(text_width(owner), text_width(sides))
-    wanted = Patch { center: anchors[at], width, height: 34.0 }
-    box = place_box(edit never_hidden, edit taken, wanted)
-    line = leader(wanted.center, box.nearest_to(wanted.center), "#6b7480")
-    dot = placed(wanted.center, "<circle r='2'/>")
-    words: Html = "<text y='-3' font-style='italic'>{owner}</text><text y='11'>{sides}</text>"
-    drawn.push("<g class='limit' font-size='12'>{line}{dot}{boxed(box, words)}</g>")
+    wanted.push(Patch { center: anchors[at], width, height: 34.0 })
+    words.push("<text y='-3' font-style='italic'>{owner}</text><text y='11'>{sides}</text>")
+  }
+
+  var drawn = List<Html>()
+  for at, place in place_boxes(edit never_hidden, edit taken, wanted) {
+    line = leader(place.anchor, place.end, "#6b7480")
+    dot = placed(place.anchor, "<circle r='2'/>")
+    drawn.push("<g class='limit' font-size='12'>{line}{dot}{boxed(place.box, words[at])}</g>")
   }
 
   Html.join(drawn)
@@ -327,6 +402,19 @@ fn question_numbers(
 }
 
 fn text_width(text: Str) -> F64 { 7.4 * F64(text.char_count()) }
+
+// A name may be all in capitals, or in a wider script.
+fn name_width(name: Str) -> F64 {
+  max(text_width(name), name.char_list().sum(c => letter_width(c)))
+}
+
+table letter_width(c: Char) -> F64 {
+  'M' or 'W' or 'm' or 'w' => 13.5
+  'A'..='Z'                => 10.5
+  ' ' or '.' or 'i' or 'l' => 4.5
+  ' '..='~'                => 7.4
+  else                     => 13.0
+}
 
 // The wedge is what the view takes in.
 fn hull(reach: Int) -> Html {

@@ -85,3 +85,29 @@ test "in a channel of paired buoys, each label is nearest its own buoy or has a 
       or picture.contains("<line x1='{number(lamps[at].x)}' y1='{number(lamps[at].y)}'")
   }
 }
+
+test "and no line runs through another buoy's label, or over another buoy" {
+  scene = harbor_file.parse(paired_buoys)
+  picture = draw(lesson.prepare(scene))
+  lamps = scene.lights.map(light => Projection(scene).spot(light.place))
+  for own, lamp in lamps {
+    (_, some(rest)) = picture.cut_text("<line x1='{number(lamp.x)}' y1='{number(lamp.y)}'")
+      else panic("they're all too close for a label to go beside one")
+    ends = rest.cut('>').0.split('\'').filter_map(word => word.to_float())
+    end = Spot { x: ends[0], y: ends[1] }
+    for other, light in scene.lights {
+      if other == own { continue }
+      label = Patch {
+        center: label_of(picture, light.name),
+        width: label_width(light),
+        height: 34.0,
+      }
+
+      symbol = Patch { center: lamps[other], width: 14.0, height: 14.0 }
+      for step in 0..=100 {
+        center = lamp.toward(lamp.bearing_to(end), lamp.pixels_to(end) * F64(step) / 100.0)
+        expect not Patch { center, width: 1.0, height: 1.0 }.covers_any([label, symbol])
+      }
+    }
+  }
+}

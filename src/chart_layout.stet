@@ -112,6 +112,8 @@ fn Patch.overlap(self, other: Patch) -> F64 {
     * shared_length(@center.y, @height, other.center.y, other.height)
 }
 
+fn Patch.covered(self, others: [Patch]) -> F64 { others.sum(other => @overlap(other)) }
+
 pub fn Patch.covers_any(self, others: [Patch]) -> Bool {
   others.any(other => @overlap(other) > 0.0)
 }
@@ -140,9 +142,15 @@ fn shared_length(center: F64, length: F64, other_center: F64, other_length: F64)
   )
 }
 
-// Takes the place beside the anchor that covers least of what's taken, and returns its center.
-pub fn place_label(edit taken: List<Patch>, anchor: Spot, width: F64, height: F64) -> Spot {
-  paper = Patch { center: middle, width: side, height: side }
+// Takes the place beside the anchor that covers least of what's taken, of those that are wholly on
+// the paper and that `suits` accepts.
+pub fn place_beside(
+  edit taken: List<Patch>,
+  anchor: Spot,
+  width: F64,
+  height: F64,
+  suits: fn(Patch) -> Bool,
+) -> Patch? {
   sides = [
     (1.0, 0.0),
     (-1.0, 0.0),
@@ -162,20 +170,55 @@ pub fn place_label(edit taken: List<Patch>, anchor: Spot, width: F64, height: F6
     height,
   })
 
-  best = places.min_by(
-    place => (taken.sum(other => place.overlap(other)) - 9.0 * place.overlap(paper)).round()
-  ) else panic("there are eight places")
+  best = try places
+    .filter(place => place.is_on_paper() and suits(place))
+    .min_by(place => place.covered(taken).round())
   taken.push(best)
-  best.center
+  best
+}
+
+fn Patch.is_on_paper(self) -> Bool {
+  2.0 * (@center.x - middle.x).abs() + @width <= side
+    and 2.0 * (@center.y - middle.y).abs() + @height <= side
+}
+
+// Whether a label is plainly nearer one spot than another, by its edge and by its middle.
+pub fn Patch.is_plainly_nearer(self, own: Spot, other: Spot) -> Bool {
+  other.pixels_to(@nearest_to(other)) >= 3.0 * own.pixels_to(@nearest_to(own))
+    and other.pixels_to(@center) >= 1.5 * own.pixels_to(@center)
+}
+
+// Takes the wanted place for a time or a name, unless that would hide one of the marks. Then it
+// takes one nearby that doesn't, if the paper has any.
+pub fn place_aside(marks: [Patch], edit taken: List<Patch>, wanted: Patch) -> Patch {
+  var best = wanted
+  if wanted.covers_any(marks) {
+    clear = clear_places(wanted, marks).sorted_by(place => wanted.center.pixels_to(place.center))
+    best = clear.first_items(40).min_by(place => place.covers_any(taken)) else wanted
+  }
+
+  taken.push(best)
+  best
 }
 
 // Takes the wanted place for a question's number, unless that would hide one of the marks, which
-// are the lights and the other numbers. Then it takes the nearest free one.
+// are the lights, their labels and the other numbers. Then it takes the nearest free one.
 pub fn place_number(edit marks: List<Patch>, edit taken: List<Patch>, wanted: Patch) -> Spot {
   var best = wanted
   if wanted.covers_any(marks) {
-    best = all_places(wanted, 24.0, 24.0).min_by(place => {
-      (place.covers_any(marks), place.covers_any(taken), wanted.center.pixels_to(place.center))
+    best = all_places(wanted, 24.0, 24.0, coarse).min_by(place => {
+      // Its line may have to cross a light, but had better go round a label, which is wider.
+      detour = marks.sum(mark => if mark.is_crossed(wanted.center, place.center) {
+        2.0 * mark.width
+      } else {
+        0.0
+      })
+
+      (
+        place.covers_any(marks),
+        place.covers_any(taken),
+        wanted.center.pixels_to(place.center) + detour,
+      )
     }) else panic("there are places")
   }
 
@@ -193,31 +236,134 @@ pub fn clearest(spots: [Spot], taken: [Patch]) -> Spot {
   }) else panic("there's a spot")
 }
 
-// Takes the nearest free place for the label of an arrow or a sector's limit, if it can one whose
-// line from there crosses no other mark.
-pub fn place_box(edit marks: List<Patch>, edit taken: List<Patch>, wanted: Patch) -> Patch {
-  anchor = wanted.center
-  others = marks.filter(mark => mark.center != anchor)
-  spaced = Patch { ..wanted, width: wanted.width + 8.0, height: wanted.height + 8.0 }
-  best = all_places(spaced, spaced.width / 2.0, spaced.height / 2.0).min_by(place => {
-    end = Patch { ..wanted, center: place.center }.nearest_to(anchor)
-    crossings = others.count(other => other.is_crossed(anchor, end))
-    covered = taken.sum(other => place.overlap(other))
-    (place.covers_any(marks), covered, crossings, anchor.pixels_to(place.center))
+// A boxed label, with a line to it from what it names.
+pub data Callout { anchor: Spot, box: Patch, end: Spot }
+
+fn Callout.new(wanted: Patch, center: Spot) -> Callout {
+  box = Patch { ..wanted, center }
+  Callout { anchor: wanted.center, box, end: box.nearest_to(wanted.center) }
+}
+
+fn Patch.spaced(self) -> Patch { Patch { ..self, width: @width + 8.0, height: @height + 8.0 } }
+
+// Takes a free place for each box, which is wanted at its anchor. An early box may be in the way of
+// a later one's line, so each is placed again once the others are there.
+pub fn place_boxes(
+  edit marks: List<Patch>,
+  edit taken: List<Patch>,
+  wanted: [Patch],
+) -> List<Callout> {
+  var callouts = List<Callout>()
+  for next in wanted {
+    callouts.push(
+      clear_callout(marks, taken, callouts, next) else squeezed_callout(marks, callouts, next)
+    )
+  }
+
+  for next in wanted + wanted {
+    earlier = callouts.remove(0)
+    callouts.push(clear_callout(marks, taken, callouts, next) else earlier)
+  }
+
+  for callout in callouts {
+    marks.push(callout.box.spaced())
+    taken.push(callout.box.spaced())
+    taken.append(callout.line_patches())
+  }
+
+  callouts
+}
+
+fn clear_callout(marks: [Patch], taken: [Patch], others: [Callout], wanted: Patch) -> Callout? {
+  occupied = others.map(other => other.box.spaced()) + marks
+  best = try clear_places(wanted.spaced(), occupied).min_by(place => {
+    (place.covered(taken), Callout(wanted, place.center).tangle(marks, others))
+  })
+
+  Callout(wanted, best.center)
+}
+
+// With no room left, a box overlaps other boxes before it hides a mark.
+fn squeezed_callout(marks: [Patch], others: [Callout], wanted: Patch) -> Callout {
+  boxes = others.map(other => other.box)
+  best = all_places(wanted, wanted.width / 2.0, wanted.height / 2.0, coarse).min_by(place => {
+    (place.covered(marks), place.covered(boxes), wanted.center.pixels_to(place.center))
   }) else panic("there are places")
 
-  marks.push(best)
-  taken.push(best)
-  Patch { ..wanted, center: best.center }
+  Callout(wanted, best.center)
+}
+
+// How hard its line is to follow. That's its length, and so many pixels more for all that it meets.
+// It may have to start inside a neighbor's mark, but it can lead away from that.
+fn Callout.tangle(self, marks: [Patch], others: [Callout]) -> F64 {
+  over_marks = marks.count(mark => mark.is_crossed(@anchor, @end) and @leads_toward(mark.center))
+  over_boxes = others.count(other => {
+    other.box.spaced().is_crossed(@anchor, @end)
+      or @box.spaced().is_crossed(other.anchor, other.end)
+  })
+
+  over_lines = others.count(other => @separates_ends_of(other) and other.separates_ends_of(self))
+  surroundings = Patch { ..@box, width: @box.width + 32.0, height: @box.height + 32.0 }
+  near_marks = marks.count(mark => surroundings.overlap(mark) > 0.0)
+  @anchor.pixels_to(@end)
+    + F64(400 * (over_marks + over_boxes) + 100 * over_lines + 50 * near_marks)
+}
+
+fn Callout.leads_toward(self, spot: Spot) -> Bool {
+  (@end.x - @anchor.x) * (spot.x - @anchor.x) + (@end.y - @anchor.y) * (spot.y - @anchor.y) > 0.0
+}
+
+fn Callout.separates_ends_of(self, other: Callout) -> Bool {
+  @leftward(other.anchor) * @leftward(other.end) < 0.0
+}
+
+fn Callout.leftward(self, spot: Spot) -> F64 {
+  (@end.y - @anchor.y) * (spot.x - @anchor.x) - (@end.x - @anchor.x) * (spot.y - @anchor.y)
+}
+
+// What its line covers, for later words to keep off.
+fn Callout.line_patches(self) -> List<Patch> {
+  var patches = List<Patch>(), out = 0.0
+  while out < @anchor.pixels_to(@end) {
+    patches.push(Patch {
+      center: @anchor.toward(@anchor.bearing_to(@end), out),
+      width: 8.0,
+      height: 8.0,
+    })
+
+    out += 16.0
+  }
+
+  patches
+}
+
+// The steps of a grid across the paper. A fine one finds the gaps in a crowded chart.
+const coarse = 33
+const fine = 132
+
+fn clear_places(patch: Patch, marks: [Patch]) -> List<Patch> {
+  for steps in [coarse, fine] {
+    var clear = List<Patch>()
+    for row in all_places(patch, patch.width / 2.0, patch.height / 2.0, steps).chunks(steps + 1) {
+      in_row = marks.filter(
+        mark => 2.0 * (mark.center.y - row[0].center.y).abs() < mark.height + patch.height
+      )
+      clear.append(row.filter(place => not place.covers_any(in_row)))
+    }
+
+    if not clear.is_empty() { return clear }
+  }
+
+  []
 }
 
 // The patch at each point of a grid, which keeps so far from the paper's sides and from its ends.
-fn all_places(patch: Patch, left: F64, top: F64) -> List<Patch> {
+fn all_places(patch: Patch, left: F64, top: F64, steps: Int) -> List<Patch> {
   var places = List<Patch>()
-  for row in 0..=33 {
-    for column in 0..=33 {
-      x = left + (side - 2.0 * left) * F64(column) / 33.0
-      y = top + (side - 2.0 * top) * F64(row) / 33.0
+  for row in 0..=steps {
+    for column in 0..=steps {
+      x = left + (side - 2.0 * left) * F64(column) / F64(steps)
+      y = top + (side - 2.0 * top) * F64(row) / F64(steps)
       places.push(Patch { ..patch, center: Spot { x, y } })
     }
   }
