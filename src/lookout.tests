@@ -3,8 +3,8 @@ import ./harbor_file
 // The boat goes east at 1 m a tick, so a tick's number is where it starts.
 const eastward = "course: 0:00 0,0  1:40 1000,0\n"
 
-fn seen(entries: Str) -> Text {
-  trace = trace_all(harbor_file.parse(eastward + entries))[0]
+fn seen(entries: Str, route: Str = eastward) -> Text {
+  trace = trace_all(harbor_file.parse(route + entries))[0]
   trace.appearances()
     .map(shown => "{shown.color.letter} {shown.span.start}-{shown.span.end}")
     .join(", ")
@@ -57,8 +57,8 @@ test "a light is placed by its angle off the bow" {
   expect [0, 500, 999].map(tick => trace.sightings[tick]?.off_bow else -1) == [113, 900, 1686]
 }
 
-fn tower(entries: Str) -> Text {
-  scene = harbor_file.parse(eastward + entries)
+fn tower(entries: Str, route: Str = eastward) -> Text {
+  scene = harbor_file.parse(route + entries)
   structure_spans(scene, trace_all(scene)[0]).map(span => "{span.start}-{span.end}").join(", ")
 }
 
@@ -71,6 +71,25 @@ test "land hides a tower, which otherwise shows until it's abeam, lit or not" {
 // Twice the visibility is 370.4 m.
 test "so does fog" {
   expect tower("beacon A: 900,5 Q 0.01M\nfog: thick") == "530-901"
+}
+
+test "a light and its tower stay hidden while the line of sight touches a headland" {
+  route = "course: 0:00 0,0  3:00 200,400\n"
+  entries = "land Head: 20m 400,800 700,700 700,900\nbeacon Pier: 500,1000 F G 2M"
+  expect seen(entries, route) == "" and tower(entries, route) == ""
+}
+
+// It reaches 005 at 1:46.72.
+test "a light changes once as the boat drifts across a sector's limit" {
+  route = "course: 0:00 -87,-996  5:00 -9,-100\n"
+  expect seen("beacon Pier: 0,0 Oc 6s 12m 6M W 355-005 R 005-015", route) == "W 0-1068, R 1068-3000"
+  expect seen("beacon Pier: 0,0 Oc 6s 12m 6M W 355-005", route) == "W 0-1067"
+}
+
+// It comes 10 cm inside the range, for 13.608 m on each side of its middle.
+test "a light comes and goes once as the boat grazes its range" {
+  expect seen("buoy A: 0,0 Q 0.5M", "course: 0:00 531.54,758.72  5:00 579.54,722.72\n")
+    == "W 820-2180"
 }
 
 type Spot = Int where 1 <= it <= 10
