@@ -23,11 +23,11 @@ spec fn sails_leg(poses: [Pose], from: Waypoint, to: Waypoint) -> Bool {
     and every tick in from.time..to.time { is_on_time(poses[tick].place, from, to, tick) }
 }
 
-// Whether the place is within a centimeter, east and north, of where a steady speed would put it.
+// Whether the place is exactly where a steady speed would put it.
 spec fn is_on_time(place: Point, from: Waypoint, to: Waypoint, tick: Int) -> Bool {
   (gone, left) = (tick - from.time, to.time - tick)
-  (place.x * (gone + left) - from.place.x * left - to.place.x * gone).abs() < gone + left
-    and (place.y * (gone + left) - from.place.y * left - to.place.y * gone).abs() < gone + left
+  place.x * (gone + left) == from.place.x * left + to.place.x * gone
+    and place.y * (gone + left) == from.place.y * left + to.place.y * gone
 }
 
 // The bow swings for this many ticks on each side of a waypoint.

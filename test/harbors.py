@@ -91,6 +91,30 @@ def far_flung(rng):
     return harbor
 
 
+def along_edges(rng):
+    """A slow boat that follows the edges of a shadow, two sectors and a range, or drifts across them."""
+    way = rng.choice([(1, 2), (3, 4), (-2, 5), (7, -3), (-4, -3), (1, 1), (1, -1), (-1, -1), (0, -1)])
+    heading, steps = bearing((0, 0), way), rng.randint(7, 20)
+    origin = meters(rng.randint(-90_000, 90_000), rng.randint(-90_000, 90_000))
+
+    def place(forward, aside=0):
+        return (origin[0] + 100 * (forward * way[0] + aside * way[1]),
+                origin[1] + 100 * (forward * way[1] - aside * way[0]))
+
+    harbor = Harbor(rng.choice([10, 10, 1]), [(0, place(0)), (rng.choice([470, 910]), place(steps))], [], [])
+    side, limit = rng.choice([-1, 1]), round(2 * heading) / 2
+    harbor.lands.append(Land(20, [place(150), place(140, 20 * side), place(170, 30 * side)]))
+    middle = place(steps // 2)
+    for rhythm, (spot, miles, sectors) in zip(rng.sample(RHYTHMS, 4), [
+        (place(200), 2, ALL_ROUND_WHITE),
+        (toward(middle, limit, 100), 2, [("W", (limit - 9) % 360, 9), ("R", limit % 360, 9)]),
+        (place(100), 2, [("G", (limit - rng.choice([0, 9])) % 360, 9)]),
+        (toward(middle, heading - 90 * side, 926), 0.5, ALL_ROUND_WHITE),
+    ]):
+        harbor.lights.append(Light(f"No. {len(harbor.lights)}", "beacon", spot, rhythm, 10, miles, sectors))
+    return harbor
+
+
 def crowded(rng):
     """For the chart alone: a channel of up to 40 buoys in pairs, among islets with beacons and names."""
     heading, length = rng.choice([0, 90, rng.uniform(0, 360)]), rng.choice([2000, 7200])

@@ -1,4 +1,4 @@
-"""A plain model of SPEC.md and NOTES.md. Places are in whole centimeters, and times in ticks."""
+"""A plain model of SPEC.md and NOTES.md. Places are in centimeters, and times in ticks."""
 import functools
 import itertools
 import math
@@ -54,6 +54,20 @@ def look_alike(rhythm, other):
     return max(paces) <= 1.25 * min(paces) and (flash_alike or rhythm.split()[0] == other.split()[0])
 
 
+class Position(tuple):
+    """The boat's place, which may be between centimeters. It also keeps its exact fractions."""
+
+    def __new__(cls, x, y, parts):
+        self = super().__new__(cls, (x / parts, y / parts))
+        self.exact = x, y, parts
+        return self
+
+
+def exactly(place):
+    """Its x and y in parts of a centimeter, and how many of those make one."""
+    return place.exact if isinstance(place, Position) else (*place, 1)
+
+
 def bearing(origin, target):
     return math.degrees(math.atan2(target[0] - origin[0], target[1] - origin[1])) % 360
 
@@ -80,13 +94,13 @@ class Land:
 
     def crossings(self, start, end):
         """Yields how far along the line each shore is, as a part and a whole."""
-        x, y = start
-        east, north = end[0] - x, end[1] - y
+        x, y, parts = exactly(start)
+        east, north = end[0] * parts - x, end[1] * parts - y
         for (ax, ay), (bx, by) in self.edges():
             whole = east * (by - ay) - north * (bx - ax)
-            part = (ax - x) * (by - ay) - (ay - y) * (bx - ax)
-            along_shore = (ax - x) * north - (ay - y) * east
-            if whole and 0 <= part / whole <= 1 and 0 <= along_shore / whole <= 1:
+            part = (ax * parts - x) * (by - ay) - (ay * parts - y) * (bx - ax)
+            along_shore = (ax * parts - x) * north - (ay * parts - y) * east
+            if whole and 0 <= part / whole <= 1 and 0 <= along_shore / (whole * parts) <= 1:
                 yield abs(part), abs(whole)
 
     @functools.cache
@@ -113,7 +127,8 @@ class Light:
         return " ".join([notation, letters] + period + extras)
 
     def color_toward(self, boat):
-        seen_on = bearing(boat, self.place)
+        x, y, parts = exactly(boat)
+        seen_on = bearing((x, y), [parts * each for each in self.place])
         for letter, first, width in self.sectors:
             if (seen_on - first) % 360 < width:
                 return COLORS[letter]
@@ -133,10 +148,14 @@ class Harbor:
 
     @functools.cache
     def boat(self, tick):
+        return self.boat_at(tick, 1)
+
+    def boat_at(self, time, steps):
+        """On the course as it's written, at a time in so many steps to a tick."""
         for (start, here), (end, there) in itertools.pairwise(self.stops):
-            if tick <= end:
-                return tuple(a + int((b - a) * (tick - start) / (end - start))
-                             for a, b in zip(here, there))
+            if time <= end * steps:
+                gone, left = time - start * steps, end * steps - time
+                return Position(*(a * left + b * gone for a, b in zip(here, there)), gone + left)
 
     def first_hit(self):
         """The tick in which the boat first comes less than 2 m from a light, and that light."""
@@ -198,11 +217,10 @@ class Harbor:
         return self.obstacle(light, self.boat(tick))
 
     def is_surely_visible(self, light, tick):
-        """All through the tick, and not by its last centimeter of range."""
+        """All through the tick, and not by the last centimeter of a range that fog has shortened."""
         if self.obstacle_at(light, tick) or self.obstacle_at(light, tick + 1):
             return False
-        return not any(self.obstacle(light, place, 1) for place in self.stretch(tick, 16))
+        return not any(self.obstacle(light, place, self.visibility < 10) for place in self.stretch(tick, 16))
 
     def stretch(self, tick, steps):
-        ends = list(zip(self.boat(tick), self.boat(tick + 1)))
-        return [tuple(a + (b - a) * step / steps for a, b in ends) for step in range(steps + 1)]
+        return [self.boat_at(tick * steps + step, steps) for step in range(steps + 1)]
