@@ -26,6 +26,8 @@
 14. A `choices` entry changes only its own light's wrong choices.
 15. I can tell whose each light's label is. It's plainly nearer its own light than any other, or is
     joined to it by a line. While the paper has room, it covers no other label or light.
+16. Apart from its rhythm, a light changes only when the course that I wrote crosses the edge of a
+    shore's shadow, a sector or a range. Nor does a tower flicker.
 
 ## Other rules
 - Land hides a light whatever their heights. A beacon isn't behind the ground that it stands on,
@@ -43,6 +45,8 @@
   and fog fades it, to nothing at twice the visibility. So both stay when their light is out of
   sector or range.
 - A light that's hidden for any part of a tenth of a second is hidden for all of it.
+- A line of sight that just touches a shore is blocked. A boat that's right on a sector's limit is in
+  the sector that starts there, and one that's right at a light's range sees it.
 - A flash lasts 0.5 s and an eclipse 1 s, with gaps of 1 s and 1.5 s in a group. They quicken to
   0.3 s and 0.5 s, with gaps of 0.7 s and 1 s, if the period is tight or the closing pause of an Fl
   or Oc group would be under three gaps. A period is refused only if even that leaves no clear
@@ -95,8 +99,8 @@
   its last answer and that ring stay up.
 - In a shortened lesson's key, a light shows only in the scenes, by playing time. The chart's boat
   waits during a card, and jumps as the next scene starts.
-- A harbor is refused if the boat runs aground, a buoy is on land, two sectors of a light overlap or
-  two lights have the same name.
+- A harbor is refused if the course touches a shore or starts on land, a buoy is on land, two sectors
+  of a light overlap or two lights have the same name.
 - If nothing else is refused, a course that comes less than 2 m from a light is, and no folder is
   made. The message names the first light hit, and the start of that tenth of a second. Of two that
   are hit in the same tenth, it names the earlier in the file.

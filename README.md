@@ -76,13 +76,12 @@ The program reads the harbor, works out one lesson from it, and draws all four f
 lesson. The proofs cover only the middle step. Reading, drawing and writing are only tested.
 
 The lesson records when each light is visible, a tenth of a second at a time, and "visible" below
-means what that record says. It goes by the boat's track rounded to centimeters. It isn't proved that
-a light which could be seen is recorded as visible, or that it shows steadily: one at the very edge
-of a headland or a sector can flicker (see REVIEWS.md).
+means what that record says. It isn't proved that a light which could be seen is recorded as visible,
+and so that it never flickers is only tested.
 
 **The boat**
-- At each tenth of a second, it's within a centimeter, east and north, of where a steady speed along
-  its leg would put it. In a harbor that's accepted, that track never touches a shore.
+- At each tenth of a second, it's exactly where a steady speed along its leg would put it. In a harbor
+  that's accepted, the course never touches a shore.
 - A course is refused for hitting a light if it comes less than 2 m from one, and only then.
 
 **The lights**
@@ -131,7 +130,7 @@ of a headland or a sector can flicker (see REVIEWS.md).
 - Which lights are far, and that each light is on the chart once, in its place or its direction.
 - That it's plain whose each label is, and that it covers no other label or light.
 - The colors and labels on a far light's sector limits.
-- That a light which could be seen is recorded as visible.
+- That a light which could be seen is recorded as visible, and that no light or tower flickers.
 - Which rhythms fill the choices that weren't written, and that a `choices` entry changes nothing in
   the four files but its own light's wrong choices.
 - That the pictures and sheets show what was worked out, that fog hides land, that a beacon
@@ -139,9 +138,9 @@ of a headland or a sector can flicker (see REVIEWS.md).
 - That each scene shows what the whole view does then.
 - That a failed save, a kill or a second run never mixes two lessons in one folder.
 
-test/playback.py runs the program on 150 random harbors, with sectors, colors, beacons on land, bays,
-far lights, close shaves, waits and sharp turns. It plays both pictures, reads both sheets, and
-compares them with each other and with a separate model, test/model.py. Lamps, rings, towers, the
+test/playback.py runs the program on 190 random harbors, with sectors, colors, beacons on land, bays,
+far lights, close shaves, waits, sharp turns, and courses along the edges of shadows, sectors and
+ranges. It plays both pictures, reads both sheets, and compares them with each other and with a separate model, test/model.py. Lamps, rings, towers, the
 edges of land and the chart's boat have to be within 1.5 pixels. `HARBORS=500` in its environment
 makes it try more. It also shortens each lesson, and compares every tenth of a second of that with
 the whole one. Most lights get written choices, and each lesson is compared with the one without them.

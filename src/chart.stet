@@ -190,7 +190,7 @@ fn labels(paper: Projection, plan: Lesson, marks: [Mark], limits: [Limit]) -> Ht
   var never_hidden = marks.map(mark => mark.patch), taken = copy never_hidden
   for mark in marks { taken.append(arc_patches(mark, 95.0)) }
   for step in 0..=100 {
-    on_course = scene.course.pose(scene.course.duration() * step / 100).place
+    on_course = scene.course.pose(scene.course.duration() * step / 100).place.rounded()
     taken.push(Patch { center: paper.spot(on_course), width: 5.0, height: 5.0 })
   }
 
@@ -372,7 +372,7 @@ fn leader(from: Spot, to: Spot, color: Str) -> Html {
 
 fn number_patch(paper: Projection, route: Course, card: Card) -> Patch {
   Patch {
-    center: paper.spot(route.pose(card.question.span.start).place),
+    center: paper.spot(route.pose(card.question.span.start).place.rounded()),
     width: 18.0,
     height: 18.0,
   }
@@ -440,9 +440,9 @@ fn played_stretch(paper: Projection, route: Course, passage: Span) -> Html {
   }
 
   times.push(passage.end)
-  track = times.map(tick => pair(paper.spot(route.pose(tick).place))).join("L")
+  track = times.map(tick => pair(paper.spot(route.pose(tick).place.rounded()))).join("L")
   bars = [route.pose(passage.start), route.pose(passage.end)].map(pose => {
-    spot = paper.spot(pose.place)
+    spot = paper.spot(pose.place.rounded())
     "M{pair(spot.toward(pose.heading - 90.0, 15.0))}L{pair(spot.toward(pose.heading + 90.0, 15.0))}"
   })
 
@@ -455,7 +455,7 @@ fn played_stretch(paper: Projection, route: Course, passage: Span) -> Html {
 fn boat(paper: Projection, route: Course, film: Reel) -> Html {
   turning = Motion(route.span(), 1, tick => [route.pose(tick).heading])
   sailing = Motion(route.span(), 1, tick => {
-    spot = paper.spot(route.pose(tick).place)
+    spot = paper.spot(route.pose(tick).place.rounded())
     [spot.x, spot.y]
   })
 

@@ -5,9 +5,11 @@ fn through(stops: [(Int, Int, Int)]) -> Course {
 test "the boat reaches each waypoint on time, at a steady speed" {
   course = through([(0, 0, 0), (100, 0, 1000), (300, -1000, 1000)])
   expect course.duration() == 300
-  expect course.stretch(99) == Segment { from: Point { x: 0, y: 990 }, to: Point { x: 0, y: 1000 } }
-  expect course.pose(200).place == Point { x: -500, y: 1000 }
-  expect course.pose(300).place == Point { x: -1000, y: 1000 }
+  stretch = course.stretch(99)
+  expect [stretch.from.rounded(), stretch.to.rounded()]
+    == [Point { x: 0, y: 990 }, Point { x: 0, y: 1000 }]
+  expect course.pose(200).place.rounded() == Point { x: -500, y: 1000 }
+  expect course.pose(300).place.rounded() == Point { x: -1000, y: 1000 }
 }
 
 test "the bow swings smoothly, and the short way through north" {

@@ -10,9 +10,38 @@ pub type Height = Int where 1 <= it <= 5000  // Meters above the sea.
 pub data Point { x: Coordinate, y: Coordinate }
 pub data Segment { from: Point, to: Point }
 
-pub fn Point.meters_to(self, other: Point) -> F64 {
-  F64(other.x - @x).hypot(F64(other.y - @y)) / F64(cm_per_meter)
+// The boat's place, in parts of a centimeter. If it were rounded, it would zigzag across any edge
+// that the course follows. A leg has as many parts as it has ticks.
+pub data Position { x: FineCoordinate, y: FineCoordinate, parts: Parts }
+type FineCoordinate = Int where -1_440_000_000_000 <= it <= 1_440_000_000_000
+type Parts = Int where 1 <= it <= 144_000
+
+pub data Stretch { from: Position, to: Position }
+
+pub fn Point.position(self) -> Position { Position { x: @x, y: @y, parts: 1 } }
+pub fn Segment.stretch(self) -> Stretch { Stretch { from: @from.position(), to: @to.position() } }
+
+// It's only for drawing.
+pub fn Position.rounded(self) -> Point { Point { x: @x / @parts, y: @y / @parts } }
+
+// How far east and north a point is, in the position's parts.
+pub fn Position.offset_to(self, point: Point) -> (Int, Int) {
+  (point.x * @parts - @x, point.y * @parts - @y)
 }
+
+pub fn Position.meters_to(self, point: Point) -> F64 {
+  (east, north) = @offset_to(point)
+  F64(east).hypot(F64(north)) / F64(cm_per_meter * @parts)
+}
+
+// In degrees clockwise from north.
+pub fn Position.bearing_to(self, point: Point) -> F64 {
+  (east, north) = @offset_to(point)
+  F64(east).atan2(F64(north)).to_degrees().floor_mod(360.0)
+}
+
+pub fn Point.meters_to(self, other: Point) -> F64 { @position().meters_to(other) }
+pub fn Point.bearing_to(self, other: Point) -> F64 { @position().bearing_to(other) }
 
 // From its nearest point.
 pub fn Segment.meters_to(self, point: Point) -> F64 {
@@ -22,11 +51,6 @@ pub fn Segment.meters_to(self, point: Point) -> F64 {
   left = across(@from, @to)
   area = F64((left.measure(point) - left.measure(@from)).abs()) / F64(cm_per_meter * cm_per_meter)
   area / @from.meters_to(@to)
-}
-
-// In degrees clockwise from north.
-pub fn Point.bearing_to(self, other: Point) -> F64 {
-  F64(other.x - @x).atan2(F64(other.y - @y)).to_degrees().floor_mod(360.0)
 }
 
 // The shorter turn from one bearing to another, which is positive to the right.
@@ -58,13 +82,13 @@ pub fn Segment.side_of(self, point: Point) -> Int {
     == ((@to.x - @from.x) * (point.y - @from.y) - (@to.y - @from.y) * (point.x - @from.x)).sign()
 
   left = across(@from, @to)
-  (left.measure(point) - left.measure(@from)).sign()
+  Int((left.measure(point) - left.measure(@from)).sign())
 }
 
 pub fn Segment.touches(self, other: Segment) -> Bool {
   claim result or are_apart(self, other)
 
-  fan = Fan { lamp: @from, height: 1, stretch: self }
+  fan = Fan { lamp: @from, height: 1, stretch: @stretch() }
   if not fan.clears(other, 1) { return true }
   prove every at: Weights { not strikes(fan, other, 1, at) } by {
     no_beam_strikes_a_cleared_wall(fan, other, 1, at)
@@ -76,55 +100,90 @@ pub fn Segment.touches(self, other: Segment) -> Bool {
 // Whether they have no point in common. A fan from a segment's own end is just that segment.
 pub spec fn are_apart(one: Segment, other: Segment) -> Bool {
   every at: Weights {
-    not strikes(Fan { lamp: one.from, height: 1, stretch: one }, other, 1, at)
+    not strikes(Fan { lamp: one.from, height: 1, stretch: one.stretch() }, other, 1, at)
   }
 }
 
 // All the beams from a lamp to a stretch of the boat's track. Each slopes down from the lamp's
 // height to the sea.
-pub data Fan { lamp: Point, height: Height, stretch: Segment }
+pub data Fan { lamp: Point, height: Height, stretch: Stretch }
 
 // Whether every beam misses a wall that's `top` meters high. A wall as high as the lamp stops any
 // beam that reaches it.
 pub fn Fan.clears(self, wall: Segment, top: Height) -> Bool {
   // Two flat convex shapes that don't meet have a gap across one of their sides, or else they lie
   // on one line, and have a gap along it.
-  @has_gap(wall, top, across(@stretch.from, @lamp))
+  @is_boxed_off(wall)
+    or @has_gap(wall, top, athwart(@stretch.from, @lamp.position()))
     or @has_gap(wall, top, across(wall.from, wall.to))
-    or @has_gap(wall, top, across(@stretch.to, @lamp))
-    or @has_gap(wall, top, across(@stretch.from, @stretch.to))
+    or @has_gap(wall, top, athwart(@stretch.to, @lamp.position()))
+    or @has_gap(wall, top, athwart(@stretch.from, @stretch.to))
     or @has_gap(wall, top, Axis { x: 1, y: 0 })
     or @has_gap(wall, top, Axis { x: 0, y: 1 })
 }
 
-type Offset = Int where -20_000_000 <= it <= 20_000_000
+// This settles most walls, and much sooner than the wide arithmetic of a gap does.
+inline fn Fan.is_boxed_off(self, wall: Segment) -> Bool {
+  (from, to) = (@stretch.from, @stretch.to)
+  (west, east) = (min(wall.from.x, wall.to.x), max(wall.from.x, wall.to.x))
+  (south, north) = (min(wall.from.y, wall.to.y), max(wall.from.y, wall.to.y))
+  (@lamp.x < west and from.x < west * from.parts and to.x < west * to.parts)
+    or (@lamp.x > east and from.x > east * from.parts and to.x > east * to.parts)
+    or (@lamp.y < south and from.y < south * from.parts and to.y < south * to.parts)
+    or (@lamp.y > north and from.y > north * from.parts and to.y > north * to.parts)
+}
+
+type Offset = Int where -414_720_000_000_000_000 <= it <= 414_720_000_000_000_000
 data Axis { x: Offset, y: Offset }
 
 // Points to the left of the line from one point to the other.
-fn across(from: Point, to: Point) -> Axis { Axis { x: from.y - to.y, y: to.x - from.x } }
+fn across(from: Point, to: Point) -> Axis { athwart(from.position(), to.position()) }
 
-fn Axis.measure(self, point: Point) -> Int { @x * point.x + @y * point.y }
+fn athwart(from: Position, to: Position) -> Axis {
+  Axis { x: from.y * to.parts - to.y * from.parts, y: to.x * from.parts - from.x * to.parts }
+}
+
+fn Axis.measure(self, point: Point) -> i128 { @measure_parts(point.position()) }
+fn Axis.measure_parts(self, place: Position) -> i128 { i128(@x) * place.x + i128(@y) * place.y }
 fn Axis.reversed(self) -> Axis { Axis { x: -@x, y: -@y } }
 
-fn Fan.has_gap(self, wall: Segment, top: Height, axis: Axis) -> Bool {
+inline fn Fan.has_gap(self, wall: Segment, top: Height, axis: Axis) -> Bool {
   @falls_short(wall, top, axis) or @falls_short(wall, top, axis.reversed())
 }
 
 // Whether, along the axis, all of the fan that's no higher than `top` comes before all of the wall.
-fn Fan.falls_short(self, wall: Segment, top: Height, axis: Axis) -> Bool {
+inline fn Fan.falls_short(self, wall: Segment, top: Height, axis: Axis) -> Bool {
   start = min(axis.measure(wall.from), axis.measure(wall.to))
-  boat = max(axis.measure(@stretch.from), axis.measure(@stretch.to)) - start
   lamp = axis.measure(@lamp) - start
-  boat < 0 and top * lamp + (@height - top) * boat < 0
+  @beam_falls_short(@stretch.from, top, axis, start, lamp)
+    and @beam_falls_short(@stretch.to, top, axis, start, lamp)
 }
 
-// Names a point of a fan and a point of a wall, each as a weighted average of its corners.
-pub data Weights { lamp: Size, boat_from: Size, boat_to: Size, wall_from: Size, wall_to: Size }
+inline fn Fan.beam_falls_short(
+  self,
+  end: Position,
+  top: Height,
+  axis: Axis,
+  start: i128,
+  lamp: i128,
+) -> Bool {
+  boat = axis.measure_parts(end) - start * end.parts
+  boat < 0 and (lamp < 0 or (top < @height and top * end.parts * lamp + (@height - top) * boat < 0))
+}
+
+// Names a point of a fan and a point of a wall, each as a weighted average of its corners. A
+// position's weight is for each of its parts.
+pub spec data Weights { lamp: Int, boat_from: Int, boat_to: Int, wall_from: Int, wall_to: Int }
 
 // Whether those are the same point of the chart, with the beam no higher than `top` there.
 pub spec fn strikes(fan: Fan, wall: Segment, top: Int, at: Weights) -> Bool {
-  total = at.lamp + at.boat_from + at.boat_to
-  total > 0
+  total = at.lamp + at.boat_from * fan.stretch.from.parts + at.boat_to * fan.stretch.to.parts
+  at.lamp >= 0
+    and at.boat_from >= 0
+    and at.boat_to >= 0
+    and at.wall_from >= 0
+    and at.wall_to >= 0
+    and total > 0
     and total == at.wall_from + at.wall_to
     and at.lamp * fan.lamp.x + at.boat_from * fan.stretch.from.x + at.boat_to * fan.stretch.to.x
       == at.wall_from * wall.from.x + at.wall_to * wall.to.x
@@ -136,10 +195,10 @@ pub spec fn strikes(fan: Fan, wall: Segment, top: Int, at: Weights) -> Bool {
 pub proof fn no_beam_strikes_a_cleared_wall(fan: Fan, wall: Segment, top: Height, at: Weights) {
   claim if fan.clears(wall, top) { not strikes(fan, wall, top, at) }
 
-  gap_separates(fan, wall, top, at, across(fan.stretch.from, fan.lamp))
+  gap_separates(fan, wall, top, at, athwart(fan.stretch.from, fan.lamp.position()))
   gap_separates(fan, wall, top, at, across(wall.from, wall.to))
-  gap_separates(fan, wall, top, at, across(fan.stretch.to, fan.lamp))
-  gap_separates(fan, wall, top, at, across(fan.stretch.from, fan.stretch.to))
+  gap_separates(fan, wall, top, at, athwart(fan.stretch.to, fan.lamp.position()))
+  gap_separates(fan, wall, top, at, athwart(fan.stretch.from, fan.stretch.to))
   gap_separates(fan, wall, top, at, Axis { x: 1, y: 0 })
   gap_separates(fan, wall, top, at, Axis { x: 0, y: 1 })
 }
@@ -155,17 +214,33 @@ proof fn shortfall_separates(fan: Fan, wall: Segment, top: Height, at: Weights, 
   claim if fan.falls_short(wall, top, axis) { not strikes(fan, wall, top, at) }
 
   if fan.falls_short(wall, top, axis) and strikes(fan, wall, top, at) {
-    lamp = axis.measure(fan.lamp)
-    from = axis.measure(fan.stretch.from)
-    to = axis.measure(fan.stretch.to)
+    (from, to) = (fan.stretch.from, fan.stretch.to)
     start = min(axis.measure(wall.from), axis.measure(wall.to))
-    on_beam = at.lamp * lamp + at.boat_from * from + at.boat_to * to
+    lamp = axis.measure(fan.lamp) - start
+    first = axis.measure_parts(from) - start * from.parts
+    last = axis.measure_parts(to) - start * to.parts
+    on_beam = at.lamp * axis.measure(fan.lamp)
+      + at.boat_from * axis.measure_parts(from)
+      + at.boat_to * axis.measure_parts(to)
     on_wall = at.wall_from * axis.measure(wall.from) + at.wall_to * axis.measure(wall.to)
-    afloat = at.boat_from + at.boat_to
+    afloat = at.boat_from * from.parts + at.boat_to * to.parts
 
     // One point has one measure, but the wall's is at least `start`, and the beam's is less.
     prove on_beam == on_wall
     prove on_wall >= (at.lamp + afloat) * start
-    prove on_beam <= at.lamp * lamp + afloat * max(from, to)
+    boat = at.boat_from * first + at.boat_to * last
+    prove on_beam == (at.lamp + afloat) * start + at.lamp * lamp + boat
+    prove if afloat > 0 { boat < 0 }
+    if lamp >= 0 {
+      margin = fan.height - top
+      prove at.boat_from * (top * from.parts * lamp + margin * first)
+          + at.boat_to * (top * to.parts * lamp + margin * last)
+        < 0
+      prove top * afloat * lamp + margin * boat < 0
+      prove margin * at.lamp * lamp <= top * afloat * lamp
+      prove margin * (at.lamp * lamp + boat) < 0
+    }
+
+    prove at.lamp * lamp + boat < 0
   }
 }

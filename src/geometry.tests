@@ -29,13 +29,37 @@ test "a high wall is cleared just when it's wholly outside the fan's triangle" (
   [lamp, a, b, c, d] = places.map(place => point(place)) else panic("there are five")
   is_inside = (side(lamp, a, c) + side(a, b, c) + side(b, lamp, c)).abs() == 3
   is_struck = is_inside or meet(lamp, a, c, d) or meet(a, b, c, d) or meet(b, lamp, c, d)
-  fan = Fan { lamp, height: 7, stretch: Segment { from: a, to: b } }
+  fan = Fan { lamp, height: 7, stretch: Segment { from: a, to: b }.stretch() }
   expect fan.clears(Segment { from: c, to: d }, 7) == not is_struck
-  expect fan.stretch.touches(Segment { from: c, to: d }) == meet(a, b, c, d)
+  expect Segment { from: a, to: b }.touches(Segment { from: c, to: d }) == meet(a, b, c, d)
 }
 
+type Few = Int where 1 <= it <= 3
+
+test "a fan to places between centimeters is cleared as it would be on a larger chart" (
+  places: [(Near, Near); 5],
+  parts: (Few, Few),
+  top: Few,
+) {
+  [lamp, a, b, c, d] = places.map(place => point(place)) else panic("there are five")
+  scale = parts.0 * parts.1
+  stretch = Stretch {
+    from: Position { x: a.x, y: a.y, parts: parts.0 },
+    to: Position { x: b.x, y: b.y, parts: parts.1 },
+  }
+
+  enlarged = Segment { from: times(parts.1, a), to: times(parts.0, b) }.stretch()
+  expect Fan { lamp, height: 6, stretch }.clears(Segment { from: c, to: d }, top + 3)
+    == Fan { lamp: times(scale, lamp), height: 6, stretch: enlarged }.clears(
+      Segment { from: times(scale, c), to: times(scale, d) },
+      top + 3,
+    )
+}
+
+fn times(scale: Int, place: Point) -> Point { Point { x: scale * place.x, y: scale * place.y } }
+
 test "a beam passes over a wall only while it's higher" {
-  fan = Fan { lamp: point((0, 4)), height: 40, stretch: segment((0, -4), (0, -4)) }
+  fan = Fan { lamp: point((0, 4)), height: 40, stretch: segment((0, -4), (0, -4)).stretch() }
   expect fan.clears(segment((-1, 2), (1, 2)), 29)
   expect not fan.clears(segment((-1, 2), (1, 2)), 30)
   expect not fan.clears(segment((-1, -2), (1, -2)), 29)

@@ -3,7 +3,7 @@ import ./choices
 import ./course { Course, Waypoint, Waypoints }
 import ./entries { Entry, Mistake }
 import ./fog { Fog, Weather }
-import ./geometry { Point, Segment }
+import ./geometry { Fan, Point, Segment }
 import ./harbor { Bearing, Color, Harbor, Kind, Land, Light, Sector, full_circle }
 import ./rhythm { Rhythm }
 import ./ticks
@@ -191,11 +191,11 @@ fn bearings(word: Str) -> (Bearing, Bearing)? {
 
 // What's visible is worked out by the shores that a beam crosses, so the boat has to stay at sea.
 spec fn stays_off(route: Course, land: Land) -> Bool {
-  not land.holds(route.poses[0].place) and every tick in 1..route.poses.size {
+  not land.holds(route.waypoints[0].place) and every at in 1..route.waypoints.size {
     every edge in land.shore {
       geometry.are_apart(edge, Segment {
-        from: route.poses[tick - 1].place,
-        to: route.poses[tick].place,
+        from: route.waypoints[at - 1].place,
+        to: route.waypoints[at].place,
       })
     }
   }
@@ -204,16 +204,29 @@ spec fn stays_off(route: Course, land: Land) -> Bool {
 fn check_afloat(route: Course, land: Land) {
   claim if succeeds { stays_off(route, land) }
 
-  for tick in 0..route.duration() {
-    stretch = route.stretch(tick)
-    if (tick == 0 and land.holds(stretch.from)) or land.shore.any(edge => edge.touches(stretch)) {
-      where_aground: Text = if land.name.is_empty() { "" } else { " on {land.name}" }
-      fail Mistake {
-        line: none,
-        message: "the boat runs aground{where_aground} at {ticks.as_clock(tick)}",
-      }
+  if land.holds(route.waypoints[0].place) { fail aground(land, 0) }
+  for at in 1..route.waypoints.size {
+    (from, to) = (route.waypoints[at - 1], route.waypoints[at])
+    leg = Segment { from: from.place, to: to.place }
+    if land.shore.any(edge => edge.touches(leg)) {
+      fail aground(land, tick_aground(route, from, land))
     }
   }
+}
+
+fn tick_aground(route: Course, from: Waypoint, land: Land) -> Int {
+  var tick = from.time
+  loop {
+    // A fan from the start of the leg is just the part of it that's been sailed.
+    sailed = Fan { lamp: from.place, height: 1, stretch: route.stretch(tick) }
+    if land.shore.any(edge => not sailed.clears(edge, 1)) { return tick }
+    tick += 1
+  }
+}
+
+fn aground(land: Land, tick: Int) -> Mistake {
+  place: Text = if land.name.is_empty() { "" } else { " on {land.name}" }
+  Mistake { line: none, message: "the boat runs aground{place} at {ticks.as_clock(tick)}" }
 }
 
 fn check_footing(light: Light, land: Land) {

@@ -2,7 +2,7 @@
 import ./camera
 import ./course { Pose }
 import ./fog
-import ./geometry { Fan, Height, Point, Segment, Weights }
+import ./geometry { Fan, Height, Position, Segment, Stretch, Weights }
 import ./harbor { Bearing, Color, Harbor, Land, Light, full_circle }
 import ./ticks { Span }
 
@@ -70,7 +70,7 @@ fn follow(scene: Harbor, light: Light) -> Trace {
 spec fn may_show(scene: Harbor, light: Light, tick: Int) -> Bool {
   from = scene.course.poses.get(tick)?.place else return false
   to = scene.course.poses.get(tick + 1)?.place else return false
-  fan = Fan { lamp: light.place, height: light.height, stretch: Segment { from, to } }
+  fan = Fan { lamp: light.place, height: light.height, stretch: Stretch { from, to } }
   range = min(light.range.units * 1852, scene.fog.reach(light.range))
   is_within(range, light, from) and is_within(range, light, to) and every land in scene.lands {
     misses(fan, land.shore, if land.holds(light.place) { land.height } else { light.height })
@@ -92,10 +92,10 @@ spec fn never_crosses_from(side: Int, fan: Fan, shore: [Segment]) -> Bool {
   }
 }
 
-spec fn is_within(range: Int, light: Light, boat: Point) -> Bool {
-  east = light.place.x - boat.x
-  north = light.place.y - boat.y
-  east * east + north * north <= range * range
+spec fn is_within(range: Int, light: Light, boat: Position) -> Bool {
+  east = light.place.x * boat.parts - boat.x
+  north = light.place.y * boat.parts - boat.y
+  east * east + north * north <= (range * boat.parts) * (range * boat.parts)
 }
 
 spec fn misses(fan: Fan, shore: [Segment], top: Int) -> Bool {
@@ -153,12 +153,12 @@ fn clears_from(side: Int, fan: Fan, shore: [Segment]) -> Bool {
   clears_shore(fan, shore.filter(edge => edge.side_of(fan.lamp) == side), fan.height)
 }
 
-fn is_near(light: Light, boat: Point, reach: Int) -> Bool {
+fn is_near(light: Light, boat: Position, reach: Int) -> Bool {
   claim result == is_within(reach, light, boat)
 
-  east = light.place.x - boat.x
-  north = light.place.y - boat.y
-  east * east + north * north <= reach * reach
+  (east, north) = boat.offset_to(light.place)
+  limit = reach * boat.parts
+  i128(east) * east + i128(north) * north <= i128(limit) * limit
 }
 
 // The color is that of the sector where the stretch starts. It's none if any of it is unlit. It
@@ -181,7 +181,7 @@ fn sight(light: Light, from: Pose, to: Pose, earlier: Sighting?) -> Sighting? {
   }
 }
 
-fn level_from(boat: Point, light: Light) -> i16 {
+fn level_from(boat: Position, light: Light) -> i16 {
   level = camera.level(F64(light.height), boat.meters_to(light.place))
   i16(level.round().to_int() else panic("a level is in the picture"))
 }

@@ -86,6 +86,15 @@ test "a light changes once as the boat drifts across a sector's limit" {
   expect seen("beacon Pier: 0,0 Oc 6s 12m 6M W 355-005", route) == "W 0-1067"
 }
 
+// Only these limits pass through other whole centimeters.
+test "a boat that runs right along a limit is in the sector that starts there" {
+  eighth = each(0..8)
+  (east, north) = [(0, 1), (1, 1), (1, 0), (1, -1), (0, -1), (-1, -1), (-1, 0), (-1, 1)][eighth]
+  route = "course: 0:00 {-997 * east},{-997 * north}  0:07 {-13 * east},{-13 * north}\n"
+  sectors = "W {(45 * eighth + 350) % 360}-{45 * eighth} R {45 * eighth}-{45 * eighth + 10}"
+  expect seen("beacon A: 0,0 Q 9M {sectors}", route) == "R 0-70"
+}
+
 // It comes 10 cm inside the range, for 13.608 m on each side of its middle.
 test "a light comes and goes once as the boat grazes its range" {
   expect seen("buoy A: 0,0 Q 0.5M", "course: 0:00 531.54,758.72  5:00 579.54,722.72\n")

@@ -6,7 +6,7 @@ import ./animation { Motion }
 import ./camera
 import ./course { Course }
 import ./fog { Fog }
-import ./geometry { Point, Segment }
+import ./geometry { Point, Position }
 import ./harbor { Harbor, Land }
 import ./reel { Reel }
 
@@ -114,13 +114,14 @@ fn bearings_spanned(route: Course, land: Land) -> List<Spread> {
 }
 
 // Goes along the skyline from left to right, and back along the waterline.
-fn corners(land: Land, weather: Fog, boat: Point, spread: Spread, columns: Int) -> List<F64> {
+fn corners(land: Land, weather: Fog, boat: Position, spread: Spread, columns: Int) -> List<F64> {
+  shore = land.shore.map(edge => (offset(boat, edge.from), offset(boat, edge.to)))
   var skyline = List<F64>(), waterline = List<F64>()
   for column in 0..=columns {
     // Columns crowd toward each end to round it off, and stop a hair short of only grazing it.
     across = 0.5 - 0.49999 * (pi * F64(column) / F64(columns)).cos()
     bearing = spread.left + (spread.right - spread.left) * across
-    (top, foot) = profile(land, weather, boat, bearing)
+    (top, foot) = profile(land, shore, weather, boat, bearing)
     skyline.extend([bearing * camera.pixels_per_degree, top])
     waterline.extend([foot, bearing * camera.pixels_per_degree])
   }
@@ -129,18 +130,25 @@ fn corners(land: Land, weather: Fog, boat: Point, spread: Spread, columns: Int) 
 }
 
 // The y of the land's top and of its foot on one bearing. Land is higher where it's deeper.
-fn profile(land: Land, weather: Fog, boat: Point, bearing: F64) -> (F64, F64) {
+fn profile(
+  land: Land,
+  shore: [(Meters, Meters)],
+  weather: Fog,
+  boat: Position,
+  bearing: F64,
+) -> (F64, F64) {
   ahead = Meters { east: bearing.to_radians().sin(), north: bearing.to_radians().cos() }
-  crossings = land.shore.filter_map(edge => crossing(edge, boat, ahead)).sorted_by(meters => meters)
+  crossings =
+    shore.filter_map(((from, to)) => crossing(from, to, ahead)).sorted_by(meters => meters)
   foot = camera.level(0.0, crossings.first() else F64.infinity())
-  origin = offset(Point { x: 0, y: 0 }, boat)
+  origin = offset(boat, Point { x: 0, y: 0 })
   slope_length = 4.0 * F64(land.height)
   var top = foot
   for at in 1..crossings.size by 2 {
     depth = crossings[at] - crossings[at - 1]
     crest = crossings[at - 1] + min(depth / 2.0, slope_length)
     share = (1.0 - (-depth / slope_length).exp()).sqrt()
-      * hilliness(origin.east + crest * ahead.east, origin.north + crest * ahead.north)
+      * hilliness(crest * ahead.east - origin.east, crest * ahead.north - origin.north)
     rise = foot - camera.level(F64(land.height) * share, crest)
     top = min(top, foot - rise * share_out_of_fog(weather, crossings[at - 1]))
   }
@@ -161,23 +169,23 @@ fn hilliness(east: F64, north: F64) -> F64 {
 
 data Meters { east: F64, north: F64 }
 
-fn offset(from: Point, to: Point) -> Meters {
-  scale = F64(geometry.cm_per_meter)
-  Meters { east: F64(to.x - from.x) / scale, north: F64(to.y - from.y) / scale }
+fn offset(from: Position, to: Point) -> Meters {
+  (east, north) = from.offset_to(to)
+  scale = F64(geometry.cm_per_meter * from.parts)
+  Meters { east: F64(east) / scale, north: F64(north) / scale }
 }
 
 fn Meters.cross(self, other: Meters) -> F64 { @east * other.north - @north * other.east }
 
 // How far off a line of sight crosses an edge, if it does.
-fn crossing(edge: Segment, boat: Point, ahead: Meters) -> F64? {
-  (from, to) = (offset(boat, edge.from), offset(boat, edge.to))
+fn crossing(from: Meters, to: Meters, ahead: Meters) -> F64? {
   if (ahead.cross(from) > 0.0) == (ahead.cross(to) > 0.0) { return none }
   meters = from.cross(to) / (ahead.cross(to) - ahead.cross(from))
   if meters > 0.0 { meters } else { none }
 }
 
-fn nearest(land: Land, boat: Point) -> F64 {
+fn nearest(land: Land, boat: Position) -> F64 {
   var least = F64.infinity()
-  for edge in land.shore { least = min(least, edge.meters_to(boat)) }
+  for edge in land.shore { least = min(least, edge.meters_to(boat.rounded())) }
   least
 }
