@@ -30,6 +30,24 @@ test "a beacon shines over its own shore, but not from the far side of its headl
   expect seen("beacon A: 500,1000 Q 30m 9M" + headland) == ""
 }
 
+const low_quay = """
+  land Quay: 2m -300,0 300,0 300,400 -300,400
+  beacon Rear: 30,200 Iso R 4s 10m 5M
+  """
+
+test "a beacon and its tower show over a shore that's below the eye, however near the boat is" {
+  toward = "course: 0:00 0,-400  3:00 0,-10\n"
+  expect seen(low_quay, toward) == "R 0-1800" and tower(low_quay, toward) == "0-1800"
+  expect seen(low_quay, "course: 0:00 -280,-40  2:00 0,-40\n") == "R 0-1200"
+}
+
+// Back's beam is 5 m up at the shore.
+test "a higher shore hides it only where the line to the eye is at or below the land's height" {
+  quay = "course: 0:00 -500,-80  2:00 -200,-80\nland Quay: 5m -600,0 600,0 600,400 -600,400\n"
+  expect seen("beacon Front: 30,190 Iso R 4s 10m 5M", quay) == "R 0-1200"
+  expect seen("beacon Back: 300,200 Fl G 3s 10m 5M", quay) == ""
+}
+
 // The coast runs west from the beacon, round a bay, and back out as far as 500,500.
 test "nor over another headland of the coast that it stands on" {
   coast = "land: 1m 900,990 900,1100 -900,1100 -900,500 500,500 -800,600 -800,990"
