@@ -137,3 +137,19 @@ test "a spit's shadow matches similar triangles" (
     expect (sighting is none) == (north < y and first <= east * y and last >= west * y)
   }
 }
+
+// The boat closes the shore from 11 m off, at a meter a tick. A rock of any height hides any lamp.
+test "a beacon shows just while the line from its lamp to the eye is above its shore" (
+  ground: Spot,
+  tower_height: Spot,
+  inland: Spot,
+) {
+  (route, lamp) = ("course: 0:00 0,-11  0:01 0,-1\n", ground + tower_height)
+  text = "beacon A: 0,{inland} Q {lamp}m 9M\nland: {ground}m -50,0 50,0 0,90\n"
+  for tick, sighting in trace_all(harbor_file.parse(route + text))[0].sightings {
+    is_above = [11 - tick, 10 - tick].all(off => lamp * off + 3 * inland > ground * (off + inland))
+    expect (sighting is not none) == is_above
+  }
+
+  expect seen(text + "land: 1m -1,-0.1 1,-0.1 0,-0.2", route) == ""
+}

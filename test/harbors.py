@@ -47,6 +47,18 @@ def in_a_bay(rng):
     return Harbor(rng.choice([10, 0.4, 0.2]), stops, [coast], lights)
 
 
+def off_a_quay(rng):
+    """A boat that closes a shore near the height of its eye, and runs along it, under low beacons."""
+    off = rng.choice([5, 20, 40])
+    stops = [(0, meters(rng.randint(-300, -100), -150)), (300, meters(-100, -off)), (600, meters(0, -off))]
+    quay = Land(rng.randint(1, 6), [meters(-500, 0), meters(500, 0), meters(500, 400), meters(-500, 400)])
+    lights = []
+    for rhythm in rng.sample(RHYTHMS, 4):
+        place, height = meters(rng.randint(100, 400), off * rng.randint(0, 5)), quay.height + rng.randint(1, 6)
+        lights.append(Light(f"No. {len(lights)}", "beacon", place, rhythm, height, 5, ALL_ROUND_WHITE))
+    return Harbor(10, stops, [quay, Land(1, [meters(30, -3), meters(60, -3), meters(45, -1)])], lights)
+
+
 def winding(rng):
     """A boat that goes any way, waits and turns sharply, among lights of every kind."""
     harbor = Harbor(rng.choice([10, 20, 3, 1, 0.4]), winding_course(rng), [], [])

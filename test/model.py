@@ -7,6 +7,7 @@ from dataclasses import dataclass
 from fractions import Fraction
 
 COLORS = {"W": "white", "R": "red", "G": "green", "Y": "yellow"}
+EYE_HEIGHT = 3
 
 # Each flash and dark spell in seconds, worked out by hand.
 SPELLS = {
@@ -206,7 +207,7 @@ class Harbor:
             for part, whole in crossings:
                 if not land.holds(light.place):
                     return "land"
-                if light.height * part <= land.height * whole:
+                if EYE_HEIGHT * (whole - part) + light.height * part <= land.height * whole:
                     return "its own land"
             if len({part / whole for part, whole in crossings if part < whole}) > 1:
                 return "another part of its coast"

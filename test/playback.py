@@ -130,6 +130,7 @@ if __name__ == "__main__":
     jobs += [(harbors.close_shaves, seed) for seed in range(20)]
     jobs += [(harbors.far_flung, seed) for seed in range(60)]
     jobs += [(harbors.along_edges, seed) for seed in range(40)]
+    jobs += [(harbors.off_a_quay, seed) for seed in range(20)]
     jobs += [(harbors.crowded, seed) for seed in range(60)]
     jobs += [(harbors.winding, seed) for seed in range(int(os.environ.get("HARBORS", 40)))]
     with multiprocessing.Pool(4) as pool:
