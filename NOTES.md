@@ -31,8 +31,9 @@
 
 ## Other rules
 - Land hides a light whatever their heights. A beacon isn't behind the ground that it stands on,
-  though. As far as the first shore, that land hides it only where the beam has come down to the
-  land's height. Beyond the water, a headland of the same coast hides it like any other land.
+  though. Its beam is the line from the lamp to my eye, 3 m above the sea. As far as the first shore,
+  that land hides it only where the beam is at or below the land's height. Beyond the water, a
+  headland of the same coast hides it like any other land.
 - A look-alike is a light of the same color whose rhythm a student with no stopwatch could take for
   the other. Its pace is within a quarter, and either it has the same notation, or each flash and
   dark spell is within a factor of two. It counts even when it's astern.

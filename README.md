@@ -87,8 +87,9 @@ and so that it never flickers is only tested.
 **The lights**
 - A rhythm's flashes and dark spells add up exactly to its period.
 - A light is never visible beyond its charted range, or its range in the fog.
-- A light is never visible across land, except the land that a beacon stands on. Its beam has to pass
-  above that shore, and can't come back over that land from the sea, unless the shore crosses itself.
+- A light is never visible across land, except the land that a beacon stands on. The line from its
+  lamp to an eye 3 m up has to pass above that shore, and can't come back over that land from the sea,
+  unless the shore crosses itself.
 - Two rhythms are look-alikes just when NOTES.md says so. That includes any two with the same flashes
   and dark spells.
 

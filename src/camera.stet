@@ -1,6 +1,7 @@
 // Where things fall in the view. It's a panorama, so every degree of bearing is equally wide.
 import ./animation { Motion }
 import ./course { Course }
+import ./geometry
 import ./reel { Reel }
 
 // The picture spans this many degrees on each side of the bow.
@@ -11,7 +12,6 @@ const center = F64(half_view) * pixels_per_degree
 const horizon = 340.0
 const sky_room = 240.0
 const sea_room = 130.0
-const eye_height = 3.0
 
 // Pixels for a slope of one in one. It's three times life, so that far lights clear the horizon.
 const vertical_scale = 1720.0
@@ -19,7 +19,7 @@ const vertical_scale = 1720.0
 // The y of something `height` meters above the sea. Near things are squeezed to stay in the
 // picture.
 pub fn level(height: F64, meters_away: F64) -> F64 {
-  rise = height - eye_height
+  rise = height - F64(geometry.eye_height)
   room = if rise > 0.0 { sky_room } else { sea_room }
   horizon - room * (rise * vertical_scale / room).atan2(meters_away).sin()
 }

@@ -6,6 +6,8 @@ pub const meters_per_mile = 1852
 // Centimeters east or north of the chart's origin, up to 100 km.
 pub type Coordinate = Int where -10_000_000 <= it <= 10_000_000
 pub type Height = Int where 1 <= it <= 5000  // Meters above the sea.
+pub const eye_height = 3
+pub const any_height = 5000  // No beam passes over a wall that's so high.
 
 pub data Point { x: Coordinate, y: Coordinate }
 pub data Segment { from: Point, to: Point }
@@ -89,9 +91,9 @@ pub fn Segment.touches(self, other: Segment) -> Bool {
   claim result or are_apart(self, other)
 
   fan = Fan { lamp: @from, height: 1, stretch: @stretch() }
-  if not fan.clears(other, 1) { return true }
-  prove every at: Weights { not strikes(fan, other, 1, at) } by {
-    no_beam_strikes_a_cleared_wall(fan, other, 1, at)
+  if not fan.clears(other, any_height) { return true }
+  prove every at: Weights { not strikes(fan, other, any_height, at) } by {
+    no_beam_strikes_a_cleared_wall(fan, other, any_height, at)
   }
 
   false
@@ -100,17 +102,19 @@ pub fn Segment.touches(self, other: Segment) -> Bool {
 // Whether they have no point in common. A fan from a segment's own end is just that segment.
 pub spec fn are_apart(one: Segment, other: Segment) -> Bool {
   every at: Weights {
-    not strikes(Fan { lamp: one.from, height: 1, stretch: one.stretch() }, other, 1, at)
+    not strikes(Fan { lamp: one.from, height: 1, stretch: one.stretch() }, other, any_height, at)
   }
 }
 
-// All the beams from a lamp to a stretch of the boat's track. Each slopes down from the lamp's
-// height to the sea.
+// All the beams from a lamp to a stretch of the boat's track. Each runs straight from the lamp to
+// the eye.
 pub data Fan { lamp: Point, height: Height, stretch: Stretch }
 
 // Whether every beam misses a wall that's `top` meters high. A wall as high as the lamp stops any
-// beam that reaches it.
+// beam that reaches it, even one that rises to the eye.
 pub fn Fan.clears(self, wall: Segment, top: Height) -> Bool {
+  if top < min(@height, eye_height) { return true }
+
   // Two flat convex shapes that don't meet have a gap across one of their sides, or else they lie
   // on one line, and have a gap along it.
   @is_boxed_off(wall)
@@ -168,7 +172,9 @@ inline fn Fan.beam_falls_short(
   lamp: i128,
 ) -> Bool {
   boat = axis.measure_parts(end) - start * end.parts
-  boat < 0 and (lamp < 0 or (top < @height and top * end.parts * lamp + (@height - top) * boat < 0))
+  boat < 0
+    and (lamp < 0
+      or (top < @height and (top - eye_height) * end.parts * lamp + (@height - top) * boat < 0))
 }
 
 // Names a point of a fan and a point of a wall, each as a weighted average of its corners. A
@@ -177,7 +183,8 @@ pub spec data Weights { lamp: Int, boat_from: Int, boat_to: Int, wall_from: Int,
 
 // Whether those are the same point of the chart, with the beam no higher than `top` there.
 pub spec fn strikes(fan: Fan, wall: Segment, top: Int, at: Weights) -> Bool {
-  total = at.lamp + at.boat_from * fan.stretch.from.parts + at.boat_to * fan.stretch.to.parts
+  afloat = at.boat_from * fan.stretch.from.parts + at.boat_to * fan.stretch.to.parts
+  total = at.lamp + afloat
   at.lamp >= 0
     and at.boat_from >= 0
     and at.boat_to >= 0
@@ -189,7 +196,7 @@ pub spec fn strikes(fan: Fan, wall: Segment, top: Int, at: Weights) -> Bool {
       == at.wall_from * wall.from.x + at.wall_to * wall.to.x
     and at.lamp * fan.lamp.y + at.boat_from * fan.stretch.from.y + at.boat_to * fan.stretch.to.y
       == at.wall_from * wall.from.y + at.wall_to * wall.to.y
-    and at.lamp * fan.height <= top * total
+    and at.lamp * fan.height + afloat * 3 <= top * total
 }
 
 pub proof fn no_beam_strikes_a_cleared_wall(fan: Fan, wall: Segment, top: Height, at: Weights) {
@@ -232,12 +239,12 @@ proof fn shortfall_separates(fan: Fan, wall: Segment, top: Height, at: Weights, 
     prove on_beam == (at.lamp + afloat) * start + at.lamp * lamp + boat
     prove if afloat > 0 { boat < 0 }
     if lamp >= 0 {
-      margin = fan.height - top
-      prove at.boat_from * (top * from.parts * lamp + margin * first)
-          + at.boat_to * (top * to.parts * lamp + margin * last)
+      (margin, rise) = (fan.height - top, top - eye_height)
+      prove at.boat_from * (rise * from.parts * lamp + margin * first)
+          + at.boat_to * (rise * to.parts * lamp + margin * last)
         < 0
-      prove top * afloat * lamp + margin * boat < 0
-      prove margin * at.lamp * lamp <= top * afloat * lamp
+      prove rise * afloat * lamp + margin * boat < 0
+      prove margin * at.lamp * lamp <= rise * afloat * lamp
       prove margin * (at.lamp * lamp + boat) < 0
     }
 

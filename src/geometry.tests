@@ -59,7 +59,7 @@ test "a fan to places between centimeters is cleared as it would be on a larger 
 fn times(scale: Int, place: Point) -> Point { Point { x: scale * place.x, y: scale * place.y } }
 
 test "a beam passes over a wall only while it's higher" {
-  fan = Fan { lamp: point((0, 4)), height: 40, stretch: segment((0, -4), (0, -4)).stretch() }
+  fan = Fan { lamp: point((0, 4)), height: 39, stretch: segment((0, -4), (0, -4)).stretch() }
   expect fan.clears(segment((-1, 2), (1, 2)), 29)
   expect not fan.clears(segment((-1, 2), (1, 2)), 30)
   expect not fan.clears(segment((-1, -2), (1, -2)), 29)

@@ -219,7 +219,7 @@ fn tick_aground(route: Course, from: Waypoint, land: Land) -> Int {
   loop {
     // A fan from the start of the leg is just the part of it that's been sailed.
     sailed = Fan { lamp: from.place, height: 1, stretch: route.stretch(tick) }
-    if land.shore.any(edge => not sailed.clears(edge, 1)) { return tick }
+    if land.shore.any(edge => not sailed.clears(edge, geometry.any_height)) { return tick }
     tick += 1
   }
 }

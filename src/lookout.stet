@@ -2,7 +2,7 @@
 import ./camera
 import ./course { Pose }
 import ./fog
-import ./geometry { Fan, Height, Position, Segment, Stretch, Weights }
+import ./geometry { Fan, Height, Position, Segment, Stretch, Weights, any_height }
 import ./harbor { Bearing, Color, Harbor, Land, Light, full_circle }
 import ./ticks { Span }
 
@@ -73,7 +73,7 @@ spec fn may_show(scene: Harbor, light: Light, tick: Int) -> Bool {
   fan = Fan { lamp: light.place, height: light.height, stretch: Stretch { from, to } }
   range = min(light.range.units * 1852, scene.fog.reach(light.range))
   is_within(range, light, from) and is_within(range, light, to) and every land in scene.lands {
-    misses(fan, land.shore, if land.holds(light.place) { land.height } else { light.height })
+    misses(fan, land.shore, if land.holds(light.place) { land.height } else { any_height })
       and never_comes_ashore(fan, land.shore)
   }
 }
@@ -87,7 +87,7 @@ spec fn never_comes_ashore(fan: Fan, shore: [Segment]) -> Bool {
 spec fn never_crosses_from(side: Int, fan: Fan, shore: [Segment]) -> Bool {
   every edge in shore {
     if edge.side_of(fan.lamp) == side {
-      every at: Weights { not geometry.strikes(fan, edge, fan.height, at) }
+      every at: Weights { not geometry.strikes(fan, edge, any_height, at) }
     }
   }
 }
@@ -106,7 +106,7 @@ spec fn misses(fan: Fan, shore: [Segment], top: Int) -> Bool {
 
 // Land hides a light however tall the light is, unless the light stands on it.
 fn screen_height(land: Land, light: Light) -> Height {
-  if land.holds(light.place) { land.height } else { light.height }
+  if land.holds(light.place) { land.height } else { any_height }
 }
 
 fn is_open(fan: Fan, lands: [Land], tops: [Height]) -> Bool {
@@ -121,7 +121,7 @@ fn is_open(fan: Fan, lands: [Land], tops: [Height]) -> Bool {
     if not clears_shore(fan, land.shore, tops[at]) { return false }
 
     // Only a beam that may pass above this shore can have crossed it.
-    if tops[at] != fan.height and not only_leaves(fan, land.shore) { return false }
+    if tops[at] != any_height and not only_leaves(fan, land.shore) { return false }
   }
 
   true
@@ -150,7 +150,7 @@ fn only_leaves(fan: Fan, shore: [Segment]) -> Bool {
 fn clears_from(side: Int, fan: Fan, shore: [Segment]) -> Bool {
   claim if result { never_crosses_from(side, fan, shore) }
 
-  clears_shore(fan, shore.filter(edge => edge.side_of(fan.lamp) == side), fan.height)
+  clears_shore(fan, shore.filter(edge => edge.side_of(fan.lamp) == side), any_height)
 }
 
 fn is_near(light: Light, boat: Position, reach: Int) -> Bool {
