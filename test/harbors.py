@@ -59,6 +59,14 @@ def off_a_quay(rng):
     return Harbor(10, stops, [quay, Land(1, [meters(30, -3), meters(60, -3), meters(45, -1)])], lights)
 
 
+def isle_sound(rng):
+    """A coast that's close aboard, and curves round behind an island."""
+    coast = [(300, -200), (300, 1200), (-1500, 1200), (-1500, 2500), (1500, 2500), (1500, -200)]
+    isle = [(-120, 650), (120, 650), (120, 900), (-120, 900)]
+    lands = [Land(height, [meters(*corner) for corner in corners]) for height, corners in [(50, coast), (60, isle)]]
+    return Harbor(1, [(0, meters(200, 0)), (1800, meters(200, 300))], lands, [])
+
+
 def winding(rng):
     """A boat that goes any way, waits and turns sharply, among lights of every kind."""
     harbor = Harbor(rng.choice([10, 20, 3, 1, 0.4]), winding_course(rng), [], [])

@@ -171,7 +171,7 @@ class Harbor:
     def far_lights(self):
         legs = list(itertools.pairwise(place for _, place in self.stops))
         squares = {light: min(squared_distance(light.place, *leg) for leg in legs) for light in self.lights}
-        median = statistics.median_low(squares.values())
+        median = statistics.median_low(squares.values() or [0])
         return [light for light, square in squares.items() if square > 185_200**2 and square > 9 * median]
 
     def steady_heading(self, tick):

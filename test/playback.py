@@ -10,6 +10,7 @@ import subprocess
 import chart_checks
 import choice_checks
 import harbors
+import land_checks
 import model
 import quiz_checks
 import reason_checks
@@ -25,7 +26,7 @@ def check_lesson(harbor, folder, rng):
     view_checks.check_layers(view)
     view_checks.check_land(view)
     view_checks.check_fog_hides_land(view)
-    met = view_checks.check_what_shows(view) + view_checks.check_towers(view)
+    met = view_checks.check_what_shows(view) + view_checks.check_towers(view) + land_checks.check_order(view)
 
     sheet, key = ((folder / name).read_text("utf-8") for name in ("questions.txt", "answers.txt"))
     questions = quiz_checks.read_questions(harbor, sheet, key)
@@ -131,6 +132,7 @@ if __name__ == "__main__":
     jobs += [(harbors.far_flung, seed) for seed in range(60)]
     jobs += [(harbors.along_edges, seed) for seed in range(40)]
     jobs += [(harbors.off_a_quay, seed) for seed in range(20)]
+    jobs += [(harbors.isle_sound, 0)]
     jobs += [(harbors.crowded, seed) for seed in range(60)]
     jobs += [(harbors.winding, seed) for seed in range(int(os.environ.get("HARBORS", 40)))]
     with multiprocessing.Pool(4) as pool:

@@ -49,7 +49,7 @@ def read_questions(harbor, sheet, key):
 
 
 def entries_of(harbor, key):
-    return zip(harbor.lights, key.split("(darkness)\n")[1].strip().split("\n\n"), strict=True)
+    return zip(harbor.lights, filter(None, key.split("(darkness)\n")[1].strip().split("\n\n")), strict=True)
 
 
 def check_key(view, key):

@@ -1,6 +1,7 @@
 """Plays an animated SVG as a browser does, for the parts of SVG that the program writes."""
 import bisect
 import colorsys
+import functools
 import math
 import re
 import xml.etree.ElementTree as xml
@@ -80,7 +81,7 @@ class Node:
                 self.animations[name] = Animation(child, self.animations.get(name))
         self.switches.sort(key=lambda switch: switch[0])
         self.written = {
-            name: numbers(self.get(name, "")) for name in ("transform", "opacity", "points")
+            name: numbers(self.get(name, "")) for name in ("transform", "opacity", "stop-opacity", "points")
         }
         self.movers = [node for node in self.line if node.get("transform")]
         self.switched = [node for node in self.line if node.get("display") or node.switches]
@@ -112,6 +113,15 @@ class Node:
         """Its fill or its stroke. A gradient counts as its first color."""
         paint = next((node.get(name) for node in self.line if node.get(name)), "none")
         return self.by_id[paint[5:-1]][0].get("stop-color") if paint.startswith("url") else paint
+
+    def gradient(self, name):
+        """The stops of its fill or its stroke, if that's a gradient."""
+        paint = next(node.get(name) for node in self.line if node.get(name))
+        return self.line[-1].gradients[paint[5:-1]].children if paint.startswith("url") else []
+
+    @functools.cached_property
+    def gradients(self):
+        return {node.get("id"): node for node in self.below("linearGradient")}
 
     def place(self, time=0, point=(0, 0)):
         """Where a point of its own is on the page."""
