@@ -67,6 +67,30 @@ def isle_sound(rng):
     return Harbor(1, [(0, meters(200, 0)), (1800, meters(200, 300))], lands, [])
 
 
+def interlocking(rng):
+    """Two coasts, each with a mole that reaches in front of the other, and an island among them."""
+    heading, size = rng.uniform(0, 360), rng.choice([1, 2, 3])
+
+    def place(east, north):
+        return toward(toward((0, 0), heading + 90, size * east), heading, size * north)
+
+    def coast(side, mole, back):
+        tip, width = -rng.randint(50, 250), rng.choice([5, 20])
+        corners = [(400, mole), (tip, mole), (tip, mole + width), (380, mole + width), (380, back), (-300, back),
+                   (-300, back + 90), (400, back + 90)]
+        return [place(side * east, north) for east, north in corners]
+
+    isle = [place(east, north) for east, north in [(-150, 350), (150, 350), (100, 400), (-100, 420)]]
+    shores = [coast(1, 100, 620), coast(-1, 200, 980), isle]
+    starts = [rng.randrange(len(shore)) for shore in shores]
+    lands = [Land(rng.choice([1, 2, 10, 60]), (shore[start:] + shore[:start])[::rng.choice([1, -1])])
+             for shore, start in zip(shores, starts)]
+    rng.shuffle(lands)
+    stops = [(0, place(rng.randint(-100, 100), -50)), (400, place(0, 20))]
+    beacon = Light("Mole", "beacon", place(0, 102), "Fl 4s", 70, 9, ALL_ROUND_WHITE)
+    return Harbor(rng.choice([100, 10, 3, 1, 0.4]), stops, lands, [beacon])
+
+
 def winding(rng):
     """A boat that goes any way, waits and turns sharply, among lights of every kind."""
     harbor = Harbor(rng.choice([10, 20, 3, 1, 0.4]), winding_course(rng), [], [])

@@ -4,6 +4,8 @@ import itertools
 import math
 from dataclasses import dataclass
 
+import model
+
 
 @dataclass
 class Strip:
@@ -88,4 +90,17 @@ def check_column(harbor, shores, strips, where):
         in_front = [strip for strip in strips[near] if strip.darkness > behind + 0.01]
         assert in_front, where
         met["land in front of another"] += 1
+
+        # Where the same land lies beyond the other too, only its nearer part is in front.
+        before = [meters for meters in ours if meters < theirs[0]]
+        if len(before) % 2 == 0 and ours[len(before):] and ours[len(before)] > 1.3 * theirs[0] + 30:
+            highest = min(highest_level(harbor.lands[near].height, meters) for meters in before)
+            assert all(strip.top > highest - 1 for strip in in_front), where
+            met["land between two parts of another"] += 1
     return met
+
+
+def highest_level(height, meters):
+    """Heights are three times too large, less some squeezing when they're far from the horizon."""
+    rise = 30 * math.degrees(math.atan2(height - model.EYE_HEIGHT, meters))
+    return 340 - (rise if rise > 0 else max(0.9 * rise, -45))

@@ -123,6 +123,7 @@ CASES = [
     "a look-alike spoils every such chance", "another light crowds its ring at every remaining chance",
     "other questions take its time", "cut between scenes", "cut at the start", "question dropped", "no question fits",
     "0 written", "1 written", "2 written", "3 written", "label beside its light", "label with a line",
+    "land in front of another", "land between two parts of another",
 ]
 
 if __name__ == "__main__":
@@ -133,6 +134,7 @@ if __name__ == "__main__":
     jobs += [(harbors.along_edges, seed) for seed in range(40)]
     jobs += [(harbors.off_a_quay, seed) for seed in range(20)]
     jobs += [(harbors.isle_sound, 0)]
+    jobs += [(harbors.interlocking, seed) for seed in range(20)]
     jobs += [(harbors.crowded, seed) for seed in range(60)]
     jobs += [(harbors.winding, seed) for seed in range(int(os.environ.get("HARBORS", 40)))]
     with multiprocessing.Pool(4) as pool:

@@ -54,7 +54,7 @@ class Cut:
         lights, total = self.harbor.lights, len(self.questions)
         seen = sum(any((light, tick) in self.shown for tick in self.screen) for light in lights)
         asked = f"{len(self.kept)} of {total} question{'s' * (total != 1)}"
-        return 0, f"Harbor: {seen} of {len(lights)} lights seen, {asked} in {as_clock(len(self.screen))}\n", ""
+        return 0, f"Harbor: {seen} of {len(lights)} light{'s' * (len(lights) != 1)} seen, {asked} in {as_clock(len(self.screen))}\n", ""
 
 
 def check_files(cut, folder):
