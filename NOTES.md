@@ -28,6 +28,7 @@
     joined to it by a line. While the paper has room, it covers no other label or light.
 16. Apart from its rhythm, a light changes only when the course that I wrote crosses the edge of a
     shore's shadow, a sector or a range. Nor does a tower flicker.
+17. On every bearing, the nearer land is in front, in any fog and whatever the order of the entries.
 
 ## Other rules
 - Land hides a light whatever their heights. A beacon isn't behind the ground that it stands on,
@@ -40,6 +41,8 @@
 - A charted range is for a visibility of 10M. Fog shortens it by Allard's law, so a strong light is
   seen beyond the visibility. Clearer air doesn't lengthen it, and the earth's curve is ignored.
 - Land fades and tapers into the fog, and isn't drawn beyond the visibility. It still hides lights.
+- On each bearing, land is paler the farther off its shore is, even in clear air. That's what shows
+  which land is in front, so two that are about equally far off merge.
 - A beacon on land stands on that land's skyline as it's drawn, even as it tapers into the fog. Its
   lamp stays at the charted height.
 - Only land and fog hide a tower or a buoy's body. Land hides it just when it would hide its lamp,

@@ -20,18 +20,23 @@ fn key_time(elapsed: Int, whole: Int) -> Text {
 // Writes numbers as a path or a transform lists them.
 pub fn numbers(values: [F64]) -> Text { values.map(value => number(value)).join(" ") }
 
-// Draws the content at each x offset, but writes it only once, under an id as for `copy_of`.
-pub fn repeated(kind: Literal, index: Int, offsets: [F64], content: Html) -> Html {
+// Draws the content at each x offset, but writes it only once, under an id.
+pub fn repeated(kind: Literal, indexes: [Int], offsets: [F64], content: Html) -> Html {
   first = offsets.first() else return ""
-  copies = offsets[1..].map(x => shifted(x - first, copy_of(kind, index)))
-  "<g id='{kind}-{index}'>{shifted(first, content)}</g>{copies}"
+  copies = offsets[1..].map(x => shifted(x - first, copy_of(kind, indexes)))
+  "<g id='{id(kind, indexes)}'>{shifted(first, content)}</g>{copies}"
 }
 
 fn shifted(x: F64, content: Html) -> Html { "<g transform='translate({number(x)})'>{content}</g>" }
 
-// Draws an element again, with its animation. Its id is such as land-3.
-pub fn copy_of(kind: Literal, index: Int) -> Html {
-  markup.any_html("<use href='#{kind}-{index}'/>")
+// Such as land-3-0.
+pub fn id(kind: Literal, indexes: [Int]) -> Text {
+  "{kind}{indexes.map(index => "-{index}").join("")}"
+}
+
+// Draws an element again, with its animation.
+pub fn copy_of(kind: Literal, indexes: [Int]) -> Html {
+  markup.any_html("<use href='#{id(kind, indexes)}'/>")
 }
 
 // Displays the content only in a span of playing time. If that lasts to the end, the content stays.
@@ -122,6 +127,36 @@ pub fn Motion.detailed(self, finest: Int, values_at: fn(Int) -> List<F64>) -> Mo
   Motion { frames }
 }
 
+pub fn Motion.first_values(self, count: Int) -> Motion {
+  Motion { frames: @frames.map(frame => Frame { ..frame, values: copy frame.values[..count] }) }
+}
+
+// One of the values, without the keyframes that it can miss by no more than the slack.
+pub fn Motion.one_value(self, index: Int, slack: F64) -> Motion {
+  frames = @frames.map(frame => (frame.tick, frame.values[index]))
+  var kept: List<(Int, F64)> = [frames[0]]
+
+  // The slopes from the last that's kept which would pass close to all the keyframes since.
+  var least = -F64.infinity(), most = F64.infinity()
+  for at in 1..frames.size {
+    if not (least <= slope(kept[kept.size - 1], frames[at], 0.0) <= most) {
+      kept.push(frames[at - 1])
+      least = -F64.infinity()
+      most = F64.infinity()
+    }
+
+    least = max(least, slope(kept[kept.size - 1], frames[at], -slack))
+    most = min(most, slope(kept[kept.size - 1], frames[at], slack))
+  }
+
+  kept.push(frames[frames.size - 1])
+  Motion { frames: kept.map(((tick, value)) => Frame { tick, values: [value] }) }
+}
+
+fn slope(from: (Int, F64), to: (Int, F64), error: F64) -> F64 {
+  (to.1 + error - from.1) / F64(to.0 - from.0)
+}
+
 // The middle alone would miss an S-bend, such as the bow makes in a turn. And a waypoint can put a
 // kink at any whole second. Where keyframes are close, the values bend fast enough to stray between
 // those too.
@@ -210,6 +245,12 @@ pub fn Motion.transform(self, kind: Literal, content: Html) -> Html {
 pub fn Motion.fade(self, content: Html) -> Html {
   change = markup.any_html("<animate attributeName='opacity' {@attributes()}/>")
   "\n<g opacity='{@first()}'>{change}{content}</g>"
+}
+
+// The one value is the opacity of a gradient's stop.
+pub fn Motion.stop(self, offset: F64, color: Str) -> Html {
+  change = markup.any_html("<animate attributeName='stop-opacity' {@attributes()}/>")
+  "\n<stop offset='{offset.to_fixed(4)}' stop-color='{color}' stop-opacity='{@first()}'>{change}</stop>"
 }
 
 // The values are x and y for each corner.

@@ -55,6 +55,14 @@ test "a detailed motion keeps its outline's keyframes, even those closer than it
   expect detail.frames.all(frame => frame.values == [F64(frame.tick % 50), F64(frame.tick)])
 }
 
+test "one value of a motion needs fewer keyframes, and stays within the slack" {
+  whole =
+    Motion(Span { start: 0, end: 900 }, 1, tick => [F64(tick * tick), (F64(tick) / 90.0).sin()])
+  wave = whole.one_value(1, 0.005)
+  expect wave.frames.size < whole.frames.size / 10
+  for tick in 0..=900 { expect (wave.at(tick)[0] - whole.at(tick)[1]).abs() <= 0.005 }
+}
+
 const two_clips = Reel([Span { start: 0, end: 30 }, Span { start: 180, end: 230 }])
 
 test "a motion that's cut waits through a title, and then jumps" {

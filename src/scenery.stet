@@ -86,7 +86,7 @@ pub fn compass(route: Course, film: Reel) -> Html {
 // Slides a strip that goes from north to north past the bow, repeated as often as the boat turns.
 fn all_round(route: Course, film: Reel, name: Literal, strip: Html) -> Html {
   offsets = camera.laps(route.poses.map(pose => (-pose.heading, 360.0 - pose.heading)))
-  camera.turning(route, film).transform("translate", animation.repeated(name, 0, offsets, strip))
+  camera.turning(route, film).transform("translate", animation.repeated(name, [0], offsets, strip))
 }
 
 // They're faint, steady and high, so that nobody takes one for a light.

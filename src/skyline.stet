@@ -6,7 +6,7 @@ import ./animation { Motion }
 import ./camera
 import ./course { Course }
 import ./fog { Fog }
-import ./geometry { Point, Position }
+import ./geometry { Fan, Point, Position, Segment }
 import ./harbor { Harbor, Land }
 import ./reel { Reel }
 
@@ -15,16 +15,33 @@ const degrees_per_column = 2.0
 // One headland sliding past another makes a column jump, which no number of keyframes would smooth.
 const finest_step = 20
 
-// The shape has a land's corners over the passage, and is drawn again at each of the laps.
-pub type Silhouette { pub readonly land: Land, shape: Motion, laps: List<F64> }
+pub type Silhouette { pub readonly land: Land, parts: List<Part> }
+
+// The land behind a run of its shore. The shape has its corners over the passage, and is drawn
+// again at each of the laps. Each column of it has a shade.
+type Part { shore: List<Segment>, shape: Motion, shades: List<Motion>, laps: List<F64> }
 
 pub fn silhouettes(scene: Harbor) -> List<Silhouette> {
-  scene.lands.map(land => silhouette(scene, land))
+  List.filled_by(scene.lands.size, index => Silhouette {
+    land: scene.lands[index],
+    parts: runs_of_shore(scene.lands, index).map(run => part_of(scene, scene.lands[index], run)),
+  })
 }
 
-// The y of the skyline as it's drawn, which is straight between columns and between keyframes.
-// Beyond the land's end, it's the y of that end.
-pub fn Silhouette.top(self, tick: Int, bearing: F64) -> F64 {
+// The y of the skyline that a beacon stands on. That's of the part that its beam passes over, since
+// another may rise far behind it.
+pub fn Silhouette.top(self, tick: Int, bearing: F64, beam: Fan) -> F64? {
+  @parts
+    .filter_map(drawn => {
+      if drawn.shore.all(edge => beam.clears(edge, geometry.any_height)) { return none }
+      drawn.top(tick, bearing)
+    })
+    .min()
+}
+
+// It's as drawn, and so is straight between columns and between keyframes. Beyond the part's end,
+// it's the y of that end.
+fn Part.top(self, tick: Int, bearing: F64) -> F64 {
   values = @shape.at(tick)
   last = values.size / 2 - 2
   middle = (values[0] + values[last]) / 2.0 / camera.pixels_per_degree
@@ -40,39 +57,94 @@ pub fn Silhouette.top(self, tick: Int, bearing: F64) -> F64 {
   values[last + 1]
 }
 
+// Land looms up in the fog's color. It all does so as one, or a far land would show through a near.
 pub fn draw(scene: Harbor, film: Reel, lands: [Silhouette]) -> Html {
-  layers = List.filled_by(lands.size, index => layer(scene, film, lands[index], index))
-  camera.turning(scene.course, film)
-    .transform("translate", "<g style='isolation:isolate'>{layers}</g>")
+  var layers = List<Html>()
+  for index, outline in lands {
+    drawn = List.filled_by(outline.parts.size, at => layer(film, outline.parts[at], [index, at]))
+    layers.push("<g id='land-{index}'>{drawn}</g>")
+  }
+
+  looming = Motion(scene.course.span(), 1, tick => {
+    [min(6.0 * scene.fog.transmission(nearest(scene.lands, scene.course.pose(tick).place)), 1.0)]
+  })
+
+  faded = looming.played(film.clips).fade("<g style='isolation:isolate'>{layers}</g>")
+  camera.turning(scene.course, film).transform("translate", faded)
 }
 
-// Land looms up in the fog's color, and then darkens as it's seen more clearly. Where two lands
-// overlap, the darker is the nearer, so they never need sorting.
-fn layer(scene: Harbor, film: Reel, outline: Silhouette, index: Int) -> Html {
-  land = outline.land
-  shapes = animation.repeated(
-    "silhouette",
-    index,
-    outline.laps,
-    outline.shape.played(film.clips).polygon(),
-  )
-  looming = Motion(scene.course.span(), 1, tick => [min(6.0 * clarity(scene, land, tick), 1.0)])
-  darkening = Motion(scene.course.span(), 1, tick => [clarity(scene, land, tick)])
-  shade = darkening.played(film.clips).fade(animation.copy_of("land", index))
-  painted: Html = """
-    <g fill='#2b3950'><g id='land-{index}'>{shapes}</g></g>
-    <g fill='#01030a'>{shade}</g>
+// Each column is shaded by its own distance. So where two parts overlap, the darker is the nearer,
+// and they never need sorting.
+fn layer(film: Reel, drawn: Part, indexes: [Int]) -> Html {
+  gradient = animation.id("shade", indexes)
+  shapes =
+    animation.repeated("silhouette", indexes, drawn.laps, drawn.shape.played(film.clips).polygon())
+  stops = List.filled_by(drawn.shades.size, column => {
+    drawn.shades[column].played(film.clips)
+      .stop(share_across(column, drawn.shades.size - 1), "#01030a")
+  })
+
+  """
+    <linearGradient id='{gradient}'>{stops}</linearGradient>
+    <g style='mix-blend-mode:darken'>
+    <g fill='#2b3950'><g id='{animation.id("land", indexes)}'>{shapes}</g></g>
+    <g fill='url(#{gradient})'>{animation.copy_of("land", indexes)}</g></g>
     """
-  "<g style='mix-blend-mode:darken'>{looming.played(film.clips).fade(painted)}</g>"
 }
 
-fn clarity(scene: Harbor, land: Land, tick: Int) -> F64 {
-  scene.fog.transmission(nearest(land, scene.course.pose(tick).place))
+// Even in the clearest air, land pales enough with distance to tell the nearer from the farther.
+fn shade(weather: Fog, meters: F64) -> F64 {
+  min(weather.transmission(meters), 0.3 + 0.7 / (1.0 + meters / 1000.0))
 }
 
-fn silhouette(scene: Harbor, land: Land) -> Silhouette {
+// The edges of a shore from `start` up to, but not including, `end`.
+data Run { start: Int, end: Int }
+
+// An island may be behind a mole and in front of the same coast, which one shade couldn't show. So
+// the shore is cut wherever it has gone halfway round a point of another land. No line of sight can
+// then find that land between two points of one run.
+fn runs_of_shore(lands: [Land], index: Int) -> List<Run> {
+  shore = lands[index].shore
+  var landmarks = List<Position>()
+  for other, land in lands {
+    if other == index { continue }
+    for edge in land.shore {
+      // A causeway may have both of its ends on this land.
+      halfway = Point { x: (edge.from.x + edge.to.x) / 2, y: (edge.from.y + edge.to.y) / 2 }
+      for point in [edge.from, halfway] {
+        if not lands[index].holds(point) { landmarks.push(point.position()) }
+      }
+    }
+  }
+
+  var runs = List<Run>(), start = 0
+  while start < shore.size {
+    var end = shore.size
+    for landmark in landmarks {
+      end = start + edges_within_half_circle(shore[start..end], landmark)
+    }
+
+    runs.push(Run { start, end })
+    start = end
+  }
+
+  runs
+}
+
+fn edges_within_half_circle(edges: [Segment], from: Position) -> Int {
+  var spread = Spread(from.bearing_to(edges[0].from))
+  for count, edge in edges {
+    spread.extend(from.bearing_to(edge.to))
+    if count > 0 and spread.right - spread.left >= 180.0 { return count }
+  }
+
+  edges.size
+}
+
+fn part_of(scene: Harbor, land: Land, run: Run) -> Part {
   route = scene.course
-  spreads = bearings_spanned(route, land)
+  shore = land.shore[run.start..run.end]
+  spreads = bearings_spanned(route, shore)
   widest = spreads.map(spread => spread.right - spread.left).max() else panic("a course has poses")
   columns = 16 + ((widest / degrees_per_column).ceil().to_int() else panic("an angle is finite"))
 
@@ -81,83 +153,124 @@ fn silhouette(scene: Harbor, land: Land) -> Silhouette {
     spreads[tick].left * camera.pixels_per_degree,
     spreads[tick].right * camera.pixels_per_degree,
   ])
-  shape = ends.detailed(
+  whole = ends.detailed(
     finest_step,
-    tick => corners(land, scene.fog, route.pose(tick).place, spreads[tick], columns),
+    tick => corners_and_shades(
+      land,
+      run,
+      scene.fog,
+      route.pose(tick).place,
+      spreads[tick],
+      columns,
+    ),
   )
   off_bow = List.filled_by(spreads.size, tick => {
     heading = route.pose(tick).heading
     (spreads[tick].left - heading, spreads[tick].right - heading)
   })
 
-  Silhouette { land, shape, laps: camera.laps(off_bow) }
+  first_shade = 4 * (columns + 1)
+  Part {
+    shore,
+    shape: whole.first_values(first_shade),
+    shades: List.filled_by(columns + 1, column => whole.one_value(first_shade + column, 0.005)),
+    laps: camera.laps(off_bow),
+  }
 }
 
-// Like a heading, these bearings go on past north and never jump.
-data Spread { left: F64, right: F64 }
+// The bearings that a run of shore has covered, and that of its last corner. Like a heading, they
+// go on past north and never jump.
+data Spread { left: F64, right: F64, last: F64 }
 
-fn bearings_spanned(route: Course, land: Land) -> List<Spread> {
+fn Spread.new(bearing: F64) -> Spread { Spread { left: bearing, right: bearing, last: bearing } }
+
+fn Spread.extend(edit self, bearing: F64) {
+  @last += geometry.turn(@last, bearing)
+  @left = min(@left, @last)
+  @right = max(@right, @last)
+}
+
+fn bearings_spanned(route: Course, edges: [Segment]) -> List<Spread> {
   var spreads = List<Spread>(), first_corner = 0.0
   for pose in route.poses {
-    first_corner += geometry.turn(first_corner, pose.place.bearing_to(land.shore[0].from))
-    var bearing = first_corner, left = first_corner, right = first_corner
-    for edge in land.shore {
-      bearing += geometry.turn(bearing, pose.place.bearing_to(edge.to))
-      left = min(left, bearing)
-      right = max(right, bearing)
-    }
-
-    spreads.push(Spread { left, right })
+    first_corner += geometry.turn(first_corner, pose.place.bearing_to(edges[0].from))
+    var spread = Spread(first_corner)
+    for edge in edges { spread.extend(pose.place.bearing_to(edge.to)) }
+    spreads.push(spread)
   }
 
   spreads
 }
 
-// Goes along the skyline from left to right, and back along the waterline.
-fn corners(land: Land, weather: Fog, boat: Position, spread: Spread, columns: Int) -> List<F64> {
-  shore = land.shore.map(edge => (offset(boat, edge.from), offset(boat, edge.to)))
-  var skyline = List<F64>(), waterline = List<F64>()
-  for column in 0..=columns {
-    // Columns crowd toward each end to round it off, and stop a hair short of only grazing it.
-    across = 0.5 - 0.49999 * (pi * F64(column) / F64(columns)).cos()
-    bearing = spread.left + (spread.right - spread.left) * across
-    (top, foot) = profile(land, shore, weather, boat, bearing)
-    skyline.extend([bearing * camera.pixels_per_degree, top])
-    waterline.extend([foot, bearing * camera.pixels_per_degree])
-  }
-
-  skyline + waterline.reversed()
+// Columns crowd toward each end to round it off, and stop a hair short of only grazing it.
+fn share_across(column: Int, columns: Int) -> F64 {
+  0.5 - 0.49999 * (pi * F64(column) / F64(columns)).cos()
 }
 
-// The y of the land's top and of its foot on one bearing. Land is higher where it's deeper.
-fn profile(
+// Goes along the skyline from left to right and back along the waterline, and then lists the
+// shades.
+fn corners_and_shades(
   land: Land,
-  shore: [(Meters, Meters)],
+  run: Run,
   weather: Fog,
   boat: Position,
-  bearing: F64,
-) -> (F64, F64) {
+  spread: Spread,
+  columns: Int,
+) -> List<F64> {
+  shore = List.filled_by(land.shore.size, at => Edge {
+    from: offset(boat, land.shore[at].from),
+    to: offset(boat, land.shore[at].to),
+    is_in_run: run.start <= at < run.end,
+  })
+
+  var skyline = List<F64>(), waterline = List<F64>(), shades = List<F64>()
+  for column in 0..=columns {
+    bearing = spread.left + (spread.right - spread.left) * share_across(column, columns)
+    (top, meters) = profile(land, shore, weather, boat, bearing)
+    skyline.extend([bearing * camera.pixels_per_degree, top])
+    waterline.extend([camera.level(0.0, meters), bearing * camera.pixels_per_degree])
+    shades.push(shade(weather, meters))
+  }
+
+  skyline + waterline.reversed() + shades
+}
+
+// An edge of a shore, as it lies from the boat.
+data Edge { from: Meters, to: Meters, is_in_run: Bool }
+
+// The y of the land's top on one bearing, and how far off its foot is. That's for the land that the
+// line of sight enters or leaves by the run. Land is higher where it's deeper.
+fn profile(land: Land, shore: [Edge], weather: Fog, boat: Position, bearing: F64) -> (F64, F64) {
   ahead = Meters { east: bearing.to_radians().sin(), north: bearing.to_radians().cos() }
-  crossings =
-    shore.filter_map(((from, to)) => crossing(from, to, ahead)).sorted_by(meters => meters)
-  foot = camera.level(0.0, crossings.first() else F64.infinity())
+  crossings = shore
+    .filter_map(edge => (try crossing(edge.from, edge.to, ahead), edge.is_in_run))
+    .sorted_by(found => found.0)
+  var ashore = List<(F64, F64)>()
+  for at in 1..crossings.size by 2 {
+    if crossings[at - 1].1 or crossings[at].1 {
+      ashore.push((crossings[at - 1].0, crossings[at].0))
+    }
+  }
+
+  meters = ashore.first()?.0 else F64.infinity()
+  foot = camera.level(0.0, meters)
   origin = offset(boat, Point { x: 0, y: 0 })
   slope_length = 4.0 * F64(land.height)
   var top = foot
-  for at in 1..crossings.size by 2 {
-    depth = crossings[at] - crossings[at - 1]
-    crest = crossings[at - 1] + min(depth / 2.0, slope_length)
+  for (near, far) in ashore {
+    depth = far - near
+    crest = near + min(depth / 2.0, slope_length)
     share = (1.0 - (-depth / slope_length).exp()).sqrt()
       * hilliness(crest * ahead.east - origin.east, crest * ahead.north - origin.north)
     rise = foot - camera.level(F64(land.height) * share, crest)
-    top = min(top, foot - rise * share_out_of_fog(weather, crossings[at - 1]))
+    top = min(top, foot - rise * share_out_of_fog(weather, near))
   }
 
-  (top, foot)
+  (top, meters)
 }
 
-// A land has one shade, which is that of its nearest point, so its far parts taper into the fog.
-// They start to at 60% of the visibility, as `looming` starts to fade, and are gone at its limit.
+// Far land tapers into the fog, since near land keeps it from fading away.
+// It starts to at 60% of the visibility, as `looming` starts to fade, and is gone at its limit.
 fn share_out_of_fog(weather: Fog, meters: F64) -> F64 {
   visibility = F64(fog.in_cm(weather.visibility)) / F64(geometry.cm_per_meter)
   ((1.0 - meters / visibility) / 0.4).clamp(0.0, 1.0)
@@ -184,8 +297,12 @@ fn crossing(from: Meters, to: Meters, ahead: Meters) -> F64? {
   if meters > 0.0 { meters } else { none }
 }
 
-fn nearest(land: Land, boat: Position) -> F64 {
+fn nearest(lands: [Land], boat: Position) -> F64 {
+  place = boat.rounded()
   var least = F64.infinity()
-  for edge in land.shore { least = min(least, edge.meters_to(boat.rounded())) }
+  for land in lands {
+    for edge in land.shore { least = min(least, edge.meters_to(place)) }
+  }
+
   least
 }

@@ -5,17 +5,24 @@ const island = "land: 30m -100,100 100,100 100,300 -100,300\n"
 test "a silhouette ends where the land's shadow does, and is no higher than the land" {
   scene = harbor_file.parse(island + "course: 0:00 0,0  0:01 0,0")
   (land, boat) = (scene.lands[0], scene.course.pose(0).place)
-  outline = corners(land, scene.fog, boat, bearings_spanned(scene.course, land)[0], 2)
+  outline = corners_and_shades(
+    land,
+    Run { start: 0, end: 4 },
+    scene.fog,
+    boat,
+    bearings_spanned(scene.course, land.shore)[0],
+    2,
+  )
   expect [outline[0].round(), outline[4].round()] == [-450.0, 450.0]
   expect camera.level(30.0, 100.0) < outline[3] < camera.level(5.0, 100.0)
-  expect nearest(land, boat) == 100.0
+  expect nearest(scene.lands, boat) == 100.0
 }
 
 test "land doesn't jump as the boat goes right round it" {
   scene = harbor_file.parse(
     island + "course: 0:00 200,0  1:00 200,400  2:00 -200,400  3:00 -200,0  4:00 200,0"
   )
-  spreads = bearings_spanned(scene.course, scene.lands[0])
+  spreads = bearings_spanned(scene.course, scene.lands[0].shore)
   for tick in 0..2400 {
     expect (spreads[tick + 1].left - spreads[tick].left).abs() < 1.0
   }
@@ -38,7 +45,7 @@ fn keyframes(drawn: Str, name: Str) -> List<List<F64>> {
 
 test "a headland's edge keeps up as the boat passes close by it" {
   scene = harbor_file.parse(island + "course: 0:00 103,200  0:10 103,300")
-  drawn = silhouette(scene, scene.lands[0]).shape.polygon().into_text()
+  drawn = silhouettes(scene)[0].parts[0].shape.polygon().into_text()
   times = keyframes(drawn, "keyTimes").map(share => (100.0 * share[0]).round())
   edges = keyframes(drawn, "values").map(points => points[points.size / 2])
   for tick in 0..100 {
@@ -76,4 +83,16 @@ fn height_of_far_end(weather: Str) -> F64 {
 test "fog hides the far end of a coast, even while another part of it is near" {
   expect height_of_far_end("clear") > 30.0
   expect height_of_far_end(each("mist", "thick")) == 0.0
+}
+
+test "a shore is cut only where another land lies in its bay" {
+  bay =
+    "course: 0:00 0,0  0:01 0,0\nland: 5m 100,100 100,500 500,500 500,100 600,100 600,600 50,600\n"
+  (other, is_cut) = each(
+    ("land: 5m 200,50 400,50 300,90", false),     // It's outside the mouth.
+    ("land: 5m 520,200 580,200 550,300", false),  // It's a hill on the coast.
+    ("land: 5m 200,200 400,200 300,300", true),
+    ("land: 5m 90,300 550,300 550,310 90,310", true),  // It's a causeway.
+  )
+  expect (runs_of_shore(harbor_file.parse(bay + other).lands, 0).size > 1) == is_cut
 }

@@ -2,7 +2,7 @@
 import markup
 import ./animation { Motion, number }
 import ./camera
-import ./geometry
+import ./geometry { Fan, Stretch }
 import ./harbor { Color, Harbor, Light }
 import ./lesson { Card, Lesson }
 import ./lookout { Appearance, Trace }
@@ -137,10 +137,17 @@ fn structure(scene: Harbor, film: Reel, lands: [Silhouette], light: Light, span:
 
     // Each side comes down to the ground, which may slope. Land that's below the eye can rise
     // behind a low lamp, and then leaves no tower to see.
-    bearing = scene.course.pose(tick).place.bearing_to(light.place)
+    boat = scene.course.pose(tick).place
+    beam = Fan {
+      lamp: light.place,
+      height: light.height,
+      stretch: Stretch { from: boat, to: boat },
+    }
+
+    bearing = boat.bearing_to(light.place)
     spread = base / camera.pixels_per_degree
-    left = max(ground(under, tick, bearing - spread) else waterline, top)
-    right = max(ground(under, tick, bearing + spread) else waterline, top)
+    left = max(ground(under, tick, bearing - spread, beam) else waterline, top)
+    right = max(ground(under, tick, bearing + spread, beam) else waterline, top)
     [x - base, left, x - base * 0.3, top, x + base * 0.3, top, x + base, right]
   })
 
@@ -151,8 +158,8 @@ fn structure(scene: Harbor, film: Reel, lands: [Silhouette], light: Light, span:
 }
 
 // Where lands overlap, it's the top of the highest.
-fn ground(lands: [read Silhouette], tick: Int, bearing: F64) -> F64? {
-  lands.map(land => land.top(tick, bearing)).min()
+fn ground(lands: [read Silhouette], tick: Int, bearing: F64, beam: Fan) -> F64? {
+  lands.filter_map(land => land.top(tick, bearing, beam)).min()
 }
 
 // A light swells as it comes in from the limit of its reach, and again when it's close aboard.

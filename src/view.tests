@@ -73,6 +73,17 @@ test "a tower stands on the higher of two lands, and never hangs from one" {
   expect low[0] >= low[1]
 }
 
+test "a tower on a mole stands on the mole, when an island lies between that and its coast" {
+  shapes = levels("""
+    land: 70m 600,1300 -50,1300 -50,1304 580,1304 580,1600 -900,1600 -900,2600 1500,2600 1500,1300
+    land: 50m -200,1400 250,1400 250,1500 -200,1500
+    beacon A: 0,1302 Q 75m 9M
+    """)
+  expect camera.level(10.0, 1300.0)
+    < shapes[shapes.size - 1][each(0, 3)]
+    < camera.level(3.0, 1300.0)
+}
+
 test "a tower is drawn the same when its light is out of sector or range" {
   unlit = each("beacon A: 50,1500 Q 9M R 180-190", "beacon A: 50,1500 Q 0.1M")
   expect not drawn(unlit).contains("lamp")

@@ -40,7 +40,7 @@ class View:
         return {light: list(group.below("polygon")) for light, group in zip(self.harbor.lights, groups, strict=True)}
 
     def silhouettes(self, index):
-        """A land's shape, once for each circle that the boat turns."""
+        """The shape of each part of a land, once for each circle that the boat turns."""
         return [shape for group in self.root.below("g") if group.get("id") == f"land-{index}"
                 for shape in group.below("polygon")]
 
@@ -199,8 +199,7 @@ def check_fog_hides_land(view):
     """At each keyframe, land is drawn only on bearings where its shore is within the visibility."""
     harbor = view.harbor
     for index, land in enumerate(harbor.lands):
-        for shape in view.silhouettes(index)[:1]:
-            motion = shape.animations["points"]
+        for motion in {shape.get("points"): shape.animations["points"] for shape in view.silhouettes(index)}.values():
             for key, values in zip(motion.keys, motion.values):
                 boat, corners = harbor.boat(round(key * harbor.end)), svg.pairs(values)
                 for (x, top), (_, foot) in zip(corners, reversed(corners)):
