@@ -35,3 +35,13 @@ test "a far light is drawn in place up to the very edge" {
   expect marks.map(mark => mark.placing) == [:framed, :framed, :far_in_place, :at_edge]
   expect not marks[3].patch.covers_any([marks[2].patch])
 }
+
+test "the limits of a light in one corner run across the course, and off the far corner" {
+  scene = harbor_file.parse("""
+    course: 0:00 100,0 1:00 0,100 10:00 900,1000
+    beacon Lead: 1000,1000 Oc WRG 6s 20m 7M G 030-043 W 043-047 R 047-060
+    """)
+  lead = place_all(Projection(scene), scene, [])[0]
+  (near, far) = lead.limit(each(30.0, 43.0, 47.0, 60.0) + 180.0)
+  expect near == lead.lamp and outward(far) >= side / 2.0
+}
