@@ -243,7 +243,7 @@ def overlap(one, other):
 
 
 def check_sector_limits(chart):
-    """Each lies on its true line, and a far light's is drawn wherever that's on the chart."""
+    """Each lies on its true line, and is drawn wherever that's on the chart."""
     paths = [path for path in chart.paths("M") if path.get("stroke-dasharray") == "3 3"]
     sectors = [(light, *sector) for light in chart.harbor.lights for sector in light.sectors if sector[2] < 360]
     met = collections.Counter()
@@ -258,9 +258,10 @@ def check_sector_limits(chart):
 
             assert all(math.dist(end, on_line(math.dist(lamp, end))) < TOLERANCE for end in limit), light
             spots = [on_line(max(math.dist(lamp, CENTER) + step, 0)) for step in range(-600, 600, 10)]
-            if light in chart.far and (crossing := [spot for spot in spots if inset(spot) > 0]):
+            if crossing := [spot for spot in spots if inset(spot) > 0]:
                 assert all(model.squared_distance(spot, *limit) < TOLERANCE**2 for spot in crossing), light
-                met["far, with a limit on the chart"] += 1
+                met["far, with a limit on the chart"] += light in chart.far
+                met["limit longer than the chart's side"] += light not in chart.far and math.dist(lamp, crossing[-1]) > 840
     return met
 
 

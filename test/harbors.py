@@ -183,6 +183,14 @@ def crowded(rng):
     return harbor
 
 
+def long_lead(rng):
+    """For the chart alone: a beacon at one end of the chart, with sectors that the boat starts among."""
+    degrees = 45 + 90 * rng.randrange(4) + rng.randint(-20, 20)
+    sectors = [(letter, (degrees + first) % 360, 4) for letter, first in zip("GWR", (-6, -2, 2))]
+    lead = Light("Lead", "beacon", toward((0, 0), degrees, 1400), "Oc 6s", 20, 7, sectors)
+    return Harbor(10, [(0, (0, 0)), (100, toward((0, 0), degrees, 100))], [], [lead])
+
+
 def toward(origin, degrees, distance):
     east, north = math.sin(math.radians(degrees)), math.cos(math.radians(degrees))
     return meters(round(origin[0] / 100 + distance * east), round(origin[1] / 100 + distance * north))

@@ -102,7 +102,7 @@ def run(make, seed):
     folder.mkdir(parents=True, exist_ok=True)
     try:
         met = check_hits(harbor, folder)
-        if make is harbors.crowded:
+        if make in (harbors.crowded, harbors.long_lead):
             return met + check_chart_alone(harbor, folder)
         assert run_program(harbor, folder, folder / "plain")[::2] == (0, "")
         harbors.write_choices(random.Random(seed), harbor)
@@ -123,7 +123,7 @@ CASES = [
     "a look-alike spoils every such chance", "another light crowds its ring at every remaining chance",
     "other questions take its time", "cut between scenes", "cut at the start", "question dropped", "no question fits",
     "0 written", "1 written", "2 written", "3 written", "label beside its light", "label with a line",
-    "land in front of another", "land between two parts of another",
+    "land in front of another", "land between two parts of another", "limit longer than the chart's side",
 ]
 
 if __name__ == "__main__":
@@ -135,6 +135,7 @@ if __name__ == "__main__":
     jobs += [(harbors.off_a_quay, seed) for seed in range(20)]
     jobs += [(harbors.isle_sound, 0)]
     jobs += [(harbors.interlocking, seed) for seed in range(20)]
+    jobs += [(harbors.long_lead, seed) for seed in range(20)]
     jobs += [(harbors.crowded, seed) for seed in range(60)]
     jobs += [(harbors.winding, seed) for seed in range(int(os.environ.get("HARBORS", 40)))]
     with multiprocessing.Pool(4) as pool:
