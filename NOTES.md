@@ -29,6 +29,7 @@
 16. Apart from its rhythm, a light changes only when the course that I wrote crosses the edge of a
     shore's shadow, a sector or a range. Nor does a tower flicker.
 17. On every bearing, the nearer land is in front, in any fog and whatever the order of the entries.
+18. Every sector limit runs to the chart's edge.
 
 ## Other rules
 - Land hides a light whatever their heights. A beacon isn't behind the ground that it stands on,

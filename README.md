@@ -130,7 +130,7 @@ and so that it never flickers is only tested.
 - What counts as in the picture, which lamps are too far astern to draw, and where each is placed.
 - Which lights are far, and that each light is on the chart once, in its place or its direction.
 - That it's plain whose each label is, and that it covers no other label or light.
-- The colors and labels on a far light's sector limits.
+- That every sector limit runs to the chart's edge, and the colors and labels on a far light's.
 - That a light which could be seen is recorded as visible, and that no light or tower flickers.
 - Which rhythms fill the choices that weren't written, and that a `choices` entry changes nothing in
   the four files but its own light's wrong choices.

@@ -56,8 +56,9 @@ fn arrow_at(lamp: Spot, out: F64) -> Patch {
   Patch { center, width: arrow_size, height: arrow_size }
 }
 
-// The two ends of a sector's limit. A far light's has to cross the paper from however far off.
+// The two ends of a sector's limit. It has to cross the paper from wherever the light is, and no
+// part of the paper is as much as a side from the middle.
 pub fn Mark.limit(self, bearing: F64) -> (Spot, Spot) {
-  away = if @placing == :framed { 0.0 } else { middle.pixels_to(@lamp) }
+  away = middle.pixels_to(@lamp)
   (@lamp.toward(bearing, max(away - side, 0.0)), @lamp.toward(bearing, away + side))
 }
