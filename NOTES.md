@@ -1,11 +1,7 @@
 # Notes
 
 ## Open questions
-- **May a written choice be a look-alike of its own light,** as Fl(3) 12s is of Fl(3) 10s? Here it's
-  a mistake in the harbor, since offering it would break rule 6, and dropping it rule 13.
-- **When are two written choices the same rhythm?** Here it's when they have just the same flashes
-  and dark spells, as Fl 4s and Fl(1) 4s do, or Fl(3) 5s and Q(3) 5s. Two that only look alike, such
-  as Fl(2) 10s and Fl(2) 12s, are both offered.
+None.
 
 ## Rules that must always hold
 1. A light's flashes and dark spells add up exactly to its period.
@@ -88,6 +84,10 @@
   has no rhythms or over three, a color, a rhythm twice, one that no light could have, or its light's
   own or a look-alike of that. This holds even if the light gets no question. These entries are
   checked in order, once all the others are read.
+- A written choice that looks like its own light is refused, even Oc 4s for Iso 4s.
+- Two written choices are the same only if they have the same flashes and dark spells, as Fl 4s and
+  Fl(1) 4s do. Two that only look alike, such as Fl(2) 10s and Fl(2) 12s, are both offered.
+- A light that's visible astern counts as seen, and the key says that it shows.
 - The key gives a light with no question the first of these that's true of the whole passage: it's
   never visible, it's fixed, it has no chance, look-alikes spoil every chance, other lights crowd or
   sweep through its ring at all the rest, other questions take its time, or it was left out to fit.

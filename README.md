@@ -17,6 +17,9 @@ Each run saves four files in the folder that it's given:
 | questions.txt | The timed questions, to hand out. |
 | answers.txt | The key, with each light's flashes and dark spells, when it's visible, and the reason if it has no question. |
 
+A light that's visible astern counts as seen in the summary that a run prints, and the key says that it
+shows, though it isn't in the view.
+
 It exits with 1 for a mistake in the harbor or if no question fits the time, and with 2 for a wrong
 option or a file that it can't read or save.
 

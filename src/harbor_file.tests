@@ -109,6 +109,11 @@ test "a wrong choice can't be the light's own rhythm, or look like it" {
     == "4: '{choice}' could be taken for the right answer, Fl(3) 10s"
 }
 
+test "that goes for Oc 4s too, when the light is Iso 4s" {
+  expect complaint(islet + "buoy A: 5,5 Iso 4s 2M\nchoices A: Oc 4s")
+    == "4: 'Oc 4s' could be taken for the right answer, Iso 4s"
+}
+
 test "but it may be just beyond that, or look like another wrong choice" {
   expect complaint(islet + counted + "choices A: Fl(3) 7.9s Fl(3) 12.6s Fl(3) 12.7s") == "none"
 }

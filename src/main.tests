@@ -1,5 +1,5 @@
 import server/scenarios { CommandResult, read_file, run_command, write_file }
-import ./samples { slow_passage }
+import ./samples { paired_buoys, slow_passage }
 
 const cove = """
   harbor: Cove
@@ -90,6 +90,111 @@ test "a light isn't asked about while one of another color is in its ring" with 
     expect run_on(far + ["beacon Near: 10,250 F R 3m 5M", "harbor: Clear Ring"])
       == CommandResult { stdout: "Clear Ring: 2 of 2 lights seen, 1 question\n" }
   })
+}
+
+// Expects that summary, and that in the key.
+fn check_lesson(harbor: Str, summary: Str, in_key: Str) {
+  with_tool(() => {
+    expect run_on([harbor]) == CommandResult { stdout: "{summary}\n" }
+    expect saved("answers.txt").contains(in_key)
+  })
+}
+
+test "each buoy of a channel is asked about" with scenarios {
+  set_time_limit(120s)
+  check_lesson(paired_buoys, "Paired Buoys: 8 of 8 lights seen, 8 questions", "is the No. 8 buoy")
+}
+
+test "a light that's in line with a headland is never visible, and spoils no question"
+    with scenarios {
+  check_lesson(
+    """
+      harbor: In Line
+      course: 0:00 0,0  3:00 200,400
+      land Head: 20m 400,800 700,700 700,900
+      beacon Pier: 500,1000 F G 2M
+      buoy No. 1: 0,900 Q G 2M
+      """,
+    "In Line: 1 of 2 lights seen, 1 question",
+    "no question: never visible",
+  )
+}
+
+test "a light changes color just when the course crosses a limit" with scenarios {
+  check_lesson(
+    """
+      harbor: On the Limit
+      course: 0:00 -87,-996  5:00 -9,-100
+      beacon Pier: 0,0 Oc WR 6s 12m 6M W 355-005 R 005-015
+      """,
+    "On the Limit: 1 of 1 light seen, 2 questions",
+    "shows white from 0:00 to 1:46.8\n   shows red from 1:46.8 to 5:00\n",
+  )
+  check_lesson(
+    """
+      harbor: Long Lead
+      course: 0:00 100,0 1:00 0,100 10:00 900,1000
+      beacon Lead: 1000,1000 Oc WRG 6s 20m 7M G 030-043 W 043-047 R 047-060
+      """,
+    "Long Lead: 1 of 1 light seen, 1 question",
+    "shows white from 0:10.1 to 0:50\n",
+  )
+}
+
+test "a beacon is asked about while the line to the eye is above its quay" with scenarios {
+  check_lesson(
+    """
+      harbor: Low Quay
+      course: 0:00 0,-400  3:00 0,-10
+      land Quay: 2m -300,0 300,0 300,400 -300,400
+      beacon Rear: 30,200 Iso R 4s 10m 5M
+      """,
+    "Low Quay: 1 of 1 light seen, 1 question",
+    "shows red from 0:00 to 3:00\n",
+  )
+  check_lesson(
+    """
+      harbor: Along the Quay
+      course: 0:00 -280,-40  2:00 0,-40
+      land Quay: 2m -300,0 300,0 300,400 -300,400
+      beacon Rear: 30,200 Iso R 4s 10m 5M
+      """,
+    "Along the Quay: 1 of 1 light seen, 1 question",
+    "shows red from 0:00 to 2:00\n",
+  )
+  check_lesson(
+    """
+      harbor: High Quay
+      course: 0:00 -500,-80  2:00 -200,-80
+      land Quay: 5m -600,0 600,0 600,400 -600,400
+      beacon Front: 30,190 Iso R 4s 10m 5M
+      beacon Back: 300,200 Fl G 3s 10m 5M
+      """,
+    "High Quay: 1 of 2 lights seen, 1 question",
+    "no question: never visible",
+  )
+}
+
+test "a harbor may have land and no lights" with scenarios {
+  check_lesson(
+    """
+      harbor: Isle Sound
+      fog: mist
+      course: 0:00 200,0  3:00 200,300
+      land Coast: 50m 300,-200 300,1200 -1500,1200 -1500,2500 1500,2500 1500,-200
+      land Isle: 60m -120,650 120,650 120,900 -120,900
+      """,
+    "Isle Sound: 0 of 0 lights seen, 0 questions",
+    "There are no questions",
+  )
+}
+
+test "a light that's astern counts as seen, and the key says that it shows" with scenarios {
+  check_lesson(
+    "course: 0:00 0,0 1:00 0,100\nbuoy Astern: 0,-500 Fl 4s 3M",
+    "Harbor: 1 of 1 light seen, 0 questions",
+    "shows white from 0:00 to 1:00",
+  )
 }
 
 fn run_within(harbor: Str, time: Str) -> CommandResult {
