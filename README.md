@@ -144,15 +144,16 @@ and so that it never flickers is only tested.
 - That each scene shows what the whole view does then.
 - That a failed save, a kill or a second run never mixes two lessons in one folder.
 
-test/playback.py runs the program on 190 random harbors, with sectors, colors, beacons on land, bays,
-far lights, close shaves, waits, sharp turns, and courses along the edges of shadows, sectors and
-ranges. It plays both pictures, reads both sheets, and compares them with each other and with a separate model, test/model.py. Lamps, rings, towers, the
-edges of land and the chart's boat have to be within 1.5 pixels. `HARBORS=500` in its environment
-makes it try more. It also shortens each lesson, and compares every tenth of a second of that with
-the whole one. Most lights get written choices, and each lesson is compared with the one without them.
-It checks just the charts of 60 more harbors, which are crowded with up to 45 lights.
+test/playback.py and its two companions run the program on about 250 random harbors, with sectors,
+colors, beacons on land, bays, quays, moles, far lights, close shaves, waits, sharp turns, and courses
+along the edges of shadows, sectors and ranges. They play both pictures, read both sheets, and compare
+them with each other and with a separate model, test/model.py. Lamps, rings, towers, the edges of land
+and the chart's boat have to be within 1.5 pixels. `HARBORS=500` in the environment makes the first
+try more. They also shorten each lesson, and compare every tenth of a second of that with the whole
+one. Most lights get written choices, and each lesson is compared with the one without them. They check
+just the charts of 80 more harbors, most of which are crowded with up to 45 lights.
 
-It uses a small SVG player of its own, and looks at what moves at most ten times a second. The
+They use a small SVG player of their own, and look at what moves at most ten times a second. The
 pictures have been looked at only in Chromium, and the width of their words is only estimated.
 
 ## What's checked as it runs

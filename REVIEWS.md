@@ -1,5 +1,7 @@
 # Reviews
 
+The four bugs below have since been fixed, as have the sector limits that stopped short.
+
 ## 2027-01-08, at 19bd076
 
 This second review looked where the one below didn't, mostly at crowded charts and at land. It found

@@ -112,33 +112,20 @@ def run(make, seed):
         raise AssertionError(f"in {folder}:\n{harbors.describe(harbor)}") from error
 
 
-# Checks that never met these cases would pass for nothing.
-CASES = [
-    "asked in_lanes", "asked winding", "asked to port", "asked to starboard", "asked in a sector",
-    "shown from land", "hidden by range", "hidden by land", "hidden by its own land",
-    "hidden by another part of its coast", "hidden by a dark sector", "refused for a hit",
-    "far, in place", "far, at the edge", "far, behind another mark", "far, with a limit on the chart",
-    "tower, with its light hidden by range", "tower, with its light hidden by a dark sector",
-    "far, with a band of color", "never visible", "fixed", "never in the picture in one color for long enough",
-    "a look-alike spoils every such chance", "another light crowds its ring at every remaining chance",
-    "other questions take its time", "cut between scenes", "cut at the start", "question dropped", "no question fits",
-    "0 written", "1 written", "2 written", "3 written", "label beside its light", "label with a line",
-    "land in front of another", "land between two parts of another", "limit longer than the chart's side",
-]
-
-if __name__ == "__main__":
-    jobs = [(harbors.in_lanes, seed) for seed in range(20)]
-    jobs += [(harbors.in_a_bay, seed) for seed in range(10)]
-    jobs += [(harbors.close_shaves, seed) for seed in range(20)]
-    jobs += [(harbors.far_flung, seed) for seed in range(60)]
-    jobs += [(harbors.along_edges, seed) for seed in range(40)]
-    jobs += [(harbors.off_a_quay, seed) for seed in range(20)]
-    jobs += [(harbors.isle_sound, 0)]
-    jobs += [(harbors.interlocking, seed) for seed in range(20)]
-    jobs += [(harbors.long_lead, seed) for seed in range(20)]
-    jobs += [(harbors.crowded, seed) for seed in range(60)]
-    jobs += [(harbors.winding, seed) for seed in range(int(os.environ.get("HARBORS", 40)))]
+def play(counts, cases):
+    """Runs so many harbors of each kind. Checks that never met the cases would pass for nothing."""
+    jobs = [(make, seed) for make, count in counts.items() for seed in range(count)]
     with multiprocessing.Pool(4) as pool:
         met = sum(pool.starmap(run, jobs, 1), collections.Counter())
     print(met)
-    assert all(met[case] >= 20 for case in CASES)
+    assert not [case for case in cases if met[case] < 20]
+
+
+if __name__ == "__main__":
+    play({harbors.in_lanes: 20, harbors.winding: int(os.environ.get("HARBORS", 40))}, [
+        "asked in_lanes", "asked winding", "asked to port", "asked to starboard", "asked in a sector",
+        "shown from land", "hidden by range", "hidden by land", "hidden by a dark sector",
+        "tower, with its light hidden by range", "tower, with its light hidden by a dark sector",
+        "never visible", "never in the picture in one color for long enough", "question dropped",
+        "0 written", "1 written", "2 written", "3 written",
+    ])
