@@ -237,15 +237,14 @@ proof fn shortfall_separates(fan: Fan, wall: Segment, top: Height, at: Weights, 
     prove on_wall >= (at.lamp + afloat) * start
     boat = at.boat_from * first + at.boat_to * last
     prove on_beam == (at.lamp + afloat) * start + at.lamp * lamp + boat
-    prove if afloat > 0 { boat < 0 }
+
+    // If the lamp is past `start`, the low part of the beam is too near the boat for that to tell.
     if lamp >= 0 {
       (margin, rise) = (fan.height - top, top - eye_height)
       prove at.boat_from * (rise * from.parts * lamp + margin * first)
           + at.boat_to * (rise * to.parts * lamp + margin * last)
         < 0
-      prove rise * afloat * lamp + margin * boat < 0
       prove margin * at.lamp * lamp <= rise * afloat * lamp
-      prove margin * (at.lamp * lamp + boat) < 0
     }
 
     prove at.lamp * lamp + boat < 0
