@@ -139,8 +139,8 @@ and so that it never flickers is only tested.
   the four files but its own light's wrong choices.
 - That the pictures and sheets show what was worked out, that fog hides land, that a beacon
   stands on its land, and that only land and fog hide a tower.
-- That the nearer land is in front. It's checked where one is a third farther off than the other, and
-  no headland is within a few degrees or seconds.
+- That the nearer land is in front. It's checked where one is 30% and 30 m farther off than the other,
+  and no headland is within a few degrees or seconds.
 - That each scene shows what the whole view does then.
 - That a failed save, a kill or a second run never mixes two lessons in one folder.
 
