@@ -1,5 +1,5 @@
 import ./harbor_file
-import ./samples { paired_buoys }
+import ./samples { landfall, paired_buoys }
 
 const cove = "course: 0:00 0,0  1:40 0,500\nbeacon Rock & Roll: 0,740 Iso 4s 5M G 000-090"
 
@@ -41,16 +41,8 @@ test "two questions that are asked at one place both show their numbers" {
   expect places.size == 2 and places[0] != places[1]
 }
 
-const landfall = """
-  course: 0:00 0,0 4:00 0,400
-  buoy No. 1: 200,900 Fl G 3s 2M
-  buoy No. 2: -200,900 Q R 2M
-
-  """
-
 test "a far light doesn't shrink the chart, and is labeled with its distance" {
-  scene = harbor_file.parse(landfall + "beacon Outer Rock: 12000,12000 Fl(2) W 15s 40m 20M")
-  picture = draw(lesson.prepare(scene))
+  picture = draw(lesson.prepare(harbor_file.parse(landfall)))
   expect picture.contains("<polyline points='420 790 420 461.1'")
   expect picture.count(">Outer Rock<") == 2 and picture.count(">Fl(2) W 15s 40m 20M<") == 2
   expect picture.contains(">9.0M off<")

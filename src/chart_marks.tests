@@ -1,4 +1,5 @@
 import ./harbor_file
+import ./samples { long_lead }
 
 // A meter is a pixel, and 0,0 is the middle. Each far light is matched by a near one.
 fn marks_for(places: [Text]) -> List<Mark> {
@@ -37,10 +38,7 @@ test "a far light is drawn in place up to the very edge" {
 }
 
 test "the limits of a light in one corner run across the course, and off the far corner" {
-  scene = harbor_file.parse("""
-    course: 0:00 100,0 1:00 0,100 10:00 900,1000
-    beacon Lead: 1000,1000 Oc WRG 6s 20m 7M G 030-043 W 043-047 R 047-060
-    """)
+  scene = harbor_file.parse(long_lead)
   lead = place_all(Projection(scene), scene, [])[0]
   (near, far) = lead.limit(each(30.0, 43.0, 47.0, 60.0) + 180.0)
   expect near == lead.lamp and outward(far) >= side / 2.0

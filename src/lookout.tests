@@ -1,66 +1,60 @@
 import ./harbor_file
+import ./samples { along_the_quay, high_quay, in_line, low_quay }
 
 // The boat goes east at 1 m a tick, so a tick's number is where it starts.
 const eastward = "course: 0:00 0,0  1:40 1000,0\n"
 
-fn seen(entries: Str, route: Str = eastward) -> Text {
-  trace = trace_all(harbor_file.parse(route + entries))[0]
+// When the light at that index shows, and in which color.
+fn seen(text: Str, light: Int = 0) -> Text {
+  trace = trace_all(harbor_file.parse(text))[light]
   trace.appearances()
     .map(shown => "{shown.color.letter} {shown.span.start}-{shown.span.end}")
     .join(", ")
 }
 
 test "an island hides a light, however tall, in every tick that touches its shadow" {
-  expect seen("beacon A: 500,1000 Q 900m 9M\nland: 1m 450,500 550,500 500,600")
+  expect seen(eastward + "beacon A: 500,1000 Q 900m 9M\nland: 1m 450,500 550,500 500,600")
     == "W 0-399, W 601-1000"
 }
 
 test "a shadow that falls between two ticks still hides the light" {
-  expect seen("buoy A: 500.5,1000 Q 9M\nland: 1m 500.4,10 500.6,10 500.5,11")
+  expect seen(eastward + "buoy A: 500.5,1000 Q 9M\nland: 1m 500.4,10 500.6,10 500.5,11")
     == "W 0-500, W 501-1000"
 }
 
 test "land beyond a light doesn't hide it" {
-  expect seen("buoy A: 500,400 Q 9M\nland: 90m 0,500 1000,500 500,600") == "W 0-1000"
+  expect seen(eastward + "buoy A: 500,400 Q 9M\nland: 90m 0,500 1000,500 500,600") == "W 0-1000"
 }
 
 test "a beacon shines over its own shore, but not from the far side of its headland" {
   headland = "\nland: 20m -900,500 1900,500 1900,1010 -900,1010"
-  expect seen("beacon A: 500,{each(500, 520)} Q 30m 9M" + headland) == "W 0-1000"
-  expect seen("beacon A: 500,1000 Q 30m 9M" + headland) == ""
+  expect seen(eastward + "beacon A: 500,{each(500, 520)} Q 30m 9M" + headland) == "W 0-1000"
+  expect seen(eastward + "beacon A: 500,1000 Q 30m 9M" + headland) == ""
 }
-
-const low_quay = """
-  land Quay: 2m -300,0 300,0 300,400 -300,400
-  beacon Rear: 30,200 Iso R 4s 10m 5M
-  """
 
 test "a beacon and its tower show over a shore that's below the eye, however near the boat is" {
-  toward = "course: 0:00 0,-400  3:00 0,-10\n"
-  expect seen(low_quay, toward) == "R 0-1800" and tower(low_quay, toward) == "0-1800"
-  expect seen(low_quay, "course: 0:00 -280,-40  2:00 0,-40\n") == "R 0-1200"
+  expect seen(low_quay) == "R 0-1800" and tower(low_quay) == "0-1800"
+  expect seen(along_the_quay) == "R 0-1200"
 }
 
-// Back's beam is 5 m up at the shore.
 test "a higher shore hides it only where the line to the eye is at or below the land's height" {
-  quay = "course: 0:00 -500,-80  2:00 -200,-80\nland Quay: 5m -600,0 600,0 600,400 -600,400\n"
-  expect seen("beacon Front: 30,190 Iso R 4s 10m 5M", quay) == "R 0-1200"
-  expect seen("beacon Back: 300,200 Fl G 3s 10m 5M", quay) == ""
+  expect seen(high_quay, light: 0) == "R 0-1200"
+  expect seen(high_quay, light: 1) == ""
 }
 
 // The coast runs west from the beacon, round a bay, and back out as far as 500,500.
 test "nor over another headland of the coast that it stands on" {
   coast = "land: 1m 900,990 900,1100 -900,1100 -900,500 500,500 -800,600 -800,990"
-  expect seen("beacon A: 500,{each(990, 1000)} Q 900m 9M\n" + coast) == "W 501-1000"
+  expect seen(eastward + "beacon A: 500,{each(990, 1000)} Q 900m 9M\n" + coast) == "W 501-1000"
 }
 
 test "a light is lost at its range, and sooner in fog" {
-  expect seen("buoy A: 0,0 Q 0.5M") == "W 0-926"
-  expect seen("buoy A: 0,0 Q 0.5M\nfog: thick") == "W 0-199"
+  expect seen(eastward + "buoy A: 0,0 Q 0.5M") == "W 0-926"
+  expect seen(eastward + "buoy A: 0,0 Q 0.5M\nfog: thick") == "W 0-199"
 }
 
 test "sectors go by the bearing from the boat to the light" {
-  expect seen("beacon A: 500.5,100 Q 9M G 000-045 R 315-360") == "G 401-501, R 501-600"
+  expect seen(eastward + "beacon A: 500.5,100 Q 9M G 000-045 R 315-360") == "G 401-501, R 501-600"
 }
 
 test "a light isn't lost as the boat arrives exactly on its sector's first limit" {
@@ -75,33 +69,32 @@ test "a light is placed by its angle off the bow" {
   expect [0, 500, 999].map(tick => trace.sightings[tick]?.off_bow else -1) == [113, 900, 1686]
 }
 
-fn tower(entries: Str, route: Str = eastward) -> Text {
-  scene = harbor_file.parse(route + entries)
+fn tower(text: Str) -> Text {
+  scene = harbor_file.parse(text)
   structure_spans(scene, trace_all(scene)[0]).map(span => "{span.start}-{span.end}").join(", ")
 }
 
 test "land hides a tower, which otherwise shows until it's abeam, lit or not" {
   beacon = "beacon A: 500,1000 Q {each("9M", "0.01M", "0.57M", "9M G 010-020")}"
-  expect tower(beacon) == "0-501"
-  expect tower(beacon + "\nland: 1m 350,500 450,500 410,510") == "0-199, 401-501"
+  expect tower(eastward + beacon) == "0-501"
+  expect tower(eastward + beacon + "\nland: 1m 350,500 450,500 410,510") == "0-199, 401-501"
 }
 
 // Twice the visibility is 370.4 m.
 test "so does fog" {
-  expect tower("beacon A: 900,5 Q 0.01M\nfog: thick") == "530-901"
+  expect tower(eastward + "beacon A: 900,5 Q 0.01M\nfog: thick") == "530-901"
 }
 
 test "a light and its tower stay hidden while the line of sight touches a headland" {
-  route = "course: 0:00 0,0  3:00 200,400\n"
-  entries = "land Head: 20m 400,800 700,700 700,900\nbeacon Pier: 500,1000 F G 2M"
-  expect seen(entries, route) == "" and tower(entries, route) == ""
+  expect seen(in_line) == "" and tower(in_line) == ""
 }
 
 // It reaches 005 at 1:46.72.
 test "a light changes once as the boat drifts across a sector's limit" {
   route = "course: 0:00 -87,-996  5:00 -9,-100\n"
-  expect seen("beacon Pier: 0,0 Oc 6s 12m 6M W 355-005 R 005-015", route) == "W 0-1068, R 1068-3000"
-  expect seen("beacon Pier: 0,0 Oc 6s 12m 6M W 355-005", route) == "W 0-1067"
+  expect seen(route + "beacon Pier: 0,0 Oc 6s 12m 6M W 355-005 R 005-015")
+    == "W 0-1068, R 1068-3000"
+  expect seen(route + "beacon Pier: 0,0 Oc 6s 12m 6M W 355-005") == "W 0-1067"
 }
 
 // Only these limits pass through other whole centimeters.
@@ -110,13 +103,12 @@ test "a boat that runs right along a limit is in the sector that starts there" {
   (east, north) = [(0, 1), (1, 1), (1, 0), (1, -1), (0, -1), (-1, -1), (-1, 0), (-1, 1)][eighth]
   route = "course: 0:00 {-997 * east},{-997 * north}  0:07 {-13 * east},{-13 * north}\n"
   sectors = "W {(45 * eighth + 350) % 360}-{45 * eighth} R {45 * eighth}-{45 * eighth + 10}"
-  expect seen("beacon A: 0,0 Q 9M {sectors}", route) == "R 0-70"
+  expect seen(route + "beacon A: 0,0 Q 9M {sectors}") == "R 0-70"
 }
 
 // It comes 10 cm inside the range, for 13.608 m on each side of its middle.
 test "a light comes and goes once as the boat grazes its range" {
-  expect seen("buoy A: 0,0 Q 0.5M", "course: 0:00 531.54,758.72  5:00 579.54,722.72\n")
-    == "W 820-2180"
+  expect seen("course: 0:00 531.54,758.72  5:00 579.54,722.72\nbuoy A: 0,0 Q 0.5M") == "W 820-2180"
 }
 
 type Spot = Int where 1 <= it <= 10
@@ -151,5 +143,5 @@ test "a beacon shows just while the line from its lamp to the eye is above its s
     expect (sighting is not none) == is_above
   }
 
-  expect seen(text + "land: 1m -1,-0.1 1,-0.1 0,-0.2", route) == ""
+  expect seen(route + text + "land: 1m -1,-0.1 1,-0.1 0,-0.2") == ""
 }

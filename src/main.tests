@@ -1,5 +1,7 @@
 import server/scenarios { CommandResult, read_file, run_command, write_file }
-import ./samples { paired_buoys, slow_passage }
+import ./samples {
+  along_the_quay, high_quay, in_line, landfall, long_lead, low_quay, paired_buoys, slow_passage,
+}
 
 const cove = """
   harbor: Cove
@@ -9,6 +11,11 @@ const cove = """
 
 fn with_tool(scene: fn()) {
   scenarios.run(main, autostart: false, files: [("cove", cove)], scene)
+}
+
+fn run_on(harbor: Str, options: Str = "") -> CommandResult {
+  write_file("h.harbor", harbor)
+  run_command("h.harbor out {options}")
 }
 
 fn saved(name: Str) -> Text { read_file("out/{name}") else panic("it was saved") }
@@ -51,43 +58,37 @@ test "--fog replaces the harbor's own weather" with scenarios {
   })
 }
 
-// Runs the tool on a harbor that's given by its lines.
-fn run_on(lines: [Text]) -> CommandResult {
-  write_file("h.harbor", lines.join("\n"))
-  run_command("h.harbor out")
-}
-
 test "a light that's too far off for the chart's frame is still asked about" with scenarios {
   with_tool(() => {
-    expect run_on([
-      "harbor: Landfall",
-      "course: 0:00 0,0 4:00 0,400",
-      "buoy No. 1: 200,900 Fl G 3s 2M",
-      "buoy No. 2: -200,900 Q R 2M",
-      "beacon Outer Rock: 12000,12000 Fl(2) W 15s 40m 20M",
-    ]) == CommandResult { stdout: "Landfall: 3 of 3 lights seen, 3 questions\n" }
+    expect run_on(landfall)
+      == CommandResult { stdout: "Landfall: 3 of 3 lights seen, 3 questions\n" }
   })
 }
 
 test "groups with short periods are asked about" with scenarios {
   with_tool(() => {
-    expect run_on([
-      "harbor: Pause",
-      "course: 0:00 0,0 1:00 0,20",
-      "buoy Three: -200,800 Fl(3) W 5s 3M",
-      "buoy One: 200,800 Fl W 2s 3M",
-    ]) == CommandResult { stdout: "Pause: 2 of 2 lights seen, 2 questions\n" }
-    expect run_on(["harbor: Tight", "course: 0:00 0,0 1:00 0,20", "buoy Four: 0,800 Fl(4) Y 5s 3M"])
+    expect run_on("""
+      harbor: Pause
+      course: 0:00 0,0 1:00 0,20
+      buoy Three: -200,800 Fl(3) W 5s 3M
+      buoy One: 200,800 Fl W 2s 3M
+      """)
+      == CommandResult { stdout: "Pause: 2 of 2 lights seen, 2 questions\n" }
+    expect run_on("""
+      harbor: Tight
+      course: 0:00 0,0 1:00 0,20
+      buoy Four: 0,800 Fl(4) Y 5s 3M
+      """)
       == CommandResult { stdout: "Tight: 1 of 1 light seen, 1 question\n" }
   })
 }
 
 test "a light isn't asked about while one of another color is in its ring" with scenarios {
-  far: List<Text> = ["course: 0:00 0,0 1:00 0,20", "buoy Far: 0,1500 Fl(3) W 10s 3M"]
+  far = "course: 0:00 0,0 1:00 0,20\nbuoy Far: 0,1500 Fl(3) W 10s 3M\n"
   with_tool(() => {
-    expect run_on(far + ["beacon Near: 4,250 F R 3m 5M", "harbor: Shared Ring"])
+    expect run_on(far + "beacon Near: 4,250 F R 3m 5M\nharbor: Shared Ring")
       == CommandResult { stdout: "Shared Ring: 2 of 2 lights seen, 0 questions\n" }
-    expect run_on(far + ["beacon Near: 10,250 F R 3m 5M", "harbor: Clear Ring"])
+    expect run_on(far + "beacon Near: 10,250 F R 3m 5M\nharbor: Clear Ring")
       == CommandResult { stdout: "Clear Ring: 2 of 2 lights seen, 1 question\n" }
   })
 }
@@ -95,7 +96,7 @@ test "a light isn't asked about while one of another color is in its ring" with 
 // Expects that summary, and that in the key.
 fn check_lesson(harbor: Str, summary: Str, in_key: Str) {
   with_tool(() => {
-    expect run_on([harbor]) == CommandResult { stdout: "{summary}\n" }
+    expect run_on(harbor) == CommandResult { stdout: "{summary}\n" }
     expect saved("answers.txt").contains(in_key)
   })
 }
@@ -107,17 +108,7 @@ test "each buoy of a channel is asked about" with scenarios {
 
 test "a light that's in line with a headland is never visible, and spoils no question"
     with scenarios {
-  check_lesson(
-    """
-      harbor: In Line
-      course: 0:00 0,0  3:00 200,400
-      land Head: 20m 400,800 700,700 700,900
-      beacon Pier: 500,1000 F G 2M
-      buoy No. 1: 0,900 Q G 2M
-      """,
-    "In Line: 1 of 2 lights seen, 1 question",
-    "no question: never visible",
-  )
+  check_lesson(in_line, "In Line: 1 of 2 lights seen, 1 question", "no question: never visible")
 }
 
 test "a light changes color just when the course crosses a limit" with scenarios {
@@ -131,48 +122,20 @@ test "a light changes color just when the course crosses a limit" with scenarios
     "shows white from 0:00 to 1:46.8\n   shows red from 1:46.8 to 5:00\n",
   )
   check_lesson(
-    """
-      harbor: Long Lead
-      course: 0:00 100,0 1:00 0,100 10:00 900,1000
-      beacon Lead: 1000,1000 Oc WRG 6s 20m 7M G 030-043 W 043-047 R 047-060
-      """,
+    long_lead,
     "Long Lead: 1 of 1 light seen, 1 question",
     "shows white from 0:10.1 to 0:50\n",
   )
 }
 
 test "a beacon is asked about while the line to the eye is above its quay" with scenarios {
+  check_lesson(low_quay, "Low Quay: 1 of 1 light seen, 1 question", "shows red from 0:00 to 3:00\n")
   check_lesson(
-    """
-      harbor: Low Quay
-      course: 0:00 0,-400  3:00 0,-10
-      land Quay: 2m -300,0 300,0 300,400 -300,400
-      beacon Rear: 30,200 Iso R 4s 10m 5M
-      """,
-    "Low Quay: 1 of 1 light seen, 1 question",
-    "shows red from 0:00 to 3:00\n",
-  )
-  check_lesson(
-    """
-      harbor: Along the Quay
-      course: 0:00 -280,-40  2:00 0,-40
-      land Quay: 2m -300,0 300,0 300,400 -300,400
-      beacon Rear: 30,200 Iso R 4s 10m 5M
-      """,
+    along_the_quay,
     "Along the Quay: 1 of 1 light seen, 1 question",
     "shows red from 0:00 to 2:00\n",
   )
-  check_lesson(
-    """
-      harbor: High Quay
-      course: 0:00 -500,-80  2:00 -200,-80
-      land Quay: 5m -600,0 600,0 600,400 -600,400
-      beacon Front: 30,190 Iso R 4s 10m 5M
-      beacon Back: 300,200 Fl G 3s 10m 5M
-      """,
-    "High Quay: 1 of 2 lights seen, 1 question",
-    "no question: never visible",
-  )
+  check_lesson(high_quay, "High Quay: 1 of 2 lights seen, 1 question", "no question: never visible")
 }
 
 test "a harbor may have land and no lights" with scenarios {
@@ -197,11 +160,6 @@ test "a light that's astern counts as seen, and the key says that it shows" with
   )
 }
 
-fn run_within(harbor: Str, time: Str) -> CommandResult {
-  write_file("h.harbor", harbor)
-  run_command("h.harbor out --within {time}")
-}
-
 test "--within keeps the questions that fit, and counts the lights in what's played"
     with scenarios {
   set_time_limit(120s)
@@ -213,20 +171,14 @@ test "--within keeps the questions that fit, and counts the lights in what's pla
     ("20:00", "4 of 4 lights seen, 3 of 3 questions in 20:00"),
   )
   with_tool(() => {
-    expect run_within(slow_passage, time) == CommandResult { stdout: "Slow Passage: {summary}\n" }
+    expect run_on(slow_passage, "--within {time}")
+      == CommandResult { stdout: "Slow Passage: {summary}\n" }
   })
 }
 
 test "questions that follow each other closely play as one scene, in any fog" with scenarios {
-  landfall = """
-    harbor: Landfall
-    course: 0:00 0,0 4:00 0,400
-    buoy No. 1: 200,900 Fl G 3s 2M
-    buoy No. 2: -200,900 Q R 2M
-    beacon Outer Rock: 12000,12000 Fl(2) W 15s 40m 20M
-    """
   with_tool(() => {
-    expect run_within(landfall, "2:00")
+    expect run_on(landfall, "--within 2:00")
       == CommandResult { stdout: "Landfall: 3 of 3 lights seen, 3 of 3 questions in 1:11.6\n" }
     expect run_command("h.harbor out --fog mist --within 2:00")
       == CommandResult { stdout: "Landfall: 2 of 3 lights seen, 2 of 2 questions in 0:27\n" }
@@ -250,14 +202,14 @@ test "a passage that fits gives the same files, even with no questions" with sce
 
 test "a lesson with no question that fits is refused, and gets no folder" with scenarios {
   with_tool(() => {
-    expect run_within(slow_passage, "0:22") == CommandResult {
+    expect run_on(slow_passage, "--within 0:22") == CommandResult {
       exit_code: 1,
       stderr: "harbor-lights: no question fits in 0:22; the shortest needs 0:23\n",
     }
 
     expect run_command("cove out --fog thick --within 0:59")
       == CommandResult { exit_code: 1, stderr: "harbor-lights: no question fits in 0:59\n" }
-    expect run_within(onto_fairway.join("\n"), "0:01").stderr.contains("hits Fairway at 1:39.3")
+    expect run_on(onto_fairway, "--within 0:01").stderr.contains("hits Fairway at 1:39.3")
     expect run_command("out other").stderr.contains("\"out\": no such file or folder")
   })
 }
@@ -278,7 +230,7 @@ test "--within takes only a course's time from 0:01 to 240:00" with scenarios {
     "",
   )
   with_tool(() => {
-    ended = run_within(slow_passage, time)
+    ended = run_on(slow_passage, "--within {time}")
     expect ended.exit_code == 2 and ended.stdout == "" and ended.stderr.contains("within")
   })
 }
@@ -297,19 +249,21 @@ test "a run that's refused saves nothing" with scenarios {
   })
 }
 
-const counting_cove: List<Text> = [
-  "harbor: Counting Cove",
-  "course: 0:00 0,0 3:00 0,300",
-  "buoy No. 1: 200,900 Fl(3) G 10s 2M",
-  "buoy No. 2: -200,900 Iso R 4s 2M",
-]
+const counting_cove = """
+  harbor: Counting Cove
+  course: 0:00 0,0 3:00 0,300
+  buoy No. 1: 200,900 Fl(3) G 10s 2M
+  buoy No. 2: -200,900 Iso R 4s 2M
 
-const two_colors: List<Text> = [
-  "harbor: Two Colors",
-  "course: 0:00 -100,0 4:00 100,400",
-  "beacon Pier: 0,1000 Oc WR 6s 12m 6M W 330-000 R 000-030",
-  "beacon Perch: 400,900 F G 2M",
-]
+  """
+
+const two_colors = """
+  harbor: Two Colors
+  course: 0:00 -100,0 4:00 100,400
+  beacon Pier: 0,1000 Oc WR 6s 12m 6M W 330-000 R 000-030
+  beacon Perch: 400,900 F G 2M
+
+  """
 
 // Each question's line of choices on the sheet.
 fn saved_choices() -> List<Text> {
@@ -321,7 +275,7 @@ fn saved_choices() -> List<Text> {
 
 test "a question offers the choices that were written for its light" with scenarios {
   with_tool(() => {
-    expect run_on(counting_cove + ["choices No. 1: Fl(2) 10s  Fl(4) 10s  Oc(3) 10s"])
+    expect run_on(counting_cove + "choices No. 1: Fl(2) 10s  Fl(4) 10s  Oc(3) 10s")
       == CommandResult { stdout: "Counting Cove: 2 of 2 lights seen, 2 questions\n" }
     expect saved_choices()[1]
       == "A. Fl(3) G 10s    B. Fl(2) G 10s    C. Fl(4) G 10s    D. Oc(3) G 10s"
@@ -330,17 +284,17 @@ test "a question offers the choices that were written for its light" with scenar
 
 test "they're offered in each color that's asked about" with scenarios {
   with_tool(() => {
-    written: List<Text> = ["choices Pier: Iso 6s", "choices Perch: Q"]
-    expect run_on(two_colors[..2] + written + two_colors[2..])
+    written = "choices Pier: Iso 6s\nchoices Perch: Q\n"
+    expect run_on(two_colors.replace("beacon Pier", written + "beacon Pier"))
       == CommandResult { stdout: "Two Colors: 2 of 2 lights seen, 2 questions\n" }
     expect saved_choices()[0].contains("A. Iso R 6s") and saved_choices()[1].contains("B. Iso W 6s")
   })
 }
 
 test "they're offered in a shortened lesson too" with scenarios {
-  lines = counting_cove + ["choices No. 2: Fl 4s Q", "  Iso 8s", "choices No. 1: LFl 10s"]
+  harbor = counting_cove + "choices No. 2: Fl 4s Q\n  Iso 8s\nchoices No. 1: LFl 10s"
   with_tool(() => {
-    expect run_within(lines.join("\n"), "0:30")
+    expect run_on(harbor, "--within 0:30")
       == CommandResult { stdout: "Counting Cove: 2 of 2 lights seen, 1 of 2 questions in 0:20.3\n" }
     expect saved_choices() == ["A. Fl R 4s    B. Q R    C. Iso R 4s    D. Iso R 8s"]
   })
@@ -348,36 +302,37 @@ test "they're offered in a shortened lesson too" with scenarios {
 
 test "choices that can't be used get no folder, even if their light has no question"
     with scenarios {
-  (lines, message) = each(
-    (counting_cove + ["choices No. 3: Fl(2) 10s"], "5: there's no light named No. 3"),
+  (harbor, message) = each(
+    (counting_cove + "choices No. 3: Fl(2) 10s", "5: there's no light named No. 3"),
     (
-      counting_cove + ["choices No. 1: Fl(2) 10s", "choices No. 1: Fl(4) 10s"],
+      counting_cove + "choices No. 1: Fl(2) 10s\nchoices No. 1: Fl(4) 10s",
       "6: there are already choices for No. 1",
     ),
     (
-      counting_cove + ["choices No. 2: Q", "choices No. 1: Fl(2) 10s Fl(4) 10s Oc(3) 10s Q"],
+      counting_cove + "choices No. 2: Q\nchoices No. 1: Fl(2) 10s Fl(4) 10s Oc(3) 10s Q",
       "6: expected one to three rhythms, but found 4",
     ),
     (
-      counting_cove + ["choices No. 2: Q", "choices No. 1: Fl(2) 10s Fl(2) 10.0s"],
+      counting_cove + "choices No. 2: Q\nchoices No. 1: Fl(2) 10s Fl(2) 10.0s",
       "6: 'Fl(2) 10s' is given twice",
     ),
     (
-      two_colors + ["choices Pier: Iso 6s", "choices Perch: Fl(4) 2s"],
+      two_colors + "choices Pier: Iso 6s\nchoices Perch: Fl(4) 2s",
       "6: 'Fl(4)' doesn't fit in so short a period",
     ),
   )
   with_tool(() => {
-    expect run_on(lines)
+    expect run_on(harbor)
       == CommandResult { exit_code: 1, stderr: "harbor-lights: line {message}\n" }
     expect run_command("out other").stderr.contains("\"out\": no such file or folder")
   })
 }
 
-const onto_fairway: List<Text> = [
-  "course: 0:00 0,-300 1:40 0,0 3:00 0,0",
-  "buoy Fairway: 0,0 Iso W 4s 0.01M",
-]
+const onto_fairway = """
+  course: 0:00 0,-300 1:40 0,0 3:00 0,0
+  buoy Fairway: 0,0 Iso W 4s 0.01M
+
+  """
 
 test "a course that comes less than 2 m from a light is refused" with scenarios {
   with_tool(() => {
@@ -385,21 +340,20 @@ test "a course that comes less than 2 m from a light is refused" with scenarios 
       == CommandResult { exit_code: 1, stderr: "harbor-lights: the boat hits Fairway at 1:39.3\n" }
 
     northward = "course: 0:00 0,-300 3:20 0,300"
-    expect run_on(["harbor: Too Close", northward, "beacon Perch: 1.5,0 Fl R 4s 3M"])
+    expect run_on("harbor: Too Close\n{northward}\nbeacon Perch: 1.5,0 Fl R 4s 3M")
       == CommandResult { exit_code: 1, stderr: "harbor-lights: the boat hits Perch at 1:39.5\n" }
     expect Output.all.all(output => read_file("out/{output.file_name}") is none)
-    expect run_on(["harbor: Close Shave", northward, "buoy Fairway: 2,0 Iso W 4s 3M"])
+    expect run_on("harbor: Close Shave\n{northward}\nbuoy Fairway: 2,0 Iso W 4s 3M")
       == CommandResult { stdout: "Close Shave: 1 of 1 light seen, 1 question\n" }
   })
 }
 
 test "any other refusal comes before that one" with scenarios {
   with_tool(() => {
-    expect run_on(onto_fairway + ["land: 1m -9,-1 9,-1 0,-0.5"]).stderr
-      .contains("aground at 1:39.6")
-    expect run_on(onto_fairway + ["land: 1m 9,9 9,20 20,9", "buoy B: 11,11 Q 1M"]).stderr
+    expect run_on(onto_fairway + "land: 1m -9,-1 9,-1 0,-0.5").stderr.contains("aground at 1:39.6")
+    expect run_on(onto_fairway + "land: 1m 9,9 9,20 20,9\nbuoy B: 11,11 Q 1M").stderr
       .contains("B is on land")
-    write_file("out/view.svg", onto_fairway.join("\n"))
+    write_file("out/view.svg", onto_fairway)
     expect run_command("out/view.svg out").stderr.contains("would replace the harbor's file")
   })
 }
