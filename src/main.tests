@@ -20,6 +20,10 @@ fn run_on(harbor: Str, options: Str = "") -> CommandResult {
 
 fn saved(name: Str) -> Text { read_file("out/{name}") else panic("it was saved") }
 
+fn has_no_folder() -> Bool {
+  run_command("out other").stderr.contains("\"out\": no such file or folder")
+}
+
 test "the questions and their key are saved" with scenarios {
   with_tool(() => {
     expect run_command("cove out")
@@ -58,10 +62,44 @@ test "--fog replaces the harbor's own weather" with scenarios {
   })
 }
 
+test "a strong light is seen through a fog that hides a weak one" with scenarios {
+  fog_bank = """
+    harbor: Fog Bank
+    fog: clear
+    course: 0:00 0,0 1:00 0,100
+    beacon Strong: 200,800 Fl(2) 6s 20m 10M
+    buoy Weak: -200,800 Q R 1M
+    """
+  with_tool(() => {
+    expect run_on(fog_bank, "--fog 0.2M")
+      == CommandResult { stdout: "Fog Bank: 1 of 2 lights seen, 1 question\n" }
+    expect saved("answers.txt")
+      .ends_with("Weak: Q R\n   0.3 + (0.7)\n   no question: never visible\n")
+  })
+}
+
 test "a light that's too far off for the chart's frame is still asked about" with scenarios {
   with_tool(() => {
     expect run_on(landfall)
       == CommandResult { stdout: "Landfall: 3 of 3 lights seen, 3 questions\n" }
+  })
+}
+
+test "a far light changes color at its limit, which the chart labels" with scenarios {
+  far_sectors = """
+    harbor: Far Sectors
+    course: 0:00 -200,0 4:00 200,400
+    buoy No. 1: 700,700 Fl G 3s 2M
+    beacon Outer: 0,9000 Iso WR 4s 40m 12M  // Beyond the chart.
+      R 350-000  W 000-010
+    """
+  with_tool(() => {
+    expect run_on(far_sectors)
+      == CommandResult { stdout: "Far Sectors: 2 of 2 lights seen, 3 questions\n" }
+    expect saved("answers.txt")
+      .ends_with("shows white from 0:00 to 2:00.1\n   shows red from 2:00.1 to 4:00\n")
+    expect saved("chart.svg").contains(">4.7M off<")
+    expect saved("chart.svg").contains(">limit of Outer<")
   })
 }
 
@@ -160,6 +198,18 @@ test "a light that's astern counts as seen, and the key says that it shows" with
   )
 }
 
+test "the key blames a look-alike that's astern" with scenarios {
+  check_lesson(
+    """
+      course: 0:00 0,0 1:00 0,100
+      buoy Ahead: 0,900 Fl(3) 10s 3M
+      buoy Astern: 0,-500 Mo(S) 10s 3M
+      """,
+    "Harbor: 2 of 2 lights seen, 0 questions",
+    "no question: a look-alike spoils every such chance (Astern)\n",
+  )
+}
+
 test "--within keeps the questions that fit, and counts the lights in what's played"
     with scenarios {
   set_time_limit(120s)
@@ -210,7 +260,7 @@ test "a lesson with no question that fits is refused, and gets no folder" with s
     expect run_command("cove out --fog thick --within 0:59")
       == CommandResult { exit_code: 1, stderr: "harbor-lights: no question fits in 0:59\n" }
     expect run_on(onto_fairway, "--within 0:01").stderr.contains("hits Fairway at 1:39.3")
-    expect run_command("out other").stderr.contains("\"out\": no such file or folder")
+    expect has_no_folder()
   })
 }
 
@@ -242,10 +292,33 @@ test "a run that's refused saves nothing" with scenarios {
       == CommandResult { exit_code: 1, stderr: "harbor-lights: line 2: expected a colon\n" }
     expect run_command("gone out")
       == CommandResult { exit_code: 2, stderr: "harbor-lights: \"gone\": no such file or folder\n" }
+    expect has_no_folder()
     write_file("out/answers.txt", cove)
     expect run_command("out/answers.txt out").exit_code == 1
     expect saved("answers.txt") == cove
     expect read_file("out/questions.txt") is none
+  })
+}
+
+test "a harbor that can't exist gets no folder" with scenarios {
+  northward = "course: 0:00 0,0 1:00 0,100\n"
+  (harbor, message) = each(
+    (
+      "course: 0:00 0,0 1:00 0,300\nland Bar: 1m -40,50.2 40,50.2 0,80",
+      "the boat runs aground on Bar at 0:10",
+    ),
+    (
+      northward + "land Islet: 20m 100,0 200,0 200,100 100,100\nbeacon Stump: 150,50 Fl 4s 20m 5M",
+      "the beacon Stump has to be higher than the 20m of land under it",
+    ),
+    (
+      northward + "beacon Pier: 0,500 Iso RG 4s 12m 6M R 350-010 G 005-020",
+      "line 2: two sectors overlap",
+    ),
+  )
+  with_tool(() => {
+    expect run_on(harbor) == CommandResult { exit_code: 1, stderr: "harbor-lights: {message}\n" }
+    expect has_no_folder()
   })
 }
 
@@ -324,7 +397,7 @@ test "choices that can't be used get no folder, even if their light has no quest
   with_tool(() => {
     expect run_on(harbor)
       == CommandResult { exit_code: 1, stderr: "harbor-lights: line {message}\n" }
-    expect run_command("out other").stderr.contains("\"out\": no such file or folder")
+    expect has_no_folder()
   })
 }
 
