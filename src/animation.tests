@@ -1,9 +1,10 @@
 import ./harbor_file
 
 test "a light's keyframes are its rhythm" {
-  scene = harbor_file.parse("course: 0:00 0,0 0:01 0,0\nbuoy A: 0,9 F 1M\nbuoy B: 0,9 Fl(3) 10s 1M")
-  expect flashing(scene.lights[0]).text() == ""
-  switches = flashing(scene.lights[1]).into_text()
+  harbor =
+    harbor_file.parse("course: 0:00 0,0 0:01 0,0\nbuoy A: 0,9 F 1M\nbuoy B: 0,9 Fl(3) 10s 1M")
+  expect flashing(harbor.lights[0]).text() == ""
+  switches = flashing(harbor.lights[1]).into_text()
   expect switches.contains("values='1;0;1;0;1;0'")
   expect switches.contains("keyTimes='0;0.05;0.15;0.2;0.3;0.35' dur='10s'")
   expect switches.contains("begin='-3.7s'")

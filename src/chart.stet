@@ -27,13 +27,13 @@ const sectored_ink = "#c04aac"  // For a light of several colors.
 const row_height = 62
 
 pub fn draw(plan: Lesson) -> Text {
-  scene = plan.harbor
-  paper = Projection(scene)
-  marks = chart_marks.place_all(paper, scene, fittings(paper))
+  harbor = plan.harbor
+  paper = Projection(harbor)
+  marks = chart_marks.place_all(paper, harbor, fittings(paper))
   limits = marks.flat_map(mark => chart_limits.crossing(mark))
-  height = max(1000, 120 + row_height * scene.lights.size)
-  shores = scene.lands.map(land => shore(paper, land))
-  track = scene.course.waypoints.map(waypoint => pair(paper.spot(waypoint.place))).join(" ")
+  height = max(1000, 120 + row_height * harbor.lights.size)
+  shores = harbor.lands.map(land => shore(paper, land))
+  track = harbor.course.waypoints.map(waypoint => pair(paper.spot(waypoint.place))).join(" ")
   cut_note: Text = if plan.is_shortened() {
     " Only its shaded stretches are played. Its times are the whole passage's."
   } else {
@@ -43,9 +43,9 @@ pub fn draw(plan: Lesson) -> Text {
   picture: Html = """
     <svg xmlns='http://www.w3.org/2000/svg' viewBox='0 0 1200 {height}' font-family='Georgia, serif'
      font-size='13' fill='#20262e' stroke-linejoin='round'>
-    <title>Chart of {scene.name}</title>
+    <title>Chart of {harbor.name}</title>
     <rect width='1200' height='{height}' fill='#f7f3e8'/>
-    <text x='30' y='42' font-size='26'>{scene.name}</text>
+    <text x='30' y='42' font-size='26'>{harbor.name}</text>
     <g class='key'>{key()}</g>
     <text x='30' y='986'>Numbers on the course show where each question is asked.{cut_note}</text>
     <clipPath id='square'><rect width='840' height='840'/></clipPath>
@@ -59,14 +59,14 @@ pub fn draw(plan: Lesson) -> Text {
     {limits.map(crossing => bands(crossing))}{marks.map(mark => sectors(mark))}
     {played_stretches(paper, plan)}
     <polyline points='{track}' fill='none' stroke='#a02c8c' stroke-width='1.6' stroke-dasharray='8 4'/>
-    {boat(paper, scene.course, plan.reel)}
+    {boat(paper, harbor.course, plan.reel)}
     <rect width='840' height='840' fill='none' stroke='#20262e' stroke-width='4'/>
     </g>
     {marks.map(mark => draw_mark(mark))}
     <g text-anchor='middle' clip-path='url(#square)'>{labels(paper, plan, marks, limits)}</g>
     </g>
     <text x='900' y='76' font-size='18'>One period of each light</text>
-    {List.filled_by(scene.lights.size, row => list_entry(scene.lights[row], row))}
+    {List.filled_by(harbor.lights.size, row => list_entry(harbor.lights[row], row))}
     </svg>
 
     """
@@ -185,20 +185,20 @@ fn symbol(kind: Kind) -> Html {
 
 // The lights are labeled first, since they matter most. All else keeps off what's never hidden.
 fn labels(paper: Projection, plan: Lesson, marks: [Mark], limits: [Limit]) -> Html {
-  scene = plan.harbor
+  harbor = plan.harbor
   var drawn = List<Html>()
   var never_hidden = marks.map(mark => mark.patch), taken = copy never_hidden
   for mark in marks { taken.append(arc_patches(mark, 95.0)) }
   for step in 0..=100 {
-    on_course = scene.course.pose(scene.course.duration() * step / 100).place.rounded()
+    on_course = harbor.course.pose(harbor.course.duration() * step / 100).place.rounded()
     taken.push(Patch { center: paper.spot(on_course), width: 5.0, height: 5.0 })
   }
 
-  for card in plan.cards { taken.push(number_patch(paper, scene.course, card)) }
+  for card in plan.cards { taken.push(number_patch(paper, harbor.course, card)) }
 
   of_lights = light_labels(paper, marks, edit never_hidden, edit taken)
   of_arrows = arrow_labels(paper, marks, edit never_hidden, edit taken)
-  for waypoint in scene.course.waypoints {
+  for waypoint in harbor.course.waypoints {
     (time, spot) = (ticks.as_clock(waypoint.time), paper.spot(waypoint.place))
     words: Html = "<text y='4' font-size='11' fill='#a02c8c'>{time}</text>"
     wanted = Patch { center: spot, width: text_width(time), height: 12.0 }
@@ -221,7 +221,7 @@ fn labels(paper: Projection, plan: Lesson, marks: [Mark], limits: [Limit]) -> Ht
 
   drawn.insert(0, question_numbers(paper, plan, edit never_hidden, edit taken))
   drawn.push(limit_labels(paper, limits, edit never_hidden, edit taken))
-  for land in scene.lands {
+  for land in harbor.lands {
     if land.name.is_empty() { continue }
     width = name_width(land.name)
     middle = paper.inland(land, width, taken) else continue

@@ -12,31 +12,32 @@ test "the chart has each light, its rhythm and where it's asked about" {
 }
 
 test "a sector that's seen when looking north to east lies south to west of its light" {
-  scene = harbor_file.parse(cove)
-  drawn = sectors(chart_marks.place_all(Projection(scene), scene, [])[0])
+  harbor = harbor_file.parse(cove)
+  drawn = sectors(chart_marks.place_all(Projection(harbor), harbor, [])[0])
   expect drawn.text().contains("M420 145A95 95 0 0 1 325 50")
 }
 
 test "the boat sails along the charted course, and points along it" {
-  scene = harbor_file.parse("course: 0:00 0,0  0:10 -740,0")
-  expect draw(lesson.prepare(scene)).contains("<polyline points='790 420 50 420'")
-  sailing = boat(Projection(scene), scene.course, Reel([scene.course.span()])).into_text()
+  harbor = harbor_file.parse("course: 0:00 0,0  0:10 -740,0")
+  expect draw(lesson.prepare(harbor)).contains("<polyline points='790 420 50 420'")
+  sailing = boat(Projection(harbor), harbor.course, Reel([harbor.course.span()])).into_text()
   expect sailing.contains("type='translate' values='790 420;50 420'")
   expect sailing.contains("type='rotate' values='270;270'")
 }
 
 // One shore goes round the outside, in by a cut, and round the lagoon the same way.
 test "water that a shore goes round twice isn't painted as land" {
-  scene = harbor_file.parse("""
+  harbor = harbor_file.parse("""
     course: 0:00 0,0  0:01 0,5
     land Atoll: 2m  -90,-90 90,-90 90,90 -90,90 -90,-90  -50,-50 50,-50 50,50 -50,50 -50,-50
     """)
-  expect shore(Projection(scene), scene.lands[0]).text().contains("fill-rule='evenodd'")
+  expect shore(Projection(harbor), harbor.lands[0]).text().contains("fill-rule='evenodd'")
 }
 
 test "two questions that are asked at one place both show their numbers" {
-  scene = harbor_file.parse("course: 0:00 0,0  1:00 0,0\nbuoy A: 0,740 Q 5M\nbuoy B: 200,700 VQ 5M")
-  parts = draw(lesson.prepare(scene)).split_text(")'><circle r='8'").map(part => "{part}")
+  harbor =
+    harbor_file.parse("course: 0:00 0,0  1:00 0,0\nbuoy A: 0,740 Q 5M\nbuoy B: 200,700 VQ 5M")
+  parts = draw(lesson.prepare(harbor)).split_text(")'><circle r='8'").map(part => "{part}")
   places = parts[..parts.size - 1].map(before => "{before.cut_last('(').1 else ""}")
   expect places.size == 2 and places[0] != places[1]
 }
@@ -68,10 +69,10 @@ fn label_of(picture: Str, name: Str) -> Spot {
 }
 
 test "in a channel of paired buoys, each label is nearest its own buoy or has a line to it" {
-  scene = harbor_file.parse(paired_buoys)
-  picture = draw(lesson.prepare(scene))
-  lamps = scene.lights.map(light => Projection(scene).spot(light.place))
-  for at, light in scene.lights {
+  harbor = harbor_file.parse(paired_buoys)
+  picture = draw(lesson.prepare(harbor))
+  lamps = harbor.lights.map(light => Projection(harbor).spot(light.place))
+  for at, light in harbor.lights {
     label = label_of(picture, light.name)
     expect lamps.find_min_by(lamp => lamp.pixels_to(label)) == at
       or picture.contains("<line x1='{number(lamps[at].x)}' y1='{number(lamps[at].y)}'")
@@ -79,15 +80,15 @@ test "in a channel of paired buoys, each label is nearest its own buoy or has a 
 }
 
 test "and no line runs through another buoy's label, or over another buoy" {
-  scene = harbor_file.parse(paired_buoys)
-  picture = draw(lesson.prepare(scene))
-  lamps = scene.lights.map(light => Projection(scene).spot(light.place))
+  harbor = harbor_file.parse(paired_buoys)
+  picture = draw(lesson.prepare(harbor))
+  lamps = harbor.lights.map(light => Projection(harbor).spot(light.place))
   for own, lamp in lamps {
     (_, some(rest)) = picture.cut_text("<line x1='{number(lamp.x)}' y1='{number(lamp.y)}'")
       else panic("they're all too close for a label to go beside one")
     ends = rest.cut('>').0.split('\'').filter_map(word => word.to_float())
     end = Spot { x: ends[0], y: ends[1] }
-    for other, light in scene.lights {
+    for other, light in harbor.lights {
       if other == own { continue }
       label = Patch {
         center: label_of(picture, light.name),

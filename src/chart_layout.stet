@@ -11,8 +11,8 @@ pub const middle = Spot { x: side / 2.0, y: side / 2.0 }
 
 // For each light, whether it's over a mile from the course, and over three times as far as the
 // median light.
-pub fn far_lights(scene: Harbor) -> List<Bool> {
-  distances = scene.lights.map(light => meters_off_course(scene.course.waypoints, light.place))
+pub fn far_lights(harbor: Harbor) -> List<Bool> {
+  distances = harbor.lights.map(light => meters_off_course(harbor.course.waypoints, light.place))
   if distances.is_empty() { return [] }
   median = distances.sorted_by(meters => meters)[(distances.size - 1) / 2]
   limit = max(F64(geometry.meters_per_mile), 3.0 * median)
@@ -33,10 +33,10 @@ pub type Projection { pub readonly center: Point, pub readonly pixels_per_meter:
 
 // Frames the course and the lights that aren't far, and so all that can come between them. Land may
 // run off the edge.
-pub fn Projection.new(scene: Harbor) -> Projection {
-  var points = scene.course.waypoints.map(waypoint => waypoint.place)
-  for at, is_far in far_lights(scene) {
-    if not is_far { points.push(scene.lights[at].place) }
+pub fn Projection.new(harbor: Harbor) -> Projection {
+  var points = harbor.course.waypoints.map(waypoint => waypoint.place)
+  for at, is_far in far_lights(harbor) {
+    if not is_far { points.push(harbor.lights[at].place) }
   }
 
   var low = points[0], high = points[0]

@@ -55,12 +55,12 @@ test "a box finds the last gap in the paper, and with none it's still on the pap
 }
 
 test "land is named only where it's on the chart" {
-  scene = harbor_file.parse("""
+  harbor = harbor_file.parse("""
     course: 0:00 0,0  1:00 0,740
     land Near: 5m 200,0 9000,0 9000,700 200,700
     land Far: 5m 0,5000 100,5000 0,5100
     """)
-  paper = Projection(scene)
-  expect paper.inland(scene.lands[0], 30.0, []) is some(spot) and 620.0 < spot.x < side
-  expect paper.inland(scene.lands[1], 30.0, []) is none
+  paper = Projection(harbor)
+  expect paper.inland(harbor.lands[0], 30.0, []) is some(spot) and 620.0 < spot.x < side
+  expect paper.inland(harbor.lands[1], 30.0, []) is none
 }

@@ -3,8 +3,9 @@ import ./harbor_file
 
 // A meter is a pixel, and 0,0 is the middle.
 fn limits_of(beacon: Str) -> List<Limit> {
-  scene = harbor_file.parse("course: 0:00 0,-370  0:01 0,370\nbeacon A: {beacon}\nbuoy B: 9,0 Q 1M")
-  crossing(chart_marks.place_all(Projection(scene), scene, [])[0])
+  harbor =
+    harbor_file.parse("course: 0:00 0,-370  0:01 0,370\nbeacon A: {beacon}\nbuoy B: 9,0 Q 1M")
+  crossing(chart_marks.place_all(Projection(harbor), harbor, [])[0])
 }
 
 test "a limit says what a boat on each side of it sees" {

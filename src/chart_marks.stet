@@ -10,10 +10,10 @@ const symbol_size = 26.0
 const arrow_size = 18.0
 
 // They're in the lights' order. Arrows keep off the fittings, such as the scale bar.
-pub fn place_all(paper: Projection, scene: Harbor, fittings: [Patch]) -> List<Mark> {
-  are_far = chart_layout.far_lights(scene)
+pub fn place_all(paper: Projection, harbor: Harbor, fittings: [Patch]) -> List<Mark> {
+  are_far = chart_layout.far_lights(harbor)
   var marks = List<Mark>(), taken = copy fittings, off_paper = List<Int>()
-  for at, light in scene.lights {
+  for at, light in harbor.lights {
     lamp = paper.spot(light.place)
     patch = Patch { center: lamp, width: symbol_size, height: symbol_size }
     marks.push(Mark {

@@ -6,8 +6,8 @@ fn marks_for(places: [Text]) -> List<Mark> {
   var text = "course: 0:00 0,-370  0:01 0,370"
   for at, place in places { text.add("\nbuoy Far {at}: {place} Q 1M") }
   for at in 0..places.size { text.add("\nbuoy Near {at}: 0,370 Q 1M") }
-  scene = harbor_file.parse(text)
-  copy place_all(Projection(scene), scene, [])[..places.size]
+  harbor = harbor_file.parse(text)
+  copy place_all(Projection(harbor), harbor, [])[..places.size]
 }
 
 test "arrows in one direction line up, with the farthest light's at the edge" {
@@ -25,21 +25,21 @@ test "twenty fit on a line, and any more still point the right way" {
 }
 
 test "a far light is drawn in place up to the very edge" {
-  scene = harbor_file.parse("""
+  harbor = harbor_file.parse("""
     course: 0:00 0,-3700  0:01 0,3700
     buoy A: 9,0 Q 1M
     buoy B: -9,0 Q 1M
     buoy C: 4200,0 Q 1M
     buoy D: 4201,0 Q 1M
     """)
-  marks = place_all(Projection(scene), scene, [])
+  marks = place_all(Projection(harbor), harbor, [])
   expect marks.map(mark => mark.placing) == [:framed, :framed, :far_in_place, :at_edge]
   expect not marks[3].patch.covers_any([marks[2].patch])
 }
 
 test "the limits of a light in one corner run across the course, and off the far corner" {
-  scene = harbor_file.parse(long_lead)
-  lead = place_all(Projection(scene), scene, [])[0]
+  harbor = harbor_file.parse(long_lead)
+  lead = place_all(Projection(harbor), harbor, [])[0]
   (near, far) = lead.limit(each(30.0, 43.0, 47.0, 60.0) + 180.0)
   expect near == lead.lamp and outward(far) >= side / 2.0
 }

@@ -9,23 +9,23 @@ import ./ticks
 const least_distance = 2 * geometry.cm_per_meter
 
 // No leg of the course comes less than 2 m from any light.
-pub spec fn misses_lights(scene: Harbor) -> Bool {
-  waypoints = scene.course.waypoints
+pub spec fn misses_lights(harbor: Harbor) -> Bool {
+  waypoints = harbor.course.waypoints
   every at in 1..waypoints.size {
-    every light in scene.lights {
+    every light in harbor.lights {
       clearance.keeps_off(passing(light, waypoints[at - 1], waypoints[at]), 200)
     }
   }
 }
 
 // It goes by the legs and not the poses, whose rounding could refuse a pass of exactly 2 m.
-pub fn check(scene: Harbor) {
-  claim succeeds == misses_lights(scene)
+pub fn check(harbor: Harbor) {
+  claim succeeds == misses_lights(harbor)
 
-  waypoints = scene.course.waypoints
+  waypoints = harbor.course.waypoints
   for at in 1..waypoints.size {
     (from, to) = (waypoints[at - 1], waypoints[at])
-    hit = scene.lights.filter(light => passing(light, from, to).comes_within(least_distance))
+    hit = harbor.lights.filter(light => passing(light, from, to).comes_within(least_distance))
     if hit.min_by(light => tick_of_hit(light, from, to)) is some(first) {
       time = ticks.as_clock(tick_of_hit(first, from, to))
       fail Mistake { line: none, message: "the boat hits {first.name} at {time}" }

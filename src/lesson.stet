@@ -2,7 +2,7 @@
 import random
 import ./choices { Choices }
 import ./entries { Mistake }
-import ./harbor { Harbor, Light }
+import ./harbor { Harbor, Light, have_usable_choices }
 import ./lookout { Appearance, Trace }
 import ./quiz { Question, Reason }
 import ./reel { Reel }
@@ -51,16 +51,16 @@ pub type Lesson {
 // A question as it's put to the student.
 pub data Card { number: Int, question: Question, light: Light, choices: Choices }
 
-pub fn prepare(scene: Harbor) -> Lesson {
-  proved require harbor.have_usable_choices(scene.lights)
-  claim identical(result.harbor, scene) and result.reel.length() == scene.course.duration()
+pub fn prepare(harbor: Harbor) -> Lesson {
+  proved require have_usable_choices(harbor.lights)
+  claim identical(result.harbor, harbor) and result.reel.length() == harbor.course.duration()
   claim result.cards.map(card => card.question) == quiz.plan(result.traces)
   claim every light, reason in result.reasons {
     if reason is some(given) { quiz.is_first_reason(result.traces, light, given) }
   }
 
-  traces = lookout.trace_all(scene)
-  charted = scene.lights.map(light => light.rhythm)
+  traces = lookout.trace_all(harbor)
+  charted = harbor.lights.map(light => light.rhythm)
   var cards = List<Card>()
   for index, question in quiz.plan(traces) {
     light = traces[question.light].light
@@ -80,7 +80,7 @@ pub fn prepare(scene: Harbor) -> Lesson {
     reasons.push(if asks_about(cards, light) { none } else { quiz.why_unasked(traces, light) })
   }
 
-  Lesson { harbor: scene, traces, cards, reasons, reel: Reel([scene.course.span()]) }
+  Lesson { harbor: harbor, traces, cards, reasons, reel: Reel([harbor.course.span()]) }
 }
 
 // Skips the waiting, and the questions that don't fit. The limit is in ticks.

@@ -23,42 +23,42 @@ pub data Trace { light: Light, sightings: List<Sighting?> }
 
 // It covers the whole passage, and never has the light sighted beyond its charted range, beyond its
 // reach in the harbor's fog, or behind land.
-pub spec fn is_trace_of(scene: Harbor, light: Light, trace: Trace) -> Bool {
+pub spec fn is_trace_of(harbor: Harbor, light: Light, trace: Trace) -> Bool {
   trace.light == light
-    and trace.sightings.size == scene.course.poses.size - 1
+    and trace.sightings.size == harbor.course.poses.size - 1
     and every tick, sighting in trace.sightings {
-      if sighting is not none { may_show(scene, light, tick) }
+      if sighting is not none { may_show(harbor, light, tick) }
     }
 }
 
-pub fn trace_all(scene: Harbor) -> List<Trace> {
-  claim result.size == scene.lights.size
-  claim every at, trace in result { is_trace_of(scene, scene.lights[at], trace) }
+pub fn trace_all(harbor: Harbor) -> List<Trace> {
+  claim result.size == harbor.lights.size
+  claim every at, trace in result { is_trace_of(harbor, harbor.lights[at], trace) }
 
-  scene.lights.map(light => follow(scene, light))
+  harbor.lights.map(light => follow(harbor, light))
 }
 
-fn follow(scene: Harbor, light: Light) -> Trace {
-  claim is_trace_of(scene, light, result)
+fn follow(harbor: Harbor, light: Light) -> Trace {
+  claim is_trace_of(harbor, light, result)
 
-  reach = scene.fog.reach(light.range)
-  tops = scene.lands.map(land => screen_height(land, light))
+  reach = harbor.fog.reach(light.range)
+  tops = harbor.lands.map(land => screen_height(land, light))
   var sightings = List<Sighting?>()
-  for tick in 0..scene.course.duration() {
+  for tick in 0..harbor.course.duration() {
     invariant sightings.size == tick
     invariant every past, sighting in sightings {
-      if sighting is not none { may_show(scene, light, past) }
+      if sighting is not none { may_show(harbor, light, past) }
     }
 
-    stretch = scene.course.stretch(tick)
+    stretch = harbor.course.stretch(tick)
     fan = Fan { lamp: light.place, height: light.height, stretch }
 
     // A stretch is farthest from the light at one of its ends.
     if is_near(light, stretch.from, reach)
         and is_near(light, stretch.to, reach)
-        and is_open(fan, scene.lands, tops) {
+        and is_open(fan, harbor.lands, tops) {
       earlier = if tick > 0 { sightings[tick - 1] } else { none }
-      sightings.push(sight(light, scene.course.pose(tick), scene.course.pose(tick + 1), earlier))
+      sightings.push(sight(light, harbor.course.pose(tick), harbor.course.pose(tick + 1), earlier))
     } else {
       sightings.push(none)
     }
@@ -67,12 +67,12 @@ fn follow(scene: Harbor, light: Light) -> Trace {
   Trace { light, sightings }
 }
 
-spec fn may_show(scene: Harbor, light: Light, tick: Int) -> Bool {
-  from = scene.course.poses.get(tick)?.place else return false
-  to = scene.course.poses.get(tick + 1)?.place else return false
+spec fn may_show(harbor: Harbor, light: Light, tick: Int) -> Bool {
+  from = harbor.course.poses.get(tick)?.place else return false
+  to = harbor.course.poses.get(tick + 1)?.place else return false
   fan = Fan { lamp: light.place, height: light.height, stretch: Stretch { from, to } }
-  range = min(light.range.units * 1852, scene.fog.reach(light.range))
-  is_within(range, light, from) and is_within(range, light, to) and every land in scene.lands {
+  range = min(light.range.units * 1852, harbor.fog.reach(light.range))
+  is_within(range, light, from) and is_within(range, light, to) and every land in harbor.lands {
     misses(fan, land.shore, if land.holds(light.place) { land.height } else { any_height })
       and never_comes_ashore(fan, land.shore)
   }
@@ -221,20 +221,20 @@ pub fn Trace.appearances(self) -> List<Appearance> {
 
 // When a light's tower or buoy is forward of the beam, and neither land nor fog hides it. The
 // light's sectors and range have no say.
-pub fn structure_spans(scene: Harbor, trace: Trace) -> List<Span> {
+pub fn structure_spans(harbor: Harbor, trace: Trace) -> List<Span> {
   light = trace.light
-  faded_out = 2 * fog.in_cm(scene.fog.visibility)  // By there, its opacity rounds to 0.
-  tops = scene.lands.map(land => screen_height(land, light))
+  faded_out = 2 * fog.in_cm(harbor.fog.visibility)  // By there, its opacity rounds to 0.
+  tops = harbor.lands.map(land => screen_height(land, light))
   var spans = List<Span>()
   for tick, sighting in trace.sightings {
-    pose = scene.course.pose(tick)
-    fan = Fan { lamp: light.place, height: light.height, stretch: scene.course.stretch(tick) }
+    pose = harbor.course.pose(tick)
+    fan = Fan { lamp: light.place, height: light.height, stretch: harbor.course.stretch(tick) }
     shows = if sighting is some(seen) {
       seen.is_forward_of_beam()
     } else {
       is_near(light, pose.place, faded_out)
         and is_forward(in_tenths(geometry.turn(pose.heading, pose.place.bearing_to(light.place))))
-        and is_open(fan, scene.lands, tops)
+        and is_open(fan, harbor.lands, tops)
     }
 
     if not shows { continue }

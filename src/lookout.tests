@@ -70,8 +70,8 @@ test "a light is placed by its angle off the bow" {
 }
 
 fn tower(text: Str) -> Text {
-  scene = harbor_file.parse(text)
-  structure_spans(scene, trace_all(scene)[0]).map(span => "{span.start}-{span.end}").join(", ")
+  harbor = harbor_file.parse(text)
+  structure_spans(harbor, trace_all(harbor)[0]).map(span => "{span.start}-{span.end}").join(", ")
 }
 
 test "land hides a tower, which otherwise shows until it's abeam, lit or not" {

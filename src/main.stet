@@ -80,8 +80,8 @@ fn save(plan: Lesson, folder: io.Folder) {
 fn run(options: Options) {
   source = options.harbor.path()
   folder = options.folder.path()
-  var scene = harbor_file.parse(io.read_text(source))
-  if options.fog is some(chosen) { scene.fog = chosen }
+  var harbor = harbor_file.parse(io.read_text(source))
+  if options.fog is some(chosen) { harbor.fog = chosen }
 
   for output in Output.all {
     if io.is_same_file(source, "{folder}/{output.file_name}") {
@@ -92,8 +92,8 @@ fn run(options: Options) {
     }
   }
 
-  collision.check(scene)  // Every other refusal of the harbor comes first.
-  var plan = lesson.prepare(scene)
+  collision.check(harbor)  // Every other refusal of the harbor comes first.
+  var plan = lesson.prepare(harbor)
   var questions = plan.cards.size.with_noun("question", "questions")
   if options.limit is some(limit) {
     plan = lesson.shorten(plan, limit.ticks)

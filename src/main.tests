@@ -9,8 +9,8 @@ const cove = """
   beacon Rock: -300,900 Fl(3) 10s 5M G 300-350 R 350-010
   """
 
-fn with_tool(scene: fn()) {
-  scenarios.run(main, autostart: false, files: [("cove", cove)], scene)
+fn with_tool(steps: fn()) {
+  scenarios.run(main, autostart: false, files: [("cove", cove)], steps)
 }
 
 fn run_on(harbor: Str, options: Str = "") -> CommandResult {

@@ -1,4 +1,4 @@
-// The parts of the view that only set the scene: the sky, the sea, the fog and the bow.
+// The view's backdrop and foreground: the sky, the sea, the fog and the bow.
 import markup
 import random
 import ./animation { number }
@@ -42,7 +42,7 @@ pub fn bow(film: Reel) -> Html {
     """
 }
 
-// How much of the scene the fog washes out, from 0 to 1.
+// How much of the picture the fog washes out, from 0 to 1.
 fn thickness(weather: Fog) -> F64 { 1.0 - weather.transmission(800.0) }
 
 pub fn sky_and_sea(route: Course, film: Reel, weather: Fog) -> Html {

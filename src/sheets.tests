@@ -9,8 +9,8 @@ test "a question says which side of the bow to look on" {
     ("0,-1", "500,-866", "30° to port"),
     ("-1,0", "-866,500", "30° to starboard"),
   )
-  scene = harbor_file.parse("course: 0:00 0,0  1:00 {course}\nbuoy A: {buoy} Q 5M")
-  expect questions(lesson.prepare(scene)).contains("1. 0:02 to 0:10, {side}\n")
+  harbor = harbor_file.parse("course: 0:00 0,0  1:00 {course}\nbuoy A: {buoy} Q 5M")
+  expect questions(lesson.prepare(harbor)).contains("1. 0:02 to 0:10, {side}\n")
 }
 
 test "a shortened lesson's sheets go by playing time, and its key lists the scenes" {

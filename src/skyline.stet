@@ -21,10 +21,10 @@ pub type Silhouette { pub readonly land: Land, parts: List<Part> }
 // again at each of the laps. Each column of it has a shade.
 type Part { shore: List<Segment>, shape: Motion, shades: List<Motion>, laps: List<F64> }
 
-pub fn silhouettes(scene: Harbor) -> List<Silhouette> {
-  List.filled_by(scene.lands.size, index => Silhouette {
-    land: scene.lands[index],
-    parts: runs_of_shore(scene.lands, index).map(run => part_of(scene, scene.lands[index], run)),
+pub fn silhouettes(harbor: Harbor) -> List<Silhouette> {
+  List.filled_by(harbor.lands.size, index => Silhouette {
+    land: harbor.lands[index],
+    parts: runs_of_shore(harbor.lands, index).map(run => part_of(harbor, harbor.lands[index], run)),
   })
 }
 
@@ -58,19 +58,19 @@ fn Part.top(self, tick: Int, bearing: F64) -> F64 {
 }
 
 // Land looms up in the fog's color. It all does so as one, or a far land would show through a near.
-pub fn draw(scene: Harbor, film: Reel, lands: [Silhouette]) -> Html {
+pub fn draw(harbor: Harbor, film: Reel, lands: [Silhouette]) -> Html {
   var layers = List<Html>()
   for index, outline in lands {
     drawn = List.filled_by(outline.parts.size, at => layer(film, outline.parts[at], [index, at]))
     layers.push("<g id='land-{index}'>{drawn}</g>")
   }
 
-  looming = Motion(scene.course.span(), 1, tick => {
-    [min(6.0 * scene.fog.transmission(nearest(scene.lands, scene.course.pose(tick).place)), 1.0)]
+  looming = Motion(harbor.course.span(), 1, tick => {
+    [min(6.0 * harbor.fog.transmission(nearest(harbor.lands, harbor.course.pose(tick).place)), 1.0)]
   })
 
   faded = looming.played(film.clips).fade("<g style='isolation:isolate'>{layers}</g>")
-  camera.turning(scene.course, film).transform("translate", faded)
+  camera.turning(harbor.course, film).transform("translate", faded)
 }
 
 // Each column is shaded by its own distance. So where two parts overlap, the darker is the nearer,
@@ -141,8 +141,8 @@ fn edges_within_half_circle(edges: [Segment], from: Position) -> Int {
   edges.size
 }
 
-fn part_of(scene: Harbor, land: Land, run: Run) -> Part {
-  route = scene.course
+fn part_of(harbor: Harbor, land: Land, run: Run) -> Part {
+  route = harbor.course
   shore = land.shore[run.start..run.end]
   spreads = bearings_spanned(route, shore)
   widest = spreads.map(spread => spread.right - spread.left).max() else panic("a course has poses")
@@ -158,7 +158,7 @@ fn part_of(scene: Harbor, land: Land, run: Run) -> Part {
     tick => corners_and_shades(
       land,
       run,
-      scene.fog,
+      harbor.fog,
       route.pose(tick).place,
       spreads[tick],
       columns,

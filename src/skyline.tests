@@ -3,26 +3,26 @@ import ./harbor_file
 const island = "land: 30m -100,100 100,100 100,300 -100,300\n"
 
 test "a silhouette ends where the land's shadow does, and is no higher than the land" {
-  scene = harbor_file.parse(island + "course: 0:00 0,0  0:01 0,0")
-  (land, boat) = (scene.lands[0], scene.course.pose(0).place)
+  harbor = harbor_file.parse(island + "course: 0:00 0,0  0:01 0,0")
+  (land, boat) = (harbor.lands[0], harbor.course.pose(0).place)
   outline = corners_and_shades(
     land,
     Run { start: 0, end: 4 },
-    scene.fog,
+    harbor.fog,
     boat,
-    bearings_spanned(scene.course, land.shore)[0],
+    bearings_spanned(harbor.course, land.shore)[0],
     2,
   )
   expect [outline[0].round(), outline[4].round()] == [-450.0, 450.0]
   expect camera.level(30.0, 100.0) < outline[3] < camera.level(5.0, 100.0)
-  expect nearest(scene.lands, boat) == 100.0
+  expect nearest(harbor.lands, boat) == 100.0
 }
 
 test "land doesn't jump as the boat goes right round it" {
-  scene = harbor_file.parse(
+  harbor = harbor_file.parse(
     island + "course: 0:00 200,0  1:00 200,400  2:00 -200,400  3:00 -200,0  4:00 200,0"
   )
-  spreads = bearings_spanned(scene.course, scene.lands[0].shore)
+  spreads = bearings_spanned(harbor.course, harbor.lands[0].shore)
   for tick in 0..2400 {
     expect (spreads[tick + 1].left - spreads[tick].left).abs() < 1.0
   }
@@ -31,8 +31,8 @@ test "land doesn't jump as the boat goes right round it" {
 }
 
 test "land that's dead ahead is drawn in the middle of the picture" {
-  scene = harbor_file.parse(island + "course: 0:00 0,0  0:01 0,0")
-  drawn = draw(scene, Reel([scene.course.span()]), silhouettes(scene)).into_text()
+  harbor = harbor_file.parse(island + "course: 0:00 0,0  0:01 0,0")
+  drawn = draw(harbor, Reel([harbor.course.span()]), silhouettes(harbor)).into_text()
   expect drawn.contains("<g transform='translate(600 0)'>")
   expect drawn.contains("<g transform='translate(0)'>\n<polygon points='-450 ")
 }
@@ -44,8 +44,8 @@ fn keyframes(drawn: Str, name: Str) -> List<List<F64>> {
 }
 
 test "a headland's edge keeps up as the boat passes close by it" {
-  scene = harbor_file.parse(island + "course: 0:00 103,200  0:10 103,300")
-  drawn = silhouettes(scene)[0].parts[0].shape.polygon().into_text()
+  harbor = harbor_file.parse(island + "course: 0:00 103,200  0:10 103,300")
+  drawn = silhouettes(harbor)[0].parts[0].shape.polygon().into_text()
   times = keyframes(drawn, "keyTimes").map(share => (100.0 * share[0]).round())
   edges = keyframes(drawn, "values").map(points => points[points.size / 2])
   for tick in 0..100 {
@@ -58,11 +58,11 @@ test "a headland's edge keeps up as the boat passes close by it" {
 }
 
 test "its keyframes are written once, however often the boat turns right round" {
-  scene = harbor_file.parse(
+  harbor = harbor_file.parse(
     island
       + "course: 0:00 0,0  0:20 0,50  0:40 50,0  1:00 0,0  1:20 0,50  1:40 50,0  2:00 0,0  2:20 0,50"
   )
-  expect draw(scene, Reel([scene.course.span()]), silhouettes(scene))
+  expect draw(harbor, Reel([harbor.course.span()]), silhouettes(harbor))
       .text()
       .count("attributeName='points'")
     == 1
@@ -70,13 +70,15 @@ test "its keyframes are written once, however often the boat turns right round" 
 
 // The coast is close astern, and curves round to end 3 km ahead.
 fn height_of_far_end(weather: Str) -> F64 {
-  scene = harbor_file.parse("""
+  harbor = harbor_file.parse("""
     fog: {weather}
     course: 0:00 0,0  0:01 0,0
     land: 200m -100,-30 -100,-300 3300,-300 3300,3300 -500,3300 -500,3000 3000,3000 3000,-30
     """)
-  outline =
-    keyframes(draw(scene, Reel([scene.course.span()]), silhouettes(scene)).into_text(), "points")[0]
+  outline = keyframes(
+    draw(harbor, Reel([harbor.course.span()]), silhouettes(harbor)).into_text(),
+    "points",
+  )[0]
   outline[outline.size - 21] - outline[21]  // The foot and the top, ten columns in.
 }
 

@@ -14,39 +14,39 @@ import ./skyline { Silhouette }
 import ./ticks { Span }
 
 pub fn draw(plan: Lesson) -> Text {
-  scene = plan.harbor
+  harbor = plan.harbor
   film = plan.reel
-  lands = skyline.silhouettes(scene)
+  lands = skyline.silhouettes(harbor)
   var structures = List<Html>(), lights = List<Html>()
   for trace in plan.traces {
-    spans = lookout.structure_spans(scene, trace)
-    bodies = spans.map(span => structure(scene, film, lands, trace.light, span))
+    spans = lookout.structure_spans(harbor, trace)
+    bodies = spans.map(span => structure(harbor, film, lands, trace.light, span))
     structures.push("<g class='structure'>{bodies}</g>")
     for shown in forward_of_beam(trace).appearances() {
-      lights.push(draw_light(scene, film, trace.light, shown))
+      lights.push(draw_light(harbor, film, trace.light, shown))
     }
   }
 
   picture: Html = """
     <svg xmlns='http://www.w3.org/2000/svg' viewBox='0 0 1200 720' font-family='sans-serif'
      style='background:#060a14'>
-    <title>{scene.name} from the deck</title>
+    <title>{harbor.name} from the deck</title>
     <defs>{scenery.paints}{Color.all.map(color => glow(color))}</defs>
     <clipPath id='frame'><rect width='1200' height='720'/></clipPath>
     <g clip-path='url(#frame)'>
-    {scenery.sky_and_sea(scene.course, film, scene.fog)}
-    {skyline.draw(scene, film, lands)}
-    {scenery.fog_banks(film, scene.fog)}
+    {scenery.sky_and_sea(harbor.course, film, harbor.fog)}
+    {skyline.draw(harbor, film, lands)}
+    {scenery.fog_banks(film, harbor.fog)}
     {structures}
     {lights}
     {scenery.bow(film)}
-    {plan.cards.map(card => ring(scene, film, card))}
+    {plan.cards.map(card => ring(harbor, film, card))}
     {panel.draw(plan)}
-    {scenery.compass(scene.course, film)}
+    {scenery.compass(harbor.course, film)}
     {titles(film)}
     <rect width='1200' height='44' fill='#060a14'/>
-    <text x='24' y='29' font-size='19' fill='#dfe7f5'>{scene.name}</text>
-    <text x='1176' y='28' font-size='14' fill='#8293b2' text-anchor='end'>Visibility {scene.fog.text()}</text>
+    <text x='24' y='29' font-size='19' fill='#dfe7f5'>{harbor.name}</text>
+    <text x='1176' y='28' font-size='14' fill='#8293b2' text-anchor='end'>Visibility {harbor.fog.text()}</text>
     </g>
     </svg>
 
@@ -84,13 +84,13 @@ fn forward_of_beam(trace: Trace) -> Trace {
   ahead
 }
 
-fn draw_light(scene: Harbor, film: Reel, light: Light, shown: Appearance) -> Html {
+fn draw_light(harbor: Harbor, film: Reel, light: Light, shown: Appearance) -> Html {
   color = shown.color
-  halo = number(16.0 + 18.0 * (1.0 - scene.fog.transmission(600.0)))
-  reach = F64(scene.fog.reach(light.range)) / F64(geometry.cm_per_meter)
-  size = Motion(shown.span, 5, tick => [apparent_size(meters_away(scene, light, tick), reach)])
-  waterline = follow(scene, light, 0.0, shown.span)
-  top = follow(scene, light, F64(light.height), shown.span)
+  halo = number(16.0 + 18.0 * (1.0 - harbor.fog.transmission(600.0)))
+  reach = F64(harbor.fog.reach(light.range)) / F64(geometry.cm_per_meter)
+  size = Motion(shown.span, 5, tick => [apparent_size(meters_away(harbor, light, tick), reach)])
+  waterline = follow(harbor, light, 0.0, shown.span)
+  top = follow(harbor, light, F64(light.height), shown.span)
   animation.while_played(film, shown.span, clip => {
     flashing = animation.flashing(light, clip.skipped)
     lamp: Html = """
@@ -109,12 +109,12 @@ fn draw_light(scene: Harbor, film: Reel, light: Light, shown: Appearance) -> Htm
   })
 }
 
-fn ring(scene: Harbor, film: Reel, card: Card) -> Html {
+fn ring(harbor: Harbor, film: Reel, card: Card) -> Html {
   span = card.question.span
   circle: Html = """
     <circle class='ring' r='{quiz.ring_radius}' fill='none' stroke='#8fd0ff' stroke-width='1.6' stroke-dasharray='7 3.7'/>
     """
-  around_lamp = follow(scene, card.light, F64(card.light.height), span)
+  around_lamp = follow(harbor, card.light, F64(card.light.height), span)
   animation.while_played(
     film,
     span,
@@ -123,21 +123,21 @@ fn ring(scene: Harbor, film: Reel, card: Card) -> Html {
 }
 
 // The buoy's body or the beacon's tower, which can be made out only from nearby.
-fn structure(scene: Harbor, film: Reel, lands: [Silhouette], light: Light, span: Span) -> Html {
+fn structure(harbor: Harbor, film: Reel, lands: [Silhouette], light: Light, span: Span) -> Html {
   var under = List<read Silhouette>()
   for shape in lands {
     if shape.land.holds(light.place) { under.push(shape) }
   }
 
   outline = Motion(span, 1, tick => {
-    x = x_of(scene, light, tick)
-    top = camera.level(F64(light.height), meters_away(scene, light, tick))
-    waterline = camera.level(0.0, meters_away(scene, light, tick))
+    x = x_of(harbor, light, tick)
+    top = camera.level(F64(light.height), meters_away(harbor, light, tick))
+    waterline = camera.level(0.0, meters_away(harbor, light, tick))
     base = (waterline - top) * 1.2 / (F64(light.height) + 1.0) + 1.0
 
     // Each side comes down to the ground, which may slope. Land that's below the eye can rise
     // behind a low lamp, and then leaves no tower to see.
-    boat = scene.course.pose(tick).place
+    boat = harbor.course.pose(tick).place
     beam = Fan {
       lamp: light.place,
       height: light.height,
@@ -151,7 +151,7 @@ fn structure(scene: Harbor, film: Reel, lands: [Silhouette], light: Light, span:
     [x - base, left, x - base * 0.3, top, x + base * 0.3, top, x + base, right]
   })
 
-  clarity = Motion(span, 1, tick => [scene.fog.transmission(meters_away(scene, light, tick))])
+  clarity = Motion(span, 1, tick => [harbor.fog.transmission(meters_away(harbor, light, tick))])
   animation.while_played(film, span, clip => {
     clarity.played([clip]).fade("<g fill='#02040a'>{outline.played([clip]).polygon()}</g>")
   })
@@ -168,18 +168,18 @@ fn apparent_size(meters: F64, reach: F64) -> F64 {
 }
 
 // Tracks the point that's `height` meters above the sea at a light.
-fn follow(scene: Harbor, light: Light, height: F64, span: Span) -> Motion {
+fn follow(harbor: Harbor, light: Light, height: F64, span: Span) -> Motion {
   Motion(span, 1, tick => [
-    x_of(scene, light, tick),
-    camera.level(height, meters_away(scene, light, tick)),
+    x_of(harbor, light, tick),
+    camera.level(height, meters_away(harbor, light, tick)),
   ])
 }
 
-fn x_of(scene: Harbor, light: Light, tick: Int) -> F64 {
-  pose = scene.course.pose(tick)
+fn x_of(harbor: Harbor, light: Light, tick: Int) -> F64 {
+  pose = harbor.course.pose(tick)
   camera.x(geometry.turn(pose.heading, pose.place.bearing_to(light.place)))
 }
 
-fn meters_away(scene: Harbor, light: Light, tick: Int) -> F64 {
-  scene.course.pose(tick).place.meters_to(light.place)
+fn meters_away(harbor: Harbor, light: Light, tick: Int) -> F64 {
+  harbor.course.pose(tick).place.meters_to(light.place)
 }

@@ -42,10 +42,10 @@ test "a lamp and its reflection have the color of the sector that the boat is in
 }
 
 test "a reflection flashes with its lamp" {
-  scene = harbor_file.parse(northward + "buoy A: 0,2000 Fl(3) 10s 5M")
-  shown = Appearance { color: :white, span: scene.course.span() }
-  switch = animation.flashing(scene.lights[0]).into_text()
-  light = draw_light(scene, Reel([shown.span]), scene.lights[0], shown).into_text()
+  harbor = harbor_file.parse(northward + "buoy A: 0,2000 Fl(3) 10s 5M")
+  shown = Appearance { color: :white, span: harbor.course.span() }
+  switch = animation.flashing(harbor.lights[0]).into_text()
+  light = draw_light(harbor, Reel([shown.span]), harbor.lights[0], shown).into_text()
   expect light.contains("{switch}\n<ellipse") and light.contains("{switch}\n<circle")
 }
 
