@@ -11,7 +11,7 @@ import ./chart_marks { Mark }
 import ./course { Course }
 import ./geometry
 import ./harbor { Color, Kind, Land, Light }
-import ./lesson { Card, Lesson }
+import ./lesson { Exercise, Lesson }
 import ./reel { Reel }
 import ./ticks { Span }
 
@@ -194,7 +194,7 @@ fn labels(paper: Projection, plan: Lesson, marks: [Mark], limits: [Limit]) -> Ht
     taken.push(Patch { center: paper.spot(on_course), width: 5.0, height: 5.0 })
   }
 
-  for card in plan.cards { taken.push(number_patch(paper, harbor.course, card)) }
+  for exercise in plan.exercises { taken.push(number_patch(paper, harbor.course, exercise)) }
 
   of_lights = light_labels(paper, marks, edit never_hidden, edit taken)
   of_arrows = arrow_labels(paper, marks, edit never_hidden, edit taken)
@@ -370,9 +370,9 @@ fn leader(from: Spot, to: Spot, color: Str) -> Html {
   "<line x1='{number(from.x)}' y1='{number(from.y)}' x2='{number(to.x)}' y2='{number(to.y)}' stroke='{color}'/>"
 }
 
-fn number_patch(paper: Projection, route: Course, card: Card) -> Patch {
+fn number_patch(paper: Projection, route: Course, exercise: Exercise) -> Patch {
   Patch {
-    center: paper.spot(route.pose(card.question.span.start).place.rounded()),
+    center: paper.spot(route.pose(exercise.question.span.start).place.rounded()),
     width: 18.0,
     height: 18.0,
   }
@@ -386,14 +386,14 @@ fn question_numbers(
   edit taken: List<Patch>,
 ) -> Html {
   var lines = List<Html>(), discs = List<Html>()
-  for card in plan.cards {
-    on_course = number_patch(paper, plan.harbor.course, card)
+  for exercise in plan.exercises {
+    on_course = number_patch(paper, plan.harbor.course, exercise)
     (asked_at, spot) = (on_course.center, place_number(edit never_hidden, edit taken, on_course))
     if spot != asked_at { lines.push(leader(asked_at, spot, "#a02c8c")) }
     discs.push(
       placed(
         spot,
-        "<circle r='8' fill='#a02c8c'/><text y='4' font-size='11' fill='white'>{card.number}</text>",
+        "<circle r='8' fill='#a02c8c'/><text y='4' font-size='11' fill='white'>{exercise.number}</text>",
       )
     )
   }

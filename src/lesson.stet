@@ -12,62 +12,62 @@ import ./ticks { Span }
 pub type Lesson {
   pub readonly harbor: Harbor,
   pub readonly traces: List<Trace>,
-  pub readonly cards: List<Card>,
-  pub readonly reasons: List<Reason?>,  // For each light that has no card, why not.
+  pub readonly exercises: List<Exercise>,
+  pub readonly reasons: List<Reason?>,  // For each light that has no exercise, why not.
   pub readonly reel: Reel,
 }
   // Each light has its own trace, which never has it seen behind land or out of range.
   claim @traces.size == @harbor.lights.size
     and every at, trace in @traces { lookout.is_trace_of(@harbor, @harbor.lights[at], trace) }
-  // Each card asks a fair question about its own light, and offers the choices for that light.
-  claim every card in @cards {
-    quiz.is_fair(@traces, card.question)
-      and @harbor.lights.get(card.question.light) == card.light
-      and choices.has_one_answer(card.choices, card.light.rhythm)
+  // Each exercise asks a fair question about its own light, and offers the choices for that light.
+  claim every exercise in @exercises {
+    quiz.is_fair(@traces, exercise.question)
+      and @harbor.lights.get(exercise.question.light) == exercise.light
+      and choices.has_one_answer(exercise.choices, exercise.light.rhythm)
   }
   // Its four choices are different, and include all those that were written for its light.
-  claim every card in @cards {
-    choices.has_four_different(card.choices)
-      and choices.has_all_written(card.choices, card.light.wrong_choices)
+  claim every exercise in @exercises {
+    choices.has_four_different(exercise.choices)
+      and choices.has_all_written(exercise.choices, exercise.light.wrong_choices)
   }
-  // A card's ring never holds a second lamp.
-  claim every card in @cards { quiz.rings_one_lamp(@traces, card.question) }
-  // The cards are numbered in order, and one is over before the next begins.
-  claim every at, card in @cards { card.number == at + 1 }
-  claim every at in 1..@cards.size {
-    @cards[at - 1].question.span.end <= @cards[at].question.span.start
+  // An exercise's ring never holds a second lamp.
+  claim every exercise in @exercises { quiz.rings_one_lamp(@traces, exercise.question) }
+  // The exercises are numbered in order, and one is over before the next begins.
+  claim every at, exercise in @exercises { exercise.number == at + 1 }
+  claim every at in 1..@exercises.size {
+    @exercises[at - 1].question.span.end <= @exercises[at].question.span.start
   }
   // No cut falls between two whole periods before a question and the end of its answer.
-  claim every card in @cards {
+  claim every exercise in @exercises {
     @reel.plays_through(
-      card.question.span.start - 2 * card.light.rhythm.period,
-      card.question.span.end,
+      exercise.question.span.start - 2 * exercise.light.rhythm.period,
+      exercise.question.span.end,
     )
   }
-  // Each light has either a card or a reason.
+  // Each light has either an exercise or a reason.
   claim @reasons.size == @traces.size
-    and every light, reason in @reasons { (reason is none) == asks_about(@cards, light) }
+    and every light, reason in @reasons { (reason is none) == asks_about(@exercises, light) }
 
 // A question as it's put to the student.
-pub data Card { number: Int, question: Question, light: Light, choices: Choices }
+pub data Exercise { number: Int, question: Question, light: Light, choices: Choices }
 
 pub fn prepare(harbor: Harbor) -> Lesson {
   proved require have_usable_choices(harbor.lights)
   claim identical(result.harbor, harbor) and result.reel.length() == harbor.course.duration()
-  claim result.cards.map(card => card.question) == quiz.plan(result.traces)
+  claim result.exercises.map(exercise => exercise.question) == quiz.plan(result.traces)
   claim every light, reason in result.reasons {
     if reason is some(given) { quiz.is_first_reason(result.traces, light, given) }
   }
 
   traces = lookout.trace_all(harbor)
   charted = harbor.lights.map(light => light.rhythm)
-  var cards = List<Card>()
+  var exercises = List<Exercise>()
   for index, question in quiz.plan(traces) {
     light = traces[question.light].light
 
     // A lesson can be made again to match sheets that were handed out.
     var rng = random.stream(question.span.start, index)
-    cards.push(Card {
+    exercises.push(Exercise {
       number: index + 1,
       question,
       light,
@@ -77,10 +77,10 @@ pub fn prepare(harbor: Harbor) -> Lesson {
 
   var reasons = List<Reason?>()
   for light in 0..traces.size {
-    reasons.push(if asks_about(cards, light) { none } else { quiz.why_unasked(traces, light) })
+    reasons.push(if asks_about(exercises, light) { none } else { quiz.why_unasked(traces, light) })
   }
 
-  Lesson { harbor: harbor, traces, cards, reasons, reel: Reel([harbor.course.span()]) }
+  Lesson { harbor: harbor, traces, exercises, reasons, reel: Reel([harbor.course.span()]) }
 }
 
 // Skips the waiting, and the questions that don't fit. The limit is in ticks.
@@ -91,14 +91,14 @@ pub fn shorten(take whole: Lesson, limit: Int) -> Lesson {
 
   claim if whole.reel.length() <= limit { succeeds and identical(result, whole) }
   claim if whole.reel.length() > limit {
-    offered = whole.cards.map(card => card.candidate())
+    offered = whole.exercises.map(exercise => exercise.candidate())
     chosen = shortlist.choose(offered, limit)
     if chosen.is_empty() {
       fails
     } else {
       succeeds
         and result.reel.length() == shortlist.time_for(offered, chosen)
-        and has_just(result.cards, whole.cards, chosen)
+        and has_just(result.exercises, whole.exercises, chosen)
     }
   }
 
@@ -111,41 +111,44 @@ pub fn shorten(take whole: Lesson, limit: Int) -> Lesson {
 
   if whole.reel.length() <= limit { return whole }
 
-  candidates = whole.cards.map(card => card.candidate())
+  candidates = whole.exercises.map(exercise => exercise.candidate())
   kept = shortlist.choose(candidates, limit)
   if kept.is_empty() { fail nothing_fits(candidates, limit) }
 
-  var cards = List<Card>()
-  for at, card in whole.cards {
-    invariant has_just(cards, whole.cards[..at], kept)
+  var exercises = List<Exercise>()
+  for at, exercise in whole.exercises {
+    invariant has_just(exercises, whole.exercises[..at], kept)
 
-    if kept.has(at) { cards.push(Card { ..card, number: cards.size + 1 }) }
+    if kept.has(at) {
+      exercises.push(Exercise { ..exercise, number: exercises.size + 1 })
+    }
   }
 
   var reasons = List<Reason?>()
   for light, reason in whole.reasons {
-    reasons.push(if asks_about(cards, light) { none } else { reason else :left_out(limit) })
+    reasons.push(if asks_about(exercises, light) { none } else { reason else :left_out(limit) })
   }
 
-  Lesson { ..whole, cards, reasons, reel: shortlist.reel_for(candidates, kept) }
+  Lesson { ..whole, exercises, reasons, reel: shortlist.reel_for(candidates, kept) }
 }
 
-// The cards are those at the kept positions, with nothing changed but their numbers.
-spec fn has_just(cards: [Card], whole: [Card], kept: [Int]) -> Bool {
+// The exercises are those at the kept positions, with nothing changed but their numbers.
+spec fn has_just(exercises: [Exercise], whole: [Exercise], kept: [Int]) -> Bool {
   none_lost = every at, original in whole {
-    not kept.has(at) or any card in cards { card == Card { ..original, number: card.number } }
+    not kept.has(at)
+      or any exercise in exercises { exercise == Exercise { ..original, number: exercise.number } }
   }
 
-  none_lost and every card in cards {
+  none_lost and every exercise in exercises {
     any at, original in whole {
-      kept.has(at) and card == Card { ..original, number: card.number }
+      kept.has(at) and exercise == Exercise { ..original, number: exercise.number }
     }
   }
 }
 
 const lead_in = 30  // Ticks for finding a light, before its two periods.
 
-fn Card.candidate(self) -> Candidate {
+fn Exercise.candidate(self) -> Candidate {
   start = max(@question.span.start - 2 * @light.rhythm.period - lead_in, 0)
   Candidate { need: Span { start, end: @question.span.end }, notation: @light.rhythm.notation }
 }
@@ -164,10 +167,10 @@ fn nothing_fits(candidates: [Candidate], limit: Int) -> Mistake {
 
 pub fn Lesson.is_shortened(self) -> Bool { @reel.length() < @harbor.course.duration() }
 
-// The card's question, in playing time.
-pub fn Lesson.as_played(self, card: Card) -> Question {
-  [clip] = @reel.clips_of(card.question.span) else panic("no cut falls in a question")
-  Question { ..card.question, span: clip.playing() }
+// The exercise's question, in playing time.
+pub fn Lesson.as_played(self, exercise: Exercise) -> Question {
+  [clip] = @reel.clips_of(exercise.question.span) else panic("no cut falls in a question")
+  Question { ..exercise.question, span: clip.playing() }
 }
 
 // When a light is visible in what's played, in playing time.
@@ -177,19 +180,21 @@ pub fn Lesson.appearances(self, trace: Trace) -> List<Appearance> {
   })
 }
 
-fn asks_about(cards: [Card], light: Int) -> Bool { cards.any(card => card.question.light == light) }
+fn asks_about(exercises: [Exercise], light: Int) -> Bool {
+  exercises.any(exercise => exercise.question.light == light)
+}
 
-pub fn Card.prompt(self) -> Text {
+pub fn Exercise.prompt(self) -> Text {
   "What is the rhythm of the ringed {@question.color.name} light? Find it on the chart."
 }
 
-pub fn Card.options(self) -> List<Text> {
+pub fn Exercise.options(self) -> List<Text> {
   List.filled_by(@choices.rhythms.size, at => {
     "{choices.letters[at]}. {@choices.rhythms[at].label(@question.color.letter)}"
   })
 }
 
-pub fn Card.answer(self) -> Text {
+pub fn Exercise.answer(self) -> Text {
   sector: Text = if @light.sectors.size > 1 { ", in its {@question.color.name} sector" } else { "" }
   "{@options()[@choices.right]} is the {@light.name} {@light.kind.name}{sector}."
 }

@@ -94,10 +94,10 @@ fn run(options: Options) {
 
   collision.check(harbor)  // Every other refusal of the harbor comes first.
   var plan = lesson.prepare(harbor)
-  var questions = plan.cards.size.with_noun("question", "questions")
+  var questions = plan.exercises.size.with_noun("question", "questions")
   if options.limit is some(limit) {
     plan = lesson.shorten(plan, limit.ticks)
-    questions = "{plan.cards.size} of {questions} in {ticks.as_clock(plan.reel.length())}"
+    questions = "{plan.exercises.size} of {questions} in {ticks.as_clock(plan.reel.length())}"
   }
 
   io.make_folders(folder)

@@ -1,27 +1,28 @@
 // The strip below the view, which puts each question and then answers it.
 import markup
 import ./animation { Motion, number }
-import ./lesson { Card, Lesson }
+import ./lesson { Exercise, Lesson }
 import ./quiz { Question }
 import ./ticks { Span }
 
 pub fn draw(plan: Lesson) -> Html {
   end = plan.reel.length()
   var slides = List<Html>(), free_from = 0
-  for card in plan.cards {
-    question = plan.as_played(card)
+  for exercise in plan.exercises {
+    question = plan.as_played(exercise)
     asked = question.span
     if free_from < asked.start {
-      waiting = notice("Keep a lookout. Question {card.number} of {plan.cards.size} is coming.")
+      waiting =
+        notice("Keep a lookout. Question {exercise.number} of {plan.exercises.size} is coming.")
       slides.push(animation.during(Span { start: free_from, end: asked.start }, end, waiting))
     }
 
-    slides.push(animation.during(asked, end, draw_card(card, question, end)))
+    slides.push(animation.during(asked, end, draw_exercise(exercise, question, end)))
     free_from = asked.end
   }
 
   if free_from < end {
-    closing = if plan.cards.is_empty() {
+    closing = if plan.exercises.is_empty() {
       "There are no questions, since no light can be told apart for long enough."
     } else {
       "That was the last question. Reload to sail in again."
@@ -37,9 +38,9 @@ fn notice(text: Str) -> Html {
   "<text x='600' y='636' font-size='18' fill='#8293b2' text-anchor='middle'>{text}</text>"
 }
 
-fn draw_card(card: Card, as_played: Question, lesson_end: Int) -> Html {
+fn draw_exercise(exercise: Exercise, as_played: Question, lesson_end: Int) -> Html {
   var options = List<Html>()
-  for at, option in card.options() {
+  for at, option in exercise.options() {
     options.push("""
       <rect x='{option_x(at)}' y='611' width='276' height='36' rx='6' fill='#152038'/>
       <text x='{option_x(at) + 14}' y='635'>{option}</text>
@@ -47,13 +48,13 @@ fn draw_card(card: Card, as_played: Question, lesson_end: Int) -> Html {
   }
 
   answer: Html = """
-    <rect x='{option_x(card.choices.right)}' y='611' width='276' height='36' rx='6' fill='none'
+    <rect x='{option_x(exercise.choices.right)}' y='611' width='276' height='36' rx='6' fill='none'
      stroke='#8fd0ff' stroke-width='2.5'/>
-    <text x='24' y='671' font-size='16' fill='#8fd0ff'>{card.answer()}</text>
+    <text x='24' y='671' font-size='16' fill='#8fd0ff'>{exercise.answer()}</text>
     """
   answered = Span { start: as_played.answered_at(), end: as_played.span.end }
   """
-    <g font-size='18' fill='#dfe7f5'><text x='24' y='598'>{card.number}. {card.prompt()}</text>
+    <g font-size='18' fill='#dfe7f5'><text x='24' y='598'>{exercise.number}. {exercise.prompt()}</text>
     {options}{animation.during(answered, lesson_end, answer)}</g>
     """
 }
@@ -65,8 +66,8 @@ fn timeline(plan: Lesson) -> Html {
   playing = Span { start: 0, end: plan.reel.length() }
   scale = 1060.0 / F64(playing.end)
   var marks = List<Html>()
-  for card in plan.cards {
-    span = plan.as_played(card).span
+  for exercise in plan.exercises {
+    span = plan.as_played(exercise).span
     marks.push("<path d='M{number(scale * F64(span.start))} 0H{number(scale * F64(span.end))}'/>")
   }
 

@@ -9,14 +9,14 @@ const four_buoys = """
   """
 
 test "the answer's highlight is on the light's own rhythm" {
-  cards = lesson.prepare(harbor_file.parse(four_buoys)).cards
-  expect Set.of(cards.map(card => card.choices.right)).size > 1
-  for card in cards {
-    at = card.options().find_where(option => option.ends_with(card.light.label()))
+  exercises = lesson.prepare(harbor_file.parse(four_buoys)).exercises
+  expect Set.of(exercises.map(exercise => exercise.choices.right)).size > 1
+  for exercise in exercises {
+    at = exercise.options().find_where(option => option.ends_with(exercise.light.label()))
       else panic("its rhythm is offered")
-    slide = draw_card(card, card.question, 1800).into_text()
+    slide = draw_exercise(exercise, exercise.question, 1800).into_text()
     x = [24, 316, 608, 900][at]
-    expect slide.contains("<text x='{x + 14}' y='635'>{card.options()[at]}<")
+    expect slide.contains("<text x='{x + 14}' y='635'>{exercise.options()[at]}<")
     expect slide.contains("<rect x='{x}' y='611' width='276' height='36' rx='6' fill='none'")
   }
 }

@@ -1,19 +1,19 @@
 // The students' question sheet, and the instructor's key. Both go by playing time.
 import ./harbor { Sector }
-import ./lesson { Card, Lesson }
+import ./lesson { Exercise, Lesson }
 import ./lookout { Sighting, Trace }
 import ./quiz { Reason }
 import ./ticks { Span }
 
 pub fn questions(plan: Lesson) -> Text {
   var sheet = heading(plan, "questions")
-  for card in plan.cards {
-    seen = plan.traces[card.question.light].sightings[card.question.span.start]
+  for exercise in plan.exercises {
+    seen = plan.traces[exercise.question.light].sightings[exercise.question.span.start]
       else panic("a light is visible when it's asked about")
     sheet.add(
-      "\n{card.number}. {time_allowed(plan, card)}, {direction(seen)}\n   {card.prompt()}\n"
+      "\n{exercise.number}. {time_allowed(plan, exercise)}, {direction(seen)}\n   {exercise.prompt()}\n"
     )
-    sheet.add("   {card.options().join("    ")}\n")
+    sheet.add("   {exercise.options().join("    ")}\n")
   }
 
   sheet
@@ -21,8 +21,8 @@ pub fn questions(plan: Lesson) -> Text {
 
 pub fn answers(plan: Lesson) -> Text {
   var sheet = heading(plan, "answers") + "\n"
-  for card in plan.cards {
-    sheet.add("{card.number}. {time_allowed(plan, card)}: {card.answer()}\n")
+  for exercise in plan.exercises {
+    sheet.add("{exercise.number}. {time_allowed(plan, exercise)}: {exercise.answer()}\n")
   }
 
   if plan.is_shortened() {
@@ -46,12 +46,12 @@ pub fn answers(plan: Lesson) -> Text {
 
 fn heading(plan: Lesson, subject: Str) -> Text {
   title = "{plan.harbor.name}, visibility {plan.harbor.fog}: {subject}\n"
-  if not plan.cards.is_empty() { return title }
+  if not plan.exercises.is_empty() { return title }
   title + "\nThere are no questions, since no light can be told apart for long enough.\n"
 }
 
-fn time_allowed(plan: Lesson, card: Card) -> Text {
-  asked = plan.as_played(card)
+fn time_allowed(plan: Lesson, exercise: Exercise) -> Text {
+  asked = plan.as_played(exercise)
   as_times(Span { start: asked.span.start, end: asked.answered_at() })
 }
 

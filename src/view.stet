@@ -4,7 +4,7 @@ import ./animation { Motion, number }
 import ./camera
 import ./geometry { Fan, Stretch }
 import ./harbor { Color, Harbor, Light }
-import ./lesson { Card, Lesson }
+import ./lesson { Exercise, Lesson }
 import ./lookout { Appearance, Trace }
 import ./panel
 import ./quiz
@@ -40,7 +40,7 @@ pub fn draw(plan: Lesson) -> Text {
     {structures}
     {lights}
     {scenery.bow(film)}
-    {plan.cards.map(card => ring(harbor, film, card))}
+    {plan.exercises.map(exercise => ring(harbor, film, exercise))}
     {panel.draw(plan)}
     {scenery.compass(harbor.course, film)}
     {titles(film)}
@@ -109,12 +109,12 @@ fn draw_light(harbor: Harbor, film: Reel, light: Light, shown: Appearance) -> Ht
   })
 }
 
-fn ring(harbor: Harbor, film: Reel, card: Card) -> Html {
-  span = card.question.span
+fn ring(harbor: Harbor, film: Reel, exercise: Exercise) -> Html {
+  span = exercise.question.span
   circle: Html = """
     <circle class='ring' r='{quiz.ring_radius}' fill='none' stroke='#8fd0ff' stroke-width='1.6' stroke-dasharray='7 3.7'/>
     """
-  around_lamp = follow(harbor, card.light, F64(card.light.height), span)
+  around_lamp = follow(harbor, exercise.light, F64(exercise.light.height), span)
   animation.while_played(
     film,
     span,

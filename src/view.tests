@@ -20,7 +20,7 @@ test "a harbor's name can't add markup" {
   expect drawn("harbor: <b> & Co").contains("&lt;b&gt; &amp; Co")
 }
 
-test "a question's ring and card come and go together, and its answer comes last" {
+test "a question's ring and panel come and go together, and its answer comes last" {
   picture = drawn("buoy A: 0,2000 Fl(3) 10s 5M")
   expect picture.count(
     "to='inline' begin='20s'/><set attributeName='display' to='none' begin='44s'"
