@@ -5,7 +5,7 @@
 // must only ever put numbers and literals there, and never text from a harbor file.
 import markup
 import ./harbor { Light }
-import ./reel { Clip, Reel }
+import ./reel { Reel, Scene }
 import ./ticks { Span }
 
 // Small numbers, such as scales and opacities, get an extra place.
@@ -48,8 +48,8 @@ pub fn during(span: Span, lesson_end: Int, content: Html) -> Html {
 }
 
 // Displays what's drawn for each part of a span of the passage that's played.
-pub fn while_played(film: Reel, span: Span, draw: fn(Clip) -> Html) -> Html {
-  Html.join(film.clips_of(span).map(clip => during(clip.playing(), film.length(), draw(clip))))
+pub fn while_played(film: Reel, span: Span, draw: fn(Scene) -> Html) -> Html {
+  Html.join(film.scenes_in(span).map(scene => during(scene.playing(), film.length(), draw(scene))))
 }
 
 fn set_display(value: Literal, tick: Int) -> Html {
@@ -77,11 +77,11 @@ pub fn flashing(light: Light, skipped: Int = 0) -> Html {
 }
 
 // Repeats an animation, given by its tag and attributes, in step with the passage. There's a copy
-// for each clip, and a browser plays the one that began last of those that haven't ended.
+// for each scene, and a browser plays the one that began last of those that haven't ended.
 pub fn looping(film: Reel, element: Literal) -> Html {
-  Html.join(film.clips.map(clip => {
-    var timing = "begin='-{ticks.as_seconds(clip.skipped)}s'"
-    end = clip.playing().end
+  Html.join(film.scenes.map(scene => {
+    var timing = "begin='-{ticks.as_seconds(scene.skipped)}s'"
+    end = scene.playing().end
     if end < film.length() { timing.add(" end='{ticks.as_seconds(end)}s'") }
     markup.any_html("<{element} {timing} repeatCount='indefinite'/>")
   }))
@@ -194,16 +194,16 @@ pub fn Motion.at(self, tick: Int) -> List<F64> {
   )
 }
 
-// Cuts a motion of the passage down to the clips, which lie in its span, and puts it in playing
-// time. Its keyframes are kept, so that a clip shows just what the whole passage does.
-pub fn Motion.played(self, clips: [Clip]) -> Motion {
-  require not clips.is_empty()
+// Cuts a motion of the passage down to the scenes, which lie in its span, and puts it in playing
+// time. Its keyframes are kept, so that a scene shows just what the whole passage does.
+pub fn Motion.played(self, scenes: [Scene]) -> Motion {
+  require not scenes.is_empty()
 
   var frames = List<Frame>()
-  for clip in clips {
-    (passage, playing) = (clip.passage, clip.playing())
+  for scene in scenes {
+    (passage, playing) = (scene.passage, scene.playing())
 
-    // It jumps a tick early, so that no rounding of the key times can put the jump in the clip.
+    // It jumps a tick early, so that no rounding of the key times can put the jump in the scene.
     if frames.last() is some(held) {
       frames.push(Frame { tick: playing.start - 1, values: held.values })
       frames.push(Frame { tick: playing.start - 1, values: @at(passage.start) })
@@ -212,7 +212,7 @@ pub fn Motion.played(self, clips: [Clip]) -> Motion {
     frames.push(Frame { tick: playing.start, values: @at(passage.start) })
     for frame in @frames {
       if passage.start < frame.tick < passage.end {
-        frames.push(Frame { ..frame, tick: frame.tick - clip.skipped })
+        frames.push(Frame { ..frame, tick: frame.tick - scene.skipped })
       }
     }
 

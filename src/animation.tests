@@ -64,15 +64,15 @@ test "one value of a motion needs fewer keyframes, and stays within the slack" {
   for tick in 0..=900 { expect (wave.at(tick)[0] - whole.at(tick)[1]).abs() <= 0.005 }
 }
 
-const two_clips = Reel([Span { start: 0, end: 30 }, Span { start: 180, end: 230 }])
+const two_scenes = Reel([Span { start: 0, end: 30 }, Span { start: 180, end: 230 }])
 
-test "a motion that's cut waits through a title, and then jumps" {
+test "a motion that's cut waits through a card, and then jumps" {
   whole = Motion(Span { start: 0, end: 300 }, 1, tick => [F64(tick)])
-  expect whole.played(two_clips.clips).attributes()
+  expect whole.played(two_scenes.scenes).attributes()
     == "values='0;30;30;180;180;200;230' keyTimes='0;0.3;0.49;0.49;0.5;0.7;1' begin='0s' dur='10s' fill='freeze'"
 }
 
 test "a loop skips what the reel does, and goes on after it" {
-  expect looping(two_clips, "animate").text()
+  expect looping(two_scenes, "animate").text()
     == "<animate begin='-0s' end='3s' repeatCount='indefinite'/><animate begin='-13s' repeatCount='indefinite'/>"
 }

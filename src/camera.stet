@@ -28,7 +28,7 @@ pub fn x(degrees_off_bow: F64) -> F64 { center + degrees_off_bow * pixels_per_de
 
 // Slides what's drawn by its true bearing, so that the boat's heading is in the center.
 pub fn turning(route: Course, film: Reel) -> Motion {
-  Motion(route.span(), 1, tick => [x(-route.pose(tick).heading), 0.0]).played(film.clips)
+  Motion(route.span(), 1, tick => [x(-route.pose(tick).heading), 0.0]).played(film.scenes)
 }
 
 // Angles off the bow go on past a full circle, so a shape may come into the picture some whole

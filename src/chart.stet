@@ -429,7 +429,7 @@ fn hull(reach: Int) -> Html {
 
 fn played_stretches(paper: Projection, plan: Lesson) -> List<Html> {
   if not plan.is_shortened() { return [] }
-  plan.reel.clips.map(clip => played_stretch(paper, plan.harbor.course, clip.passage))
+  plan.reel.scenes.map(scene => played_stretch(paper, plan.harbor.course, scene.passage))
 }
 
 // It's wider than a question's number, and the bars at its ends show even where the boat waits.
@@ -459,8 +459,8 @@ fn boat(paper: Projection, route: Course, film: Reel) -> Html {
     [spot.x, spot.y]
   })
 
-  pointed = turning.played(film.clips).transform("rotate", hull(70))
-  sailing.played(film.clips).transform("translate", pointed)
+  pointed = turning.played(film.scenes).transform("rotate", hull(70))
+  sailing.played(film.scenes).transform("translate", pointed)
 }
 
 fn key() -> Html {

@@ -169,14 +169,14 @@ pub fn Lesson.is_shortened(self) -> Bool { @reel.length() < @harbor.course.durat
 
 // The exercise's question, in playing time.
 pub fn Lesson.as_played(self, exercise: Exercise) -> Question {
-  [clip] = @reel.clips_of(exercise.question.span) else panic("no cut falls in a question")
-  Question { ..exercise.question, span: clip.playing() }
+  [scene] = @reel.scenes_in(exercise.question.span) else panic("no cut falls in a question")
+  Question { ..exercise.question, span: scene.playing() }
 }
 
 // When a light is visible in what's played, in playing time.
 pub fn Lesson.appearances(self, trace: Trace) -> List<Appearance> {
   trace.appearances().flat_map(shown => {
-    @reel.clips_of(shown.span).map(clip => Appearance { ..shown, span: clip.playing() })
+    @reel.scenes_in(shown.span).map(scene => Appearance { ..shown, span: scene.playing() })
   })
 }
 

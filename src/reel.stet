@@ -1,36 +1,37 @@
-// Which parts of the passage are played, and when. The sheets call each clip a scene.
+// Which parts of the passage are played, and when.
 import ./ticks { Span }
 
 // These are in ticks.
-const title_time = 20   // For the card that says where the boat sails on to.
+const card_time = 20    // For the card that says where the boat sails on to.
 const longest_gap = 50  // A longer wait is cut.
 
-// Playing time is behind the passage's by the ticks that have been skipped.
-pub data Clip { passage: Span, skipped: Int }
+// A part of the passage that plays without a cut. Playing time is behind the passage's by the ticks
+// that have been skipped.
+pub data Scene { passage: Span, skipped: Int }
 
-pub fn Clip.playing(self) -> Span {
+pub fn Scene.playing(self) -> Span {
   Span { start: @passage.start - @skipped, end: @passage.end - @skipped }
 }
 
-// When its title is up, in playing time.
-pub fn Clip.title(self) -> Span? {
+// When the card that comes before it is up, in playing time.
+pub fn Scene.card(self) -> Span? {
   if @passage.start == 0 { return none }
-  Span { start: @playing().start - title_time, end: @playing().start }
+  Span { start: @playing().start - card_time, end: @playing().start }
 }
 
-pub type Reel { pub readonly clips: List<Clip>, ticks_played: Int }
-  // Clips play in order, with just a 2 s title before each that doesn't start the passage.
-  claim every at, clip in @clips {
-    clip.passage.start - clip.skipped
-      == (if at == 0 { 0 } else { @clips[at - 1].passage.end - @clips[at - 1].skipped })
-        + (if clip.passage.start == 0 { 0 } else { 20 })
+pub type Reel { pub readonly scenes: List<Scene>, ticks_played: Int }
+  // Clips play in order, with just a 2 s card before each that doesn't start the passage.
+  claim every at, scene in @scenes {
+    scene.passage.start - scene.skipped
+      == (if at == 0 { 0 } else { @scenes[at - 1].passage.end - @scenes[at - 1].skipped })
+        + (if scene.passage.start == 0 { 0 } else { 20 })
   }
   claim @ticks_played
-    == if @clips.last() is some(last) { last.passage.end - last.skipped } else { 0 }
+    == if @scenes.last() is some(last) { last.passage.end - last.skipped } else { 0 }
 
 // No cut falls between the two moments of the passage.
 pub spec fn Reel.plays_through(self, start: Int, end: Int) -> Bool {
-  any clip in @clips { clip.passage.start <= start and end <= clip.passage.end }
+  any scene in @scenes { scene.passage.start <= start and end <= scene.passage.end }
 }
 
 // That's the order of their ends. They may start in any order.
@@ -49,7 +50,7 @@ pub spec fn time_until(needs: [Span], moment: Int) -> Int {
   time_until(needs[..needs.size - 1], start) + last.end - start + time_to_cross(moment - last.end)
 }
 
-// A gap of up to 5 s is played, and a longer one takes a 2 s title. An overlap is a negative gap.
+// A gap of up to 5 s is played, and a longer one takes a 2 s card. An overlap is a negative gap.
 pub spec fn time_to_cross(gap: Int) -> Int {
   if gap <= 50 { gap } else { 20 }
 }
@@ -60,25 +61,25 @@ pub fn Reel.new(needs: [Span]) -> Reel {
   claim result.length() == playing_time(needs)
 
   joined = join(needs)
-  var clips = List<Clip>(), played = 0
+  var scenes = List<Scene>(), played = 0
   for at, passage in joined {
     invariant played
-      == (if at == 0 { 0 } else { clips[at - 1].passage.end - clips[at - 1].skipped })
+      == (if at == 0 { 0 } else { scenes[at - 1].passage.end - scenes[at - 1].skipped })
     invariant played
-      == with_titles(joined[..at]) - (if at > 0 and joined[0].start == 0 { 20 } else { 0 })
+      == with_cards(joined[..at]) - (if at > 0 and joined[0].start == 0 { 20 } else { 0 })
 
     played += time_taken(passage)
-    clips.push(Clip { passage, skipped: passage.end - played })
+    scenes.push(Scene { passage, skipped: passage.end - played })
   }
 
-  Reel { clips, ticks_played: played }
+  Reel { scenes, ticks_played: played }
 }
 
 fn time_taken(passage: Span) -> Int {
-  passage.end - passage.start + if passage.start == 0 { 0 } else { title_time }
+  passage.end - passage.start + if passage.start == 0 { 0 } else { card_time }
 }
 
-spec fn with_titles(spans: [Span]) -> Int { spans.sum(span => span.end - span.start + 20) }
+spec fn with_cards(spans: [Span]) -> Int { spans.sum(span => span.end - span.start + 20) }
 
 spec fn is_inside(need: Span, spans: [Span]) -> Bool {
   any span in spans { span.start <= need.start and need.end <= span.end }
@@ -90,7 +91,7 @@ fn join(needs: [Span]) -> List<Span> {
   claim every need in needs { is_inside(need, result) }
   claim every at in 1..result.size { result[at].start > 0 }
   claim playing_time(needs)
-    == with_titles(result) - (if result.first()?.start == 0 { 20 } else { 0 })
+    == with_cards(result) - (if result.first()?.start == 0 { 20 } else { 0 })
 
   var joined = List<Span>()
   for at, need in reverse needs {
@@ -99,7 +100,7 @@ fn join(needs: [Span]) -> List<Span> {
       0 <= joined[0].start
         and needs[at].end <= joined[0].end
         and playing_time(needs)
-          == time_until(needs[..at], joined[0].start) + with_titles(joined) - 20
+          == time_until(needs[..at], joined[0].start) + with_cards(joined) - 20
     }
 
     if not joined.is_empty() and joined[0].start - need.end <= longest_gap {
@@ -115,10 +116,10 @@ fn join(needs: [Span]) -> List<Span> {
 
 pub fn Reel.length(self) -> Int { @ticks_played }
 
-// The parts of a span of the passage that are played.
-pub fn Reel.clips_of(self, span: Span) -> List<Clip> {
-  @clips.filter_map(clip => {
-    (start, end) = (max(clip.passage.start, span.start), min(clip.passage.end, span.end))
-    if start < end { Clip { ..clip, passage: Span { start, end } } } else { none }
+// The scenes that overlap a span of the passage, each trimmed to that span.
+pub fn Reel.scenes_in(self, span: Span) -> List<Scene> {
+  @scenes.filter_map(scene => {
+    (start, end) = (max(scene.passage.start, span.start), min(scene.passage.end, span.end))
+    if start < end { Scene { ..scene, passage: Span { start, end } } } else { none }
   })
 }

@@ -1,7 +1,7 @@
-// Gives each clip's passage time, and when it starts to play.
+// Gives each scene's passage time, and when it starts to play.
 fn cut(needs: [(Int, Int)]) -> Text {
-  Reel(needs.map(((start, end)) => Span { start, end })).clips
-    .map(clip => "{clip.passage.start}-{clip.passage.end} at {clip.playing().start}")
+  Reel(needs.map(((start, end)) => Span { start, end })).scenes
+    .map(scene => "{scene.passage.start}-{scene.passage.end} at {scene.playing().start}")
     .join(", ")
 }
 
@@ -10,7 +10,7 @@ test "scenes that overlap or are at most 5 s apart play as one" {
   expect cut([(100, 300), (351, 500)]) == "100-300 at 20, 351-500 at 240"
 }
 
-test "a scene that starts by 0:05 starts at 0:00, with no title" {
+test "a scene that starts by 0:05 starts at 0:00, with no card" {
   expect cut([(50, 300)]) == "0-300 at 0"
   expect cut([(51, 300)]) == "51-300 at 20"
 }
@@ -43,7 +43,7 @@ test "a reel plays the ticks that a plain model does, each once and in order" (
   film = Reel(needs)
   expect film.length() == screen.size
   for tick in 0..500 {
-    clip = film.clips_of(Span { start: tick, end: tick + 1 }).first()
-    expect clip?.playing().start == screen.find(tick)
+    scene = film.scenes_in(Span { start: tick, end: tick + 1 }).first()
+    expect scene?.playing().start == screen.find(tick)
   }
 }

@@ -27,8 +27,8 @@ pub fn answers(plan: Lesson) -> Text {
 
   if plan.is_shortened() {
     sheet.add("\nThe scenes. All other times on this sheet are playing times.\n\n")
-    for at, clip in plan.reel.clips {
-      (playing, passage) = (as_times(clip.playing()), as_times(clip.passage))
+    for at, scene in plan.reel.scenes {
+      (playing, passage) = (as_times(scene.playing()), as_times(scene.passage))
       sheet.add("Scene {at + 1} plays from {playing}, and is {passage} of the passage\n")
     }
   }

@@ -1,4 +1,4 @@
-// Each has a notation and a length. They're far apart, so each takes 20 ticks more for its title.
+// Each has a notation and a length. They're far apart, so each takes 20 ticks more for its card.
 fn chosen(questions: [(Text, Int)], limit: Int) -> List<Int> {
   candidates = List.filled_by(questions.size, at => {
     (notation, length) = questions[at]

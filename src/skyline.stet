@@ -69,7 +69,7 @@ pub fn draw(harbor: Harbor, film: Reel, lands: [Silhouette]) -> Html {
     [min(6.0 * harbor.fog.transmission(nearest(harbor.lands, harbor.course.pose(tick).place)), 1.0)]
   })
 
-  faded = looming.played(film.clips).fade("<g style='isolation:isolate'>{layers}</g>")
+  faded = looming.played(film.scenes).fade("<g style='isolation:isolate'>{layers}</g>")
   camera.turning(harbor.course, film).transform("translate", faded)
 }
 
@@ -78,9 +78,9 @@ pub fn draw(harbor: Harbor, film: Reel, lands: [Silhouette]) -> Html {
 fn layer(film: Reel, drawn: Part, indexes: [Int]) -> Html {
   gradient = animation.id("shade", indexes)
   shapes =
-    animation.repeated("silhouette", indexes, drawn.laps, drawn.shape.played(film.clips).polygon())
+    animation.repeated("silhouette", indexes, drawn.laps, drawn.shape.played(film.scenes).polygon())
   stops = List.filled_by(drawn.shades.size, column => {
-    drawn.shades[column].played(film.clips)
+    drawn.shades[column].played(film.scenes)
       .stop(share_across(column, drawn.shades.size - 1), "#01030a")
   })
 

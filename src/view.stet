@@ -43,7 +43,7 @@ pub fn draw(plan: Lesson) -> Text {
     {plan.exercises.map(exercise => ring(harbor, film, exercise))}
     {panel.draw(plan)}
     {scenery.compass(harbor.course, film)}
-    {titles(film)}
+    {cards(film)}
     <rect width='1200' height='44' fill='#060a14'/>
     <text x='24' y='29' font-size='19' fill='#dfe7f5'>{harbor.name}</text>
     <text x='1176' y='28' font-size='14' fill='#8293b2' text-anchor='end'>Visibility {harbor.fog.text()}</text>
@@ -55,11 +55,11 @@ pub fn draw(plan: Lesson) -> Text {
 }
 
 // Each covers the picture while the boat skips ahead.
-fn titles(film: Reel) -> List<Html> {
-  film.clips.filter_map(clip => animation.during(try clip.title(), film.length(), """
+fn cards(film: Reel) -> List<Html> {
+  film.scenes.filter_map(scene => animation.during(try scene.card(), film.length(), """
     <rect width='1200' height='570' fill='#0b1428'/>
     <text x='600' y='318' font-size='34' fill='#dfe7f5'
-     text-anchor='middle'>Sailing on to {ticks.as_clock(clip.passage.start)}</text>
+     text-anchor='middle'>Sailing on to {ticks.as_clock(scene.passage.start)}</text>
     """))
 }
 
@@ -91,8 +91,8 @@ fn draw_light(harbor: Harbor, film: Reel, light: Light, shown: Appearance) -> Ht
   size = Motion(shown.span, 5, tick => [apparent_size(meters_away(harbor, light, tick), reach)])
   waterline = follow(harbor, light, 0.0, shown.span)
   top = follow(harbor, light, F64(light.height), shown.span)
-  animation.while_played(film, shown.span, clip => {
-    flashing = animation.flashing(light, clip.skipped)
+  animation.while_played(film, shown.span, scene => {
+    flashing = animation.flashing(light, scene.skipped)
     lamp: Html = """
       <g class='lamp'>{flashing}
       <circle r='{halo}' fill='url(#{color.name})'/><circle r='2.4' fill='{color.paint}'/></g>
@@ -101,10 +101,10 @@ fn draw_light(harbor: Harbor, film: Reel, light: Light, shown: Appearance) -> Ht
       <g>{flashing}
       <ellipse cy='17' rx='5' ry='26' fill='url(#{color.name})' opacity='0.45'/></g>
       """
-    swelling = size.played([clip])
+    swelling = size.played([scene])
     Html.join([
-      waterline.played([clip]).transform("translate", swelling.transform("scale", reflection)),
-      top.played([clip]).transform("translate", swelling.transform("scale", lamp)),
+      waterline.played([scene]).transform("translate", swelling.transform("scale", reflection)),
+      top.played([scene]).transform("translate", swelling.transform("scale", lamp)),
     ])
   })
 }
@@ -118,7 +118,7 @@ fn ring(harbor: Harbor, film: Reel, exercise: Exercise) -> Html {
   animation.while_played(
     film,
     span,
-    clip => around_lamp.played([clip]).transform("translate", circle),
+    scene => around_lamp.played([scene]).transform("translate", circle),
   )
 }
 
@@ -152,8 +152,8 @@ fn structure(harbor: Harbor, film: Reel, lands: [Silhouette], light: Light, span
   })
 
   clarity = Motion(span, 1, tick => [harbor.fog.transmission(meters_away(harbor, light, tick))])
-  animation.while_played(film, span, clip => {
-    clarity.played([clip]).fade("<g fill='#02040a'>{outline.played([clip]).polygon()}</g>")
+  animation.while_played(film, span, scene => {
+    clarity.played([scene]).fade("<g fill='#02040a'>{outline.played([scene]).polygon()}</g>")
   })
 }
 

@@ -5,7 +5,7 @@ proof fn more_take_no_less_time(candidates: [Candidate], fewer: [Int], more: [In
   require are_in_order(candidates) and every at in fewer { more.has(at) }
   claim time_for(candidates, fewer) <= time_for(candidates, more)
 
-  // Long after the last scene, each lesson would have played just one more title.
+  // Long after the last scene, each lesson would have played just one more card.
   later = (candidates.last()?.need.end else 0) + 51
   more_arrive_no_sooner(candidates, fewer, more, later)
 }
