@@ -13,7 +13,7 @@ Each run saves four files in the folder that it's given:
 | File | What it is |
 |-|-|
 | view.svg | The view from the deck, in real time, with each question and then its answer. Open it in a browser, and reload it to start again. |
-| chart.svg | The chart, with a key, each light's rhythm, and a boat that sails the same course from when it's opened. |
+| chart.svg | The chart, with a legend, each light's rhythm, and a boat that sails the same course from when it's opened. |
 | questions.txt | The timed questions, to hand out. |
 | answers.txt | The key, with each light's flashes and dark spells, when it's visible, and the reason if it has no question. |
 

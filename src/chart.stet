@@ -46,7 +46,7 @@ pub fn draw(plan: Lesson) -> Text {
     <title>Chart of {harbor.name}</title>
     <rect width='1200' height='{height}' fill='#f7f3e8'/>
     <text x='30' y='42' font-size='26'>{harbor.name}</text>
-    <g class='key'>{key()}</g>
+    <g class='key'>{legend()}</g>
     <text x='30' y='986'>Numbers on the course show where each question is asked.{cut_note}</text>
     <clipPath id='square'><rect width='840' height='840'/></clipPath>
     <g transform='translate(30 60)'>
@@ -463,28 +463,32 @@ fn boat(paper: Projection, route: Course, film: Reel) -> Html {
   sailing.played(film.scenes).transform("translate", pointed)
 }
 
-fn key() -> Html {
-  var colors = Color.all.map(color => key_color(ink(color), "{color.name} light ({color.letter})"))
-  colors.push(key_color(sectored_ink, "light of several colors"))
+// Its class in the picture is `key`, but everywhere else the key is answers.txt.
+fn legend() -> Html {
+  var colors =
+    Color.all.map(color => legend_color(ink(color), "{color.name} light ({color.letter})"))
+  colors.push(legend_color(sectored_ink, "light of several colors"))
   symbols: List<Html> = [
-    key_entry("<g transform='translate(0 5)'>{symbol(:buoy)}</g>", "buoy"),
-    key_entry(symbol(:beacon), "beacon"),
-    key_entry(arrow("#fbfeff", 90.0), "light beyond the edge"),
-    key_entry(
+    legend_entry("<g transform='translate(0 5)'>{symbol(:buoy)}</g>", "buoy"),
+    legend_entry(symbol(:beacon), "beacon"),
+    legend_entry(arrow("#fbfeff", 90.0), "light beyond the edge"),
+    legend_entry(
       "<g transform='translate(0 7)'><g transform='scale(0.6)'>{hull(30)}</g></g>",
       "the boat, with a wedge for what the view takes in",
     ),
   ]
-  "{key_row(colors, 928.0)}{key_row(symbols, 956.0)}"
+  "{legend_row(colors, 928.0)}{legend_row(symbols, 956.0)}"
 }
 
-fn key_color(color: Str, meaning: Str) -> Html {
-  key_entry("<g transform='translate(-11 -11)'>{flare(color)}</g>", meaning)
+fn legend_color(color: Str, meaning: Str) -> Html {
+  legend_entry("<g transform='translate(-11 -11)'>{flare(color)}</g>", meaning)
 }
 
-fn key_entry(sample: Html, meaning: Str) -> Html { "{sample}<text x='20' y='4'>{meaning}</text>" }
+fn legend_entry(sample: Html, meaning: Str) -> Html {
+  "{sample}<text x='20' y='4'>{meaning}</text>"
+}
 
-fn key_row(entries: [Html], y: F64) -> List<Html> {
+fn legend_row(entries: [Html], y: F64) -> List<Html> {
   List.filled_by(entries.size, at => placed(Spot { x: F64(40 + 170 * at), y }, entries[at]))
 }
 

@@ -17,7 +17,7 @@ class Chart:
 
     def __init__(self, path, harbor):
         self.harbor, self.root = harbor, svg.load(path)
-        [self.key] = [group for group in self.root.below("g") if group.get("class") == "key"]
+        [self.legend] = [group for group in self.root.below("g") if group.get("class") == "key"]
         [track] = self.root.below("polyline")
         self.matches = list(zip([place for _, place in harbor.stops], track.corners(), strict=True))
         shores = list(self.root.below("polygon"))  # Each is painted three times.
@@ -40,7 +40,7 @@ class Chart:
 
     def paths(self, start):
         return [path for path in self.root.below("path")
-                if path.get("d").startswith(start) and self.key not in path.line]
+                if path.get("d").startswith(start) and self.legend not in path.line]
 
     def lines(self):
         return [[line.place(0, (line.number(f"x{end}"), line.number(f"y{end}"))) for end in "12"]
@@ -177,12 +177,12 @@ def check_labels(chart):
     return met
 
 
-def check_key(chart):
+def check_legend(chart):
     """It's below the chart, and shows each thing as the chart draws it."""
     def shapes(node):
         return [path.get("d") for path in node.line[1].below("path")]
 
-    entries = {text.text: text for text in chart.key.below("text")}
+    entries = {text.text: text for text in chart.legend.below("text")}
     assert all(910 < text.anchor()[1] < svg.numbers(chart.root.get("viewBox"))[3] for text in entries.values())
     for light, mark in chart.marks.items():
         letter, *others = {letter for letter, _, _ in light.sectors}

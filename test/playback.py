@@ -50,7 +50,7 @@ def check_lesson(harbor, folder, rng):
     chart_checks.check_stretches(chart, [])
     chart_checks.check_lights(chart)
     chart_checks.check_sectors(chart)
-    chart_checks.check_key(chart)
+    chart_checks.check_legend(chart)
     met += chart_checks.check_labels(chart) + chart_checks.check_far_colors(chart)
     met += chart_checks.check_arrows(chart) + chart_checks.check_sector_limits(chart)
 
