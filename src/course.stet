@@ -1,5 +1,5 @@
 // Where the boat is, and which way it points, at each tick.
-import ./geometry { Point, Position, Stretch }
+import ./geometry { FinePoint, Point, Stretch }
 import ./ticks { Span, Tick }
 
 pub data Waypoint { time: Tick, place: Point }
@@ -10,12 +10,12 @@ pub type Waypoints = List<Waypoint>
     and every at in 1..it.size { it[at - 1].time < it[at].time }
 
 // The heading is in degrees. It goes on past 360 or below 0, so that it never jumps.
-pub data Pose { place: Position, heading: F64 }
+pub data Pose { place: FinePoint, heading: F64 }
 
 pub type Course { pub readonly waypoints: Waypoints, pub readonly poses: List<Pose> }
   // The passage ends at the last waypoint, and the boat sails each leg straight and on time.
   claim @poses.size == @waypoints[@waypoints.size - 1].time + 1
-  claim @poses[@poses.size - 1].place == @waypoints[@waypoints.size - 1].place.position()
+  claim @poses[@poses.size - 1].place == @waypoints[@waypoints.size - 1].place.fine()
   claim every at in 1..@waypoints.size { sails_leg(@poses, @waypoints[at - 1], @waypoints[at]) }
 
 spec fn sails_leg(poses: [Pose], from: Waypoint, to: Waypoint) -> Bool {
@@ -24,7 +24,7 @@ spec fn sails_leg(poses: [Pose], from: Waypoint, to: Waypoint) -> Bool {
 }
 
 // Whether the place is exactly where a steady speed would put it.
-spec fn is_on_time(place: Position, from: Waypoint, to: Waypoint, tick: Int) -> Bool {
+spec fn is_on_time(place: FinePoint, from: Waypoint, to: Waypoint, tick: Int) -> Bool {
   (gone, left) = (tick - from.time, to.time - tick)
   place.x * (gone + left) == (from.place.x * left + to.place.x * gone) * place.parts
     and place.y * (gone + left) == (from.place.y * left + to.place.y * gone) * place.parts
@@ -48,7 +48,7 @@ pub fn Course.new(waypoints: Waypoints) -> Course {
     for tick in from.time..to.time { poses.push(Pose { place: between(from, to, tick), heading }) }
   }
 
-  poses.push(Pose { place: waypoints[waypoints.size - 1].place.position(), heading })
+  poses.push(Pose { place: waypoints[waypoints.size - 1].place.fine(), heading })
   eased =
     List.filled_by(poses.size, tick => Pose { ..poses[tick], heading: eased_heading(poses, tick) })
   Course { waypoints, poses: eased }
@@ -61,11 +61,11 @@ fn first_heading(waypoints: Waypoints) -> F64 {
   start.bearing_to(next.place)
 }
 
-fn between(from: Waypoint, to: Waypoint, tick: Int) -> Position {
+fn between(from: Waypoint, to: Waypoint, tick: Int) -> FinePoint {
   claim if from.time <= tick < to.time { is_on_time(result, from, to, tick) }
 
   (gone, left) = (tick - from.time, to.time - tick)
-  Position {
+  FinePoint {
     x: from.place.x * left + to.place.x * gone,
     y: from.place.y * left + to.place.y * gone,
     parts: gone + left,

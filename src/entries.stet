@@ -86,7 +86,7 @@ pub fn tenths(word: Str, most: Int) -> Int? {
 }
 
 // Meters east and north, such as -250,1200.
-pub fn position(word: Str) -> Point? {
+pub fn point(word: Str) -> Point? {
   (east, north) = word.cut(',')
   Point { x: try coordinate(east), y: try coordinate(try north) }
 }

@@ -12,8 +12,8 @@ test "a line that's no entry is refused" {
 }
 
 test "quantities are read within their ranges" {
-  expect position("-2.5,100000") == Point { x: -250, y: 10_000_000 }
-  expect position(each("1", "1,", "1,2,3", "0,100001", "0.001,0")) is none
+  expect point("-2.5,100000") == Point { x: -250, y: 10_000_000 }
+  expect point(each("1", "1,", "1,2,3", "0,100001", "0.001,0")) is none
   expect height("45m") == 45
   expect height(each("45", "0m", "45M", "5001m")) is none
   expect period("2.5s") == 25

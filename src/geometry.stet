@@ -1,56 +1,64 @@
 // Exact plane geometry, so that no rounding lets a beam slip past a shore.
+import ./ticks
 
 pub const cm_per_meter = 100
 pub const meters_per_mile = 1852
 
-// Centimeters east or north of the chart's origin, up to 100 km.
-pub type Coordinate = Int where -10_000_000 <= it <= 10_000_000
+// Centimeters east or north of the chart's origin.
+pub type Coordinate = Int where -max_coordinate <= it <= max_coordinate
+const max_coordinate = 100_000 * cm_per_meter
+
 pub type Height = Int where 1 <= it <= 5000  // Meters above the sea.
 pub const eye_height = 3
 pub const any_height = 5000  // No beam passes over a wall that's so high.
 
+// A place in whole centimeters, as a harbor file gives it.
 pub data Point { x: Coordinate, y: Coordinate }
 pub data Segment { from: Point, to: Point }
 
-// The boat's place, in parts of a centimeter. If it were rounded, it would zigzag across any edge
-// that the course follows. A leg has as many parts as it has ticks.
-pub data Position { x: FineCoordinate, y: FineCoordinate, parts: Parts }
-type FineCoordinate = Int where -1_440_000_000_000 <= it <= 1_440_000_000_000
-type Parts = Int where 1 <= it <= 144_000
+// A place that may lie between centimeters, at x / parts and y / parts. If the boat's were rounded,
+// it would zigzag across any edge that the course follows.
+pub data FinePoint { x: FineCoordinate, y: FineCoordinate, parts: Parts }
+type FineCoordinate = Int where -max_fine_coordinate <= it <= max_fine_coordinate
+type Parts = Int where 1 <= it <= max_parts
 
-pub data Stretch { from: Position, to: Position }
+const max_parts = ticks.longest_passage  // On a leg, a centimeter has a part for each tick.
+const max_fine_coordinate = max_coordinate * max_parts
 
-pub fn Point.position(self) -> Position { Position { x: @x, y: @y, parts: 1 } }
-pub fn Segment.stretch(self) -> Stretch { Stretch { from: @from.position(), to: @to.position() } }
+// A segment between fine points, such as the boat's track during a tick.
+pub data Stretch { from: FinePoint, to: FinePoint }
+
+pub fn Point.fine(self) -> FinePoint { FinePoint { x: @x, y: @y, parts: 1 } }
+pub fn Segment.stretch(self) -> Stretch { Stretch { from: @from.fine(), to: @to.fine() } }
 
 // It's only for drawing.
-pub fn Position.rounded(self) -> Point { Point { x: @x / @parts, y: @y / @parts } }
+pub fn FinePoint.rounded(self) -> Point { Point { x: @x / @parts, y: @y / @parts } }
 
-// How far east and north a point is, in the position's parts.
-pub fn Position.offset_to(self, point: Point) -> (Int, Int) {
+// How far east and north a point is, in this one's parts of a centimeter.
+pub fn FinePoint.offset_to(self, point: Point) -> (Int, Int) {
   (point.x * @parts - @x, point.y * @parts - @y)
 }
 
-pub fn Position.meters_to(self, point: Point) -> F64 {
+pub fn FinePoint.meters_to(self, point: Point) -> F64 {
   (east, north) = @offset_to(point)
   F64(east).hypot(F64(north)) / F64(cm_per_meter * @parts)
 }
 
 // In degrees clockwise from north.
-pub fn Position.bearing_to(self, point: Point) -> F64 {
+pub fn FinePoint.bearing_to(self, point: Point) -> F64 {
   (east, north) = @offset_to(point)
   F64(east).atan2(F64(north)).to_degrees().floor_mod(360.0)
 }
 
-pub fn Point.meters_to(self, other: Point) -> F64 { @position().meters_to(other) }
-pub fn Point.bearing_to(self, other: Point) -> F64 { @position().bearing_to(other) }
+pub fn Point.meters_to(self, other: Point) -> F64 { @fine().meters_to(other) }
+pub fn Point.bearing_to(self, other: Point) -> F64 { @fine().bearing_to(other) }
 
 // From its nearest point.
 pub fn Segment.meters_to(self, point: Point) -> F64 {
   along = Axis { x: @to.x - @from.x, y: @to.y - @from.y }
   if along.measure(point) <= along.measure(@from) { return @from.meters_to(point) }
   if along.measure(point) >= along.measure(@to) { return @to.meters_to(point) }
-  left = across(@from, @to)
+  left = @left()
   area = F64((left.measure(point) - left.measure(@from)).abs()) / F64(cm_per_meter * cm_per_meter)
   area / @from.meters_to(@to)
 }
@@ -74,7 +82,7 @@ pub fn encloses(edges: [Segment], point: Point) -> Bool {
 
 fn Segment.passes_east_of(self, point: Point) -> Bool {
   if (@from.y > point.y) == (@to.y > point.y) { return false }
-  left = across(@from, @to)
+  left = @left()
   (left.measure(point) > left.measure(@from)) == (@to.y > @from.y)
 }
 
@@ -83,7 +91,7 @@ pub fn Segment.side_of(self, point: Point) -> Int {
   claim result
     == ((@to.x - @from.x) * (point.y - @from.y) - (@to.y - @from.y) * (point.x - @from.x)).sign()
 
-  left = across(@from, @to)
+  left = @left()
   Int((left.measure(point) - left.measure(@from)).sign())
 }
 
@@ -118,12 +126,12 @@ pub fn Fan.clears(self, wall: Segment, top: Height) -> Bool {
   // Two flat convex shapes that don't meet have a gap across one of their sides, or else they lie
   // on one line, and have a gap along it.
   @is_boxed_off(wall)
-    or @has_gap(wall, top, athwart(@stretch.from, @lamp.position()))
-    or @has_gap(wall, top, across(wall.from, wall.to))
-    or @has_gap(wall, top, athwart(@stretch.to, @lamp.position()))
-    or @has_gap(wall, top, athwart(@stretch.from, @stretch.to))
-    or @has_gap(wall, top, Axis { x: 1, y: 0 })
-    or @has_gap(wall, top, Axis { x: 0, y: 1 })
+    or @has_gap(wall, top, left_of(@stretch.from, @lamp.fine()))
+    or @has_gap(wall, top, wall.left())
+    or @has_gap(wall, top, left_of(@stretch.to, @lamp.fine()))
+    or @has_gap(wall, top, left_of(@stretch.from, @stretch.to))
+    or @has_gap(wall, top, eastward)
+    or @has_gap(wall, top, northward)
 }
 
 // This settles most walls, and much sooner than the wide arithmetic of a gap does.
@@ -137,18 +145,26 @@ inline fn Fan.is_boxed_off(self, wall: Segment) -> Bool {
     or (@lamp.y > north and from.y > north * from.parts and to.y > north * to.parts)
 }
 
-type Offset = Int where -414_720_000_000_000_000 <= it <= 414_720_000_000_000_000
-data Axis { x: Offset, y: Offset }
+// A direction to measure along. Its length is arbitrary, which keeps it in whole numbers.
+data Axis { x: AxisComponent, y: AxisComponent }
+type AxisComponent = Int where -max_component <= it <= max_component
 
-// Points to the left of the line from one point to the other.
-fn across(from: Point, to: Point) -> Axis { athwart(from.position(), to.position()) }
+// `left_of` makes the largest. Each is a difference of two products, of a fine coordinate and
+// parts.
+const max_component = 2 * max_fine_coordinate * max_parts
 
-fn athwart(from: Position, to: Position) -> Axis {
+const eastward = Axis { x: 1, y: 0 }
+const northward = Axis { x: 0, y: 1 }
+
+// Points square to the left of the line from one place to the other.
+fn left_of(from: FinePoint, to: FinePoint) -> Axis {
   Axis { x: from.y * to.parts - to.y * from.parts, y: to.x * from.parts - from.x * to.parts }
 }
 
-fn Axis.measure(self, point: Point) -> i128 { @measure_parts(point.position()) }
-fn Axis.measure_parts(self, place: Position) -> i128 { i128(@x) * place.x + i128(@y) * place.y }
+fn Segment.left(self) -> Axis { left_of(@from.fine(), @to.fine()) }
+
+fn Axis.measure(self, point: Point) -> i128 { @measure_parts(point.fine()) }
+fn Axis.measure_parts(self, place: FinePoint) -> i128 { i128(@x) * place.x + i128(@y) * place.y }
 fn Axis.reversed(self) -> Axis { Axis { x: -@x, y: -@y } }
 
 inline fn Fan.has_gap(self, wall: Segment, top: Height, axis: Axis) -> Bool {
@@ -165,7 +181,7 @@ inline fn Fan.falls_short(self, wall: Segment, top: Height, axis: Axis) -> Bool 
 
 inline fn Fan.beam_falls_short(
   self,
-  end: Position,
+  end: FinePoint,
   top: Height,
   axis: Axis,
   start: i128,
@@ -178,7 +194,7 @@ inline fn Fan.beam_falls_short(
 }
 
 // Names a point of a fan and a point of a wall, each as a weighted average of its corners. A
-// position's weight is for each of its parts.
+// fine point's weight is for each of its parts.
 pub spec data Weights { lamp: Int, boat_from: Int, boat_to: Int, wall_from: Int, wall_to: Int }
 
 // Whether those are the same point of the chart, with the beam no higher than `top` there.
@@ -202,12 +218,12 @@ pub spec fn strikes(fan: Fan, wall: Segment, top: Int, at: Weights) -> Bool {
 pub proof fn no_beam_strikes_a_cleared_wall(fan: Fan, wall: Segment, top: Height, at: Weights) {
   claim if fan.clears(wall, top) { not strikes(fan, wall, top, at) }
 
-  gap_separates(fan, wall, top, at, athwart(fan.stretch.from, fan.lamp.position()))
-  gap_separates(fan, wall, top, at, across(wall.from, wall.to))
-  gap_separates(fan, wall, top, at, athwart(fan.stretch.to, fan.lamp.position()))
-  gap_separates(fan, wall, top, at, athwart(fan.stretch.from, fan.stretch.to))
-  gap_separates(fan, wall, top, at, Axis { x: 1, y: 0 })
-  gap_separates(fan, wall, top, at, Axis { x: 0, y: 1 })
+  gap_separates(fan, wall, top, at, left_of(fan.stretch.from, fan.lamp.fine()))
+  gap_separates(fan, wall, top, at, wall.left())
+  gap_separates(fan, wall, top, at, left_of(fan.stretch.to, fan.lamp.fine()))
+  gap_separates(fan, wall, top, at, left_of(fan.stretch.from, fan.stretch.to))
+  gap_separates(fan, wall, top, at, eastward)
+  gap_separates(fan, wall, top, at, northward)
 }
 
 proof fn gap_separates(fan: Fan, wall: Segment, top: Height, at: Weights, axis: Axis) {

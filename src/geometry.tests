@@ -44,8 +44,8 @@ test "a fan to places between centimeters is cleared as it would be on a larger 
   [lamp, a, b, c, d] = places.map(place => point(place)) else panic("there are five")
   scale = parts.0 * parts.1
   stretch = Stretch {
-    from: Position { x: a.x, y: a.y, parts: parts.0 },
-    to: Position { x: b.x, y: b.y, parts: parts.1 },
+    from: FinePoint { x: a.x, y: a.y, parts: parts.0 },
+    to: FinePoint { x: b.x, y: b.y, parts: parts.1 },
   }
 
   enlarged = Segment { from: times(parts.1, a), to: times(parts.0, b) }.stretch()

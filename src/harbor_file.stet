@@ -72,7 +72,7 @@ fn read_course(edit entry: Entry) -> Course {
   var waypoints = List<Waypoint>()
   while not entry.is_finished() {
     time = entry.required("a time from 0:00 to 240:00", entries.clock_time)
-    waypoints.push(Waypoint { time, place: entry.required(a_position, entries.position) })
+    waypoints.push(Waypoint { time, place: entry.required(a_position, entries.point) })
   }
 
   in_order = Waypoints.of(waypoints)
@@ -83,7 +83,7 @@ fn read_course(edit entry: Entry) -> Course {
 fn read_land(edit entry: Entry) -> Land {
   height = entry.required("a height from 1m to 5000m", entries.height)
   var corners = List<Point>()
-  while not entry.is_finished() { corners.push(entry.required(a_position, entries.position)) }
+  while not entry.is_finished() { corners.push(entry.required(a_position, entries.point)) }
   if corners.size < 3 { fail entry.mistake("land needs three or more corners") }
   Land { name: entry.name, height, shore: geometry.outline(corners) }
 }
@@ -93,7 +93,7 @@ fn read_light(edit entry: Entry, kind: Kind, earlier: [Light]) -> Light {
     fail entry.mistake("a light needs a name of its own")
   }
 
-  place = entry.required(a_position, entries.position)
+  place = entry.required(a_position, entries.point)
   notation = entry.required<Text>("a rhythm", word => word)
   letters = entry.optional(color_letters)
   period = entry.optional(entries.period)

@@ -2,7 +2,7 @@
 import ./camera
 import ./course { Pose }
 import ./fog
-import ./geometry { Fan, Height, Position, Segment, Stretch, Weights, any_height }
+import ./geometry { Fan, FinePoint, Height, Segment, Stretch, Weights, any_height }
 import ./harbor { Bearing, Color, Harbor, Land, Light, full_circle }
 import ./ticks { Span }
 
@@ -92,7 +92,7 @@ spec fn never_crosses_from(side: Int, fan: Fan, shore: [Segment]) -> Bool {
   }
 }
 
-spec fn is_within(range: Int, light: Light, boat: Position) -> Bool {
+spec fn is_within(range: Int, light: Light, boat: FinePoint) -> Bool {
   east = light.place.x * boat.parts - boat.x
   north = light.place.y * boat.parts - boat.y
   east * east + north * north <= (range * boat.parts) * (range * boat.parts)
@@ -153,7 +153,7 @@ fn clears_from(side: Int, fan: Fan, shore: [Segment]) -> Bool {
   clears_shore(fan, shore.filter(edge => edge.side_of(fan.lamp) == side), any_height)
 }
 
-fn is_near(light: Light, boat: Position, reach: Int) -> Bool {
+fn is_near(light: Light, boat: FinePoint, reach: Int) -> Bool {
   claim result == is_within(reach, light, boat)
 
   (east, north) = boat.offset_to(light.place)
@@ -181,7 +181,7 @@ fn sight(light: Light, from: Pose, to: Pose, earlier: Sighting?) -> Sighting? {
   }
 }
 
-fn level_from(boat: Position, light: Light) -> i16 {
+fn level_from(boat: FinePoint, light: Light) -> i16 {
   level = camera.level(F64(light.height), boat.meters_to(light.place))
   i16(level.round().to_int() else panic("a level is in the picture"))
 }

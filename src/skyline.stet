@@ -6,7 +6,7 @@ import ./animation { Motion }
 import ./camera
 import ./course { Course }
 import ./fog { Fog }
-import ./geometry { Fan, Point, Position, Segment }
+import ./geometry { Fan, FinePoint, Point, Segment }
 import ./harbor { Harbor, Land }
 import ./reel { Reel }
 
@@ -105,14 +105,14 @@ data Run { start: Int, end: Int }
 // then find that land between two points of one run.
 fn runs_of_shore(lands: [Land], index: Int) -> List<Run> {
   shore = lands[index].shore
-  var landmarks = List<Position>()
+  var landmarks = List<FinePoint>()
   for other, land in lands {
     if other == index { continue }
     for edge in land.shore {
       // A causeway may have both of its ends on this land.
       halfway = Point { x: (edge.from.x + edge.to.x) / 2, y: (edge.from.y + edge.to.y) / 2 }
       for point in [edge.from, halfway] {
-        if not lands[index].holds(point) { landmarks.push(point.position()) }
+        if not lands[index].holds(point) { landmarks.push(point.fine()) }
       }
     }
   }
@@ -131,7 +131,7 @@ fn runs_of_shore(lands: [Land], index: Int) -> List<Run> {
   runs
 }
 
-fn edges_within_half_circle(edges: [Segment], from: Position) -> Int {
+fn edges_within_half_circle(edges: [Segment], from: FinePoint) -> Int {
   var spread = Spread(from.bearing_to(edges[0].from))
   for count, edge in edges {
     spread.extend(from.bearing_to(edge.to))
@@ -213,7 +213,7 @@ fn corners_and_shades(
   land: Land,
   run: Run,
   weather: Fog,
-  boat: Position,
+  boat: FinePoint,
   spread: Spread,
   columns: Int,
 ) -> List<F64> {
@@ -240,7 +240,7 @@ data Edge { from: Meters, to: Meters, is_in_run: Bool }
 
 // The y of the land's top on one bearing, and how far off its foot is. That's for the land that the
 // line of sight enters or leaves by the run. Land is higher where it's deeper.
-fn profile(land: Land, shore: [Edge], weather: Fog, boat: Position, bearing: F64) -> (F64, F64) {
+fn profile(land: Land, shore: [Edge], weather: Fog, boat: FinePoint, bearing: F64) -> (F64, F64) {
   ahead = Meters { east: bearing.to_radians().sin(), north: bearing.to_radians().cos() }
   crossings = shore
     .filter_map(edge => (try crossing(edge.from, edge.to, ahead), edge.is_in_run))
@@ -282,7 +282,7 @@ fn hilliness(east: F64, north: F64) -> F64 {
 
 data Meters { east: F64, north: F64 }
 
-fn offset(from: Position, to: Point) -> Meters {
+fn offset(from: FinePoint, to: Point) -> Meters {
   (east, north) = from.offset_to(to)
   scale = F64(geometry.cm_per_meter * from.parts)
   Meters { east: F64(east) / scale, north: F64(north) / scale }
@@ -297,7 +297,7 @@ fn crossing(from: Meters, to: Meters, ahead: Meters) -> F64? {
   if meters > 0.0 { meters } else { none }
 }
 
-fn nearest(lands: [Land], boat: Position) -> F64 {
+fn nearest(lands: [Land], boat: FinePoint) -> F64 {
   place = boat.rounded()
   var least = F64.infinity()
   for land in lands {

@@ -3,7 +3,8 @@
 pub const per_second = 10
 pub const ms_each = 100
 
-pub type Tick = Int where 0 <= it <= 144_000  // A passage lasts up to one watch of four hours.
+pub const longest_passage = 144_000  // One watch of four hours.
+pub type Tick = Int where 0 <= it <= longest_passage
 
 // The ticks from `start` up to, but not including, `end`.
 pub data Span { start: Int, end: Int }

@@ -55,7 +55,7 @@ def look_alike(rhythm, other):
     return max(paces) <= 1.25 * min(paces) and (flash_alike or rhythm.split()[0] == other.split()[0])
 
 
-class Position(tuple):
+class FinePoint(tuple):
     """The boat's place, which may be between centimeters. It also keeps its exact fractions."""
 
     def __new__(cls, x, y, parts):
@@ -66,7 +66,7 @@ class Position(tuple):
 
 def exactly(place):
     """Its x and y in parts of a centimeter, and how many of those make one."""
-    return place.exact if isinstance(place, Position) else (*place, 1)
+    return place.exact if isinstance(place, FinePoint) else (*place, 1)
 
 
 def bearing(origin, target):
@@ -156,7 +156,7 @@ class Harbor:
         for (start, here), (end, there) in itertools.pairwise(self.stops):
             if time <= end * steps:
                 gone, left = time - start * steps, end * steps - time
-                return Position(*(a * left + b * gone for a, b in zip(here, there)), gone + left)
+                return FinePoint(*(a * left + b * gone for a, b in zip(here, there)), gone + left)
 
     def first_hit(self):
         """The tick in which the boat first comes less than 2 m from a light, and that light."""
