@@ -98,19 +98,82 @@ pub fn Segment.side_of(self, point: Point) -> Int {
 pub fn Segment.touches(self, other: Segment) -> Bool {
   claim result or are_apart(self, other)
 
-  fan = Fan { lamp: @from, height: 1, stretch: @stretch() }
-  if not fan.clears(other, any_height) { return true }
-  prove every at: Weights { not strikes(fan, other, any_height, at) } by {
-    no_beam_strikes_a_cleared_wall(fan, other, any_height, at)
+  if @stretch().touches(other) { return true }
+  prove every at: Shares { not coincide(self, other, at) } by {
+    coincidence_is_touching(self, other, at)
   }
 
   false
 }
 
-// Whether they have no point in common. A fan from a segment's own end is just that segment.
+// If they don't touch, there's a gap to one side of one of them, or else they lie on one line, and
+// have a gap along it.
+pub fn Stretch.touches(self, edge: Segment) -> Bool {
+  not (@has_gap(edge, eastward)
+    or @has_gap(edge, northward)
+    or @has_gap(edge, edge.left())
+    or @has_gap(edge, left_of(@from, @to)))
+}
+
+inline fn Stretch.has_gap(self, edge: Segment, axis: Axis) -> Bool {
+  @comes_before(edge, axis) or @comes_before(edge, axis.reversed())
+}
+
+inline fn Stretch.comes_before(self, edge: Segment, axis: Axis) -> Bool {
+  start = min(axis.measure(edge.from), axis.measure(edge.to))
+  axis.measure_parts(@from) < start * @from.parts and axis.measure_parts(@to) < start * @to.parts
+}
+
+// Whether they have no point in common.
 pub spec fn are_apart(one: Segment, other: Segment) -> Bool {
-  every at: Weights {
-    not strikes(Fan { lamp: one.from, height: 1, stretch: one.stretch() }, other, any_height, at)
+  every at: Shares { not coincide(one, other, at) }
+}
+
+// Names a point of each of two segments, as a weighted average of its ends.
+spec data Shares { from: Int, to: Int, other_from: Int, other_to: Int }
+
+// Whether those are the same point.
+spec fn coincide(one: Segment, other: Segment, at: Shares) -> Bool {
+  at.from >= 0
+    and at.to >= 0
+    and at.other_from >= 0
+    and at.other_to >= 0
+    and at.from + at.to > 0
+    and at.from + at.to == at.other_from + at.other_to
+    and at.from * one.from.x + at.to * one.to.x
+      == at.other_from * other.from.x + at.other_to * other.to.x
+    and at.from * one.from.y + at.to * one.to.y
+      == at.other_from * other.from.y + at.other_to * other.to.y
+}
+
+proof fn coincidence_is_touching(one: Segment, other: Segment, at: Shares) {
+  claim if coincide(one, other, at) { one.stretch().touches(other) }
+
+  coincidence_leaves_no_gap(one, other, at, eastward)
+  coincidence_leaves_no_gap(one, other, at, northward)
+  coincidence_leaves_no_gap(one, other, at, other.left())
+  coincidence_leaves_no_gap(one, other, at, one.left())
+}
+
+proof fn coincidence_leaves_no_gap(one: Segment, other: Segment, at: Shares, axis: Axis) {
+  claim if coincide(one, other, at) { not one.stretch().has_gap(other, axis) }
+
+  coincidence_overlaps(one, other, at, axis)
+  coincidence_overlaps(one, other, at, axis.reversed())
+}
+
+proof fn coincidence_overlaps(one: Segment, other: Segment, at: Shares, axis: Axis) {
+  claim if coincide(one, other, at) { not one.stretch().comes_before(other, axis) }
+
+  if coincide(one, other, at) and one.stretch().comes_before(other, axis) {
+    start = min(axis.measure(other.from), axis.measure(other.to))
+    on_one = at.from * axis.measure(one.from) + at.to * axis.measure(one.to)
+    on_other = at.other_from * axis.measure(other.from) + at.other_to * axis.measure(other.to)
+
+    // One point has one measure, but the other's is at least `start`, and this one's is less.
+    prove on_one == on_other
+    prove on_other >= (at.from + at.to) * start
+    prove on_one < (at.from + at.to) * start
   }
 }
 
@@ -149,8 +212,7 @@ inline fn Fan.is_boxed_off(self, wall: Segment) -> Bool {
 data Axis { x: AxisComponent, y: AxisComponent }
 type AxisComponent = Int where -max_component <= it <= max_component
 
-// `left_of` makes the largest. Each is a difference of two products, of a fine coordinate and
-// parts.
+// The largest come from `left_of`, as the difference of two fine coordinates times parts.
 const max_component = 2 * max_fine_coordinate * max_parts
 
 const eastward = Axis { x: 1, y: 0 }

@@ -54,6 +54,8 @@ test "a fan to places between centimeters is cleared as it would be on a larger 
       Segment { from: times(scale, c), to: times(scale, d) },
       top + 3,
     )
+  expect stretch.touches(Segment { from: c, to: d })
+    == meet(times(parts.1, a), times(parts.0, b), times(scale, c), times(scale, d))
 }
 
 fn times(scale: Int, place: Point) -> Point { Point { x: scale * place.x, y: scale * place.y } }
