@@ -1,13 +1,28 @@
 import ./harbor_file
 
+// Reading a harbor checks its land.
+fn refusal(text: Str) -> Text? {
+  check_lights(harbor_file.parse(text)) catch mistake {
+    expect mistake.line is none
+    return mistake.message
+  }
+
+  none
+}
+
+// At 0:00.2 it's less than a centimeter from 0.66,1.33.
+test "the boat runs aground just if the written course touches the shore" {
+  route = "course: 0:00 0,0  0:03 10,20\n"
+  expect refusal(route + "land: 1m 0.5,1 9,1 9,2") == "the boat runs aground at 0:00.1"
+  expect refusal(route + "land: 1m 0.5,1 -9,1 -9,2") == "the boat runs aground at 0:00.1"
+  expect refusal(route + "land: 1m 0.66,1.33 -9,1 -9,2") is none
+}
+
 // Each buoy is named for its place.
 fn outcome(stops: Str, buoys: Str) -> Text {
   lines = buoys.words().map(place => "buoy {place}: {place} Q 1M")
-  check(harbor_file.parse("course: {stops}\n{lines.join("\n")}")) catch mistake {
-    return mistake.message.trim_prefix("the boat hits ")
-  }
-
-  "clear"
+  message = refusal("course: {stops}\n{lines.join("\n")}") else return "clear"
+  message.trim_prefix("the boat hits ")
 }
 
 const northward = "0:00 0,0  0:10 0,100"

@@ -1,18 +1,18 @@
 // Reads an instructor's description of a harbor. README.md gives the format.
 import ./choices
+import ./collision
 import ./course { Course, Waypoint, Waypoints }
 import ./entries { Entry, Mistake }
 import ./fog { Fog, Weather }
-import ./geometry { Fan, Point, Segment }
+import ./geometry { Point }
 import ./harbor { Bearing, Color, Harbor, Kind, Land, Light, Sector, full_circle }
 import ./rhythm { Rhythm }
-import ./ticks
 
 const a_position = "a position such as -250,1200, within 100000 meters of 0,0"
 
 pub fn parse(text: Str) -> Harbor {
   claim if succeeds {
-    every land in result.lands { stays_off(result.course, land) }
+    every land in result.lands { collision.stays_off(result.course, land) }
   }
 
   claim if succeeds { harbor.have_usable_choices(result.lights) }
@@ -57,7 +57,7 @@ pub fn parse(text: Str) -> Harbor {
   }
 
   for land in described.lands {
-    check_afloat(described.course, land)
+    collision.check_land(described.course, land)
     for light in described.lights { check_footing(light, land) }
   }
 
@@ -187,46 +187,6 @@ fn bearings(word: Str) -> (Bearing, Bearing)? {
   start = try entries.tenths(first, 360)
   end = try entries.tenths(try second, 360)
   if start == end { none } else { (start % full_circle, end % full_circle) }
-}
-
-// What's visible is worked out by the shores that a beam crosses, so the boat has to stay at sea.
-spec fn stays_off(route: Course, land: Land) -> Bool {
-  not land.holds(route.waypoints[0].place) and every at in 1..route.waypoints.size {
-    every edge in land.shore {
-      geometry.are_apart(edge, Segment {
-        from: route.waypoints[at - 1].place,
-        to: route.waypoints[at].place,
-      })
-    }
-  }
-}
-
-fn check_afloat(route: Course, land: Land) {
-  claim if succeeds { stays_off(route, land) }
-
-  if land.holds(route.waypoints[0].place) { fail aground(land, 0) }
-  for at in 1..route.waypoints.size {
-    (from, to) = (route.waypoints[at - 1], route.waypoints[at])
-    leg = Segment { from: from.place, to: to.place }
-    if land.shore.any(edge => edge.touches(leg)) {
-      fail aground(land, tick_aground(route, from, land))
-    }
-  }
-}
-
-fn tick_aground(route: Course, from: Waypoint, land: Land) -> Int {
-  var tick = from.time
-  loop {
-    // A fan from the start of the leg is just the part of it that's been sailed.
-    sailed = Fan { lamp: from.place, height: 1, stretch: route.stretch(tick) }
-    if land.shore.any(edge => not sailed.clears(edge, geometry.any_height)) { return tick }
-    tick += 1
-  }
-}
-
-fn aground(land: Land, tick: Int) -> Mistake {
-  place: Text = if land.name.is_empty() { "" } else { " on {land.name}" }
-  Mistake { line: none, message: "the boat runs aground{place} at {ticks.as_clock(tick)}" }
 }
 
 fn check_footing(light: Light, land: Land) {

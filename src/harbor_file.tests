@@ -58,14 +58,6 @@ test "a harbor that can't exist is refused" {
   expect complaint(islet + "land: 1m -900,-9 900,-9 0,900") == "0: the boat runs aground at 0:00"
 }
 
-// At 0:00.2 it's less than a centimeter from 0.66,1.33.
-test "the boat runs aground just if the written course touches the shore" {
-  route = "course: 0:00 0,0  0:03 10,20\n"
-  expect complaint(route + "land: 1m 0.5,1 9,1 9,2") == "0: the boat runs aground at 0:00.1"
-  expect complaint(route + "land: 1m 0.5,1 -9,1 -9,2") == "0: the boat runs aground at 0:00.1"
-  expect complaint(route + "land: 1m 0.66,1.33 -9,1 -9,2") == "none"
-}
-
 test "a light's choices may come before or after it, and are no other light's" {
   (lights, entry) =
     ("buoy No. 1: 5,5 Iso 4s 2M\nbuoy No. 2: 9,9 Oc 4s 2M\n", "choices No.  2: VQ Fl\n  2.50s F\n")

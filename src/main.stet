@@ -92,7 +92,7 @@ fn run(options: Options) {
     }
   }
 
-  collision.check(harbor)  // Every other refusal of the harbor comes first.
+  collision.check_lights(harbor)  // Every other refusal of the harbor comes first.
   var plan = lesson.prepare(harbor)
   var questions = plan.exercises.size.with_noun("question", "questions")
   if options.limit is some(limit) {
