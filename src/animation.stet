@@ -127,13 +127,14 @@ pub fn Motion.detailed(self, finest: Int, values_at: fn(Int) -> List<F64>) -> Mo
   Motion { frames }
 }
 
-pub fn Motion.first_values(self, count: Int) -> Motion {
-  Motion { frames: @frames.map(frame => Frame { ..frame, values: copy frame.values[..count] }) }
+// Other values with the same keyframes.
+pub fn Motion.map(self, convert: fn([F64]) -> List<F64>) -> Motion {
+  Motion { frames: @frames.map(frame => Frame { tick: frame.tick, values: convert(frame.values) }) }
 }
 
 // One of the values, without the keyframes that it can miss by no more than the slack.
-pub fn Motion.one_value(self, index: Int, slack: F64) -> Motion {
-  frames = @frames.map(frame => (frame.tick, frame.values[index]))
+pub fn Motion.one_value(self, slack: F64, pick: fn([F64]) -> F64) -> Motion {
+  frames = @frames.map(frame => (frame.tick, pick(frame.values)))
   var kept: List<(Int, F64)> = [frames[0]]
 
   // The slopes from the last that's kept which would pass close to all the keyframes since.

@@ -59,7 +59,7 @@ test "a detailed motion keeps its outline's keyframes, even those closer than it
 test "one value of a motion needs fewer keyframes, and stays within the slack" {
   whole =
     Motion(Span { start: 0, end: 900 }, 1, tick => [F64(tick * tick), (F64(tick) / 90.0).sin()])
-  wave = whole.one_value(1, 0.005)
+  wave = whole.one_value(0.005, values => values[1])
   expect wave.frames.size < whole.frames.size / 10
   for tick in 0..=900 { expect (wave.at(tick)[0] - whole.at(tick)[1]).abs() <= 0.005 }
 }

@@ -9,17 +9,15 @@ import ./fog { Fog }
 import ./geometry { Fan, FinePoint, Point, Segment }
 import ./harbor { Harbor, Land }
 import ./reel { Reel }
+import ./skyline_columns { Column, Columns }
 
 const degrees_per_column = 2.0
-
-// One headland sliding past another makes a column jump, which no number of keyframes would smooth.
-const finest_step = 20
+const extra_columns = 17  // Even a narrow land needs enough to round off its ends.
 
 pub type Silhouette { pub readonly land: Land, parts: List<Part> }
 
-// The land behind a run of its shore. The shape has its corners over the passage, and is drawn
-// again at each of the laps. Each column of it has a shade.
-type Part { shore: List<Segment>, shape: Motion, shades: List<Motion>, laps: List<F64> }
+// The land behind a run of its shore. It's drawn again at each of the laps.
+type Part { shore: List<Segment>, columns: Columns, laps: List<F64> }
 
 pub fn silhouettes(harbor: Harbor) -> List<Silhouette> {
   List.filled_by(harbor.lands.size, index => Silhouette {
@@ -42,19 +40,15 @@ pub fn Silhouette.top(self, tick: Int, bearing: F64, beam: Fan) -> F64? {
 // It's as drawn, and so is straight between columns and between keyframes. Beyond the part's end,
 // it's the y of that end.
 fn Part.top(self, tick: Int, bearing: F64) -> F64 {
-  values = @shape.at(tick)
-  last = values.size / 2 - 2
-  middle = (values[0] + values[last]) / 2.0 / camera.pixels_per_degree
+  columns = @columns.at(tick)
+  (first, last) = (columns[0], columns[columns.size - 1])
+  middle = (first.x + last.x) / 2.0 / camera.pixels_per_degree
   x = (middle + geometry.turn(middle, bearing)) * camera.pixels_per_degree
-  if x <= values[0] { return values[1] }
-  for at in 2..=last by 2 {
-    if x <= values[at] {
-      share = (x - values[at - 2]) / (values[at] - values[at - 2])
-      return values[at - 1] + share * (values[at + 1] - values[at - 1])
-    }
-  }
-
-  values[last + 1]
+  if x <= first.x { return first.top }
+  next = columns.find_where(column => x <= column.x) else return last.top
+  (left, right) = (columns[next - 1], columns[next])
+  share = (x - left.x) / (right.x - left.x)
+  left.top + share * (right.top - left.top)
 }
 
 // Land looms up in the fog's color. It all does so as one, or a far land would show through a near.
@@ -77,11 +71,11 @@ pub fn draw(harbor: Harbor, film: Reel, lands: [Silhouette]) -> Html {
 // and they never need sorting.
 fn layer(film: Reel, drawn: Part, indexes: [Int]) -> Html {
   gradient = animation.id("shade", indexes)
-  shapes =
-    animation.repeated("silhouette", indexes, drawn.laps, drawn.shape.played(film.scenes).polygon())
-  stops = List.filled_by(drawn.shades.size, column => {
-    drawn.shades[column].played(film.scenes)
-      .stop(share_across(column, drawn.shades.size - 1), "#01030a")
+  outline = drawn.columns.outline().played(film.scenes).polygon()
+  shapes = animation.repeated("silhouette", indexes, drawn.laps, outline)
+  shades = drawn.columns.shades()
+  stops = List.filled_by(shades.size, column => {
+    shades[column].played(film.scenes).stop(share_across(column, shades.size), "#01030a")
   })
 
   """
@@ -146,36 +140,24 @@ fn part_of(harbor: Harbor, land: Land, run: Run) -> Part {
   shore = land.shore[run.start..run.end]
   spreads = bearings_spanned(route, shore)
   widest = spreads.map(spread => spread.right - spread.left).max() else panic("a course has poses")
-  columns = 16 + ((widest / degrees_per_column).ceil().to_int() else panic("an angle is finite"))
+  count =
+    extra_columns + ((widest / degrees_per_column).ceil().to_int() else panic("an angle is finite"))
 
   // The ends are followed to the tick, since they're where lights go out.
   ends = Motion(route.span(), 1, tick => [
     spreads[tick].left * camera.pixels_per_degree,
     spreads[tick].right * camera.pixels_per_degree,
   ])
-  whole = ends.detailed(
-    finest_step,
-    tick => corners_and_shades(
-      land,
-      run,
-      harbor.fog,
-      route.pose(tick).place,
-      spreads[tick],
-      columns,
-    ),
-  )
+  columns = Columns(ends, count, tick => {
+    columns_seen(land, run, harbor.fog, route.pose(tick).place, spreads[tick], count)
+  })
+
   off_bow = List.filled_by(spreads.size, tick => {
     heading = route.pose(tick).heading
     (spreads[tick].left - heading, spreads[tick].right - heading)
   })
 
-  first_shade = 4 * (columns + 1)
-  Part {
-    shore,
-    shape: whole.first_values(first_shade),
-    shades: List.filled_by(columns + 1, column => whole.one_value(first_shade + column, 0.005)),
-    laps: camera.laps(off_bow),
-  }
+  Part { shore, columns, laps: camera.laps(off_bow) }
 }
 
 // The bearings that a run of shore has covered, and that of its last corner. Like a heading, they
@@ -203,44 +185,37 @@ fn bearings_spanned(route: Course, edges: [Segment]) -> List<Spread> {
 }
 
 // Columns crowd toward each end to round it off, and stop a hair short of only grazing it.
-fn share_across(column: Int, columns: Int) -> F64 {
-  0.5 - 0.49999 * (pi * F64(column) / F64(columns)).cos()
+fn share_across(column: Int, count: Int) -> F64 {
+  0.5 - 0.49999 * (pi * F64(column) / F64(count - 1)).cos()
 }
 
-// Goes along the skyline from left to right and back along the waterline, and then lists the
-// shades.
-fn corners_and_shades(
+// The run's columns as they're seen from the boat, from left to right.
+fn columns_seen(
   land: Land,
   run: Run,
   weather: Fog,
   boat: FinePoint,
   spread: Spread,
-  columns: Int,
-) -> List<F64> {
+  count: Int,
+) -> List<Column> {
   shore = List.filled_by(land.shore.size, at => Edge {
     from: offset(boat, land.shore[at].from),
     to: offset(boat, land.shore[at].to),
     is_in_run: run.start <= at < run.end,
   })
 
-  var skyline = List<F64>(), waterline = List<F64>(), shades = List<F64>()
-  for column in 0..=columns {
-    bearing = spread.left + (spread.right - spread.left) * share_across(column, columns)
-    (top, meters) = profile(land, shore, weather, boat, bearing)
-    skyline.extend([bearing * camera.pixels_per_degree, top])
-    waterline.extend([camera.level(0.0, meters), bearing * camera.pixels_per_degree])
-    shades.push(shade(weather, meters))
-  }
-
-  skyline + waterline.reversed() + shades
+  List.filled_by(count, column => {
+    bearing = spread.left + (spread.right - spread.left) * share_across(column, count)
+    column_on(land, shore, weather, boat, bearing)
+  })
 }
 
 // An edge of a shore, as it lies from the boat.
 data Edge { from: Meters, to: Meters, is_in_run: Bool }
 
-// The y of the land's top on one bearing, and how far off its foot is. That's for the land that the
-// line of sight enters or leaves by the run. Land is higher where it's deeper.
-fn profile(land: Land, shore: [Edge], weather: Fog, boat: FinePoint, bearing: F64) -> (F64, F64) {
+// The column on one bearing, for the land that the line of sight enters or leaves by the run. Land
+// is higher where it's deeper.
+fn column_on(land: Land, shore: [Edge], weather: Fog, boat: FinePoint, bearing: F64) -> Column {
   ahead = Meters { east: bearing.to_radians().sin(), north: bearing.to_radians().cos() }
   crossings = shore
     .filter_map(edge => (try crossing(edge.from, edge.to, ahead), edge.is_in_run))
@@ -266,7 +241,7 @@ fn profile(land: Land, shore: [Edge], weather: Fog, boat: FinePoint, bearing: F6
     top = min(top, foot - rise * share_out_of_fog(weather, near))
   }
 
-  (top, meters)
+  Column { x: bearing * camera.pixels_per_degree, top, foot, shade: shade(weather, meters) }
 }
 
 // Far land tapers into the fog, since near land keeps it from fading away.

@@ -2,19 +2,18 @@ import ./harbor_file
 
 const island = "land: 30m -100,100 100,100 100,300 -100,300\n"
 
+fn drawing(harbor: Harbor) -> Text {
+  draw(harbor, Reel([harbor.course.span()]), silhouettes(harbor)).into_text()
+}
+
 test "a silhouette ends where the land's shadow does, and is no higher than the land" {
   harbor = harbor_file.parse(island + "course: 0:00 0,0  0:01 0,0")
   (land, boat) = (harbor.lands[0], harbor.course.pose(0).place)
-  outline = corners_and_shades(
-    land,
-    Run { start: 0, end: 4 },
-    harbor.fog,
-    boat,
-    bearings_spanned(harbor.course, land.shore)[0],
-    2,
-  )
-  expect [outline[0].round(), outline[4].round()] == [-450.0, 450.0]
-  expect camera.level(30.0, 100.0) < outline[3] < camera.level(5.0, 100.0)
+  spread = bearings_spanned(harbor.course, land.shore)[0]
+  [left, middle, right] = columns_seen(land, Run { start: 0, end: 4 }, harbor.fog, boat, spread, 3)
+    else panic("there are three")
+  expect [left.x.round(), right.x.round()] == [-450.0, 450.0]
+  expect camera.level(30.0, 100.0) < middle.top < camera.level(5.0, 100.0)
   expect nearest(harbor.lands, boat) == 100.0
 }
 
@@ -32,7 +31,7 @@ test "land doesn't jump as the boat goes right round it" {
 
 test "land that's dead ahead is drawn in the middle of the picture" {
   harbor = harbor_file.parse(island + "course: 0:00 0,0  0:01 0,0")
-  drawn = draw(harbor, Reel([harbor.course.span()]), silhouettes(harbor)).into_text()
+  drawn = drawing(harbor)
   expect drawn.contains("<g transform='translate(600 0)'>")
   expect drawn.contains("<g transform='translate(0)'>\n<polygon points='-450 ")
 }
@@ -43,11 +42,26 @@ fn keyframes(drawn: Str, name: Str) -> List<List<F64>> {
   rest.cut('\'').0.split(';').map(frame => frame.words().filter_map(word => word.to_float()))
 }
 
+data Upright { x: F64, height: F64 }
+
+// Reads the columns back from a polygon, which goes along the skyline and back along the waterline.
+fn uprights(points: [F64]) -> List<Upright> {
+  corners = points.chunks(2).map(corner => (corner[0], corner[1]))
+  waterline = corners.reversed()
+  List.filled_by(corners.size / 2, column => {
+    (x, top) = corners[column]
+    (foot_x, foot) = waterline[column]
+    expect foot_x == x
+    Upright { x, height: foot - top }
+  })
+}
+
 test "a headland's edge keeps up as the boat passes close by it" {
   harbor = harbor_file.parse(island + "course: 0:00 103,200  0:10 103,300")
-  drawn = silhouettes(harbor)[0].parts[0].shape.polygon().into_text()
+  drawn = silhouettes(harbor)[0].parts[0].columns.outline().polygon().into_text()
   times = keyframes(drawn, "keyTimes").map(share => (100.0 * share[0]).round())
-  edges = keyframes(drawn, "values").map(points => points[points.size / 2])
+  edges = keyframes(drawn, "values")
+    .map(points => uprights(points).last()?.x else panic("it has columns"))
   for tick in 0..100 {
     at = times.find_last_where(time => time <= F64(tick)) else panic("the first is 0")
     share = (F64(tick) - times[at]) / (times[at + 1] - times[at])
@@ -62,10 +76,7 @@ test "its keyframes are written once, however often the boat turns right round" 
     island
       + "course: 0:00 0,0  0:20 0,50  0:40 50,0  1:00 0,0  1:20 0,50  1:40 50,0  2:00 0,0  2:20 0,50"
   )
-  expect draw(harbor, Reel([harbor.course.span()]), silhouettes(harbor))
-      .text()
-      .count("attributeName='points'")
-    == 1
+  expect drawing(harbor).count("attributeName='points'") == 1
 }
 
 // The coast is close astern, and curves round to end 3 km ahead.
@@ -75,11 +86,7 @@ fn height_of_far_end(weather: Str) -> F64 {
     course: 0:00 0,0  0:01 0,0
     land: 200m -100,-30 -100,-300 3300,-300 3300,3300 -500,3300 -500,3000 3000,3000 3000,-30
     """)
-  outline = keyframes(
-    draw(harbor, Reel([harbor.course.span()]), silhouettes(harbor)).into_text(),
-    "points",
-  )[0]
-  outline[outline.size - 21] - outline[21]  // The foot and the top, ten columns in.
+  uprights(keyframes(drawing(harbor), "points")[0])[10].height  // It's ten columns from the end.
 }
 
 test "fog hides the far end of a coast, even while another part of it is near" {
