@@ -95,7 +95,8 @@ pub fn Segment.side_of(self, point: Point) -> Int {
   Int((left.measure(point) - left.measure(@from)).sign())
 }
 
-pub fn Segment.touches(self, other: Segment) -> Bool {
+// Both kinds of `touches` are inline, since `encloses` runs them on every edge of a shore.
+pub inline fn Segment.touches(self, other: Segment) -> Bool {
   claim result or are_apart(self, other)
 
   if @stretch().touches(other) { return true }
@@ -108,7 +109,7 @@ pub fn Segment.touches(self, other: Segment) -> Bool {
 
 // If they don't touch, there's a gap to one side of one of them, or else they lie on one line, and
 // have a gap along it.
-pub fn Stretch.touches(self, edge: Segment) -> Bool {
+pub inline fn Stretch.touches(self, edge: Segment) -> Bool {
   not (@has_gap(edge, eastward)
     or @has_gap(edge, northward)
     or @has_gap(edge, edge.left())
