@@ -1,27 +1,19 @@
 // Draws the chart as an SVG. Its boat keeps time with the view, and the rest stands still.
 import markup
-import ./animation { Motion, number, numbers }
+import ./animation { Motion, number }
 import ./camera
 import ./chart_layout {
-  Callout, Patch, Projection, Spot, clearest, place_aside, place_beside, place_boxes, place_number,
-  side,
+  Callout, clearest, is_plainly_nearer, place_aside, place_beside, place_boxes, place_number,
 }
 import ./chart_limits { Limit }
 import ./chart_marks { Mark }
+import ./chart_paper { Patch, Projection, Spot, ink, pair, placed, side }
 import ./course { Course }
 import ./geometry
 import ./harbor { Color, Kind, Land, Light }
 import ./lesson { Exercise, Lesson }
 import ./reel { Reel }
 import ./ticks { Span }
-
-// A white light is drawn in yellow, as on a real chart.
-table ink(color: Color) -> Str {
-  :white  => "#f2c811"
-  :red    => "#dc3128"
-  :green  => "#12a150"
-  :yellow => "#f08c00"
-}
 
 const sectored_ink = "#c04aac"  // For a light of several colors.
 const row_height = 62
@@ -71,12 +63,6 @@ pub fn draw(plan: Lesson) -> Text {
 
     """
   picture.xml()
-}
-
-fn pair(spot: Spot) -> Text { numbers([spot.x, spot.y]) }
-
-fn placed(spot: Spot, content: Html) -> Html {
-  "\n<g transform='translate({pair(spot)})'>{content}</g>"
 }
 
 fn shore(paper: Projection, land: Land) -> Html {
@@ -166,7 +152,7 @@ fn draw_mark(mark: Mark) -> Html {
   color = light_ink(mark.light)
   placed(mark.patch.center, match mark.placing {
     :framed | :far_in_place => "{flare(color)}{symbol(mark.light.kind)}"
-    :at_edge => arrow(color, chart_layout.middle.bearing_to(mark.lamp))
+    :at_edge => arrow(color, chart_paper.middle.bearing_to(mark.lamp))
   })
 }
 
@@ -254,7 +240,7 @@ fn light_labels(
     _ = others.remove(at)
     beside = place_beside(edit taken, mark.lamp, label_width(mark.light), 30.0, place => {
       not place.covers_any(printed)
-        and others.all(other => place.is_plainly_nearer(mark.lamp, other))
+        and others.all(other => is_plainly_nearer(place, mark.lamp, other))
     })
 
     if beside is some(place) {

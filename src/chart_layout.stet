@@ -1,146 +1,5 @@
-// Fits a harbor into the chart's square, and finds room for its labels.
-import ./course { Waypoint }
-import ./geometry { Coordinate, Point, Segment }
-import ./harbor { Harbor, Land }
-
-pub const side = 840.0  // In pixels, as is all that's on paper.
-const margin = 50.0
-
-pub data Spot { x: F64, y: F64 }
-pub const middle = Spot { x: side / 2.0, y: side / 2.0 }
-
-// For each light, whether it's over a mile from the course, and over three times as far as the
-// median light.
-pub fn far_lights(harbor: Harbor) -> List<Bool> {
-  distances = harbor.lights.map(light => meters_off_course(harbor.course.waypoints, light.place))
-  if distances.is_empty() { return [] }
-  median = distances.sorted_by(meters => meters)[(distances.size - 1) / 2]
-  limit = max(F64(geometry.meters_per_mile), 3.0 * median)
-  distances.map(meters => meters > limit + 1e-9)  // Rounding mustn't put a tie over the limit.
-}
-
-fn meters_off_course(waypoints: [Waypoint], place: Point) -> F64 {
-  var least = F64.infinity()
-  for at in 1..waypoints.size {
-    leg = Segment { from: waypoints[at - 1].place, to: waypoints[at].place }
-    least = min(least, leg.meters_to(place))
-  }
-
-  least
-}
-
-pub type Projection { pub readonly center: Point, pub readonly pixels_per_meter: F64 }
-
-// Frames the course and the lights that aren't far, and so all that can come between them. Land may
-// run off the edge.
-pub fn Projection.new(harbor: Harbor) -> Projection {
-  var points = harbor.course.waypoints.map(waypoint => waypoint.place)
-  for at, is_far in far_lights(harbor) {
-    if not is_far { points.push(harbor.lights[at].place) }
-  }
-
-  var low = points[0], high = points[0]
-  for point in points {
-    low = Point { x: min(low.x, point.x), y: min(low.y, point.y) }
-    high = Point { x: max(high.x, point.x), y: max(high.y, point.y) }
-  }
-
-  // Even a harbor that's a single point gets 100 meters of chart.
-  meters = max(F64(max(high.x - low.x, high.y - low.y)) / F64(geometry.cm_per_meter), 100.0)
-  Projection {
-    center: Point { x: (low.x + high.x) / 2, y: (low.y + high.y) / 2 },
-    pixels_per_meter: (side - 2.0 * margin) / meters,
-  }
-}
-
-pub fn Projection.spot(self, point: Point) -> Spot {
-  scale = @pixels_per_meter / F64(geometry.cm_per_meter)
-  Spot {
-    x: side / 2.0 + scale * F64(point.x - @center.x),
-    y: side / 2.0 - scale * F64(point.y - @center.y),
-  }
-}
-
-fn Projection.point(self, spot: Spot) -> Point? {
-  scale = F64(geometry.cm_per_meter) / @pixels_per_meter
-  east = try ((spot.x - side / 2.0) * scale).round().to_int()
-  north = try ((side / 2.0 - spot.y) * scale).round().to_int()
-  Point { x: try Coordinate.of(@center.x + east), y: try Coordinate.of(@center.y + north) }
-}
-
-// A free spot for a name, near the middle of the part of the land that's on the chart.
-pub fn Projection.inland(self, land: Land, width: F64, taken: [Patch]) -> Spot? {
-  var ashore = List<Spot>()
-  for row in 2..=58 {
-    for column in 4..=56 {
-      spot = Spot { x: side * F64(column) / 60.0, y: side * F64(row) / 60.0 }
-      if @point(spot) is some(point) and land.holds(point) { ashore.push(spot) }
-    }
-  }
-
-  x = ashore.sum(spot => spot.x) / F64(ashore.size)
-  y = ashore.sum(spot => spot.y) / F64(ashore.size)
-  ashore.min_by(spot => {
-    name = Patch { center: spot, width, height: 16.0 }
-    (name.covers_any(taken), (spot.x - x).hypot(spot.y - y))
-  })
-}
-
-// A round number of meters, for the grid and the scale bar.
-pub fn Projection.grid_step(self) -> Int {
-  var power = 1
-  loop {
-    for step in [power, 2 * power, 5 * power] {
-      if F64(step) * @pixels_per_meter >= 70.0 { return step }
-    }
-
-    power *= 10
-  }
-}
-
-pub fn Spot.toward(self, bearing: F64, pixels: F64) -> Spot {
-  Spot { x: @x + pixels * bearing.to_radians().sin(), y: @y - pixels * bearing.to_radians().cos() }
-}
-
-pub fn Spot.pixels_to(self, other: Spot) -> F64 { (other.x - @x).hypot(other.y - @y) }
-pub fn Spot.bearing_to(self, other: Spot) -> F64 { (other.x - @x).atan2(@y - other.y).to_degrees() }
-
-pub data Patch { center: Spot, width: F64, height: F64 }
-
-fn Patch.overlap(self, other: Patch) -> F64 {
-  shared_length(@center.x, @width, other.center.x, other.width)
-    * shared_length(@center.y, @height, other.center.y, other.height)
-}
-
-fn Patch.covered(self, others: [Patch]) -> F64 { others.sum(other => @overlap(other)) }
-
-pub fn Patch.covers_any(self, others: [Patch]) -> Bool {
-  others.any(other => @overlap(other) > 0.0)
-}
-
-pub fn Patch.nearest_to(self, spot: Spot) -> Spot {
-  Spot {
-    x: spot.x.clamp(@center.x - @width / 2.0, @center.x + @width / 2.0),
-    y: spot.y.clamp(@center.y - @height / 2.0, @center.y + @height / 2.0),
-  }
-}
-
-fn Patch.is_crossed(self, from: Spot, to: Spot) -> Bool {
-  (across, down) = (to.x - from.x, to.y - from.y)
-  (x, y) = (2.0 * @center.x - from.x - to.x, 2.0 * @center.y - from.y - to.y)
-
-  // There's no gap between them across the paper, down it, or at right angles to the line.
-  x.abs() < @width + across.abs()
-    and y.abs() < @height + down.abs()
-    and (across * y - down * x).abs() < across.abs() * @height + down.abs() * @width
-}
-
-fn shared_length(center: F64, length: F64, other_center: F64, other_length: F64) -> F64 {
-  ((length + other_length) / 2.0 - (center - other_center).abs()).clamp(
-    0.0,
-    min(length, other_length),
-  )
-}
+// Finds room on the chart for its labels.
+import ./chart_paper { Patch, Spot, side }
 
 // Takes the place beside the anchor that covers least of what's taken, of those that are wholly on
 // the paper and that `suits` accepts.
@@ -177,15 +36,10 @@ pub fn place_beside(
   best
 }
 
-fn Patch.is_on_paper(self) -> Bool {
-  2.0 * (@center.x - middle.x).abs() + @width <= side
-    and 2.0 * (@center.y - middle.y).abs() + @height <= side
-}
-
 // Whether a label is plainly nearer one spot than another, by its edge and by its middle.
-pub fn Patch.is_plainly_nearer(self, own: Spot, other: Spot) -> Bool {
-  other.pixels_to(@nearest_to(other)) >= 3.0 * own.pixels_to(@nearest_to(own))
-    and other.pixels_to(@center) >= 1.5 * own.pixels_to(@center)
+pub fn is_plainly_nearer(label: Patch, own: Spot, other: Spot) -> Bool {
+  other.pixels_to(label.nearest_to(other)) >= 3.0 * own.pixels_to(label.nearest_to(own))
+    and other.pixels_to(label.center) >= 1.5 * own.pixels_to(label.center)
 }
 
 // Takes the wanted place for a time or a name, unless that would hide one of the marks. Then it
@@ -244,7 +98,7 @@ fn Callout.new(wanted: Patch, center: Spot) -> Callout {
   Callout { anchor: wanted.center, box, end: box.nearest_to(wanted.center) }
 }
 
-fn Patch.spaced(self) -> Patch { Patch { ..self, width: @width + 8.0, height: @height + 8.0 } }
+fn spaced(box: Patch) -> Patch { box.grown(4.0) }
 
 // Takes a free place for each box, which is wanted at its anchor. An early box may be in the way of
 // a later one's line, so each is placed again once the others are there.
@@ -266,8 +120,8 @@ pub fn place_boxes(
   }
 
   for callout in callouts {
-    marks.push(callout.box.spaced())
-    taken.push(callout.box.spaced())
+    marks.push(spaced(callout.box))
+    taken.push(spaced(callout.box))
     taken.append(callout.line_patches())
   }
 
@@ -275,8 +129,8 @@ pub fn place_boxes(
 }
 
 fn clear_callout(marks: [Patch], taken: [Patch], others: [Callout], wanted: Patch) -> Callout? {
-  occupied = others.map(other => other.box.spaced()) + marks
-  best = try clear_places(wanted.spaced(), occupied).min_by(place => {
+  occupied = others.map(other => spaced(other.box)) + marks
+  best = try clear_places(spaced(wanted), occupied).min_by(place => {
     (place.covered(taken), Callout(wanted, place.center).tangle(marks, others))
   })
 
@@ -298,12 +152,11 @@ fn squeezed_callout(marks: [Patch], others: [Callout], wanted: Patch) -> Callout
 fn Callout.tangle(self, marks: [Patch], others: [Callout]) -> F64 {
   over_marks = marks.count(mark => mark.is_crossed(@anchor, @end) and @leads_toward(mark.center))
   over_boxes = others.count(other => {
-    other.box.spaced().is_crossed(@anchor, @end)
-      or @box.spaced().is_crossed(other.anchor, other.end)
+    spaced(other.box).is_crossed(@anchor, @end) or spaced(@box).is_crossed(other.anchor, other.end)
   })
 
   over_lines = others.count(other => @separates_ends_of(other) and other.separates_ends_of(self))
-  surroundings = Patch { ..@box, width: @box.width + 32.0, height: @box.height + 32.0 }
+  surroundings = @box.grown(16.0)
   near_marks = marks.count(mark => surroundings.overlap(mark) > 0.0)
   @anchor.pixels_to(@end)
     + F64(400 * (over_marks + over_boxes) + 100 * over_lines + 50 * near_marks)

@@ -1,7 +1,7 @@
 // Finds where a far light's sector limits cross the chart, which may be miles from its colored
 // arcs.
-import ./chart_layout { Spot, side }
 import ./chart_marks { Mark }
+import ./chart_paper { Spot, side }
 import ./harbor { Bearing, Color, Light, Sector, full_circle }
 
 // Its bearing runs out from the lamp, in degrees. It's on the paper from `near` to `far` pixels

@@ -1,4 +1,4 @@
-import ./chart_layout { Projection }
+import ./chart_paper { Projection }
 import ./harbor_file
 
 // A meter is a pixel, and 0,0 is the middle.

@@ -1,5 +1,5 @@
 // Gives each light its one mark on the chart: a symbol in its place, or an arrow at the edge.
-import ./chart_layout { Patch, Projection, Spot, middle, side }
+import ./chart_paper { Patch, Projection, Spot, middle, side }
 import ./harbor { Harbor, Light }
 
 // The lamp is at the light's true place, which may be off the paper. The patch is what's drawn.
@@ -11,7 +11,7 @@ const arrow_size = 18.0
 
 // They're in the lights' order. Arrows keep off the fittings, such as the scale bar.
 pub fn place_all(paper: Projection, harbor: Harbor, fittings: [Patch]) -> List<Mark> {
-  are_far = chart_layout.far_lights(harbor)
+  are_far = chart_paper.far_lights(harbor)
   var marks = List<Mark>(), taken = copy fittings, off_paper = List<Int>()
   for at, light in harbor.lights {
     lamp = paper.spot(light.place)
