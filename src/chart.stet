@@ -5,9 +5,9 @@ import ./camera
 import ./chart_layout {
   Callout, clearest, is_plainly_nearer, place_aside, place_beside, place_boxes, place_number,
 }
-import ./chart_limits { Limit }
 import ./chart_marks { Mark }
 import ./chart_paper { Patch, Projection, Spot, ink, pair, placed, side }
+import ./chart_sectors { Crossing }
 import ./course { Course }
 import ./geometry
 import ./harbor { Color, Kind, Land, Light }
@@ -22,7 +22,7 @@ pub fn draw(plan: Lesson) -> Text {
   harbor = plan.harbor
   paper = Projection(harbor)
   marks = chart_marks.place_all(paper, harbor, fittings(paper))
-  limits = marks.flat_map(mark => chart_limits.crossing(mark))
+  crossings = marks.flat_map(mark => chart_sectors.crossings(mark))
   height = max(1000, 120 + row_height * harbor.lights.size)
   shores = harbor.lands.map(land => shore(paper, land))
   track = harbor.course.waypoints.map(waypoint => pair(paper.spot(waypoint.place))).join(" ")
@@ -48,14 +48,14 @@ pub fn draw(plan: Lesson) -> Text {
     <g stroke='#5c5134' stroke-width='3'>{shores}</g>
     <g fill='#efdda6' stroke='#efdda6'>{shores}</g>
     {grid(paper)}
-    {limits.map(crossing => bands(crossing))}{marks.map(mark => sectors(mark))}
+    {crossings.map(crossing => crossing.draw_bands())}{marks.map(mark => chart_sectors.draw(mark))}
     {played_stretches(paper, plan)}
     <polyline points='{track}' fill='none' stroke='#a02c8c' stroke-width='1.6' stroke-dasharray='8 4'/>
     {boat(paper, harbor.course, plan.reel)}
     <rect width='840' height='840' fill='none' stroke='#20262e' stroke-width='4'/>
     </g>
     {marks.map(mark => draw_mark(mark))}
-    <g text-anchor='middle' clip-path='url(#square)'>{labels(paper, plan, marks, limits)}</g>
+    <g text-anchor='middle' clip-path='url(#square)'>{labels(paper, plan, marks, crossings)}</g>
     </g>
     <text x='900' y='76' font-size='18'>One period of each light</text>
     {List.filled_by(harbor.lights.size, row => list_entry(harbor.lights[row], row))}
@@ -95,53 +95,9 @@ fn fittings(paper: Projection) -> List<Patch> {
   ]
 }
 
-// A sector's bearings are toward the light, so it's drawn on the opposite side.
-fn sectors(mark: Mark) -> Html {
-  lamp = mark.lamp
-  var drawn = List<Html>()
-  for sector in mark.light.sectors {
-    if sector.is_all_round() { continue }
-    first = F64(sector.start) / 10.0 + 180.0
-    last = first + F64(sector.width) / 10.0
-    is_large = if sector.width > harbor.full_circle / 2 { 1 } else { 0 }
-    arc = "{pair(lamp.toward(first, 95.0))}A95 95 0 {is_large} 1 {pair(lamp.toward(last, 95.0))}"
-    drawn.push("""
-      <path d='M{pair(lamp)}L{arc}z' fill='{ink(sector.color)}' opacity='0.16'/>
-      <path d='M{arc}' fill='none' stroke='{ink(sector.color)}' stroke-width='6'/>
-      <path d='{limit(mark, first)}{limit(mark, last)}'
-       fill='none' stroke='#6b7480' stroke-width='0.6' stroke-dasharray='3 3'/>
-      """)
-  }
-
-  Html.join(drawn)
-}
-
-fn limit(mark: Mark, bearing: F64) -> Text {
-  (near, far) = mark.limit(bearing)
-  "M{pair(near)}L{pair(far)}"
-}
-
-fn bands(crossing: Limit) -> Html {
-  painted = crossing.bands().map<Html>(band => {
-    outline = band.corners.map(corner => pair(corner)).join("L")
-    "<path d='M{outline}z' fill='{ink(band.color)}'/>"
-  })
-
-  "<g class='bands' opacity='0.55'>{painted}</g>"
-}
-
 // What a light's sectors cover at that radius, for labels to keep off.
 fn arc_patches(mark: Mark, radius: F64) -> List<Patch> {
-  var patches = List<Patch>()
-  for sector in mark.light.sectors {
-    if sector.is_all_round() { continue }
-    for tenths in sector.start..=sector.start + sector.width by 50 {
-      center = mark.lamp.toward(F64(tenths) / 10.0 + 180.0, radius)
-      patches.push(Patch { center, width: 9.0, height: 9.0 })
-    }
-  }
-
-  patches
+  chart_sectors.spots_across(mark, radius).map(center => Patch { center, width: 9.0, height: 9.0 })
 }
 
 fn light_ink(light: Light) -> Str {
@@ -170,11 +126,11 @@ fn symbol(kind: Kind) -> Html {
 }
 
 // The lights are labeled first, since they matter most. All else keeps off what's never hidden.
-fn labels(paper: Projection, plan: Lesson, marks: [Mark], limits: [Limit]) -> Html {
+fn labels(paper: Projection, plan: Lesson, marks: [Mark], crossings: [Crossing]) -> Html {
   harbor = plan.harbor
   var drawn = List<Html>()
   var never_hidden = marks.map(mark => mark.patch), taken = copy never_hidden
-  for mark in marks { taken.append(arc_patches(mark, 95.0)) }
+  for mark in marks { taken.append(arc_patches(mark, chart_sectors.arc_radius)) }
   for step in 0..=100 {
     on_course = harbor.course.pose(harbor.course.duration() * step / 100).place.rounded()
     taken.push(Patch { center: paper.spot(on_course), width: 5.0, height: 5.0 })
@@ -206,7 +162,7 @@ fn labels(paper: Projection, plan: Lesson, marks: [Mark], limits: [Limit]) -> Ht
   }
 
   drawn.insert(0, question_numbers(paper, plan, edit never_hidden, edit taken))
-  drawn.push(limit_labels(paper, limits, edit never_hidden, edit taken))
+  drawn.push(limit_labels(paper, crossings, edit never_hidden, edit taken))
   for land in harbor.lands {
     if land.name.is_empty() { continue }
     width = name_width(land.name)
@@ -314,19 +270,19 @@ fn arrow_labels(
 // Limits may be close together too, so their labels are boxed in the same way.
 fn limit_labels(
   paper: Projection,
-  limits: [Limit],
+  crossings: [Crossing],
   edit never_hidden: List<Patch>,
   edit taken: List<Patch>,
 ) -> Html {
-  if limits.is_empty() { return "" }
+  if crossings.is_empty() { return "" }
   taken.append(fittings(paper))
-  anchors = limits.map(crossing => clearest(crossing.spots(), taken))
-  for crossing in limits {
+  anchors = crossings.map(crossing => clearest(crossing.spots(), taken))
+  for crossing in crossings {
     taken.append(crossing.spots().map(center => Patch { center, width: 12.0, height: 12.0 }))
   }
 
   var wanted = List<Patch>(), words = List<Html>()
-  for at, crossing in limits {
+  for at, crossing in crossings {
     (owner, sides) = ("limit of {crossing.light.name}", crossing.describe_sides())
     width = max(text_width(owner), text_width(sides))
     wanted.push(Patch { center: anchors[at], width, height: 34.0 })

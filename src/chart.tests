@@ -11,12 +11,6 @@ test "the chart has each light, its rhythm and where it's asked about" {
   expect picture.contains("translate(420 750)'><circle r='8'")
 }
 
-test "a sector that's seen when looking north to east lies south to west of its light" {
-  harbor = harbor_file.parse(cove)
-  drawn = sectors(chart_marks.place_all(Projection(harbor), harbor, [])[0])
-  expect drawn.text().contains("M420 145A95 95 0 0 1 325 50")
-}
-
 test "the boat sails along the charted course, and points along it" {
   harbor = harbor_file.parse("course: 0:00 0,0  0:10 -740,0")
   expect draw(lesson.prepare(harbor)).contains("<polyline points='790 420 50 420'")

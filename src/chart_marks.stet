@@ -55,10 +55,3 @@ fn arrow_at(lamp: Spot, out: F64) -> Patch {
   center = middle.toward(middle.bearing_to(lamp), middle.pixels_to(lamp) * out / outward(lamp))
   Patch { center, width: arrow_size, height: arrow_size }
 }
-
-// The two ends of a sector's limit. It has to cross the paper from wherever the light is, and no
-// part of the paper is as much as a side from the middle.
-pub fn Mark.limit(self, bearing: F64) -> (Spot, Spot) {
-  away = middle.pixels_to(@lamp)
-  (@lamp.toward(bearing, max(away - side, 0.0)), @lamp.toward(bearing, away + side))
-}

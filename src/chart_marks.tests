@@ -1,5 +1,4 @@
 import ./harbor_file
-import ./samples { long_lead }
 
 // A meter is a pixel, and 0,0 is the middle. Each far light is matched by a near one.
 fn marks_for(places: [Text]) -> List<Mark> {
@@ -35,11 +34,4 @@ test "a far light is drawn in place up to the very edge" {
   marks = place_all(Projection(harbor), harbor, [])
   expect marks.map(mark => mark.placing) == [:framed, :framed, :far_in_place, :at_edge]
   expect not marks[3].patch.covers_any([marks[2].patch])
-}
-
-test "the limits of a light in one corner run across the course, and off the far corner" {
-  harbor = harbor_file.parse(long_lead)
-  lead = place_all(Projection(harbor), harbor, [])[0]
-  (near, far) = lead.limit(each(30.0, 43.0, 47.0, 60.0) + 180.0)
-  expect near == lead.lamp and outward(far) >= side / 2.0
 }
