@@ -4,7 +4,7 @@ import ./animation { Motion, number }
 import ./camera
 import ./chart_labels
 import ./chart_marks { Mark }
-import ./chart_paper { Patch, Projection, Spot, ink, pair, placed, side }
+import ./chart_paper { Patch, Projection, Spot, course_ink, ink, pair, placed, side }
 import ./chart_sectors
 import ./course { Course }
 import ./harbor { Color, Kind, Land, Light }
@@ -48,7 +48,7 @@ pub fn draw(plan: Lesson) -> Text {
     {grid(paper)}
     {crossings.map(crossing => crossing.draw_bands())}{marks.map(mark => chart_sectors.draw(mark))}
     {played_stretches(paper, plan)}
-    <polyline points='{track}' fill='none' stroke='#a02c8c' stroke-width='1.6' stroke-dasharray='8 4'/>
+    <polyline points='{track}' fill='none' stroke='{course_ink}' stroke-width='1.6' stroke-dasharray='8 4'/>
     {boat(paper, harbor.course, plan.reel)}
     <rect width='840' height='840' fill='none' stroke='#20262e' stroke-width='4'/>
     </g>
@@ -149,7 +149,7 @@ fn played_stretch(paper: Projection, route: Course, passage: Span) -> Html {
   })
 
   """
-    <g class='played' fill='none' stroke='#a02c8c'>
+    <g class='played' fill='none' stroke='{course_ink}'>
     <path d='M{track}' stroke-width='30' opacity='0.25'/><path d='{bars.join("")}'/></g>
     """
 }

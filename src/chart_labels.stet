@@ -1,19 +1,26 @@
 // Lays out and draws the words on the chart's paper.
 import markup
 import ./animation { number }
-import ./chart_layout {
-  Callout, clearest, is_plainly_nearer, place_aside, place_beside, place_boxes, place_number,
-}
+import ./chart_layout { Layout }
 import ./chart_marks { Mark }
-import ./chart_paper { Patch, Projection, Spot, placed }
+import ./chart_paper { Patch, Projection, Spot, course_ink, placed }
 import ./chart_sectors { Crossing }
 import ./course { Course }
 import ./geometry
-import ./harbor { Light }
+import ./harbor { Land, Light }
 import ./lesson { Exercise, Lesson }
 import ./ticks
 
-// The lights are labeled first, since they matter most. All else keeps off what's never hidden.
+const land_ink = "#6d5f38"
+const dark_ink = "#20262e"
+const gray_ink = "#6b7480"
+
+// Words that need a place. `wanted` has their size, and is centered on what they name.
+data Label { wanted: Patch, words: Html }
+
+// Words in their place, with any line that leads to them from the anchor, which is what they name.
+data Printed { anchor: Spot, line: Html, words: Html }
+
 pub fn draw(
   paper: Projection,
   plan: Lesson,
@@ -21,221 +28,252 @@ pub fn draw(
   crossings: [Crossing],
   fittings: [Patch],
 ) -> Html {
-  harbor = plan.harbor
-  var drawn = List<Html>()
-  var never_hidden = marks.map(mark => mark.patch), taken = copy never_hidden
-  for mark in marks { taken.append(arc_patches(mark, chart_sectors.arc_radius)) }
-  for step in 0..=100 {
-    on_course = harbor.course.pose(harbor.course.duration() * step / 100).place.rounded()
-    taken.push(Patch { center: paper.spot(on_course), width: 5.0, height: 5.0 })
-  }
+  route = plan.harbor.course
+  number_labels = plan.exercises.map(exercise => number_label(paper, route, exercise))
+  symbols = marks.map(mark => mark.patch)
+  var layout = Layout()
+  layout.protect(symbols)
+  layout.protect(fittings)
+  layout.avoid(symbols)
+  layout.avoid(sector_patches(marks, chart_sectors.arc_radius))
+  layout.avoid(course_patches(paper, route))
+  layout.avoid(number_labels.map(label => label.wanted))
 
-  for exercise in plan.exercises { taken.push(number_patch(paper, harbor.course, exercise)) }
+  // Each kind has the room that those before it leave, so the lights go first.
+  lights = label_lights(edit layout, marks)
+  arrows = label_arrows(edit layout, paper, marks, fittings)
+  times = label_waypoints(edit layout, paper, route)
+  numbers = label_questions(edit layout, number_labels)
+  limits = label_limits(edit layout, crossings, fittings)
+  names = label_lands(edit layout, paper, plan.harbor.lands)
 
-  of_lights = light_labels(fittings, marks, edit never_hidden, edit taken)
-  of_arrows = arrow_labels(paper, fittings, marks, edit never_hidden, edit taken)
-  for waypoint in harbor.course.waypoints {
-    (time, spot) = (ticks.as_clock(waypoint.time), paper.spot(waypoint.place))
-    words: Html = "<text y='4' font-size='11' fill='#a02c8c'>{time}</text>"
-    wanted = Patch { center: spot, width: text_width(time), height: 12.0 }
-    beside = place_beside(
-      edit taken,
-      spot,
-      wanted.width,
-      wanted.height,
-      place => not place.covers_any(never_hidden),
-    )
-    drawn.push(placed(spot, "<circle r='2.5' fill='#a02c8c'/>"))
-    drawn.push(
-      if beside is some(place) {
-        placed(place.center, words)
-      } else {
-        led_from(spot, place_aside(never_hidden, edit taken, wanted), "#a02c8c", words)
-      }
-    )
-  }
-
-  drawn.insert(0, question_numbers(paper, plan, edit never_hidden, edit taken))
-  drawn.push(limit_labels(fittings, crossings, edit never_hidden, edit taken))
-  for land in harbor.lands {
-    if land.name.is_empty() { continue }
-    width = name_width(land.name)
-    middle = paper.inland(land, width, taken) else continue
-    place = place_aside(never_hidden, edit taken, Patch { center: middle, width, height: 16.0 })
-    words: Html = "<text y='4' font-style='italic' fill='#6d5f38'>{land.name}</text>"
-    drawn.push(led_from(middle, place, "#6d5f38", words))
-  }
-
-  "{drawn.reversed()}{of_arrows}{of_lights}"
+  // They're painted in the opposite order, so that where two overlap, the one that had its place
+  // first is on top. The exception is that a question's number matters more than a time.
+  "{names.reversed()}{limits}{times.reversed()}{numbers}{arrows}{lights}"
 }
 
-// Words that had to move from their spot get a line from there.
-fn led_from(spot: Spot, place: Patch, color: Str, words: Html) -> Html {
-  line: Html = if place.center == spot { "" } else { leader(spot, place.nearest_to(spot), color) }
-  "{line}{placed(place.center, words)}"
+fn squares(spots: [Spot], size: F64) -> List<Patch> {
+  spots.map(center => Patch { center, width: size, height: size })
 }
 
-// A label goes beside its light if it's plain there whose it is. Any other is boxed, and has a line
-// to its own.
-fn light_labels(
-  fittings: [Patch],
-  marks: [Mark],
-  edit never_hidden: List<Patch>,
-  edit taken: List<Patch>,
-) -> Html {
-  var drawn = List<Html>(), crowded = List<Mark>(), printed = copy fittings
+fn sector_patches(marks: [Mark], radius: F64) -> List<Patch> {
+  squares(marks.flat_map(mark => chart_sectors.spots_across(mark, radius)), 9.0)
+}
+
+fn course_patches(paper: Projection, route: Course) -> List<Patch> {
+  spots = List.filled_by(101, percent => boat_spot(paper, route, route.duration() * percent / 100))
+  squares(spots, 5.0)
+}
+
+fn boat_spot(paper: Projection, route: Course, tick: Int) -> Spot {
+  paper.spot(route.pose(tick).place.rounded())
+}
+
+// A label goes beside its light if it's plain there whose it is. Any other is boxed.
+fn label_lights(edit layout: Layout, marks: [Mark]) -> Html {
+  var drawn = List<Html>(), crowded = List<Label>()
   for at, mark in marks {
     if mark.placing == :at_edge { continue }
     var others = marks.map(other => other.patch.center)
     _ = others.remove(at)
-    beside = place_beside(edit taken, mark.lamp, label_width(mark.light), 30.0, place => {
-      not place.covers_any(printed)
-        and others.all(other => is_plainly_nearer(place, mark.lamp, other))
+    label = light_label(mark)
+    beside = layout.place_beside(label.wanted, place => {
+      others.all(other => is_plainly_nearer(place, mark.lamp, other))
     })
 
     if beside is some(place) {
-      printed.push(place)
-      drawn.push(placed(place.center, light_label(mark.light, -3)))
+      layout.protect([place])
+      layout.avoid([place])
+      drawn.push(placed(place.center, label.words))
     } else {
-      crowded.push(mark)
+      box = Patch { ..label.wanted, width: label.wanted.width + 8.0, height: 34.0 }
+      crowded.push(Label { ..label, wanted: box })
     }
   }
 
-  never_hidden.append(printed)
-  if crowded.is_empty() { return Html.join(drawn) }
-  for mark in marks {
-    if mark.placing == :at_edge { continue }
-    flare_tip = Spot { x: mark.lamp.x + 13.0, y: mark.lamp.y + 13.0 }
-    never_hidden.push(Patch { center: flare_tip, width: 14.0, height: 14.0 })
-  }
-
-  // The most hemmed in have the fewest ways out, so they go first.
-  crowded.sort_by(
-    mark => -marks.sum(other => 1.0 / (mark.lamp.pixels_to(other.patch.center) + 10.0))
-  )
-  wanted = crowded.map(mark => Patch {
-    center: mark.lamp,
-    width: label_width(mark.light) + 8.0,
-    height: 34.0,
-  })
-
-  words = crowded.map(mark => light_label(mark.light, -3))
-  "{drawn}{callouts(place_boxes(edit never_hidden, edit taken, wanted), words, "#20262e")}"
+  "{drawn}{label_crowded_lights(edit layout, marks, crowded)}"
 }
 
-// The lines go under all the boxes.
-fn callouts(places: [Callout], words: [Html], color: Str) -> Html {
-  lines = places.map(place => leader(place.anchor, place.end, color))
-  "{lines}{List.filled_by(places.size, at => boxed(places[at].box, words[at]))}"
+// Whether a label is plainly nearer one spot than another, by its edge and by its middle.
+fn is_plainly_nearer(label: Patch, own: Spot, other: Spot) -> Bool {
+  other.pixels_to(label.nearest_to(other)) >= 3.0 * own.pixels_to(label.nearest_to(own))
+    and other.pixels_to(label.center) >= 1.5 * own.pixels_to(label.center)
+}
+
+fn label_crowded_lights(edit layout: Layout, marks: [Mark], labels: [Label]) -> Html {
+  if labels.is_empty() { return "" }
+
+  // A box may be much closer to another light than a plain label is, and so could hide its flare.
+  flare_tips = marks.filter_map(mark => {
+    if mark.placing == :at_edge { return none }
+    Spot { x: mark.lamp.x + 13.0, y: mark.lamp.y + 13.0 }
+  })
+
+  layout.protect(squares(flare_tips, 14.0))
+
+  // The most hemmed in have the fewest ways out, so they go first.
+  in_order = labels.sorted_by(label => -crowding(label.wanted.center, marks))
+  lines_under_words(put_in_boxes(edit layout, in_order, dark_ink))
+}
+
+fn crowding(spot: Spot, marks: [Mark]) -> F64 {
+  marks.sum(mark => 1.0 / (spot.pixels_to(mark.patch.center) + 10.0))
+}
+
+fn light_label(mark: Mark) -> Label {
+  Label {
+    wanted: Patch { center: mark.lamp, width: label_width(mark.light), height: 30.0 },
+    words: name_and_rhythm(mark.light, -3),
+  }
 }
 
 fn label_width(light: Light) -> F64 { max(name_width(light.name), text_width(light.label())) }
 
-fn light_label(light: Light, y: Int) -> Html {
+fn name_and_rhythm(light: Light, y: Int) -> Html {
   "<text y='{y}' font-weight='bold'>{light.name}</text><text y='{y + 14}' font-size='12'>{light.label()}</text>"
 }
 
-// Arrows may be close together, so each label is boxed, and has a line to its own.
-fn arrow_labels(
-  paper: Projection,
-  fittings: [Patch],
-  marks: [Mark],
-  edit never_hidden: List<Patch>,
-  edit taken: List<Patch>,
-) -> Html {
+// Arrows may be close together, so all their labels are boxed. The farthest light's goes first.
+fn label_arrows(edit layout: Layout, paper: Projection, marks: [Mark], fittings: [Patch]) -> Html {
   arrows = marks.filter(mark => mark.placing == :at_edge)
   if arrows.is_empty() { return "" }
-  taken.extend(fittings)
-  for mark in marks { taken.append(arc_patches(mark, 50.0)) }  // A box would fit inside an arc.
-
-  var wanted = List<Patch>(), words = List<Html>()
-  for mark in arrows.sorted_by(mark => -paper.center.meters_to(mark.light.place)) {
-    miles = paper.center.meters_to(mark.light.place) / F64(geometry.meters_per_mile)
-    distance = "{miles.to_fixed(1)}M off"
-    width = max(label_width(mark.light), text_width(distance)) + 8.0
-    wanted.push(Patch { ..mark.patch, width, height: 48.0 })
-    words.push("""
-      {light_label(mark.light, -9)}<text y='19' font-size='12' font-style='italic'>{distance}</text>
-      """)
-  }
-
-  callouts(place_boxes(edit never_hidden, edit taken, wanted), words, "#6b7480")
+  layout.avoid(fittings)
+  layout.avoid(sector_patches(marks, inside_arc))
+  labels = arrows
+    .sorted_by(mark => -paper.center.meters_to(mark.light.place))
+    .map(mark => arrow_label(paper, mark))
+  lines_under_words(put_in_boxes(edit layout, labels, gray_ink))
 }
 
-// Limits may be close together too, so their labels are boxed in the same way.
-fn limit_labels(
-  fittings: [Patch],
-  crossings: [Crossing],
-  edit never_hidden: List<Patch>,
-  edit taken: List<Patch>,
-) -> Html {
-  if crossings.is_empty() { return "" }
-  taken.extend(fittings)
-  anchors = crossings.map(crossing => clearest(crossing.spots(), taken))
-  for crossing in crossings {
-    taken.append(crossing.spots().map(center => Patch { center, width: 12.0, height: 12.0 }))
-  }
+// A box would fit between a lamp and its arc, and this radius is about halfway.
+const inside_arc = chart_sectors.arc_radius - 45.0
 
-  var wanted = List<Patch>(), words = List<Html>()
-  for at, crossing in crossings {
-    (owner, sides) = ("limit of {crossing.light.name}", crossing.describe_sides())
-    width = max(text_width(owner), text_width(sides))
-    wanted.push(Patch { center: anchors[at], width, height: 34.0 })
-    words.push("<text y='-3' font-style='italic'>{owner}</text><text y='11'>{sides}</text>")
+fn arrow_label(paper: Projection, mark: Mark) -> Label {
+  miles = paper.center.meters_to(mark.light.place) / F64(geometry.meters_per_mile)
+  distance = "{miles.to_fixed(1)}M off"
+  width = max(label_width(mark.light), text_width(distance)) + 8.0
+  last_line: Html = "<text y='19' font-size='12' font-style='italic'>{distance}</text>"
+  Label {
+    wanted: Patch { center: mark.patch.center, width, height: 48.0 },
+    words: "{name_and_rhythm(mark.light, -9)}{last_line}",
   }
+}
 
+// Each has a dot, and its time goes beside that if there's room.
+fn label_waypoints(edit layout: Layout, paper: Projection, route: Course) -> List<Html> {
   var drawn = List<Html>()
-  for at, place in place_boxes(edit never_hidden, edit taken, wanted) {
-    line = leader(place.anchor, place.end, "#6b7480")
-    dot = placed(place.anchor, "<circle r='2'/>")
-    drawn.push("<g class='limit' font-size='12'>{line}{dot}{boxed(place.box, words[at])}</g>")
+  for waypoint in route.waypoints {
+    (time, spot) = (ticks.as_clock(waypoint.time), paper.spot(waypoint.place))
+    wanted = Patch { center: spot, width: text_width(time), height: 12.0 }
+    beside = layout.place_beside(wanted, _ => true)
+    place = beside else layout.place_near(wanted)
+    layout.avoid([place])
+
+    line: Html = if beside is none { line_if_moved(spot, place, course_ink) } else { "" }
+    words = placed(place.center, "<text y='4' font-size='11' fill='{course_ink}'>{time}</text>")
+    dot = placed(spot, "<circle r='2.5' fill='{course_ink}'/>")
+    drawn.push("{line}{words}{dot}")
   }
 
-  Html.join(drawn)
+  drawn
+}
+
+// A number that has no room on the course gets a line from there, to the center of its disc.
+fn label_questions(edit layout: Layout, labels: [Label]) -> Html {
+  var printed = List<Printed>()
+  for label in labels {
+    (anchor, place) = (label.wanted.center, layout.place_for_number(label.wanted))
+    layout.protect([place])
+    layout.avoid([place])
+    line: Html = if place.center == anchor { "" } else { leader(anchor, place.center, course_ink) }
+    printed.push(Printed { anchor, line, words: placed(place.center, label.words) })
+  }
+
+  lines_under_words(printed)
+}
+
+fn number_label(paper: Projection, route: Course, exercise: Exercise) -> Label {
+  asked_at = boat_spot(paper, route, exercise.question.span.start)
+  disc: Html = "<circle r='8' fill='{course_ink}'/>"
+  Label {
+    wanted: Patch { center: asked_at, width: 18.0, height: 18.0 },
+    words: "{disc}<text y='4' font-size='11' fill='white'>{exercise.number}</text>",
+  }
+}
+
+// Limits may be close together too. Each label is boxed, with a line from a dot on its limit.
+fn label_limits(edit layout: Layout, crossings: [Crossing], fittings: [Patch]) -> List<Html> {
+  if crossings.is_empty() { return [] }
+  layout.avoid(fittings)
+
+  // The dots are chosen first, since no spot of a limit is clear once that's avoided.
+  labels = crossings.map(crossing => limit_label(crossing, layout.clearest(crossing.spots())))
+  for crossing in crossings { layout.avoid(squares(crossing.spots(), 12.0)) }
+  put_in_boxes(edit layout, labels, gray_ink).map<Html>(printed => {
+    dot = placed(printed.anchor, "<circle r='2'/>")
+    "<g class='limit' font-size='12'>{printed.line}{dot}{printed.words}</g>"
+  })
+}
+
+fn limit_label(crossing: Crossing, dot: Spot) -> Label {
+  (owner, sides) = ("limit of {crossing.light.name}", crossing.describe_sides())
+  Label {
+    wanted: Patch { center: dot, width: max(text_width(owner), text_width(sides)), height: 34.0 },
+    words: "<text y='-3' font-style='italic'>{owner}</text><text y='11'>{sides}</text>",
+  }
+}
+
+// A name goes near the middle of the part of its land that's on the paper, if any is.
+fn label_lands(edit layout: Layout, paper: Projection, lands: [Land]) -> List<Html> {
+  var drawn = List<Html>()
+  for land in lands {
+    if land.name.is_empty() { continue }
+    wanted = layout.place_amid(paper.spots_ashore(land), name_width(land.name), 16.0) else continue
+    place = layout.place_near(wanted)
+    layout.avoid([place])
+    words: Html = "<text y='4' font-style='italic' fill='{land_ink}'>{land.name}</text>"
+    drawn.push("{line_if_moved(wanted.center, place, land_ink)}{placed(place.center, words)}")
+  }
+
+  drawn
+}
+
+// Gives each label a box, and a line in that color. Later words keep off both.
+fn put_in_boxes(edit layout: Layout, labels: [Label], color: Str) -> List<Printed> {
+  var printed = List<Printed>()
+  for at, callout in layout.callouts_for(labels.map(label => label.wanted)) {
+    layout.protect([callout.room()])
+    layout.avoid([callout.room()])
+    layout.avoid(callout.line_patches())
+    printed.push(Printed {
+      anchor: callout.anchor,
+      line: leader(callout.anchor, callout.end, color),
+      words: boxed(callout.box, labels[at].words),
+    })
+  }
+
+  printed
+}
+
+fn lines_under_words(printed: [Printed]) -> Html {
+  "{printed.map(one => one.line)}{printed.map(one => one.words)}"
+}
+
+fn line_if_moved(from: Spot, place: Patch, color: Str) -> Html {
+  if place.center == from { "" } else { leader(from, place.nearest_to(from), color) }
 }
 
 fn boxed(box: Patch, words: Html) -> Html {
   (x, y) = (number(-box.width / 2.0), number(-box.height / 2.0))
   placed(box.center, """
     <rect x='{x}' y='{y}' width='{number(box.width)}' height='{number(box.height)}' fill='#fbfeff'
-     fill-opacity='0.7' stroke='#6b7480'/>
+     fill-opacity='0.7' stroke='{gray_ink}'/>
     {words}
     """)
 }
 
 fn leader(from: Spot, to: Spot, color: Str) -> Html {
   "<line x1='{number(from.x)}' y1='{number(from.y)}' x2='{number(to.x)}' y2='{number(to.y)}' stroke='{color}'/>"
-}
-
-fn number_patch(paper: Projection, route: Course, exercise: Exercise) -> Patch {
-  Patch {
-    center: paper.spot(route.pose(exercise.question.span.start).place.rounded()),
-    width: 18.0,
-    height: 18.0,
-  }
-}
-
-// A number that has no room on the course gets a line from there.
-fn question_numbers(
-  paper: Projection,
-  plan: Lesson,
-  edit never_hidden: List<Patch>,
-  edit taken: List<Patch>,
-) -> Html {
-  var lines = List<Html>(), discs = List<Html>()
-  for exercise in plan.exercises {
-    on_course = number_patch(paper, plan.harbor.course, exercise)
-    (asked_at, spot) = (on_course.center, place_number(edit never_hidden, edit taken, on_course))
-    if spot != asked_at { lines.push(leader(asked_at, spot, "#a02c8c")) }
-    discs.push(
-      placed(
-        spot,
-        "<circle r='8' fill='#a02c8c'/><text y='4' font-size='11' fill='white'>{exercise.number}</text>",
-      )
-    )
-  }
-
-  "{lines}{discs}"
 }
 
 fn text_width(text: Str) -> F64 { 7.4 * F64(text.char_count()) }
@@ -251,9 +289,4 @@ table letter_width(c: Char) -> F64 {
   ' ' or '.' or 'i' or 'l' => 4.5
   ' '..='~'                => 7.4
   else                     => 13.0
-}
-
-// What a light's sectors cover at that radius, for labels to keep off.
-fn arc_patches(mark: Mark, radius: F64) -> List<Patch> {
-  chart_sectors.spots_across(mark, radius).map(center => Patch { center, width: 9.0, height: 9.0 })
 }

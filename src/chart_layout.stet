@@ -1,15 +1,22 @@
-// Finds room on the chart for its labels.
+// Finds room on the chart for words. A `wanted` patch has the size of the words, and is centered on
+// what they name.
 import ./chart_paper { Patch, Spot, side }
 
-// Takes the place beside the anchor that covers least of what's taken, of those that are wholly on
-// the paper and that `suits` accepts.
-pub fn place_beside(
-  edit taken: List<Patch>,
-  anchor: Spot,
-  width: F64,
-  height: F64,
-  suits: fn(Patch) -> Bool,
-) -> Patch? {
+// What's on the paper so far. Looking for a place changes nothing, so the caller has to `protect`
+// or `avoid` whatever it puts there. A patch may be in either list, or in both.
+pub type Layout { protected: List<Patch>, avoided: List<Patch> }
+
+pub fn Layout.new() -> Layout { Layout { protected: [], avoided: [] } }
+
+// Later words never cover these, while the paper has room.
+pub fn Layout.protect(edit self, patches: [Patch]) { @protected.extend(patches) }
+
+// Later words may cover these, but prefer a place that covers less. A patch counts as often as it's
+// added.
+pub fn Layout.avoid(edit self, patches: [Patch]) { @avoided.extend(patches) }
+
+// The best of the eight places around what's named, if any is clear and `suits` accepts it.
+pub fn Layout.place_beside(self, wanted: Patch, suits: fn(Patch) -> Bool) -> Patch? {
   sides = [
     (1.0, 0.0),
     (-1.0, 0.0),
@@ -21,71 +28,54 @@ pub fn place_beside(
     (-1.0, 0.7),
   ]
   places = sides.map(((right, down)) => Patch {
+    ..wanted,
     center: Spot {
-      x: anchor.x + right * (width / 2.0 + 14.0),
-      y: anchor.y + down * (height / 2.0 + 14.0),
+      x: wanted.center.x + right * (wanted.width / 2.0 + 14.0),
+      y: wanted.center.y + down * (wanted.height / 2.0 + 14.0),
     },
-    width,
-    height,
   })
 
-  best = try places
-    .filter(place => place.is_on_paper() and suits(place))
-    .min_by(place => place.covered(taken).round())
-  taken.push(best)
-  best
+  places
+    .filter(place => place.is_on_paper() and not place.covers_any(@protected) and suits(place))
+    .min_by(place => place.covered(@avoided).round())
 }
 
-// Whether a label is plainly nearer one spot than another, by its edge and by its middle.
-pub fn is_plainly_nearer(label: Patch, own: Spot, other: Spot) -> Bool {
-  other.pixels_to(label.nearest_to(other)) >= 3.0 * own.pixels_to(label.nearest_to(own))
-    and other.pixels_to(label.center) >= 1.5 * own.pixels_to(label.center)
+// The wanted place, unless that covers what's protected. Then it's a clear one nearby, if the paper
+// has any.
+pub fn Layout.place_near(self, wanted: Patch) -> Patch {
+  if not wanted.covers_any(@protected) { return wanted }
+  clear = clear_places(wanted, @protected).sorted_by(place => wanted.center.pixels_to(place.center))
+  clear.first_items(40).min_by(place => place.covers_any(@avoided)) else wanted
 }
 
-// Takes the wanted place for a time or a name, unless that would hide one of the marks. Then it
-// takes one nearby that doesn't, if the paper has any.
-pub fn place_aside(marks: [Patch], edit taken: List<Patch>, wanted: Patch) -> Patch {
-  var best = wanted
-  if wanted.covers_any(marks) {
-    clear = clear_places(wanted, marks).sorted_by(place => wanted.center.pixels_to(place.center))
-    best = clear.first_items(40).min_by(place => place.covers_any(taken)) else wanted
-  }
+// It's like `place_near`, but also minds what the line to a question's number would cross.
+pub fn Layout.place_for_number(self, wanted: Patch) -> Patch {
+  if not wanted.covers_any(@protected) { return wanted }
+  all_places(wanted, 24.0, 24.0, coarse).min_by(place => {
+    // Its line may have to cross a light, but had better go round a label, which is wider.
+    detour = @protected.sum(patch => {
+      if patch.is_crossed(wanted.center, place.center) { 2.0 * patch.width } else { 0.0 }
+    })
 
-  taken.push(best)
-  best
+    length = wanted.center.pixels_to(place.center) + detour
+    (place.covers_any(@protected), place.covers_any(@avoided), length)
+  }) else panic("there are places")
 }
 
-// Takes the wanted place for a question's number, unless that would hide one of the marks, which
-// are the lights, their labels and the other numbers. Then it takes the nearest free one.
-pub fn place_number(edit marks: List<Patch>, edit taken: List<Patch>, wanted: Patch) -> Spot {
-  var best = wanted
-  if wanted.covers_any(marks) {
-    best = all_places(wanted, 24.0, 24.0, coarse).min_by(place => {
-      // Its line may have to cross a light, but had better go round a label, which is wider.
-      detour = marks.sum(mark => if mark.is_crossed(wanted.center, place.center) {
-        2.0 * mark.width
-      } else {
-        0.0
-      })
-
-      (
-        place.covers_any(marks),
-        place.covers_any(taken),
-        wanted.center.pixels_to(place.center) + detour,
-      )
-    }) else panic("there are places")
-  }
-
-  marks.push(best)
-  taken.push(best)
-  best.center
+// A place of that size, on the free spot that's nearest the middle of them all.
+pub fn Layout.place_amid(self, spots: [Spot], width: F64, height: F64) -> Patch? {
+  count = F64(spots.size)
+  mean = Spot { x: spots.sum(spot => spot.x) / count, y: spots.sum(spot => spot.y) / count }
+  spots
+    .map(center => Patch { center, width, height })
+    .min_by(place => (place.covers_any(@avoided), mean.pixels_to(place.center)))
 }
 
-// The spot that's farthest from all that's taken, and from the paper's edge.
-pub fn clearest(spots: [Spot], taken: [Patch]) -> Spot {
+// The spot that's farthest from all that's avoided, and from the paper's edge.
+pub fn Layout.clearest(self, spots: [Spot]) -> Spot {
   spots.max_by(spot => {
     var room = min(min(spot.x, side - spot.x), min(spot.y, side - spot.y))
-    for patch in taken { room = min(room, spot.pixels_to(patch.nearest_to(spot))) }
+    for patch in @avoided { room = min(room, spot.pixels_to(patch.nearest_to(spot))) }
     room
   }) else panic("there's a spot")
 }
@@ -100,66 +90,58 @@ fn Callout.new(wanted: Patch, center: Spot) -> Callout {
 
 fn spaced(box: Patch) -> Patch { box.grown(4.0) }
 
-// Takes a free place for each box, which is wanted at its anchor. An early box may be in the way of
-// a later one's line, so each is placed again once the others are there.
-pub fn place_boxes(
-  edit marks: List<Patch>,
-  edit taken: List<Patch>,
-  wanted: [Patch],
-) -> List<Callout> {
+// Its box, and the space that other words leave around that.
+pub fn Callout.room(self) -> Patch { spaced(@box) }
+
+// A callout for each wanted box, in their order. An early box may be in the way of a later one's
+// line, so each is placed twice more once the others are there.
+pub fn Layout.callouts_for(self, wanted: [Patch]) -> List<Callout> {
   var callouts = List<Callout>()
   for next in wanted {
-    callouts.push(
-      clear_callout(marks, taken, callouts, next) else squeezed_callout(marks, callouts, next)
-    )
+    callouts.push(@clear_callout(callouts, next) else @squeezed_callout(callouts, next))
   }
 
   for next in wanted + wanted {
     earlier = callouts.remove(0)
-    callouts.push(clear_callout(marks, taken, callouts, next) else earlier)
-  }
-
-  for callout in callouts {
-    marks.push(spaced(callout.box))
-    taken.push(spaced(callout.box))
-    taken.append(callout.line_patches())
+    callouts.push(@clear_callout(callouts, next) else earlier)
   }
 
   callouts
 }
 
-fn clear_callout(marks: [Patch], taken: [Patch], others: [Callout], wanted: Patch) -> Callout? {
-  occupied = others.map(other => spaced(other.box)) + marks
+fn Layout.clear_callout(self, others: [Callout], wanted: Patch) -> Callout? {
+  occupied = others.map(other => other.room()) + @protected
   best = try clear_places(spaced(wanted), occupied).min_by(place => {
-    (place.covered(taken), Callout(wanted, place.center).tangle(marks, others))
+    (place.covered(@avoided), Callout(wanted, place.center).tangle(@protected, others))
   })
 
   Callout(wanted, best.center)
 }
 
-// With no room left, a box overlaps other boxes before it hides a mark.
-fn squeezed_callout(marks: [Patch], others: [Callout], wanted: Patch) -> Callout {
+// With no room left, a box overlaps other boxes before it covers what's protected.
+fn Layout.squeezed_callout(self, others: [Callout], wanted: Patch) -> Callout {
   boxes = others.map(other => other.box)
   best = all_places(wanted, wanted.width / 2.0, wanted.height / 2.0, coarse).min_by(place => {
-    (place.covered(marks), place.covered(boxes), wanted.center.pixels_to(place.center))
+    (place.covered(@protected), place.covered(boxes), wanted.center.pixels_to(place.center))
   }) else panic("there are places")
 
   Callout(wanted, best.center)
 }
 
 // How hard its line is to follow. That's its length, and so many pixels more for all that it meets.
-// It may have to start inside a neighbor's mark, but it can lead away from that.
-fn Callout.tangle(self, marks: [Patch], others: [Callout]) -> F64 {
-  over_marks = marks.count(mark => mark.is_crossed(@anchor, @end) and @leads_toward(mark.center))
+// It may have to start inside a neighbor's symbol, but it can lead away from that.
+fn Callout.tangle(self, protected: [Patch], others: [Callout]) -> F64 {
+  over_protected =
+    protected.count(patch => patch.is_crossed(@anchor, @end) and @leads_toward(patch.center))
   over_boxes = others.count(other => {
-    spaced(other.box).is_crossed(@anchor, @end) or spaced(@box).is_crossed(other.anchor, other.end)
+    other.room().is_crossed(@anchor, @end) or @room().is_crossed(other.anchor, other.end)
   })
 
   over_lines = others.count(other => @separates_ends_of(other) and other.separates_ends_of(self))
   surroundings = @box.grown(16.0)
-  near_marks = marks.count(mark => surroundings.overlap(mark) > 0.0)
+  near_protected = protected.count(patch => surroundings.overlap(patch) > 0.0)
   @anchor.pixels_to(@end)
-    + F64(400 * (over_marks + over_boxes) + 100 * over_lines + 50 * near_marks)
+    + F64(400 * (over_protected + over_boxes) + 100 * over_lines + 50 * near_protected)
 }
 
 fn Callout.leads_toward(self, spot: Spot) -> Bool {
@@ -175,7 +157,7 @@ fn Callout.leftward(self, spot: Spot) -> F64 {
 }
 
 // What its line covers, for later words to keep off.
-fn Callout.line_patches(self) -> List<Patch> {
+pub fn Callout.line_patches(self) -> List<Patch> {
   var patches = List<Patch>(), out = 0.0
   while out < @anchor.pixels_to(@end) {
     patches.push(Patch {
@@ -194,12 +176,12 @@ fn Callout.line_patches(self) -> List<Patch> {
 const coarse = 33
 const fine = 132
 
-fn clear_places(patch: Patch, marks: [Patch]) -> List<Patch> {
+fn clear_places(patch: Patch, occupied: [Patch]) -> List<Patch> {
   for steps in [coarse, fine] {
     var clear = List<Patch>()
     for row in all_places(patch, patch.width / 2.0, patch.height / 2.0, steps).chunks(steps + 1) {
-      in_row = marks.filter(
-        mark => 2.0 * (mark.center.y - row[0].center.y).abs() < mark.height + patch.height
+      in_row = occupied.filter(
+        other => 2.0 * (other.center.y - row[0].center.y).abs() < other.height + patch.height
       )
       clear.append(row.filter(place => not place.covers_any(in_row)))
     }

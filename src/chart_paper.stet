@@ -11,6 +11,8 @@ const margin = 50.0
 pub data Spot { x: F64, y: F64 }
 pub const middle = Spot { x: side / 2.0, y: side / 2.0 }
 
+pub const course_ink = "#a02c8c"
+
 // A white light is drawn in yellow, as on a real chart.
 pub table ink(color: Color) -> Str {
   :white  => "#f2c811"
@@ -78,8 +80,8 @@ fn Projection.point(self, spot: Spot) -> Point? {
   Point { x: try Coordinate.of(@center.x + east), y: try Coordinate.of(@center.y + north) }
 }
 
-// A free spot for a name, near the middle of the part of the land that's on the chart.
-pub fn Projection.inland(self, land: Land, width: F64, taken: [Patch]) -> Spot? {
+// The spots of a grid that are on the land. It keeps far enough from the paper's edges for a name.
+pub fn Projection.spots_ashore(self, land: Land) -> List<Spot> {
   var ashore = List<Spot>()
   for row in 2..=58 {
     for column in 4..=56 {
@@ -88,12 +90,7 @@ pub fn Projection.inland(self, land: Land, width: F64, taken: [Patch]) -> Spot? 
     }
   }
 
-  x = ashore.sum(spot => spot.x) / F64(ashore.size)
-  y = ashore.sum(spot => spot.y) / F64(ashore.size)
-  ashore.min_by(spot => {
-    name = Patch { center: spot, width, height: 16.0 }
-    (name.covers_any(taken), (spot.x - x).hypot(spot.y - y))
-  })
+  ashore
 }
 
 // A round number of meters, for the grid and the scale bar.

@@ -39,6 +39,7 @@ test "land is named only where it's on the chart" {
     land Far: 5m 0,5000 100,5000 0,5100
     """)
   paper = Projection(harbor)
-  expect paper.inland(harbor.lands[0], 30.0, []) is some(spot) and 620.0 < spot.x < side
-  expect paper.inland(harbor.lands[1], 30.0, []) is none
+  near = paper.spots_ashore(harbor.lands[0])
+  expect not near.is_empty() and near.all(spot => 620.0 < spot.x < side)
+  expect paper.spots_ashore(harbor.lands[1]).is_empty()
 }
