@@ -32,23 +32,9 @@ pub fn Silhouette.top(self, tick: Int, bearing: F64, beam: Fan) -> F64? {
   @parts
     .filter_map(drawn => {
       if drawn.shore.all(edge => beam.clears(edge, geometry.any_height)) { return none }
-      drawn.top(tick, bearing)
+      drawn.columns.top(tick, bearing)
     })
     .min()
-}
-
-// It's as drawn, and so is straight between columns and between keyframes. Beyond the part's end,
-// it's the y of that end.
-fn Part.top(self, tick: Int, bearing: F64) -> F64 {
-  columns = @columns.at(tick)
-  (first, last) = (columns[0], columns[columns.size - 1])
-  middle = (first.x + last.x) / 2.0 / camera.pixels_per_degree
-  x = (middle + geometry.turn(middle, bearing)) * camera.pixels_per_degree
-  if x <= first.x { return first.top }
-  next = columns.find_where(column => x <= column.x) else return last.top
-  (left, right) = (columns[next - 1], columns[next])
-  share = (x - left.x) / (right.x - left.x)
-  left.top + share * (right.top - left.top)
 }
 
 // Land looms up in the fog's color. It all does so as one, or a far land would show through a near.

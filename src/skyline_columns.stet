@@ -1,5 +1,7 @@
 // A piece of land as the view draws it, which is a row of upright columns that change with time.
 import ./animation { Motion }
+import ./camera
+import ./geometry
 
 // `top` is the y of the skyline, and `foot` that of the waterline. The shade is 1 at its darkest.
 pub data Column { x: F64, top: F64, foot: F64, shade: F64 }
@@ -17,13 +19,30 @@ pub fn Columns.new(ends: Motion, count: Int, columns_at: fn(Int) -> List<Column>
   Columns { count, motion: ends.detailed(finest_step, tick => pack(columns_at(tick))) }
 }
 
-// They're as drawn, and so change steadily between keyframes.
-pub fn Columns.at(self, tick: Int) -> List<Column> { @unpack_all(@motion.at(tick)) }
+// The y of the skyline on a bearing. It's as drawn, and so is straight between columns and between
+// keyframes. Beyond either end, it's the y of that end.
+pub fn Columns.top(self, tick: Int, bearing: F64) -> F64 {
+  values = @motion.at(tick)
+  (first, last) = (unpack(values, 0), unpack(values, @count - 1))
+  middle = (first.x + last.x) / 2.0 / camera.pixels_per_degree
+  x = (middle + geometry.turn(middle, bearing)) * camera.pixels_per_degree
+  if x <= first.x { return first.top }
+  for index in 1..@count {
+    right = unpack(values, index)
+    if x <= right.x {
+      left = unpack(values, index - 1)
+      share = (x - left.x) / (right.x - left.x)
+      return left.top + share * (right.top - left.top)
+    }
+  }
+
+  last.top
+}
 
 // A polygon's corners, which go along the skyline and then back along the waterline.
 pub fn Columns.outline(self) -> Motion {
   @motion.map(values => {
-    columns = @unpack_all(values)
+    columns = List.filled_by(@count, index => unpack(values, index))
     var corners = List<F64>()
     for column in columns { corners.extend([column.x, column.top]) }
     for column in reverse columns { corners.extend([column.x, column.foot]) }
@@ -56,8 +75,4 @@ fn unpack(values: [F64], index: Int) -> Column {
   [x, top, foot, shade, ..] =
     values[values_per_column * index..] else panic("the column was packed")
   Column { x, top, foot, shade }
-}
-
-fn Columns.unpack_all(self, values: [F64]) -> List<Column> {
-  List.filled_by(@count, index => unpack(values, index))
 }
