@@ -30,6 +30,9 @@ class Chart:
         self.center = [(min(axis) + max(axis)) / 2 for axis in zip(*framed)]
         self.scale = 740 / max(10_000, *(max(axis) - min(axis) for axis in zip(*framed)))
         self.marks = dict(zip(harbor.lights, self.paths((FLARE, ARROW)), strict=True))
+        self.lines = [ends_of(line) for line in self.root.below("line")]
+        self.boxes = [rect for rect in self.root.below("rect") if rect.get("fill-opacity")]
+        self.words = {text: extent(text) for text in self.root.below("text") if inset(text.anchor()) > 0}
 
     def spot(self, place):
         east, north = (self.scale * (a - b) for a, b in zip(place, self.center))
@@ -41,10 +44,6 @@ class Chart:
     def paths(self, start):
         return [path for path in self.root.below("path")
                 if path.get("d").startswith(start) and self.legend not in path.line]
-
-    def lines(self):
-        return [[line.place(0, (line.number(f"x{end}"), line.number(f"y{end}"))) for end in "12"]
-                for line in self.root.below("line")]
 
     def texts(self, words):
         return [text for text in self.root.below("text") if text.text == words]
@@ -59,13 +58,49 @@ def inset(spot):
     return HALF_SIDE - max(abs(a - b) for a, b in zip(spot, CENTER))
 
 
+def along(spot, degrees, pixels):
+    return spot[0] + pixels * math.sin(math.radians(degrees)), spot[1] - pixels * math.cos(math.radians(degrees))
+
+
+def spots_on_chart(lamp, degrees):
+    """Every ten pixels along a line out from the lamp, wherever that's on the chart."""
+    spots = [along(lamp, degrees, max(math.dist(lamp, CENTER) + step, 0)) for step in range(-600, 600, 10)]
+    return [spot for spot in spots if inset(spot) > 0]
+
+
+def ends_of(line):
+    return [line.place(0, (line.number(f"x{end}"), line.number(f"y{end}"))) for end in "12"]
+
+
+def extent(text):
+    """The area of a line of print. An area is a center and a size."""
+    size = float(text.paint("font-size")) * (1.1 if text.get("font-weight") else 1)
+    width = size * sum(0.9 if each in "MWmw" else 0.7 if each.isupper() else 0.3 if each in " .()il" else 0.5
+                       for each in text.text)
+    x, y = text.anchor()
+    return (x + width / 2 * (text.paint("text-anchor") != "middle"), y - 0.3 * size), (width, size)
+
+
+def distance_to(spot, area):
+    return math.hypot(*(max(abs(a - b) - length / 2, 0) for a, b, length in zip(spot, *area)))
+
+
+def overlap(one, other):
+    return all(2 * abs(a - b) < length + other_length for a, length, b, other_length in zip(*one, *other))
+
+
+def is_on_chart(area):
+    (x, y), (width, height) = area
+    return inset((x - width / 2, y - height / 2)) > 0 and inset((x + width / 2, y + height / 2)) > 0
+
+
 def check_numbers(chart, questions):
     """Each is where its question is asked, or has a line from there. None hides another, or a light."""
     covered = [mark.place() for mark in chart.marks.values()]
     for question in questions:
         [number] = chart.texts(str(question.number))
         spot = number.place()
-        [origin] = [start for start, end in chart.lines() if end == spot] or [spot]
+        [origin] = [start for start, end in chart.lines if end == spot] or [spot]
         assert chart.is_at(origin, chart.harbor.boat(question.start)), question
         assert 38 < spot[0] < 862 and 68 < spot[1] < 892, question
         assert all(math.dist(spot, other) > 16 for other in covered), question
@@ -76,7 +111,7 @@ def check_places(chart):
     assert all(chart.is_at(spot, place) for place, spot in chart.matches)
     for tick, place in chart.harbor.stops:
         [time] = chart.texts(f"{tick // 600}:{tick % 600 // 10:02}")
-        has_line = any(chart.is_at(start, place) and distance_to(end, extent(time)) < 10 for start, end in chart.lines())
+        has_line = any(chart.is_at(start, place) and distance_to(end, extent(time)) < 10 for start, end in chart.lines)
         assert has_line or math.dist(time.place(), chart.spot(place)) < 40, tick
 
     [bar] = chart.paths("M24 812v6h")
@@ -133,23 +168,29 @@ def check_lights(chart):
             assert abs(width - 266 * spell / sum(spells)) < 0.1, light
 
 
-def extent(text):
-    """The center and the size of a line of print."""
-    size = float(text.paint("font-size")) * (1.1 if text.get("font-weight") else 1)
-    width = size * sum(0.9 if each in "MWmw" else 0.7 if each.isupper() else 0.3 if each in " .()il" else 0.5
-                       for each in text.text)
-    x, y = text.anchor()
-    return (x + width / 2 * (text.paint("text-anchor") != "middle"), y - 0.3 * size), (width, size)
+def check_box(chart, words, anchor, lines):
+    """The box around some words is joined to the anchor by one of the lines. It's wholly on the chart, and covers
+    no light, no other box and no other words."""
+    def area_of(rect):
+        return rect.place(), (rect.number("width"), rect.number("height"))
 
+    label = words.line[1]
+    [rect] = label.below("rect")
+    box = center, (width, height) = area_of(rect)
+    assert any(start == anchor and overlap(box, (end, (1, 1))) for start, end in lines), words.text
+    assert math.dist(rect.anchor(), (center[0] - width / 2, center[1] - height / 2)) < 0.2, words.text
+    assert is_on_chart(box), words.text
+    assert not any(overlap(box, (mark.place(), (18, 18))) for mark in chart.marks.values()), words.text
+    assert not any(overlap(box, area_of(other)) for other in chart.boxes if other is not rect), words.text
 
-def distance_to(spot, area):
-    return math.hypot(*(max(abs(a - b) - length / 2, 0) for a, b, length in zip(spot, *area)))
+    # The size of words is only estimated, so they have to keep a little way off.
+    with_margin = center, (width + 10, height + 4)
+    assert not any(overlap(with_margin, area) for text, area in chart.words.items() if label not in text.line), words.text
 
 
 def check_labels(chart):
     """It's plain whose each light's label is, and it covers no light or other words. Counts those with lines."""
-    met, lines = collections.Counter(), chart.lines()
-    words = {text: extent(text) for text in chart.root.below("text") if inset(text.anchor()) > 0}
+    met = collections.Counter()
     for light, mark in chart.marks.items():
         name, _ = chart.texts(light.name)
         own, label = mark.place(), {text: extent(text) for text in name.line[1].below("text")}
@@ -158,8 +199,8 @@ def check_labels(chart):
         def gap(spot):
             return min(distance_to(spot, area) for area in label.values())
 
-        boxes = [(name.place(), (box.number("width"), box.number("height"))) for box in name.line[1].below("rect")]
-        if any(start == own and distance_to(end, box) < 1 for start, end in lines for box in boxes):
+        if any(name.line[1].below("rect")):
+            check_box(chart, name, own, chart.lines)
             met["label with a line"] += 1
         else:
             assert abs(name.place()[0] - own[0]) < max(width for _, (width, _) in label.values()) * 0.75 + 16, light
@@ -170,9 +211,8 @@ def check_labels(chart):
             met["label beside its light"] += 1
 
         covered = [(spot, (18, 18)) for spot in [own] + others] + [((x + 12, y + 12), (12, 12)) for x, y in others]
-        covered += [area for text, area in words.items() if text not in label]
-        for (x, y), (width, height) in label.values():
-            assert inset((x - width / 2, y - height / 2)) > 0 and inset((x + width / 2, y + height / 2)) > 0, light
+        covered += [area for text, area in chart.words.items() if text not in label]
+        assert all(map(is_on_chart, label.values())), light
         assert not any(overlap(*pair) for pair in itertools.product(label.values(), covered)), light
     return met
 
@@ -201,7 +241,7 @@ def check_legend(chart):
 
 def check_arrows(chart):
     """Each light that's off the chart has one, which points to it. Counts the cases that it met."""
-    met, boxes = collections.Counter(), []
+    met = collections.Counter()
     for light, arrow in chart.marks.items():
         if inset(chart.spot(light.place)) >= 0:
             met["far, in place"] += light in chart.far
@@ -221,25 +261,9 @@ def check_arrows(chart):
         name, _ = chart.texts(light.name)
         miles = math.dist(chart.center, light.place) / 185_200
         assert words_with(name) == [light.name, light.label(), f"{miles:.1f}M off"]
-        [box] = name.line[1].below("rect")
-        [end] = [end for start, end in chart.lines() if start == spot]
-        size = box.number("width"), box.number("height")
-        assert overlap((name.place(), size), (end, (1, 1))), light
-        assert min(inset(box.anchor()), inset([a + b for a, b in zip(box.anchor(), size)])) > 0, light
-        boxes.append((name.place(), size))
-
-    # No label of theirs covers another, or any light, or any other words.
-    shown = [(mark.place(), (18, 18)) for mark in chart.marks.values()]
-    shown += [(text.anchor(), (6 * len(text.text), 8)) for text in chart.root.below("text")
-              if inset(text.anchor()) > 0 and text.place() not in dict(boxes)]
-    pairs = [*itertools.combinations(boxes, 2), *itertools.product(boxes, shown)]
-    assert not [pair for pair in pairs if overlap(*pair)]
+        [line] = [(start, end) for start, end in chart.lines if start == spot]
+        check_box(chart, name, spot, [line])
     return met
-
-
-def overlap(one, other):
-    """Each is a center and a size."""
-    return all(2 * abs(a - b) < length + other_length for a, length, b, other_length in zip(*one, *other))
 
 
 def check_sector_limits(chart):
@@ -253,12 +277,8 @@ def check_sector_limits(chart):
                    for stroke in path.get("d").split("M")]
         limits = [limit for stroke in strokes for limit in itertools.pairwise(stroke)]
         for degrees, limit in zip((first, first + width), limits, strict=True):
-            def on_line(pixels, angle=math.radians(degrees)):
-                return lamp[0] - pixels * math.sin(angle), lamp[1] + pixels * math.cos(angle)
-
-            assert all(math.dist(end, on_line(math.dist(lamp, end))) < TOLERANCE for end in limit), light
-            spots = [on_line(max(math.dist(lamp, CENTER) + step, 0)) for step in range(-600, 600, 10)]
-            if crossing := [spot for spot in spots if inset(spot) > 0]:
+            assert all(math.dist(end, along(lamp, degrees + 180, math.dist(lamp, end))) < TOLERANCE for end in limit), light
+            if crossing := spots_on_chart(lamp, degrees + 180):
                 assert all(model.squared_distance(spot, *limit) < TOLERANCE**2 for spot in crossing), light
                 met["far, with a limit on the chart"] += light in chart.far
                 met["limit longer than the chart's side"] += light not in chart.far and math.dist(lamp, crossing[-1]) > 840
@@ -271,7 +291,7 @@ def check_far_colors(chart):
                      for kind in ("bands", "limit"))
     labeled, met = [], collections.Counter()
     for painted, label in zip(bands, labels, strict=True):
-        (owner, sides), [line], [dot], [box] = (label.below(tag) for tag in ("text", "line", "circle", "rect"))
+        (owner, sides), [line], [dot] = (label.below(tag) for tag in ("text", "line", "circle"))
         [light] = [light for light in chart.far if owner.text == f"limit of {light.name}"]
         lamp, spot = chart.spot(light.place), dot.place()
         edge = min(edges_of(light), key=lambda edge: abs(model.turn(edge, bearing_on_paper(spot, lamp))))
@@ -293,27 +313,16 @@ def check_far_colors(chart):
             assert inset(end) < 0 and (inset(start) < 0 or math.dist(start, lamp) < TOLERANCE), light
             met["far, with a band of color"] += 1
 
-        start, end = (line.place(0, (line.number(f"x{end}"), line.number(f"y{end}"))) for end in "12")
-        covered = owner.place(), (box.number("width"), box.number("height"))
-        assert start == spot and overlap(covered, (end, (1, 1))), light
-        assert not any(overlap(covered, (mark.place(), (18, 18))) for mark in chart.marks.values()), light
-        assert not any(overlap(covered, (text.anchor(), (6 * len(text.text), 8))) for text in chart.root.below("text")
-                       if inset(text.anchor()) > 0 and label not in text.line), light
+        check_box(chart, owner, spot, [ends_of(line)])
 
     for light in chart.far:
-        lamp = chart.spot(light.place)
         for edge in edges_of(light):
-            spots = [along(lamp, edge + 180, max(math.dist(lamp, CENTER) + step, 0)) for step in range(-600, 600, 10)]
-            assert labeled.count((light, edge)) == 1 or not any(inset(spot) > 0 for spot in spots), light
+            assert labeled.count((light, edge)) == 1 or not spots_on_chart(chart.spot(light.place), edge + 180), light
     return met
 
 
 def edges_of(light):
     return {edge % 360 for _, first, width in light.sectors if width < 360 for edge in (first, first + width)}
-
-
-def along(spot, degrees, pixels):
-    return spot[0] + pixels * math.sin(math.radians(degrees)), spot[1] - pixels * math.cos(math.radians(degrees))
 
 
 def check_sectors(chart):
