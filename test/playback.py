@@ -1,5 +1,7 @@
-#!/usr/bin/env python3
-"""Plays back the lessons of random harbors, and checks them against a plain model of the spec."""
+"""Plays back the lessons of random harbors, and checks them against a plain model of the spec.
+
+The playback_*.py scripts say which harbors to play.
+"""
 import collections
 import multiprocessing
 import os
@@ -18,8 +20,12 @@ import view_checks
 import within_checks
 
 
-def check_lesson(harbor, folder, rng):
-    """Returns a count of the cases that it met."""
+def check_lesson(harbor, folder, seed):
+    """Checks all four files, with written choices and then shortened too. Counts the cases that it met."""
+    assert run_program(harbor, folder, folder / "plain")[::2] == (0, "")
+    harbors.write_choices(random.Random(seed), harbor)
+    assert run_program(harbor, folder, folder)[::2] == (0, "")
+
     view = view_checks.View(folder / "view.svg", harbor)
     view_checks.check_compass(view)
     view_checks.check_lamps(view)
@@ -55,13 +61,14 @@ def check_lesson(harbor, folder, rng):
     met += chart_checks.check_arrows(chart) + chart_checks.check_sector_limits(chart)
 
     # The limit is within a second of what some of the questions need.
+    rng = random.Random(seed)
     some = [question for question in questions if rng.random() < 0.7]
     seconds = len(within_checks.screen_for(some)) // 10 + rng.choice([0, 1])
     limit = min(10 * max(seconds, 1), harbor.end - 10)
     return met + check_within(within_checks.Cut(view, questions, shown, key, limit), folder)
 
 
-def check_chart_alone(harbor, folder):
+def check_chart_alone(harbor, folder, _seed):
     assert run_program(harbor, folder, folder)[::2] == (0, "")
     chart = chart_checks.Chart(folder / "chart.svg", harbor)
     chart_checks.check_places(chart)
@@ -97,35 +104,20 @@ def check_hits(harbor, folder):
     return met
 
 
-def run(make, seed):
+def run(make, check, seed):
     harbor, folder = make(random.Random(seed)), pathlib.Path(make.__name__, str(seed))
     folder.mkdir(parents=True, exist_ok=True)
     try:
-        met = check_hits(harbor, folder)
-        if make in (harbors.crowded, harbors.long_lead):
-            return met + check_chart_alone(harbor, folder)
-        assert run_program(harbor, folder, folder / "plain")[::2] == (0, "")
-        harbors.write_choices(random.Random(seed), harbor)
-        assert run_program(harbor, folder, folder)[::2] == (0, "")
-        return met + check_lesson(harbor, folder, random.Random(seed))
+        return check_hits(harbor, folder) + check(harbor, folder, seed)
     except Exception as error:
         raise AssertionError(f"in {folder}:\n{harbors.describe(harbor)}") from error
 
 
-def play(counts, cases):
-    """Runs so many harbors of each kind. Checks that never met the cases would pass for nothing."""
-    jobs = [(make, seed) for make, count in counts.items() for seed in range(count)]
+def play(batches, cases):
+    """A batch is a maker of harbors, how many to make, and the check for them. Each of the cases has to come up
+    often, since checks that never met it would pass for nothing."""
+    jobs = [(make, check, seed) for make, count, check in batches for seed in range(count)]
     with multiprocessing.Pool(4) as pool:
         met = sum(pool.starmap(run, jobs, 1), collections.Counter())
     print(met)
     assert not [case for case in cases if met[case] < 20]
-
-
-if __name__ == "__main__":
-    play({harbors.in_lanes: 20, harbors.winding: int(os.environ.get("HARBORS", 40))}, [
-        "asked in_lanes", "asked winding", "asked to port", "asked to starboard", "asked in a sector",
-        "shown from land", "hidden by range", "hidden by land", "hidden by a dark sector",
-        "tower, with its light hidden by range", "tower, with its light hidden by a dark sector",
-        "never visible", "never in the picture in one color for long enough", "question dropped",
-        "0 written", "1 written", "2 written", "3 written",
-    ])
