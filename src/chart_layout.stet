@@ -11,8 +11,8 @@ pub fn Layout.new() -> Layout { Layout { protected: [], avoided: [] } }
 // Later words never cover these, while the paper has room.
 pub fn Layout.protect(edit self, patches: [Patch]) { @protected.extend(patches) }
 
-// Later words may cover these, but prefer a place that covers less. A patch counts as often as it's
-// added.
+// Later words may cover these, but prefer a place that covers less. One that's added twice counts
+// twice.
 pub fn Layout.avoid(edit self, patches: [Patch]) { @avoided.extend(patches) }
 
 // The best of the eight places around what's named, if any is clear and `suits` accepts it.

@@ -20,7 +20,7 @@ pub fn Scene.card(self) -> Span? {
 }
 
 pub type Reel { pub readonly scenes: List<Scene>, ticks_played: Int }
-  // Clips play in order, with just a 2 s card before each that doesn't start the passage.
+  // Scenes play in order, with just a 2 s card before each that doesn't start the passage.
   claim every at, scene in @scenes {
     scene.passage.start - scene.skipped
       == (if at == 0 { 0 } else { @scenes[at - 1].passage.end - @scenes[at - 1].skipped })
