@@ -150,8 +150,9 @@ spec fn coincide(one: Segment, other: Segment, at: Shares) -> Bool {
 proof fn coincidence_is_touching(one: Segment, other: Segment, at: Shares) {
   claim if coincide(one, other, at) { one.stretch().touches(other) }
 
-  coincidence_leaves_no_gap(one, other, at, eastward)
+  // These are the four axes that `touches` tries.
   coincidence_leaves_no_gap(one, other, at, northward)
+  coincidence_leaves_no_gap(one, other, at, eastward)
   coincidence_leaves_no_gap(one, other, at, other.left())
   coincidence_leaves_no_gap(one, other, at, one.left())
 }
@@ -171,9 +172,13 @@ proof fn coincidence_overlaps(one: Segment, other: Segment, at: Shares, axis: Ax
     on_one = at.from * axis.measure(one.from) + at.to * axis.measure(one.to)
     on_other = at.other_from * axis.measure(other.from) + at.other_to * axis.measure(other.to)
 
-    // One point has one measure, but the other's is at least `start`, and this one's is less.
+    // One point has one measure.
     prove on_one == on_other
+
+    // But the other's is at least `start`.
     prove on_other >= (at.from + at.to) * start
+
+    // And this one's is less.
     prove on_one < (at.from + at.to) * start
   }
 }
@@ -311,10 +316,14 @@ proof fn shortfall_separates(fan: Fan, wall: Segment, top: Height, at: Weights, 
     on_wall = at.wall_from * axis.measure(wall.from) + at.wall_to * axis.measure(wall.to)
     afloat = at.boat_from * from.parts + at.boat_to * to.parts
 
-    // One point has one measure, but the wall's is at least `start`, and the beam's is less.
+    // One point has one measure.
     prove on_beam == on_wall
+
+    // But the wall's is at least `start`.
     prove on_wall >= (at.lamp + afloat) * start
     boat = at.boat_from * first + at.boat_to * last
+
+    // The beam's is less, since these last two terms add up to less than 0.
     prove on_beam == (at.lamp + afloat) * start + at.lamp * lamp + boat
 
     // If the lamp is past `start`, the low part of the beam is too near the boat for that to tell.
